@@ -1,0 +1,21 @@
+# Notes
+
+## Open questions about the spec
+- **Is the blame part of the verdict?** SPEC.md wants a proof's verdict to be the same alone and in
+  a batch. It also wants a failure pinned to a sibling that *other* proofs contradict, which can't
+  be known of a proof alone. So the two are kept apart. The verdict says that the proof doesn't lead
+  to the root, and never depends on the batch. The wrong sibling is reported beside it, when the
+  batch shows one.
+- **Which Merkle tree?** SPEC.md doesn't say. This is the SHA-256 tree of RFC 6962 and RFC 9162,
+  which Certificate Transparency and most other append-only logs use.
+- **Who checks a root's signature?** The caller does, before storing it. The lookup gives a bare
+  hash, which the package trusts.
+
+## Rules that must always hold
+1. A proof is accepted exactly when its path leads from its entry to the root that I stored for its
+   tree size.
+2. A path of the wrong length for its index and tree size is never accepted, and is never hashed.
+3. A proof gets the same verdict alone as in any batch, so nobody else's bad sibling can fail it.
+4. A sibling is blamed only when an accepted proof of the same tree has another hash for that node.
+5. Looking up roots never changes my stored history.
+6. An interior node that several proofs share is hashed once.
