@@ -1,0 +1,32 @@
+// The two hashes of an RFC 9162 Merkle tree. Their first bytes differ, so that a leaf can't pass
+// for an interior node.
+
+import sha256
+
+pub type Hash = [u8; 32]
+
+pub fn hash_leaf(entry: [u8]) -> Hash {
+  claim result == sha256.sha256_of([u8(0)] + entry)
+
+  var hasher = sha256.Sha256.new()
+  spec empty = hasher
+  hasher.add([0])
+  proof hasher.add_appends_input(empty, [], [0])
+  proof hasher.digest_after_matches_spec([0], entry)
+  hasher.digest_with(entry)
+}
+
+pub fn hash_children(left: Hash, right: Hash) -> Hash {
+  claim result == node_hash(left, right)
+
+  var input = [u8(1); 65]
+  input[1..33].copy_from(left)
+  input[33..].copy_from(right)
+  prove input == [u8(1)] + left + right
+  sha256.sha256(input)
+}
+
+pub spec fn node_hash(left: [u8], right: [u8]) -> [u8] {
+  opaque
+  sha256.sha256_of([u8(1)] + left + right)
+}

@@ -1,0 +1,105 @@
+// Where a leaf's path runs in a tree. Level 0 has the leaves, and the leaf at `index` is under node
+// `index >> level` of each level. A node that's last in its level and has no sibling is carried up
+// unchanged, and adds nothing to the path.
+
+import ./rfc9162 { audit_path_length, split }
+
+// The levels that can be below a root.
+pub type Level = Int where 0 <= it < 64
+
+// The root's level.
+pub fn height(tree_size: u64) -> Int {
+  require tree_size > 0
+
+  (tree_size - 1).bit_width()
+}
+
+pub fn is_right_child(index: u64, level: Level) -> Bool { ((index >> level) & 1) == 1 }
+
+pub fn has_sibling(index: u64, tree_size: u64, level: Level) -> Bool {
+  require index < tree_size
+
+  is_right_child(index, level) or index >> level < (tree_size - 1) >> level
+}
+
+pub fn path_length(index: u64, tree_size: u64) -> Size {
+  require index < tree_size
+  claim result == audit_path_length(index, tree_size)
+
+  var length = 0
+  for level in 0..height(tree_size) {
+    invariant length == siblings_below(index, tree_size, level)
+
+    proof one_level_up(index, tree_size, level)
+    if has_sibling(index, tree_size, level) { length += 1 }
+  }
+
+  proof top_is_whole_tree(index, tree_size)
+  length
+}
+
+// The leaf's index within the subtree that its ancestor at `level` covers.
+pub spec fn index_within(index: u64, level: Int) -> u64 {
+  require 0 <= level <= 64
+
+  if level == 64 { index } else { index & ((u64(1) << level) - 1) }
+}
+
+// The number of leaves in that subtree.
+pub spec fn size_within(index: u64, tree_size: u64, level: Int) -> u64 {
+  require index < tree_size, 0 <= level <= 64
+
+  if level == 64 { return tree_size }
+  min(u64(1) << level, tree_size - (index - index_within(index, level)))
+}
+
+// How much of the path it takes to reach that ancestor.
+pub spec fn siblings_below(index: u64, tree_size: u64, level: Int) -> Int {
+  require index < tree_size, 0 <= level <= 64
+
+  audit_path_length(index_within(index, level), size_within(index, tree_size, level))
+}
+
+// Climbing a level undoes one of the RFC's splits if there's a sibling, and else changes nothing.
+pub proof fn one_level_up(index: u64, tree_size: u64, level: Level) {
+  require index < tree_size
+
+  spec child_index = index_within(index, level)
+  spec child_size = size_within(index, tree_size, level)
+  spec parent_index = index_within(index, level + 1)
+  spec parent_size = size_within(index, tree_size, level + 1)
+
+  claim if has_sibling(index, tree_size, level) {
+    parent_size > 1
+      and if is_right_child(index, level) {
+        parent_index == split(parent_size) + child_index
+          and parent_size == split(parent_size) + child_size
+      } else {
+        parent_index == child_index
+          and child_index < child_size
+          and child_size == split(parent_size)
+      }
+  } else {
+    parent_index == child_index and parent_size == child_size
+  }
+
+  claim siblings_below(index, tree_size, level + 1)
+    == siblings_below(index, tree_size, level) + Int(has_sibling(index, tree_size, level))
+
+  prove parent_index
+    == child_index + if is_right_child(index, level) { u64(1) << level } else { 0 } by bits
+  prove has_sibling(index, tree_size, level) == (parent_size > u64(1) << level) by bits
+  prove parent_size <= 2 * (u64(1) << level) by bits
+  if parent_size > u64(1) << level { split_at_level(parent_size, level) }
+}
+
+proof fn split_at_level(size: u64, level: Level) {
+  require u64(1) << level < size <= 2 * (u64(1) << level)
+  claim split(size) == u64(1) << level by bits
+}
+
+pub proof fn top_is_whole_tree(index: u64, tree_size: u64) {
+  require index < tree_size
+  claim index_within(index, height(tree_size)) == index
+  claim size_within(index, tree_size, height(tree_size)) == tree_size
+}
