@@ -9,9 +9,28 @@ must terminate
 
 import ./hashing
 import ./levels
+import ./paths
 import ./rfc9162 { audit_path_length }
+import ./verdicts { is_verdict_of }
 
 pub type Hash = hashing.Hash
+pub type Proof = paths.Proof
+pub type Verdict = verdicts.Verdict
+
+// Checks one proof. `root_of` gives the trusted root for a tree size, or none if there isn't one.
+// If it fails, so does this call.
+pub fn verify<E>(proof: Proof, root_of: readonly fn(u64) -> Hash? fails E) -> Verdict fails E {
+  claim if succeeds and proof.is_well_formed() {
+    is_verdict_of(result, proof, root_of(proof.tree_size))
+  }
+
+  claim if not proof.is_well_formed() { succeeds and is_verdict_of(result, proof, none) }
+  claim if not proof.is_well_formed() { hashing.hash_children never called }
+
+  if verdicts.shape_fault(proof) is some(fault) { return fault }
+  root = root_of(proof.tree_size) else return :missing_root
+  verdicts.compare_roots(proof.climb(), root)
+}
 
 // Returns the hash of the leaf that holds a log's entry.
 pub fn hash_leaf(entry: [u8]) -> Hash { hashing.hash_leaf(entry) }

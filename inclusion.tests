@@ -1,4 +1,5 @@
 import codec
+import ./model
 
 // These are from the test data of Certificate Transparency.
 test "leaves and interior nodes are hashed as in RFC 6962" {
@@ -21,4 +22,80 @@ test path_length {
   0x8000_0000_0000_0000, 0x8000_0000_0000_0001 => 1
   0xffff_ffff_ffff_fffe, 0xffff_ffff_ffff_ffff => 63
   0xffff_ffff_ffff_ffff, 0xffff_ffff_ffff_ffff => none
+}
+
+fn from_hex(text: Str) -> Hash {
+  bytes = codec.from_hex(text) else panic("not hex")
+  var hash = [u8(0); 32]
+  hash.copy_from(bytes)
+  hash
+}
+
+test "a proof from Certificate Transparency's test data is accepted" {
+  proof = Proof {
+    index: 5,
+    tree_size: 8,
+    leaf_hash: hash_leaf([0x40, 0x41, 0x42, 0x43]),
+    path: [
+      from_hex("bc1a0643b12e4d2d7c77918f44e0f4f79a838b6cf9ec5b5c283e1f4d88599e6b"),
+      from_hex("ca854ea128ed050b41b35ffc1b87b8eb2bde461e9e3b5596ece6b9d5975a0ae0"),
+      from_hex("d37ee418976dd95753c1c73862b9398fa2a2cf9b4ff0fdfe8b30cd95209614b7"),
+    ],
+  }
+
+  root = from_hex("5dc9da79a70659a9ad559cb701ded9a2ab9d823aad2f4960cfe370eff4604328")
+  expect verify(proof, _ => root) == :included
+}
+
+test "in every small tree, an honest proof is accepted and a damaged one isn't" {
+  for size in 1..=18 {
+    tree = model.leaves(size)
+    root = model.root(tree)
+    for index in 0..size {
+      proof = model.honest_proof(index, tree)
+      expect verify(proof, _ => root) == :included
+      expect verify(proof, _ => none) == :missing_root
+      expect verify(proof, _ => model.leaf(-1)) == :root_mismatch(root)
+      expect verify(Proof { ..proof, leaf_hash: model.leaf(-1) }, _ => root) is :root_mismatch(_)
+      expect verify(Proof { ..proof, index: u64(size) }, _ => root) == :index_out_of_range
+
+      longer = Proof { ..proof, path: proof.path + [root] }
+      expect verify(longer, _ => root) == :wrong_path_length(proof.path.size)
+      for at in 0..proof.path.size {
+        var forged = copy proof
+        forged.path[at][31] ^= 1
+        expect verify(forged, _ => root) is :root_mismatch(_)
+        forged.path.remove(at)
+        expect verify(forged, _ => root) == :wrong_path_length(proof.path.size)
+      }
+    }
+  }
+}
+
+test "an interior node can't pass for a leaf by leaving out a sibling" {
+  tree = model.leaves(4)
+  proof = Proof {
+    index: 0,
+    tree_size: 4,
+    leaf_hash: model.root(tree[..2]),
+    path: [model.root(tree[2..])],
+  }
+
+  expect verify(proof, _ => model.root(tree)) == :wrong_path_length(2)
+}
+
+test "a path is followed as in the RFC, in a tree of any size" (index: u64, tree_size: u64) {
+  length = if index < tree_size { model.length(index, tree_size) } else { 0 }
+  proof = Proof { index, tree_size, leaf_hash: model.leaf(-1), path: model.leaves(length) }
+  expect verify(proof, _ => model.leaf(-2)) == model.verdict(proof, model.leaf(-2))
+}
+
+data StoreIsDown {}
+
+fn broken_lookup(_tree_size: u64) -> Hash? { fail StoreIsDown {} }
+
+test "a lookup that fails isn't taken for a missing root" {
+  proof = model.honest_proof(0, model.leaves(2))
+  expect verify(proof, broken_lookup) fails StoreIsDown {}
+  expect verify(Proof { ..proof, path: [] }, broken_lookup) == :wrong_path_length(1)
 }

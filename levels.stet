@@ -103,3 +103,14 @@ pub proof fn top_is_whole_tree(index: u64, tree_size: u64) {
   claim index_within(index, height(tree_size)) == index
   claim size_within(index, tree_size, height(tree_size)) == tree_size
 }
+
+pub proof fn path_covers_level(index: u64, tree_size: u64, level: Int) {
+  require index < tree_size, 0 <= level <= 64
+  claim siblings_below(index, tree_size, level) <= audit_path_length(index, tree_size)
+  decreases 64 - level
+
+  if level < 64 {
+    one_level_up(index, tree_size, level)
+    path_covers_level(index, tree_size, level + 1)
+  }
+}

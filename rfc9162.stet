@@ -1,6 +1,8 @@
 // The definitions of RFC 9162, section 2.1, which the package's claims are stated in. They split a
 // tree from the top, as the RFC does, while the code climbs from a leaf. None of this is compiled.
 
+import ./hashing { Hash, node_hash }
+
 // The size of the left subtree, which is the largest power of two that's smaller than `size`.
 pub spec fn split(size: u64) -> u64 {
   require size > 1
@@ -16,10 +18,24 @@ pub spec fn audit_path_length(index: u64, size: u64) -> Int {
 
   if size <= 1 { return 0 }
   left = split(size)
-  1
-    + if index < left {
-      audit_path_length(index, left)
-    } else {
-      audit_path_length(index - left, size - left)
-    }
+  if index < left {
+    audit_path_length(index, left) + 1
+  } else {
+    audit_path_length(index - left, size - left) + 1
+  }
+}
+
+// MTH(D[size]), as it would be if `leaf` were the hash at `index` and `path` were its PATH.
+pub spec fn implied_root(index: u64, size: u64, leaf: [u8], path: [Hash]) -> [u8] {
+  decreases size
+
+  if size <= 1 or path.size == 0 { return leaf }
+  left = split(size)
+  sibling = path[path.size - 1]
+  below = path[..path.size - 1]
+  if index < left {
+    node_hash(implied_root(index, left, leaf, below), sibling)
+  } else {
+    node_hash(sibling, implied_root(index - left, size - left, leaf, below))
+  }
 }
