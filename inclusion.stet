@@ -7,6 +7,7 @@ must be proved
 must not panic
 must terminate
 
+import ./batch
 import ./hashing
 import ./levels
 import ./paths
@@ -30,6 +31,23 @@ pub fn verify<E>(proof: Proof, root_of: readonly fn(u64) -> Hash? fails E) -> Ve
   if verdicts.shape_fault(proof) is some(fault) { return fault }
   root = root_of(proof.tree_size) else return :missing_root
   verdicts.compare_roots(proof.climb(), root)
+}
+
+// Checks each proof, and returns their verdicts in the same order. `root_of` is as for `verify`,
+// and is asked once for each tree size that a well-formed proof has.
+pub fn verify_batch<E>(proofs: [Proof], root_of: readonly fn(u64) -> Hash? fails E) -> List<Verdict>
+    fails E {
+  claim if succeeds {
+    result.size == proofs.size and every at, proof in proofs {
+      if proof.is_well_formed() {
+        root_of(proof.tree_size) returns root and is_verdict_of(result[at], proof, root)
+      } else {
+        is_verdict_of(result[at], proof, none)
+      }
+    }
+  }
+
+  batch.check(proofs, batch.fetch_roots(proofs, root_of))
 }
 
 // Returns the hash of the leaf that holds a log's entry.

@@ -74,3 +74,43 @@ pub fn verdict(proof: Proof, known_root: Hash?) -> Verdict {
   known = known_root else return :missing_root
   if node == known { :included } else { :root_mismatch(node) }
 }
+
+// Generated batches draw on only a few trees and forgeries, so that their proofs overlap.
+pub table Tree | size: Size {
+  single       | 1
+  seven        | 7
+  eight        | 8
+  thirteen     | 13
+  unknown      | 9
+  forked       | 6
+}
+
+pub type Damage = intact | sibling(u8, Bool) | entry(Bool) | index(u8) | shorter | longer
+pub data Recipe { tree: Tree, index: u8, damage: Damage, more_damage: Damage? }
+
+// The history has no root for the unknown tree, and another log's for the forked one.
+pub fn stored_root(tree_size: u64) -> Hash? {
+  if tree_size == Tree.unknown.size { return none }
+  if tree_size == Tree.forked.size { return leaf(-1) }
+  root(leaves(Int(tree_size)))
+}
+
+pub fn cook(recipe: Recipe) -> Proof {
+  var proof = honest_proof(Int(recipe.index) % recipe.tree.size, leaves(recipe.tree.size))
+  damage(edit proof, recipe.damage)
+  if recipe.more_damage is some(more) { damage(edit proof, more) }
+  proof
+}
+
+fn damage(edit proof: Proof, how: Damage) {
+  match how {
+    :intact => {}
+    :sibling(pick, which) => if proof.path.size > 0 {
+      proof.path[Int(pick) % proof.path.size] = leaf(-2 - Int(which))
+    }
+    :entry(which) => proof.leaf_hash = leaf(-2 - Int(which))
+    :index(index) => proof.index = index % 16
+    :shorter => _ = proof.path.pop()
+    :longer => proof.path.push(leaf(-2))
+  }
+}

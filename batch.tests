@@ -1,0 +1,47 @@
+import ./inclusion { verify, verify_batch }
+import ./model
+
+// The caller's stored tree heads.
+port Heads {
+  root(tree_size: u64) readonly -> Hash?
+}
+
+type SmallTrees { largest: u64 }
+
+SmallTrees is Heads {
+  fn root(self, tree_size: u64) -> Hash? {
+    if tree_size <= @largest { model.root(model.leaves(Int(tree_size))) } else { none }
+  }
+}
+
+fn honest(index: Int, tree_size: Size) -> Proof {
+  model.honest_proof(index, model.leaves(tree_size))
+}
+
+test "each tree size is looked up once, and never for a malformed proof"
+    with Heads = SmallTrees { largest: 7 } {
+  short = Proof { ..honest(0, 3), path: [] }
+  proofs = [honest(0, 5), honest(1, 9), short, honest(6, 7), honest(4, 5), honest(2, 9)]
+  expect verify_batch(proofs, Heads.root)
+    == [:included, :missing_root, :wrong_path_length(2), :included, :included, :missing_root]
+  expect Heads.root.calls.map(call => call.args.tree_size) == [5, 9, 7]
+}
+
+test "an empty batch has no verdicts" { expect verify_batch([], _ => none).is_empty() }
+
+data StoreIsDown {}
+
+fn broken_lookup(_tree_size: u64) -> Hash? { fail StoreIsDown {} }
+
+test "a lookup's failure reaches the caller" {
+  expect verify_batch([honest(0, 2)], broken_lookup) fails StoreIsDown {}
+}
+
+test "a batch agrees with the RFC's verifier, and with each proof alone" (
+  recipes: List<model.Recipe>,
+) {
+  proofs = recipes.map(model.cook)
+  found = verify_batch(proofs, model.stored_root)
+  expect found == proofs.map(proof => model.verdict(proof, model.stored_root(proof.tree_size)))
+  expect found == proofs.map(proof => verify(proof, model.stored_root))
+}
