@@ -1,6 +1,7 @@
 // Checks a batch of proofs.
 
 import ./hashing { Hash }
+import ./node_cache { NodeCache }
 import ./paths { Proof }
 import ./verdicts { Verdict, compare_roots, is_verdict_of, shape_fault }
 
@@ -41,14 +42,41 @@ pub spec fn root_for(proof: Proof, roots: Roots) -> Hash? {
   if roots.has(proof.tree_size) { roots[proof.tree_size] } else { none }
 }
 
-pub fn check(proofs: [Proof], roots: Roots) -> List<Verdict> {
+pub fn check(proofs: [Proof], roots: Roots, edit cache: NodeCache) -> List<Verdict> {
   proved require has_roots_for(proofs, roots)
   claim result.size == proofs.size
   claim every at, proof in proofs { is_verdict_of(result[at], proof, root_for(proof, roots)) }
 
-  proofs.map(proof => {
-    if shape_fault(proof) is some(fault) { return fault }
-    root = roots[proof.tree_size] else return :missing_root
-    compare_roots(proof.climb(), root)
-  })
+  // Each of these is overwritten. Until then it's a refusal.
+  var found = List.filled(proofs.size, Verdict.missing_root)
+  order = in_order_of_index(proofs)
+  for done, at in order {
+    invariant found.size == proofs.size
+    invariant every i in order[..done] {
+      is_verdict_of(found[i], proofs[i], root_for(proofs[i], roots))
+    }
+
+    found[at] = judge(proofs[at], roots, edit cache)
+  }
+
+  found
+}
+
+// Returns the proofs' positions in the batch, in the order that the cache needs.
+fn in_order_of_index(proofs: [Proof]) -> List<Size> {
+  claim every at in result { at < proofs.size }
+  claim every at in 0..proofs.size { result.has(at) }
+
+  var keyed = List.filled_by(proofs.size, at => (proofs[at].index, Size(at)))
+  keyed.sort_by(pair => pair.0)
+  keyed.map(pair => pair.1)
+}
+
+fn judge(proof: Proof, roots: Roots, edit cache: NodeCache) -> Verdict {
+  proved require not proof.is_well_formed() or roots.has(proof.tree_size)
+  claim is_verdict_of(result, proof, root_for(proof, roots))
+
+  if shape_fault(proof) is some(fault) { return fault }
+  root = roots[proof.tree_size] else return :missing_root
+  compare_roots(cache.climb(proof), root)
 }

@@ -10,6 +10,7 @@ must terminate
 import ./batch
 import ./hashing
 import ./levels
+import ./node_cache { NodeCache }
 import ./paths
 import ./rfc9162 { audit_path_length }
 import ./verdicts { is_verdict_of }
@@ -47,7 +48,9 @@ pub fn verify_batch<E>(proofs: [Proof], root_of: readonly fn(u64) -> Hash? fails
     }
   }
 
-  batch.check(proofs, batch.fetch_roots(proofs, root_of))
+  roots = batch.fetch_roots(proofs, root_of)
+  var cache = NodeCache.new()
+  batch.check(proofs, roots, edit cache)
 }
 
 // Returns the hash of the leaf that holds a log's entry.

@@ -75,6 +75,34 @@ pub fn verdict(proof: Proof, known_root: Hash?) -> Verdict {
   if node == known { :included } else { :root_mismatch(node) }
 }
 
+// An interior node as one proof sees it. It covers the leaves from `start`, and its right child
+// those from `middle`.
+pub data Fork { start: u64, middle: u64, left: Hash, right: Hash }
+
+// Lists the interior nodes above a well-formed proof's leaf, one for each sibling in its path.
+pub fn forks(proof: Proof) -> List<Fork> {
+  var spans = List<(u64, u64)>(), start = u64(0), end = proof.tree_size
+  while end - start > 1 {
+    middle = start + split(end - start)
+    spans.insert(0, (start, middle))
+    if proof.index < middle { end = middle } else { start = middle }
+  }
+
+  var found = List<Fork>(), node = proof.leaf_hash
+  for at, (first, middle) in spans {
+    (left, right) = if proof.index < middle {
+      (node, proof.path[at])
+    } else {
+      (proof.path[at], node)
+    }
+
+    found.push(Fork { start: first, middle, left, right })
+    node = parent(left, right)
+  }
+
+  found
+}
+
 // Generated batches draw on only a few trees and forgeries, so that their proofs overlap.
 pub table Tree | size: Size {
   single       | 1

@@ -1,0 +1,40 @@
+import ./batch
+import ./model
+
+fn hashes_for(proofs: [Proof]) -> Int {
+  var cache = NodeCache.new()
+  _ = batch.check(proofs, batch.fetch_roots(proofs, model.stored_root), edit cache)
+  cache.slots.sum(slot => slot.hashed)
+}
+
+test "the proofs for a whole tree hash each of its nodes once, however they're shuffled" {
+  tree = model.leaves(37)
+  expect hashes_for(List.filled_by(74, at => model.honest_proof(at * 10 % 37, tree))) == 36
+}
+
+test "trees of different sizes share the nodes that they have in common" {
+  expect hashes_for([8, 13, 16].map(size => model.honest_proof(2, model.leaves(size)))) == 3 + 1 + 1
+}
+
+test "a forged proof doesn't push out the nodes that honest ones share" {
+  honest = model.honest_proof(2, model.leaves(8))
+  forged = Proof { ..honest, leaf_hash: model.leaf(-1) }
+  expect hashes_for([forged, honest, forged, honest, forged]) == 3 + 3
+}
+
+test "nothing is hashed for a proof that's malformed or has no root" {
+  honest = model.honest_proof(2, model.leaves(8))
+  short = Proof { ..honest, path: honest.path[1..] }
+  long = Proof { ..honest, path: honest.path + honest.path }
+  rootless = model.honest_proof(2, model.leaves(model.Tree.unknown.size))
+  expect hashes_for([short, long, Proof { ..honest, index: 8 }, rootless]) == 0
+}
+
+test "any batch hashes each distinct node exactly once" (recipes: List<model.Recipe>) {
+  proofs = recipes.map(model.cook)
+  climbed = proofs.filter(
+    proof => model.verdict(proof, model.stored_root(proof.tree_size)) is :included
+      | :root_mismatch(_)
+  )
+  expect hashes_for(proofs) == Set.of(climbed.flat_map(model.forks)).size
+}
