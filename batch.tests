@@ -1,4 +1,4 @@
-import ./inclusion { verify, verify_batch }
+import ./inclusion { Hash, verify, verify_batch }
 import ./model
 
 // The caller's stored tree heads.

@@ -13,6 +13,7 @@ import ./levels
 import ./node_cache { NodeCache }
 import ./paths
 import ./rfc9162 { audit_path_length }
+import ./roots { fetch_roots }
 import ./verdicts { is_verdict_of }
 
 pub type Hash = hashing.Hash
@@ -48,7 +49,7 @@ pub fn verify_batch<E>(proofs: [Proof], root_of: readonly fn(u64) -> Hash? fails
     }
   }
 
-  roots = batch.fetch_roots(proofs, root_of)
+  roots = fetch_roots(proofs, root_of)
   var cache = NodeCache.new()
   batch.check(proofs, roots, edit cache)
 }

@@ -29,15 +29,18 @@ type Node { left: Hash, right: Hash, hash: Hash }
 
 pub fn NodeCache.new() -> NodeCache { NodeCache { slots: List.filled(64, Slot {}) } }
 
-// Returns the root that a proof leads to.
-pub fn NodeCache.climb(edit self, proof: Proof) -> Hash {
+// Returns the node that a proof reaches at each level, from its leaf to its root.
+pub fn NodeCache.climb(edit self, proof: Proof) -> List<Hash> {
   proved require proof.is_well_formed()
-  claim result == proof.root()
+  claim proof.has_ancestors(result) and result[result.size - 1] == proof.root()
 
-  var node = proof.leaf_hash, used = 0
+  var ancestors = List<Hash>(), node = proof.leaf_hash, used = 0
+  ancestors.reserve(height(proof.tree_size) + 1)
   for level in 0..height(proof.tree_size) {
     invariant used == proof.siblings_below(level) and node == proof.ancestor(level)
+    invariant ancestors.size == level and every i in 0..level { ancestors[i] == proof.ancestor(i) }
 
+    ancestors.push(node)
     proof proof.climbing_step(level)
     if has_sibling(proof.index, proof.tree_size, level) {
       sibling = proof.path[used]
@@ -52,7 +55,8 @@ pub fn NodeCache.climb(edit self, proof: Proof) -> Hash {
   }
 
   proof levels.top_is_whole_tree(proof.index, proof.tree_size)
-  node
+  ancestors.push(node)
+  ancestors
 }
 
 fn Slot.parent(edit self, position: u64, left: Hash, right: Hash) -> Hash {

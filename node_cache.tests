@@ -1,9 +1,10 @@
 import ./batch
 import ./model
+import ./roots { fetch_roots }
 
 fn hashes_for(proofs: [Proof]) -> Int {
   var cache = NodeCache.new()
-  _ = batch.check(proofs, batch.fetch_roots(proofs, model.stored_root), edit cache)
+  _ = batch.check(proofs, fetch_roots(proofs, model.stored_root), edit cache)
   cache.slots.sum(slot => slot.hashed)
 }
 

@@ -1,0 +1,74 @@
+// Compares one proof's siblings with the nodes that another proof of the same tree has.
+
+import ./hashing { Hash, same_hash }
+import ./levels { Level, has_sibling, height }
+import ./paths { Proof }
+
+// A sibling that disagrees with a node that an accepted proof confirmed.
+pub data WrongSibling {
+  position: Size,      // Where it is in the proof's path.
+  level: Level,        // How far it is above the leaves.
+  expected: Hash,      // The hash that was confirmed for it.
+  confirmed_by: Size,  // Where the accepted proof is in the batch.
+}
+
+// Whether `suspect` has one hash for the node that `wrong` names, and `witness` has another. The
+// witness either has that node as a sibling too, or climbs through it.
+pub spec fn contradicts(witness: Proof, suspect: Proof, wrong: WrongSibling) -> Bool {
+  level = wrong.level
+  witness.is_well_formed()
+    and suspect.is_well_formed()
+    and witness.tree_size == suspect.tree_size
+    and has_sibling(suspect.index, suspect.tree_size, level)
+    and wrong.position == suspect.siblings_below(level)
+    and suspect.path.get(wrong.position) is some(given)
+    and given != wrong.expected
+    and if witness.index >> level == suspect.index >> level {
+      witness.path.get(witness.siblings_below(level)) == wrong.expected
+    } else {
+      witness.index >> level == (suspect.index >> level) ^ 1
+        and wrong.expected == witness.ancestor(level)
+    }
+}
+
+// Returns the lowest of the suspect's siblings that the witness has another hash for.
+pub fn first_wrong_sibling(
+  suspect: Proof,
+  witness: Proof,
+  ancestors: [Hash],
+  confirmed_by: Size,
+) -> WrongSibling? {
+  proved require suspect.is_well_formed() and suspect.tree_size == witness.tree_size
+  proved require witness.has_ancestors(ancestors)
+  claim if result is some(wrong) {
+    wrong.confirmed_by == confirmed_by and contradicts(witness, suspect, wrong)
+  }
+
+  var position = 0, witness_position = 0
+  for level in 0..height(suspect.tree_size) {
+    invariant position == suspect.siblings_below(level)
+    invariant witness_position == witness.siblings_below(level)
+
+    proof suspect.climbing_step(level)
+    proof witness.climbing_step(level)
+    if has_sibling(suspect.index, suspect.tree_size, level) {
+      confirmed: Hash? = if witness.index >> level == suspect.index >> level {
+        witness.path[witness_position]  // The two paths have already met.
+      } else if witness.index >> level == (suspect.index >> level) ^ 1 {
+        ancestors[level]  // They meet just above this level.
+      } else {
+        none
+      }
+
+      if confirmed is some(expected) and not same_hash(suspect.path[position], expected) {
+        return WrongSibling { position, level, expected, confirmed_by }
+      }
+
+      position += 1
+    }
+
+    if has_sibling(witness.index, witness.tree_size, level) { witness_position += 1 }
+  }
+
+  none
+}
