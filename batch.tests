@@ -22,7 +22,7 @@ test "each tree size is looked up once, and never for a malformed proof"
     with Heads = SmallTrees { largest: 7 } {
   short = Proof { ..honest(0, 3), path: [] }
   proofs = [honest(0, 5), honest(1, 9), short, honest(6, 7), honest(4, 5), honest(2, 9)]
-  expect verify_batch(proofs, Heads.root)
+  expect verify_batch(proofs, Heads.root).map(outcome => outcome.verdict)
     == [:included, :missing_root, :wrong_path_length(2), :included, :included, :missing_root]
   expect Heads.root.calls.map(call => call.args.tree_size) == [5, 9, 7]
 }
@@ -41,7 +41,7 @@ test "a batch agrees with the RFC's verifier, and with each proof alone" (
   recipes: List<model.Recipe>,
 ) {
   proofs = recipes.map(model.cook)
-  found = verify_batch(proofs, model.stored_root)
+  found = verify_batch(proofs, model.stored_root).map(outcome => outcome.verdict)
   expect found == proofs.map(proof => model.verdict(proof, model.stored_root(proof.tree_size)))
   expect found == proofs.map(proof => verify(proof, model.stored_root))
 }

@@ -14,11 +14,16 @@ import ./node_cache { NodeCache }
 import ./paths
 import ./rfc9162 { audit_path_length }
 import ./roots { fetch_roots }
+import ./siblings
 import ./verdicts { is_verdict_of }
+
+pub type Level = levels.Level
 
 pub type Hash = hashing.Hash
 pub type Proof = paths.Proof
 pub type Verdict = verdicts.Verdict
+pub type Outcome = batch.Outcome
+pub type WrongSibling = siblings.WrongSibling
 
 // Checks one proof. `root_of` gives the trusted root for a tree size, or none if there isn't one.
 // If it fails, so does this call.
@@ -35,19 +40,21 @@ pub fn verify<E>(proof: Proof, root_of: readonly fn(u64) -> Hash? fails E) -> Ve
   verdicts.compare_roots(proof.climb(), root)
 }
 
-// Checks each proof, and returns their verdicts in the same order. `root_of` is as for `verify`,
+// Checks each proof, and returns their outcomes in the same order. `root_of` is as for `verify`,
 // and is asked once for each tree size that a well-formed proof has.
-pub fn verify_batch<E>(proofs: [Proof], root_of: readonly fn(u64) -> Hash? fails E) -> List<Verdict>
+pub fn verify_batch<E>(proofs: [Proof], root_of: readonly fn(u64) -> Hash? fails E) -> List<Outcome>
     fails E {
   claim if succeeds {
     result.size == proofs.size and every at, proof in proofs {
       if proof.is_well_formed() {
-        root_of(proof.tree_size) returns root and is_verdict_of(result[at], proof, root)
+        root_of(proof.tree_size) returns root and is_verdict_of(result[at].verdict, proof, root)
       } else {
-        is_verdict_of(result[at], proof, none)
+        is_verdict_of(result[at].verdict, proof, none)
       }
     }
   }
+
+  claim if succeeds { batch.blames_fairly(result, proofs) }
 
   roots = fetch_roots(proofs, root_of)
   var cache = NodeCache.new()

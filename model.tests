@@ -103,6 +103,14 @@ pub fn forks(proof: Proof) -> List<Fork> {
   found
 }
 
+// The hash that `witness` has for the sibling at a position in the suspect's path, if it has one.
+pub fn confirmed(witness: Proof, suspect: Proof, position: Int) -> Hash? {
+  if witness.tree_size != suspect.tree_size { return none }
+  wanted = forks(suspect)[position]
+  fork = try forks(witness).first_where(each => each.middle == wanted.middle)
+  if suspect.index < fork.middle { fork.right } else { fork.left }
+}
+
 // Generated batches draw on only a few trees and forgeries, so that their proofs overlap.
 pub table Tree | size: Size {
   single       | 1
