@@ -39,3 +39,29 @@ pub spec fn implied_root(index: u64, size: u64, leaf: [u8], path: [Hash]) -> [u8
     node_hash(sibling, implied_root(index - left, size - left, leaf, below))
   }
 }
+
+// MTH(D[n]), for a log whose leaves have these hashes.
+pub spec fn tree_hash(leaves: [Hash]) -> [u8] {
+  require 0 < leaves.size <= u64.max_value()
+  decreases leaves.size
+
+  if leaves.size == 1 { return leaves[0] }
+  left = split(u64(leaves.size))
+  node_hash(tree_hash(leaves[..left]), tree_hash(leaves[left..]))
+}
+
+// Whether `path` is PATH(index, D[n]), which is what an honest log sends.
+pub spec fn is_audit_path(path: [Hash], index: u64, leaves: [Hash]) -> Bool {
+  require index < leaves.size <= u64.max_value()
+  decreases leaves.size
+
+  if leaves.size == 1 or path.size == 0 { return leaves.size == 1 and path.size == 0 }
+  left = split(u64(leaves.size))
+  sibling = path[path.size - 1]
+  below = path[..path.size - 1]
+  if index < left {
+    sibling == tree_hash(leaves[left..]) and is_audit_path(below, index, leaves[..left])
+  } else {
+    sibling == tree_hash(leaves[..left]) and is_audit_path(below, index - left, leaves[left..])
+  }
+}
