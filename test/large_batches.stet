@@ -1,0 +1,103 @@
+// Checks large batches, friendly and hostile, and times each against checking its proofs one by
+// one.
+
+import inclusion { Hash, Proof, hash_children, hash_leaf, verify, verify_batch }
+import random
+
+const log_size = 1_000_003
+const batch_size = 20_000
+
+// The roots of a log's complete subtrees, by level.
+type Tree { levels: List<List<Hash>> }
+
+fn Tree.new(size: Size) -> Tree {
+  var levels: List<List<Hash>> = [List.filled_by(size, at => hash_leaf("entry {at}"))]
+  while levels.last() is some(below) and below.size > 1 {
+    above = List.filled_by(below.size / 2, at => hash_children(below[2 * at], below[2 * at + 1]))
+    levels.push(above)
+  }
+
+  Tree { levels }
+}
+
+fn middle_of(start: Int, end: Int) -> Int { start + (1 << ((end - start - 1).bit_width() - 1)) }
+
+fn Tree.root(self, start: Int, end: Int) -> Hash {
+  size = end - start
+  if size.is_power_of_two() { return @levels[size.trailing_zeros()][start / size] }
+  middle = middle_of(start, end)
+  hash_children(@root(start, middle), @root(middle, end))
+}
+
+fn Tree.proof(self, index: Int, tree_size: Int) -> Proof {
+  var path = List<Hash>(), start = 0, end = tree_size
+  while end - start > 1 {
+    middle = middle_of(start, end)
+    path.push(if index < middle { @root(middle, end) } else { @root(start, middle) })
+    if index < middle { end = middle } else { start = middle }
+  }
+
+  Proof {
+    index: u64(index),
+    tree_size: u64(tree_size),
+    leaf_hash: @levels[0][index],
+    path: path.reversed(),
+  }
+}
+
+fn forge(take proof: Proof, position: Int, salt: Int) -> Proof {
+  proof.path[position] = hash_leaf("forgery {salt}")
+  proof
+}
+
+data Wrong { batch: Text }
+
+fn audit(name: Str, tree: Tree, proofs: [Proof], included: Int, pinned: Int) {
+  heads = Map.of(proofs, proof => (proof.tree_size, tree.root(0, Int(proof.tree_size))))
+  start = Clock.monotonic()
+  outcomes = verify_batch(proofs, size => heads.get(size))
+  batch_done = Clock.monotonic()
+  alone = proofs.map(proof => verify(proof, size => heads.get(size)))
+  Console.print(
+    "{name}: {batch_done - start} as a batch, {Clock.monotonic() - batch_done} one by one"
+  )
+
+  if outcomes.map(outcome => outcome.verdict) != alone
+      or alone.count(verdict => verdict == :included) != included
+      or outcomes.count(outcome => outcome.wrong_sibling is not none) != pinned {
+    fail Wrong { batch: name }
+  }
+}
+
+fn main() {
+  tree = Tree.new(log_size)
+  var rng = random.new(1)
+
+  var neighbors = List.filled_by(batch_size, at => tree.proof(500_000 + at, log_size))
+  rng.shuffle(edit neighbors)
+  audit("neighboring entries", tree, neighbors, included: batch_size, pinned: 0)
+
+  scattered = List.filled_by(batch_size, _ => tree.proof(rng.below(log_size), log_size))
+  audit("scattered entries", tree, scattered, included: batch_size, pinned: 0)
+
+  growing = List.filled_by(batch_size, at => tree.proof(rng.below(500_000), log_size - at))
+  audit("a tree size for each proof", tree, growing, included: batch_size, pinned: 0)
+
+  half_forged = List.filled_by(batch_size, at => {
+    proof = tree.proof(at, log_size)
+    if at % 2 == 0 { proof } else { forge(proof, rng.below(proof.path.size), at) }
+  })
+
+  audit(
+    "every other proof forged",
+    tree,
+    half_forged,
+    included: batch_size / 2,
+    pinned: batch_size / 2,
+  )
+
+  // This shares nothing, and fills the cache with versions of the same nodes.
+  honest = tree.proof(0, log_size)
+  flood = List.filled_by(batch_size - 1, at => forge(honest, 0, at)) + [honest]
+  audit("one entry forged in every way", tree, flood, included: 1, pinned: batch_size - 1)
+}
