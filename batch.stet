@@ -1,5 +1,6 @@
 // Checks a batch of proofs.
 
+import ./hashing
 import ./inquiry { Inquiry }
 import ./node_cache { NodeCache }
 import ./paths { Proof }
@@ -79,6 +80,7 @@ fn judge(
   proved require inquiry.is_sound(proofs, roots)
   claim is_verdict_of(result, proofs[at], root_for(proofs[at], roots))
   claim inquiry.is_sound(proofs, roots)
+  claim if not proofs[at].is_well_formed() { hashing.hash_children never called }
 
   proof = proofs[at]
   if shape_fault(proof) is some(fault) { return fault }

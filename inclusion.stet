@@ -55,6 +55,7 @@ pub fn verify_batch<E>(proofs: [Proof], root_of: readonly fn(u64) -> Hash? fails
   }
 
   claim if succeeds { batch.blames_fairly(result, proofs) }
+  claim if not proofs.any(proof => proof.is_well_formed()) { hashing.hash_children never called }
 
   roots = fetch_roots(proofs, root_of)
   var cache = NodeCache.new()
