@@ -10,6 +10,8 @@
   which Certificate Transparency and most other append-only logs use.
 - **Who checks a root's signature?** The caller does, before storing it. The lookup gives a bare
   hash, which the package trusts.
+- **What if the lookup itself fails?** The whole call fails with its error, so that a broken store
+  isn't reported as a missing root. A caller who'd rather carry on can catch it in the lookup.
 
 ## Rules that must always hold
 1. A proof is accepted exactly when its path leads from its entry to the root that I stored for its
@@ -19,3 +21,10 @@
 4. A sibling is blamed only when an accepted proof of the same tree has another hash for that node.
 5. Looking up roots never changes my stored history.
 6. An interior node that several proofs share is hashed once.
+
+## Other rules
+- The lookup isn't asked about a tree size that only malformed proofs have, and a proof with no root
+  isn't hashed.
+- A tree of size 0 has no leaves, so any proof for it has its index out of range.
+- Only accepted proofs confirm a node, however many failed ones agree, and only for their own tree
+  size. If several confirm it, `confirmed_by` may name any of them.
