@@ -9,9 +9,7 @@ pub fn hash_leaf(entry: [u8]) -> Hash {
   claim result == sha256.sha256_of([u8(0)] + entry)
 
   var hasher = sha256.Sha256.new()
-  spec empty = hasher
   hasher.add([0])
-  proof hasher.add_appends_input(empty, [], [0])
   proof hasher.digest_after_matches_spec([0], entry)
   hasher.digest_with(entry)
 }
@@ -22,7 +20,6 @@ pub fn hash_children(left: Hash, right: Hash) -> Hash {
   var input = [u8(1); 65]
   input[1..33].copy_from(left)
   input[33..].copy_from(right)
-  prove input == [u8(1)] + left + right
   sha256.sha256(input)
 }
 

@@ -17,13 +17,12 @@ import ./roots { fetch_roots }
 import ./siblings
 import ./verdicts { is_verdict_of }
 
-pub type Level = levels.Level
-
 pub type Hash = hashing.Hash
 pub type Proof = paths.Proof
 pub type Verdict = verdicts.Verdict
 pub type Outcome = batch.Outcome
 pub type WrongSibling = siblings.WrongSibling
+pub type Level = levels.Level
 
 // Checks one proof. `root_of` gives the trusted root for a tree size, or none if there isn't one.
 // If it fails, so does this call.

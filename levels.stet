@@ -88,8 +88,14 @@ pub proof fn one_level_up(index: u64, tree_size: u64, level: Level) {
 
   prove parent_index
     == child_index + if is_right_child(index, level) { u64(1) << level } else { 0 } by bits
+
+  // There's a sibling just when the parent covers more leaves than one child can.
   prove has_sibling(index, tree_size, level) == (parent_size > u64(1) << level) by bits
+
+  // It covers at most twice that many.
   prove parent_size <= 2 * (u64(1) << level) by bits
+
+  // So the RFC splits it between the two children.
   if parent_size > u64(1) << level { split_at_level(parent_size, level) }
 }
 

@@ -21,8 +21,7 @@ pub fn fetch_roots<E>(proofs: [Proof], root_of: readonly fn(u64) -> Hash? fails 
   }
 
   var roots = Roots()
-  for at, proof in proofs {
-    invariant has_roots_for(proofs[..at], roots)
+  for proof in proofs {
     invariant every tree_size, root in roots { root_of(tree_size) returns found and found == root }
 
     if not roots.has(proof.tree_size) and shape_fault(proof) is none {

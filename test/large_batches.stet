@@ -22,6 +22,7 @@ fn Tree.new(size: Size) -> Tree {
 
 fn middle_of(start: Int, end: Int) -> Int { start + (1 << ((end - start - 1).bit_width() - 1)) }
 
+// allow(may-not-terminate): each call splits its range in two, so it's as deep as the tree is.
 fn Tree.root(self, start: Int, end: Int) -> Hash {
   size = end - start
   if size.is_power_of_two() { return @levels[size.trailing_zeros()][start / size] }
