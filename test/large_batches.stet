@@ -1,55 +1,12 @@
 // Checks large batches, friendly and hostile, and times each against checking its proofs one by
 // one.
 
-import inclusion { Hash, Proof, hash_children, hash_leaf, verify, verify_batch }
+import inclusion { Proof, verify, verify_batch }
 import random
+import ../bench/logs { Tree, forge }
 
 const log_size = 1_000_003
 const batch_size = 20_000
-
-// The roots of a log's complete subtrees, by level.
-type Tree { levels: List<List<Hash>> }
-
-fn Tree.new(size: Size) -> Tree {
-  var levels: List<List<Hash>> = [List.filled_by(size, at => hash_leaf("entry {at}"))]
-  while levels.last() is some(below) and below.size > 1 {
-    above = List.filled_by(below.size / 2, at => hash_children(below[2 * at], below[2 * at + 1]))
-    levels.push(above)
-  }
-
-  Tree { levels }
-}
-
-fn middle_of(start: Int, end: Int) -> Int { start + (1 << ((end - start - 1).bit_width() - 1)) }
-
-// allow(may-not-terminate): each call splits its range in two, so it's as deep as the tree is.
-fn Tree.root(self, start: Int, end: Int) -> Hash {
-  size = end - start
-  if size.is_power_of_two() { return @levels[size.trailing_zeros()][start / size] }
-  middle = middle_of(start, end)
-  hash_children(@root(start, middle), @root(middle, end))
-}
-
-fn Tree.proof(self, index: Int, tree_size: Int) -> Proof {
-  var path = List<Hash>(), start = 0, end = tree_size
-  while end - start > 1 {
-    middle = middle_of(start, end)
-    path.push(if index < middle { @root(middle, end) } else { @root(start, middle) })
-    if index < middle { end = middle } else { start = middle }
-  }
-
-  Proof {
-    index: u64(index),
-    tree_size: u64(tree_size),
-    leaf_hash: @levels[0][index],
-    path: path.reversed(),
-  }
-}
-
-fn forge(take proof: Proof, position: Int, salt: Int) -> Proof {
-  proof.path[position] = hash_leaf("forgery {salt}")
-  proof
-}
 
 data Wrong { batch: Text }
 

@@ -1,0 +1,33 @@
+// Times an auditor's batch, verified 100 times over, and then some tiny batches. The outcomes go to
+// standard output and the times to standard error, so that two builds can be compared.
+
+import codec
+import inclusion { Outcome, verify_batch }
+import ./audits { Audit, log_size }
+import ./logs { Tree }
+
+// Verifies the batch's first `size` proofs again and again, and prints the last round's failures.
+fn time(audit: Audit, size: Size, rounds: Int) {
+  var outcomes = List<Outcome>()
+  start = Clock.monotonic()
+  for _ in 0..rounds {
+    outcomes = verify_batch(audit.proofs[..size], tree_size => audit.heads.get(tree_size))
+  }
+
+  Log.line("a batch of {size}: {(Clock.monotonic() - start) / rounds}")
+  for at, outcome in outcomes {
+    if outcome.verdict != :included { Console.print("proof {at}: {outcome}{evidence(outcome)}") }
+  }
+}
+
+fn evidence(outcome: Outcome) -> Text {
+  :root_mismatch(reached) = outcome.verdict else return ""
+  wrong = outcome.wrong_sibling else return ", reached {codec.hex(reached)}"
+  ", reached {codec.hex(reached)}, expected {codec.hex(wrong.expected)} at level {wrong.level}"
+}
+
+fn main() {
+  audit = Audit.new(Tree.new(log_size))
+  time(audit, audit.proofs.size, rounds: 100)
+  for size in [1, 10, 100, 1000] { time(audit, size, rounds: 10_000 / size) }
+}
