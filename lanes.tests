@@ -1,0 +1,22 @@
+import arrays
+import random
+import sha256
+
+fn check(pairs: [Pair]) {
+  var hashes = List.filled(pairs.size, [u8(0); 32])
+  hash_pairs(pairs, edit hashes)
+  expect hashes == pairs.map(pair => sha256.sha256(concat([[u8(1)], pair])))
+}
+
+test "any number of nodes get the standard library's hashes" {
+  var rng = random.new(1)
+  for count in 0..=3 * lane_count {
+    check(List.filled_by(count, _ => arrays.map([0; 64], _ => u8(rng.below(256)))))
+  }
+}
+
+test "so does every value of the byte that falls in the second block" {
+  check(List.filled_by(256, byte => [u8(byte); 64]))
+}
+
+test "so do generated nodes" (pairs: [Pair; lane_count]) { check(pairs) }
