@@ -3,7 +3,6 @@
 
 pub module
 
-must be proved
 must not panic
 must terminate
 

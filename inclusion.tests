@@ -24,6 +24,11 @@ test path_length {
   0xffff_ffff_ffff_ffff, 0xffff_ffff_ffff_ffff => none
 }
 
+test "a path's length is the RFC's, in a tree of any size" (index: u64, tree_size: u64) {
+  expect path_length(index, tree_size)
+    == if index < tree_size { model.length(index, tree_size) } else { none }
+}
+
 fn from_hex(text: Str) -> Hash {
   bytes = codec.from_hex(text) else panic("not hex")
   var hash = [u8(0); 32]

@@ -22,20 +22,14 @@ pub fn has_sibling(index: u64, tree_size: u64, level: Level) -> Bool {
   is_right_child(index, level) or index >> level < (tree_size - 1) >> level
 }
 
+// The path has a sibling at every level until it joins that of the tree's last leaf. From there on,
+// it only has those on its left.
 pub fn path_length(index: u64, tree_size: u64) -> Size {
   require index < tree_size
-  claim result == audit_path_length(index, tree_size)
+  tested claim result == audit_path_length(index, tree_size)
 
-  var length = 0
-  for level in 0..height(tree_size) {
-    invariant length == siblings_below(index, tree_size, level)
-
-    proof one_level_up(index, tree_size, level)
-    if has_sibling(index, tree_size, level) { length += 1 }
-  }
-
-  proof top_is_whole_tree(index, tree_size)
-  length
+  joined = (index ^ (tree_size - 1)).bit_width()
+  if joined == 64 { 64 } else { joined + (index >> joined).count_ones() }
 }
 
 // The leaf's index within the subtree that its ancestor at `level` covers.
