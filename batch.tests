@@ -45,3 +45,14 @@ test "a batch agrees with the RFC's verifier, and with each proof alone" (
   expect found == proofs.map(proof => model.verdict(proof, model.stored_root(proof.tree_size)))
   expect found == proofs.map(proof => verify(proof, model.stored_root))
 }
+
+test "every outcome is the plain version's" (recipes: List<model.Recipe>) {
+  proofs = recipes.map(model.cook)
+  expect verify_batch(proofs, model.stored_root) == model.outcomes(proofs, model.stored_root)
+}
+
+test "that holds in trees of any size" (seed: u64, count: u8) {
+  model.Batch { proofs, heads } = model.any_batch(seed, count % 32)
+  expect verify_batch(proofs, size => heads.get(size))
+    == model.outcomes(proofs, size => heads.get(size))
+}

@@ -1,7 +1,8 @@
 // A slow, plain log and verifier, written from RFC 9162. They call none of the package's code.
 
+import random
 import sha256
-import ./inclusion { Hash, Proof, Verdict }
+import ./inclusion { Hash, Outcome, Proof, Verdict, WrongSibling }
 
 pub fn leaf(number: Int) -> Hash { sha256.sha256(concat([[u8(0)], "entry {number}"])) }
 
@@ -111,6 +112,41 @@ pub fn confirmed(witness: Proof, suspect: Proof, position: Int) -> Hash? {
   if suspect.index < fork.middle { fork.right } else { fork.left }
 }
 
+// What a whole batch shows. A failed proof is compared with the accepted proof of its tree that's
+// just before it in order of index, and then with the one just after.
+pub fn outcomes(proofs: [Proof], root_of: fn(u64) -> Hash?) -> List<Outcome> {
+  var found = proofs.map(proof => Outcome {
+    verdict: verdict(proof, root_of(proof.tree_size)),
+    wrong_sibling: none,
+  })
+
+  order = List.filled_by(proofs.size, at => at).sorted_by(at => proofs[at].index)
+  for rank, at in order {
+    if found[at].verdict is not :root_mismatch(_) { continue }
+    alike = order.map(
+      other => found[other].verdict is :included and proofs[other].tree_size == proofs[at].tree_size
+    )
+
+    nearest = [alike[..rank].find_last(true), alike[rank..].find(true).map(gap => rank + gap)]
+    wrongs = nearest.filter_map(witness => wrong_sibling(proofs, at, order[try witness]))
+    found[at].wrong_sibling = wrongs.min_by(wrong => wrong.position)
+  }
+
+  found
+}
+
+fn wrong_sibling(proofs: [Proof], suspect: Int, witness: Int) -> WrongSibling? {
+  for position, fork in forks(proofs[suspect]) {
+    expected = confirmed(proofs[witness], proofs[suspect], position) else continue
+    if expected != proofs[suspect].path[position] {
+      level = (fork.middle - fork.start).trailing_zeros()
+      return WrongSibling { position, level, expected, confirmed_by: witness }
+    }
+  }
+
+  none
+}
+
 // Generated batches draw on only a few trees and forgeries, so that their proofs overlap.
 pub table Tree | size: Size {
   single       | 1
@@ -148,5 +184,82 @@ fn damage(edit proof: Proof, how: Damage) {
     :index(index) => proof.index = index % 16
     :shorter => _ = proof.path.pop()
     :longer => proof.path.push(leaf(-2))
+  }
+}
+
+// A log that can be of any size, since it repeats one leaf. These are its complete subtrees' roots.
+// The same hashes turn up at every position, which only their places can tell apart.
+const repeated: List<Hash> = repeated_subtrees()
+
+fn repeated_subtrees() -> List<Hash> {
+  var roots: List<Hash> = [leaf(0)]
+  for level in 0..63 { roots.push(parent(roots[level], roots[level])) }
+  roots
+}
+
+fn repeated_root(size: u64) -> Hash {
+  if size.is_power_of_two() { return repeated[size.trailing_zeros()] }
+  parent(repeated_root(split(size)), repeated_root(size - split(size)))
+}
+
+fn repeated_path(index: u64, size: u64) -> List<Hash> {
+  if size == 1 { return [] }
+  left = split(size)
+  if index < left {
+    repeated_path(index, left) + [repeated_root(size - left)]
+  } else {
+    repeated_path(index - left, size - left) + [repeated_root(left)]
+  }
+}
+
+pub data Batch { proofs: List<Proof>, heads: Map<u64, Hash> }
+
+// Draws a batch from a few nearby sizes of that log, of any magnitude. Its indexes come in clusters
+// of any width, some of its proofs come twice, and some of its roots are missing or wrong.
+pub fn any_batch(seed: u64, count: Size) -> Batch {
+  var rng = random.new(seed), proofs = List<Proof>(), heads = Map<u64, Hash>()
+  largest = any_number(edit rng) | 1
+  sizes = List.filled_by(1 + rng.below(4), _ => largest - any_number(edit rng) % largest)
+  for size in sizes {
+    match rng.below(8) {
+      0 => {}
+      1 => heads[size] = leaf(-1)
+      else => heads[size] = repeated_root(size)
+    }
+  }
+
+  centers = [0, largest - 1, any_number(edit rng)]
+  while proofs.size < count {
+    tree_size = sizes[rng.below(sizes.size)]
+    index = (centers[rng.below(3)] ^ (any_number(edit rng) >> rng.below(64))) % tree_size
+    var proof = Proof {
+      index,
+      tree_size,
+      leaf_hash: leaf(0),
+      path: repeated_path(index, tree_size),
+    }
+
+    for _ in 0..2 { damage(edit proof, any_damage(edit rng)) }
+    if rng.below(8) == 0 { proofs.push(proof) }
+    proofs.push(proof)
+  }
+
+  rng.shuffle(edit proofs)
+  Batch { proofs, heads }
+}
+
+// Each width is as likely as any other, except that the full 64 bits are favored.
+fn any_number(edit rng: random.Rng) -> u64 {
+  bits = (u64(rng.below(1 << 32)) << 32) | u64(rng.below(1 << 32))
+  if rng.below(8) == 0 { bits } else { bits >> rng.below(64) }
+}
+
+fn any_damage(edit rng: random.Rng) -> Damage {
+  match rng.below(24) {
+    0..=2 => :sibling(u8(rng.below(256)), rng.below(2) == 0)
+    3 => :entry(rng.below(2) == 0)
+    4 => :index(u8(rng.below(256)))
+    5 => if rng.below(2) == 0 { :shorter } else { :longer }
+    else => :intact
   }
 }
