@@ -1,12 +1,11 @@
 // Checks a batch of proofs.
 
-import ./hashing
-import ./inquiry { Inquiry }
-import ./node_cache { NodeCache }
+import ./climbing { Climb, Leaf }
+import ./inquiry { Inquiry, Mismatch }
 import ./paths { Proof }
-import ./roots { Roots, has_roots_for, root_for }
+import ./roots { Roots }
 import ./siblings { WrongSibling, contradicts }
-import ./verdicts { Verdict, compare_roots, is_verdict_of, shape_fault }
+import ./verdicts { Verdict, shape_fault }
 
 // What a batch shows about one of its proofs. The verdict is the one that the proof gets alone. A
 // root mismatch also names a sibling, if an accepted proof in the batch contradicts one.
@@ -31,67 +30,57 @@ pub spec fn blames_fairly(outcomes: [Outcome], proofs: [Proof]) -> Bool {
   }
 }
 
-pub fn check(proofs: [Proof], roots: Roots, edit cache: NodeCache) -> List<Outcome> {
-  proved require has_roots_for(proofs, roots)
-  claim result.size == proofs.size
-  claim every at, proof in proofs {
-    is_verdict_of(result[at].verdict, proof, root_for(proof, roots))
+// Returns the proofs that have to be hashed, which are the well-formed ones that have a root.
+pub fn leaves_to_climb(proofs: [Proof], roots: Roots) -> List<Leaf> {
+  var leaves = List<Leaf>()
+  leaves.reserve_exact(proofs.size)
+  for at, proof in proofs {
+    if refusal(proof, roots) is none { leaves.push(Leaf { index: proof.index, at }) }
   }
 
-  claim blames_fairly(result, proofs)
-
-  // Each of these is overwritten. Until then it's a refusal.
-  var found = List.filled(proofs.size, Verdict.missing_root)
-  var inquiry = Inquiry.new()
-  order = in_order_of_index(proofs)
-  for done, at in order {
-    invariant found.size == proofs.size and inquiry.is_sound(proofs, roots)
-    invariant every i in order[..done] {
-      is_verdict_of(found[i], proofs[i], root_for(proofs[i], roots))
-    }
-
-    found[at] = judge(proofs, roots, at, edit cache, edit inquiry)
-  }
-
-  List.filled_by(proofs.size, at => Outcome {
-    verdict: found[at],
-    wrong_sibling: inquiry.findings.get(at),
-  })
+  leaves
 }
 
-// Returns the proofs' positions in the batch, in the order that the cache needs.
-fn in_order_of_index(proofs: [Proof]) -> List<Size> {
-  claim every at in result { at < proofs.size }
-  claim every at in 0..proofs.size { result.has(at) }
-
-  var keyed = List.filled_by(proofs.size, at => (proofs[at].index, Size(at)))
-  keyed.sort_by(pair => pair.0)
-  keyed.map(pair => pair.1)
-}
-
-fn judge(
-  proofs: [Proof],
-  roots: Roots,
-  at: Size,
-  edit cache: NodeCache,
-  edit inquiry: Inquiry,
-) -> Verdict {
-  proved require at < proofs.size and has_roots_for(proofs, roots)
-  proved require inquiry.is_sound(proofs, roots)
-  claim is_verdict_of(result, proofs[at], root_for(proofs[at], roots))
-  claim inquiry.is_sound(proofs, roots)
-  claim if not proofs[at].is_well_formed() { hashing.hash_children never called }
-
-  proof = proofs[at]
+fn refusal(proof: Proof, roots: Roots) -> Verdict? {
   if shape_fault(proof) is some(fault) { return fault }
-  root = roots[proof.tree_size] else return :missing_root
-  ancestors = cache.climb(proof)
-  verdict = compare_roots(ancestors[ancestors.size - 1], root)
-  if verdict is :included {
-    inquiry.add_witness(proofs, proof_only(roots), at, ancestors)
-  } else {
-    inquiry.add_suspect(proofs, proof_only(roots), at)
+  if roots[proof.tree_size] is none { :missing_root } else { none }
+}
+
+pub fn outcomes(proofs: [Proof], roots: Roots, climb: Climb) -> List<Outcome> {
+  // A proof that climbed is included unless it's in one of the mismatches.
+  var found = proofs.map(proof => Outcome {
+    verdict: refusal(proof, roots) else :included,
+    wrong_sibling: none,
+  })
+
+  inquiry = Inquiry.new(climb, roots)
+  for mismatch in inquiry.mismatches {
+    if mismatch.first == mismatch.last {
+      found[mismatch.first] = rejection(proofs, mismatch.first, mismatch, inquiry)
+    }
   }
 
-  verdict
+  // A longer run only knows its two ends, so the proofs in it have to be searched for.
+  runs = inquiry.mismatches.filter(mismatch => mismatch.first != mismatch.last)
+  if runs.is_empty() { return found }
+  for at, edit outcome in found {
+    if outcome.verdict is :included and run_with(proofs, at, runs) is some(run) {
+      outcome = rejection(proofs, at, run, inquiry)
+    }
+  }
+
+  found
+}
+
+fn run_with(proofs: [Proof], at: Size, runs: [Mismatch]) -> Mismatch? {
+  rank = climbing.rank(proofs, at)
+  run = try runs.get(runs.partition_point(each => climbing.rank(proofs, each.last) < rank))
+  if climbing.rank(proofs, run.first) <= rank { run } else { none }
+}
+
+fn rejection(proofs: [Proof], at: Size, mismatch: Mismatch, inquiry: Inquiry) -> Outcome {
+  Outcome {
+    verdict: :root_mismatch(mismatch.reached),
+    wrong_sibling: inquiry.blame(proofs, at, mismatch),
+  }
 }

@@ -7,9 +7,9 @@ must not panic
 must terminate
 
 import ./batch
+import ./climbing
 import ./hashing
 import ./levels
-import ./node_cache { NodeCache }
 import ./paths
 import ./rfc9162 { audit_path_length }
 import ./roots { fetch_roots }
@@ -42,7 +42,7 @@ pub fn verify<E>(proof: Proof, root_of: readonly fn(u64) -> Hash? fails E) -> Ve
 // and is asked once for each tree size that a well-formed proof has.
 pub fn verify_batch<E>(proofs: [Proof], root_of: readonly fn(u64) -> Hash? fails E) -> List<Outcome>
     fails E {
-  claim if succeeds {
+  tested claim if succeeds {
     result.size == proofs.size and every at, proof in proofs {
       if proof.is_well_formed() {
         root_of(proof.tree_size) returns root and is_verdict_of(result[at].verdict, proof, root)
@@ -52,12 +52,14 @@ pub fn verify_batch<E>(proofs: [Proof], root_of: readonly fn(u64) -> Hash? fails
     }
   }
 
-  claim if succeeds { batch.blames_fairly(result, proofs) }
-  claim if not proofs.any(proof => proof.is_well_formed()) { hashing.hash_children never called }
+  tested claim if succeeds { batch.blames_fairly(result, proofs) }
+  tested claim if not proofs.any(proof => proof.is_well_formed()) {
+    hashing.hash_children never called
+  }
 
   roots = fetch_roots(proofs, root_of)
-  var cache = NodeCache.new()
-  batch.check(proofs, roots, edit cache)
+  var leaves = batch.leaves_to_climb(proofs, roots)
+  batch.outcomes(proofs, roots, climbing.climb(proofs, edit leaves, climbing.default_group_size))
 }
 
 // Returns the hash of the leaf that holds a log's entry.

@@ -95,6 +95,20 @@ test "a path is followed as in the RFC, in a tree of any size" (index: u64, tree
   expect verify(proof, _ => model.leaf(-2)) == model.verdict(proof, model.leaf(-2))
 }
 
+test "a batch has an outcome for each proof, in order" {
+  tree = model.leaves(2)
+  honest = model.honest_proof(0, tree)
+  forged = Proof { ..model.honest_proof(1, tree), path: [model.leaf(-1)] }
+  expect verify_batch([forged, Proof { ..honest, index: 2 }, honest], model.stored_root) == [
+    Outcome {
+      verdict: :root_mismatch(hash_children(model.leaf(-1), tree[1])),
+      wrong_sibling: WrongSibling { position: 0, level: 0, expected: tree[0], confirmed_by: 2 },
+    },
+    Outcome { verdict: :index_out_of_range, wrong_sibling: none },
+    Outcome { verdict: :included, wrong_sibling: none },
+  ]
+}
+
 data StoreIsDown {}
 
 fn broken_lookup(_tree_size: u64) -> Hash? { fail StoreIsDown {} }

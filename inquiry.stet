@@ -1,119 +1,65 @@
-// Pins each root mismatch to a sibling, where an accepted proof contradicts one.
+// Settles the proofs that led to the wrong root, and pins each to a sibling, where an accepted
+// proof contradicts one.
 //
-// Proofs are added in order of index. The closer two leaves are, the lower their paths meet, so
-// the accepted proofs just before and just after a suspect confirm every sibling of it that any
-// accepted proof does. It's compared with only those two.
+// The closer two leaves are, the lower their paths meet. So the accepted proofs just before and
+// just after a suspect, in order of index, confirm every sibling of it that any accepted proof
+// does. It's compared with only those two.
 
-import ./hashing { Hash }
+import ./climbing { Climb, Climber }
+import ./hashing { Hash, same_hash }
+import ./levels { Level }
 import ./paths { Proof }
-import ./roots { Roots, root_for }
-import ./siblings { WrongSibling, contradicts, first_wrong_sibling }
+import ./roots { Roots }
+import ./siblings { WrongSibling, first_wrong_sibling }
 
-// A proof is named by its place in the batch.
+// A run of proofs that all led to the same wrong root, and the accepted proofs on either side of
+// it. A proof is named by its place in the batch.
+pub data Mismatch { first: Size, last: Size, reached: Hash, before: Size?, after: Size? = none }
+
 pub type Inquiry {
-  witnesses: Map<u64, Witness>,    // The latest accepted proof of each tree size.
-  suspects: Map<u64, List<Size>>,  // The mismatches of that size that have come since.
-  pub readonly findings: Findings,
+  pub readonly mismatches: List<Mismatch>,  // These are in the order that the proofs climbed in.
+  ancestors: Map<(Size, Level), Hash>,      // The witnesses' nodes, by place and level.
 }
 
-type Witness { at: Size, ancestors: List<Hash> }
-
-pub type Findings = Map<Size, WrongSibling>
-
-pub fn Inquiry.new() -> Inquiry {
-  Inquiry { witnesses: Map(), suspects: Map(), findings: Map() }
-}
-
-// Adds a proof that was accepted, with the nodes that it climbed through.
-pub fn Inquiry.add_witness(
-  edit self,
-  proofs: [Proof],
-  roots: ProofOnly<Roots>,
-  at: Size,
-  take ancestors: List<Hash>,
-) {
-  proved require @is_sound(proofs, roots)
-  proved require is_accepted(proofs, roots, at) and proofs[at].has_ancestors(ancestors)
-  claim @is_sound(proofs, roots)
-
-  tree_size = proofs[at].tree_size
-  witness = Witness { at, ancestors }
-  if @suspects.swap_remove(tree_size) is some(waiting) {
-    for suspect in waiting {
-      invariant are_sound(@findings, proofs, roots)
-
-      examine(edit @findings, proofs, roots, suspect, witness)
-    }
-  }
-
-  @witnesses[tree_size] = witness
-}
-
-// Adds a proof that led to the wrong root.
-pub fn Inquiry.add_suspect(edit self, proofs: [Proof], roots: ProofOnly<Roots>, at: Size) {
-  proved require @is_sound(proofs, roots) and is_mismatch(proofs, roots, at)
-  claim @is_sound(proofs, roots)
-
-  tree_size = proofs[at].tree_size
-  if @witnesses.get(tree_size) is some(witness) {
-    examine(edit @findings, proofs, roots, at, witness)
-  }
-
-  @suspects.get_or_insert(tree_size, []).push(at)
-}
-
-// Records the sibling that the witness contradicts, unless one as low has been found already.
-fn examine(
-  edit findings: Findings,
-  proofs: [Proof],
-  roots: ProofOnly<Roots>,
-  suspect: Size,
-  witness: Witness,
-) {
-  proved require are_sound(findings, proofs, roots) and is_mismatch(proofs, roots, suspect)
-  proved require witness.is_sound(proofs, roots, proofs[suspect].tree_size)
-  claim are_sound(findings, proofs, roots)
-
-  wrong = first_wrong_sibling(proofs[suspect], proofs[witness.at], witness.ancestors, witness.at)
-    else return
-  if findings.get(suspect) is some(earlier) and earlier.level <= wrong.level { return }
-  findings[suspect] = wrong
-}
-
-pub spec fn is_accepted(proofs: [Proof], roots: Roots, at: Int) -> Bool {
-  0 <= at < proofs.size
-    and proofs[at].is_well_formed()
-    and root_for(proofs[at], roots) is some(root)
-    and root == proofs[at].root()
-}
-
-pub spec fn is_mismatch(proofs: [Proof], roots: Roots, at: Int) -> Bool {
-  0 <= at < proofs.size
-    and proofs[at].is_well_formed()
-    and root_for(proofs[at], roots) is some(root)
-    and root != proofs[at].root()
-}
-
-pub spec fn are_sound(findings: Findings, proofs: [Proof], roots: Roots) -> Bool {
-  every at, wrong in findings {
-    is_mismatch(proofs, roots, at)
-      and is_accepted(proofs, roots, wrong.confirmed_by)
-      and contradicts(proofs[wrong.confirmed_by], proofs[at], wrong)
-  }
-}
-
-spec fn Witness.is_sound(self, proofs: [Proof], roots: Roots, tree_size: u64) -> Bool {
-  is_accepted(proofs, roots, @at)
-    and proofs[@at].tree_size == tree_size
-    and proofs[@at].has_ancestors(@ancestors)
-}
-
-pub spec fn Inquiry.is_sound(self, proofs: [Proof], roots: Roots) -> Bool {
-  are_sound(@findings, proofs, roots)
-    and (every tree_size, witness in @witnesses { witness.is_sound(proofs, roots, tree_size) })
-    and every tree_size, waiting in @suspects {
-      every at in waiting {
-        is_mismatch(proofs, roots, at) and proofs[at].tree_size == tree_size
+pub fn Inquiry.new(climb: Climb, roots: Roots) -> Inquiry {
+  var mismatches = List<Mismatch>(), witnesses = Set<Size>()
+  for tree in climb.climbers.chunks_by(climber => climber.tree_size) {
+    root = roots[tree[0].tree_size] else panic("only proofs that have a root climb")
+    var before: Size? = none, waiting = mismatches.size
+    for Climber { first, last, node, .. } in tree {
+      if same_hash(node, root) {
+        for edit mismatch in mismatches[waiting..] { mismatch.after = first }
+        if waiting < mismatches.size { witnesses.add(first) }
+        (before, waiting) = (last, mismatches.size)
+      } else {
+        mismatches.push(Mismatch { first, last, reached: node, before })
+        if before is some(witness) { witnesses.add(witness) }
       }
     }
+  }
+
+  var ancestors = Map<(Size, Level), Hash>()
+  for ancestor in climb.ancestors {
+    if witnesses.has(ancestor.at) { ancestors[(ancestor.at, ancestor.level)] = ancestor.hash }
+  }
+
+  Inquiry { mismatches, ancestors }
+}
+
+// Returns the lowest sibling that either witness contradicts, in one of a mismatch's proofs.
+pub fn Inquiry.blame(self, proofs: [Proof], suspect: Size, mismatch: Mismatch) -> WrongSibling? {
+  later = @examine(proofs, suspect, mismatch.after)
+  earlier = @examine(proofs, suspect, mismatch.before) else return later
+  if later is some(wrong) and wrong.level < earlier.level { wrong } else { earlier }
+}
+
+fn Inquiry.examine(self, proofs: [Proof], suspect: Size, witness: Size?) -> WrongSibling? {
+  at = try witness
+  branch = if levels.fork(proofs[suspect].index, proofs[at].index) is some(level) {
+    @ancestors[(at, level)]
+  } else {
+    proofs[at].leaf_hash
+  }
+
+  first_wrong_sibling(proofs[suspect], proofs[at], branch, at)
 }

@@ -22,6 +22,11 @@ pub fn has_sibling(index: u64, tree_size: u64, level: Level) -> Bool {
   is_right_child(index, level) or index >> level < (tree_size - 1) >> level
 }
 
+// The highest level at which two leaves are under different nodes, which are then siblings.
+pub fn fork(index: u64, other_index: u64) -> Level? {
+  Level.of((index ^ other_index).bit_width() - 1)
+}
+
 // The path has a sibling at every level until it joins that of the tree's last leaf. From there on,
 // it only has those on its left.
 pub fn path_length(index: u64, tree_size: u64) -> Size {

@@ -58,12 +58,6 @@ internal spec fn Proof.ancestor(self, level: Int) -> [u8] {
   )
 }
 
-internal spec fn Proof.has_ancestors(self, nodes: [Hash]) -> Bool {
-  @is_well_formed()
-    and nodes.size == height(@tree_size) + 1
-    and every level in 0..nodes.size { nodes[level] == @ancestor(level) }
-}
-
 internal proof fn Proof.climbing_step(self, level: Level) {
   require @is_well_formed()
 

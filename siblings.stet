@@ -3,6 +3,7 @@
 import ./hashing { Hash, same_hash }
 import ./levels { Level, has_sibling, height }
 import ./paths { Proof }
+import ./verdicts { shape_fault }
 
 // A sibling that disagrees with a node that an accepted proof confirmed.
 pub data WrongSibling {
@@ -31,16 +32,25 @@ pub spec fn contradicts(witness: Proof, suspect: Proof, wrong: WrongSibling) -> 
     }
 }
 
-// Returns the lowest of the suspect's siblings that the witness has another hash for.
+spec fn is_branch(branch: Hash, witness: Proof, suspect: Proof) -> Bool {
+  require witness.is_well_formed()
+
+  every level in 0..64 {
+    if witness.index >> level == (suspect.index >> level) ^ 1 { branch == witness.ancestor(level) }
+  }
+}
+
+// Returns the lowest of the suspect's siblings that the witness has another hash for. `branch` is
+// the node that the witness climbs through just before their paths meet.
 pub fn first_wrong_sibling(
   suspect: Proof,
   witness: Proof,
-  ancestors: [Hash],
+  branch: Hash,
   confirmed_by: Size,
 ) -> WrongSibling? {
-  proved require suspect.is_well_formed() and suspect.tree_size == witness.tree_size
-  proved require witness.has_ancestors(ancestors)
-  claim if result is some(wrong) {
+  require suspect.tree_size == witness.tree_size
+  require shape_fault(suspect) is none, shape_fault(witness) is none
+  claim if result is some(wrong) and is_branch(branch, witness, suspect) {
     wrong.confirmed_by == confirmed_by and contradicts(witness, suspect, wrong)
   }
 
@@ -55,7 +65,7 @@ pub fn first_wrong_sibling(
       confirmed: Hash? = if witness.index >> level == suspect.index >> level {
         witness.path[witness_position]  // The two paths have already met.
       } else if witness.index >> level == (suspect.index >> level) ^ 1 {
-        ancestors[level]  // They meet just above this level.
+        branch  // They meet just above this level.
       } else {
         none
       }

@@ -1,13 +1,14 @@
 import ./model
-import ./node_cache { NodeCache }
 
 // Forges these siblings of leaf 4 in a tree of 13, and compares that proof with an honest one.
 fn compare(forged: [Int], witness_index: Int) -> WrongSibling? {
   tree = model.leaves(13)
-  var suspect = model.honest_proof(4, tree), cache = NodeCache.new()
+  var suspect = model.honest_proof(4, tree)
   for position in forged { suspect.path[position] = model.leaf(-1) }
   witness = model.honest_proof(witness_index, tree)
-  first_wrong_sibling(suspect, witness, cache.climb(witness), 7)
+  level = levels.fork(4, u64(witness_index)) else 0
+  start = witness_index.round_down(1 << level)
+  first_wrong_sibling(suspect, witness, model.root(tree[start..min(start + (1 << level), 13)]), 7)
 }
 
 test "a sibling is checked against the node that the witness climbs through" {

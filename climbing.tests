@@ -3,9 +3,8 @@ import ./model
 import ./roots { fetch_roots }
 
 fn hashes_for(proofs: [Proof]) -> Int {
-  var cache = NodeCache.new()
-  _ = batch.check(proofs, fetch_roots(proofs, model.stored_root), edit cache)
-  cache.slots.sum(slot => slot.hashed)
+  var leaves = batch.leaves_to_climb(proofs, fetch_roots(proofs, model.stored_root))
+  climb(proofs, edit leaves, each(1, 4, default_group_size)).hashed
 }
 
 test "the proofs for a whole tree hash each of its nodes once, however they're shuffled" {
@@ -38,4 +37,25 @@ test "any batch hashes each distinct node exactly once" (recipes: List<model.Rec
       | :root_mismatch(_)
   )
   expect hashes_for(proofs) == Set.of(climbed.flat_map(model.forks)).size
+}
+
+test "a batch has the plain version's outcomes, however it's split into subtrees" (
+  seed: u64,
+  count: u8,
+  group_size: u8,
+) {
+  model.Batch { proofs, heads } = model.any_batch(seed, count % 32)
+  roots = fetch_roots(proofs, size => heads.get(size))
+  var leaves = batch.leaves_to_climb(proofs, roots)
+  expect batch.outcomes(proofs, roots, climb(proofs, edit leaves, group_size % 8))
+    == model.outcomes(proofs, size => heads.get(size))
+}
+
+test "honest neighbors join up, and a forged proof only parts the two beside it" {
+  tree = model.leaves(13)
+  var proofs = List.filled_by(13, index => model.honest_proof(index, tree))
+  proofs[6].path[2] = model.leaf(-1)
+  var leaves = batch.leaves_to_climb(proofs, fetch_roots(proofs, model.stored_root))
+  climbers = climb(proofs, edit leaves, each(1, default_group_size)).climbers
+  expect climbers.map(climber => (climber.first, climber.last)) == [(0, 5), (6, 6), (7, 12)]
 }
