@@ -1,8 +1,8 @@
 // Climbs all of a batch's proofs together, a level at a time, so that each level's nodes can be
 // hashed side by side. A large batch is split by subtree, which keeps the work in the CPU's cache.
 
-import ./hashing { Hash, same_hash }
-import ./levels { Level, has_sibling, is_right_child }
+import ./hashing { Hash }
+import ./levels { Level, is_right_child }
 import ./parents { Parents }
 import ./paths { Proof }
 
@@ -16,11 +16,18 @@ pub data Climber {
   tree_size: u64,
   first: Size,  // The places in the batch of the run's first and last proofs.
   last: Size,
-  index: u64,     // The last proof's index.
-  node: Hash,     // The node that they've reached.
-  used: Size,     // How much of the first proof's path it took to get there.
-  parent: Size?,  // The next node's number, while that waits to be hashed.
+  node: Hash,  // The node that they've reached.
+  seam: Seam,
 }
+
+// How a climber's first proof compares with the proof before it.
+pub data Seam {
+  level: Int = 64,  // The lowest level at which they have one parent, if they're in one tree.
+  can_join: Bool = false,  // Whether their siblings above that level are the same.
+}
+
+// The part of a climber's way that's still to come.
+type Route { index: u64, last_index: u64, path: [Hash] }
 
 // A node that a proof climbed through. One is kept only where a neighbor couldn't join that proof,
 // since only there can it be needed to blame a sibling.
@@ -54,7 +61,7 @@ fn climb_subtree(proofs: [Proof], edit leaves: [Leaf], top: Int, group_size: Siz
   middle = partition(edit leaves, level)
   left = climb_subtree(proofs, edit leaves[..middle], level, group_size)
   right = climb_subtree(proofs, edit leaves[middle..], level, group_size)
-  climb_levels(proofs, merge(left, right), level, top)
+  climb_levels(proofs, merge(proofs, left, right), level, top)
 }
 
 // Returns the highest level at which the leaves are under different nodes.
@@ -83,107 +90,140 @@ fn start(proofs: [Proof], leaves: [Leaf]) -> Climb {
   var order = leaves.map(leaf => rank(proofs, leaf.at))
   order.sort()
   Climb {
-    climbers: order.map(((tree_size, index, at)) => {
-      path = proofs[at].path
-      for position in 0..path.size by 2 { path.prefetch(position) }
-      Climber {
-        tree_size,
-        first: at,
-        last: at,
-        index,
-        node: proofs[at].leaf_hash,
-        used: 0,
-        parent: none,
+    climbers: List.filled_by(order.size, number => {
+      if order.get(number + 4) is some(ahead) {
+        path = proofs[ahead.2].path
+        for position in 0..path.size by 2 { path.prefetch(position) }
+        path.prefetch(path.size - 1)
       }
+
+      (tree_size, _, at) = order[number]
+      seam = if number == 0 { Seam {} } else { Seam.new(proofs[order[number - 1].2], proofs[at]) }
+      Climber { tree_size, first: at, last: at, node: proofs[at].leaf_hash, seam }
     }),
   }
 }
 
+inline fn Seam.new(before: Proof, after: Proof) -> Seam {
+  if before.tree_size != after.tree_size { return Seam {} }
+  level = levels.fork(before.index, after.index) else 0
+  above = levels.siblings_from(after.index, after.tree_size, level + 1)
+  Seam { level, can_join: same_hashes(before.path.last_items(above), after.path.last_items(above)) }
+}
+
 // Puts the climbers of two neighboring subtrees in one order.
-fn merge(take left: Climb, take right: Climb) -> Climb {
+fn merge(proofs: [Proof], take left: Climb, take right: Climb) -> Climb {
   var climbers = List<Climber>(), next: Size = 0
   climbers.reserve_exact(left.climbers.size + right.climbers.size)
-  for climber in left.climbers {
-    while next < right.climbers.size and right.climbers[next].tree_size < climber.tree_size {
-      climbers.push(right.climbers[next])
+  for edit climber in right.climbers {
+    while next < left.climbers.size and left.climbers[next].tree_size <= climber.tree_size {
+      climbers.push(left.climbers[next])
       next += 1
+    }
+
+    if climber.seam.level == 64
+        and climbers.last() is some(before)
+        and before.tree_size == climber.tree_size {
+      climber.seam = Seam.new(proofs[before.last], proofs[climber.first])
     }
 
     climbers.push(climber)
   }
 
-  climbers.extend(right.climbers[next..])
+  climbers.extend(left.climbers[next..])
   left.ancestors.append(take right.ancestors)
   Climb { climbers, ancestors: take left.ancestors, hashed: left.hashed + right.hashed }
 }
 
 fn climb_levels(proofs: [Proof], take climb: Climb, bottom: Level, top: Int) -> Climb {
   tallest = climb.climbers.last() else return climb
-  end = min(top, levels.height(tallest.tree_size))
-  var parents = Parents.new(climb.climbers.size)
-  for level in bottom..end {
-    parents.start_level(climb.climbers.size)
-    climb.find_parents(proofs, level, edit parents)
-    parents.hash_all()
-    climb.hashed += parents.count
-    for edit climber in climb.climbers {
-      if climber.parent is some(number) { climber.node = parents.hashes[number] }
-    }
+  var routes = climb.climbers.map(climber => Route.new(proofs[climber.first], bottom))
+  var parents = Parents.new(climb.climbers.map(climber => climber.node))
+  var leaders: List<Size> = List.filled_by(routes.size, number => number)
+  for level in bottom..min(top, levels.height(tallest.tree_size)) {
+    pair_with_siblings(leaders, level, edit routes, edit parents)
+    climb.hashed += parents.climb()
+    climb.join(proofs, edit leaders, level, routes, parents)
   }
 
-  climb
+  climbers = List.filled_by(leaders.size, at => {
+    end = leaders.get(at + 1) else routes.size
+    Climber {
+      ..climb.climbers[leaders[at]],
+      last: climb.climbers[end - 1].last,
+      node: parents.node(leaders[at]),
+    }
+  })
+
+  Climb { ..climb, climbers }
 }
 
-// Gives each climber its parent, and joins the ones that can no longer differ.
-fn Climb.find_parents(edit self, proofs: [Proof], level: Level, edit parents: Parents) {
-  var kept: Size = 0
-  for at in 0..@climbers.size {
-    var climber = @climbers[at]
-    climber.parent = none
-    if has_sibling(climber.index, climber.tree_size, level) {
-      path = proofs[climber.first].path
-      climber.parent = parents.add(climber.index >> level, climber.node, path[climber.used])
-      climber.used += 1
-      if kept > 0 and meet(@climbers[kept - 1], climber, level) {
-        edit before = @climbers[kept - 1]
-        if before.parent == climber.parent
-            and same_hashes(proofs[before.first].path[before.used..], path[climber.used..]) {
-          (before.last, before.index, before.node) = (climber.last, climber.index, climber.node)
-          continue
-        }
+inline fn Route.new(proof: Proof, level: Level) -> Route {
+  path = proof.path.last_items(levels.siblings_from(proof.index, proof.tree_size, level))
+  path.prefetch(0)
+  Route { index: proof.index, last_index: proof.tree_size - 1, path }
+}
 
-        keep_ancestors(edit @ancestors, before, climber, level)
+inline fn Route.has_sibling(self, level: Level) -> Bool {
+  ((@index >> level) ^ 1) <= @last_index >> level
+}
+
+fn pair_with_siblings(leaders: [Size], level: Level, edit routes: [Route], edit parents: Parents) {
+  for number in leaders {
+    edit route = routes[number]
+    if route.has_sibling(level) {
+      parents.pair(number, route.index >> level, route.path[0])
+      route.path = route.path[1..]
+    } else {
+      parents.carry(number)
+    }
+  }
+}
+
+// Drops each leader that can no longer differ from the one before it.
+fn Climb.join(
+  edit self,
+  proofs: [Proof],
+  edit leaders: List<Size>,
+  level: Level,
+  routes: [Route],
+  parents: Parents,
+) {
+  var kept: Size = 1, before = leaders[0]
+  for at in 1..leaders.size {
+    number = leaders[at]
+    seam = @climbers[number].seam
+    meets = seam.level <= level
+    joins = meets & seam.can_join & parents.is_shared(before, number)
+    if meets != joins and routes[number].has_sibling(level) {
+      // A left child is the sibling of the proofs after it, and a right child of those before it.
+      (last, first) = (@climbers[number - 1].last, @climbers[number].first)
+      if not is_right_child(proofs[last].index, level) {
+        @ancestors.push(Ancestor { at: last, level, hash: parents.child(before, is_right: false) })
+      }
+
+      if is_right_child(proofs[first].index, level) {
+        @ancestors.push(Ancestor { at: first, level, hash: parents.child(number, is_right: true) })
       }
     }
 
-    @climbers[kept] = climber
-    kept += 1
+    leaders[kept] = number
+    kept += Int(not joins)
+    before = number
   }
 
-  @climbers.truncate(kept)
+  leaders.truncate(kept)
 }
 
-// Whether the two are in the same tree, and their next nodes are in the same place.
-inline fn meet(before: Climber, after: Climber, level: Level) -> Bool {
-  (before.tree_size == after.tree_size) & ((before.index ^ after.index) >> level < 2)
-}
+inline fn same_hashes(a: [Hash], b: [Hash]) -> Bool {
+  require a.size == b.size
 
-// A left child is the sibling of the proofs after it, and a right child of those before it.
-fn keep_ancestors(edit ancestors: List<Ancestor>, before: Climber, after: Climber, level: Level) {
-  if not is_right_child(before.index, level) {
-    ancestors.push(Ancestor { at: before.last, level, hash: before.node })
-  }
-
-  if is_right_child(after.index, level) {
-    ancestors.push(Ancestor { at: after.first, level, hash: after.node })
-  }
-}
-
-fn same_hashes(a: [Hash], b: [Hash]) -> Bool {
-  if a.size != b.size { return false }
+  var difference = [u64(0); 4]
   for at, hash in a {
-    if not same_hash(hash, b[at]) { return false }
+    for word in 0..4 {
+      difference[word] |= hash.load_le64(8 * word) ^ b[at].load_le64(8 * word)
+    }
   }
 
-  true
+  (difference[0] | difference[1] | difference[2] | difference[3]) == 0
 }

@@ -30,25 +30,21 @@ const round_constants: [u32; 64] = [
   0x748f82ee, 0x78a5636f, 0x84c87814, 0x8cc70208, 0x90befffa, 0xa4506ceb, 0xbef9a3f7, 0xc67178f2,
 ]
 
-// Sets each hash to that of the node whose children are in the same place of `pairs`.
-pub fn hash_pairs(pairs: [Pair], edit hashes: [Hash]) {
+// For each of the chosen places, sets the hash there to that of the node which has the pair there.
+pub fn hash_pairs(pairs: [Pair], chosen: [Size], edit hashes: [Hash]) {
   require hashes.size == pairs.size
-  tested claim every at, pair in pairs { hashes[at] == hashing.node_hash(pair[..32], pair[32..]) }
-
-  var done: Size = 0
-  while done + lane_count <= pairs.size {
-    hash_lanes(pairs[done..done + lane_count], edit hashes[done..done + lane_count])
-    done += lane_count
+  tested claim every at in chosen {
+    hashes[at] == hashing.node_hash(pairs[at][..32], pairs[at][32..])
   }
 
-  rest = pairs.size - done
-  if rest < fewest_for_lanes {
-    for at in done..pairs.size { hashes[at] = hash_alone(pairs[at]) }
-  } else {
-    var padded = [[u8(0); 64]; lane_count], padded_hashes = [[u8(0); 32]; lane_count]
-    padded[..rest].copy_from(pairs[done..])
-    hash_lanes(padded, edit padded_hashes)
-    hashes[done..].copy_from(padded_hashes[..rest])
+  for places in chosen.chunks(lane_count) {
+    if places.size < fewest_for_lanes {
+      for at in places { hashes[at] = hash_alone(pairs[at]) }
+    } else {
+      var padded: [Size; lane_count] = [places[0]; lane_count]
+      padded[..places.size].copy_from(places)
+      hash_lanes(pairs, padded, edit hashes)
+    }
   }
 }
 
@@ -59,15 +55,14 @@ fn hash_alone(pair: Pair) -> Hash {
   hash_children(left, right)
 }
 
-simd fn hash_lanes(pairs: [Pair], edit hashes: [Hash]) {
-  require pairs.size == lane_count, hashes.size == lane_count
-
+simd fn hash_lanes(pairs: [Pair], places: [Size; lane_count], edit hashes: [Hash]) {
   simd512.enable()
 
   // This starts with a row for each pair. Four shuffles transpose it, to a row for each word.
   var words = [[u32(0); lane_count]; 16]
   for lane in 0..lane_count {
-    for word in 0..16 { words[lane][word] = pairs[lane].load_be32(4 * word) }
+    pair = pairs[places[lane]]
+    for word in 0..16 { words[lane][word] = pair.load_be32(4 * word) }
   }
 
   for _ in 0..4 { shuffle(edit words) }
@@ -96,9 +91,9 @@ simd fn hash_lanes(pairs: [Pair], edit hashes: [Hash]) {
   // Three shuffles leave two whole hashes in each row.
   for _ in 0..3 { shuffle(edit state) }
   for row in 0..8 {
-    for word in 0..8 { hashes[2 * row].store_be32(4 * word, state[row][word]) }
-    for word in 0..8 {
-      hashes[2 * row + 1].store_be32(4 * word, state[row][8 + word])
+    for half in 0..2 {
+      edit hash = hashes[places[2 * row + half]]
+      for word in 0..8 { hash.store_be32(4 * word, state[row][8 * half + word]) }
     }
   }
 }

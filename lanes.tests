@@ -4,7 +4,7 @@ import sha256
 
 fn check(pairs: [Pair]) {
   var hashes = List.filled(pairs.size, [u8(0); 32])
-  hash_pairs(pairs, edit hashes)
+  hash_pairs(pairs, List.filled_by(pairs.size, at => pairs.size - 1 - at), edit hashes)
   expect hashes == pairs.map(pair => sha256.sha256(concat([[u8(1)], pair])))
 }
 

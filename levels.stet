@@ -37,6 +37,13 @@ pub fn path_length(index: u64, tree_size: u64) -> Size {
   if joined == 64 { 64 } else { joined + (index >> joined).count_ones() }
 }
 
+// How many of a path's siblings are at this level or above it.
+pub inline fn siblings_from(index: u64, tree_size: u64, level: Int) -> Size {
+  require index < tree_size, 0 <= level <= 64
+
+  if level == 64 { 0 } else { path_length(index >> level, ((tree_size - 1) >> level) + 1) }
+}
+
 // The leaf's index within the subtree that its ancestor at `level` covers.
 pub spec fn index_within(index: u64, level: Int) -> u64 {
   require 0 <= level <= 64

@@ -1,30 +1,45 @@
 import ./hashing { hash_children }
 import ./model
 
-test "a node is the same one from either child, but not in another place" {
+test "a parent is the same one from either child, but not in another place" {
   (left, right) = (model.leaf(0), model.leaf(1))
-  var parents = Parents.new(4)
-  parents.start_level(4)
-  expect parents.add(6, left, right) == 0
-  expect parents.add(7, right, left) == 0
-  expect parents.add(7, left, right) == 1
-  expect parents.add(8, left, right) == 2
+  var parents = Parents.new([left, right, left, left])
+  parents.pair(0, 6, right)
+  parents.pair(1, 7, left)
+  parents.pair(2, 7, right)
+  parents.pair(3, 8, right)
+  expect parents.climb() == 3
+  expect [1, 2, 3].map(other => parents.is_shared(0, other)) == [true, false, false]
+  expect parents.node(1) == hash_children(left, right)
+  expect parents.node(2) == hash_children(right, left)
+}
+
+test "a node that's carried up stays as it was, when the climber that hashed it moves on" {
+  (left, right) = (model.leaf(0), model.leaf(1))
+  var parents = Parents.new([left, left])
+  for climber in 0..2 { parents.pair(climber, 4, right) }
+  expect parents.climb() == 1
+
+  carried = each(0, 1)
+  parents.carry(carried)
+  parents.pair(1 - carried, 2, right)
+  expect parents.climb() == 1
+  expect parents.node(carried) == hash_children(left, right)
+  expect parents.node(1 - carried) == hash_children(hash_children(left, right), right)
 }
 
 test "forgeries that aim at one slot are still told apart, and each is still shared" {
-  forgeries = List.filled_by(3 * most_probes, number => {
+  forgeries = List.filled_by(3 * most_rounds, number => {
     var hash = model.leaf(0)
     hash[31 - number] ^= 1
     hash
   })
 
-  var parents = Parents.new(forgeries.size)
-  for sibling in [model.leaf(1), model.leaf(2)] {
-    parents.start_level(forgeries.size)
-    for number, forgery in forgeries { expect parents.add(0, forgery, sibling) == number }
-    for number, forgery in forgeries { expect parents.add(1, sibling, forgery) == number }
-    expect parents.crowded.size == forgeries.size - most_probes
-    parents.hash_all()
-    expect parents.hashes == forgeries.map(forgery => hash_children(forgery, sibling))
+  nodes = forgeries + forgeries
+  var parents = Parents.new(nodes)
+  for climber in 0..nodes.size { parents.pair(climber, 0, model.leaf(1)) }
+  expect parents.climb() == forgeries.size
+  for climber, node in nodes {
+    expect parents.node(climber) == hash_children(node, model.leaf(1))
   }
 }

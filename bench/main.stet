@@ -9,12 +9,13 @@ import ./logs { Tree }
 // Verifies the batch's first `size` proofs again and again, and prints the last round's failures.
 fn time(audit: Audit, size: Size, rounds: Int) {
   var outcomes = List<Outcome>()
-  start = Clock.monotonic()
-  for _ in 0..rounds {
+  times = List.filled_by(rounds, _ => {
+    start = Clock.monotonic()
     outcomes = verify_batch(audit.proofs[..size], tree_size => audit.heads.get(tree_size))
-  }
+    Clock.monotonic() - start
+  })
 
-  Log.line("a batch of {size}: {(Clock.monotonic() - start) / rounds}")
+  Log.line("a batch of {size}: {times.sum() / rounds}, and {times.min() else 0s} at best")
   for at, outcome in outcomes {
     if outcome.verdict != :included { Console.print("proof {at}: {outcome}{evidence(outcome)}") }
   }
