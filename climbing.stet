@@ -1,6 +1,8 @@
 // Climbs all of a batch's proofs together, a level at a time, so that each level's nodes can be
-// hashed side by side. A large batch is split by subtree, which keeps the work in the CPU's cache.
+// hashed side by side. A large batch is split by subtree, which keeps the work in the CPU's cache
+// and shares it among the cores.
 
+import parallel
 import ./hashing { Hash }
 import ./levels { Level, is_right_child }
 import ./parents { Parents }
@@ -59,9 +61,14 @@ fn climb_subtree(proofs: [Proof], edit leaves: [Leaf], top: Int, group_size: Siz
   fork = if leaves.size > group_size { highest_fork(leaves) } else { none }
   level = fork else return climb_levels(proofs, start(proofs, leaves), 0, top)
   middle = partition(edit leaves, level)
-  left = climb_subtree(proofs, edit leaves[..middle], level, group_size)
-  right = climb_subtree(proofs, edit leaves[middle..], level, group_size)
-  climb_levels(proofs, merge(proofs, left, right), level, top)
+  var halves = parallel.map_parts(
+    edit leaves,
+    [0, middle, leaves.size],
+    (_, edit half) => climb_subtree(proofs, edit half, level, group_size),
+  )
+
+  right = halves.remove(1)
+  climb_levels(proofs, merge(proofs, halves.remove(0), right), level, top)
 }
 
 // Returns the highest level at which the leaves are under different nodes.
