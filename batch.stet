@@ -1,11 +1,12 @@
 // Checks a batch of proofs.
 
-import ./climbing { Climb, Leaf }
+import parallel
+import ./climbing
 import ./inquiry { Inquiry, Mismatch }
+import ./intake { Intake, Leaf }
 import ./paths { Proof }
-import ./roots { Roots }
 import ./siblings { WrongSibling, contradicts }
-import ./verdicts { Verdict, shape_fault }
+import ./verdicts { Verdict }
 
 // What a batch shows about one of its proofs. The verdict is the one that the proof gets alone. A
 // root mismatch also names a sibling, if an accepted proof in the batch contradicts one.
@@ -30,52 +31,40 @@ pub spec fn blames_fairly(outcomes: [Outcome], proofs: [Proof]) -> Bool {
   }
 }
 
-// Returns the proofs that have to be hashed, which are the well-formed ones that have a root.
-pub fn leaves_to_climb(proofs: [Proof], roots: Roots) -> List<Leaf> {
-  var leaves = List<Leaf>()
-  leaves.reserve_exact(proofs.size)
-  for at, proof in proofs {
-    if refusal(proof, roots) is none { leaves.push(Leaf { index: proof.index, at }) }
-  }
+// Checks the proofs that got through the intake. `group_size` is as for `climbing.climb`.
+pub fn check(proofs: [Proof], intake: Intake, group_size: Size) -> List<Outcome> {
+  // A proof is included unless it was refused or turns out to be in a mismatch.
+  var (inquiry, outcomes) = parallel.both_complete(
+    () => Inquiry.new(climbing.climb(proofs, intake.leaves, group_size), intake.roots),
+    () => List.filled(proofs.size, Outcome { verdict: :included, wrong_sibling: none }),
+  )
 
-  leaves
-}
-
-fn refusal(proof: Proof, roots: Roots) -> Verdict? {
-  if shape_fault(proof) is some(fault) { return fault }
-  if roots[proof.tree_size] is none { :missing_root } else { none }
-}
-
-pub fn outcomes(proofs: [Proof], roots: Roots, climb: Climb) -> List<Outcome> {
-  // A proof that climbed is included unless it's in one of the mismatches.
-  var found = proofs.map(proof => Outcome {
-    verdict: refusal(proof, roots) else :included,
-    wrong_sibling: none,
-  })
-
-  inquiry = Inquiry.new(climb, roots)
+  for refusal in intake.refusals { outcomes[refusal.at].verdict = refusal.verdict }
   for mismatch in inquiry.mismatches {
     if mismatch.first == mismatch.last {
-      found[mismatch.first] = rejection(proofs, mismatch.first, mismatch, inquiry)
+      outcomes[mismatch.first] = rejection(proofs, mismatch.first, mismatch, inquiry)
     }
   }
 
   // A longer run only knows its two ends, so the proofs in it have to be searched for.
   runs = inquiry.mismatches.filter(mismatch => mismatch.first != mismatch.last)
-  if runs.is_empty() { return found }
-  for at, edit outcome in found {
-    if outcome.verdict is :included and run_with(proofs, at, runs) is some(run) {
-      outcome = rejection(proofs, at, run, inquiry)
+  if runs.is_empty() { return outcomes }
+  for leaf in intake.leaves {
+    if run_with(proofs, leaf, runs) is some(run) {
+      outcomes[leaf.at] = rejection(proofs, leaf.at, run, inquiry)
     }
   }
 
-  found
+  outcomes
 }
 
-fn run_with(proofs: [Proof], at: Size, runs: [Mismatch]) -> Mismatch? {
-  rank = climbing.rank(proofs, at)
-  run = try runs.get(runs.partition_point(each => climbing.rank(proofs, each.last) < rank))
-  if climbing.rank(proofs, run.first) <= rank { run } else { none }
+fn run_with(proofs: [Proof], leaf: Leaf, runs: [Mismatch]) -> Mismatch? {
+  run = try runs.get(runs.partition_point(each => leaf_of(proofs, each.tree, each.last) < leaf))
+  if leaf_of(proofs, run.tree, run.first) <= leaf { run } else { none }
+}
+
+fn leaf_of(proofs: [Proof], tree: Size, at: Size) -> Leaf {
+  Leaf { tree, index: proofs[at].index, at }
 }
 
 fn rejection(proofs: [Proof], at: Size, mismatch: Mismatch, inquiry: Inquiry) -> Outcome {

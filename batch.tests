@@ -27,6 +27,20 @@ test "each tree size is looked up once, and never for a malformed proof"
   expect Heads.root.calls.map(call => call.args.tree_size) == [5, 9, 7]
 }
 
+test "that holds when more tree sizes come round again than are kept at hand"
+    with Heads = SmallTrees { largest: 0 } {
+  sizes = List.filled_by(600, at => u64(at + 1))
+  proofs = (sizes + sizes).map(tree_size => Proof {
+    index: tree_size - 1,
+    tree_size,
+    leaf_hash: [0; 32],
+    path: List.filled(model.length(tree_size - 1, tree_size), [u8(0); 32]),
+  })
+
+  expect verify_batch(proofs, Heads.root).all(outcome => outcome.verdict == :missing_root)
+  expect Heads.root.calls.map(call => call.args.tree_size) == sizes
+}
+
 test "an empty batch has no verdicts" { expect verify_batch([], _ => none).is_empty() }
 
 data StoreIsDown {}

@@ -4,18 +4,16 @@
 
 import parallel
 import ./hashing { Hash }
+import ./intake { Leaf }
 import ./levels { Level, is_right_child }
 import ./parents { Parents }
 import ./paths { Proof }
 
-// A well-formed proof's index, and its place in the batch.
-pub data Leaf { index: u64, at: Size }
-
-// Proofs climb in order of tree size, then index, and then place in the batch. Neighbors in that
+// Proofs climb in order of tree, then index, and then place in the batch. Neighbors in that
 // order join up once they reach the same node and have the same siblings left, since from there on
 // they can't differ. So a climber stands for an unbroken run of proofs.
 pub data Climber {
-  tree_size: u64,
+  tree: Size,
   first: Size,  // The places in the batch of the run's first and last proofs.
   last: Size,
   node: Hash,  // The node that they've reached.
@@ -44,14 +42,10 @@ pub data Climb {
 // The most proofs that climb together from their leaves.
 pub const default_group_size = 512
 
-// The key that proofs climb in order of.
-pub fn rank(proofs: [Proof], at: Size) -> (u64, u64, Size) {
-  (proofs[at].tree_size, proofs[at].index, at)
-}
-
-// Takes each of these proofs to the root that its path leads to. It reorders the leaves.
-pub fn climb(proofs: [Proof], edit leaves: [Leaf], group_size: Size) -> Climb {
-  climb_subtree(proofs, edit leaves, 64, group_size)
+// Takes each of these proofs to the root that its path leads to.
+pub fn climb(proofs: [Proof], leaves: [Leaf], group_size: Size) -> Climb {
+  var reordered = leaves.list()
+  climb_subtree(proofs, edit reordered, 64, group_size)
 }
 
 // Climbs to level `top`, where the leaves have to be under one node.
@@ -94,19 +88,18 @@ fn partition(edit leaves: [Leaf], level: Level) -> Size {
 }
 
 fn start(proofs: [Proof], leaves: [Leaf]) -> Climb {
-  var order = leaves.map(leaf => rank(proofs, leaf.at))
-  order.sort()
+  order = leaves.sorted()
   Climb {
     climbers: List.filled_by(order.size, number => {
       if order.get(number + 4) is some(ahead) {
-        path = proofs[ahead.2].path
+        path = proofs[ahead.at].path
         for position in 0..path.size by 2 { path.prefetch(position) }
         path.prefetch(path.size - 1)
       }
 
-      (tree_size, _, at) = order[number]
-      seam = if number == 0 { Seam {} } else { Seam.new(proofs[order[number - 1].2], proofs[at]) }
-      Climber { tree_size, first: at, last: at, node: proofs[at].leaf_hash, seam }
+      Leaf { tree, at, .. } = order[number]
+      seam = if number == 0 { Seam {} } else { Seam.new(proofs[order[number - 1].at], proofs[at]) }
+      Climber { tree, first: at, last: at, node: proofs[at].leaf_hash, seam }
     }),
   }
 }
@@ -123,14 +116,14 @@ fn merge(proofs: [Proof], take left: Climb, take right: Climb) -> Climb {
   var climbers = List<Climber>(), next: Size = 0
   climbers.reserve_exact(left.climbers.size + right.climbers.size)
   for edit climber in right.climbers {
-    while next < left.climbers.size and left.climbers[next].tree_size <= climber.tree_size {
+    while next < left.climbers.size and left.climbers[next].tree <= climber.tree {
       climbers.push(left.climbers[next])
       next += 1
     }
 
     if climber.seam.level == 64
         and climbers.last() is some(before)
-        and before.tree_size == climber.tree_size {
+        and before.tree == climber.tree {
       climber.seam = Seam.new(proofs[before.last], proofs[climber.first])
     }
 
@@ -143,11 +136,11 @@ fn merge(proofs: [Proof], take left: Climb, take right: Climb) -> Climb {
 }
 
 fn climb_levels(proofs: [Proof], take climb: Climb, bottom: Level, top: Int) -> Climb {
-  tallest = climb.climbers.last() else return climb
   var routes = climb.climbers.map(climber => Route.new(proofs[climber.first], bottom))
+  last_index = routes.max_by(route => route.last_index)?.last_index else return climb
   var parents = Parents.new(climb.climbers.map(climber => climber.node))
   var leaders: List<Size> = List.filled_by(routes.size, number => number)
-  for level in bottom..min(top, levels.height(tallest.tree_size)) {
+  for level in bottom..min(top, last_index.bit_width()) {
     pair_with_siblings(leaders, level, edit routes, edit parents)
     climb.hashed += parents.climb()
     climb.join(proofs, edit leaders, level, routes, parents)

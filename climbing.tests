@@ -1,10 +1,10 @@
 import ./batch
+import ./intake { Intake }
 import ./model
-import ./roots { fetch_roots }
 
 fn hashes_for(proofs: [Proof]) -> Int {
-  var leaves = batch.leaves_to_climb(proofs, fetch_roots(proofs, model.stored_root))
-  climb(proofs, edit leaves, each(1, 4, default_group_size)).hashed
+  leaves = Intake.new(proofs, model.stored_root).leaves
+  climb(proofs, leaves, each(1, 4, default_group_size)).hashed
 }
 
 test "the proofs for a whole tree hash each of its nodes once, however they're shuffled" {
@@ -45,9 +45,7 @@ test "a batch has the plain version's outcomes, however it's split into subtrees
   group_size: u8,
 ) {
   model.Batch { proofs, heads } = model.any_batch(seed, count % 32)
-  roots = fetch_roots(proofs, size => heads.get(size))
-  var leaves = batch.leaves_to_climb(proofs, roots)
-  expect batch.outcomes(proofs, roots, climb(proofs, edit leaves, group_size % 8))
+  expect batch.check(proofs, Intake.new(proofs, size => heads.get(size)), group_size % 8)
     == model.outcomes(proofs, size => heads.get(size))
 }
 
@@ -55,7 +53,7 @@ test "honest neighbors join up, and a forged proof only parts the two beside it"
   tree = model.leaves(13)
   var proofs = List.filled_by(13, index => model.honest_proof(index, tree))
   proofs[6].path[2] = model.leaf(-1)
-  var leaves = batch.leaves_to_climb(proofs, fetch_roots(proofs, model.stored_root))
-  climbers = climb(proofs, edit leaves, each(1, default_group_size)).climbers
+  leaves = Intake.new(proofs, model.stored_root).leaves
+  climbers = climb(proofs, leaves, each(1, default_group_size)).climbers
   expect climbers.map(climber => (climber.first, climber.last)) == [(0, 5), (6, 6), (7, 12)]
 }

@@ -9,10 +9,10 @@ must terminate
 import ./batch
 import ./climbing
 import ./hashing
+import ./intake { Intake }
 import ./levels
 import ./paths
 import ./rfc9162 { audit_path_length }
-import ./roots { fetch_roots }
 import ./siblings
 import ./verdicts { is_verdict_of }
 
@@ -57,9 +57,7 @@ pub fn verify_batch<E>(proofs: [Proof], root_of: readonly fn(u64) -> Hash? fails
     hashing.hash_children never called
   }
 
-  roots = fetch_roots(proofs, root_of)
-  var leaves = batch.leaves_to_climb(proofs, roots)
-  batch.outcomes(proofs, roots, climbing.climb(proofs, edit leaves, climbing.default_group_size))
+  batch.check(proofs, Intake.new(proofs, root_of), climbing.default_group_size)
 }
 
 // Returns the hash of the leaf that holds a log's entry.

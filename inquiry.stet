@@ -9,30 +9,35 @@ import ./climbing { Climb, Climber }
 import ./hashing { Hash, same_hash }
 import ./levels { Level }
 import ./paths { Proof }
-import ./roots { Roots }
 import ./siblings { WrongSibling, first_wrong_sibling }
 
 // A run of proofs that all led to the same wrong root, and the accepted proofs on either side of
 // it. A proof is named by its place in the batch.
-pub data Mismatch { first: Size, last: Size, reached: Hash, before: Size?, after: Size? = none }
+pub data Mismatch {
+  tree: Size,
+  first: Size,
+  last: Size,
+  reached: Hash,
+  before: Size?,
+  after: Size? = none,
+}
 
 pub type Inquiry {
   pub readonly mismatches: List<Mismatch>,  // These are in the order that the proofs climbed in.
   ancestors: Map<(Size, Level), Hash>,      // The witnesses' nodes, by place and level.
 }
 
-pub fn Inquiry.new(climb: Climb, roots: Roots) -> Inquiry {
+pub fn Inquiry.new(climb: Climb, roots: [Hash]) -> Inquiry {
   var mismatches = List<Mismatch>(), witnesses = Set<Size>()
-  for tree in climb.climbers.chunks_by(climber => climber.tree_size) {
-    root = roots[tree[0].tree_size] else panic("only proofs that have a root climb")
+  for climbers in climb.climbers.chunks_by(climber => climber.tree) {
     var before: Size? = none, waiting = mismatches.size
-    for Climber { first, last, node, .. } in tree {
-      if same_hash(node, root) {
+    for Climber { tree, first, last, node, .. } in climbers {
+      if same_hash(node, roots[tree]) {
         for edit mismatch in mismatches[waiting..] { mismatch.after = first }
         if waiting < mismatches.size { witnesses.add(first) }
         (before, waiting) = (last, mismatches.size)
       } else {
-        mismatches.push(Mismatch { first, last, reached: node, before })
+        mismatches.push(Mismatch { tree, first, last, reached: node, before })
         if before is some(witness) { witnesses.add(witness) }
       }
     }

@@ -1,0 +1,60 @@
+// Reads through a batch once, to look up its roots and set aside the proofs that need no hashing.
+
+import ./hashing { Hash }
+import ./paths { Proof }
+import ./verdicts { Verdict, shape_fault }
+
+// A proof that has to be hashed: its tree's number, its index, and its place in the batch. Proofs
+// climb in this order.
+pub data Leaf { tree: Size, index: u64, at: Size }
+
+Leaf is Ordered
+
+pub data Refusal { at: Size, verdict: Verdict }
+
+pub data Intake {
+  roots: List<Hash>,  // The trees that have a root are numbered by their places here.
+  leaves: List<Leaf>,
+  refusals: List<Refusal>,
+}
+
+// Most proofs have one of a few tree sizes, so the latest ones are kept in front of the Map.
+const recent_bits = 8
+
+// No well-formed proof has a tree size of 0, so that marks an empty place.
+type Tree { size: u64 = 0, number: Size? = none }
+
+// Asks once for each tree size, so that all of a tree's proofs are held to one root. A malformed
+// proof needs none.
+pub fn Intake.new<E>(proofs: [Proof], root_of: readonly fn(u64) -> Hash? fails E) -> Intake
+    fails E {
+  var roots = List<Hash>(), leaves = List<Leaf>(), refusals = List<Refusal>()
+  var trees = Map<u64, Size?>(), recent = [Tree {}; 1 << recent_bits]
+  leaves.reserve_exact(proofs.size)
+  for at, proof in proofs {
+    proofs.prefetch(at + 32)
+    if shape_fault(proof) is some(verdict) {
+      refusals.push(Refusal { at, verdict })
+      continue
+    }
+
+    size = proof.tree_size
+    edit latest = recent[Int((size *% 0x9e37_79b9_7f4a_7c15) >> (64 - recent_bits))]
+    if latest.size != size {
+      number = trees.get_or_insert_by(size, () => {
+        roots.push(try root_of(size))
+        roots.size - 1
+      })
+
+      latest = Tree { size, number }
+    }
+
+    if latest.number is some(tree) {
+      leaves.push(Leaf { tree, index: proof.index, at })
+    } else {
+      refusals.push(Refusal { at, verdict: :missing_root })
+    }
+  }
+
+  Intake { roots, leaves, refusals }
+}
