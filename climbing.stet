@@ -6,6 +6,7 @@ import parallel
 import ./hashing { Hash }
 import ./intake { Leaf }
 import ./levels { Level, is_right_child }
+import ./ordering { places_in_order }
 import ./parents { Parents }
 import ./paths { Proof }
 
@@ -44,53 +45,51 @@ pub const default_group_size = 512
 
 // Takes each of these proofs to the root that its path leads to.
 pub fn climb(proofs: [Proof], leaves: [Leaf], group_size: Size) -> Climb {
-  var reordered = leaves.list()
-  climb_subtree(proofs, edit reordered, 64, group_size)
+  climb_subtree(proofs, leaves, 64, group_size)
 }
 
 // Climbs to level `top`, where the leaves have to be under one node.
-fn climb_subtree(proofs: [Proof], edit leaves: [Leaf], top: Int, group_size: Size) -> Climb {
+fn climb_subtree(proofs: [Proof], leaves: [Leaf], top: Int, group_size: Size) -> Climb {
   decreases top
 
-  fork = if leaves.size > group_size { highest_fork(leaves) } else { none }
-  level = fork else return climb_levels(proofs, start(proofs, leaves), 0, top)
-  middle = partition(edit leaves, level)
-  var halves = parallel.map_parts(
-    edit leaves,
-    [0, middle, leaves.size],
-    (_, edit half) => climb_subtree(proofs, edit half, level, group_size),
-  )
-
-  right = halves.remove(1)
-  climb_levels(proofs, merge(proofs, halves.remove(0), right), level, top)
-}
-
-// Returns the highest level at which the leaves are under different nodes.
-fn highest_fork(leaves: [Leaf]) -> Level? {
-  var in_any = u64(0), in_all = u64.max_value()
-  for leaf in leaves {
-    (in_any, in_all) = (in_any | leaf.index, in_all & leaf.index)
+  height = common_height(leaves)
+  if leaves.size <= group_size or height == 0 {
+    return climb_levels(proofs, start(proofs, leaves, height), 0, top)
   }
 
-  levels.fork(in_any, in_all)
+  bits = min(((leaves.size - 1) / group_size).bit_width(), min(most_bits, height))
+  level = height - bits
+  below =
+    parallel.map(split(leaves, level, bits), part => climb_subtree(proofs, part, level, group_size))
+  climb_levels(proofs, merge(proofs, below), level, top)
 }
 
-// Moves the leaves that are under a left child of this level to the front, and counts them.
-fn partition(edit leaves: [Leaf], level: Level) -> Size {
-  var middle: Size = 0
-  for at in 0..leaves.size {
-    is_left = not is_right_child(leaves[at].index, level)
-    leaves.swap(middle, at)
-    middle += Int(is_left)
-  }
+const most_bits = 4
 
-  middle
+// Returns the lowest level at which the leaves are all under one node.
+fn common_height(leaves: [Leaf]) -> Int {
+  var differences = u64(0)
+  for leaf in leaves { differences |= leaf.index ^ leaves[0].index }
+  differences.bit_width()
 }
 
-fn start(proofs: [Proof], leaves: [Leaf]) -> Climb {
-  order = leaves.sorted()
+// Groups the leaves by their node at this level, whose positions differ only in their lowest bits.
+fn split(leaves: [Leaf], level: Level, bits: Int) -> List<List<Leaf>> {
+  mask = (u64(1) << bits) - 1
+  var counts = List.filled(1 << bits, 0), parts = List.filled(1 << bits, List<Leaf>())
+  for leaf in leaves { counts[Int((leaf.index >> level) & mask)] += 1 }
+  for at, edit part in parts { part.reserve_exact(counts[at]) }
+  for leaf in leaves { parts[Int((leaf.index >> level) & mask)].push(leaf) }
+  parts.into_filtered(part => not part.is_empty())
+}
+
+fn start(proofs: [Proof], leaves: [Leaf], height: Int) -> Climb {
+  mask = if height == 0 { 0 } else { u64.max_value() >> (64 - height) }
+  order = places_in_order(leaves.map(leaf => (u64(leaf.tree), leaf.index & mask)))
+    .map(place => leaves[place])
   Climb {
     climbers: List.filled_by(order.size, number => {
+      if order.get(number + 12) is some(ahead) { proofs.prefetch(ahead.at) }
       if order.get(number + 4) is some(ahead) {
         path = proofs[ahead.at].path
         for position in 0..path.size by 2 { path.prefetch(position) }
@@ -111,28 +110,25 @@ inline fn Seam.new(before: Proof, after: Proof) -> Seam {
   Seam { level, can_join: same_hashes(before.path.last_items(above), after.path.last_items(above)) }
 }
 
-// Puts the climbers of two neighboring subtrees in one order.
-fn merge(proofs: [Proof], take left: Climb, take right: Climb) -> Climb {
-  var climbers = List<Climber>(), next: Size = 0
-  climbers.reserve_exact(left.climbers.size + right.climbers.size)
-  for edit climber in right.climbers {
-    while next < left.climbers.size and left.climbers[next].tree <= climber.tree {
-      climbers.push(left.climbers[next])
-      next += 1
-    }
-
-    if climber.seam.level == 64
-        and climbers.last() is some(before)
-        and before.tree == climber.tree {
-      climber.seam = Seam.new(proofs[before.last], proofs[climber.first])
-    }
-
-    climbers.push(climber)
+// Puts the climbers of neighboring subtrees in one order.
+fn merge(proofs: [Proof], take below: List<Climb>) -> Climb {
+  var all = List<Climber>(), ancestors = List<Ancestor>()
+  all.reserve_exact(below.sum(part => part.climbers.size))
+  for part in below {
+    all.extend(part.climbers)
+    ancestors.extend(part.ancestors)
   }
 
-  climbers.extend(left.climbers[next..])
-  left.ancestors.append(take right.ancestors)
-  Climb { climbers, ancestors: take left.ancestors, hashed: left.hashed + right.hashed }
+  var climbers =
+    places_in_order(all.map(climber => (u64(climber.tree), u64(0)))).map(place => all[place])
+  for climber in climbers { proofs.prefetch(climber.first) }
+  for at in 1..climbers.size {
+    if climbers[at].tree == climbers[at - 1].tree and climbers[at].seam.level == 64 {
+      climbers[at].seam = Seam.new(proofs[climbers[at - 1].last], proofs[climbers[at].first])
+    }
+  }
+
+  Climb { climbers, ancestors, hashed: below.sum(part => part.hashed) }
 }
 
 fn climb_levels(proofs: [Proof], take climb: Climb, bottom: Level, top: Int) -> Climb {

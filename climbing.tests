@@ -45,7 +45,7 @@ test "a batch has the plain version's outcomes, however it's split into subtrees
   group_size: u8,
 ) {
   model.Batch { proofs, heads } = model.any_batch(seed, count % 32)
-  expect batch.check(proofs, Intake.new(proofs, size => heads.get(size)), group_size % 8)
+  expect batch.check(proofs, Intake.new(proofs, size => heads.get(size)), 1 + group_size % 8)
     == model.outcomes(proofs, size => heads.get(size))
 }
 
