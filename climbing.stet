@@ -2,12 +2,13 @@
 // hashed side by side. A large batch is split by subtree, which keeps the work in the CPU's cache
 // and shares it among the cores.
 
+import hint
 import parallel
 import ./hashing { Hash }
 import ./intake { Leaf }
 import ./levels { Level, is_right_child }
 import ./ordering { places_in_order }
-import ./parents { Parents }
+import ./parents { Parents, Route }
 import ./paths { Proof }
 
 // Proofs climb in order of tree, then index, and then place in the batch. Neighbors in that
@@ -26,9 +27,6 @@ pub data Seam {
   level: Int = 64,  // The lowest level at which they have one parent, if they're in one tree.
   can_join: Bool = false,  // Whether their siblings above that level are the same.
 }
-
-// The part of a climber's way that's still to come.
-type Route { index: u64, last_index: u64, path: [Hash] }
 
 // A node that a proof climbed through. One is kept only where a neighbor couldn't join that proof,
 // since only there can it be needed to blame a sibling.
@@ -59,12 +57,13 @@ fn climb_subtree(proofs: [Proof], leaves: [Leaf], top: Int, group_size: Size) ->
 
   bits = min(((leaves.size - 1) / group_size).bit_width(), min(most_bits, height))
   level = height - bits
-  below =
-    parallel.map(split(leaves, level, bits), part => climb_subtree(proofs, part, level, group_size))
+  parts = split(leaves, level, bits).sorted_by(part => -part.size)
+  var below = parallel.map(parts, part => climb_subtree(proofs, part, level, group_size))
+  below.sort_by(part => proofs[part.climbers[0].first].index)
   climb_levels(proofs, merge(proofs, below), level, top)
 }
 
-const most_bits = 4
+const most_bits = 3
 
 // Returns the lowest level at which the leaves are all under one node.
 fn common_height(leaves: [Leaf]) -> Int {
@@ -90,12 +89,7 @@ fn start(proofs: [Proof], leaves: [Leaf], height: Int) -> Climb {
   Climb {
     climbers: List.filled_by(order.size, number => {
       if order.get(number + 12) is some(ahead) { proofs.prefetch(ahead.at) }
-      if order.get(number + 4) is some(ahead) {
-        path = proofs[ahead.at].path
-        for position in 0..path.size by 2 { path.prefetch(position) }
-        path.prefetch(path.size - 1)
-      }
-
+      if order.get(number + 4) is some(ahead) { prefetch_all(proofs[ahead.at].path) }
       Leaf { tree, at, .. } = order[number]
       seam = if number == 0 { Seam {} } else { Seam.new(proofs[order[number - 1].at], proofs[at]) }
       Climber { tree, first: at, last: at, node: proofs[at].leaf_hash, seam }
@@ -133,12 +127,15 @@ fn merge(proofs: [Proof], take below: List<Climb>) -> Climb {
 
 fn climb_levels(proofs: [Proof], take climb: Climb, bottom: Level, top: Int) -> Climb {
   var routes = climb.climbers.map(climber => Route.new(proofs[climber.first], bottom))
+  if bottom > 0 {
+    for route in routes { prefetch_all(route.path) }
+  }
+
   last_index = routes.max_by(route => route.last_index)?.last_index else return climb
   var parents = Parents.new(climb.climbers.map(climber => climber.node))
   var leaders: List<Size> = List.filled_by(routes.size, number => number)
   for level in bottom..min(top, last_index.bit_width()) {
-    pair_with_siblings(leaders, level, edit routes, edit parents)
-    climb.hashed += parents.climb()
+    climb.hashed += parents.climb(leaders, edit routes, level)
     climb.join(proofs, edit leaders, level, routes, parents)
   }
 
@@ -154,26 +151,9 @@ fn climb_levels(proofs: [Proof], take climb: Climb, bottom: Level, top: Int) -> 
   Climb { ..climb, climbers }
 }
 
-inline fn Route.new(proof: Proof, level: Level) -> Route {
-  path = proof.path.last_items(levels.siblings_from(proof.index, proof.tree_size, level))
-  path.prefetch(0)
-  Route { index: proof.index, last_index: proof.tree_size - 1, path }
-}
-
-inline fn Route.has_sibling(self, level: Level) -> Bool {
-  ((@index >> level) ^ 1) <= @last_index >> level
-}
-
-fn pair_with_siblings(leaders: [Size], level: Level, edit routes: [Route], edit parents: Parents) {
-  for number in leaders {
-    edit route = routes[number]
-    if route.has_sibling(level) {
-      parents.pair(number, route.index >> level, route.path[0])
-      route.path = route.path[1..]
-    } else {
-      parents.carry(number)
-    }
-  }
+inline fn prefetch_all(path: [Hash]) {
+  for position in 0..path.size by 2 { path.prefetch(position) }
+  path.prefetch(path.size - 1)
 }
 
 // Drops each leader that can no longer differ from the one before it.
@@ -185,6 +165,7 @@ fn Climb.join(
   routes: [Route],
   parents: Parents,
 ) {
+  hint.no_inline()
   var kept: Size = 1, before = leaders[0]
   for at in 1..leaders.size {
     number = leaders[at]

@@ -6,26 +6,44 @@
 // Whether a parent is shared can't be predicted, so these loops count and select instead of
 // branching.
 
+import hint
 import ./hashing { Hash }
 import ./lanes { Pair }
+import ./levels { Level }
+import ./paths { Proof }
 
-// Each climber has a number, and the place with that number in each of the first five lists.
+// The part of a proof's way up that's still to come.
+pub type Route { index: u64, pub readonly last_index: u64, pub readonly path: [Hash] }
+
+pub inline fn Route.new(proof: Proof, level: Level) -> Route {
+  path = proof.path.last_items(levels.siblings_from(proof.index, proof.tree_size, level))
+  Route { index: proof.index, last_index: proof.tree_size - 1, path }
+}
+
+pub inline fn Route.has_sibling(self, level: Level) -> Bool {
+  ((@index >> level) ^ 1) <= @last_index >> level
+}
+
+// Each climber has a number, and the place with that number in each of the first four lists.
 pub type Parents {
   owners: List<Size>,  // Whose place in `hashes` has this climber's node.
   hashes: List<Hash>,
   pairs: List<Pair>,
-  positions: List<u64>,
+
+  // A key is mixed from a pair and its position, in steps that can be undone. So equal pairs have
+  // equal keys only at the same position.
   keys: List<u64>,
 
-  // The climbers that are waiting for a parent, and those that will hash one.
+  // The climbers that are waiting for a parent, and those that will hash one. Counts has how much
+  // of each list is in use.
   waiting: List<Size>,
-  waiting_count: Size = 0,
   distinct: List<Size>,
-  distinct_count: Size = 0,
 
   // A hash table of climbers. A slot is always written before it's read, so it's never cleared.
   slots: List<Size>,
 }
+
+type Counts { waiting: Size, distinct: Size = 0 }
 
 const slots_per_climber = 4
 const most_rounds = 4
@@ -38,7 +56,6 @@ pub fn Parents.new(take nodes: List<Hash>) -> Parents {
     owners: List.filled_by(count, climber => climber),
     hashes: nodes,
     pairs: List.filled(count, [u8(0); 64]),
-    positions: List.filled(count, u64(0)),
     keys: List.filled(count, u64(0)),
     waiting: List.filled(count, 0),
     distinct: List.filled(count, 0),
@@ -48,74 +65,99 @@ pub fn Parents.new(take nodes: List<Hash>) -> Parents {
 
 pub inline fn Parents.node(self, climber: Size) -> Hash { @hashes[@owners[climber]] }
 
-// Gives a climber's node a sibling. `position` is the node's own, within its level.
-pub inline fn Parents.pair(edit self, climber: Size, position: u64, sibling: Hash) {
-  node = @hashes[@owners[climber]]
-  side = Int(position % 2) * 32
-  edit pair = @pairs[climber]
-  pair[side..side + 32].copy_from(node)
-  pair[32 - side..64 - side].copy_from(sibling)
-  @positions[climber] = position / 2
+// Takes these climbers up from a level, along their routes. Returns how many hashes that took.
+pub fn Parents.climb(edit self, climbers: [Size], edit routes: [Route], level: Level) -> Size {
+  var counts = Counts { waiting: @pair(climbers, edit routes, level) }
+  for _ in 0..most_rounds {
+    if counts.waiting > 0 { counts = @share_by_slots(counts) }
+  }
 
-  // This comes out the same from either child.
-  key = (node.load_le64(0) +% sibling.load_le64(0) +% position / 2) *% mixer
-  @keys[climber] = key
-  @waiting[@waiting_count] = climber
-  @waiting_count += 1
+  if counts.waiting > 0 { counts = @share_by_map(counts) }
+  lanes.hash_pairs(@pairs, @distinct[..counts.distinct], edit @hashes)
+  counts.distinct
 }
 
-// Keeps the node of a climber that has no sibling at this level, while its owner moves on.
-pub fn Parents.carry(edit self, climber: Size) {
-  @hashes[climber] = @node(climber)
-  @owners[climber] = climber
-}
+// Pairs each node with its sibling, and returns how many had one.
+fn Parents.pair(edit self, climbers: [Size], edit routes: [Route], level: Level) -> Size {
+  // Slices of one size, in a function of their own, need fewer guards and registers.
+  hint.no_inline()
+  count = routes.size
+  edit owners = @owners[..count]
+  edit hashes = @hashes[..count]
+  edit pairs = @pairs[..count]
+  edit keys = @keys[..count]
+  edit waiting = @waiting[..count]
+  var paired: Size = 0
+  for climber in climbers {
+    edit route = routes[climber]
+    node = hashes[owners[climber]]
+    if not route.has_sibling(level) {
+      // The node is carried up as it is, and has to outlast its owner's next hash.
+      hashes[climber] = node
+      owners[climber] = climber
+      continue
+    }
 
-// Moves each climber that was paired to its parent. Returns how many hashes that took.
-pub fn Parents.climb(edit self) -> Size {
-  for _ in 0..most_rounds { @share_by_slots() }
-  if @waiting_count > 0 { @share_by_map() }
-  lanes.hash_pairs(@pairs, @distinct[..@distinct_count], edit @hashes)
-  replace(edit @distinct_count, 0)
+    sibling = route.path[0]
+    route.path = route.path[1..]
+    position = route.index >> level
+    side = Int(position % 2) * 32
+    edit pair = pairs[climber]
+    pair[side..side + 32].copy_from(node)
+    pair[32 - side..64 - side].copy_from(sibling)
+
+    // The sum is the same from either child.
+    keys[climber] = (node.load_le64(0) +% sibling.load_le64(0) +% position / 2) *% mixer
+    waiting[paired] = climber
+    paired += 1
+  }
+
+  paired
 }
 
 // One climber wins each slot, and those with the same parent share its hash. The rest go on
 // waiting, with new keys.
-fn Parents.share_by_slots(edit self) {
-  edit waiting = @waiting[..@waiting_count]
+fn Parents.share_by_slots(edit self, counts: Counts) -> Counts {
+  hint.no_inline()
+  count = @owners.size
+  edit owners = @owners[..count]
+  edit keys = @keys[..count]
+  edit distinct = @distinct[..count]
+  pairs = @pairs[..count]
+  edit waiting = @waiting[..counts.waiting]
   edit slots = @slots[..waiting.size * slots_per_climber]
   for climber in waiting {
-    slots[Int(@keys[climber].mul_high(u64(slots.size)))] = climber
+    slots[Int(keys[climber].mul_high(u64(slots.size)))] = climber
   }
 
-  var losers: Size = 0, distinct_count = @distinct_count
+  var losers: Size = 0, distinct_count = counts.distinct
   for at in 0..waiting.size {
     climber = waiting[at]
-    winner = slots[Int(@keys[climber].mul_high(u64(slots.size)))]
-    is_shared =
-      (@positions[winner] == @positions[climber]) & same_pair(@pairs[winner], @pairs[climber])
-    @owners[climber] = winner
-    @distinct[distinct_count] = climber
+    winner = slots[Int(keys[climber].mul_high(u64(slots.size)))]
+    is_shared = (keys[winner] == keys[climber]) & same_pair(pairs[winner], pairs[climber])
+    owners[climber] = winner
+    distinct[distinct_count] = climber
     distinct_count += Int(winner == climber)
     waiting[losers] = climber
     losers += Int(not is_shared)
   }
 
-  for climber in waiting[..losers] { @keys[climber] = @keys[climber].rotate_left(32) *% mixer }
-  (@waiting_count, @distinct_count) = (losers, distinct_count)
+  for climber in waiting[..losers] { keys[climber] = keys[climber].rotate_left(32) *% mixer }
+  Counts { waiting: losers, distinct: distinct_count }
 }
 
 // Forged proofs could be aimed at a single slot, so any that are left go through a Map.
-fn Parents.share_by_map(edit self) {
-  var owners = Map<(u64, Pair), Size>()
-  for climber in @waiting[..@waiting_count] {
-    @owners[climber] = owners.get_or_insert((@positions[climber], @pairs[climber]), climber)
+fn Parents.share_by_map(edit self, counts: Counts) -> Counts {
+  var owners = Map<(u64, Pair), Size>(), distinct_count = counts.distinct
+  for climber in @waiting[..counts.waiting] {
+    @owners[climber] = owners.get_or_insert((@keys[climber], @pairs[climber]), climber)
     if @owners[climber] == climber {
-      @distinct[@distinct_count] = climber
-      @distinct_count += 1
+      @distinct[distinct_count] = climber
+      distinct_count += 1
     }
   }
 
-  @waiting_count = 0
+  Counts { waiting: 0, distinct: distinct_count }
 }
 
 // Whether two climbers have just reached the same node.

@@ -1,31 +1,37 @@
 import ./hashing { hash_children }
 import ./model
 
+fn route(index: u64, tree_size: u64, path: [Hash]) -> Route {
+  Route { index, last_index: tree_size - 1, path }
+}
+
 test "a parent is the same one from either child, but not in another place" {
-  (left, right) = (model.leaf(0), model.leaf(1))
+  nodes = model.leaves(2)
+  (left, right) = (nodes[0], nodes[1])
   var parents = Parents.new([left, right, left, left])
-  parents.pair(0, 6, right)
-  parents.pair(1, 7, left)
-  parents.pair(2, 7, right)
-  parents.pair(3, 8, right)
-  expect parents.climb() == 3
+  var routes = [
+    route(6, 10, nodes[1..]),
+    route(7, 10, nodes[..1]),
+    route(7, 10, nodes[1..]),
+    route(8, 10, nodes[1..]),
+  ]
+
+  expect parents.climb([0, 1, 2, 3], edit routes, 0) == 3
   expect [1, 2, 3].map(other => parents.is_shared(0, other)) == [true, false, false]
   expect parents.node(1) == hash_children(left, right)
   expect parents.node(2) == hash_children(right, left)
 }
 
 test "a node that's carried up stays as it was, when the climber that hashed it moves on" {
-  (left, right) = (model.leaf(0), model.leaf(1))
-  var parents = Parents.new([left, left])
-  for climber in 0..2 { parents.pair(climber, 4, right) }
-  expect parents.climb() == 1
-
+  path = model.leaves(2)
+  shared = hash_children(model.leaf(-1), path[0])
   carried = each(0, 1)
-  parents.carry(carried)
-  parents.pair(1 - carried, 2, right)
-  expect parents.climb() == 1
-  expect parents.node(carried) == hash_children(left, right)
-  expect parents.node(1 - carried) == hash_children(hash_children(left, right), right)
+  var parents = Parents.new([model.leaf(-1), model.leaf(-1)])
+  var routes = List.filled_by(2, climber => route(4, if climber == carried { 6 } else { 8 }, path))
+  expect parents.climb([0, 1], edit routes, 0) == 1
+  expect parents.climb([0, 1], edit routes, 1) == 1
+  expect parents.node(carried) == shared
+  expect parents.node(1 - carried) == hash_children(shared, path[1])
 }
 
 test "forgeries that aim at one slot are still told apart, and each is still shared" {
@@ -36,10 +42,8 @@ test "forgeries that aim at one slot are still told apart, and each is still sha
   })
 
   nodes = forgeries + forgeries
-  var parents = Parents.new(nodes)
-  for climber in 0..nodes.size { parents.pair(climber, 0, model.leaf(1)) }
-  expect parents.climb() == forgeries.size
-  for climber, node in nodes {
-    expect parents.node(climber) == hash_children(node, model.leaf(1))
-  }
+  path = model.leaves(1)
+  var parents = Parents.new(nodes), routes = nodes.map(_ => route(0, 2, path))
+  expect parents.climb(List.filled_by(nodes.size, at => at), edit routes, 0) == forgeries.size
+  for climber, node in nodes { expect parents.node(climber) == hash_children(node, path[0]) }
 }
