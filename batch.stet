@@ -35,7 +35,7 @@ pub spec fn blames_fairly(outcomes: [Outcome], proofs: [Proof]) -> Bool {
 pub fn check(proofs: [Proof], intake: Intake, group_size: Size) -> List<Outcome> {
   // A proof is included unless it was refused or turns out to be in a mismatch.
   var (inquiry, outcomes) = parallel.both_complete(
-    () => Inquiry.new(climbing.climb(proofs, intake.leaves, group_size), intake.roots),
+    () => Inquiry.new(proofs, intake.roots, climbing.climb(proofs, intake.leaves, group_size)),
     () => List.filled(proofs.size, Outcome { verdict: :included, wrong_sibling: none }),
   )
 

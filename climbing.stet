@@ -34,7 +34,7 @@ pub data Ancestor { at: Size, level: Level, hash: Hash }
 
 pub data Climb {
   climbers: List<Climber>,
-  ancestors: List<Ancestor> = [],
+  ancestors: List<List<Ancestor>> = [],  // These stay in pieces, so that merging copies none.
   hashed: Int = 0,  // The tests read this, since nothing else shows that a hash was saved.
 }
 
@@ -106,11 +106,12 @@ inline fn Seam.new(before: Proof, after: Proof) -> Seam {
 
 // Puts the climbers of neighboring subtrees in one order.
 fn merge(proofs: [Proof], take below: List<Climb>) -> Climb {
-  var all = List<Climber>(), ancestors = List<Ancestor>()
+  var all = List<Climber>(), ancestors = List<List<Ancestor>>(), hashed = 0
   all.reserve_exact(below.sum(part => part.climbers.size))
-  for part in below {
+  for part in take below {
     all.extend(part.climbers)
-    ancestors.extend(part.ancestors)
+    hashed += part.hashed
+    ancestors.append(take part.ancestors)
   }
 
   var climbers =
@@ -122,7 +123,7 @@ fn merge(proofs: [Proof], take below: List<Climb>) -> Climb {
     }
   }
 
-  Climb { climbers, ancestors, hashed: below.sum(part => part.hashed) }
+  Climb { climbers, ancestors, hashed }
 }
 
 fn climb_levels(proofs: [Proof], take climb: Climb, bottom: Level, top: Int) -> Climb {
@@ -166,7 +167,7 @@ fn Climb.join(
   parents: Parents,
 ) {
   hint.no_inline()
-  var kept: Size = 1, before = leaders[0]
+  var kept: Size = 1, before = leaders[0], ancestors = List<Ancestor>()
   for at in 1..leaders.size {
     number = leaders[at]
     seam = @climbers[number].seam
@@ -176,11 +177,11 @@ fn Climb.join(
       // A left child is the sibling of the proofs after it, and a right child of those before it.
       (last, first) = (@climbers[number - 1].last, @climbers[number].first)
       if not is_right_child(proofs[last].index, level) {
-        @ancestors.push(Ancestor { at: last, level, hash: parents.child(before, is_right: false) })
+        ancestors.push(Ancestor { at: last, level, hash: parents.child(before, is_right: false) })
       }
 
       if is_right_child(proofs[first].index, level) {
-        @ancestors.push(Ancestor { at: first, level, hash: parents.child(number, is_right: true) })
+        ancestors.push(Ancestor { at: first, level, hash: parents.child(number, is_right: true) })
       }
     }
 
@@ -190,6 +191,7 @@ fn Climb.join(
   }
 
   leaders.truncate(kept)
+  if not ancestors.is_empty() { @ancestors.push(ancestors) }
 }
 
 inline fn same_hashes(a: [Hash], b: [Hash]) -> Bool {

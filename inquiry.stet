@@ -5,7 +5,7 @@
 // just after a suspect, in order of index, confirm every sibling of it that any accepted proof
 // does. It's compared with only those two.
 
-import ./climbing { Climb, Climber }
+import ./climbing { Ancestor, Climb, Climber }
 import ./hashing { Hash, same_hash }
 import ./levels { Level }
 import ./paths { Proof }
@@ -27,28 +27,47 @@ pub type Inquiry {
   ancestors: Map<(Size, Level), Hash>,      // The witnesses' nodes, by place and level.
 }
 
-pub fn Inquiry.new(climb: Climb, roots: [Hash]) -> Inquiry {
-  var mismatches = List<Mismatch>(), witnesses = Set<Size>()
-  for climbers in climb.climbers.chunks_by(climber => climber.tree) {
-    var before: Size? = none, waiting = mismatches.size
-    for Climber { tree, first, last, node, .. } in climbers {
-      if same_hash(node, roots[tree]) {
-        for edit mismatch in mismatches[waiting..] { mismatch.after = first }
-        if waiting < mismatches.size { witnesses.add(first) }
-        (before, waiting) = (last, mismatches.size)
-      } else {
-        mismatches.push(Mismatch { tree, first, last, reached: node, before })
-        if before is some(witness) { witnesses.add(witness) }
-      }
+pub fn Inquiry.new(proofs: [Proof], roots: [Hash], climb: Climb) -> Inquiry {
+  mismatches = find_mismatches(climb.climbers, roots)
+
+  // For each witness, the highest level at which it parts from one of its suspects.
+  var highest = Map<Size, Int>()
+  for mismatch in mismatches {
+    for (witness, farthest) in [
+      (mismatch.before, mismatch.last),
+      (mismatch.after, mismatch.first),
+    ] {
+      at = witness else continue
+      level = levels.fork(proofs[at].index, proofs[farthest].index) else continue
+      highest[at] = max(level, highest.get(at) else 0)
     }
   }
 
   var ancestors = Map<(Size, Level), Hash>()
-  for ancestor in climb.ancestors {
-    if witnesses.has(ancestor.at) { ancestors[(ancestor.at, ancestor.level)] = ancestor.hash }
+  for piece in climb.ancestors {
+    for Ancestor { at, level, hash } in piece {
+      if highest.get(at) is some(needed) and level <= needed { ancestors[(at, level)] = hash }
+    }
   }
 
   Inquiry { mismatches, ancestors }
+}
+
+fn find_mismatches(climbers: [Climber], roots: [Hash]) -> List<Mismatch> {
+  var mismatches = List<Mismatch>()
+  var latest: Size? = none  // The latest accepted proof of this tree.
+  var waiting: Size = 0     // Where the tree's mismatches since then start.
+  for at, Climber { tree, first, last, node, .. } in climbers {
+    if at > 0 and climbers[at - 1].tree != tree { (latest, waiting) = (none, mismatches.size) }
+    if same_hash(node, roots[tree]) {
+      for edit mismatch in mismatches[waiting..] { mismatch.after = first }
+      (latest, waiting) = (last, mismatches.size)
+    } else {
+      mismatches.push(Mismatch { tree, first, last, reached: node, before: latest })
+    }
+  }
+
+  mismatches
 }
 
 // Returns the lowest sibling that either witness contradicts, in one of a mismatch's proofs.
