@@ -70,3 +70,29 @@ test "that holds in trees of any size" (seed: u64, count: u8) {
   expect verify_batch(proofs, size => heads.get(size))
     == model.outcomes(proofs, size => heads.get(size))
 }
+
+// Puts one proof among the others, and returns its outcome.
+fn outcome_among(recipes: [model.Recipe], place: u8, proof: Proof) -> Outcome {
+  var proofs = recipes.map(model.cook)
+  at = Int(place) % (proofs.size + 1)
+  proofs.insert(at, proof)
+  verify_batch(proofs, model.stored_root)[at]
+}
+
+test "nothing else in a batch can fail an honest proof, or have one of its siblings blamed" (
+  recipes: List<model.Recipe>,
+  place: u8,
+  index: u8,
+) {
+  expect outcome_among(recipes, place, honest(index % 13, 13))
+    == Outcome { verdict: :included, wrong_sibling: none }
+}
+
+test "nothing else in a batch can get an entry accepted that the log doesn't have" (
+  recipes: List<model.Recipe>,
+  place: u8,
+  index: u8,
+) {
+  forged = Proof { ..honest(index % 13, 13), leaf_hash: model.leaf(-2) }
+  expect outcome_among(recipes, place, forged).verdict is :root_mismatch(_)
+}

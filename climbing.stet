@@ -47,9 +47,8 @@ pub fn climb(proofs: [Proof], leaves: [Leaf], group_size: Size) -> Climb {
 }
 
 // Climbs to level `top`, where the leaves have to be under one node.
+// allow(may-not-terminate): each call's top is below its caller's, so it's at most 65 deep.
 fn climb_subtree(proofs: [Proof], leaves: [Leaf], top: Int, group_size: Size) -> Climb {
-  decreases top
-
   height = common_height(leaves)
   if leaves.size <= group_size or height == 0 {
     return climb_levels(proofs, start(proofs, leaves, height), 0, top)

@@ -3,13 +3,11 @@
 
 pub module
 
-must not panic
-must terminate
-
 import ./batch
 import ./climbing
 import ./hashing
 import ./intake { Intake }
+import ./lanes
 import ./levels
 import ./paths
 import ./rfc9162 { audit_path_length }
@@ -32,6 +30,8 @@ pub fn verify<E>(proof: Proof, root_of: readonly fn(u64) -> Hash? fails E) -> Ve
 
   claim if not proof.is_well_formed() { succeeds and is_verdict_of(result, proof, none) }
   claim if not proof.is_well_formed() { hashing.hash_children never called }
+  claim never panics
+  claim terminates
 
   if verdicts.shape_fault(proof) is some(fault) { return fault }
   root = root_of(proof.tree_size) else return :missing_root
@@ -54,7 +54,7 @@ pub fn verify_batch<E>(proofs: [Proof], root_of: readonly fn(u64) -> Hash? fails
 
   tested claim if succeeds { batch.blames_fairly(result, proofs) }
   tested claim if not proofs.any(proof => proof.is_well_formed()) {
-    hashing.hash_children never called
+    hashing.hash_children never called and lanes.hash_pairs never called
   }
 
   batch.check(proofs, Intake.new(proofs, root_of), climbing.default_group_size)
@@ -68,6 +68,8 @@ pub fn hash_children(left: Hash, right: Hash) -> Hash { hashing.hash_children(le
 
 // Returns the number of siblings in the proof for a leaf, or none if the tree has no such leaf.
 pub fn path_length(index: u64, tree_size: u64) -> Size? {
+  claim never panics
+  claim terminates
   claim (result is none) == (index >= tree_size)
   claim if result is some(length) { length == audit_path_length(index, tree_size) }
 

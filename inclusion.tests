@@ -117,4 +117,7 @@ test "a lookup that fails isn't taken for a missing root" {
   proof = model.honest_proof(0, model.leaves(2))
   expect verify(proof, broken_lookup) fails StoreIsDown {}
   expect verify(Proof { ..proof, path: [] }, broken_lookup) == :wrong_path_length(1)
+  expect verify_batch([proof], broken_lookup) fails StoreIsDown {}
+  expect verify_batch([Proof { ..proof, path: [] }], broken_lookup)[0].verdict
+    == :wrong_path_length(1)
 }

@@ -28,6 +28,10 @@ type Tree { size: u64 = 0, number: Size? = none }
 // proof needs none.
 pub fn Intake.new<E>(proofs: [Proof], root_of: readonly fn(u64) -> Hash? fails E) -> Intake
     fails E {
+  claim if succeeds {
+    every leaf in result.leaves { leaf.at < proofs.size and proofs[leaf.at].is_well_formed() }
+  }
+
   var roots = List<Hash>(), leaves = List<Leaf>(), refusals = List<Refusal>()
   var trees = Map<u64, Size?>(), recent = [Tree {}; 1 << recent_bits]
   leaves.reserve_exact(proofs.size)

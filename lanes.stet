@@ -32,7 +32,7 @@ const round_constants: [u32; 64] = [
 
 // For each of the chosen places, sets the hash there to that of the node which has the pair there.
 pub fn hash_pairs(pairs: [Pair], chosen: [Size], edit hashes: [Hash]) {
-  require hashes.size == pairs.size
+  require hashes.size == pairs.size, chosen.all(at => at < pairs.size)
   tested claim every at in chosen {
     hashes[at] == hashing.node_hash(pairs[at][..32], pairs[at][32..])
   }

@@ -27,14 +27,87 @@ pub fn fork(index: u64, other_index: u64) -> Level? {
   Level.of((index ^ other_index).bit_width() - 1)
 }
 
-// The path has a sibling at every level until it joins that of the tree's last leaf. From there on,
-// it only has those on its left.
 pub fn path_length(index: u64, tree_size: u64) -> Size {
   require index < tree_size
-  tested claim result == audit_path_length(index, tree_size)
+  claim result == audit_path_length(index, tree_size)
 
-  joined = (index ^ (tree_size - 1)).bit_width()
-  if joined == 64 { 64 } else { joined + (index >> joined).count_ones() }
+  proof counting_levels_gives_length(index, tree_size)
+  sibling_levels(index, tree_size - 1).count_ones()
+}
+
+// A bit for each level at which the path has a sibling. It has one at every level until it joins
+// the path of the tree's last leaf. From there on, it only has those on its left.
+fn sibling_levels(index: u64, last_index: u64) -> u64 { index | filled_below(index ^ last_index) }
+
+// Sets every bit below the highest one.
+fn filled_below(bits: u64) -> u64 {
+  if bits == 0 { 0 } else { u64.max_value() >> bits.leading_zeros() }
+}
+
+// Each of the RFC's splits accounts for one of those bits.
+proof fn counting_levels_gives_length(index: u64, tree_size: u64) {
+  require index < tree_size
+  claim sibling_levels(index, tree_size - 1).count_ones() == audit_path_length(index, tree_size)
+  decreases tree_size
+
+  if tree_size > 1 {
+    left = split(tree_size)
+    if index < left {
+      levels_on_the_left(index, tree_size - 1, left)
+      one_more_bit(left - 1, left)
+      counting_levels_gives_length(index, left)
+    } else {
+      levels_on_the_right(index - left, tree_size - 1 - left, left)
+      one_more_bit(sibling_levels(index - left, tree_size - 1 - left), left)
+      counting_levels_gives_length(index - left, tree_size - left)
+    }
+  }
+}
+
+proof fn levels_on_the_left(index: u64, last: u64, left: u64) {
+  require left.is_power_of_two() and index < left <= last < 2 * left
+  claim sibling_levels(index, left - 1) == left - 1
+  claim sibling_levels(index, last) == ((left - 1) | left)
+
+  apart = index ^ (left - 1)
+  prove apart < left and (index | apart) == left - 1 by bits
+  filling_stays_below(apart, left)
+  prove (index | filled_below(apart)) == left - 1 by bits
+  prove left <= (index ^ last) < 2 * left by bits
+  filling_from(index ^ last, left)
+  prove (index | ((left - 1) | left)) == ((left - 1) | left) by bits
+}
+
+proof fn levels_on_the_right(index: u64, last: u64, left: u64) {
+  require left.is_power_of_two() and index <= last < left
+  claim sibling_levels(index, last) < left
+  claim sibling_levels(left + index, left + last) == (sibling_levels(index, last) | left)
+
+  prove left + index == (left | index) and left + last == (left | last) by bits
+  prove ((left | index) ^ (left | last)) == (index ^ last) and (index ^ last) < left by bits
+
+  filling_stays_below(index ^ last, left)
+  adding_a_bit(index, filled_below(index ^ last), left)
+}
+
+proof fn adding_a_bit(a: u64, b: u64, bit: u64) {
+  require bit.is_power_of_two() and a < bit and b < bit
+  claim (a | b) < bit and ((bit | a) | b) == ((a | b) | bit) by bits
+}
+
+proof fn filling_stays_below(bits: u64, bit: u64) {
+  require bit.is_power_of_two() and bits < bit
+  claim filled_below(bits) < bit and (filled_below(bits) | bits) == filled_below(bits) by bits
+}
+
+proof fn filling_from(bits: u64, bit: u64) {
+  require bit.is_power_of_two() and bit <= bits < 2 * bit
+  claim filled_below(bits) == ((bit - 1) | bit) by bits
+}
+
+proof fn one_more_bit(bits: u64, bit: u64) {
+  require bit.is_power_of_two() and bits < bit
+  claim (bits | bit).count_ones() == bits.count_ones() + 1 by bits
 }
 
 // How many of a path's siblings are at this level or above it.

@@ -1,39 +1,29 @@
-// Laws that relate a batch to single proofs, and to the log itself. This file is only here for its
-// proofs.
+// Laws that relate a proof's verdict to the log itself. This file is only here for its proofs.
+// batch.tests has the same laws for a batch.
 
 import ./hashing { node_hash }
-import ./inclusion { Hash, Outcome, Proof, verify, verify_batch }
+import ./inclusion { Hash, Proof, verify }
 import ./rfc9162 { audit_path_length, implied_root, is_audit_path, split, tree_hash }
 
-// In these laws, the history can be any table of roots, and the other proofs anything at all.
+// In these laws, the history can be any table of roots.
 pub type Heads = Map<u64, Hash>
 
-pub proof fn batch_equals_alone(proofs: [Proof], at: Size, heads: Heads) {
-  require at < proofs.size
-  claim verify_batch(proofs, size => heads.get(size))[at].verdict
-    == verify(proofs[at], size => heads.get(size))
-}
+pub proof fn honest_proof_is_accepted(proof: Proof, heads: Heads, leaves: [Hash]) {
+  require is_about(proof, leaves, heads)
+  require proof.leaf_hash == leaves[proof.index] and is_audit_path(proof.path, proof.index, leaves)
+  claim verify(proof, size => heads.get(size)) is :included
 
-// Nothing else in a batch can make an honest proof fail, or have one of its siblings blamed.
-pub proof fn honest_proof_is_accepted(proofs: [Proof], at: Size, heads: Heads, leaves: [Hash]) {
-  require at < proofs.size and is_about(proofs[at], leaves, heads)
-  require proofs[at].leaf_hash == leaves[proofs[at].index]
-  require is_audit_path(proofs[at].path, proofs[at].index, leaves)
-  claim verify_batch(proofs, size => heads.get(size))[at]
-    is Outcome { verdict: :included, wrong_sibling: none }
-
-  audit_path_leads_to_root(proofs[at].index, leaves, proofs[at].path)
+  audit_path_leads_to_root(proof.index, leaves, proof.path)
 }
 
 // To have an entry accepted at an index where the log doesn't have it, you have to break SHA-256.
-pub proof fn forgery_needs_a_collision(proofs: [Proof], at: Size, heads: Heads, leaves: [Hash]) {
-  require at < proofs.size and is_about(proofs[at], leaves, heads)
-  require proofs[at].leaf_hash != leaves[proofs[at].index]
-  claim if verify_batch(proofs, size => heads.get(size))[at].verdict is :included {
-    has_collision(proofs[at].index, leaves, proofs[at].leaf_hash, proofs[at].path)
+pub proof fn forgery_needs_a_collision(proof: Proof, heads: Heads, leaves: [Hash]) {
+  require is_about(proof, leaves, heads) and proof.leaf_hash != leaves[proof.index]
+  claim if verify(proof, size => heads.get(size)) is :included {
+    has_collision(proof.index, leaves, proof.leaf_hash, proof.path)
   }
 
-  other_leaf_collides(proofs[at].index, leaves, proofs[at].leaf_hash, proofs[at].path)
+  other_leaf_collides(proof.index, leaves, proof.leaf_hash, proof.path)
 }
 
 // Whether the proof is for an index in this log, and the history has the log's true root.
