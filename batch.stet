@@ -31,7 +31,7 @@ pub spec fn blames_fairly(outcomes: [Outcome], proofs: [Proof]) -> Bool {
   }
 }
 
-// Checks the proofs that got through the intake. `group_size` is as for `climbing.climb`.
+// Returns every proof's outcome. `group_size` is how many may climb together from their leaves.
 pub fn check(proofs: [Proof], intake: Intake, group_size: Size) -> List<Outcome> {
   // A proof is included unless it was refused or turns out to be in a mismatch.
   var (inquiry, outcomes) = parallel.both_complete(

@@ -11,22 +11,20 @@ import ./ordering { places_in_order }
 import ./parents { Parents, Route }
 import ./paths { Proof }
 
-// Proofs climb in order of tree, then index, and then place in the batch. Neighbors in that
-// order join up once they reach the same node and have the same siblings left, since from there on
-// they can't differ. So a climber stands for an unbroken run of proofs.
-pub data Climber {
-  tree: Size,
-  first: Size,  // The places in the batch of the run's first and last proofs.
-  last: Size,
-  node: Hash,  // The node that they've reached.
-  seam: Seam,
-}
+// Proofs climb in order of tree, then index, and then place in the batch. Neighbors in that order
+// join up once they reach the same node and have the same siblings left, since from there on they
+// can't differ. So a climber stands for an unbroken run of proofs, from `first` to `last` by their
+// places in the batch, and `node` is the one that they've all reached.
+pub data Climber { tree: Size, first: Size, last: Size, node: Hash, seam: Seam }
 
 // How a climber's first proof compares with the proof before it.
 pub data Seam {
-  level: Int = 64,  // The lowest level at which they have one parent, if they're in one tree.
-  can_join: Bool = false,  // Whether their siblings above that level are the same.
+  level: Int = never_meets,  // The lowest level at which they have one parent.
+  can_join: Bool = false,    // Whether their siblings above that level are the same.
 }
+
+// The seam's level for the first climber of each tree.
+const never_meets = 64
 
 // A node that a proof climbed through. One is kept only where a neighbor couldn't join that proof,
 // since only there can it be needed to blame a sibling.
@@ -38,8 +36,12 @@ pub data Climb {
   hashed: Int = 0,  // The tests read this, since nothing else shows that a hash was saved.
 }
 
-// The most proofs that climb together from their leaves.
+// The most proofs that climb together from their leaves. Their paths have to fit in a core's cache.
 pub const default_group_size = 512
+
+// A subtree is split by at most this many bits of the index. More would leave more levels for one
+// core to climb once the parts are merged.
+const most_bits = 3
 
 // Takes each of these proofs to the root that its path leads to.
 pub fn climb(proofs: [Proof], leaves: [Leaf], group_size: Size) -> Climb {
@@ -56,13 +58,13 @@ fn climb_subtree(proofs: [Proof], leaves: [Leaf], top: Int, group_size: Size) ->
 
   bits = min(((leaves.size - 1) / group_size).bit_width(), min(most_bits, height))
   level = height - bits
+
+  // The largest parts go first, so that the cores finish together.
   parts = split(leaves, level, bits).sorted_by(part => -part.size)
   var below = parallel.map(parts, part => climb_subtree(proofs, part, level, group_size))
   below.sort_by(part => proofs[part.climbers[0].first].index)
   climb_levels(proofs, merge(proofs, below), level, top)
 }
-
-const most_bits = 3
 
 // Returns the lowest level at which the leaves are all under one node.
 fn common_height(leaves: [Leaf]) -> Int {
@@ -81,12 +83,14 @@ fn split(leaves: [Leaf], level: Level, bits: Int) -> List<List<Leaf>> {
   parts.into_filtered(part => not part.is_empty())
 }
 
+// Makes a climber of each leaf. The leaves' indexes differ only below `height`.
 fn start(proofs: [Proof], leaves: [Leaf], height: Int) -> Climb {
   mask = if height == 0 { 0 } else { u64.max_value() >> (64 - height) }
   order = places_in_order(leaves.map(leaf => (u64(leaf.tree), leaf.index & mask)))
     .map(place => leaves[place])
   Climb {
     climbers: List.filled_by(order.size, number => {
+      // A shuffled batch is read at random, and a path can only be found once its proof has come.
       if order.get(number + 12) is some(ahead) { proofs.prefetch(ahead.at) }
       if order.get(number + 4) is some(ahead) { prefetch_all(proofs[ahead.at].path) }
       Leaf { tree, at, .. } = order[number]
@@ -117,7 +121,7 @@ fn merge(proofs: [Proof], take below: List<Climb>) -> Climb {
     places_in_order(all.map(climber => (u64(climber.tree), u64(0)))).map(place => all[place])
   for climber in climbers { proofs.prefetch(climber.first) }
   for at in 1..climbers.size {
-    if climbers[at].tree == climbers[at - 1].tree and climbers[at].seam.level == 64 {
+    if climbers[at].tree == climbers[at - 1].tree and climbers[at].seam.level == never_meets {
       climbers[at].seam = Seam.new(proofs[climbers[at - 1].last], proofs[climbers[at].first])
     }
   }
@@ -125,8 +129,11 @@ fn merge(proofs: [Proof], take below: List<Climb>) -> Climb {
   Climb { climbers, ancestors, hashed }
 }
 
+// Takes the climbers from one level to another. A leader is one that hasn't joined the one before.
 fn climb_levels(proofs: [Proof], take climb: Climb, bottom: Level, top: Int) -> Climb {
   var routes = climb.climbers.map(climber => Route.new(proofs[climber.first], bottom))
+
+  // At the leaves, `start` has just read the paths.
   if bottom > 0 {
     for route in routes { prefetch_all(route.path) }
   }
@@ -156,7 +163,8 @@ inline fn prefetch_all(path: [Hash]) {
   path.prefetch(path.size - 1)
 }
 
-// Drops each leader that can no longer differ from the one before it.
+// Drops each leader that can no longer differ from the one before it. Where two meet and can't
+// join, it keeps the nodes that they came from.
 fn Climb.join(
   edit self,
   proofs: [Proof],
@@ -193,6 +201,7 @@ fn Climb.join(
   if not ancestors.is_empty() { @ancestors.push(ancestors) }
 }
 
+// This has no early exit, since nearly all of the paths that it compares are the same.
 inline fn same_hashes(a: [Hash], b: [Hash]) -> Bool {
   require a.size == b.size
 

@@ -49,6 +49,14 @@ test "a batch has the plain version's outcomes, however it's split into subtrees
     == model.outcomes(proofs, size => heads.get(size))
 }
 
+test "so does a batch that's large enough to be split as it is in use" {
+  model.Batch { proofs, heads } = model.any_batch(each(u64(1), 2, 3), 4 * default_group_size)
+  intake = Intake.new(proofs, size => heads.get(size))
+  expect intake.leaves.size > default_group_size
+  expect batch.check(proofs, intake, default_group_size)
+    == model.outcomes(proofs, size => heads.get(size))
+}
+
 test "honest neighbors join up, and a forged proof only parts the two beside it" {
   tree = model.leaves(13)
   var proofs = List.filled_by(13, index => model.honest_proof(index, tree))

@@ -1,4 +1,4 @@
-// Settles the proofs that led to the wrong root, and pins each to a sibling, where an accepted
+// Finds the proofs that led to the wrong root, and pins each to a sibling, where an accepted
 // proof contradicts one.
 //
 // The closer two leaves are, the lower their paths meet. So the accepted proofs just before and

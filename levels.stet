@@ -86,6 +86,7 @@ proof fn levels_on_the_right(index: u64, last: u64, left: u64) {
   prove left + index == (left | index) and left + last == (left | last) by bits
   prove ((left | index) ^ (left | last)) == (index ^ last) and (index ^ last) < left by bits
 
+  // The two leaves differ only below the split, so its bit is the only one that's added.
   filling_stays_below(index ^ last, left)
   adding_a_bit(index, filled_below(index ^ last), left)
 }

@@ -1,17 +1,26 @@
 // Checks large batches, friendly and hostile, and times each against checking its proofs one by
 // one.
 
-import inclusion { Proof, verify, verify_batch }
+import inclusion { Hash, Proof, verify, verify_batch }
 import random
+import ../bench/audits { Audit, batch_size, log_size }
 import ../bench/logs { Tree, forge }
-
-const log_size = 1_000_003
-const batch_size = 20_000
 
 data Wrong { batch: Text }
 
 fn audit(name: Str, tree: Tree, proofs: [Proof], included: Int, pinned: Int) {
   heads = Map.of(proofs, proof => (proof.tree_size, tree.root(0, Int(proof.tree_size))))
+  audit_against(name, tree, proofs, heads, included, pinned)
+}
+
+fn audit_against(
+  name: Str,
+  tree: Tree,
+  proofs: [Proof],
+  heads: Map<u64, Hash>,
+  included: Int,
+  pinned: Int,
+) {
   start = Clock.monotonic()
   outcomes = verify_batch(proofs, size => heads.get(size))
   batch_done = Clock.monotonic()
@@ -25,11 +34,23 @@ fn audit(name: Str, tree: Tree, proofs: [Proof], included: Int, pinned: Int) {
       or outcomes.count(outcome => outcome.wrong_sibling is not none) != pinned {
     fail Wrong { batch: name }
   }
+
+  for at, proof in proofs {
+    wrong = outcomes[at].wrong_sibling else continue
+    honest = tree.proof(Int(proof.index), Int(proof.tree_size))
+    if wrong.expected != honest.path[wrong.position]
+        or wrong.expected == proof.path[wrong.position] {
+      fail Wrong { batch: name }
+    }
+  }
 }
 
 fn main() {
   tree = Tree.new(log_size)
   var rng = random.new(1)
+
+  Audit { proofs, heads } = Audit.new(tree)
+  audit_against("an auditor's mix", tree, proofs, heads, included: 19_800, pinned: 26)
 
   var neighbors = List.filled_by(batch_size, at => tree.proof(500_000 + at, log_size))
   rng.shuffle(edit neighbors)
@@ -37,6 +58,16 @@ fn main() {
 
   scattered = List.filled_by(batch_size, _ => tree.proof(rng.below(log_size), log_size))
   audit("scattered entries", tree, scattered, included: batch_size, pinned: 0)
+
+  forked = Map.of_pairs([(u64(log_size), tree.root(0, log_size - 1))])
+  audit_against(
+    "a root that none of them leads to",
+    tree,
+    scattered,
+    forked,
+    included: 0,
+    pinned: 0,
+  )
 
   growing = List.filled_by(batch_size, at => tree.proof(rng.below(500_000), log_size - at))
   audit("a tree size for each proof", tree, growing, included: batch_size, pinned: 0)
@@ -54,7 +85,7 @@ fn main() {
     pinned: batch_size / 2,
   )
 
-  // This shares nothing, and fills the cache with versions of the same nodes.
+  // This shares nothing, and has many versions of the same nodes.
   honest = tree.proof(0, log_size)
   flood = List.filled_by(batch_size - 1, at => forge(honest, 0, at)) + [honest]
   audit("one entry forged in every way", tree, flood, included: 1, pinned: batch_size - 1)
