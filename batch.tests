@@ -96,3 +96,17 @@ test "nothing else in a batch can get an entry accepted that the log doesn't hav
   forged = Proof { ..honest(index % 13, 13), leaf_hash: model.leaf(-2) }
   expect outcome_among(recipes, place, forged).verdict is :root_mismatch(_)
 }
+
+test "one wrong byte anywhere in a path is caught, even beside an honest neighbor" {
+  neighbor = honest(each(4, 5), 13)
+  original = honest(5, 13)
+  for position in 0..original.path.size {
+    for byte in 0..32 {
+      var forged = copy original
+      forged.path[position][byte] ^= 1
+      found = verify_batch([neighbor, forged], model.stored_root)
+      expect found[0].verdict == :included
+      expect found[1].wrong_sibling?.position == position
+    }
+  }
+}
