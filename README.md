@@ -60,36 +60,49 @@ that it was `confirmed_by`. Without one, the fault may be in the entry, in a sib
 accepted proof covers, or in your root. Many proofs that reach the same other root suggest a fork.
 
 ## What's proved
-These hold for every index and tree size that fits in 64 bits. They're stated against the RFC's
-recursive definitions (rfc9162.stet), and rely on the standard library's SHA-256.
+These are about `verify` and `path_length`, and not `verify_batch`. They hold for every index and
+tree size that fits in 64 bits. They're stated against the RFC's recursive definitions
+(rfc9162.stet), and rely on the standard library's SHA-256.
 
-- The expected path length is exactly the RFC's, and a proof of any other length is never accepted.
-  Its path is never hashed.
-- Each verdict is the one in the table above, given what the lookup returns.
-- A proof's verdict is the same alone as in any batch, so no other proof's sibling can fail it.
-- An honest proof is accepted in any batch, if you have the log's true root. Against that root, a
-  leaf hash that the log doesn't have at that index is accepted only if its path holds a SHA-256
-  collision.
-- A sibling is blamed only in a failed proof, and only when the accepted proof that's named has the
-  `expected` hash for that node, and the failed one doesn't.
-- The package's own code always ends, and never panics, short of running out of memory.
+- The expected path length is exactly the RFC's, and `verify` never accepts a proof of any other
+  length, or hashes its path.
+- Its verdict is the one in the table above, given what the lookup returns.
+- It accepts an honest proof, if you have the log's true root. Against that root, it accepts a leaf
+  hash that the log doesn't have at that index only if the path holds a SHA-256 collision.
+- Both calls always end, and never panic, short of running out of memory.
 
-The proofs about verdicts take the lookup to be a plain function of the tree size, such as a search
+The proofs about `verify` take the lookup to be a plain function of the tree size, such as a search
 of a Map. One that reads files or a port runs the same code, which those proofs don't cover.
 
 ## What's only tested
-- That each shared node is hashed only once, even across tree sizes, and that each tree size is
-  looked up only once.
-- That a sibling is blamed whenever an accepted proof contradicts one, and that it's the lowest.
+`verify_batch` is compared with `verify`, and with a plain version in model.tests, on generated
+batches from trees of every magnitude. The tests check:
+
+- That a proof's verdict is the same alone as in any batch, so no other proof's sibling can fail it.
+- That a sibling is blamed only in a failed proof, and just when an accepted proof contradicts one,
+  and that it's the lowest.
+- That each shared node is hashed only once, even across tree sizes, that a malformed proof is never
+  hashed, and that each tree size is looked up only once.
+- That the batch's own vector SHA-256 (lanes.stet) gives the standard library's hashes.
+- That a batch ends and doesn't panic. Since that isn't proved, a program that says `must not panic`
+  or `must terminate` can't rely on `verify_batch`.
 - That the definitions are the RFC's. The tests compare with its iterative verifier, and with
   Certificate Transparency's test data.
 
 ## Speed
-test/large_batches.stet checks batches of 20,000 proofs from a log of a million entries. On one core:
+A batch hashes sixteen nodes at a time, and one of more than 512 proofs is shared among the cores.
+`STET_CORES` limits those. The lookup is only called on your own thread, before any hashing.
 
-| Batch | As a batch | One by one |
-|-|-:|-:|
-| Neighboring entries | 21 ms | 75 ms |
-| Scattered entries | 59 ms | 75 ms |
-| A different tree size for each proof | 68 ms | 69 ms |
-| One entry forged in 20,000 ways, so that nothing is shared | 290 ms | 65 ms |
+bench/main.stet times an auditor's mix of 20,000 proofs from a log of a million entries, 100 times
+over. On a shared Xeon with AVX-512, a batch takes about 6 ms and 13 MB on four cores, or 14 ms and
+6 MB on one, counting its outcomes. Without AVX-512 it takes twice as long.
+
+test/large_batches.stet checks other batches of that size, and times one run of each:
+
+| Batch | On four cores | On one | One by one |
+|-|-:|-:|-:|
+| Neighboring entries | 4 ms | 7 ms | 70 ms |
+| Scattered entries | 5 ms | 14 ms | 62 ms |
+| A different tree size for each proof | 19 ms | 36 ms | 61 ms |
+| Every other proof forged | 50 ms | 72 ms | 61 ms |
+| One entry forged in 20,000 ways, so that nothing is shared | 69 ms | 93 ms | 59 ms |
