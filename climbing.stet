@@ -2,7 +2,6 @@
 // hashed side by side. A large batch is split by subtree, which keeps the work in the CPU's cache
 // and shares it among the cores.
 
-import hint
 import parallel
 import ./hashing { Hash }
 import ./intake { Leaf }
@@ -173,7 +172,6 @@ fn Climb.join(
   routes: [Route],
   parents: Parents,
 ) {
-  hint.no_inline()
   var kept: Size = 1, before = leaders[0], ancestors = List<Ancestor>()
   for at in 1..leaders.size {
     number = leaders[at]

@@ -1,4 +1,3 @@
-import arrays
 import random
 import sha256
 
@@ -8,11 +7,15 @@ fn check(pairs: [Pair]) {
   expect hashes == pairs.map(pair => sha256.sha256(concat([[u8(1)], pair])))
 }
 
+fn any_pair(edit rng: random.Rng) -> Pair {
+  var pair = [u8(0); 64]
+  for edit byte in pair { byte = u8(rng.below(256)) }
+  pair
+}
+
 test "any number of nodes get the standard library's hashes" {
   var rng = random.new(1)
-  for count in 0..=3 * lane_count {
-    check(List.filled_by(count, _ => arrays.map([0; 64], _ => u8(rng.below(256)))))
-  }
+  for count in 0..=3 * lane_count { check(List.filled_by(count, _ => any_pair(edit rng))) }
 }
 
 test "so does every value of the byte that falls in the second block" {

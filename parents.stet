@@ -6,7 +6,6 @@
 // Whether a parent is shared can't be predicted, so these loops count and select instead of
 // branching.
 
-import hint
 import ./hashing { Hash }
 import ./lanes { Pair }
 import ./levels { Level }
@@ -79,8 +78,7 @@ pub fn Parents.climb(edit self, climbers: [Size], edit routes: [Route], level: L
 
 // Pairs each node with its sibling, and returns how many had one.
 fn Parents.pair(edit self, climbers: [Size], edit routes: [Route], level: Level) -> Size {
-  // Slices of one size, in a function of their own, need fewer guards and registers.
-  hint.no_inline()
+  // Slices of one size need fewer guards and registers.
   count = routes.size
   edit owners = @owners[..count]
   edit hashes = @hashes[..count]
@@ -118,7 +116,6 @@ fn Parents.pair(edit self, climbers: [Size], edit routes: [Route], level: Level)
 // One climber wins each slot, and those with the same parent share its hash. The rest go on
 // waiting, with new keys.
 fn Parents.share_by_slots(edit self, counts: Counts) -> Counts {
-  hint.no_inline()
   count = @owners.size
   edit owners = @owners[..count]
   edit keys = @keys[..count]
