@@ -110,3 +110,13 @@ test "one wrong byte anywhere in a path is caught, even beside an honest neighbo
     }
   }
 }
+
+test "a stored root that's wrong in only one byte accepts nothing" {
+  root = model.root(model.leaves(13))
+  var stored = root
+  stored[each(0..32)] ^= each(u8(1), 0x80)
+  proofs = [honest(4, 13), honest(5, 13)]
+  expect verify(proofs[0], _ => stored) == :root_mismatch(root)
+  expect verify_batch(proofs, _ => stored)
+    == List.filled(2, Outcome { verdict: :root_mismatch(root), wrong_sibling: none })
+}
