@@ -2,6 +2,7 @@
 // for an interior node.
 
 import sha256
+import ./fips180
 
 pub type Hash = [u8; 32]
 
@@ -36,4 +37,16 @@ pub fn same_hash(a: Hash, b: Hash) -> Bool {
 pub spec fn node_hash(left: [u8], right: [u8]) -> [u8] {
   opaque
   sha256.sha256_of([u8(1)] + left + right)
+}
+
+// Whether the standard library's SHA-256 of every interior node is the one in fips180.stet. The
+// proofs about a batch's hashes assume this. It's tested in lanes.tests, and can't be proved here,
+// since the steps of the library's own definition are in std/sha, which this kit leaves out.
+pub spec fn std_follows_fips() -> Bool {
+  opaque
+  every children: [u8; 64] {
+    every hash: Hash {
+      if fips180.is_digest(hash, children) { hash == node_hash(children[..32], children[32..]) }
+    }
+  }
 }
