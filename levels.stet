@@ -118,6 +118,80 @@ pub inline fn siblings_from(index: u64, tree_size: u64, level: Int) -> Size {
   if level == 64 { 0 } else { path_length(index >> level, ((tree_size - 1) >> level) + 1) }
 }
 
+// Those are the ones that the climb to that level hasn't used.
+pub proof fn siblings_add_up(index: u64, tree_size: u64, level: Int) {
+  require index < tree_size, 0 <= level <= 64
+  claim siblings_below(index, tree_size, level) + siblings_from(index, tree_size, level)
+    == audit_path_length(index, tree_size)
+  decreases 64 - level
+
+  if level < 64 {
+    one_level_up(index, tree_size, level)
+    siblings_from_one_up(index, tree_size, level)
+    siblings_add_up(index, tree_size, level + 1)
+  }
+}
+
+proof fn siblings_from_one_up(index: u64, tree_size: u64, level: Level) {
+  require index < tree_size
+  claim siblings_from(index, tree_size, level)
+    == siblings_from(index, tree_size, level + 1) + Int(has_sibling(index, tree_size, level))
+
+  node = index >> level
+  last = (tree_size - 1) >> level
+  prove node <= last
+    and if level < 63 {
+      index >> (level + 1) == node / 2 and (tree_size - 1) >> (level + 1) == last / 2
+    } else {
+      last <= 1
+    } by bits
+
+  lowest_level(node, last)
+  counting_levels_gives_length(node, last + 1)
+  counting_levels_gives_length(node / 2, last / 2 + 1)
+}
+
+proof fn lowest_level(index: u64, last: u64) {
+  require index <= last
+  claim sibling_levels(index, last).count_ones()
+    == sibling_levels(index / 2, last / 2).count_ones() + Int((index & 1) == 1 or index < last)
+
+  mask = sibling_levels(index, last)
+  filling_half(index ^ last)
+  prove ((index / 2) ^ (last / 2)) == (index ^ last) / 2 by bits
+  prove ((index / 2) | (filled_below(index ^ last) / 2)) == mask / 2 by bits
+  prove ((mask & 1) == 1) == ((index & 1) == 1 or index < last) by bits
+  lowest_bit(mask)
+}
+
+proof fn filling_half(bits: u64) {
+  claim filled_below(bits / 2) == filled_below(bits) / 2 by bits
+}
+
+proof fn lowest_bit(bits: u64) {
+  claim bits.count_ones() == (bits / 2).count_ones() + Int((bits & 1) == 1) by bits
+}
+
+pub proof fn no_sibling_above_root(index: u64, tree_size: u64, level: Level) {
+  require index < tree_size and level >= height(tree_size)
+  claim not has_sibling(index, tree_size, level) by bits
+}
+
+// Which node of a level the leaf is under.
+pub spec fn position(index: u64, level: Int) -> u64 {
+  opaque
+  if 0 <= level < 64 { index >> level } else { 0 }
+}
+
+pub proof fn stay_under_one_node(a: u64, b: u64, level: Int, top: Int) {
+  require 0 <= level <= top <= 64 and position(a, level) == position(b, level)
+  claim position(a, top) == position(b, top)
+
+  if top < 64 {
+    prove if a >> level == b >> level { a >> top == b >> top } by bits
+  }
+}
+
 // The leaf's index within the subtree that its ancestor at `level` covers.
 pub spec fn index_within(index: u64, level: Int) -> u64 {
   require 0 <= level <= 64
