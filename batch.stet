@@ -32,17 +32,17 @@ pub spec fn blames_fairly(outcomes: [Outcome], proofs: [Proof]) -> Bool {
 }
 
 // Returns every proof's outcome. `group_size` is how many may climb together from their leaves.
-pub fn check(proofs: [Proof], intake: Intake, group_size: Size) -> List<Outcome> {
+pub fn check(proofs: [Proof], intake: Intake, group_size: climbing.GroupSize) -> List<Outcome> {
   // A proof is included unless it was refused or turns out to be in a mismatch.
   var (inquiry, outcomes) = parallel.both_complete(
-    () => Inquiry.new(proofs, intake.roots, climbing.climb(proofs, intake.leaves, group_size)),
+    () => Inquiry.new(intake.roots, climbing.climb(proofs, intake.leaves, group_size)),
     () => List.filled(proofs.size, Outcome { verdict: :included, wrong_sibling: none }),
   )
 
   for refusal in intake.refusals { outcomes[refusal.at].verdict = refusal.verdict }
   for mismatch in inquiry.mismatches {
     if mismatch.first == mismatch.last {
-      outcomes[mismatch.first] = rejection(proofs, mismatch.first, mismatch, inquiry)
+      outcomes[mismatch.first.at] = rejection(proofs, mismatch.first.at, mismatch, inquiry)
     }
   }
 
@@ -50,7 +50,7 @@ pub fn check(proofs: [Proof], intake: Intake, group_size: Size) -> List<Outcome>
   runs = inquiry.mismatches.filter(mismatch => mismatch.first != mismatch.last)
   if runs.is_empty() { return outcomes }
   for leaf in intake.leaves {
-    if run_with(proofs, leaf, runs) is some(run) {
+    if run_with(leaf, runs) is some(run) {
       outcomes[leaf.at] = rejection(proofs, leaf.at, run, inquiry)
     }
   }
@@ -58,13 +58,9 @@ pub fn check(proofs: [Proof], intake: Intake, group_size: Size) -> List<Outcome>
   outcomes
 }
 
-fn run_with(proofs: [Proof], leaf: Leaf, runs: [Mismatch]) -> Mismatch? {
-  run = try runs.get(runs.partition_point(each => leaf_of(proofs, each.tree, each.last) < leaf))
-  if leaf_of(proofs, run.tree, run.first) <= leaf { run } else { none }
-}
-
-fn leaf_of(proofs: [Proof], tree: Size, at: Size) -> Leaf {
-  Leaf { tree, index: proofs[at].index, at }
+fn run_with(leaf: Leaf, runs: [Mismatch]) -> Mismatch? {
+  run = try runs.get(runs.partition_point(each => each.last < leaf))
+  if run.first <= leaf { run } else { none }
 }
 
 fn rejection(proofs: [Proof], at: Size, mismatch: Mismatch, inquiry: Inquiry) -> Outcome {

@@ -63,5 +63,5 @@ test "honest neighbors join up, and a forged proof only parts the two beside it"
   proofs[6].path[2] = model.leaf(-1)
   leaves = Intake.new(proofs, model.stored_root).leaves
   climbers = climb(proofs, leaves, each(1, default_group_size)).climbers
-  expect climbers.map(climber => (climber.first, climber.last)) == [(0, 5), (6, 6), (7, 12)]
+  expect climbers.map(climber => (climber.first.at, climber.last.at)) == [(0, 5), (6, 6), (7, 12)]
 }

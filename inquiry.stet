@@ -5,29 +5,23 @@
 // just after a suspect, in order of index, confirm every sibling of it that any accepted proof
 // does. It's compared with only those two.
 
-import ./climbing { Ancestor, Climb, Climber }
+import ./climbers { Ancestor, Climb, Climber }
 import ./hashing { Hash, same_hash }
+import ./intake { Leaf }
 import ./levels { Level }
 import ./paths { Proof }
 import ./siblings { WrongSibling, first_wrong_sibling }
 
 // A run of proofs that all led to the same wrong root, and the accepted proofs on either side of
-// it. A proof is named by its place in the batch.
-pub data Mismatch {
-  tree: Size,
-  first: Size,
-  last: Size,
-  reached: Hash,
-  before: Size?,
-  after: Size? = none,
-}
+// it.
+pub data Mismatch { first: Leaf, last: Leaf, reached: Hash, before: Leaf?, after: Leaf? = none }
 
 pub type Inquiry {
   pub readonly mismatches: List<Mismatch>,  // These are in the order that the proofs climbed in.
   ancestors: Map<(Size, Level), Hash>,      // The witnesses' nodes, by place and level.
 }
 
-pub fn Inquiry.new(proofs: [Proof], roots: [Hash], climb: Climb) -> Inquiry {
+pub fn Inquiry.new(roots: [Hash], climb: Climb) -> Inquiry {
   mismatches = find_mismatches(climb.climbers, roots)
 
   // For each witness, the highest level at which it parts from one of its suspects.
@@ -37,8 +31,8 @@ pub fn Inquiry.new(proofs: [Proof], roots: [Hash], climb: Climb) -> Inquiry {
       (mismatch.before, mismatch.last),
       (mismatch.after, mismatch.first),
     ] {
-      at = witness else continue
-      level = levels.fork(proofs[at].index, proofs[farthest].index) else continue
+      Leaf { at, index, .. } = witness else continue
+      level = levels.fork(index, farthest.index) else continue
       highest[at] = max(level, highest.get(at) else 0)
     }
   }
@@ -55,15 +49,18 @@ pub fn Inquiry.new(proofs: [Proof], roots: [Hash], climb: Climb) -> Inquiry {
 
 fn find_mismatches(climbers: [Climber], roots: [Hash]) -> List<Mismatch> {
   var mismatches = List<Mismatch>()
-  var latest: Size? = none  // The latest accepted proof of this tree.
+  var latest: Leaf? = none  // The latest accepted proof of this tree.
   var waiting: Size = 0     // Where the tree's mismatches since then start.
-  for at, Climber { tree, first, last, node, .. } in climbers {
-    if at > 0 and climbers[at - 1].tree != tree { (latest, waiting) = (none, mismatches.size) }
-    if same_hash(node, roots[tree]) {
+  for at, Climber { first, last, node } in climbers {
+    if at > 0 and climbers[at - 1].first.tree != first.tree {
+      (latest, waiting) = (none, mismatches.size)
+    }
+
+    if same_hash(node, roots[first.tree]) {
       for edit mismatch in mismatches[waiting..] { mismatch.after = first }
       (latest, waiting) = (last, mismatches.size)
     } else {
-      mismatches.push(Mismatch { tree, first, last, reached: node, before: latest })
+      mismatches.push(Mismatch { first, last, reached: node, before: latest })
     }
   }
 
@@ -77,8 +74,8 @@ pub fn Inquiry.blame(self, proofs: [Proof], suspect: Size, mismatch: Mismatch) -
   if later is some(wrong) and wrong.level < earlier.level { wrong } else { earlier }
 }
 
-fn Inquiry.examine(self, proofs: [Proof], suspect: Size, witness: Size?) -> WrongSibling? {
-  at = try witness
+fn Inquiry.examine(self, proofs: [Proof], suspect: Size, witness: Leaf?) -> WrongSibling? {
+  at = (try witness).at
   branch = if levels.fork(proofs[suspect].index, proofs[at].index) is some(level) {
     @ancestors[(at, level)]
   } else {
