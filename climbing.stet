@@ -28,7 +28,7 @@ pub fn climb(proofs: [Proof], leaves: [Leaf], group_size: GroupSize) -> Climb {
 fn climb_subtree(proofs: [Proof], leaves: [Leaf], top: Int, group_size: GroupSize) -> Climb {
   height = common_height(leaves)
   if leaves.size <= group_size or height == 0 {
-    return climb_levels(proofs, start(proofs, leaves, height), 0, top)
+    return climb_levels(proofs, proof_only(leaves), start(proofs, leaves, height), 0, top)
   }
 
   bits = min(((leaves.size - 1) / group_size).bit_width(), min(most_bits, height))
@@ -37,7 +37,7 @@ fn climb_subtree(proofs: [Proof], leaves: [Leaf], top: Int, group_size: GroupSiz
   // The largest parts go first, so that the cores finish together.
   parts = split(leaves, level, bits).sorted_by(part => -part.size)
   below = parallel.map(parts, part => climb_subtree(proofs, part, level, group_size))
-  climb_levels(proofs, merge(proofs, below, level, bits), level, top)
+  climb_levels(proofs, proof_only(leaves), merge(proofs, below, level, bits), level, top)
 }
 
 // Returns the lowest level at which the leaves are all under one node.

@@ -2,6 +2,7 @@
 
 import ./hashing { Hash }
 import ./paths { Proof }
+import ./stages { Stage }
 import ./verdicts { Verdict, shape_fault }
 
 // A proof that has to be hashed: its tree's number, its index, and its place in the batch. Proofs
@@ -9,6 +10,57 @@ import ./verdicts { Verdict, shape_fault }
 pub data Leaf { tree: Size, index: u64, at: Size }
 
 Leaf is Ordered
+
+// A number that's in the same order as the leaves, and is easier to reason about.
+pub spec fn Leaf.rank(self) -> Int {
+  opaque
+  (@tree << 128) + (Int(@index) << 64) + @at
+}
+
+pub proof fn compare_ranks(a: Leaf, b: Leaf) {
+  claim (a.rank() < b.rank()) == (a < b) and (b.rank() < a.rank()) == (b < a)
+  claim (a.rank() == b.rank()) == (a == b)
+
+  unfold a.rank()
+  unfold b.rank()
+}
+
+pub spec fn Leaf.is_of(self, proofs: [Proof]) -> Bool {
+  @at < proofs.size and proofs[@at].is_well_formed() and proofs[@at].index == @index
+}
+
+pub spec fn Leaf.stage(self, proofs: [Proof], level: Int) -> Stage {
+  if @at < proofs.size {
+    stages.stage(proofs[@at], level)
+  } else {
+    Stage { tree_size: 0, position: 0, node: [], rest: [] }
+  }
+}
+
+// Whether these are well-formed proofs of the batch, with one tree number for each tree size.
+pub spec fn are_leaves(proofs: [Proof], leaves: [Leaf]) -> Bool {
+  opaque
+  (every leaf in leaves { leaf.is_of(proofs) }) and every a in leaves {
+    every b in leaves {
+      (a.tree == b.tree) == (proofs[a.at].tree_size == proofs[b.at].tree_size)
+    }
+  }
+}
+
+pub spec fn are_in_batch_order(leaves: [Leaf]) -> Bool {
+  opaque
+  every j in 0..leaves.size {
+    every i in 0..j { leaves[i].at < leaves[j].at }
+  }
+}
+
+pub proof fn two_leaves(proofs: [Proof], leaves: [Leaf], a: Leaf, b: Leaf) {
+  require are_leaves(proofs, leaves) and leaves.has(a) and leaves.has(b)
+  claim a.is_of(proofs) and b.is_of(proofs)
+  claim (a.tree == b.tree) == (proofs[a.at].tree_size == proofs[b.at].tree_size)
+
+  unfold are_leaves(proofs, leaves)
+}
 
 pub data Refusal { at: Size, verdict: Verdict }
 

@@ -24,6 +24,9 @@ pub fn has_sibling(index: u64, tree_size: u64, level: Level) -> Bool {
 
 // The highest level at which two leaves are under different nodes, which are then siblings.
 pub fn fork(index: u64, other_index: u64) -> Level? {
+  claim (result is none) == (index == other_index)
+  claim (result else -1) == fork_level(index, other_index)
+
   Level.of((index ^ other_index).bit_width() - 1)
 }
 
@@ -190,6 +193,96 @@ pub proof fn stay_under_one_node(a: u64, b: u64, level: Int, top: Int) {
   if top < 64 {
     prove if a >> level == b >> level { a >> top == b >> top } by bits
   }
+}
+
+// The level that `fork` finds, or -1 for one leaf.
+pub spec fn fork_level(a: u64, b: u64) -> Int {
+  opaque
+
+  claim -1 <= result < 64 and (result == -1) == (a == b)
+
+  (a ^ b).bit_width() - 1
+}
+
+pub proof fn meet_above_fork(a: u64, b: u64, level: Int) {
+  require 0 <= level <= 64
+  claim (position(a, level) == position(b, level)) == (fork_level(a, b) < level)
+  claim fork_level(a, b) == fork_level(b, a)
+
+  prove (a ^ b) == (b ^ a) by bits
+
+  if level < 64 {
+    prove (a >> level == b >> level) == ((a ^ b).bit_width() <= level) by bits
+  }
+}
+
+pub proof fn positions_keep_order(a: u64, b: u64, level: Int) {
+  require a <= b
+  claim position(a, level) <= position(b, level)
+
+  if 0 <= level < 64 { prove a >> level <= b >> level by bits }
+}
+
+// A leaf that's between two others parts from each no higher than they part from one another.
+pub proof fn fork_is_nearer(a: u64, between: u64, b: u64) {
+  require a <= between <= b
+  claim fork_level(a, between) <= fork_level(a, b) and fork_level(between, b) <= fork_level(a, b)
+  claim fork_level(b, between) <= fork_level(a, b)
+
+  level = fork_level(a, b) + 1
+  positions_keep_order(a, between, level)
+  positions_keep_order(between, b, level)
+  meet_above_fork(a, b, level)
+  meet_above_fork(a, between, level)
+  meet_above_fork(between, b, level)
+}
+
+// Where two leaves part, the earlier one is under a left child, and the later one under its
+// sibling.
+pub proof fn sides_of_fork(a: u64, b: u64, tree_size: u64) {
+  require a < b < tree_size
+
+  spec level = fork_level(a, b)
+  claim 0 <= level and fork_level(b, a) == level
+  claim not is_right_child(a, level)
+    and is_right_child(b, level)
+    and has_sibling(a, tree_size, level)
+
+  meet_above_fork(a, b, level)
+  meet_above_fork(a, b, level + 1)
+  positions_keep_order(a, b, level)
+  positions_keep_order(b, tree_size - 1, level)
+  parent_position(a, level)
+  parent_position(b, level)
+}
+
+pub proof fn fork_is_below_root(a: u64, b: u64, tree_size: u64) {
+  require a < tree_size and b < tree_size
+  claim fork_level(a, b) < height(tree_size)
+
+  prove (a ^ b).bit_width() <= (tree_size - 1).bit_width() by bits
+}
+
+pub proof fn parent_position(index: u64, level: Level) {
+  claim position(index, level) == 2 * position(index, level + 1) + Int(is_right_child(index, level))
+  claim position(index, level) == index >> level
+
+  prove (index >> level) / 2 == if level < 63 { index >> (level + 1) } else { 0 } by bits
+}
+
+// Two leaves under one parent agree on whether it has two children.
+pub proof fn same_parent(a: u64, b: u64, tree_size: u64, level: Level) {
+  require a < tree_size and b < tree_size and fork_level(a, b) <= level
+  claim has_sibling(a, tree_size, level) == has_sibling(b, tree_size, level)
+  claim (is_right_child(a, level) == is_right_child(b, level)) == (fork_level(a, b) < level)
+
+  meet_above_fork(a, b, level)
+  meet_above_fork(a, b, level + 1)
+  parent_position(a, level)
+  parent_position(b, level)
+  positions_keep_order(a, tree_size - 1, level)
+  positions_keep_order(b, tree_size - 1, level)
+  parent_position(tree_size - 1, level)
 }
 
 // The leaf's index within the subtree that its ancestor at `level` covers.

@@ -25,6 +25,10 @@ pub inline fn Route.new(proof: Proof, level: Level) -> Route {
 }
 
 pub inline fn Route.has_sibling(self, level: Level) -> Bool {
+  claim if @index <= @last_index < u64.max_value() {
+    result == levels.has_sibling(@index, @last_index + 1, level)
+  } by bits
+
   ((@index >> level) ^ 1) <= @last_index >> level
 }
 
