@@ -1,13 +1,16 @@
 // Climbs all of a batch's proofs together. A large batch is split by subtree, which keeps the work
 // in the CPU's cache and shares it among the cores.
 
+part proofs/climbing
+
 import parallel
-import ./climbers { Ancestor, Climb, Climber }
-import ./intake { Leaf }
+import ./climbers { Ancestor, Climb, Climber, are_in_order, are_true, cover, keeps_all }
+import ./intake { Leaf, are_in_batch_order, are_leaves, compare_ranks }
 import ./joining { climb_levels }
-import ./levels { Level }
-import ./ordering { places_in_order }
+import ./levels { Level, fork_level, position }
+import ./ordering { goes_first, places_in_order }
 import ./paths { Proof }
+import ./stages
 
 pub type GroupSize = Size where it > 0
 
@@ -20,13 +23,23 @@ const most_bits = 3
 
 // Takes each of these proofs to the root that its path leads to.
 pub fn climb(proofs: [Proof], leaves: [Leaf], group_size: GroupSize) -> Climb {
+  proved require are_leaves(proofs, leaves) and are_in_batch_order(leaves)
+  claim result.is_at(proofs, leaves, 64)
+
+  prove are_under_one_node(leaves, 64)
   climb_subtree(proofs, leaves, 64, group_size)
 }
 
-// Climbs to level `top`, where the leaves have to be under one node.
-// allow(may-not-terminate): each call's top is below its caller's, so it's at most 65 deep.
+// Climbs to level `top`.
 fn climb_subtree(proofs: [Proof], leaves: [Leaf], top: Int, group_size: GroupSize) -> Climb {
-  height = common_height(leaves)
+  require 0 <= top <= 64
+  proved require are_leaves(proofs, leaves)
+    and are_in_batch_order(leaves)
+    and are_under_one_node(leaves, top)
+  claim result.is_at(proofs, leaves, top)
+  decreases top
+
+  height = common_height(leaves, proof_only(top))
   if leaves.size <= group_size or height == 0 {
     return climb_levels(proofs, proof_only(leaves), start(proofs, leaves, height), 0, top)
   }
@@ -34,59 +47,182 @@ fn climb_subtree(proofs: [Proof], leaves: [Leaf], top: Int, group_size: GroupSiz
   bits = min(((leaves.size - 1) / group_size).bit_width(), min(most_bits, height))
   level = height - bits
 
-  // The largest parts go first, so that the cores finish together.
-  parts = split(leaves, level, bits).sorted_by(part => -part.size)
+  // The limit on the recursion's depth is checked without the claims, so it has to be spelled out.
+  if level >= top { never }
+  parts = largest_first(split(leaves, level, bits), proof_only(leaves), level)
+  proof parts_can_climb(proofs, leaves, parts, level)
   below = parallel.map(parts, part => climb_subtree(proofs, part, level, group_size))
-  climb_levels(proofs, proof_only(leaves), merge(proofs, below, level, bits), level, top)
+  prove below.size == parts.size
+    and every k in 0..parts.size { below[k].is_at(proofs, parts[k], level) }
+  proof parts_make_a_pile(proofs, leaves, parts, below, level)
+  climb_levels(
+    proofs,
+    proof_only(leaves),
+    merge(proofs, proof_only(leaves), below, level, bits),
+    level,
+    top,
+  )
 }
 
 // Returns the lowest level at which the leaves are all under one node.
-fn common_height(leaves: [Leaf]) -> Int {
+fn common_height(leaves: [Leaf], top: ProofOnly<Int>) -> Int {
+  proved require 0 <= top <= 64 and are_under_one_node(leaves, top)
+  claim 0 <= result <= top and are_under_one_node(leaves, result)
+
   var differences = u64(0)
-  for leaf in leaves { differences |= leaf.index ^ leaves[0].index }
+  for at, leaf in leaves {
+    invariant differences.bit_width() <= top
+    invariant every k in 0..at {
+      fork_level(leaves[k].index, leaves[0].index) < differences.bit_width()
+    }
+
+    proof {
+      widest_difference(differences, leaf.index, leaves[0].index)
+      levels.meet_above_fork(leaf.index, leaves[0].index, top)
+    }
+
+    differences |= leaf.index ^ leaves[0].index
+  }
+
+  prove every leaf in leaves {
+    position(leaf.index, differences.bit_width())
+      == position(leaves[0].index, differences.bit_width())
+  } by {
+    levels.meet_above_fork(leaf.index, leaves[0].index, differences.bit_width())
+  }
+
   differences.bit_width()
 }
 
 // Which node of a level the leaf is under, among those under its ancestor `bits` levels above that.
 inline fn digit(index: u64, level: Level, bits: Int) -> u64 {
+  require 0 <= bits <= 64
+  claim result < 1 << bits and result == digit_of(index, level, bits)
+
   if bits == 0 { 0 } else { (index >> level) & (u64.max_value() >> (64 - bits)) }
 }
 
 // Groups the leaves by their node at this level, whose positions differ only in their lowest bits.
 fn split(leaves: [Leaf], level: Level, bits: Int) -> List<List<Leaf>> {
+  require 0 <= bits <= most_bits
+  proved require level + bits <= 64
+    and are_under_one_node(leaves, level + bits)
+    and are_in_batch_order(leaves)
+  claim are_parts(result, leaves, level) and result.size <= 1 << most_bits
+
   var counts = List.filled(1 << bits, 0), parts = List.filled(1 << bits, List<Leaf>())
-  for leaf in leaves { counts[Int(digit(leaf.index, level, bits))] += 1 }
+  for at, leaf in leaves {
+    invariant every count in counts { 0 <= count <= at }
+
+    counts[Int(digit(leaf.index, level, bits))] += 1
+  }
+
   for at, edit part in parts { part.reserve_exact(counts[at]) }
-  for leaf in leaves { parts[Int(digit(leaf.index, level, bits))].push(leaf) }
-  parts.into_filtered(part => not part.is_empty())
+  for at, leaf in leaves {
+    invariant every number in 0..parts.size {
+      parts[number] == with_digit(leaves[..at], number, level, bits)
+    }
+
+    parts[Int(digit(leaf.index, level, bits))].push(leaf)
+  }
+
+  proof digits_make_parts(parts, leaves, level, bits)
+  parts.into_filtered(part => part.size > 0)
+}
+
+// The largest parts go first, so that the cores finish together.
+inline fn largest_first(
+  take parts: List<List<Leaf>>,
+  leaves: ProofOnly<List<Leaf>>,
+  level: Level,
+) -> List<List<Leaf>> {
+  proved require are_parts(parts, leaves, level)
+  claim are_parts(result, leaves, level) and result.size == parts.size
+
+  spec unsorted = parts
+  parts.sort_by(part => -part.size)
+  proof any_order_of_parts(parts, unsorted, leaves, level)
+  parts
 }
 
 // Makes a climber of each leaf. The leaves' indexes differ only below `height`.
 fn start(proofs: [Proof], leaves: [Leaf], height: Int) -> Climb {
-  order = places_in_order(leaves.map(leaf => (u64(leaf.tree), digit(leaf.index, 0, height))))
-  Climb {
-    climbers: List.filled_by(order.size, number => {
-      // A shuffled batch is read at random.
-      if order.get(number + 12) is some(ahead) { proofs.prefetch(leaves[ahead].at) }
-      leaf = leaves[order[number]]
-      Climber { first: leaf, last: leaf, node: proofs[leaf.at].leaf_hash }
-    }),
+  require 0 <= height <= 64
+  proved require are_leaves(proofs, leaves)
+    and are_in_batch_order(leaves)
+    and are_under_one_node(leaves, height)
+  claim result.is_at(proofs, leaves, 0)
+
+  keys = leaves.map(leaf => (u64(leaf.tree), digit(leaf.index, 0, height)))
+  order = places_in_order(keys)
+  prove every leaf in leaves { leaf.is_of(proofs) }
+  row = List.filled_by(order.size, number => {
+    // A shuffled batch is read at random.
+    if order.get(number + 12) is some(ahead) { proofs.prefetch(leaves[ahead].at) }
+    leaf = leaves[order[number]]
+    Climber { first: leaf, last: leaf, node: proofs[leaf.at].leaf_hash }
+  })
+
+  prove are_in_order(row) by {
+    prove every j in 0..row.size {
+      every i in 0..j { row[i].last.rank() < row[j].first.rank() }
+    } by {
+      leaves_in_order(leaves, keys, order[i], order[j], height)
+    }
   }
+
+  prove cover(row, leaves) by {
+    prove every place in 0..leaves.size {
+      any climber in row { climber.covers(leaves[place]) }
+    } by {
+      prove order.has(place)
+      if order.find_where(each => each == place) is some(number) {
+        prove row[number].covers(leaves[place])
+      }
+    }
+  }
+
+  prove every climber in row {
+    climber.stands_for(proofs, leaves, 0) and climber.has_branches(leaves, [], 0)
+  } by {
+    starts_alone(climber, proofs, leaves)
+  }
+
+  Climb { climbers: row }
 }
 
 // Puts the climbers of a split's parts in one order.
-fn merge(proofs: [Proof], take below: List<Climb>, level: Level, bits: Int) -> Climb {
+fn merge(
+  proofs: [Proof],
+  leaves: ProofOnly<List<Leaf>>,
+  take below: List<Climb>,
+  level: Level,
+  bits: Int,
+) -> Climb {
+  require 0 <= bits <= most_bits
+  proved require below.size <= 1 << most_bits
+    and level + bits <= 64
+    and are_under_one_node(leaves, level + bits)
+  proved require is_pile(below, proofs, leaves, level)
+  claim result.is_at(proofs, leaves, level)
+
+  spec parts = below
   var all = List<Climber>(), ancestors = List<List<Ancestor>>(), hashed = 0
   all.reserve_exact(below.sum(part => part.climbers.size))
-  for part in take below {
+  proof nothing_is_piled(parts, proofs, leaves, level)
+  for at, part in take below {
+    invariant has_piled(all, ancestors, parts, at, proofs, leaves, level)
+
+    proof one_more_is_piled(all, ancestors, parts, at, proofs, leaves, level)
     all.extend(part.climbers)
     hashed = hashed +% part.hashed
     ancestors.append(take part.ancestors)
   }
 
   for climber in all { proofs.prefetch(climber.first.at) }
-  order = places_in_order(
-    all.map(climber => (u64(climber.first.tree), digit(climber.first.index, level, bits)))
-  )
-  Climb { climbers: order.map(place => all[place]), ancestors, hashed }
+  keys = all.map(climber => (u64(climber.first.tree), digit(climber.first.index, level, bits)))
+  order = places_in_order(keys)
+  row = order.map(place => all[place])
+  proof sorts_the_pile(row, all, keys, order, ancestors, parts, proofs, leaves, level, bits)
+  Climb { climbers: row, ancestors, hashed }
 }
