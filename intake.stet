@@ -3,7 +3,7 @@
 import ./hashing { Hash }
 import ./paths { Proof }
 import ./stages { Stage }
-import ./verdicts { Verdict, shape_fault }
+import ./verdicts { Verdict, is_verdict_of, shape_fault }
 
 // A proof that has to be hashed: its tree's number, its index, and its place in the batch. Proofs
 // climb in this order.
@@ -70,6 +70,27 @@ pub data Intake {
   refusals: List<Refusal>,
 }
 
+// Whether each proof is either refused or has to climb, and never both.
+pub spec fn Intake.accounts_for(self, proofs: [Proof]) -> Bool {
+  are_leaves(proofs, @leaves)
+    and are_in_batch_order(@leaves)
+    and (every leaf in @leaves { leaf.tree < @roots.size })
+    and (every refusal in @refusals {
+      refusal.at < proofs.size
+        and is_verdict_of(refusal.verdict, proofs[refusal.at], none)
+        and not @climbs(refusal.at)
+    })
+    and every at in 0..proofs.size { @climbs(at) or @refuses(at) }
+}
+
+pub spec fn Intake.climbs(self, at: Int) -> Bool {
+  any leaf in @leaves { leaf.at == at }
+}
+
+pub spec fn Intake.refuses(self, at: Int) -> Bool {
+  any refusal in @refusals { refusal.at == at }
+}
+
 // Most proofs have one of a few tree sizes, so the latest ones are kept in front of the Map.
 const recent_bits = 8
 
@@ -80,14 +101,64 @@ type Tree { size: u64 = 0, number: Size? = none }
 // proof needs none.
 pub fn Intake.new<E>(proofs: [Proof], root_of: readonly fn(u64) -> Hash? fails E) -> Intake
     fails E {
+  claim if succeeds { result.accounts_for(proofs) }
   claim if succeeds {
-    every leaf in result.leaves { leaf.at < proofs.size and proofs[leaf.at].is_well_formed() }
+    every leaf in result.leaves {
+      leaf.at < proofs.size
+        and leaf.tree < result.roots.size
+        and root_of(proofs[leaf.at].tree_size) returns root
+        and root == result.roots[leaf.tree]
+    }
+  }
+
+  claim if succeeds {
+    every refusal in result.refusals {
+      refusal.at < proofs.size
+        and if proofs[refusal.at].is_well_formed() {
+          root_of(proofs[refusal.at].tree_size) returns root and root is none
+        }
+    }
   }
 
   var roots = List<Hash>(), leaves = List<Leaf>(), refusals = List<Refusal>()
   var trees = Map<u64, Size?>(), recent = [Tree {}; 1 << recent_bits]
   leaves.reserve_exact(proofs.size)
   for at, proof in proofs {
+    invariant are_numbered(trees, roots.size)
+    invariant every size, number in trees {
+      root_of(size) returns root and root == root_with(number, roots)
+    }
+
+    invariant every tree in recent {
+      tree.size == 0 or (trees.has(tree.size) and trees[tree.size] == tree.number)
+    }
+
+    invariant every leaf in leaves {
+      leaf.at < at
+        and leaf.is_of(proofs)
+        and trees.has(proofs[leaf.at].tree_size)
+        and trees[proofs[leaf.at].tree_size] == leaf.tree
+    }
+
+    invariant every j in 0..leaves.size {
+      every i in 0..j { leaves[i].at < leaves[j].at }
+    }
+
+    invariant every refusal in refusals {
+      refusal.at < at and is_verdict_of(refusal.verdict, proofs[refusal.at], none)
+    }
+
+    invariant every refusal in refusals {
+      refusal.at < at
+        and if proofs[refusal.at].is_well_formed() {
+          trees.has(proofs[refusal.at].tree_size) and trees[proofs[refusal.at].tree_size] is none
+        }
+    }
+
+    invariant every done in 0..at {
+      (any leaf in leaves { leaf.at == done }) or any refusal in refusals { refusal.at == done }
+    }
+
     proofs.prefetch(at + 32)
     if shape_fault(proof) is some(verdict) {
       refusals.push(Refusal { at, verdict })
@@ -114,3 +185,14 @@ pub fn Intake.new<E>(proofs: [Proof], root_of: readonly fn(u64) -> Hash? fails E
 
   Intake { roots, leaves, refusals }
 }
+
+// Whether the tree sizes that have a root have different numbers, all below `count`.
+spec fn are_numbered(trees: Map<u64, Size?>, count: Int) -> Bool {
+  every size, number in trees {
+    if number is some(tree) {
+      tree < count and every other_size, other in trees { other_size == size or other != tree }
+    }
+  }
+}
+
+spec fn root_with(number: Size?, roots: [Hash]) -> Hash? { roots.get(try number) }
