@@ -35,14 +35,14 @@ pub spec fn blames_fairly(outcomes: [Outcome], proofs: [Proof]) -> Bool {
 pub fn check(proofs: [Proof], intake: Intake, group_size: climbing.GroupSize) -> List<Outcome> {
   // A proof is included unless it was refused or turns out to be in a mismatch.
   var (inquiry, outcomes) = parallel.both_complete(
-    () => Inquiry.new(intake.roots, climbing.climb(proofs, intake.leaves, group_size)),
+    () => Inquiry.new(proofs, intake, climbing.climb(proofs, intake.leaves, group_size)),
     () => List.filled(proofs.size, Outcome { verdict: :included, wrong_sibling: none }),
   )
 
   for refusal in intake.refusals { outcomes[refusal.at].verdict = refusal.verdict }
   for mismatch in inquiry.mismatches {
     if mismatch.first == mismatch.last {
-      outcomes[mismatch.first.at] = rejection(proofs, mismatch.first.at, mismatch, inquiry)
+      outcomes[mismatch.first.at] = rejection(proofs, mismatch.first, mismatch, inquiry, intake)
     }
   }
 
@@ -51,7 +51,7 @@ pub fn check(proofs: [Proof], intake: Intake, group_size: climbing.GroupSize) ->
   if runs.is_empty() { return outcomes }
   for leaf in intake.leaves {
     if run_with(leaf, runs) is some(run) {
-      outcomes[leaf.at] = rejection(proofs, leaf.at, run, inquiry)
+      outcomes[leaf.at] = rejection(proofs, leaf, run, inquiry, intake)
     }
   }
 
@@ -63,9 +63,15 @@ fn run_with(leaf: Leaf, runs: [Mismatch]) -> Mismatch? {
   if run.first <= leaf { run } else { none }
 }
 
-fn rejection(proofs: [Proof], at: Size, mismatch: Mismatch, inquiry: Inquiry) -> Outcome {
+fn rejection(
+  proofs: [Proof],
+  leaf: Leaf,
+  mismatch: Mismatch,
+  inquiry: Inquiry,
+  intake: Intake,
+) -> Outcome {
   Outcome {
     verdict: :root_mismatch(mismatch.reached),
-    wrong_sibling: inquiry.blame(proofs, at, mismatch),
+    wrong_sibling: inquiry.blame(proofs, leaf, mismatch, proof_only(intake)),
   }
 }

@@ -256,6 +256,12 @@ pub proof fn sides_of_fork(a: u64, b: u64, tree_size: u64) {
   parent_position(b, level)
 }
 
+pub proof fn siblings_are_at_fork(a: u64, b: u64, level: Level) {
+  claim (b >> level == (a >> level) ^ 1) == (fork_level(a, b) == level)
+
+  prove (b >> level == (a >> level) ^ 1) == ((a ^ b).bit_width() == level + 1) by bits
+}
+
 pub proof fn fork_is_below_root(a: u64, b: u64, tree_size: u64) {
   require a < tree_size and b < tree_size
   claim fork_level(a, b) < height(tree_size)

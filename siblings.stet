@@ -32,7 +32,7 @@ pub spec fn contradicts(witness: Proof, suspect: Proof, wrong: WrongSibling) -> 
     }
 }
 
-spec fn is_branch(branch: Hash, witness: Proof, suspect: Proof) -> Bool {
+pub spec fn is_branch(branch: Hash, witness: Proof, suspect: Proof) -> Bool {
   require witness.is_well_formed()
 
   every level in 0..64 {

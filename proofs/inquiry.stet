@@ -1,0 +1,365 @@
+// Why the mismatches are the right ones, and why a witness's branch has always been kept.
+
+part of inquiry
+
+spec fn have_trees(row: [Climber], roots: [Hash]) -> Bool {
+  every climber in row { climber.first.tree < roots.size }
+}
+
+spec fn is_accepted(row: [Climber], roots: [Hash], at: Int) -> Bool {
+  0 <= at < row.size
+    and row[at].first.tree < roots.size
+    and row[at].node == roots[row[at].first.tree]
+}
+
+// The number of the nearest accepted climber of the same tree before this one, or -1.
+spec fn witness_before(row: [Climber], roots: [Hash], at: Int) -> Int {
+  claim result == -1
+    or (result < at < row.size
+      and is_accepted(row, roots, result)
+      and row[result].first.tree == row[at].first.tree)
+  decreases max(at, 0)
+
+  if not (0 < at < row.size) or row[at - 1].first.tree != row[at].first.tree { return -1 }
+  if is_accepted(row, roots, at - 1) { at - 1 } else { witness_before(row, roots, at - 1) }
+}
+
+// The same, after it.
+spec fn witness_after(row: [Climber], roots: [Hash], at: Int) -> Int {
+  claim result == -1
+    or (0 <= at < result
+      and is_accepted(row, roots, result)
+      and row[result].first.tree == row[at].first.tree)
+  decreases max(row.size - at, 0)
+
+  if not (0 <= at < row.size - 1) or row[at + 1].first.tree != row[at].first.tree { return -1 }
+  if is_accepted(row, roots, at + 1) { at + 1 } else { witness_after(row, roots, at + 1) }
+}
+
+spec fn first_of(row: [Climber], at: Int) -> Leaf? {
+  if 0 <= at < row.size { row[at].first } else { none }
+}
+
+spec fn last_of(row: [Climber], at: Int) -> Leaf? {
+  if 0 <= at < row.size { row[at].last } else { none }
+}
+
+spec fn mismatch_of(row: [Climber], roots: [Hash], at: Int) -> Mismatch {
+  require 0 <= at < row.size
+
+  Mismatch {
+    first: row[at].first,
+    last: row[at].last,
+    reached: row[at].node,
+    before: last_of(row, witness_before(row, roots, at)),
+    after: first_of(row, witness_after(row, roots, at)),
+  }
+}
+
+// The numbers of the climbers that aren't accepted, among the first `count`.
+spec fn wrong_ones(row: [Climber], roots: [Hash], count: Int) -> [Int] {
+  claim every at in result { 0 <= at < count and not is_accepted(row, roots, at) }
+  decreases max(count, 0)
+
+  if count <= 0 { return [] }
+  earlier = wrong_ones(row, roots, count - 1)
+  if is_accepted(row, roots, count - 1) { earlier } else { earlier + [count - 1] }
+}
+
+proof fn wrong_ones_are_in_order(row: [Climber], roots: [Hash], count: Int) {
+  spec numbers = wrong_ones(row, roots, count)
+  claim every j in 0..numbers.size {
+    every i in 0..j { numbers[i] < numbers[j] }
+  }
+
+  claim every at in 0..count { is_accepted(row, roots, at) or numbers.has(at) }
+
+  decreases max(count, 0)
+
+  if count > 0 { wrong_ones_are_in_order(row, roots, count - 1) }
+}
+
+spec fn are_mismatches(mismatches: [Mismatch], row: [Climber], roots: [Hash]) -> Bool {
+  numbers = wrong_ones(row, roots, row.size)
+  mismatches.size == numbers.size
+    and every k in 0..numbers.size { mismatches[k] == mismatch_of(row, roots, numbers[k]) }
+}
+
+spec fn wants_branches(highest: Map<Size, Int>, witness: Leaf?, farthest: Leaf) -> Bool {
+  leaf = witness else return true
+  leaf.index == farthest.index
+    or (highest.get(leaf.at) is some(needed) and fork_level(leaf.index, farthest.index) <= needed)
+}
+
+spec fn are_wanted(mismatch: Mismatch, highest: Map<Size, Int>) -> Bool {
+  wants_branches(highest, mismatch.before, mismatch.last)
+    and wants_branches(highest, mismatch.after, mismatch.first)
+}
+
+spec fn are_nodes_of(branches: Branches, proofs: [Proof]) -> Bool {
+  every key, hash in branches {
+    key.0 < proofs.size and stage(proofs[key.0], key.1).is_at(hash)
+  }
+}
+
+spec fn has_wanted_of(branches: Branches, piece: [Ancestor], highest: Map<Size, Int>) -> Bool {
+  every ancestor in piece {
+    if highest.get(ancestor.at) is some(needed) and ancestor.level <= needed {
+      branches.has((ancestor.at, ancestor.level))
+    }
+  }
+}
+
+spec fn has_wanted(
+  branches: Branches,
+  kept: [List<Ancestor>],
+  highest: Map<Size, Int>,
+  proofs: [Proof],
+) -> Bool {
+  opaque
+  are_nodes_of(branches, proofs) and every piece in kept { has_wanted_of(branches, piece, highest) }
+}
+
+proof fn has_one_wanted(
+  branches: Branches,
+  kept: [List<Ancestor>],
+  highest: Map<Size, Int>,
+  proofs: [Proof],
+  at: Size,
+  level: Level,
+) {
+  require has_wanted(branches, kept, highest, proofs) and is_kept(kept, at, level)
+  require highest.get(at) is some(needed) and level <= needed
+  claim at < proofs.size
+    and branches.get((at, level)) is some(hash)
+    and stage(proofs[at], level).is_at(hash)
+
+  unfold has_wanted(branches, kept, highest, proofs)
+  unfold is_kept(kept, at, level)
+  prove branches.has((at, level))
+}
+
+// What's known once a batch has climbed.
+spec fn has_climbed(climb: Climb, proofs: [Proof], intake: Intake) -> Bool {
+  opaque
+  are_leaves(proofs, intake.leaves)
+    and (every leaf in intake.leaves { leaf.tree < intake.roots.size })
+    and climb.is_at(proofs, intake.leaves, 64)
+}
+
+proof fn have_roots(climb: Climb, proofs: [Proof], intake: Intake) {
+  require intake.accounts_for(proofs) and climb.is_at(proofs, intake.leaves, 64)
+  claim has_climbed(climb, proofs, intake) and have_trees(climb.climbers, intake.roots)
+
+  prove every climber in climb.climbers { intake.leaves.has(climber.first) } by {
+    climbers.run_is(climber, proofs, intake.leaves, 64)
+  }
+}
+
+proof fn has_run(climb: Climb, proofs: [Proof], intake: Intake, at: Int) {
+  require has_climbed(climb, proofs, intake) and 0 <= at < climb.climbers.size
+
+  spec climber = climb.climbers[at]
+  claim are_leaves(proofs, intake.leaves) and are_in_order(climb.climbers)
+  claim climber.is_run_of(intake.leaves)
+    and climber.has_branches(intake.leaves, climb.ancestors, 64)
+
+  unfold has_climbed(climb, proofs, intake)
+  climbers.run_is(climber, proofs, intake.leaves, 64)
+}
+
+// A climber's node is the root that each proof of its run leads to.
+proof fn has_root(climb: Climb, proofs: [Proof], intake: Intake, at: Int, leaf: Leaf) {
+  require has_climbed(climb, proofs, intake) and 0 <= at < climb.climbers.size
+  require intake.leaves.has(leaf) and climb.climbers[at].covers(leaf)
+
+  spec climber = climb.climbers[at]
+  claim leaf.is_of(proofs)
+    and leaf.tree == climber.first.tree
+    and climber.first.index <= leaf.index <= climber.last.index
+  claim if std_follows_fips() {
+    proofs[leaf.at].root() == climber.node
+      and leads_to_root(leaf, proofs, intake) == is_accepted(climb.climbers, intake.roots, at)
+  }
+
+  unfold has_climbed(climb, proofs, intake)
+  climbers.run_is(climber, proofs, intake.leaves, 64)
+  climbers.is_between(climber.first, leaf, climber.last)
+  two_leaves(proofs, intake.leaves, leaf, leaf)
+  climbers.run_stays_together(climber, proofs, intake.leaves, leaf, 64, 64)
+  stages.ends_at_root(proofs[leaf.at], climber.node)
+}
+
+proof fn Inquiry.has_witness_before(
+  self,
+  highest: Map<Size, Int>,
+  climb: Climb,
+  proofs: [Proof],
+  intake: Intake,
+  at: Int,
+  suspect: Leaf,
+) {
+  spec row = climb.climbers
+  spec number = witness_before(row, intake.roots, at)
+
+  require has_climbed(climb, proofs, intake)
+    and has_wanted(@ancestors, climb.ancestors, highest, proofs)
+  require 0 <= at < row.size and intake.leaves.has(suspect) and row[at].covers(suspect)
+  require wants_branches(highest, last_of(row, number), row[at].last)
+
+  claim @can_examine(suspect, last_of(row, number), proofs, intake)
+
+  if number >= 0 {
+    witness = row[number].last
+    has_run(climb, proofs, intake, number)
+    has_root(climb, proofs, intake, at, suspect)
+    has_root(climb, proofs, intake, number, witness)
+    two_leaves(proofs, intake.leaves, witness, suspect)
+    climbers.one_precedes(row, number, at)
+    compare_ranks(witness, suspect)
+    levels.meet_above_fork(witness.index, suspect.index, 0)
+    if witness.index < suspect.index {
+      levels.fork_is_nearer(witness.index, suspect.index, row[at].last.index)
+      unfold row[number].has_branches(intake.leaves, climb.ancestors, 64)
+      has_one_wanted(
+        @ancestors,
+        climb.ancestors,
+        highest,
+        proofs,
+        witness.at,
+        fork_level(witness.index, suspect.index),
+      )
+    }
+  }
+}
+
+proof fn Inquiry.has_witness_after(
+  self,
+  highest: Map<Size, Int>,
+  climb: Climb,
+  proofs: [Proof],
+  intake: Intake,
+  at: Int,
+  suspect: Leaf,
+) {
+  spec row = climb.climbers
+  spec number = witness_after(row, intake.roots, at)
+
+  require has_climbed(climb, proofs, intake)
+    and has_wanted(@ancestors, climb.ancestors, highest, proofs)
+  require 0 <= at < row.size and intake.leaves.has(suspect) and row[at].covers(suspect)
+  require wants_branches(highest, first_of(row, number), row[at].first)
+
+  claim @can_examine(suspect, first_of(row, number), proofs, intake)
+
+  if number >= 0 {
+    witness = row[number].first
+    has_run(climb, proofs, intake, number)
+    has_root(climb, proofs, intake, at, suspect)
+    has_root(climb, proofs, intake, number, witness)
+    two_leaves(proofs, intake.leaves, witness, suspect)
+    climbers.one_precedes(row, at, number)
+    compare_ranks(witness, suspect)
+    levels.meet_above_fork(witness.index, suspect.index, 0)
+    levels.meet_above_fork(witness.index, row[at].first.index, 0)
+    if suspect.index < witness.index {
+      levels.fork_is_nearer(row[at].first.index, suspect.index, witness.index)
+      unfold row[number].has_branches(intake.leaves, climb.ancestors, 64)
+      has_one_wanted(
+        @ancestors,
+        climb.ancestors,
+        highest,
+        proofs,
+        witness.at,
+        fork_level(witness.index, suspect.index),
+      )
+    }
+  }
+}
+
+proof fn Inquiry.explains_one(
+  self,
+  highest: Map<Size, Int>,
+  climb: Climb,
+  proofs: [Proof],
+  intake: Intake,
+  at: Int,
+) {
+  require has_climbed(climb, proofs, intake)
+    and has_wanted(@ancestors, climb.ancestors, highest, proofs)
+  require 0 <= at < climb.climbers.size and not is_accepted(climb.climbers, intake.roots, at)
+
+  spec mismatch = mismatch_of(climb.climbers, intake.roots, at)
+
+  require are_wanted(mismatch, highest)
+
+  claim mismatch.is_run_of(intake.leaves) and @explains(mismatch, proofs, intake)
+
+  has_run(climb, proofs, intake, at)
+  prove every leaf in intake.leaves {
+    if mismatch.covers(leaf) { @can_blame(leaf, mismatch, proofs, intake) }
+  } by {
+    has_root(climb, proofs, intake, at, leaf)
+    @has_witness_before(highest, climb, proofs, intake, at, leaf)
+    @has_witness_after(highest, climb, proofs, intake, at, leaf)
+  }
+}
+
+proof fn Inquiry.is_ready(
+  self,
+  highest: Map<Size, Int>,
+  climb: Climb,
+  proofs: [Proof],
+  intake: Intake,
+) {
+  require has_climbed(climb, proofs, intake)
+    and has_wanted(@ancestors, climb.ancestors, highest, proofs)
+  require are_mismatches(@mismatches, climb.climbers, intake.roots)
+  require every mismatch in @mismatches { are_wanted(mismatch, highest) }
+  claim @is_about(proofs, intake)
+
+  row = climb.climbers
+  numbers = wrong_ones(row, intake.roots, row.size)
+  wrong_ones_are_in_order(row, intake.roots, row.size)
+  prove are_in_order(row) and climbers.cover(row, intake.leaves) by {
+    unfold has_climbed(climb, proofs, intake)
+  }
+
+  prove every j in 0..@mismatches.size {
+    every i in 0..j { @mismatches[i].last.rank() < @mismatches[j].first.rank() }
+  } by {
+    climbers.one_precedes(row, numbers[i], numbers[j])
+  }
+
+  prove every k in 0..@mismatches.size {
+    @mismatches[k].is_run_of(intake.leaves) and @explains(@mismatches[k], proofs, intake)
+  } by {
+    @explains_one(highest, climb, proofs, intake, numbers[k])
+  }
+
+  if std_follows_fips() {
+    prove every leaf in intake.leaves {
+      leads_to_root(leaf, proofs, intake) or any mismatch in @mismatches { mismatch.covers(leaf) }
+    } by {
+      at = climbers.number_of(row, intake.leaves, leaf)
+      has_root(climb, proofs, intake, at, leaf)
+      prove is_accepted(row, intake.roots, at) or numbers.has(at)
+      if numbers.find_where(number => number == at) is some(k) { prove @mismatches[k].covers(leaf) }
+    }
+  }
+}
+
+proof fn branch_is_at_fork(branch: Hash, witness: Proof, suspect: Proof) {
+  spec fork = fork_level(suspect.index, witness.index)
+
+  require witness.is_well_formed() and (fork < 0 or stage(witness, fork).is_at(branch))
+
+  claim if std_follows_fips() { siblings.is_branch(branch, witness, suspect) }
+
+  if fork >= 0 { stages.is_at_ancestor(witness, fork, branch) }
+  prove every level in 0..64 {
+    if witness.index >> level == (suspect.index >> level) ^ 1 { level == fork }
+  } by {
+    levels.siblings_are_at_fork(suspect.index, witness.index, level)
+  }
+}
