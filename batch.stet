@@ -1,12 +1,15 @@
 // Checks a batch of proofs.
 
+part proofs/batch
+
 import parallel
 import ./climbing
-import ./inquiry { Inquiry, Mismatch }
-import ./intake { Intake, Leaf }
+import ./hashing { std_follows_fips }
+import ./inquiry { Inquiry, Mismatch, is_fair, leads_to_root }
+import ./intake { Intake, Leaf, compare_ranks }
 import ./paths { Proof }
 import ./siblings { WrongSibling, contradicts }
-import ./verdicts { Verdict }
+import ./verdicts { Verdict, is_verdict_of }
 
 // What a batch shows about one of its proofs. The verdict is the one that the proof gets alone. A
 // root mismatch also names a sibling, if an accepted proof in the batch contradicts one.
@@ -31,46 +34,148 @@ pub spec fn blames_fairly(outcomes: [Outcome], proofs: [Proof]) -> Bool {
   }
 }
 
+// Whether this is the right outcome for a proof that had to climb.
+spec fn is_outcome_of(outcome: Outcome, leaf: Leaf, proofs: [Proof], intake: Intake) -> Bool {
+  opaque
+  not std_follows_fips()
+    or (leaf.at < proofs.size
+      and if leads_to_root(leaf, proofs, intake) {
+        outcome == accepted
+      } else {
+        outcome.verdict is :root_mismatch(reached)
+          and reached == proofs[leaf.at].root()
+          and is_fair(outcome.wrong_sibling, leaf, proofs, intake)
+      })
+}
+
+const accepted = Outcome { verdict: :included, wrong_sibling: none }
+
 // Returns every proof's outcome. `group_size` is how many may climb together from their leaves.
 pub fn check(proofs: [Proof], intake: Intake, group_size: climbing.GroupSize) -> List<Outcome> {
+  proved require intake.accounts_for(proofs)
+  claim result.size == proofs.size
+  claim every refusal in intake.refusals {
+    is_verdict_of(result[refusal.at].verdict, proofs[refusal.at], none)
+  }
+
+  claim if std_follows_fips() {
+    every leaf in intake.leaves {
+      is_verdict_of(result[leaf.at].verdict, proofs[leaf.at], intake.roots[leaf.tree])
+    }
+  }
+
+  claim if std_follows_fips() { blames_fairly(result, proofs) }
+
   // A proof is included unless it was refused or turns out to be in a mismatch.
   var (inquiry, outcomes) = parallel.both_complete(
     () => Inquiry.new(proofs, intake, climbing.climb(proofs, intake.leaves, group_size)),
-    () => List.filled(proofs.size, Outcome { verdict: :included, wrong_sibling: none }),
+    () => List.filled(proofs.size, accepted),
   )
 
-  for refusal in intake.refusals { outcomes[refusal.at].verdict = refusal.verdict }
-  for mismatch in inquiry.mismatches {
+  proof has_places(proofs, intake)
+  reject_mismatches(edit outcomes, proofs, intake, inquiry)
+  for at, refusal in intake.refusals {
+    invariant every leaf in intake.leaves { is_outcome_of(outcomes[leaf.at], leaf, proofs, intake) }
+    invariant every done in intake.refusals[..at] { is_refusal(outcomes[done.at], proofs[done.at]) }
+
+    outcomes[refusal.at] = Outcome { verdict: refusal.verdict, wrong_sibling: none }
+  }
+
+  proof are_right(outcomes, proofs, intake)
+  outcomes
+}
+
+fn reject_mismatches(edit outcomes: [Outcome], proofs: [Proof], intake: Intake, inquiry: Inquiry) {
+  proved require have_places(proofs, intake.leaves) and inquiry.is_about(proofs, intake)
+  proved require outcomes.size == proofs.size and every outcome in outcomes { outcome == accepted }
+  claim every leaf in intake.leaves {
+    leaf.at < outcomes.size and is_outcome_of(outcomes[leaf.at], leaf, proofs, intake)
+  }
+
+  prove every leaf in intake.leaves { leaf.at < outcomes.size }
+  for at, mismatch in inquiry.mismatches {
+    invariant every leaf in intake.leaves {
+      is_outcome_of(outcomes[leaf.at], leaf, proofs, intake)
+        or (outcomes[leaf.at] == accepted and not is_alone(leaf, inquiry.mismatches[..at]))
+    }
+
     if mismatch.first == mismatch.last {
-      outcomes[mismatch.first.at] = rejection(proofs, mismatch.first, mismatch, inquiry, intake)
+      reject(edit outcomes, mismatch.first, mismatch, proofs, intake, inquiry)
     }
   }
 
   // A longer run only knows its two ends, so the proofs in it have to be searched for.
   runs = inquiry.mismatches.filter(mismatch => mismatch.first != mismatch.last)
-  if runs.is_empty() { return outcomes }
-  for leaf in intake.leaves {
-    if run_with(leaf, runs) is some(run) {
-      outcomes[leaf.at] = rejection(proofs, leaf, run, inquiry, intake)
-    }
+  prove every leaf in intake.leaves {
+    is_outcome_of(outcomes[leaf.at], leaf, proofs, intake) or any run in runs { run.covers(leaf) }
+  } by {
+    is_accepted_or_in_a_run(outcomes[leaf.at], leaf, proofs, intake, inquiry)
   }
 
-  outcomes
+  if runs.is_empty() { return }
+  prove every run in runs {
+    inquiry.mismatches.has(run) and run.first.rank() <= run.last.rank()
+  }
+
+  for at, leaf in intake.leaves {
+    invariant every k, other in intake.leaves {
+      is_outcome_of(outcomes[other.at], other, proofs, intake)
+        or (k >= at and any run in runs { run.covers(other) })
+    }
+
+    if run_with(leaf, runs) is some(run) {
+      reject(edit outcomes, leaf, run, proofs, intake, inquiry)
+    }
+  }
 }
 
 fn run_with(leaf: Leaf, runs: [Mismatch]) -> Mismatch? {
+  proved require every run in runs { run.first.rank() <= run.last.rank() }
+  proved require every j in 0..runs.size {
+    every i in 0..j { runs[i].last.rank() < runs[j].first.rank() }
+  }
+
+  claim if result is some(run) {
+    runs.has(run) and run.covers(leaf)
+  } else {
+    every run in runs { not run.covers(leaf) }
+  }
+
+  prove every run in runs {
+    (run.last < leaf) == (run.last.rank() < leaf.rank())
+      and (run.first <= leaf) == (run.first.rank() <= leaf.rank())
+  } by {
+    compare_ranks(run.last, leaf)
+    compare_ranks(run.first, leaf)
+  }
+
   run = try runs.get(runs.partition_point(each => each.last < leaf))
   if run.first <= leaf { run } else { none }
 }
 
-fn rejection(
-  proofs: [Proof],
+fn reject(
+  edit outcomes: [Outcome],
   leaf: Leaf,
   mismatch: Mismatch,
-  inquiry: Inquiry,
+  proofs: [Proof],
   intake: Intake,
-) -> Outcome {
-  Outcome {
+  inquiry: Inquiry,
+) {
+  proved require have_places(proofs, intake.leaves) and outcomes.size == proofs.size
+  proved require intake.leaves.has(leaf)
+    and mismatch.covers(leaf)
+    and inquiry.explains(mismatch, proofs, intake)
+  claim every other in intake.leaves {
+    other.at < outcomes.size
+      and if other == leaf {
+        is_outcome_of(outcomes[other.at], other, proofs, intake)
+      } else {
+        outcomes[other.at] == (old outcomes)[other.at]
+      }
+  }
+
+  prove inquiry.can_blame(leaf, mismatch, proofs, intake)
+  outcomes[leaf.at] = Outcome {
     verdict: :root_mismatch(mismatch.reached),
     wrong_sibling: inquiry.blame(proofs, leaf, mismatch, proof_only(intake)),
   }

@@ -26,6 +26,7 @@ pub data Climb {
 
 // Whether the climb has taken just these leaves to this level.
 pub spec fn Climb.is_at(self, proofs: [Proof], leaves: [Leaf], level: Int) -> Bool {
+  opaque
   are_in_order(@climbers)
     and cover(@climbers, leaves)
     and (every climber in @climbers {

@@ -21,25 +21,32 @@ pub const default_group_size = 512
 // core to climb once the parts are merged.
 const most_bits = 3
 
+// Some leaves, and the lowest level at which they're all under one node. The prover won't carry a
+// `proved require` into a parallel loop for every caller, so what a part needs is in its type.
+type Subtree { proofs: [Proof], leaves: [Leaf], height: Int where 0 <= it <= 64 }
+  claim are_leaves(@proofs, @leaves) and are_in_batch_order(@leaves)
+  claim are_under_one_node(@leaves, @height)
+
 // Takes each of these proofs to the root that its path leads to.
 pub fn climb(proofs: [Proof], leaves: [Leaf], group_size: GroupSize) -> Climb {
   proved require are_leaves(proofs, leaves) and are_in_batch_order(leaves)
   claim result.is_at(proofs, leaves, 64)
 
   prove are_under_one_node(leaves, 64)
-  climb_subtree(proofs, leaves, 64, group_size)
+  climb_subtree(
+    Subtree { proofs, leaves, height: common_height(leaves, proof_only(64)) },
+    64,
+    group_size,
+  )
 }
 
 // Climbs to level `top`.
-fn climb_subtree(proofs: [Proof], leaves: [Leaf], top: Int, group_size: GroupSize) -> Climb {
-  require 0 <= top <= 64
-  proved require are_leaves(proofs, leaves)
-    and are_in_batch_order(leaves)
-    and are_under_one_node(leaves, top)
-  claim result.is_at(proofs, leaves, top)
+fn climb_subtree(subtree: Subtree, top: Int, group_size: GroupSize) -> Climb {
+  require subtree.height <= top <= 64
+  claim result.is_at(subtree.proofs, subtree.leaves, top)
   decreases top
 
-  height = common_height(leaves, proof_only(top))
+  Subtree { proofs, leaves, height } = subtree
   if leaves.size <= group_size or height == 0 {
     return climb_levels(proofs, proof_only(leaves), start(proofs, leaves, height), 0, top)
   }
@@ -47,21 +54,37 @@ fn climb_subtree(proofs: [Proof], leaves: [Leaf], top: Int, group_size: GroupSiz
   bits = min(((leaves.size - 1) / group_size).bit_width(), min(most_bits, height))
   level = height - bits
 
-  // The limit on the recursion's depth is checked without the claims, so it has to be spelled out.
-  if level >= top { never }
   parts = largest_first(split(leaves, level, bits), proof_only(leaves), level)
   proof parts_can_climb(proofs, leaves, parts, level)
-  below = parallel.map(parts, part => climb_subtree(proofs, part, level, group_size))
+  subtrees = as_subtrees(proofs, parts, proof_only(level))
+  below = parallel.filled_by(subtrees.size, k => climb_subtree(subtrees[k], level, group_size))
   prove below.size == parts.size
-    and every k in 0..parts.size { below[k].is_at(proofs, parts[k], level) }
+  prove every k in 0..parts.size { below[k].is_at(proofs, parts[k], level) } by {
+    prove below[k].is_at(subtrees[k].proofs, subtrees[k].leaves, level)
+    prove identical(subtrees[k].proofs, proofs) and identical(subtrees[k].leaves, parts[k])
+  }
+
   proof parts_make_a_pile(proofs, leaves, parts, below, level)
-  climb_levels(
+  merged = merge(proofs, proof_only(leaves), below, level, bits)
+  climb_levels(proofs, proof_only(leaves), merged, level, top)
+}
+
+fn as_subtrees(proofs: [Proof], parts: [List<Leaf>], level: ProofOnly<Int>) -> List<Subtree> {
+  proved require 0 <= level <= 64 and every part in parts {
+    are_leaves(proofs, part) and are_in_batch_order(part) and are_under_one_node(part, level)
+  }
+
+  claim result.size == parts.size and every k, subtree in result {
+    identical(subtree.proofs, proofs)
+      and identical(subtree.leaves, parts[k])
+      and subtree.height <= level
+  }
+
+  List.filled_by(parts.size, k => Subtree {
     proofs,
-    proof_only(leaves),
-    merge(proofs, proof_only(leaves), below, level, bits),
-    level,
-    top,
-  )
+    leaves: parts[k],
+    height: common_height(parts[k], level),
+  })
 }
 
 // Returns the lowest level at which the leaves are all under one node.

@@ -5,7 +5,7 @@ pub module
 
 import ./batch
 import ./climbing
-import ./hashing
+import ./hashing { std_follows_fips }
 import ./intake { Intake }
 import ./lanes
 import ./levels
@@ -42,17 +42,20 @@ pub fn verify<E>(proof: Proof, root_of: readonly fn(u64) -> Hash? fails E) -> Ve
 // and is asked once for each tree size that a well-formed proof has.
 pub fn verify_batch<E>(proofs: [Proof], root_of: readonly fn(u64) -> Hash? fails E) -> List<Outcome>
     fails E {
-  tested claim if succeeds {
+  claim if succeeds {
     result.size == proofs.size and every at, proof in proofs {
       if proof.is_well_formed() {
-        root_of(proof.tree_size) returns root and is_verdict_of(result[at].verdict, proof, root)
+        root_of(proof.tree_size) returns root
+          and if root is none or std_follows_fips() {
+            is_verdict_of(result[at].verdict, proof, root)
+          }
       } else {
         is_verdict_of(result[at].verdict, proof, none)
       }
     }
   }
 
-  tested claim if succeeds { batch.blames_fairly(result, proofs) }
+  claim if succeeds and std_follows_fips() { batch.blames_fairly(result, proofs) }
   tested claim if not proofs.any(proof => proof.is_well_formed()) {
     hashing.hash_children never called and lanes.hash_pairs never called
   }

@@ -25,7 +25,7 @@ pub type Inquiry {
 }
 
 // The witnesses' nodes, by place in the batch and level.
-type Branches = Map<(Size, Level), Hash>
+type Branches = Map<(Size, Int), Hash>
 
 pub spec fn Mismatch.covers(self, leaf: Leaf) -> Bool {
   @first.rank() <= leaf.rank() <= @last.rank()

@@ -1,12 +1,20 @@
-// Laws that relate a proof's verdict to the log itself. This file is only here for its proofs.
-// batch.tests has the same laws for a batch.
+// Laws that relate a batch to single proofs, and to the log itself. This file is only here for its
+// proofs.
 
-import ./hashing { node_hash }
-import ./inclusion { Hash, Proof, verify }
+import ./hashing { node_hash, std_follows_fips }
+import ./inclusion { Hash, Outcome, Proof, verify, verify_batch }
 import ./rfc9162 { audit_path_length, implied_root, is_audit_path, split, tree_hash }
 
-// In these laws, the history can be any table of roots.
+// In these laws, the history can be any table of roots, and the other proofs anything at all.
 pub type Heads = Map<u64, Hash>
+
+pub proof fn batch_equals_alone(proofs: [Proof], at: Size, heads: Heads) {
+  require at < proofs.size
+  claim if std_follows_fips() {
+    verify_batch(proofs, size => heads.get(size))[at].verdict
+      == verify(proofs[at], size => heads.get(size))
+  }
+}
 
 pub proof fn honest_proof_is_accepted(proof: Proof, heads: Heads, leaves: [Hash]) {
   require is_about(proof, leaves, heads)
@@ -14,6 +22,24 @@ pub proof fn honest_proof_is_accepted(proof: Proof, heads: Heads, leaves: [Hash]
   claim verify(proof, size => heads.get(size)) is :included
 
   audit_path_leads_to_root(proof.index, leaves, proof.path)
+}
+
+// Nothing else in a batch can make an honest proof fail, or have one of its siblings blamed.
+pub proof fn honest_proof_is_accepted_in_a_batch(
+  proofs: [Proof],
+  at: Size,
+  heads: Heads,
+  leaves: [Hash],
+) {
+  require at < proofs.size and is_about(proofs[at], leaves, heads)
+  require proofs[at].leaf_hash == leaves[proofs[at].index]
+  require is_audit_path(proofs[at].path, proofs[at].index, leaves)
+  claim if std_follows_fips() {
+    verify_batch(proofs, size => heads.get(size))[at]
+      is Outcome { verdict: :included, wrong_sibling: none }
+  }
+
+  audit_path_leads_to_root(proofs[at].index, leaves, proofs[at].path)
 }
 
 // To have an entry accepted at an index where the log doesn't have it, you have to break SHA-256.
@@ -24,6 +50,23 @@ pub proof fn forgery_needs_a_collision(proof: Proof, heads: Heads, leaves: [Hash
   }
 
   other_leaf_collides(proof.index, leaves, proof.leaf_hash, proof.path)
+}
+
+// Nothing else in a batch can help with that.
+pub proof fn forgery_in_a_batch_needs_a_collision(
+  proofs: [Proof],
+  at: Size,
+  heads: Heads,
+  leaves: [Hash],
+) {
+  require at < proofs.size and is_about(proofs[at], leaves, heads)
+  require proofs[at].leaf_hash != leaves[proofs[at].index]
+  claim if std_follows_fips()
+      and verify_batch(proofs, size => heads.get(size))[at].verdict is :included {
+    has_collision(proofs[at].index, leaves, proofs[at].leaf_hash, proofs[at].path)
+  }
+
+  other_leaf_collides(proofs[at].index, leaves, proofs[at].leaf_hash, proofs[at].path)
 }
 
 // Whether the proof is for an index in this log, and the history has the log's true root.

@@ -1,0 +1,100 @@
+// Why the outcomes of a batch's leaves and refusals are right for its proofs.
+
+part of batch
+
+// Whether each leaf has its own place in the batch.
+spec fn have_places(proofs: [Proof], leaves: [Leaf]) -> Bool {
+  opaque
+  every a in leaves {
+    a.is_of(proofs) and every b in leaves { a.at != b.at or a == b }
+  }
+}
+
+proof fn has_places(proofs: [Proof], intake: Intake) {
+  require intake.accounts_for(proofs)
+  claim have_places(proofs, intake.leaves) and every leaf in intake.leaves { leaf.is_of(proofs) }
+}
+
+spec fn is_refusal(outcome: Outcome, proof: Proof) -> Bool {
+  outcome.wrong_sibling is none and is_verdict_of(outcome.verdict, proof, none)
+}
+
+spec fn is_alone(leaf: Leaf, mismatches: [Mismatch]) -> Bool {
+  any mismatch in mismatches { mismatch.first == leaf and mismatch.last == leaf }
+}
+
+proof fn is_accepted_or_in_a_run(
+  outcome: Outcome,
+  leaf: Leaf,
+  proofs: [Proof],
+  intake: Intake,
+  inquiry: Inquiry,
+) {
+  require inquiry.is_about(proofs, intake) and intake.leaves.has(leaf)
+  require is_outcome_of(outcome, leaf, proofs, intake)
+    or (outcome == accepted and not is_alone(leaf, inquiry.mismatches))
+  claim is_outcome_of(outcome, leaf, proofs, intake)
+    or any run in inquiry.mismatches { run.first != run.last and run.covers(leaf) }
+
+  if inquiry.mismatches.first_where(mismatch => mismatch.covers(leaf)) is some(mismatch) {
+    compare_ranks(mismatch.first, leaf)
+  }
+}
+
+proof fn are_right(outcomes: [Outcome], proofs: [Proof], intake: Intake) {
+  require intake.accounts_for(proofs) and outcomes.size == proofs.size
+  require every leaf in intake.leaves {
+    leaf.is_of(proofs) and is_outcome_of(outcomes[leaf.at], leaf, proofs, intake)
+  }
+
+  require every refusal in intake.refusals { is_refusal(outcomes[refusal.at], proofs[refusal.at]) }
+  claim if std_follows_fips() {
+    every leaf in intake.leaves {
+      is_verdict_of(outcomes[leaf.at].verdict, proofs[leaf.at], intake.roots[leaf.tree])
+    }
+  }
+
+  claim if std_follows_fips() { blames_fairly(outcomes, proofs) }
+
+  if std_follows_fips() {
+    prove every leaf in intake.leaves {
+      is_verdict_of(outcomes[leaf.at].verdict, proofs[leaf.at], intake.roots[leaf.tree])
+    } by {
+      unfold is_outcome_of(outcomes[leaf.at], leaf, proofs, intake)
+    }
+
+    prove every leaf in intake.leaves { is_blamed_fairly(outcomes, proofs, leaf.at) } by {
+      has_fair_blame(outcomes, proofs, intake, leaf)
+    }
+
+    prove every at in 0..outcomes.size { is_blamed_fairly(outcomes, proofs, at) } by {
+      cases intake.climbs(at)
+    }
+  }
+}
+
+spec fn is_blamed_fairly(outcomes: [Outcome], proofs: [Proof], at: Int) -> Bool {
+  outcomes.size == proofs.size
+    and 0 <= at < proofs.size
+    and if outcomes[at].wrong_sibling is some(wrong) {
+      outcomes[at].verdict is :root_mismatch(_)
+        and wrong.confirmed_by < proofs.size
+        and outcomes[wrong.confirmed_by].verdict is :included
+        and contradicts(proofs[wrong.confirmed_by], proofs[at], wrong)
+    }
+}
+
+proof fn has_fair_blame(outcomes: [Outcome], proofs: [Proof], intake: Intake, suspect: Leaf) {
+  require std_follows_fips() and outcomes.size == proofs.size and intake.leaves.has(suspect)
+  require every leaf in intake.leaves {
+    leaf.at < proofs.size and is_outcome_of(outcomes[leaf.at], leaf, proofs, intake)
+  }
+
+  claim is_blamed_fairly(outcomes, proofs, suspect.at)
+
+  unfold is_outcome_of(outcomes[suspect.at], suspect, proofs, intake)
+  unfold is_fair(outcomes[suspect.at].wrong_sibling, suspect, proofs, intake)
+  prove every leaf in intake.leaves {
+    if leads_to_root(leaf, proofs, intake) { outcomes[leaf.at].verdict is :included }
+  }
+}
