@@ -66,14 +66,13 @@ pub fn check(proofs: [Proof], intake: Intake, group_size: climbing.GroupSize) ->
 
   claim if std_follows_fips() { blames_fairly(result, proofs) }
 
-  // A proof is included unless it was refused or turns out to be in a mismatch.
-  var (inquiry, outcomes) = parallel.both_complete(
-    () => Inquiry.new(proofs, intake, climbing.climb(proofs, intake.leaves, group_size)),
-    () => List.filled(proofs.size, accepted),
-  )
-
   proof has_places(proofs, intake)
-  reject_mismatches(edit outcomes, proofs, intake, inquiry)
+  var outcomes = if intake.leaves.is_empty() {
+    List.filled(proofs.size, accepted)
+  } else {
+    climb_all(proofs, intake, group_size)
+  }
+
   for at, refusal in intake.refusals {
     invariant every leaf in intake.leaves { is_outcome_of(outcomes[leaf.at], leaf, proofs, intake) }
     invariant every done in intake.refusals[..at] { is_refusal(outcomes[done.at], proofs[done.at]) }
@@ -82,6 +81,25 @@ pub fn check(proofs: [Proof], intake: Intake, group_size: climbing.GroupSize) ->
   }
 
   proof are_right(outcomes, proofs, intake)
+  outcomes
+}
+
+// Returns the outcomes of the proofs that have to climb, and leaves the others as accepted.
+fn climb_all(proofs: [Proof], intake: Intake, group_size: climbing.GroupSize) -> List<Outcome> {
+  proved require intake.accounts_for(proofs)
+  claim result.size == proofs.size
+  claim every leaf in intake.leaves {
+    leaf.at < proofs.size and is_outcome_of(result[leaf.at], leaf, proofs, intake)
+  }
+
+  // A proof is included unless it turns out to be in a mismatch.
+  var (inquiry, outcomes) = parallel.both_complete(
+    () => Inquiry.new(proofs, intake, climbing.climb(proofs, intake.leaves, group_size)),
+    () => List.filled(proofs.size, accepted),
+  )
+
+  proof has_places(proofs, intake)
+  reject_mismatches(edit outcomes, proofs, intake, inquiry)
   outcomes
 }
 

@@ -7,8 +7,10 @@ import ./batch
 import ./climbing
 import ./hashing { std_follows_fips }
 import ./intake { Intake }
+import ./joining
 import ./lanes
 import ./levels
+import ./parents
 import ./paths
 import ./rfc9162 { audit_path_length }
 import ./siblings
@@ -56,8 +58,18 @@ pub fn verify_batch<E>(proofs: [Proof], root_of: readonly fn(u64) -> Hash? fails
   }
 
   claim if succeeds and std_follows_fips() { batch.blames_fairly(result, proofs) }
-  tested claim if not proofs.any(proof => proof.is_well_formed()) {
-    hashing.hash_children never called and lanes.hash_pairs never called
+
+  // All of the hashing is done by one climb, which is only given well-formed proofs with a root.
+  claim never uses hashing.hash_children except [lanes.hash_pairs]
+  claim never uses lanes.hash_pairs except [parents.Parents.climb]
+  claim never uses parents.Parents.climb except [joining.step_up]
+  claim never uses joining.step_up except [batch.climb_all]
+  claim batch.climb_all.calls.size <= 1
+  claim if not proofs.any(proof => proof.is_well_formed()) { batch.climb_all never called }
+  claim before batch.climb_all(_, intake, _) {
+    every leaf in intake.leaves {
+      leaf.is_of(proofs) and root_of(proofs[leaf.at].tree_size) returns root and root is not none
+    }
   }
 
   batch.check(proofs, Intake.new(proofs, root_of), climbing.default_group_size)

@@ -80,7 +80,8 @@ pub fn climb_levels(
   Climb { climbers: joined, ancestors, hashed }
 }
 
-// Takes each leader to its next node. Returns how many hashes that took.
+// Takes each leader to its next node. Returns how many hashes that took. A batch hashes nowhere
+// else, so what this requires is why it only ever hashes the paths of the leaves that it was given.
 inline fn step_up(
   edit parents: Parents,
   leaders: [Size],

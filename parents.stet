@@ -143,6 +143,15 @@ pub spec fn Parents.can_climb(self, climbers: [Size], routes: [Route], level: Le
 pub fn Parents.climb(edit self, climbers: [Size], edit routes: [Route], level: Level) -> Size {
   proved require @can_climb(climbers, routes, level)
   claim @count() == old @count()
+
+  // It only hashes these climbers' pairs, and counts every hash.
+  claim lanes.hash_pairs.calls.size == 1
+  claim every lanes.hash_pairs(_, chosen, _) returned _ {
+    chosen.size == result and every climber in chosen {
+      climber < routes.size and climbers.has(climber) and (old routes)[climber].has_sibling(level)
+    }
+  }
+
   claim every climber in climbers {
     route = (old routes)[climber]
     @has_node(climber)
@@ -192,7 +201,7 @@ fn Parents.pair(edit self, climbers: [Size], edit routes: [Route], level: Level)
   proved require @can_climb(climbers, routes, level)
   claim @count() == old @count() and result <= @count()
   claim every climber in @waiting[..result] {
-    climber < @count() and (old routes)[climber].has_sibling(level)
+    climber < @count() and climbers.has(climber) and (old routes)[climber].has_sibling(level)
   }
 
   claim every climber in climbers {
@@ -229,7 +238,9 @@ fn Parents.pair(edit self, climbers: [Size], edit routes: [Route], level: Level)
     }
 
     invariant every k in 0..paired {
-      waiting[k] < count and (old routes)[waiting[k]].has_sibling(level)
+      waiting[k] < count
+        and climbers.has(waiting[k])
+        and (old routes)[waiting[k]].has_sibling(level)
     }
 
     invariant every k in 0..at {
