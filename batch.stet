@@ -51,8 +51,8 @@ spec fn is_outcome_of(outcome: Outcome, leaf: Leaf, proofs: [Proof], intake: Int
 const accepted = Outcome { verdict: :included, wrong_sibling: none }
 
 // Returns every proof's outcome. `group_size` is how many may climb together from their leaves.
-pub fn check(proofs: [Proof], intake: Intake, group_size: climbing.GroupSize) -> List<Outcome> {
-  proved require intake.accounts_for(proofs)
+pub fn check(intake: Intake, group_size: climbing.GroupSize) -> List<Outcome> {
+  spec proofs = intake.proofs
   claim result.size == proofs.size
   claim every refusal in intake.refusals {
     is_verdict_of(result[refusal.at].verdict, proofs[refusal.at], none)
@@ -66,27 +66,21 @@ pub fn check(proofs: [Proof], intake: Intake, group_size: climbing.GroupSize) ->
 
   claim if std_follows_fips() { blames_fairly(result, proofs) }
 
-  proof has_places(proofs, intake)
+  proof has_places(intake.proofs, intake)
   var outcomes = if intake.leaves.is_empty() {
-    List.filled(proofs.size, accepted)
+    List.filled(intake.proofs.size, accepted)
   } else {
-    climb_all(proofs, intake, group_size)
+    climb_all(intake, group_size)
   }
 
-  for at, refusal in intake.refusals {
-    invariant every leaf in intake.leaves { is_outcome_of(outcomes[leaf.at], leaf, proofs, intake) }
-    invariant every done in intake.refusals[..at] { is_refusal(outcomes[done.at], proofs[done.at]) }
-
-    outcomes[refusal.at] = Outcome { verdict: refusal.verdict, wrong_sibling: none }
-  }
-
-  proof are_right(outcomes, proofs, intake)
+  add_refusals(edit outcomes, intake.proofs, intake)
+  proof are_right(outcomes, intake.proofs, intake)
   outcomes
 }
 
 // Returns the outcomes of the proofs that have to climb, and leaves the others as accepted.
-fn climb_all(proofs: [Proof], intake: Intake, group_size: climbing.GroupSize) -> List<Outcome> {
-  proved require intake.accounts_for(proofs)
+fn climb_all(intake: Intake, group_size: climbing.GroupSize) -> List<Outcome> {
+  spec proofs = intake.proofs
   claim result.size == proofs.size
   claim every leaf in intake.leaves {
     leaf.at < proofs.size and is_outcome_of(result[leaf.at], leaf, proofs, intake)
@@ -94,13 +88,36 @@ fn climb_all(proofs: [Proof], intake: Intake, group_size: climbing.GroupSize) ->
 
   // A proof is included unless it turns out to be in a mismatch.
   var (inquiry, outcomes) = parallel.both_complete(
-    () => Inquiry.new(proofs, intake, climbing.climb(proofs, intake.leaves, group_size)),
-    () => List.filled(proofs.size, accepted),
+    () => inquire(intake, group_size),
+    () => List.filled(intake.proofs.size, accepted),
   )
 
-  proof has_places(proofs, intake)
-  reject_mismatches(edit outcomes, proofs, intake, inquiry)
+  proof has_places(intake.proofs, intake)
+  reject_mismatches(edit outcomes, intake.proofs, intake, inquiry)
   outcomes
+}
+
+fn inquire(intake: Intake, group_size: climbing.GroupSize) -> Inquiry {
+  claim result.is_about(intake.proofs, intake)
+
+  Inquiry.new(intake.proofs, intake, climbing.climb(intake.proofs, intake.leaves, group_size))
+}
+
+fn add_refusals(edit outcomes: [Outcome], proofs: [Proof], intake: Intake) {
+  proved require intake.accounts_for(proofs) and outcomes.size == proofs.size
+  proved require every leaf in intake.leaves {
+    leaf.at < proofs.size and is_outcome_of(outcomes[leaf.at], leaf, proofs, intake)
+  }
+
+  claim every leaf in intake.leaves { is_outcome_of(outcomes[leaf.at], leaf, proofs, intake) }
+  claim every refusal in intake.refusals { is_refusal(outcomes[refusal.at], proofs[refusal.at]) }
+
+  for at, refusal in intake.refusals {
+    invariant every leaf in intake.leaves { is_outcome_of(outcomes[leaf.at], leaf, proofs, intake) }
+    invariant every done in intake.refusals[..at] { is_refusal(outcomes[done.at], proofs[done.at]) }
+
+    outcomes[refusal.at] = Outcome { verdict: refusal.verdict, wrong_sibling: none }
+  }
 }
 
 fn reject_mismatches(edit outcomes: [Outcome], proofs: [Proof], intake: Intake, inquiry: Inquiry) {

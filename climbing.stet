@@ -57,6 +57,9 @@ fn climb_subtree(subtree: Subtree, top: Int, group_size: GroupSize) -> Climb {
   parts = largest_first(split(leaves, level, bits), proof_only(leaves), level)
   proof parts_can_climb(proofs, leaves, parts, level)
   subtrees = as_subtrees(proofs, parts, proof_only(level))
+
+  // This is proved, but the parallel call's guard can only rely on what has been tested.
+  if not subtrees.all(part => part.height <= level) { never }
   below = parallel.filled_by(subtrees.size, k => climb_subtree(subtrees[k], level, group_size))
   prove below.size == parts.size
   prove every k in 0..parts.size { below[k].is_at(proofs, parts[k], level) } by {

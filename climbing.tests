@@ -45,7 +45,7 @@ test "a batch has the plain version's outcomes, however it's split into subtrees
   group_size: u8,
 ) {
   model.Batch { proofs, heads } = model.any_batch(seed, count % 32)
-  expect batch.check(proofs, Intake.new(proofs, size => heads.get(size)), 1 + group_size % 8)
+  expect batch.check(Intake.new(proofs, size => heads.get(size)), 1 + group_size % 8)
     == model.outcomes(proofs, size => heads.get(size))
 }
 
@@ -53,8 +53,7 @@ test "so does a batch that's large enough to be split as it is in use" {
   model.Batch { proofs, heads } = model.any_batch(each(u64(1), 2, 3), 4 * default_group_size)
   intake = Intake.new(proofs, size => heads.get(size))
   expect intake.leaves.size > default_group_size
-  expect batch.check(proofs, intake, default_group_size)
-    == model.outcomes(proofs, size => heads.get(size))
+  expect batch.check(intake, default_group_size) == model.outcomes(proofs, size => heads.get(size))
 }
 
 test "honest neighbors join up, and a forged proof only parts the two beside it" {

@@ -3,6 +3,10 @@
 
 pub module
 
+must be proved
+must not panic
+must terminate
+
 import ./batch
 import ./climbing
 import ./hashing { std_follows_fips }
@@ -66,13 +70,13 @@ pub fn verify_batch<E>(proofs: [Proof], root_of: readonly fn(u64) -> Hash? fails
   claim never uses joining.step_up except [batch.climb_all]
   claim batch.climb_all.calls.size <= 1
   claim if not proofs.any(proof => proof.is_well_formed()) { batch.climb_all never called }
-  claim before batch.climb_all(_, intake, _) {
+  claim before batch.climb_all(intake, _) {
     every leaf in intake.leaves {
       leaf.is_of(proofs) and root_of(proofs[leaf.at].tree_size) returns root and root is not none
     }
   }
 
-  batch.check(proofs, Intake.new(proofs, root_of), climbing.default_group_size)
+  batch.check(Intake.new(proofs, root_of), climbing.default_group_size)
 }
 
 // Returns the hash of the leaf that holds a log's entry.

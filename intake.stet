@@ -64,11 +64,13 @@ pub proof fn two_leaves(proofs: [Proof], leaves: [Leaf], a: Leaf, b: Leaf) {
 
 pub data Refusal { at: Size, verdict: Verdict }
 
-pub data Intake {
-  roots: List<Hash>,  // The trees that have a root are numbered by their places here.
-  leaves: List<Leaf>,
-  refusals: List<Refusal>,
+pub type Intake {
+  pub readonly proofs: [Proof],
+  pub readonly roots: List<Hash>,  // The trees that have a root are numbered by their places here.
+  pub readonly leaves: List<Leaf>,
+  pub readonly refusals: List<Refusal>,
 }
+  claim @accounts_for(@proofs)
 
 // Whether each proof is either refused or has to climb, and never both.
 pub spec fn Intake.accounts_for(self, proofs: [Proof]) -> Bool {
@@ -101,7 +103,7 @@ type Tree { size: u64 = 0, number: Size? = none }
 // proof needs none.
 pub fn Intake.new<E>(proofs: [Proof], root_of: readonly fn(u64) -> Hash? fails E) -> Intake
     fails E {
-  claim if succeeds { result.accounts_for(proofs) }
+  claim if succeeds { identical(result.proofs, proofs) }
   claim if succeeds {
     every leaf in result.leaves {
       leaf.at < proofs.size
@@ -183,7 +185,7 @@ pub fn Intake.new<E>(proofs: [Proof], root_of: readonly fn(u64) -> Hash? fails E
     }
   }
 
-  Intake { roots, leaves, refusals }
+  Intake { proofs, roots, leaves, refusals }
 }
 
 // Whether the tree sizes that have a root have different numbers, all below `count`.
