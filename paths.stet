@@ -58,6 +58,15 @@ internal spec fn Proof.ancestor(self, level: Int) -> [u8] {
   )
 }
 
+// The hash that the proof has for the left or the right child of its leaf's ancestor above a level.
+// One is its own ancestor, and the other is its sibling.
+pub spec fn Proof.child(self, level: Level, is_right: Bool) -> [u8] {
+  opaque
+  if not @is_well_formed() { return [] }
+  if is_right == is_right_child(@index, level) { return @ancestor(level) }
+  if @siblings_below(level) < @path.size { @path[@siblings_below(level)] } else { [] }
+}
+
 internal proof fn Proof.climbing_step(self, level: Level) {
   require @is_well_formed()
 
@@ -74,4 +83,11 @@ internal proof fn Proof.climbing_step(self, level: Level) {
     }
 
   levels.one_level_up(@index, @tree_size, level)
+}
+
+internal proof fn Proof.has_sibling_in_path(self, level: Level) {
+  require @is_well_formed() and has_sibling(@index, @tree_size, level)
+  claim @siblings_below(level) < @path.size
+
+  @climbing_step(level)
 }

@@ -1,7 +1,8 @@
 // Laws that relate a batch to single proofs, and to the log itself. This file is only here for its
 // proofs.
 
-import ./hashing { node_hash, std_follows_fips }
+import ./collisions { collide }
+import ./hashing { std_follows_fips }
 import ./inclusion { Hash, Outcome, Proof, verify, verify_batch }
 import ./rfc9162 { audit_path_length, implied_root, is_audit_path, split, tree_hash }
 
@@ -96,11 +97,6 @@ pub spec fn has_collision(index: u64, leaves: [Hash], leaf: Hash, path: [Hash]) 
     collide(sibling, implied_root(index - left, size - left, leaf, below), real_left, real_right)
       or has_collision(index - left, leaves[left..], leaf, below)
   }
-}
-
-spec fn collide(left: [u8], right: [u8], other_left: [u8], other_right: [u8]) -> Bool {
-  (left != other_left or right != other_right)
-    and node_hash(left, right) == node_hash(other_left, other_right)
 }
 
 proof fn audit_path_leads_to_root(index: u64, leaves: [Hash], path: [Hash]) {

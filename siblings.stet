@@ -1,7 +1,8 @@
 // Compares one proof's siblings with the nodes that another proof of the same tree has.
 
+import ./collisions { share_parent }
 import ./hashing { Hash, same_hash }
-import ./levels { Level, has_sibling, height }
+import ./levels { Level, fork_level, has_sibling, height, is_right_child }
 import ./paths { Proof }
 import ./verdicts { shape_fault }
 
@@ -32,6 +33,52 @@ pub spec fn contradicts(witness: Proof, suspect: Proof, wrong: WrongSibling) -> 
     }
 }
 
+// The same, for the suspect's sibling at a level, whatever the witness's hash for it is.
+pub spec fn disputes(witness: Proof, suspect: Proof, level: Level) -> Bool {
+  opaque
+  side = not is_right_child(suspect.index, level)
+  share_parent(suspect, witness, level) and witness.child(level, side) != suspect.child(level, side)
+}
+
+pub proof fn contradicting_disputes(witness: Proof, suspect: Proof, wrong: WrongSibling) {
+  claim if contradicts(witness, suspect, wrong) { disputes(witness, suspect, wrong.level) }
+
+  if contradicts(witness, suspect, wrong) { disputed_when(witness, suspect, wrong.level) }
+}
+
+proof fn disputed_when(witness: Proof, suspect: Proof, level: Level) {
+  require witness.is_well_formed()
+    and suspect.is_well_formed()
+    and witness.tree_size == suspect.tree_size
+
+  spec given = suspect.path.get(suspect.siblings_below(level))
+  claim disputes(witness, suspect, level)
+    == (has_sibling(suspect.index, suspect.tree_size, level)
+      and if witness.index >> level == suspect.index >> level {
+        witness.path.get(witness.siblings_below(level)) != given
+      } else {
+        witness.index >> level == (suspect.index >> level) ^ 1
+          and given is some(hash)
+          and witness.ancestor(level) != hash
+      })
+
+  levels.siblings_are_at_fork(suspect.index, witness.index, level)
+  levels.meet_above_fork(suspect.index, witness.index, level)
+  levels.parent_position(suspect.index, level)
+  levels.parent_position(witness.index, level)
+  prove (witness.index >> level == suspect.index >> level)
+    == (fork_level(suspect.index, witness.index) < level)
+  unfold disputes(witness, suspect, level)
+  if share_parent(suspect, witness, level) {
+    levels.same_parent(suspect.index, witness.index, suspect.tree_size, level)
+    suspect.has_sibling_in_path(level)
+    witness.has_sibling_in_path(level)
+    side = not is_right_child(suspect.index, level)
+    unfold witness.child(level, side)
+    unfold suspect.child(level, side)
+  }
+}
+
 pub spec fn is_branch(branch: Hash, witness: Proof, suspect: Proof) -> Bool {
   require witness.is_well_formed()
 
@@ -54,11 +101,21 @@ pub fn first_wrong_sibling(
     wrong.confirmed_by == confirmed_by and contradicts(witness, suspect, wrong)
   }
 
+  claim if is_branch(branch, witness, suspect) {
+    every level in 0..64 {
+      if disputes(witness, suspect, level) { result is some(wrong) and wrong.level <= level }
+    }
+  }
+
   var position = 0, witness_position = 0
   for level in 0..height(suspect.tree_size) {
     invariant position == suspect.siblings_below(level)
     invariant witness_position == witness.siblings_below(level)
+    invariant if is_branch(branch, witness, suspect) {
+      every below in 0..level { not disputes(witness, suspect, below) }
+    }
 
+    proof disputed_when(witness, suspect, level)
     proof suspect.climbing_step(level)
     proof witness.climbing_step(level)
     if has_sibling(suspect.index, suspect.tree_size, level) {
@@ -78,6 +135,10 @@ pub fn first_wrong_sibling(
     }
 
     if has_sibling(witness.index, witness.tree_size, level) { witness_position += 1 }
+  }
+
+  prove every level in height(suspect.tree_size)..64 { not disputes(witness, suspect, level) } by {
+    levels.no_sibling_above_root(suspect.index, suspect.tree_size, level)
   }
 
   none
