@@ -4,9 +4,10 @@ part proofs/batch
 
 import parallel
 import ./climbing
+import ./collisions { paths_collide }
 import ./hashing { std_follows_fips }
-import ./inquiry { Inquiry, Mismatch, is_fair, leads_to_root }
-import ./intake { Intake, Leaf, compare_ranks }
+import ./inquiry { Inquiry, Mismatch, heeds, is_fair, is_lowest, leads_to_root }
+import ./intake { Intake, Leaf, are_leaves, compare_ranks }
 import ./paths { Proof }
 import ./siblings { WrongSibling, contradicts }
 import ./verdicts { Verdict, is_verdict_of }
@@ -34,6 +35,25 @@ pub spec fn blames_fairly(outcomes: [Outcome], proofs: [Proof]) -> Bool {
   }
 }
 
+// Whether each sibling of a failed proof that an accepted proof contradicts is blamed, or else a
+// lower one is. Only a collision between two of the accepted proofs can hide one.
+pub spec fn blames_lowest(outcomes: [Outcome], proofs: [Proof]) -> Bool {
+  outcomes.size == proofs.size and every at, outcome in outcomes {
+    every wrong: WrongSibling {
+      if outcome.verdict is :root_mismatch(_)
+          and wrong.confirmed_by < proofs.size
+          and outcomes[wrong.confirmed_by].verdict is :included
+          and contradicts(proofs[wrong.confirmed_by], proofs[at], wrong) {
+        (outcome.wrong_sibling is some(blamed) and blamed.level <= wrong.level)
+          or any other in 0..proofs.size {
+            outcomes[other].verdict is :included
+              and paths_collide(proofs[wrong.confirmed_by], proofs[other])
+          }
+      }
+    }
+  }
+}
+
 // Whether this is the right outcome for a proof that had to climb.
 spec fn is_outcome_of(outcome: Outcome, leaf: Leaf, proofs: [Proof], intake: Intake) -> Bool {
   opaque
@@ -45,6 +65,7 @@ spec fn is_outcome_of(outcome: Outcome, leaf: Leaf, proofs: [Proof], intake: Int
         outcome.verdict is :root_mismatch(reached)
           and reached == proofs[leaf.at].root()
           and is_fair(outcome.wrong_sibling, leaf, proofs, intake)
+          and is_lowest(outcome.wrong_sibling, leaf, proofs, intake)
       })
 }
 
@@ -64,7 +85,9 @@ pub fn check(intake: Intake, group_size: climbing.GroupSize) -> List<Outcome> {
     }
   }
 
-  claim if std_follows_fips() { blames_fairly(result, proofs) }
+  claim if std_follows_fips() {
+    blames_fairly(result, proofs) and blames_lowest(result, proofs)
+  }
 
   proof has_places(intake.proofs, intake)
   var outcomes = if intake.leaves.is_empty() {
@@ -75,6 +98,7 @@ pub fn check(intake: Intake, group_size: climbing.GroupSize) -> List<Outcome> {
 
   add_refusals(edit outcomes, intake.proofs, intake)
   proof are_right(outcomes, intake.proofs, intake)
+  proof if std_follows_fips() { are_lowest(outcomes, intake.proofs, intake) }
   outcomes
 }
 

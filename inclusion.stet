@@ -62,6 +62,7 @@ pub fn verify_batch<E>(proofs: [Proof], root_of: readonly fn(u64) -> Hash? fails
   }
 
   claim if succeeds and std_follows_fips() { batch.blames_fairly(result, proofs) }
+  claim if succeeds and std_follows_fips() { batch.blames_lowest(result, proofs) }
 
   // All of the hashing is done by one climb, which is only given well-formed proofs with a root.
   claim never uses hashing.hash_children except [lanes.hash_pairs]

@@ -8,11 +8,12 @@
 part proofs/inquiry
 
 import ./climbers { Ancestor, Climb, Climber, are_in_order, are_true, is_in, is_kept }
+import ./collisions { paths_collide }
 import ./hashing { Hash, same_hash, std_follows_fips }
 import ./intake { Intake, Leaf, are_leaves, compare_ranks, two_leaves }
 import ./levels { Level, fork_level }
 import ./paths { Proof }
-import ./siblings { WrongSibling, contradicts, first_wrong_sibling }
+import ./siblings { WrongSibling, contradicts, disputes, first_wrong_sibling }
 import ./stages { stage }
 
 // A run of proofs that all led to the same wrong root, and the accepted proofs on either side of
@@ -78,6 +79,27 @@ pub spec fn Inquiry.can_blame(
         and not leads_to_root(suspect, proofs, intake)))
     and @can_examine(suspect, mismatch.before, proofs, intake)
     and @can_examine(suspect, mismatch.after, proofs, intake)
+    and has_nearest_witnesses(suspect, mismatch, proofs, intake)
+}
+
+// Whether one of the witnesses is between the suspect and each accepted proof of its tree.
+spec fn has_nearest_witnesses(
+  suspect: Leaf,
+  mismatch: Mismatch,
+  proofs: [Proof],
+  intake: Intake,
+) -> Bool {
+  opaque
+  not std_follows_fips() or every leaf in intake.leaves {
+    if leads_to_root(leaf, proofs, intake) and leaf.tree == suspect.tree {
+      is_screened(leaf, suspect, mismatch)
+    }
+  }
+}
+
+spec fn is_screened(leaf: Leaf, suspect: Leaf, mismatch: Mismatch) -> Bool {
+  (mismatch.before is some(before) and leaf.index <= before.index <= suspect.index)
+    or (mismatch.after is some(after) and suspect.index <= after.index <= leaf.index)
 }
 
 spec fn Inquiry.can_examine(
@@ -108,6 +130,33 @@ pub spec fn is_fair(blamed: WrongSibling?, suspect: Leaf, proofs: [Proof], intak
     witness.at == wrong.confirmed_by
       and leads_to_root(witness, proofs, intake)
       and contradicts(proofs[witness.at], proofs[suspect.at], wrong)
+  }
+}
+
+// Whether no proof that leads to its root disputes a lower sibling than the one that's blamed, or
+// any at all if none is, unless it holds a collision with another such proof.
+pub spec fn is_lowest(
+  blamed: WrongSibling?,
+  suspect: Leaf,
+  proofs: [Proof],
+  intake: Intake,
+) -> Bool {
+  opaque
+  every witness in intake.leaves {
+    not leads_to_root(witness, proofs, intake)
+      or heeds(blamed, suspect, witness, proofs)
+      or any other in intake.leaves {
+        leads_to_root(other, proofs, intake) and paths_collide(proofs[witness.at], proofs[other.at])
+      }
+  }
+}
+
+pub spec fn heeds(blamed: WrongSibling?, suspect: Leaf, witness: Leaf, proofs: [Proof]) -> Bool {
+  opaque
+  suspect.at < proofs.size and witness.at < proofs.size and every level in 0..64 {
+    if disputes(proofs[witness.at], proofs[suspect.at], level) {
+      blamed is some(wrong) and wrong.level <= level
+    }
   }
 }
 
@@ -236,11 +285,23 @@ pub fn Inquiry.blame(
   intake: ProofOnly<Intake>,
 ) -> WrongSibling? {
   proved require @can_blame(suspect, mismatch, proofs, intake)
+  proved require are_leaves(proofs, intake.leaves) and intake.leaves.has(suspect)
   claim if std_follows_fips() { is_fair(result, suspect, proofs, intake) }
+  claim if std_follows_fips() { is_lowest(result, suspect, proofs, intake) }
 
   later = @examine(proofs, suspect, mismatch.after, intake)
-  earlier = @examine(proofs, suspect, mismatch.before, intake) else return later
-  if later is some(wrong) and wrong.level < earlier.level { wrong } else { earlier }
+  earlier = @examine(proofs, suspect, mismatch.before, intake)
+  blamed = lower_of(earlier, later)
+  proof if std_follows_fips() {
+    @two_witnesses_are_enough(earlier, later, suspect, mismatch, proofs, intake)
+  }
+
+  blamed
+}
+
+inline fn lower_of(earlier: WrongSibling?, later: WrongSibling?) -> WrongSibling? {
+  first = earlier else return later
+  if later is some(wrong) and wrong.level < first.level { wrong } else { first }
 }
 
 fn Inquiry.examine(
@@ -252,6 +313,7 @@ fn Inquiry.examine(
 ) -> WrongSibling? {
   proved require @can_examine(suspect, witness, proofs, intake)
   claim if std_follows_fips() { is_fair(result, suspect, proofs, intake) }
+  claim if std_follows_fips() and witness is some(leaf) { heeds(result, suspect, leaf, proofs) }
 
   proof unfold @can_examine(suspect, witness, proofs, intake)
   Leaf { at, index, .. } = try witness

@@ -5,7 +5,7 @@ part of batch
 // Whether each leaf has its own place in the batch.
 spec fn have_places(proofs: [Proof], leaves: [Leaf]) -> Bool {
   opaque
-  every a in leaves {
+  are_leaves(proofs, leaves) and every a in leaves {
     a.is_of(proofs) and every b in leaves { a.at != b.at or a == b }
   }
 }
@@ -94,6 +94,79 @@ proof fn has_fair_blame(outcomes: [Outcome], proofs: [Proof], intake: Intake, su
 
   unfold is_outcome_of(outcomes[suspect.at], suspect, proofs, intake)
   unfold is_fair(outcomes[suspect.at].wrong_sibling, suspect, proofs, intake)
+  prove every leaf in intake.leaves {
+    if leads_to_root(leaf, proofs, intake) { outcomes[leaf.at].verdict is :included }
+  }
+}
+
+proof fn are_lowest(outcomes: [Outcome], proofs: [Proof], intake: Intake) {
+  require std_follows_fips() and intake.accounts_for(proofs) and outcomes.size == proofs.size
+  require every leaf in intake.leaves {
+    leaf.is_of(proofs) and is_outcome_of(outcomes[leaf.at], leaf, proofs, intake)
+  }
+
+  require every refusal in intake.refusals { is_refusal(outcomes[refusal.at], proofs[refusal.at]) }
+  claim blames_lowest(outcomes, proofs)
+
+  prove every at in 0..proofs.size {
+    if outcomes[at].verdict is :included | :root_mismatch(_) { intake.climbs(at) }
+  }
+
+  prove every at in 0..proofs.size {
+    every wrong: WrongSibling {
+      if outcomes[at].verdict is :root_mismatch(_)
+          and wrong.confirmed_by < proofs.size
+          and outcomes[wrong.confirmed_by].verdict is :included {
+        is_not_missed(outcomes, proofs, at, wrong)
+      }
+    }
+  } by {
+    prove intake.climbs(at) and intake.climbs(wrong.confirmed_by)
+    if intake.leaves.first_where(leaf => leaf.at == at) is some(suspect)
+        and intake.leaves.first_where(leaf => leaf.at == wrong.confirmed_by) is some(witness) {
+      none_is_missed(outcomes, proofs, intake, suspect, witness, wrong)
+    }
+  }
+}
+
+spec fn is_not_missed(outcomes: [Outcome], proofs: [Proof], at: Int, wrong: WrongSibling) -> Bool {
+  outcomes.size == proofs.size
+    and 0 <= at < proofs.size
+    and wrong.confirmed_by < proofs.size
+    and if contradicts(proofs[wrong.confirmed_by], proofs[at], wrong) {
+      (outcomes[at].wrong_sibling is some(blamed) and blamed.level <= wrong.level)
+        or any other in 0..proofs.size {
+          outcomes[other].verdict is :included
+            and paths_collide(proofs[wrong.confirmed_by], proofs[other])
+        }
+    }
+}
+
+proof fn none_is_missed(
+  outcomes: [Outcome],
+  proofs: [Proof],
+  intake: Intake,
+  suspect: Leaf,
+  witness: Leaf,
+  wrong: WrongSibling,
+) {
+  require std_follows_fips() and outcomes.size == proofs.size
+  require every leaf in intake.leaves {
+    leaf.at < proofs.size and is_outcome_of(outcomes[leaf.at], leaf, proofs, intake)
+  }
+
+  require intake.leaves.has(suspect) and outcomes[suspect.at].verdict is :root_mismatch(_)
+  require intake.leaves.has(witness)
+    and outcomes[witness.at].verdict is :included
+    and witness.at == wrong.confirmed_by
+  claim is_not_missed(outcomes, proofs, suspect.at, wrong)
+
+  blamed = outcomes[suspect.at].wrong_sibling
+  unfold is_outcome_of(outcomes[suspect.at], suspect, proofs, intake)
+  unfold is_outcome_of(outcomes[witness.at], witness, proofs, intake)
+  unfold is_lowest(blamed, suspect, proofs, intake)
+  unfold heeds(blamed, suspect, witness, proofs)
+  siblings.contradicting_disputes(proofs[witness.at], proofs[suspect.at], wrong)
   prove every leaf in intake.leaves {
     if leads_to_root(leaf, proofs, intake) { outcomes[leaf.at].verdict is :included }
   }

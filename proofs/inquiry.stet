@@ -277,6 +277,80 @@ proof fn Inquiry.has_witness_after(
   }
 }
 
+// No accepted climber of the same tree is nearer than the witness on its side.
+proof fn none_is_nearer(climb: Climb, proofs: [Proof], intake: Intake, at: Int, other: Int) {
+  spec row = climb.climbers
+
+  require has_climbed(climb, proofs, intake) and 0 <= at < row.size
+  require is_accepted(row, intake.roots, other) and row[other].first.tree == row[at].first.tree
+
+  claim if other < at { other <= witness_before(row, intake.roots, at) }
+  claim if other > at { at < witness_after(row, intake.roots, at) <= other }
+
+  decreases max(at - other, other - at)
+
+  if other != at {
+    next = if other < at { at - 1 } else { at + 1 }
+    trees_are_in_order(climb, proofs, intake, min(at, other), next)
+    trees_are_in_order(climb, proofs, intake, next, max(at, other))
+    none_is_nearer(climb, proofs, intake, next, other)
+  }
+}
+
+proof fn trees_are_in_order(climb: Climb, proofs: [Proof], intake: Intake, i: Int, j: Int) {
+  spec row = climb.climbers
+
+  require has_climbed(climb, proofs, intake) and 0 <= i <= j < row.size
+
+  claim row[i].first.tree <= row[j].first.tree
+  claim if i < j and row[i].first.tree == row[j].first.tree {
+    row[i].first.index <= row[i].last.index <= row[j].first.index <= row[j].last.index
+  }
+
+  has_run(climb, proofs, intake, i)
+  has_run(climb, proofs, intake, j)
+  climbers.one_precedes(row, i, j)
+  compare_ranks(row[i].first, row[i].last)
+  compare_ranks(row[i].last, row[j].first)
+  compare_ranks(row[j].first, row[j].last)
+}
+
+proof fn witnesses_are_nearest(
+  climb: Climb,
+  proofs: [Proof],
+  intake: Intake,
+  at: Int,
+  suspect: Leaf,
+) {
+  spec row = climb.climbers
+
+  require has_climbed(climb, proofs, intake)
+    and 0 <= at < row.size
+    and not is_accepted(row, intake.roots, at)
+  require intake.leaves.has(suspect) and row[at].covers(suspect)
+
+  claim has_nearest_witnesses(suspect, mismatch_of(row, intake.roots, at), proofs, intake)
+
+  prove climbers.cover(row, intake.leaves) by { unfold has_climbed(climb, proofs, intake) }
+  has_root(climb, proofs, intake, at, suspect)
+  prove every leaf in intake.leaves {
+    if std_follows_fips() and leads_to_root(leaf, proofs, intake) and leaf.tree == suspect.tree {
+      is_screened(leaf, suspect, mismatch_of(row, intake.roots, at))
+    }
+  } by {
+    other = climbers.number_of(row, intake.leaves, leaf)
+    has_root(climb, proofs, intake, other, leaf)
+    none_is_nearer(climb, proofs, intake, at, other)
+    if other < at {
+      trees_are_in_order(climb, proofs, intake, other, witness_before(row, intake.roots, at))
+      trees_are_in_order(climb, proofs, intake, witness_before(row, intake.roots, at), at)
+    } else {
+      trees_are_in_order(climb, proofs, intake, at, witness_after(row, intake.roots, at))
+      trees_are_in_order(climb, proofs, intake, witness_after(row, intake.roots, at), other)
+    }
+  }
+}
+
 proof fn Inquiry.explains_one(
   self,
   highest: Map<Size, Int>,
@@ -302,6 +376,7 @@ proof fn Inquiry.explains_one(
     has_root(climb, proofs, intake, at, leaf)
     @has_witness_before(highest, climb, proofs, intake, at, leaf)
     @has_witness_after(highest, climb, proofs, intake, at, leaf)
+    witnesses_are_nearest(climb, proofs, intake, at, leaf)
   }
 }
 
@@ -361,5 +436,99 @@ proof fn branch_is_at_fork(branch: Hash, witness: Proof, suspect: Proof) {
     if witness.index >> level == (suspect.index >> level) ^ 1 { level == fork }
   } by {
     levels.siblings_are_at_fork(suspect.index, witness.index, level)
+  }
+}
+
+// A nearer witness has an opinion on each sibling that a farther one has, and it's the same one.
+proof fn nearer_witness_agrees(far: Proof, near: Proof, suspect: Proof, level: Level) {
+  require disputes(far, suspect, level)
+    and near.is_well_formed()
+    and near.tree_size == far.tree_size
+  require far.index <= near.index <= suspect.index or suspect.index <= near.index <= far.index
+  require far.root() == near.root()
+  claim disputes(near, suspect, level) or paths_collide(far, near)
+
+  unfold disputes(far, suspect, level)
+  levels.fork_is_nearer(min(far.index, suspect.index), near.index, max(far.index, suspect.index))
+  levels.meet_above_fork(far.index, suspect.index, 0)
+  levels.meet_above_fork(far.index, near.index, 0)
+  levels.meet_above_fork(near.index, suspect.index, 0)
+  levels.same_parent(suspect.index, far.index, far.tree_size, level)
+  collisions.disagreeing_needs_a_collision(
+    far,
+    near,
+    level,
+    not levels.is_right_child(suspect.index, level),
+  )
+}
+
+proof fn Inquiry.is_heeded(
+  self,
+  blamed: WrongSibling?,
+  suspect: Leaf,
+  far: Leaf,
+  near: Leaf,
+  proofs: [Proof],
+  intake: Intake,
+) {
+  require std_follows_fips() and are_leaves(proofs, intake.leaves) and intake.leaves.has(far)
+  require leads_to_root(far, proofs, intake) and @can_examine(suspect, near, proofs, intake)
+  require far.index <= near.index <= suspect.index or suspect.index <= near.index <= far.index
+  require heeds(blamed, suspect, near, proofs)
+  claim intake.leaves.has(near) and leads_to_root(near, proofs, intake)
+  claim heeds(blamed, suspect, far, proofs) or paths_collide(proofs[far.at], proofs[near.at])
+
+  unfold @can_examine(suspect, near, proofs, intake)
+  unfold heeds(blamed, suspect, near, proofs)
+  two_leaves(proofs, intake.leaves, far, near)
+  prove every level in 0..64 {
+    if disputes(proofs[far.at], proofs[suspect.at], level) {
+      disputes(proofs[near.at], proofs[suspect.at], level)
+        or paths_collide(proofs[far.at], proofs[near.at])
+    }
+  } by {
+    unfold disputes(proofs[far.at], proofs[suspect.at], level)
+    nearer_witness_agrees(proofs[far.at], proofs[near.at], proofs[suspect.at], level)
+  }
+}
+
+proof fn Inquiry.two_witnesses_are_enough(
+  self,
+  earlier: WrongSibling?,
+  later: WrongSibling?,
+  suspect: Leaf,
+  mismatch: Mismatch,
+  proofs: [Proof],
+  intake: Intake,
+) {
+  require std_follows_fips() and are_leaves(proofs, intake.leaves) and intake.leaves.has(suspect)
+  require @can_blame(suspect, mismatch, proofs, intake)
+  require if mismatch.before is some(leaf) { heeds(earlier, suspect, leaf, proofs) }
+  require if mismatch.after is some(leaf) { heeds(later, suspect, leaf, proofs) }
+  claim is_lowest(lower_of(earlier, later), suspect, proofs, intake)
+
+  blamed = lower_of(earlier, later)
+  prove if mismatch.before is some(leaf) { heeds(blamed, suspect, leaf, proofs) }
+  prove if mismatch.after is some(leaf) { heeds(blamed, suspect, leaf, proofs) }
+  prove every far in intake.leaves {
+    if leads_to_root(far, proofs, intake) and not heeds(blamed, suspect, far, proofs) {
+      any other in intake.leaves {
+        leads_to_root(other, proofs, intake) and paths_collide(proofs[far.at], proofs[other.at])
+      }
+    }
+  } by {
+    two_leaves(proofs, intake.leaves, far, suspect)
+    prove far.tree == suspect.tree
+    prove is_screened(far, suspect, mismatch) by {
+      unfold has_nearest_witnesses(suspect, mismatch, proofs, intake)
+    }
+
+    if mismatch.before is some(near) and far.index <= near.index <= suspect.index {
+      @is_heeded(blamed, suspect, far, near, proofs, intake)
+    }
+
+    if mismatch.after is some(near) and suspect.index <= near.index <= far.index {
+      @is_heeded(blamed, suspect, far, near, proofs, intake)
+    }
   }
 }
