@@ -121,6 +121,7 @@ fn climb_all(intake: Intake, group_size: climbing.GroupSize) -> List<Outcome> {
   outcomes
 }
 
+// This runs in parallel, so it can't have a `proved require`. The Intake's own claim does instead.
 fn inquire(intake: Intake, group_size: climbing.GroupSize) -> Inquiry {
   claim result.is_about(intake.proofs, intake)
 
@@ -144,6 +145,7 @@ fn add_refusals(edit outcomes: [Outcome], proofs: [Proof], intake: Intake) {
   }
 }
 
+// Gives each proof that's in a mismatch its verdict and its blame.
 fn reject_mismatches(edit outcomes: [Outcome], proofs: [Proof], intake: Intake, inquiry: Inquiry) {
   proved require have_places(proofs, intake.leaves) and inquiry.is_about(proofs, intake)
   proved require outcomes.size == proofs.size and every outcome in outcomes { outcome == accepted }

@@ -427,6 +427,7 @@ fn Parents.share_by_slots(
   Counts { waiting: losers, distinct: distinct_count }
 }
 
+// Where a key goes in a table of this many slots.
 inline fn slot(key: u64, slot_count: Size) -> Size {
   claim result < max(slot_count, 1)
 
