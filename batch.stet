@@ -116,7 +116,6 @@ fn climb_all(intake: Intake, group_size: climbing.GroupSize) -> List<Outcome> {
     () => List.filled(intake.proofs.size, accepted),
   )
 
-  proof has_places(intake.proofs, intake)
   reject_mismatches(edit outcomes, intake.proofs, intake, inquiry)
   outcomes
 }
@@ -137,10 +136,7 @@ fn add_refusals(edit outcomes: [Outcome], proofs: [Proof], intake: Intake) {
   claim every leaf in intake.leaves { is_outcome_of(outcomes[leaf.at], leaf, proofs, intake) }
   claim every refusal in intake.refusals { is_refusal(outcomes[refusal.at], proofs[refusal.at]) }
 
-  for at, refusal in intake.refusals {
-    invariant every leaf in intake.leaves { is_outcome_of(outcomes[leaf.at], leaf, proofs, intake) }
-    invariant every done in intake.refusals[..at] { is_refusal(outcomes[done.at], proofs[done.at]) }
-
+  for refusal in intake.refusals {
     outcomes[refusal.at] = Outcome { verdict: refusal.verdict, wrong_sibling: none }
   }
 }
@@ -153,7 +149,6 @@ fn reject_mismatches(edit outcomes: [Outcome], proofs: [Proof], intake: Intake, 
     leaf.at < outcomes.size and is_outcome_of(outcomes[leaf.at], leaf, proofs, intake)
   }
 
-  prove every leaf in intake.leaves { leaf.at < outcomes.size }
   for at, mismatch in inquiry.mismatches {
     invariant every leaf in intake.leaves {
       is_outcome_of(outcomes[leaf.at], leaf, proofs, intake)
@@ -202,14 +197,6 @@ fn run_with(leaf: Leaf, runs: [Mismatch]) -> Mismatch? {
     every run in runs { not run.covers(leaf) }
   }
 
-  prove every run in runs {
-    (run.last < leaf) == (run.last.rank() < leaf.rank())
-      and (run.first <= leaf) == (run.first.rank() <= leaf.rank())
-  } by {
-    compare_ranks(run.last, leaf)
-    compare_ranks(run.first, leaf)
-  }
-
   run = try runs.get(runs.partition_point(each => each.last < leaf))
   if run.first <= leaf { run } else { none }
 }
@@ -235,7 +222,6 @@ fn reject(
       }
   }
 
-  prove inquiry.can_blame(leaf, mismatch, proofs, intake)
   outcomes[leaf.at] = Outcome {
     verdict: :root_mismatch(mismatch.reached),
     wrong_sibling: inquiry.blame(proofs, leaf, mismatch, proof_only(intake)),

@@ -139,8 +139,6 @@ pub proof fn one_precedes(climbers: [Climber], i: Int, j: Int) {
   require are_in_order(climbers) and 0 <= i < climbers.size and 0 <= j < climbers.size
   claim if i < j { climbers[i].last.rank() < climbers[j].first.rank() }
   claim if j < i { climbers[j].last.rank() < climbers[i].first.rank() }
-
-  unfold are_in_order(climbers)
 }
 
 pub proof fn run_is(climber: Climber, proofs: [Proof], leaves: [Leaf], level: Int) {
@@ -148,9 +146,6 @@ pub proof fn run_is(climber: Climber, proofs: [Proof], leaves: [Leaf], level: In
   claim climber.is_run_of(leaves) and climber.first.is_of(proofs) and climber.last.is_of(proofs)
   claim climber.first.stage(proofs, level).is_at(climber.node)
   claim climber.last.stage(proofs, level) == climber.first.stage(proofs, level)
-
-  unfold climber.stands_for(proofs, leaves, level)
-  intake.two_leaves(proofs, leaves, climber.first, climber.last)
 }
 
 // The proofs of a run stay together at every level from there up.
@@ -167,7 +162,6 @@ pub proof fn run_stays_together(
   claim leaf.stage(proofs, top) == climber.first.stage(proofs, top)
 
   unfold climber.stands_for(proofs, leaves, level)
-  intake.two_leaves(proofs, leaves, climber.first, leaf)
   stages.routes_stay_together(proofs[leaf.at], proofs[climber.first.at], level, top)
 }
 
@@ -176,5 +170,4 @@ pub proof fn is_between(first: Leaf, leaf: Leaf, last: Leaf) {
   claim leaf.tree == first.tree and first.index <= leaf.index <= last.index
 
   compare_ranks(first, leaf)
-  compare_ranks(leaf, last)
 }

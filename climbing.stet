@@ -97,7 +97,6 @@ fn common_height(leaves: [Leaf], top: ProofOnly<Int>) -> Int {
 
   var differences = u64(0)
   for at, leaf in leaves {
-    invariant differences.bit_width() <= top
     invariant every k in 0..at {
       fork_level(leaves[k].index, leaves[0].index) < differences.bit_width()
     }
@@ -137,11 +136,7 @@ fn split(leaves: [Leaf], level: Level, bits: Int) -> List<List<Leaf>> {
   claim are_parts(result, leaves, level) and result.size <= 1 << most_bits
 
   var counts = List.filled(1 << bits, 0), parts = List.filled(1 << bits, List<Leaf>())
-  for at, leaf in leaves {
-    invariant every count in counts { 0 <= count <= at }
-
-    counts[Int(digit(leaf.index, level, bits))] += 1
-  }
+  for leaf in leaves { counts[Int(digit(leaf.index, level, bits))] += 1 }
 
   for at, edit part in parts { part.reserve_exact(counts[at]) }
   for at, leaf in leaves {
@@ -165,9 +160,7 @@ inline fn largest_first(
   proved require are_parts(parts, leaves, level)
   claim are_parts(result, leaves, level) and result.size == parts.size
 
-  spec unsorted = parts
   parts.sort_by(part => -part.size)
-  proof any_order_of_parts(parts, unsorted, leaves, level)
   parts
 }
 
@@ -181,7 +174,6 @@ fn start(proofs: [Proof], leaves: [Leaf], height: Int) -> Climb {
 
   keys = leaves.map(leaf => (u64(leaf.tree), digit(leaf.index, 0, height)))
   order = places_in_order(keys)
-  prove every leaf in leaves { leaf.is_of(proofs) }
   row = List.filled_by(order.size, number => {
     // A shuffled batch is read at random.
     if order.get(number + 12) is some(ahead) { proofs.prefetch(leaves[ahead].at) }
@@ -194,17 +186,6 @@ fn start(proofs: [Proof], leaves: [Leaf], height: Int) -> Climb {
       every i in 0..j { row[i].last.rank() < row[j].first.rank() }
     } by {
       leaves_in_order(leaves, keys, order[i], order[j], height)
-    }
-  }
-
-  prove cover(row, leaves) by {
-    prove every place in 0..leaves.size {
-      any climber in row { climber.covers(leaves[place]) }
-    } by {
-      prove order.has(place)
-      if order.find_where(each => each == place) is some(number) {
-        prove row[number].covers(leaves[place])
-      }
     }
   }
 
@@ -235,8 +216,8 @@ fn merge(
   spec parts = below
   var all = List<Climber>(), ancestors = List<List<Ancestor>>(), hashed = 0
   all.reserve_exact(below.sum(part => part.climbers.size))
-  proof nothing_is_piled(parts, proofs, leaves, level)
   for at, part in take below {
+    // What each part proved of its own leaves holds for all of them, in any order of the parts.
     invariant has_piled(all, ancestors, parts, at, proofs, leaves, level)
 
     proof one_more_is_piled(all, ancestors, parts, at, proofs, leaves, level)

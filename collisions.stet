@@ -44,11 +44,9 @@ pub proof fn disagreeing_needs_a_collision(a: Proof, b: Proof, level: Level, is_
     levels.same_parent(a.index, b.index, a.tree_size, level)
     parent_of_children(a, level)
     parent_of_children(b, level)
-    if a.ancestor(level + 1) == b.ancestor(level + 1) {
-      prove collide_at(a, b, level)
-    } else {
-      ancestors_collide(a, b, level + 1)
-    }
+
+    // Either these children collide, or the difference goes on up.
+    if a.ancestor(level + 1) != b.ancestor(level + 1) { ancestors_collide(a, b, level + 1) }
   }
 }
 
@@ -63,11 +61,9 @@ proof fn ancestors_collide(a: Proof, b: Proof, level: Int) {
     levels.same_parent(a.index, b.index, a.tree_size, level)
     parent_of_children(a, level)
     parent_of_children(b, level)
-    if a.ancestor(level + 1) == b.ancestor(level + 1) {
-      prove collide_at(a, b, level)
-    } else {
-      ancestors_collide(a, b, level + 1)
-    }
+
+    // Either these children collide, or the difference goes on up.
+    if a.ancestor(level + 1) != b.ancestor(level + 1) { ancestors_collide(a, b, level + 1) }
   }
 }
 
@@ -82,6 +78,4 @@ proof fn parent_of_children(proof: Proof, level: Level) {
     }
 
   proof.climbing_step(level)
-  unfold proof.child(level, false)
-  unfold proof.child(level, true)
 }

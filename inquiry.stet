@@ -164,7 +164,6 @@ pub fn Inquiry.new(proofs: [Proof], intake: Intake, climb: Climb) -> Inquiry {
   proved require intake.accounts_for(proofs) and climb.is_at(proofs, intake.leaves, 64)
   claim result.is_about(proofs, intake)
 
-  proof have_roots(climb, proofs, intake)
   mismatches = find_mismatches(climb.climbers, intake.roots)
 
   // For each witness, the highest level at which it parts from one of its suspects.
@@ -202,11 +201,9 @@ fn wanted_branches(
   proved require are_true(kept, proofs)
   claim has_wanted(result, kept, highest, proofs)
 
-  proof unfold are_true(kept, proofs)
   var branches = Branches()
   for number, piece in kept {
     invariant are_nodes_of(branches, proofs)
-    invariant every done in 0..number { has_wanted_of(branches, kept[done], highest) }
 
     for place, Ancestor { at, level, hash } in piece {
       invariant are_nodes_of(branches, proofs) and has_wanted_of(branches, piece[..place], highest)
@@ -248,8 +245,6 @@ fn find_mismatches(row: [Climber], roots: [Hash]) -> List<Mismatch> {
       (latest, waiting) = (none, mismatches.size)
     }
 
-    prove latest == last_of(row, witness_before(row, roots, at))
-    prove every k in 0..waiting { mismatches[k] == mismatch_of(row, roots, numbers[k]) }
     if same_hash(node, roots[first.tree]) {
       set_after(edit mismatches, waiting, first)
       (latest, waiting) = (last, mismatches.size)

@@ -20,9 +20,6 @@ pub spec fn Leaf.rank(self) -> Int {
 pub proof fn compare_ranks(a: Leaf, b: Leaf) {
   claim (a.rank() < b.rank()) == (a < b) and (b.rank() < a.rank()) == (b < a)
   claim (a.rank() == b.rank()) == (a == b)
-
-  unfold a.rank()
-  unfold b.rank()
 }
 
 pub spec fn Leaf.is_of(self, proofs: [Proof]) -> Bool {
@@ -58,8 +55,6 @@ pub proof fn two_leaves(proofs: [Proof], leaves: [Leaf], a: Leaf, b: Leaf) {
   require are_leaves(proofs, leaves) and leaves.has(a) and leaves.has(b)
   claim a.is_of(proofs) and b.is_of(proofs)
   claim (a.tree == b.tree) == (proofs[a.at].tree_size == proofs[b.at].tree_size)
-
-  unfold are_leaves(proofs, leaves)
 }
 
 pub data Refusal { at: Size, verdict: Verdict }

@@ -95,10 +95,8 @@ inline fn step_up(
   claim start.has_reached(leaders, routes, parents, level + 1)
     and start.has_children(leaders, parents, level)
 
-  proof start.can_climb(leaders, routes, parents, level)
   hashed = parents.climb(leaders, edit routes, level)
   proof {
-    unfold start.has_reached(leaders, old routes, old parents, level)
     prove every number in leaders {
       start.is_at(number, routes[number], parents.node(number), level + 1)
         and start.has_child(number, parents.pair_of(number), level)
@@ -199,7 +197,6 @@ fn join(
   claim every k in 1..leaders.size { start.keeps_seam(leaders[k], result, level) }
 
   spec was = leaders
-  proof unfold start.has_joined(leaders, level)
   var kept: Size = 1, before = leaders[0], ancestors = List<Ancestor>()
   for at in 1..leaders.size {
     invariant 1 <= kept <= at and before == was[at - 1] and leaders[0] == 0
@@ -213,7 +210,6 @@ fn join(
       leaders[..kept].has(was[k]) or start.follows(was[k], level + 1)
     }
 
-    invariant every ancestor in ancestors { ancestor.is_true(start.proofs) }
     invariant every k in 1..kept { start.keeps_seam(leaders[k], ancestors, level) }
 
     number = leaders[at]
@@ -239,6 +235,7 @@ fn join(
       start.still_keeps_seam(leaders[k], found, ancestors, level)
     }
 
+    // A leader is only dropped if it's at its neighbor's stage, and otherwise their nodes are kept.
     prove if joins {
       start.follows(number, level + 1)
     } else {
@@ -251,7 +248,6 @@ fn join(
   }
 
   leaders.truncate(kept)
-  proof start.others_still_follow(was, leaders, level)
   ancestors
 }
 
@@ -290,13 +286,7 @@ inline fn same_hashes(a: [Hash], b: [Hash]) -> Bool {
   claim if result { a == b }
 
   var difference = [u64(0); 4]
-  for at, hash in a {
-    invariant if every word in 0..4 { difference[word] == 0 } {
-      every done in 0..at { a[done] == b[done] }
-    }
-
-    note_differences(edit difference, hash, b[at])
-  }
+  for at, hash in a { note_differences(edit difference, hash, b[at]) }
 
   (difference[0] | difference[1] | difference[2] | difference[3]) == 0
 }

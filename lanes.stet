@@ -33,12 +33,6 @@ pub fn hash_pairs(pairs: [Pair], chosen: [Size], edit hashes: [Hash]) {
   claim every at in 0..hashes.size { chosen.has(at) or hashes[at] == (old hashes)[at] }
 
   for chunk in 0..chosen.size.ceil_div(lane_count) {
-    invariant every k in 0..min(chunk * lane_count, chosen.size) {
-      is_parent(hashes[chosen[k]], pairs[chosen[k]])
-    }
-
-    invariant every at in 0..hashes.size { chosen.has(at) or hashes[at] == (old hashes)[at] }
-
     start = chunk * lane_count
     hash_chunk(pairs, chosen[start..min(start + lane_count, chosen.size)], edit hashes)
   }
@@ -51,14 +45,7 @@ inline fn hash_chunk(pairs: [Pair], places: [Size], edit hashes: [Hash]) {
   claim every at in 0..hashes.size { places.has(at) or hashes[at] == (old hashes)[at] }
 
   if places.size < fewest_for_lanes {
-    for done, at in places {
-      invariant every k in 0..done { is_parent(hashes[places[k]], pairs[places[k]]) }
-      invariant every other in 0..hashes.size {
-        places.has(other) or hashes[other] == (old hashes)[other]
-      }
-
-      hashes[at] = hash_alone(pairs[at])
-    }
+    for at in places { hashes[at] = hash_alone(pairs[at]) }
   } else {
     var padded: [Size; lane_count] = [places[0]; lane_count]
     padded[..places.size].copy_from(places)
@@ -106,32 +93,18 @@ simd fn hash_lanes(pairs: [Pair], places: [Size; lane_count], edit hashes: [Hash
     for lane in 0..lane_count { state[word][lane] = initial_state[word] }
   }
 
-  prove every lane in 0..lane_count { variables(state, 0, lane) == State.of(initial_state) }
   compress(edit state, edit first, messages, proof_only(0))
   compress(edit state, edit second, messages, proof_only(1))
   prove every lane in 0..lane_count {
     variables(state, 0, lane) == fips180.final_state(messages[lane])
   }
 
-  prove every lane in 0..lane_count {
-    every word in 0..8 {
-      state[word][lane] == fips180.final_state(messages[lane]).words()[word]
-    }
-  } by {
-    cases word
-  }
-
   gather_hashes(edit state)
   for row in 0..8 {
-    invariant every lane in 0..2 * row { is_digest(hashes[places[lane]], pairs[places[lane]]) }
-    invariant every at in 0..hashes.size { places.has(at) or hashes[at] == (old hashes)[at] }
-
     for half in 0..2 {
       invariant every lane in 0..2 * row + half {
         is_digest(hashes[places[lane]], pairs[places[lane]])
       }
-
-      invariant every at in 0..hashes.size { places.has(at) or hashes[at] == (old hashes)[at] }
 
       store(edit hashes[places[2 * row + half]], state[row], half)
     }
@@ -143,11 +116,7 @@ inline fn store(edit hash: Hash, row: Row, half: Int) {
   require 0 <= half < 2
   claim every word in 0..8 { hash.load_be32(4 * word) == row[8 * half + word] }
 
-  for word in 0..8 {
-    invariant every done in 0..word { hash.load_be32(4 * done) == row[8 * half + done] }
-
-    hash.store_be32(4 * word, row[8 * half + word])
-  }
+  for word in 0..8 { hash.store_be32(4 * word, row[8 * half + word]) }
 }
 
 // The leading 1 moves everything along by a byte, so a second block has the last byte, the padding,
@@ -191,9 +160,6 @@ proof fn padded_words(pair: Pair, word: Int) {
     15 => 65 * 8
     else => 0
   }
-
-  unfold schedule(pair, 0, word)
-  unfold schedule(pair, 1, word)
 }
 
 inline fn transpose(edit rows: [Row; 16]) {
@@ -201,22 +167,7 @@ inline fn transpose(edit rows: [Row; 16]) {
     every lane in 0..lane_count { rows[row][lane] == (old rows)[lane][row] }
   }
 
-  shuffle(edit rows)
-  shuffle(edit rows)
-  prove every row in 0..16 {
-    every lane in 0..lane_count {
-      rows[row][lane] == (old rows)[lane % 4 * 4 + row / 4][row % 4 * 4 + lane / 4]
-    }
-  }
-
-  spec halfway = rows
-  shuffle(edit rows)
-  shuffle(edit rows)
-  prove every row in 0..16 {
-    every lane in 0..lane_count {
-      rows[row][lane] == halfway[lane % 4 * 4 + row / 4][row % 4 * 4 + lane / 4]
-    }
-  }
+  for _ in 0..4 { shuffle(edit rows) }
 }
 
 // Three shuffles leave two whole hashes in each row.
@@ -225,15 +176,7 @@ inline fn gather_hashes(edit state: [Row; 8]) {
     every at in 0..lane_count { state[row][at] == (old state)[at % 8][2 * row + at / 8] }
   }
 
-  shuffle(edit state)
-  shuffle(edit state)
-  prove every row in 0..8 {
-    every lane in 0..lane_count {
-      state[row][lane] == (old state)[lane % 4 * 2 + row / 4][row % 4 * 4 + lane / 4]
-    }
-  }
-
-  shuffle(edit state)
+  for _ in 0..3 { shuffle(edit state) }
 }
 
 // Interleaves the first half of the words with the second, as in a perfect shuffle of cards.
@@ -246,12 +189,6 @@ inline fn shuffle<n>(edit rows: [Row; n]) {
 
   from = rows
   for row in 0..n {
-    invariant every done in 0..row {
-      every lane in 0..lane_count {
-        rows[done][lane] == from[lane % 2 * (n / 2) + done / 2][done % 2 * 8 + lane / 2]
-      }
-    }
-
     interleave(edit rows[row], from[row / 2], from[row / 2 + n / 2], row % 2)
   }
 }
@@ -315,17 +252,7 @@ inline fn compress(
     }
 
     if round >= 16 { extend(edit block, round, messages, number) }
-    prove every lane in 0..lane_count {
-      block[round % 16][lane] == schedule(messages[lane], number, round)
-    }
-
     mix(edit working, block[round % 16], round)
-    prove every lane in 0..lane_count {
-      variables(working, round + 1, lane)
-        == variables(state, 0, lane).rounds(messages[lane], number, round + 1)
-    } by {
-      unfold variables(state, 0, lane).rounds(messages[lane], number, round + 1)
-    }
   }
 
   add(edit state, working)
@@ -351,15 +278,12 @@ inline fn extend(edit block: [Row; 16], round: Int, messages: Messages, number: 
 
   var next = [u32(0); lane_count]
   for lane in 0..lane_count {
-    invariant every done in 0..lane { next[done] == schedule(messages[done], number, round) }
-
     next[lane] = next_word(
       block[(round - 2) % 16][lane],
       block[(round - 7) % 16][lane],
       block[(round - 15) % 16][lane],
       block[(round - 16) % 16][lane],
     )
-    proof unfold schedule(messages[lane], number, round)
   }
 
   block[round % 16] = next

@@ -150,7 +150,6 @@ proof fn siblings_from_one_up(index: u64, tree_size: u64, level: Level) {
     } by bits
 
   lowest_level(node, last)
-  counting_levels_gives_length(node, last + 1)
   counting_levels_gives_length(node / 2, last / 2 + 1)
 }
 
@@ -209,8 +208,6 @@ pub proof fn meet_above_fork(a: u64, b: u64, level: Int) {
   claim (position(a, level) == position(b, level)) == (fork_level(a, b) < level)
   claim fork_level(a, b) == fork_level(b, a)
 
-  prove (a ^ b) == (b ^ a) by bits
-
   if level < 64 {
     prove (a >> level == b >> level) == ((a ^ b).bit_width() <= level) by bits
   }
@@ -219,8 +216,6 @@ pub proof fn meet_above_fork(a: u64, b: u64, level: Int) {
 pub proof fn positions_keep_order(a: u64, b: u64, level: Int) {
   require a <= b
   claim position(a, level) <= position(b, level)
-
-  if 0 <= level < 64 { prove a >> level <= b >> level by bits }
 }
 
 // A leaf that's between two others parts from each no higher than they part from one another.
@@ -230,8 +225,6 @@ pub proof fn fork_is_nearer(a: u64, between: u64, b: u64) {
   claim fork_level(b, between) <= fork_level(a, b)
 
   level = fork_level(a, b) + 1
-  positions_keep_order(a, between, level)
-  positions_keep_order(between, b, level)
   meet_above_fork(a, b, level)
   meet_above_fork(a, between, level)
   meet_above_fork(between, b, level)
@@ -250,8 +243,6 @@ pub proof fn sides_of_fork(a: u64, b: u64, tree_size: u64) {
 
   meet_above_fork(a, b, level)
   meet_above_fork(a, b, level + 1)
-  positions_keep_order(a, b, level)
-  positions_keep_order(b, tree_size - 1, level)
   parent_position(a, level)
   parent_position(b, level)
 }
@@ -272,8 +263,6 @@ pub proof fn fork_is_below_root(a: u64, b: u64, tree_size: u64) {
 pub proof fn parent_position(index: u64, level: Level) {
   claim position(index, level) == 2 * position(index, level + 1) + Int(is_right_child(index, level))
   claim position(index, level) == index >> level
-
-  prove (index >> level) / 2 == if level < 63 { index >> (level + 1) } else { 0 } by bits
 }
 
 // Two leaves under one parent agree on whether it has two children.
@@ -286,9 +275,6 @@ pub proof fn same_parent(a: u64, b: u64, tree_size: u64, level: Level) {
   meet_above_fork(a, b, level + 1)
   parent_position(a, level)
   parent_position(b, level)
-  positions_keep_order(a, tree_size - 1, level)
-  positions_keep_order(b, tree_size - 1, level)
-  parent_position(tree_size - 1, level)
 }
 
 // The leaf's index within the subtree that its ancestor at `level` covers.

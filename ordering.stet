@@ -31,8 +31,6 @@ pub fn places_in_order(keys: [(u64, u64)]) -> List<Size> {
     return keys.sorted_indexes((a, b) => a < b).map(place => Size(place))
   }
 
-  proof widths_fit(majors, minors, u64(keys.size))
-  prove every at in 0..keys.size { fits(keys[at], at, minor_bits, place_bits) }
   packed_places(keys, minor_bits, place_bits)
 }
 
@@ -49,14 +47,7 @@ inline fn packed_places(keys: [(u64, u64)], minor_bits: Int, place_bits: Int) ->
   spec unsorted = packed
   prove every at in 0..keys.size { low_bits(unsorted[at], place_bits) == at }
   numbers.sort_u64s(edit packed)
-  proof {
-    permutation_has_same_items(packed, unsorted)
-    permutation_distinct(packed, unsorted, key => key)
-  }
-
-  prove every key in packed {
-    low_bits(key, place_bits) < keys.size and unsorted[low_bits(key, place_bits)] == key
-  }
+  proof { permutation_has_same_items(packed, unsorted) }
 
   prove every j in 0..packed.size {
     every i in 0..j { packed[i] < packed[j] }
@@ -81,12 +72,6 @@ spec fn fits(key: (u64, u64), place: Int, minor_bits: Int, place_bits: Int) -> B
     and key.0 < 1 << (63 - minor_bits - place_bits)
     and key.1 < 1 << minor_bits
     and 0 <= place < 1 << place_bits
-}
-
-proof fn widths_fit(majors: u64, minors: u64, count: u64) {
-  require majors.bit_width() + minors.bit_width() + count.bit_width() < 64
-  claim majors < 1 << (63 - minors.bit_width() - count.bit_width())
-  claim minors < 1 << minors.bit_width() and count < 1 << count.bit_width()
 }
 
 inline fn pack(key: (u64, u64), place: Size, minor_bits: Int, place_bits: Int) -> u64 {
@@ -132,11 +117,6 @@ proof fn packing_keeps_order(
     pack(a, a_place, minor_bits, place_bits),
     pack(b, b_place, minor_bits, place_bits),
     place_bits,
-  )
-  compare_parts(
-    pack(a, a_place, minor_bits, place_bits) >> place_bits,
-    pack(b, b_place, minor_bits, place_bits) >> place_bits,
-    minor_bits,
   )
 }
 

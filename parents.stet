@@ -179,19 +179,7 @@ pub fn Parents.climb(edit self, climbers: [Size], edit routes: [Route], level: L
     counts = @share_by_map(counts, proof_only(start), proof_only(paired))
   }
 
-  prove @is_sharing(counts, start, paired) and counts.waiting == 0
   lanes.hash_pairs(@pairs, @distinct[..counts.distinct], edit @hashes)
-  prove every climber in paired {
-    @has_node(climber) and is_parent(@node(climber), @pairs[climber])
-  }
-
-  prove every climber in climbers {
-    if not (old routes)[climber].has_sibling(level) {
-      not paired.has(climber)
-        and @owners[climber] == climber
-        and @hashes[climber] == start.hashes[climber]
-    }
-  }
 
   counts.distinct
 }
@@ -227,7 +215,6 @@ fn Parents.pair(edit self, climbers: [Size], edit routes: [Route], level: Level)
   var paired: Size = 0
   for at, climber in climbers {
     invariant paired <= at
-    invariant every owner in owners { owner < count }
     invariant every other in 0..count {
       if start.owners[other] == other { hashes[other] == start.hashes[other] }
     }
@@ -237,18 +224,8 @@ fn Parents.pair(edit self, climbers: [Size], edit routes: [Route], level: Level)
         and identical(routes[climbers[k]], (old routes)[climbers[k]])
     }
 
-    invariant every k in 0..paired {
-      waiting[k] < count
-        and climbers.has(waiting[k])
-        and (old routes)[waiting[k]].has_sibling(level)
-    }
-
     invariant every k in 0..at {
       routes[climbers[k]].is_above((old routes)[climbers[k]], level)
-    }
-
-    invariant every k in 0..at {
-      if (old routes)[climbers[k]].has_sibling(level) { waiting[..paired].has(climbers[k]) }
     }
 
     invariant every k in 0..at {
@@ -257,15 +234,8 @@ fn Parents.pair(edit self, climbers: [Size], edit routes: [Route], level: Level)
       }
     }
 
-    invariant every k in 0..at {
-      if not (old routes)[climbers[k]].has_sibling(level) {
-        owners[climbers[k]] == climbers[k] and hashes[climbers[k]] == start.node(climbers[k])
-      }
-    }
-
     edit route = routes[climber]
     node = hashes[owners[climber]]
-    prove node == start.node(climber)
     if not route.has_sibling(level) {
       // The node is carried up as it is, and has to outlast its owner's next hash.
       hashes[climber] = node
@@ -375,6 +345,8 @@ fn Parents.share_by_slots(
 
   spec winners =
     range_list(0, count).map(climber => slots.get(slot(keys[climber], max(slots.size, 1))) else 0)
+
+  // A winner has the slot that it won, so it wins against itself too, and will hash its pair.
   prove every climber in waited {
     winners[climber] < count
       and waited.has(winners[climber])
@@ -386,8 +358,6 @@ fn Parents.share_by_slots(
     invariant losers <= at
       and counts.distinct <= distinct_count
       and distinct_count + losers <= counts.distinct + at
-    invariant every k in at..waiting.size { waiting[k] == waited[k] }
-    invariant every owner in owners { owner < count }
     invariant every other in 0..count { waited.has(other) or owners[other] == was.owners[other] }
     invariant every k in 0..at { owners[waited[k]] == winners[waited[k]] }
     invariant every k in 0..losers {
@@ -422,7 +392,6 @@ fn Parents.share_by_slots(
     owners[climber] == winners[climber] and distinct[..distinct_count].has(winners[climber])
   }
 
-  prove every climber in was.distinct[..counts.distinct] { distinct[..distinct_count].has(climber) }
   for climber in waiting[..losers] { keys[climber] = keys[climber].rotate_left(32) *% mixer }
   Counts { waiting: losers, distinct: distinct_count }
 }
@@ -446,7 +415,6 @@ fn Parents.share_by_map(
 
   spec was = self
   spec waited = @waiting[..counts.waiting]
-  prove every climber in waited { climber < @count() }
   var owners = Map<(u64, Pair), Size>(), distinct_count = counts.distinct
   for at, climber in @waiting[..counts.waiting] {
     invariant counts.distinct <= distinct_count <= counts.distinct + at
@@ -477,10 +445,6 @@ fn Parents.share_by_map(
       @distinct[distinct_count] = climber
       distinct_count += 1
     }
-  }
-
-  prove every climber in was.distinct[..counts.distinct] {
-    @distinct[..distinct_count].has(climber)
   }
 
   Counts { waiting: 0, distinct: distinct_count }

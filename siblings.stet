@@ -66,17 +66,8 @@ proof fn disputed_when(witness: Proof, suspect: Proof, level: Level) {
   levels.meet_above_fork(suspect.index, witness.index, level)
   levels.parent_position(suspect.index, level)
   levels.parent_position(witness.index, level)
-  prove (witness.index >> level == suspect.index >> level)
-    == (fork_level(suspect.index, witness.index) < level)
   unfold disputes(witness, suspect, level)
-  if share_parent(suspect, witness, level) {
-    levels.same_parent(suspect.index, witness.index, suspect.tree_size, level)
-    suspect.has_sibling_in_path(level)
-    witness.has_sibling_in_path(level)
-    side = not is_right_child(suspect.index, level)
-    unfold witness.child(level, side)
-    unfold suspect.child(level, side)
-  }
+  if share_parent(suspect, witness, level) { suspect.has_sibling_in_path(level) }
 }
 
 pub spec fn is_branch(branch: Hash, witness: Proof, suspect: Proof) -> Bool {
@@ -111,9 +102,6 @@ pub fn first_wrong_sibling(
   for level in 0..height(suspect.tree_size) {
     invariant position == suspect.siblings_below(level)
     invariant witness_position == witness.siblings_below(level)
-    invariant if is_branch(branch, witness, suspect) {
-      every below in 0..level { not disputes(witness, suspect, below) }
-    }
 
     proof disputed_when(witness, suspect, level)
     proof suspect.climbing_step(level)

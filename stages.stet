@@ -40,29 +40,21 @@ pub proof fn stage_is(proof: Proof, level: Int) {
   claim stage(proof, level).position == position(proof.index, level)
   claim stage(proof, level).rest == proof.path[proof.siblings_below(level)..]
   claim stage(proof, level).node == if std_follows_fips() { proof.ancestor(level) } else { [] }
-
-  unfold stage(proof, level)
 }
 
 pub proof fn starts_at_leaf(proof: Proof) {
   require proof.is_well_formed()
   claim stage(proof, 0).is_at(proof.leaf_hash)
-
-  stage_is(proof, 0)
 }
 
 pub proof fn ends_at_root(proof: Proof, node: Hash) {
   require proof.is_well_formed() and stage(proof, 64).is_at(node)
   claim if std_follows_fips() { node == proof.root() }
-
-  stage_is(proof, 64)
 }
 
 pub proof fn is_at_ancestor(proof: Proof, level: Level, node: Hash) {
   require proof.is_well_formed() and stage(proof, level).is_at(node)
   claim if std_follows_fips() { node == proof.ancestor(level) }
-
-  stage_is(proof, level)
 }
 
 pub proof fn rest_is_last_items(proof: Proof, level: Int) {
@@ -72,7 +64,6 @@ pub proof fn rest_is_last_items(proof: Proof, level: Int) {
   claim count <= proof.path.size
     and stage(proof, level).rest == proof.path[proof.path.size - count..]
 
-  stage_is(proof, level)
   levels.siblings_add_up(proof.index, proof.tree_size, level)
 }
 
@@ -88,8 +79,6 @@ pub proof fn rest_one_up(proof: Proof, level: Level) {
       and stage(proof, level + 1).node == stage(proof, level).node
   }
 
-  stage_is(proof, level)
-  stage_is(proof, level + 1)
   proof.climbing_step(level)
 }
 
@@ -108,8 +97,6 @@ proof fn node_one_up(proof: Proof, level: Level) {
         node_hash(node, rest[0])
       }
 
-  stage_is(proof, level)
-  stage_is(proof, level + 1)
   proof.climbing_step(level)
 }
 
@@ -165,13 +152,7 @@ proof fn one_step_together(a: Proof, b: Proof, level: Level) {
   claim share_route(a, b, level + 1)
   claim if stage(a, level) == stage(b, level) { stage(a, level + 1) == stage(b, level + 1) }
 
-  same_place(a, b, level)
   levels.stay_under_one_node(a.index, b.index, level, level + 1)
-  prove stage(a, level + 1).position == stage(b, level + 1).position
-      and stage(a, level + 1).tree_size == stage(b, level + 1).tree_size by {
-    stage_is(a, level + 1)
-    stage_is(b, level + 1)
-  }
 
   rest_one_up(a, level)
   rest_one_up(b, level)
@@ -191,11 +172,6 @@ pub proof fn same_place(a: Proof, b: Proof, level: Int) {
     is_right_child(a.index, level) == is_right_child(b.index, level)
       and has_sibling(a.index, a.tree_size, level) == has_sibling(b.index, b.tree_size, level)
   }
-
-  stage_is(a, level)
-  stage_is(b, level)
-  unfold position(a.index, level)
-  unfold position(b.index, level)
 }
 
 pub proof fn same_node_joins(a: Proof, b: Proof, level: Int, node: Hash) {
@@ -205,7 +181,4 @@ pub proof fn same_node_joins(a: Proof, b: Proof, level: Int, node: Hash) {
     and share_route(a, b, level)
   require stage(a, level).is_at(node) and stage(b, level).is_at(node)
   claim stage(a, level) == stage(b, level)
-
-  stage_is(a, level)
-  stage_is(b, level)
 }

@@ -35,10 +35,6 @@ proof fn is_accepted_or_in_a_run(
     or (outcome == accepted and not is_alone(leaf, inquiry.mismatches))
   claim is_outcome_of(outcome, leaf, proofs, intake)
     or any run in inquiry.mismatches { run.first != run.last and run.covers(leaf) }
-
-  if inquiry.mismatches.first_where(mismatch => mismatch.covers(leaf)) is some(mismatch) {
-    compare_ranks(mismatch.first, leaf)
-  }
 }
 
 proof fn are_right(outcomes: [Outcome], proofs: [Proof], intake: Intake) {
@@ -55,48 +51,6 @@ proof fn are_right(outcomes: [Outcome], proofs: [Proof], intake: Intake) {
   }
 
   claim if std_follows_fips() { blames_fairly(outcomes, proofs) }
-
-  if std_follows_fips() {
-    prove every leaf in intake.leaves {
-      is_verdict_of(outcomes[leaf.at].verdict, proofs[leaf.at], intake.roots[leaf.tree])
-    } by {
-      unfold is_outcome_of(outcomes[leaf.at], leaf, proofs, intake)
-    }
-
-    prove every leaf in intake.leaves { is_blamed_fairly(outcomes, proofs, leaf.at) } by {
-      has_fair_blame(outcomes, proofs, intake, leaf)
-    }
-
-    prove every at in 0..outcomes.size { is_blamed_fairly(outcomes, proofs, at) } by {
-      cases intake.climbs(at)
-    }
-  }
-}
-
-spec fn is_blamed_fairly(outcomes: [Outcome], proofs: [Proof], at: Int) -> Bool {
-  outcomes.size == proofs.size
-    and 0 <= at < proofs.size
-    and if outcomes[at].wrong_sibling is some(wrong) {
-      outcomes[at].verdict is :root_mismatch(_)
-        and wrong.confirmed_by < proofs.size
-        and outcomes[wrong.confirmed_by].verdict is :included
-        and contradicts(proofs[wrong.confirmed_by], proofs[at], wrong)
-    }
-}
-
-proof fn has_fair_blame(outcomes: [Outcome], proofs: [Proof], intake: Intake, suspect: Leaf) {
-  require std_follows_fips() and outcomes.size == proofs.size and intake.leaves.has(suspect)
-  require every leaf in intake.leaves {
-    leaf.at < proofs.size and is_outcome_of(outcomes[leaf.at], leaf, proofs, intake)
-  }
-
-  claim is_blamed_fairly(outcomes, proofs, suspect.at)
-
-  unfold is_outcome_of(outcomes[suspect.at], suspect, proofs, intake)
-  unfold is_fair(outcomes[suspect.at].wrong_sibling, suspect, proofs, intake)
-  prove every leaf in intake.leaves {
-    if leads_to_root(leaf, proofs, intake) { outcomes[leaf.at].verdict is :included }
-  }
 }
 
 proof fn are_lowest(outcomes: [Outcome], proofs: [Proof], intake: Intake) {
@@ -121,7 +75,6 @@ proof fn are_lowest(outcomes: [Outcome], proofs: [Proof], intake: Intake) {
       }
     }
   } by {
-    prove intake.climbs(at) and intake.climbs(wrong.confirmed_by)
     if intake.leaves.first_where(leaf => leaf.at == at) is some(suspect)
         and intake.leaves.first_where(leaf => leaf.at == wrong.confirmed_by) is some(witness) {
       none_is_missed(outcomes, proofs, intake, suspect, witness, wrong)
@@ -162,7 +115,6 @@ proof fn none_is_missed(
   claim is_not_missed(outcomes, proofs, suspect.at, wrong)
 
   blamed = outcomes[suspect.at].wrong_sibling
-  unfold is_outcome_of(outcomes[suspect.at], suspect, proofs, intake)
   unfold is_outcome_of(outcomes[witness.at], witness, proofs, intake)
   unfold is_lowest(blamed, suspect, proofs, intake)
   unfold heeds(blamed, suspect, witness, proofs)

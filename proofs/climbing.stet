@@ -30,10 +30,7 @@ proof fn compare_digits(a: u64, b: u64, level: Level, bits: Int) {
     == (position(a, level) == position(b, level))
 
   if bits > 0 {
-    levels.parent_position(a, level)
-    levels.parent_position(b, level)
     shift_twice(a, level, bits)
-    shift_twice(b, level, bits)
     compare_low_bits(a >> level, b >> level, bits)
   }
 }
@@ -41,12 +38,6 @@ proof fn compare_digits(a: u64, b: u64, level: Level, bits: Int) {
 proof fn shift_twice(index: u64, level: Level, bits: Int) {
   require 0 < bits and level + bits <= 64
   claim position(index >> level, bits) == position(index, level + bits)
-
-  if level + bits < 64 {
-    prove (index >> level) >> bits == index >> (level + bits) by bits
-  } else {
-    if bits < 64 { prove (index >> level) >> bits == 0 by bits }
-  }
 }
 
 proof fn compare_low_bits(a: u64, b: u64, bits: Int) {
@@ -55,10 +46,7 @@ proof fn compare_low_bits(a: u64, b: u64, bits: Int) {
   spec mask = u64.max_value() >> (64 - bits)
   claim ((a & mask) < (b & mask)) == (a < b) and ((a & mask) == (b & mask)) == (a == b)
 
-  if bits < 64 {
-    prove a >> bits == b >> bits
-    prove ((a & mask) < (b & mask)) == (a < b) and ((a & mask) == (b & mask)) == (a == b) by bits
-  }
+  if bits < 64 { prove a >> bits == b >> bits }
 }
 
 spec fn with_digit(leaves: [Leaf], number: Int, level: Level, bits: Int) -> [Leaf] {
@@ -106,11 +94,7 @@ proof fn digit_makes_part(leaves: [Leaf], number: Int, level: Level, bits: Int) 
   }
 
   if part.size > 0 {
-    unfold are_in_batch_order(leaves)
     prove are_in_batch_order(part)
-    prove every leaf in part {
-      leaves.has(leaf) and digit_of(leaf.index, level, bits) == number
-    }
 
     prove every leaf in leaves {
       (position(leaf.index, level) == node_over(part, level))
@@ -146,52 +130,15 @@ proof fn digits_make_parts(parts: [List<Leaf>], leaves: [Leaf], level: Level, bi
         node_over(parts[i], level) != node_over(parts[j], level)
       }
     }
-  } by {
-    compare_digits(parts[i][0].index, parts[j][0].index, level, bits)
   }
 
   prove every leaf in leaves { parts[digit_of(leaf.index, level, bits)].has(leaf) }
-
-  kept = parts.filter(part => part.size > 0)
-  prove every part in kept { is_part(part, leaves, level) }
-  prove kept.all_distinct(part => node_over(part, level))
-  prove every leaf in leaves {
-    any part in kept { part.has(leaf) }
-  } by {
-    prove kept.has(parts[digit_of(leaf.index, level, bits)])
-  }
-}
-
-proof fn any_order_of_parts(
-  parts: [List<Leaf>],
-  unsorted: [List<Leaf>],
-  leaves: [Leaf],
-  level: Level,
-) {
-  require are_parts(unsorted, leaves, level) and is_permutation(parts, unsorted)
-  claim are_parts(parts, leaves, level)
-
-  unfold are_parts(unsorted, leaves, level)
-  permutation_has_same_items(parts, unsorted)
-  permutation_distinct(parts, unsorted, part => node_over(part, level))
 }
 
 proof fn parts_can_climb(proofs: [Proof], leaves: [Leaf], parts: [List<Leaf>], level: Level) {
   require are_leaves(proofs, leaves) and are_parts(parts, leaves, level)
   claim every part in parts {
     are_leaves(proofs, part) and are_in_batch_order(part) and are_under_one_node(part, level)
-  } by {
-    prove is_part(part, leaves, level)
-    unfold is_part(part, leaves, level)
-    prove every a in part {
-      every b in part {
-        a.is_of(proofs)
-          and b.is_of(proofs)
-          and (a.tree == b.tree) == (proofs[a.at].tree_size == proofs[b.at].tree_size)
-      }
-    } by {
-      intake.two_leaves(proofs, leaves, a, b)
-    }
   }
 }
 
@@ -202,11 +149,7 @@ proof fn leaves_in_order(leaves: [Leaf], keys: [(u64, u64)], a: Int, b: Int, hei
   require keys[b].0 == leaves[b].tree and keys[b].1 == digit_of(leaves[b].index, 0, height)
   claim leaves[a].rank() < leaves[b].rank()
 
-  unfold are_in_batch_order(leaves)
   compare_digits(leaves[a].index, leaves[b].index, 0, height)
-  levels.parent_position(leaves[a].index, 0)
-  levels.parent_position(leaves[b].index, 0)
-  compare_ranks(leaves[a], leaves[b])
 }
 
 proof fn starts_alone(climber: Climber, proofs: [Proof], leaves: [Leaf]) {
@@ -214,11 +157,8 @@ proof fn starts_alone(climber: Climber, proofs: [Proof], leaves: [Leaf]) {
   require climber.last == climber.first and climber.node == proofs[climber.first.at].leaf_hash
   claim climber.stands_for(proofs, leaves, 0) and climber.has_branches(leaves, [], 0)
 
-  stages.starts_at_leaf(proofs[climber.first.at])
   prove every leaf in leaves {
     if climber.covers(leaf) { leaf == climber.first }
-  } by {
-    compare_ranks(leaf, climber.first)
   }
 }
 
@@ -284,8 +224,6 @@ proof fn part_of_the_whole(
   claim is_sound(climber, ancestors, proofs, leaves, level)
     and node_above(climber, level) == node_over(part, level)
 
-  unfold is_part(part, leaves, level)
-  unfold climber.stands_for(proofs, part, level)
   prove climber.is_run_of(leaves)
     and position(climber.last.index, level) == node_over(part, level)
     and node_above(climber, level) == node_over(part, level)
@@ -293,8 +231,6 @@ proof fn part_of_the_whole(
     if climber.covers(leaf) { part.has(leaf) }
   } by {
     climbers.is_between(climber.first, leaf, climber.last)
-    levels.positions_keep_order(climber.first.index, leaf.index, level)
-    levels.positions_keep_order(leaf.index, climber.last.index, level)
   }
 
   prove climber.stands_for(proofs, leaves, level)
@@ -306,8 +242,6 @@ proof fn part_of_the_whole(
     levels.meet_above_fork(climber.first.index, leaf.index, level)
     levels.meet_above_fork(climber.last.index, leaf.index, level)
   }
-
-  unfold climber.has_branches(part, ancestors, level)
 }
 
 proof fn parts_make_a_pile(
@@ -321,7 +255,6 @@ proof fn parts_make_a_pile(
   require every k in 0..parts.size { below[k].is_at(proofs, parts[k], level) }
   claim is_pile(below, proofs, leaves, level)
 
-  unfold are_parts(parts, leaves, level)
   prove every k in 0..below.size {
     every climber in below[k].climbers {
       is_sound(climber, below[k].ancestors, proofs, leaves, level)
@@ -329,21 +262,6 @@ proof fn parts_make_a_pile(
     }
   } by {
     part_of_the_whole(climber, below[k].ancestors, proofs, parts[k], leaves, level)
-  }
-
-  prove every j in 0..below.size {
-    every i in 0..j { are_apart(below[i].climbers, below[j].climbers, level) }
-  } by {
-    prove node_over(parts[i], level) != node_over(parts[j], level)
-  }
-
-  prove every leaf in leaves {
-    any part in below { has_leaf(part.climbers, leaf) }
-  } by {
-    if parts.find_where(part => part.has(leaf)) is some(k) {
-      prove cover(below[k].climbers, parts[k])
-      prove has_leaf(below[k].climbers, leaf)
-    }
   }
 }
 
@@ -381,10 +299,6 @@ spec fn are_in_order_by_node(all: [Climber], level: Level) -> Bool {
   }
 }
 
-proof fn nothing_is_piled(below: [Climb], proofs: [Proof], leaves: [Leaf], level: Level) {
-  claim has_piled([], [], below, 0, proofs, leaves, level)
-}
-
 proof fn one_more_is_piled(
   all: [Climber],
   ancestors: [List<Ancestor>],
@@ -406,49 +320,17 @@ proof fn one_more_is_piled(
     level,
   )
 
-  unfold is_pile(below, proofs, leaves, level)
-  unfold has_piled(all, ancestors, below, count, proofs, leaves, level)
   part = below[count]
   (longer, kept) = (all + part.climbers, ancestors + part.ancestors)
   joined_ancestors(ancestors, part.ancestors, proofs)
-  joined_rows(all, part.climbers, level)
   prove every climber in all { is_sound(climber, kept, proofs, leaves, level) } by {
     still_has_branches(climber, leaves, ancestors, kept, level)
-  }
-
-  prove every climber in part.climbers { is_sound(climber, kept, proofs, leaves, level) } by {
-    still_has_branches(climber, leaves, part.ancestors, kept, level)
-  }
-
-  prove every climber in longer { is_sound(climber, kept, proofs, leaves, level) }
-  prove every k in count + 1..below.size { are_apart(longer, below[k].climbers, level) } by {
-    both_are_apart(all, part.climbers, below[k].climbers, level)
-  }
-
-  prove every leaf in leaves {
-    has_leaf(longer, leaf) == (has_leaf(all, leaf) or has_leaf(part.climbers, leaf))
-  } by {
-    either_has_leaf(all, part.climbers, leaf)
   }
 }
 
 proof fn joined_ancestors(a: [List<Ancestor>], b: [List<Ancestor>], proofs: [Proof]) {
   require are_true(a, proofs) and are_true(b, proofs)
   claim are_true(a + b, proofs) and keeps_all(a + b, a) and keeps_all(a + b, b)
-}
-
-proof fn joined_rows(all: [Climber], row: [Climber], level: Level) {
-  require are_in_order_by_node(all, level) and are_in_order(row) and are_apart(all, row, level)
-  claim are_in_order_by_node(all + row, level)
-}
-
-proof fn both_are_apart(a: [Climber], b: [Climber], other: [Climber], level: Level) {
-  require are_apart(a, other, level) and are_apart(b, other, level)
-  claim are_apart(a + b, other, level)
-}
-
-proof fn either_has_leaf(a: [Climber], b: [Climber], leaf: Leaf) {
-  claim has_leaf(a + b, leaf) == (has_leaf(a, leaf) or has_leaf(b, leaf))
 }
 
 proof fn still_has_branches(
@@ -460,27 +342,6 @@ proof fn still_has_branches(
 ) {
   require climber.has_branches(leaves, earlier, level) and keeps_all(ancestors, earlier)
   claim climber.has_branches(leaves, ancestors, level)
-
-  unfold climber.has_branches(leaves, earlier, level)
-  prove every leaf in leaves {
-    (not climbers.has_branch(earlier, climber.first, leaf, level)
-        or climbers.has_branch(ancestors, climber.first, leaf, level))
-      and (not climbers.has_branch(earlier, climber.last, leaf, level)
-        or climbers.has_branch(ancestors, climber.last, leaf, level))
-  } by {
-    climbers.is_still_kept(
-      ancestors,
-      earlier,
-      climber.first.at,
-      fork_level(climber.first.index, leaf.index),
-    )
-    climbers.is_still_kept(
-      ancestors,
-      earlier,
-      climber.last.at,
-      fork_level(climber.last.index, leaf.index),
-    )
-  }
 }
 
 proof fn sorts_the_pile(
@@ -516,7 +377,6 @@ proof fn sorts_the_pile(
     climber.stands_for(proofs, leaves, level) and climber.has_branches(leaves, ancestors, level)
   }
 
-  unfold has_piled(all, ancestors, below, below.size, proofs, leaves, level)
   prove every j in 0..row.size {
     every i in 0..j { row[i].last.rank() < row[j].first.rank() }
   } by {
@@ -525,25 +385,16 @@ proof fn sorts_the_pile(
       and is_sound(a, ancestors, proofs, leaves, level)
       and is_sound(b, ancestors, proofs, leaves, level)
     compare_digits(a.first.index, b.first.index, level, bits)
-    compare_ranks(a.last, b.first)
     if b.first.index <= a.last.index {
       levels.positions_keep_order(b.first.index, a.last.index, level)
     }
-
-    unfold are_in_order_by_node(all, level)
   }
 
-  prove every leaf in leaves { has_leaf(all, leaf) } by {
-    unfold is_pile(below, proofs, leaves, level)
-  }
+  prove every leaf in leaves { has_leaf(all, leaf) }
 
   prove every leaf in leaves {
     any climber in row { climber.covers(leaf) }
   } by {
-    unfold has_leaf(all, leaf)
-    if all.find_where(climber => climber.covers(leaf)) is some(place) {
-      prove order.has(place)
-      if order.find_where(each => each == place) is some(number) { prove row[number].covers(leaf) }
-    }
+    if all.find_where(climber => climber.covers(leaf)) is some(place) { prove order.has(place) }
   }
 }

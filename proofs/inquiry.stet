@@ -133,10 +133,6 @@ proof fn has_one_wanted(
   claim at < proofs.size
     and branches.get((at, level)) is some(hash)
     and stage(proofs[at], level).is_at(hash)
-
-  unfold has_wanted(branches, kept, highest, proofs)
-  unfold is_kept(kept, at, level)
-  prove branches.has((at, level))
 }
 
 // What's known once a batch has climbed.
@@ -147,15 +143,6 @@ spec fn has_climbed(climb: Climb, proofs: [Proof], intake: Intake) -> Bool {
     and climb.is_at(proofs, intake.leaves, 64)
 }
 
-proof fn have_roots(climb: Climb, proofs: [Proof], intake: Intake) {
-  require intake.accounts_for(proofs) and climb.is_at(proofs, intake.leaves, 64)
-  claim has_climbed(climb, proofs, intake) and have_trees(climb.climbers, intake.roots)
-
-  prove every climber in climb.climbers { intake.leaves.has(climber.first) } by {
-    climbers.run_is(climber, proofs, intake.leaves, 64)
-  }
-}
-
 proof fn has_run(climb: Climb, proofs: [Proof], intake: Intake, at: Int) {
   require has_climbed(climb, proofs, intake) and 0 <= at < climb.climbers.size
 
@@ -163,9 +150,6 @@ proof fn has_run(climb: Climb, proofs: [Proof], intake: Intake, at: Int) {
   claim are_leaves(proofs, intake.leaves) and are_in_order(climb.climbers)
   claim climber.is_run_of(intake.leaves)
     and climber.has_branches(intake.leaves, climb.ancestors, 64)
-
-  unfold has_climbed(climb, proofs, intake)
-  climbers.run_is(climber, proofs, intake.leaves, 64)
 }
 
 // A climber's node is the root that each proof of its run leads to.
@@ -182,10 +166,7 @@ proof fn has_root(climb: Climb, proofs: [Proof], intake: Intake, at: Int, leaf: 
       and leads_to_root(leaf, proofs, intake) == is_accepted(climb.climbers, intake.roots, at)
   }
 
-  unfold has_climbed(climb, proofs, intake)
-  climbers.run_is(climber, proofs, intake.leaves, 64)
   climbers.is_between(climber.first, leaf, climber.last)
-  two_leaves(proofs, intake.leaves, leaf, leaf)
   climbers.run_stays_together(climber, proofs, intake.leaves, leaf, 64, 64)
   stages.ends_at_root(proofs[leaf.at], climber.node)
 }
@@ -220,7 +201,6 @@ proof fn Inquiry.has_witness_before(
     levels.meet_above_fork(witness.index, suspect.index, 0)
     if witness.index < suspect.index {
       levels.fork_is_nearer(witness.index, suspect.index, row[at].last.index)
-      unfold row[number].has_branches(intake.leaves, climb.ancestors, 64)
       has_one_wanted(
         @ancestors,
         climb.ancestors,
@@ -261,10 +241,8 @@ proof fn Inquiry.has_witness_after(
     climbers.one_precedes(row, at, number)
     compare_ranks(witness, suspect)
     levels.meet_above_fork(witness.index, suspect.index, 0)
-    levels.meet_above_fork(witness.index, row[at].first.index, 0)
     if suspect.index < witness.index {
       levels.fork_is_nearer(row[at].first.index, suspect.index, witness.index)
-      unfold row[number].has_branches(intake.leaves, climb.ancestors, 64)
       has_one_wanted(
         @ancestors,
         climb.ancestors,
@@ -292,7 +270,6 @@ proof fn none_is_nearer(climb: Climb, proofs: [Proof], intake: Intake, at: Int, 
   if other != at {
     next = if other < at { at - 1 } else { at + 1 }
     trees_are_in_order(climb, proofs, intake, min(at, other), next)
-    trees_are_in_order(climb, proofs, intake, next, max(at, other))
     none_is_nearer(climb, proofs, intake, next, other)
   }
 }
@@ -309,10 +286,6 @@ proof fn trees_are_in_order(climb: Climb, proofs: [Proof], intake: Intake, i: In
 
   has_run(climb, proofs, intake, i)
   has_run(climb, proofs, intake, j)
-  climbers.one_precedes(row, i, j)
-  compare_ranks(row[i].first, row[i].last)
-  compare_ranks(row[i].last, row[j].first)
-  compare_ranks(row[j].first, row[j].last)
 }
 
 proof fn witnesses_are_nearest(
@@ -331,7 +304,6 @@ proof fn witnesses_are_nearest(
 
   claim has_nearest_witnesses(suspect, mismatch_of(row, intake.roots, at), proofs, intake)
 
-  prove climbers.cover(row, intake.leaves) by { unfold has_climbed(climb, proofs, intake) }
   has_root(climb, proofs, intake, at, suspect)
   prove every leaf in intake.leaves {
     if std_follows_fips() and leads_to_root(leaf, proofs, intake) and leaf.tree == suspect.tree {
@@ -369,7 +341,6 @@ proof fn Inquiry.explains_one(
 
   claim mismatch.is_run_of(intake.leaves) and @explains(mismatch, proofs, intake)
 
-  has_run(climb, proofs, intake, at)
   prove every leaf in intake.leaves {
     if mismatch.covers(leaf) { @can_blame(leaf, mismatch, proofs, intake) }
   } by {
@@ -396,14 +367,9 @@ proof fn Inquiry.is_ready(
   row = climb.climbers
   numbers = wrong_ones(row, intake.roots, row.size)
   wrong_ones_are_in_order(row, intake.roots, row.size)
-  prove are_in_order(row) and climbers.cover(row, intake.leaves) by {
-    unfold has_climbed(climb, proofs, intake)
-  }
 
   prove every j in 0..@mismatches.size {
     every i in 0..j { @mismatches[i].last.rank() < @mismatches[j].first.rank() }
-  } by {
-    climbers.one_precedes(row, numbers[i], numbers[j])
   }
 
   prove every k in 0..@mismatches.size {
@@ -418,8 +384,6 @@ proof fn Inquiry.is_ready(
     } by {
       at = climbers.number_of(row, intake.leaves, leaf)
       has_root(climb, proofs, intake, at, leaf)
-      prove is_accepted(row, intake.roots, at) or numbers.has(at)
-      if numbers.find_where(number => number == at) is some(k) { prove @mismatches[k].covers(leaf) }
     }
   }
 }
@@ -431,7 +395,6 @@ proof fn branch_is_at_fork(branch: Hash, witness: Proof, suspect: Proof) {
 
   claim if std_follows_fips() { siblings.is_branch(branch, witness, suspect) }
 
-  if fork >= 0 { stages.is_at_ancestor(witness, fork, branch) }
   prove every level in 0..64 {
     if witness.index >> level == (suspect.index >> level) ^ 1 { level == fork }
   } by {
@@ -450,9 +413,6 @@ proof fn nearer_witness_agrees(far: Proof, near: Proof, suspect: Proof, level: L
 
   unfold disputes(far, suspect, level)
   levels.fork_is_nearer(min(far.index, suspect.index), near.index, max(far.index, suspect.index))
-  levels.meet_above_fork(far.index, suspect.index, 0)
-  levels.meet_above_fork(far.index, near.index, 0)
-  levels.meet_above_fork(near.index, suspect.index, 0)
   levels.same_parent(suspect.index, far.index, far.tree_size, level)
   collisions.disagreeing_needs_a_collision(
     far,
@@ -478,8 +438,6 @@ proof fn Inquiry.is_heeded(
   claim intake.leaves.has(near) and leads_to_root(near, proofs, intake)
   claim heeds(blamed, suspect, far, proofs) or paths_collide(proofs[far.at], proofs[near.at])
 
-  unfold @can_examine(suspect, near, proofs, intake)
-  unfold heeds(blamed, suspect, near, proofs)
   two_leaves(proofs, intake.leaves, far, near)
   prove every level in 0..64 {
     if disputes(proofs[far.at], proofs[suspect.at], level) {
@@ -487,7 +445,6 @@ proof fn Inquiry.is_heeded(
         or paths_collide(proofs[far.at], proofs[near.at])
     }
   } by {
-    unfold disputes(proofs[far.at], proofs[suspect.at], level)
     nearer_witness_agrees(proofs[far.at], proofs[near.at], proofs[suspect.at], level)
   }
 }
@@ -508,8 +465,6 @@ proof fn Inquiry.two_witnesses_are_enough(
   claim is_lowest(lower_of(earlier, later), suspect, proofs, intake)
 
   blamed = lower_of(earlier, later)
-  prove if mismatch.before is some(leaf) { heeds(blamed, suspect, leaf, proofs) }
-  prove if mismatch.after is some(leaf) { heeds(blamed, suspect, leaf, proofs) }
   prove every far in intake.leaves {
     if leads_to_root(far, proofs, intake) and not heeds(blamed, suspect, far, proofs) {
       any other in intake.leaves {
@@ -517,11 +472,8 @@ proof fn Inquiry.two_witnesses_are_enough(
       }
     }
   } by {
-    two_leaves(proofs, intake.leaves, far, suspect)
     prove far.tree == suspect.tree
-    prove is_screened(far, suspect, mismatch) by {
-      unfold has_nearest_witnesses(suspect, mismatch, proofs, intake)
-    }
+    prove is_screened(far, suspect, mismatch)
 
     if mismatch.before is some(near) and far.index <= near.index <= suspect.index {
       @is_heeded(blamed, suspect, far, near, proofs, intake)

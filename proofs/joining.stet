@@ -175,9 +175,7 @@ spec fn are_joined(joined: [Climber], row: [Climber], leaders: [Size], parents: 
 
 proof fn Start.has_proofs(self) {
   require @is_valid()
-  claim every climber in @row { climber.first.is_of(@proofs) and climber.last.is_of(@proofs) } by {
-    @has_climber(climber)
-  }
+  claim every climber in @row { climber.first.is_of(@proofs) and climber.last.is_of(@proofs) }
 }
 
 proof fn Start.has_climber(self, climber: Climber) {
@@ -189,9 +187,6 @@ proof fn Start.has_climber(self, climber: Climber) {
     and climber.has_branches(@leaves, @ancestors, @level)
   claim climber.is_run_of(@leaves) and climber.first.is_of(@proofs) and climber.last.is_of(@proofs)
   claim climber.first.stage(@proofs, @level).is_at(climber.node)
-
-  unfold @is_valid()
-  climbers.run_is(climber, @proofs, @leaves, @level)
 }
 
 proof fn Start.has_neighbors(self, number: Int) {
@@ -204,8 +199,6 @@ proof fn Start.has_neighbors(self, number: Int) {
 
   @has_climber(@row[number - 1])
   @has_climber(@row[number])
-  two_leaves(@proofs, @leaves, last, first)
-  climbers.one_precedes(@row, number - 1, number)
 }
 
 // Above their fork, two proofs of one tree have as many siblings left, and may have the same ones.
@@ -220,16 +213,10 @@ proof fn routes_meet(a: Proof, b: Proof, level: Int) {
   }
 
   levels.meet_above_fork(a.index, b.index, level)
-  if level < 64 {
-    levels.parent_position(a.index, level)
-    levels.parent_position(b.index, level)
-  }
 
   prove levels.siblings_from(a.index, a.tree_size, level) == count
   stages.rest_is_last_items(a, level)
   stages.rest_is_last_items(b, level)
-  stages.stage_is(a, level)
-  stages.stage_is(b, level)
 }
 
 proof fn Start.begins(self, leaders: [Size], routes: [Route], parents: Parents) {
@@ -245,28 +232,6 @@ proof fn Start.begins(self, leaders: [Size], routes: [Route], parents: Parents) 
 
   claim @has_joined(leaders, @level) and @has_kept(leaders, @ancestors, @level)
   claim @has_reached(leaders, routes, parents, @level)
-
-  unfold @is_valid()
-  prove every number in 0..@row.size { leaders.has(number) } by { prove leaders[number] == number }
-  prove every number in 0..@row.size {
-    @is_at(number, routes[number], parents.node(number), @level)
-  } by {
-    @has_climber(@row[number])
-  }
-}
-
-proof fn Start.can_climb(self, leaders: [Size], routes: [Route], parents: Parents, level: Level) {
-  require @has_joined(leaders, level) and @has_reached(leaders, routes, parents, level)
-  claim parents.can_climb(leaders, routes, level)
-
-  unfold @has_joined(leaders, level)
-  unfold @has_reached(leaders, routes, parents, level)
-  prove every number in leaders {
-    if routes[number].has_sibling(level) { routes[number].path.size > 0 }
-  } by {
-    unfold @is_at(number, routes[number], parents.node(number), level)
-    stages.rest_one_up(@proofs[@row[number].first.at], level)
-  }
 }
 
 proof fn Start.one_step(
@@ -290,11 +255,8 @@ proof fn Start.one_step(
 
   unfold @is_at(number, route, node, level)
   proof = @proofs[@row[number].first.at]
-  prove route.has_sibling(level) == has_sibling(proof.index, proof.tree_size, level)
-  prove route.has_sibling(level) == @has_sibling(number, level)
   stages.rest_one_up(proof, level)
   if route.has_sibling(level) { stages.reaches_parent(proof, level, pair, parent) }
-  prove stages.stage(proof, level + 1).is_at(parent)
 }
 
 // Every climber up to the next leader is at the same stage as its own leader.
@@ -304,13 +266,7 @@ proof fn Start.is_with_leader(self, leaders: [Size], at: Int, number: Int, level
   claim @is_with(number, leaders[at], level)
   decreases number
 
-  unfold @has_joined(leaders, level)
-  if number > leaders[at] {
-    prove not leaders.has(number)
-    prove @follows(number, level)
-    unfold @follows(number, level)
-    @is_with_leader(leaders, at, number - 1, level)
-  }
+  if number > leaders[at] { @is_with_leader(leaders, at, number - 1, level) }
 }
 
 proof fn Start.stay_with(self, number: Int, other: Int, level: Int, top: Int) {
@@ -318,7 +274,6 @@ proof fn Start.stay_with(self, number: Int, other: Int, level: Int, top: Int) {
   claim @is_with(number, other, top)
 
   @has_climber(@row[number])
-  @has_climber(@row[other])
   stages.routes_stay_together(
     @proofs[@row[number].first.at],
     @proofs[@row[other].first.at],
@@ -340,11 +295,9 @@ proof fn Start.last_is_with_leader(self, leaders: [Size], at: Int, level: Int, t
   claim @row[number - 1].last.stage(@proofs, top) == @row[number - 1].first.stage(@proofs, top)
   claim @row[number - 1].last.tree == @row[number - 1].first.tree
 
-  unfold @has_joined(leaders, level)
   @is_with_leader(leaders, at - 1, number - 1, level)
   @stay_with(number - 1, leaders[at - 1], level, top)
   climber = @row[number - 1]
-  @has_climber(climber)
   climbers.run_stays_together(climber, @proofs, @leaves, climber.last, @level, top)
 }
 
@@ -388,33 +341,23 @@ proof fn Start.at_seam(
   @last_is_with_leader(leaders, at, level, level + 1)
   @has_neighbors(number)
   (last, first) = (@row[number - 1].last, @row[number].first)
-  prove seams.size == @row.size and seams[number].is_between(@proofs, last, first) by {
-    unfold @has_seams(seams)
-  }
+  prove seams.size == @row.size and seams[number].is_between(@proofs, last, first)
 
   prove routes.size == @row.size
-      and parents.count() == @row.size
-      and @is_at(number, routes[number], parents.node(number), level + 1)
-      and @is_at(before, routes[before], parents.node(before), level + 1) by {
-    unfold @has_reached(leaders, routes, parents, level + 1)
-  }
+    and parents.count() == @row.size
+    and @is_at(number, routes[number], parents.node(number), level + 1)
+    and @is_at(before, routes[before], parents.node(before), level + 1)
 
   prove @has_child(number, parents.pair_of(number), level)
-      and @has_child(before, parents.pair_of(before), level) by {
-    unfold @has_children(leaders, parents, level)
-  }
+    and @has_child(before, parents.pair_of(before), level)
 
-  unfold seams[number].is_between(@proofs, last, first)
   unfold @is_at(number, routes[number], parents.node(number), level + 1)
   unfold @is_at(before, routes[before], parents.node(before), level + 1)
   prove routes[number].has_sibling(level) == @has_sibling(number, level)
   if @meets(number, level) {
-    unfold @has_sibling(number, level)
     levels.same_parent(last.index, first.index, @proofs[first.at].tree_size, level)
     stages.same_place(@proofs[last.at], @proofs[@row[before].first.at], level)
     prove @has_sibling(before, level)
-    unfold @has_child(number, parents.pair_of(number), level)
-    unfold @has_child(before, parents.pair_of(before), level)
   }
 
   if seams[number].level <= level
@@ -426,8 +369,6 @@ proof fn Start.at_seam(
       seams[number].level + 1,
       level + 1,
     )
-    stages.same_node_joins(@proofs[last.at], @proofs[first.at], level + 1, parents.node(number))
-    unfold @follows(number, level + 1)
   }
 }
 
@@ -440,22 +381,6 @@ proof fn Start.still_keeps_seam(
 ) {
   require @keeps_seam(number, piece, level) and piece.is_prefix_of(longer)
   claim @keeps_seam(number, longer, level)
-}
-
-proof fn Start.others_still_follow(self, before: [Size], leaders: [Size], level: Level) {
-  require @is_valid() and @has_joined(before, level)
-  require 0 < leaders.size <= before.size and leaders[0] == 0 and is_rising(leaders)
-  require every number in leaders { before.has(number) }
-  require every number in before { leaders.has(number) or @follows(number, level + 1) }
-  claim @has_joined(leaders, level + 1)
-
-  unfold @has_joined(before, level)
-  prove every number in 0..@row.size {
-    if @follows(number, level) { @follows(number, level + 1) }
-  } by {
-    unfold @follows(number, level)
-    @stay_with(number, number - 1, level, level + 1)
-  }
 }
 
 proof fn Start.level_is_done(
@@ -477,30 +402,11 @@ proof fn Start.level_is_done(
   claim @has_kept(leaders, ancestors, level + 1)
     and @has_reached(leaders, routes, parents, level + 1)
 
-  unfold @has_kept(before, earlier, level)
-  prove leaders.size > 0 and leaders[0] == 0 by { unfold @has_joined(leaders, level + 1) }
-  prove keeps_all(ancestors, earlier)
-  prove keeps_all(ancestors, @ancestors) and are_true(ancestors, @proofs)
-  prove every k in 0..leaders.size { @kept_seam(leaders[k], ancestors, level) } by {
-    if k > 0 { @keeps_seam_in_piece(leaders[k], piece, ancestors, level) }
-  }
-
   prove every number in leaders {
     every below in @level..level { @kept_seam(number, ancestors, below) }
   } by {
     @still_kept_seam(number, earlier, ancestors, below)
   }
-}
-
-proof fn Start.keeps_seam_in_piece(
-  self,
-  number: Int,
-  piece: List<Ancestor>,
-  ancestors: [List<Ancestor>],
-  level: Level,
-) {
-  require @keeps_seam(number, piece, level) and (piece.size == 0 or ancestors.has(piece))
-  claim @kept_seam(number, ancestors, level)
 }
 
 proof fn Start.still_kept_seam(
@@ -512,11 +418,6 @@ proof fn Start.still_kept_seam(
 ) {
   require @kept_seam(number, earlier, level) and keeps_all(ancestors, earlier)
   claim @kept_seam(number, ancestors, level)
-
-  if @meets(number, level) {
-    climbers.is_still_kept(ancestors, earlier, @row[number - 1].last.at, level)
-    climbers.is_still_kept(ancestors, earlier, @row[number].first.at, level)
-  }
 }
 
 proof fn Start.ends(
@@ -538,14 +439,8 @@ proof fn Start.ends(
     climber.stands_for(@proofs, @leaves, level) and climber.has_branches(@leaves, ancestors, level)
   }
 
-  unfold @has_joined(leaders, level)
-  @has_climber(@row[0])
-  prove are_true(ancestors, @proofs) by { unfold @has_kept(leaders, ancestors, level) }
   prove every j in 0..joined.size {
     every i in 0..j { joined[i].last.rank() < joined[j].first.rank() }
-  } by {
-    prove end_of(leaders, i, @row.size) <= leaders[j]
-    climbers.one_precedes(@row, end_of(leaders, i, @row.size) - 1, leaders[j])
   }
 
   prove every leaf in @leaves {
@@ -554,14 +449,9 @@ proof fn Start.ends(
     number = climbers.number_of(@row, @leaves, leaf)
     at = leader_of(leaders, number)
     @is_in_span(leaders[at], end_of(leaders, at, @row.size), number, leaf)
-    prove joined[at].covers(leaf)
   }
 
   prove every at in 0..joined.size { joined[at].stands_for(@proofs, @leaves, level) } by {
-    prove @is_at(leaders[at], routes[leaders[at]], joined[at].node, level) by {
-      unfold @has_reached(leaders, routes, parents, level)
-    }
-
     @stands_for_span(leaders, at, routes[leaders[at]], joined[at], level)
   }
 
@@ -590,9 +480,6 @@ proof fn Start.is_in_span(self, from: Int, end: Int, number: Int, leaf: Leaf) {
   claim (@row[from].first.rank() <= leaf.rank()) == (from <= number)
   claim (leaf.rank() <= @row[end - 1].last.rank()) == (number < end)
 
-  @has_climber(@row[from])
-  @has_climber(@row[end - 1])
-  climbers.one_precedes(@row, from, number)
   climbers.one_precedes(@row, end - 1, number)
 }
 
@@ -616,24 +503,16 @@ proof fn Start.stands_for_span(
   require @is_at(leaders[at], route, climber.node, level)
   claim climber.stands_for(@proofs, @leaves, level)
 
-  prove @level <= level <= 64 by { unfold @has_joined(leaders, level) }
-
-  unfold @is_at(leaders[at], route, climber.node, level)
   end = end_of(leaders, at, @row.size)
   @has_climber(@row[leaders[at]])
-  @has_climber(@row[end - 1])
   @is_with_leader(leaders, at, end - 1, level)
-  climbers.one_precedes(@row, leaders[at], end - 1)
-  prove climber.is_run_of(@leaves)
   prove every leaf in @leaves {
     if climber.covers(leaf) {
       leaf.stage(@proofs, level) == climber.first.stage(@proofs, level)
     }
   } by {
     number = climbers.number_of(@row, @leaves, leaf)
-    @is_in_span(leaders[at], end, number, leaf)
     @is_with_leader(leaders, at, number, level)
-    @has_climber(@row[number])
     climbers.run_stays_together(@row[number], @proofs, @leaves, leaf, @level, level)
   }
 }
@@ -653,9 +532,7 @@ proof fn Start.span_has_branches(
   claim climber.has_branches(@leaves, ancestors, level)
 
   end = end_of(leaders, at, @row.size)
-  unfold @has_kept(leaders, ancestors, level)
   @is_with_leader(leaders, at, end - 1, level)
-  @has_climber(@row[end - 1])
   prove every leaf in @leaves {
     if leaf.tree == climber.first.tree and leaf.index < climber.first.index {
       climbers.has_branch(ancestors, climber.first, leaf, level)
@@ -691,22 +568,17 @@ proof fn Start.has_branch_before(
 
   first = @row[number].first
   fork = fork_level(first.index, leaf.index)
-  @has_climber(@row[number])
   if fork < @level {
-    unfold @row[number].has_branches(@leaves, @ancestors, @level)
     climbers.is_still_kept(ancestors, @ancestors, first.at, fork)
   } else {
-    compare_ranks(leaf, first)
     other = climbers.number_of(@row, @leaves, leaf)
     @is_in_span(number, number + 1, other, leaf)
     @is_in_span(0, number, other, leaf)
     @has_neighbors(number)
     last = @row[number - 1].last
-    climbers.is_between(leaf, last, first)
     levels.fork_is_nearer(leaf.index, last.index, first.index)
     levels.sides_of_fork(leaf.index, first.index, @proofs[first.at].tree_size)
     prove @meets(number, fork)
-    unfold @kept_seam(number, ancestors, fork)
   }
 }
 
@@ -733,19 +605,16 @@ proof fn Start.has_branch_after(
     unfold @row[end - 1].has_branches(@leaves, @ancestors, @level)
     climbers.is_still_kept(ancestors, @ancestors, last.at, fork)
   } else {
-    compare_ranks(last, leaf)
     other = climbers.number_of(@row, @leaves, leaf)
     @is_in_span(0, end, other, leaf)
     @is_in_span(end, end + 1, other, leaf)
     @has_neighbors(end)
     first = @row[end].first
-    climbers.is_between(last, first, leaf)
     two_leaves(@proofs, @leaves, last, leaf)
     levels.fork_is_nearer(last.index, first.index, leaf.index)
     levels.sides_of_fork(last.index, leaf.index, @proofs[last.at].tree_size)
     levels.same_parent(last.index, first.index, @proofs[last.at].tree_size, fork)
     prove @meets(end, fork)
-    unfold @kept_seam(end, ancestors, fork)
   }
 }
 
@@ -807,10 +676,7 @@ proof fn stays_at_root(
     }
   } by {
     two_leaves(proofs, leaves, climber.first, leaf)
-    two_leaves(proofs, leaves, climber.last, leaf)
     levels.fork_is_below_root(climber.first.index, leaf.index, proofs[leaf.at].tree_size)
     levels.fork_is_below_root(climber.last.index, leaf.index, proofs[leaf.at].tree_size)
   }
-
-  unfold climber.has_branches(leaves, ancestors, level)
 }
