@@ -6,6 +6,10 @@
   be known of a proof alone. So the two are kept apart. The verdict says that the proof doesn't lead
   to the root, and never depends on the batch. The wrong sibling is reported beside it, when the
   batch shows one.
+- **May batch-equals-alone rest on one assumption?** `verify` hashes with the standard library, and
+  a batch with its own vector code, so the two agree only if both are SHA-256 (see README.md). With
+  the package's own hash in `verify` too, nothing would be assumed, but a single hash would take
+  about 3.5 times as long. I kept the speed.
 - **Which Merkle tree?** SPEC.md doesn't say. This is the SHA-256 tree of RFC 6962 and RFC 9162,
   which Certificate Transparency and most other append-only logs use.
 - **Who checks a root's signature?** The caller does, before storing it. The lookup gives a bare
@@ -21,6 +25,7 @@
 4. A sibling is blamed only when an accepted proof of the same tree has another hash for that node.
 5. Looking up roots never changes my stored history.
 6. An interior node that several proofs share is hashed once.
+7. If an accepted proof contradicts a failed proof's sibling, the lowest such sibling is blamed.
 
 ## Other rules
 - The lookup isn't asked about a tree size that only malformed proofs have, and a proof with no root

@@ -60,34 +60,55 @@ that it was `confirmed_by`. Without one, the fault may be in the entry, in a sib
 accepted proof covers, or in your root. Many proofs that reach the same other root suggest a fork.
 
 ## What's proved
-These are about `verify` and `path_length`, and not `verify_batch`. They hold for every index and
-tree size that fits in 64 bits. They're stated against the RFC's recursive definitions
-(rfc9162.stet), and rely on the standard library's SHA-256.
+These hold for every batch, and every index and tree size that fits in 64 bits. They're stated
+against the RFC's recursive definitions (rfc9162.stet), and the standard library's SHA-256. The
+claims are in inclusion.stet and proved.stet.
 
-- The expected path length is exactly the RFC's, and `verify` never accepts a proof of any other
-  length, or hashes its path.
-- Its verdict is the one in the table above, given what the lookup returns.
-- It accepts an honest proof, if you have the log's true root. Against that root, it accepts a leaf
-  hash that the log doesn't have at that index only if the path holds a SHA-256 collision.
-- Both calls always end, and never panic, short of running out of memory.
+- The expected path length is exactly the RFC's. A proof of any other length, or with its index out
+  of range, gets that verdict, alone or in a batch, and its path is never hashed.
+- A well-formed proof gets `:missing_root` if the lookup has none, and a batch doesn't hash it.
+- `verify` gives the verdict in the table above. It accepts an honest proof, if you have the log's
+  true root. Against that root, it accepts a leaf hash that the log doesn't have at that index only
+  if the path holds a SHA-256 collision.
+- The batch's own vector hash (lanes.stet) is SHA-256, as fips180.stet writes it out.
+- If your lookup ends and doesn't panic, the same is true of every call, short of running out of
+  memory. A batch recurses at most 65 calls deep, and needs the stack for that.
 
-The proofs about `verify` take the lookup to be a plain function of the tree size, such as a search
-of a Map. One that reads files or a port runs the same code, which those proofs don't cover.
+**The rest assume one thing, which is only tested:** that the standard library's SHA-256 of a node
+is the same function as the one in fips180.stet. The claims call that `std_follows_fips`.
+
+- `verify_batch` gives each proof the verdict in the table above, which is the one that `verify`
+  gives it. So no other proof's sibling can fail it.
+- In any batch, an honest proof is accepted and isn't blamed, and a forgery needs a collision.
+- A sibling is blamed only in a failed proof, and only if the accepted proof that's named has the
+  `expected` hash for that node, and the failed one has another.
+- If any accepted proof contradicts a sibling of a root mismatch, then that sibling or a lower one
+  is blamed, unless two of the accepted proofs hold a SHA-256 collision.
+
+Where the proofs stop:
+
+- What they say of a lookup's answers takes it to be a plain function of the tree size, such as a
+  search of a Map. One that reads files or a port runs the same code, which those proofs don't
+  cover.
+- They rely on the standard library's claims for its sorts and parallel loops.
+- A program that says `must not panic` and `must terminate` can call `verify_batch`, if the
+  package's files are part of its own project. If it got them by `stet add`, it passes `stet check`,
+  but `stet prove` won't take the package's word for the guards that need claims. Such a program can
+  say `must only panic explicitly`.
 
 ## What's only tested
-`verify_batch` is compared with `verify`, and with a plain version in model.tests, on generated
-batches from trees of every magnitude. The tests check:
-
-- That a proof's verdict is the same alone as in any batch, so no other proof's sibling can fail it.
-- That a sibling is blamed only in a failed proof, and just when an accepted proof contradicts one,
-  and that it's the lowest.
-- That each shared node is hashed only once, even across tree sizes, that a malformed proof is never
-  hashed, and that each tree size is looked up only once.
-- That the batch's own vector SHA-256 (lanes.stet) gives the standard library's hashes.
-- That a batch ends and doesn't panic. Since that isn't proved, a program that says `must not panic`
-  or `must terminate` can't rely on `verify_batch`.
-- That the definitions are the RFC's. The tests compare with its iterative verifier, and with
-  Certificate Transparency's test data.
+- The assumption above. lanes.tests compares the vector hash with the standard library's. The steps
+  of the library's own definition are in std/sha, which this kit leaves out, so no proof can name
+  them.
+- That each shared node is hashed only once, even across tree sizes. climbing.tests reads the
+  climb's own count on generated batches, and test/hash_counts.sh counts the hashes that really
+  happen in one large batch.
+- That a batch looks up each tree size only once, and never for a malformed proof.
+- That a lookup's failure reaches the caller.
+- That the compiler refuses a lookup that changes a variable, a file or a port (test/lookups.sh).
+- That the definitions are the RFC's. The tests compare whole outcomes with a plain version in
+  model.tests, which has the RFC's iterative verifier, and with Certificate Transparency's test
+  data.
 
 ## Speed
 A batch hashes sixteen nodes at a time, and one of more than 512 proofs is shared among the cores.

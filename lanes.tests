@@ -1,3 +1,6 @@
+// The lanes are proved against fips180.stet. So comparing them with the standard library is also
+// the test of `hashing.std_follows_fips`, which the proofs about a batch assume.
+
 import random
 import sha256
 

@@ -50,7 +50,8 @@ refuses() {
 }
 
 for call in 'verify(proof' 'verify_batch([proof]'; do
-  accepts "$call" 'if io.read("heads/{size}").is_empty() { heads.get(size) } else { Heads.root(size) }'
+  accepts "$call" \
+    'if io.read("heads/{size}").is_empty() { heads.get(size) } else { Heads.root(size) }'
   refuses "$call" 'heads.swap_remove(size)' capture-edited
   refuses "$call" '{ io.remove("heads/{size}"); none }' effect-not-allowed
   refuses "$call" 'Heads.take_root(size)' effect-not-allowed

@@ -1,6 +1,6 @@
 #!/bin/sh
-# Checks that a program which says `must not panic` and `must terminate` can call the package, with a
-# lookup that reads a Map, asks a port or fails.
+# Checks that a program which says `must not panic` and `must terminate` can call the package, with
+# a lookup that reads a Map, asks a port or fails.
 set -eu
 
 # It works in a copy, since a proof may save files.
