@@ -7,9 +7,10 @@ must be proved
 must not panic
 must terminate
 
+import sha256
 import ./batch
 import ./climbing
-import ./hashing { std_follows_fips }
+import ./hashing { node_hash, std_follows_fips }
 import ./intake { Intake }
 import ./joining
 import ./lanes
@@ -81,10 +82,18 @@ pub fn verify_batch<E>(proofs: [Proof], root_of: readonly fn(u64) -> Hash? fails
 }
 
 // Returns the hash of the leaf that holds a log's entry.
-pub fn hash_leaf(entry: [u8]) -> Hash { hashing.hash_leaf(entry) }
+pub fn hash_leaf(entry: [u8]) -> Hash {
+  claim result == sha256.sha256_of([u8(0)] + entry)
+
+  hashing.hash_leaf(entry)
+}
 
 // Returns the hash of the interior node that has these children.
-pub fn hash_children(left: Hash, right: Hash) -> Hash { hashing.hash_children(left, right) }
+pub fn hash_children(left: Hash, right: Hash) -> Hash {
+  claim result == node_hash(left, right)
+
+  hashing.hash_children(left, right)
+}
 
 // Returns the number of siblings in the proof for a leaf, or none if the tree has no such leaf.
 pub fn path_length(index: u64, tree_size: u64) -> Size? {

@@ -9,6 +9,12 @@ test "leaves and interior nodes are hashed as in RFC 6962" {
     == "fac54203e7cc696cf0dfcb42c92a1d9dbaf70ad9e621f4bd8d98662f00e3c125"
 }
 
+// The expected hash is from Python's hashlib.
+test "all of a long entry is hashed" {
+  expect codec.hex(hash_leaf(List.filled_by(100_000, at => u8(at % 251))))
+    == "6c0eb825b4a5d068b383133b62ba433385216af05b69465486483badaa84a884"
+}
+
 test path_length {
   0, 0                                         => none
   0, 1                                         => 0
