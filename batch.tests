@@ -14,6 +14,12 @@ SmallTrees is Heads {
   }
 }
 
+type StoredHeads { roots: Map<u64, Hash> }
+
+StoredHeads is Heads {
+  fn root(self, tree_size: u64) -> Hash? { @roots.get(tree_size) }
+}
+
 fn honest(index: Int, tree_size: Size) -> Proof {
   model.honest_proof(index, model.leaves(tree_size))
 }
@@ -39,6 +45,23 @@ test "that holds when more tree sizes come round again than are kept at hand"
 
   expect verify_batch(proofs, Heads.root).all(outcome => outcome.verdict == :missing_root)
   expect Heads.root.calls.map(call => call.args.tree_size) == sizes
+}
+
+// The proofs don't cover a lookup that asks a port.
+test "any batch asks a port just what it needs to, and has the plain version's outcomes" (
+  seed: u64,
+  count: u8,
+  stray_size: u64,
+) {
+  model.Batch { proofs: drawn, heads } = model.any_batch(seed, count % 32)
+  out_of_range = Proof { ..honest(0, 1), index: stray_size, tree_size: stray_size }
+  proofs = drawn + [out_of_range]
+  well_formed = proofs.filter(proof => model.verdict(proof, none) == :missing_root)
+  with Heads = StoredHeads { roots: heads } {
+    expect verify_batch(proofs, Heads.root) == model.outcomes(proofs, size => heads.get(size))
+    expect Heads.root.calls.map(call => call.args.tree_size)
+      == Set.of(well_formed.map(proof => proof.tree_size)).keys()
+  }
 }
 
 test "an empty batch has no verdicts" { expect verify_batch([], _ => none).is_empty() }
