@@ -39,6 +39,16 @@ test "any batch hashes each distinct node exactly once" (recipes: List<model.Rec
   expect hashes_for(proofs) == Set.of(climbed.flat_map(model.forks)).size
 }
 
+test "that holds across trees of any size" (seed: u64, count: u8, group_size: u8) {
+  model.Batch { proofs, heads } = model.any_batch(seed, count % 32)
+  climbed = proofs.filter(
+    proof => model.verdict(proof, heads.get(proof.tree_size)) is :included | :root_mismatch(_)
+  )
+  leaves = Intake.new(proofs, size => heads.get(size)).leaves
+  expect climb(proofs, leaves, 1 + group_size % 32).hashed
+    == Set.of(climbed.flat_map(model.forks)).size
+}
+
 test "a batch has the plain version's outcomes, however it's split into subtrees" (
   seed: u64,
   count: u8,
