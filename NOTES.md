@@ -10,6 +10,17 @@
   a batch with its own vector code, so the two agree only if both are SHA-256 (see README.md). With
   the package's own hash in `verify` too, nothing would be assumed, but a single hash would take
   about 3.5 times as long. I kept the speed.
+- **Should a proof of one tree size confirm a node for another?** Today it doesn't. If entry 5 is
+  accepted in the tree of 8, and entry 4 comes with a forged entry 5 in the tree of 13, the second
+  proof fails but no sibling is named. Comparing across sizes would name more siblings, but if the
+  log had forked between the two roots, it could blame one that's right for its own tree.
+- **Must a program that says `must not panic` be able to get this by `stet add`?** Today it can't be
+  released (see README.md). The package's indexes are safe only by its claims, which Stet doesn't
+  use for an importer's `must not panic`. Falling back on a default at each would let it through,
+  but would turn a later bug into a wrong verdict.
+- **Is the standard library's SHA-256 good enough to audit with?** `stet doc sha256` calls it
+  "Experimental, not for production: no cryptographer has read this." Every leaf is hashed with it.
+  The alternative is to call a C library, which no proof could see into.
 - **Which Merkle tree?** SPEC.md doesn't say. This is the SHA-256 tree of RFC 6962 and RFC 9162,
   which Certificate Transparency and most other append-only logs use.
 - **Who checks a root's signature?** The caller does, before storing it. The lookup gives a bare
@@ -25,11 +36,12 @@
 4. A sibling is blamed only when an accepted proof of the same tree has another hash for that node.
 5. Looking up roots never changes my stored history.
 6. An interior node that several proofs share is hashed once.
-7. If an accepted proof contradicts a failed proof's sibling, the lowest such sibling is blamed.
+7. If an accepted proof of the same tree contradicts a failed proof's sibling, the lowest such
+   sibling is blamed.
 
 ## Other rules
 - The lookup isn't asked about a tree size that only malformed proofs have, and a proof with no root
   isn't hashed.
 - A tree of size 0 has no leaves, so any proof for it has its index out of range.
-- Only accepted proofs confirm a node, however many failed ones agree, and only for their own tree
-  size. If several confirm it, `confirmed_by` may name any of them.
+- Only accepted proofs confirm a node, however many failed ones agree. If several confirm it,
+  `confirmed_by` may name any of them.

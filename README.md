@@ -70,9 +70,10 @@ claims are in inclusion.stet and proved.stet.
 - `verify` gives the verdict in the table above. It accepts an honest proof, if you have the log's
   true root. Against that root, it accepts a leaf hash that the log doesn't have at that index only
   if the path holds a SHA-256 collision.
+- `hash_leaf` and `hash_children` are the RFC's two hashes, so no byte of an entry is left out.
 - The batch's own vector hash (lanes.stet) is SHA-256, as fips180.stet writes it out.
-- If your lookup ends and doesn't panic, the same is true of every call, short of running out of
-  memory. A batch recurses at most 65 calls deep, and needs the stack for that.
+- Every call ends without a panic, if your lookup does and memory doesn't run out. A batch recurses
+  at most 65 calls deep, and needs the stack for that.
 
 **The rest assume one thing, which is only tested:** that the standard library's SHA-256 of a node
 is the same function as the one in fips180.stet. The claims call that `std_follows_fips`.
@@ -82,19 +83,19 @@ is the same function as the one in fips180.stet. The claims call that `std_follo
 - In any batch, an honest proof is accepted and isn't blamed, and a forgery needs a collision.
 - A sibling is blamed only in a failed proof, and only if the accepted proof that's named has the
   `expected` hash for that node, and the failed one has another.
-- If any accepted proof contradicts a sibling of a root mismatch, then that sibling or a lower one
-  is blamed, unless two of the accepted proofs hold a SHA-256 collision.
+- If an accepted proof of the same tree size contradicts a sibling of a root mismatch, then that
+  sibling or a lower one is blamed, unless two of the accepted proofs hold a SHA-256 collision.
 
 Where the proofs stop:
 
 - What they say of a lookup's answers takes it to be a plain function of the tree size, such as a
   search of a Map. One that reads files or a port runs the same code, which those proofs don't
-  cover.
-- They rely on the standard library's claims for its sorts and parallel loops.
-- A program that says `must not panic` and `must terminate` can call `verify_batch`, if the
-  package's files are part of its own project. If it got them by `stet add`, it passes `stet check`,
-  but `stet prove` won't take the package's word for the guards that need claims. Such a program can
-  say `must only panic explicitly`.
+  cover. Outcomes through a port are only tested.
+- They rely on the standard library's claims for its SHA-256, its sorts and its parallel loops.
+- A program that says `must not panic` can call `verify` or `verify_batch` only if the package's
+  files are part of its own project. If it got them by `stet add`, it passes `stet check`, but
+  `stet prove` won't take the package's word for the guards that need claims. Such a program can say
+  `must only panic explicitly` and `must terminate`.
 
 ## What's only tested
 - The assumption above. lanes.tests compares the vector hash with the standard library's. The steps
@@ -105,6 +106,7 @@ Where the proofs stop:
   happen in one large batch.
 - That a batch looks up each tree size only once, and never for a malformed proof.
 - That a lookup's failure reaches the caller.
+- The words that a verdict or an outcome prints as.
 - That the compiler refuses a lookup that changes a variable, a file or a port (test/lookups.sh).
 - That the definitions are the RFC's. The tests compare whole outcomes with a plain version in
   model.tests, which has the RFC's iterative verifier, and with Certificate Transparency's test
