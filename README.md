@@ -114,7 +114,8 @@ Where the proofs stop:
 
 ## Speed
 A batch hashes sixteen nodes at a time, and one of more than 512 proofs is shared among the cores.
-`STET_CORES` limits those. The lookup is only called on your own thread, before any hashing.
+`STET_CORES` limits those, and inside a server's request Stet gives it only one. The lookup is only
+called on your own thread, before any hashing.
 
 bench/main.stet times an auditor's mix of 20,000 proofs from a log of a million entries, 100 times
 over. On a shared Xeon with AVX-512, a batch takes about 6 ms and 13 MB on four cores, or 14 ms and
