@@ -36,6 +36,7 @@ more ways to fail, and `stet build demo/main.stet -o tmp/demo && tmp/demo` build
 | `verify_batch(proofs, root_of)` | An `Outcome` for each proof, in order. It has a `verdict`, and may have a `wrong_sibling`. |
 | `verify(proof, root_of)` | The `Verdict` on one proof. |
 | `path_length(index, tree_size)` | How many siblings that proof must have, or none if the tree has no such leaf. |
+| `consistency_path_length(old_size, new_size)` | How many hashes that consistency proof must have, or none if the sizes are invalid. |
 | `hash_leaf(entry)`, `hash_children(left, right)` | The tree's two hashes. Make a proof's `leaf_hash` yourself, from the entry that you care about. |
 
 Indexes count from 0, and a path runs from the leaf upward.

@@ -10,6 +10,7 @@ must terminate
 import sha256
 import ./batch
 import ./climbing
+import ./consistency
 import ./hashing { node_hash, std_follows_fips }
 import ./intake { Intake }
 import ./joining
@@ -17,7 +18,7 @@ import ./lanes
 import ./levels
 import ./parents
 import ./paths
-import ./rfc9162 { audit_path_length }
+import ./rfc9162 { audit_path_length, consistency_proof_length }
 import ./siblings
 import ./verdicts { is_verdict_of }
 
@@ -103,4 +104,15 @@ pub fn path_length(index: u64, tree_size: u64) -> Size? {
   claim if result is some(length) { length == audit_path_length(index, tree_size) }
 
   if index < tree_size { levels.path_length(index, tree_size) } else { none }
+}
+
+// Returns the number of hashes in the consistency proof between two tree sizes, or none if the old
+// size is 0 or is above the new one.
+pub fn consistency_path_length(old_size: u64, new_size: u64) -> Size? {
+  claim never panics
+  claim terminates
+  claim (result is none) == (old_size == 0 or old_size > new_size)
+  claim if result is some(length) { length == consistency_proof_length(old_size, new_size, true) }
+
+  consistency.path_length(old_size, new_size)
 }

@@ -76,6 +76,28 @@ pub fn verdict(proof: Proof, known_root: Hash?) -> Verdict {
   if node == known { :included } else { :root_mismatch(node) }
 }
 
+// The entries under a node, from `start` up to but not including `end`.
+pub data Entries { start: u64, end: u64 }
+
+// Section 2.1.4.1. This lists the nodes of the proof, for valid sizes.
+pub fn consistency_nodes(old_size: u64, new_size: u64) -> List<Entries> {
+  subproof(old_size, Entries { start: 0, end: new_size })
+}
+
+fn subproof(old_size: u64, node: Entries) -> List<Entries> {
+  if node.end == old_size {
+    return if node.start == 0 { [] } else { [node] }
+  }
+
+  middle = node.start + split(node.end - node.start)
+  (left, right) = (Entries { ..node, end: middle }, Entries { ..node, start: middle })
+  if old_size <= middle {
+    subproof(old_size, left) + [right]
+  } else {
+    subproof(old_size, right) + [left]
+  }
+}
+
 // An interior node as one proof sees it. It covers the leaves from `start`, and its right child
 // those from `middle`.
 pub data Fork { start: u64, middle: u64, left: Hash, right: Hash }

@@ -65,3 +65,18 @@ pub spec fn is_audit_path(path: [Hash], index: u64, leaves: [Hash]) -> Bool {
     sibling == tree_hash(leaves[..left]) and is_audit_path(below, index - left, leaves[left..])
   }
 }
+
+// The number of hashes in SUBPROOF(old_size, D[size], is_old_root).
+pub spec fn consistency_proof_length(old_size: u64, size: u64, is_old_root: Bool) -> Int {
+  require 0 < old_size <= size
+  claim result >= 0
+  decreases size
+
+  if old_size == size { return Int(not is_old_root) }
+  left = split(size)
+  if old_size <= left {
+    consistency_proof_length(old_size, left, is_old_root) + 1
+  } else {
+    consistency_proof_length(old_size - left, size - left, false) + 1
+  }
+}
