@@ -35,6 +35,7 @@ more ways to fail, and `stet build demo/main.stet -o tmp/demo && tmp/demo` build
 |-|-|
 | `verify_batch(proofs, root_of)` | An `Outcome` for each proof, in order. It has a `verdict`, and may have a `wrong_sibling`. |
 | `verify(proof, root_of)` | The `Verdict` on one proof. |
+| `verify_consistency(proof, root_of)` | The `ConsistencyVerdict` on one consistency proof. |
 | `path_length(index, tree_size)` | How many siblings that proof must have, or none if the tree has no such leaf. |
 | `consistency_path_length(old_size, new_size)` | How many hashes that consistency proof must have, or none if the sizes are invalid. |
 | `hash_leaf(entry)`, `hash_children(left, right)` | The tree's two hashes. Make a proof's `leaf_hash` yourself, from the entry that you care about. |
@@ -59,6 +60,21 @@ batch, has another hash for one of its siblings. That gives the lowest such sibl
 the path and its `level` in the tree, the `expected` hash, and the place in the batch of the proof
 that it was `confirmed_by`. Without one, the fault may be in the entry, in a sibling that no
 accepted proof covers, or in your root. Many proofs that reach the same other root suggest a fork.
+
+## Checking that the log only grew
+A `ConsistencyProof` has an `old_size`, a `new_size` and a `path`, as in RFC 9162, section 2.1.4.
+
+| Verdict, in the order they're tried | Meaning |
+|-|-|
+| `:invalid_sizes` | The old size is 0, or is above the new one. |
+| `:wrong_path_length(length)` | The path should have `length` hashes. Equal sizes need none. |
+| `:missing_root(size)` | The lookup has no root for `size`, which is the old one if it has neither. |
+| `:root_mismatch(reached)` | The path leads to `reached`, and not to your new root. |
+| `:fork(old_root)` | The path leads to your new root, but gives `old_root`, and not your old one. |
+| `:consistent` | The new tree starts with the old one. |
+
+**When the old size is a power of two,** the path starts from your old root, so a fork shows only as
+a root mismatch.
 
 ## What's proved
 These hold for every batch, and every index and tree size that fits in 64 bits. They're stated

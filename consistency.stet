@@ -1,7 +1,105 @@
 // A proof that a newer tree starts with an older one, as in RFC 9162, section 2.1.4.
 
+import ./hashing { Hash, hash_children }
 import ./levels
-import ./rfc9162 { consistency_proof_length, split }
+import ./rfc9162 { consistency_proof_length, implied_new_root, implied_old_root, split }
+
+// Says that the tree of `new_size` leaves starts with the tree of `old_size`. The path lists its
+// nodes from the lowest up.
+pub data ConsistencyProof { old_size: u64, new_size: u64, path: List<Hash> }
+
+pub type ConsistencyVerdict =
+  | consistent
+  | invalid_sizes
+  | wrong_path_length(Size)  // This holds the length that the path should have.
+  | missing_root(u64)        // This holds the size that has none.
+  | root_mismatch(Hash)      // This holds the new root that the path leads to.
+  | fork(Hash)               // This holds the old root that the path gives.
+
+ConsistencyVerdict is Shown {
+  fn text(self) -> Text {
+    match self {
+      :consistent => "consistent"
+      :invalid_sizes => "the old size is 0, or is above the new size"
+      :wrong_path_length(length) => "the path should have {length.with_noun("hash", "hashes")}"
+      :missing_root(size) => "no root is known for tree size {size}"
+      :root_mismatch(_) => "the path doesn't lead to the known new root"
+      :fork(_) => "the log has forked: the path leads to the known new root, but not to the old one"
+    }
+  }
+}
+
+pub spec fn ConsistencyProof.is_well_formed(self) -> Bool {
+  0 < @old_size <= @new_size and @path.size == consistency_proof_length(@old_size, @new_size, true)
+}
+
+// Whether this is the right verdict, given what the lookup has for the proof's two sizes.
+pub spec fn ConsistencyProof.has_verdict(
+  self,
+  verdict: ConsistencyVerdict,
+  old_root: Hash?,
+  new_root: Hash?,
+) -> Bool {
+  if not (0 < @old_size <= @new_size) { return verdict is :invalid_sizes }
+  length = consistency_proof_length(@old_size, @new_size, true)
+  if @path.size != length {
+    return verdict is :wrong_path_length(right) and right == length
+  }
+
+  older = old_root else return verdict == :missing_root(@old_size)
+  newer = new_root else return verdict == :missing_root(@new_size)
+  reached = implied_new_root(@old_size, @new_size, older, @path)
+  if reached != newer { return verdict is :root_mismatch(hash) and hash == reached }
+  given = implied_old_root(@old_size, @new_size, older, @path)
+  if given != older { return verdict is :fork(hash) and hash == given }
+  verdict is :consistent
+}
+
+// Returns the verdict on a proof that's wrong whatever its hashes and the roots are.
+internal fn ConsistencyProof.shape_fault(self) -> ConsistencyVerdict? {
+  claim (result is none) == @is_well_formed()
+  claim if result is some(verdict) { @has_verdict(verdict, none, none) } else { @path.size <= 65 }
+
+  length = path_length(@old_size, @new_size) else return :invalid_sizes
+  if @path.size == length { none } else { :wrong_path_length(length) }
+}
+
+// Returns the verdict, given what the lookup has for the proof's two sizes.
+internal fn ConsistencyProof.check(self, old_root: Hash?, new_root: Hash?) -> ConsistencyVerdict {
+  claim @has_verdict(result, old_root, new_root)
+  claim if not @is_well_formed() or old_root is none or new_root is none {
+    hashing.hash_children never called
+  }
+
+  if @shape_fault() is some(fault) { return fault }
+  older = old_root else return :missing_root(@old_size)
+  newer = new_root else return :missing_root(@new_size)
+  (given, reached) = climb(@old_size, @new_size, older, @path)
+  if reached != newer { return :root_mismatch(reached) }
+  if given != older { :fork(given) } else { :consistent }
+}
+
+// Returns the roots that a path gives a subtree, as it was in the old tree and as it is in the new.
+fn climb(old_size: u64, size: u64, old_root: Hash, path: [Hash]) -> (Hash, Hash) {
+  require 0 < old_size <= size, path.size <= 65
+  claim result.0 == implied_old_root(old_size, size, old_root, path)
+  claim result.1 == implied_new_root(old_size, size, old_root, path)
+  decreases path.size
+
+  // The path leaves out the node that it starts from if that's the whole old tree.
+  sibling = path.last() else return (old_root, old_root)
+  if old_size == size { return (sibling, sibling) }
+
+  left = left_size(size)
+  below = path[..path.size - 1]
+  if old_size <= left {
+    (older, newer) = climb(old_size, left, old_root, below)
+    (older, hash_children(newer, sibling))
+  } else {
+    (older, newer) = climb(old_size - left, size - left, old_root, below)
+    (hash_children(sibling, older), hash_children(sibling, newer))
+  }
+}
 
 // Returns the number of hashes in the proof between two sizes, or none if there can't be one.
 pub fn path_length(old_size: u64, new_size: u64) -> Size? {

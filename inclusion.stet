@@ -1,5 +1,5 @@
-// Verifies Merkle inclusion proofs from an append-only log, one at a time or thousands at once. The
-// tree is the SHA-256 one of RFC 6962 and RFC 9162.
+// Verifies Merkle inclusion and consistency proofs from an append-only log, one at a time or
+// thousands at once. The tree is the SHA-256 one of RFC 6962 and RFC 9162.
 
 pub module
 
@@ -28,6 +28,8 @@ pub type Verdict = verdicts.Verdict
 pub type Outcome = batch.Outcome
 pub type WrongSibling = siblings.WrongSibling
 pub type Level = levels.Level
+pub type ConsistencyProof = consistency.ConsistencyProof
+pub type ConsistencyVerdict = consistency.ConsistencyVerdict
 
 // Checks one proof. `root_of` gives the trusted root for a tree size, or none if there isn't one.
 // If it fails, so does this call.
@@ -80,6 +82,24 @@ pub fn verify_batch<E>(proofs: [Proof], root_of: readonly fn(u64) -> Hash? fails
   }
 
   batch.check(Intake.new(proofs, root_of), climbing.default_group_size)
+}
+
+// Checks that one tree starts with another. `root_of` is as for `verify`, and is asked once for
+// each size of a well-formed proof.
+pub fn verify_consistency<E>(
+  proof: ConsistencyProof,
+  root_of: readonly fn(u64) -> Hash? fails E,
+) -> ConsistencyVerdict fails E {
+  claim if succeeds and proof.is_well_formed() {
+    proof.has_verdict(result, root_of(proof.old_size), root_of(proof.new_size))
+  }
+
+  claim if not proof.is_well_formed() { succeeds and proof.has_verdict(result, none, none) }
+
+  if proof.shape_fault() is some(fault) { return fault }
+  old_root = root_of(proof.old_size)
+  new_root = if proof.new_size == proof.old_size { old_root } else { root_of(proof.new_size) }
+  proof.check(old_root, new_root)
 }
 
 // Returns the hash of the leaf that holds a log's entry.

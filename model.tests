@@ -2,11 +2,18 @@
 
 import random
 import sha256
-import ./inclusion { Hash, Outcome, Proof, Verdict, WrongSibling }
+import ./inclusion {
+  ConsistencyProof, ConsistencyVerdict, Hash, Outcome, Proof, Verdict, WrongSibling,
+}
 
 pub fn leaf(number: Int) -> Hash { sha256.sha256(concat([[u8(0)], "entry {number}"])) }
 
 pub fn leaves(count: Size) -> List<Hash> { List.filled_by(count, leaf) }
+
+// A second log, which differs from that one only in one entry.
+pub fn forked_leaves(count: Size, changed: Int) -> List<Hash> {
+  List.filled_by(count, at => leaf(if at == changed { -100 - at } else { at }))
+}
 
 fn parent(left: Hash, right: Hash) -> Hash { sha256.sha256(concat([[u8(1)], left, right])) }
 
@@ -96,6 +103,47 @@ fn subproof(old_size: u64, node: Entries) -> List<Entries> {
   } else {
     subproof(old_size, right) + [left]
   }
+}
+
+pub fn honest_consistency(old_size: Int, tree: [Hash]) -> ConsistencyProof {
+  nodes = consistency_nodes(u64(old_size), u64(tree.size))
+  ConsistencyProof {
+    old_size: u64(old_size),
+    new_size: u64(tree.size),
+    path: nodes.map(node => root(tree[Int(node.start)..Int(node.end)])),
+  }
+}
+
+// Section 2.1.4.2.
+pub fn consistency_verdict(
+  proof: ConsistencyProof,
+  root_of: fn(u64) -> Hash?,
+) -> ConsistencyVerdict {
+  ConsistencyProof { old_size, new_size, .. } = proof
+  if old_size == 0 or old_size > new_size { return :invalid_sizes }
+  right_length = consistency_nodes(old_size, new_size).size
+  if proof.path.size != right_length { return :wrong_path_length(right_length) }
+  old_root = root_of(old_size) else return :missing_root(old_size)
+  new_root = root_of(new_size) else return :missing_root(new_size)
+  if old_size == new_size { return :consistent }
+
+  var nodes = copy proof.path, index = old_size - 1, last = new_size - 1
+  if old_size.is_power_of_two() { nodes.insert(0, old_root) }
+  while index % 2 == 1 { (index, last) = (index / 2, last / 2) }
+  var older = nodes[0], newer = nodes[0]
+  for sibling in nodes[1..] {
+    if index % 2 == 1 or index == last {
+      (older, newer) = (parent(sibling, older), parent(sibling, newer))
+      while index % 2 == 0 and index != 0 { (index, last) = (index / 2, last / 2) }
+    } else {
+      newer = parent(newer, sibling)
+    }
+
+    (index, last) = (index / 2, last / 2)
+  }
+
+  if newer != new_root { return :root_mismatch(newer) }
+  if older != old_root { :fork(older) } else { :consistent }
 }
 
 // An interior node as one proof sees it. It covers the leaves from `start`, and its right child

@@ -80,3 +80,38 @@ pub spec fn consistency_proof_length(old_size: u64, size: u64, is_old_root: Bool
     consistency_proof_length(old_size - left, size - left, false) + 1
   }
 }
+
+// MTH(D[size]), as it would be if `path` were SUBPROOF(old_size, D[size], _), and `old_root` were
+// the node that such a proof may leave out.
+pub spec fn implied_new_root(old_size: u64, size: u64, old_root: [u8], path: [Hash]) -> [u8] {
+  require 0 < old_size <= size
+  decreases size
+
+  if path.size == 0 { return old_root }
+  last = path[path.size - 1]
+  if old_size == size { return last }
+  left = split(size)
+  below = path[..path.size - 1]
+  if old_size <= left {
+    node_hash(implied_new_root(old_size, left, old_root, below), last)
+  } else {
+    node_hash(last, implied_new_root(old_size - left, size - left, old_root, below))
+  }
+}
+
+// MTH(D[old_size]), in the same case.
+pub spec fn implied_old_root(old_size: u64, size: u64, old_root: [u8], path: [Hash]) -> [u8] {
+  require 0 < old_size <= size
+  decreases size
+
+  if path.size == 0 { return old_root }
+  last = path[path.size - 1]
+  if old_size == size { return last }
+  left = split(size)
+  below = path[..path.size - 1]
+  if old_size <= left {
+    implied_old_root(old_size, left, old_root, below)
+  } else {
+    node_hash(last, implied_old_root(old_size - left, size - left, old_root, below))
+  }
+}
