@@ -1,7 +1,8 @@
 // A proof that a newer tree starts with an older one, as in RFC 9162, section 2.1.4.
 
-import ./hashing { Hash, hash_children }
+import ./hashing { Hash }
 import ./levels
+import ./nodes { Nodes }
 import ./rfc9162 { consistency_proof_length, implied_new_root, implied_old_root, split }
 
 // Says that the tree of `new_size` leaves starts with the tree of `old_size`. The path lists its
@@ -65,7 +66,12 @@ internal fn ConsistencyProof.shape_fault(self) -> ConsistencyVerdict? {
 }
 
 // Returns the verdict, given what the lookup has for the proof's two sizes.
-internal fn ConsistencyProof.check(self, old_root: Hash?, new_root: Hash?) -> ConsistencyVerdict {
+internal fn ConsistencyProof.check(
+  self,
+  old_root: Hash?,
+  new_root: Hash?,
+  edit nodes: Nodes,
+) -> ConsistencyVerdict {
   claim @has_verdict(result, old_root, new_root)
   claim if not @is_well_formed() or old_root is none or new_root is none {
     hashing.hash_children never called
@@ -74,13 +80,19 @@ internal fn ConsistencyProof.check(self, old_root: Hash?, new_root: Hash?) -> Co
   if @shape_fault() is some(fault) { return fault }
   older = old_root else return :missing_root(@old_size)
   newer = new_root else return :missing_root(@new_size)
-  (given, reached) = climb(@old_size, @new_size, older, @path)
+  (given, reached) = climb(@old_size, @new_size, older, @path, edit nodes)
   if reached != newer { return :root_mismatch(reached) }
   if given != older { :fork(given) } else { :consistent }
 }
 
 // Returns the roots that a path gives a subtree, as it was in the old tree and as it is in the new.
-fn climb(old_size: u64, size: u64, old_root: Hash, path: [Hash]) -> (Hash, Hash) {
+fn climb(
+  old_size: u64,
+  size: u64,
+  old_root: Hash,
+  path: [Hash],
+  edit nodes: Nodes,
+) -> (Hash, Hash) {
   require 0 < old_size <= size, path.size <= 65
   claim result.0 == implied_old_root(old_size, size, old_root, path)
   claim result.1 == implied_new_root(old_size, size, old_root, path)
@@ -93,11 +105,11 @@ fn climb(old_size: u64, size: u64, old_root: Hash, path: [Hash]) -> (Hash, Hash)
   left = left_size(size)
   below = path[..path.size - 1]
   if old_size <= left {
-    (older, newer) = climb(old_size, left, old_root, below)
-    (older, hash_children(newer, sibling))
+    (older, newer) = climb(old_size, left, old_root, below, edit nodes)
+    (older, nodes.parent(newer, sibling))
   } else {
-    (older, newer) = climb(old_size - left, size - left, old_root, below)
-    (hash_children(sibling, older), hash_children(sibling, newer))
+    (older, newer) = climb(old_size - left, size - left, old_root, below, edit nodes)
+    (nodes.parent(sibling, older), nodes.parent(sibling, newer))
   }
 }
 

@@ -8,6 +8,7 @@ must not panic
 must terminate
 
 import sha256
+import ./auditing
 import ./batch
 import ./climbing
 import ./consistency
@@ -16,6 +17,7 @@ import ./intake { Intake }
 import ./joining
 import ./lanes
 import ./levels
+import ./nodes { Nodes }
 import ./parents
 import ./paths
 import ./rfc9162 { audit_path_length, consistency_proof_length }
@@ -30,6 +32,8 @@ pub type WrongSibling = siblings.WrongSibling
 pub type Level = levels.Level
 pub type ConsistencyProof = consistency.ConsistencyProof
 pub type ConsistencyVerdict = consistency.ConsistencyVerdict
+pub type AuditReport = auditing.AuditReport
+pub type AuditOutcome = auditing.AuditOutcome
 
 // Checks one proof. `root_of` gives the trusted root for a tree size, or none if there isn't one.
 // If it fails, so does this call.
@@ -99,7 +103,18 @@ pub fn verify_consistency<E>(
   if proof.shape_fault() is some(fault) { return fault }
   old_root = root_of(proof.old_size)
   new_root = if proof.new_size == proof.old_size { old_root } else { root_of(proof.new_size) }
-  proof.check(old_root, new_root)
+  var nodes = Nodes.new()
+  proof.check(old_root, new_root, edit nodes)
+}
+
+// Checks proofs of both kinds. `root_of` is as for `verify`, and is asked once for each size that a
+// well-formed proof has.
+pub fn audit<E>(
+  proofs: [Proof],
+  consistency_proofs: [ConsistencyProof],
+  root_of: readonly fn(u64) -> Hash? fails E,
+) -> AuditReport fails E {
+  auditing.check(proofs, consistency_proofs, auditing.look_up(proofs, consistency_proofs, root_of))
 }
 
 // Returns the hash of the leaf that holds a log's entry.

@@ -333,3 +333,57 @@ fn any_damage(edit rng: random.Rng) -> Damage {
     else => :intact
   }
 }
+
+pub data Audit {
+  proofs: List<Proof>,
+  consistency_proofs: List<ConsistencyProof>,
+  heads: Map<u64, Hash>,
+  logs: Map<u64, List<Hash>>,  // The leaves that each size's root is of.
+}
+
+// Draws an audit of a few small trees. Each is from one of three logs that have forked, and some of
+// their roots are missing. The proofs are from the log that has the newer or only root, and some
+// are damaged.
+pub fn any_audit(seed: u64, count: Size) -> Audit {
+  var rng = random.new(seed), logs = Map<u64, List<Hash>>(), heads = Map<u64, Hash>()
+  largest = 2 + rng.below(22)
+  forks = [-1, -1, rng.below(largest), rng.below(largest)]
+  for _ in 0..2 + rng.below(6) {
+    size = 1 + rng.below(largest)
+    logs[u64(size)] = forked_leaves(size, forks[rng.below(forks.size)])
+  }
+
+  for size, tree in logs {
+    if rng.below(12) > 0 { heads[size] = root(tree) }
+  }
+
+  trees = logs.values()
+  proofs = List.filled_by(count, _ => {
+    tree = trees[rng.below(trees.size)]
+    var proof = honest_proof(rng.below(tree.size), tree)
+    for _ in 0..3 { damage(edit proof, any_damage(edit rng)) }
+    proof
+  })
+
+  consistency_proofs = List.filled_by(rng.below(2 * trees.size), _ => {
+    pair = List.filled_by(2, _ => trees[rng.below(trees.size)]).sorted_by(tree => tree.size)
+    var proof = honest_consistency(pair[0].size, pair[1])
+    damage_consistency(edit proof, any_damage(edit rng))
+    proof
+  })
+
+  Audit { proofs, consistency_proofs, heads, logs }
+}
+
+fn damage_consistency(edit proof: ConsistencyProof, how: Damage) {
+  match how {
+    :intact => {}
+    :sibling(pick, which) => if proof.path.size > 0 {
+      proof.path[Int(pick) % proof.path.size] = leaf(-2 - Int(which))
+    }
+    :entry(_) => (proof.old_size, proof.new_size) = (proof.new_size, proof.old_size)
+    :index(size) => proof.old_size = size % 16
+    :shorter => _ = proof.path.pop()
+    :longer => proof.path.push(leaf(-2))
+  }
+}

@@ -1,0 +1,68 @@
+// Checks inclusion proofs and consistency proofs together.
+//
+// An audit doesn't use a batch's climb, which forgets all but the few nodes that blame within one
+// tree needs. Another tree's proof may need any of them, and none may be hashed a second time.
+
+import ./consistency { ConsistencyProof, ConsistencyVerdict }
+import ./hashing { Hash }
+import ./nodes { Nodes }
+import ./paths { Proof }
+import ./verdicts { Verdict, compare_roots, is_verdict_of, shape_fault }
+
+// What an audit shows about each proof of either kind, in the order that they were given.
+pub data AuditReport { inclusion: List<AuditOutcome>, consistency: List<ConsistencyVerdict> }
+
+// What an audit shows about an inclusion proof. The verdict is the one that the proof gets alone.
+pub data AuditOutcome { verdict: Verdict }
+
+// What the lookup said about each size that it was asked for.
+pub type Roots = Map<u64, Hash?>
+
+// Asks once for each size, so that all of a tree's proofs are held to one root. A malformed proof
+// needs none.
+pub fn look_up<E>(
+  proofs: [Proof],
+  consistency_proofs: [ConsistencyProof],
+  root_of: readonly fn(u64) -> Hash? fails E,
+) -> Roots fails E {
+  var roots = Roots()
+  for proof in proofs {
+    if shape_fault(proof) is none { ask(edit roots, proof.tree_size, root_of) }
+  }
+
+  for proof in consistency_proofs {
+    if proof.shape_fault() is none {
+      ask(edit roots, proof.old_size, root_of)
+      ask(edit roots, proof.new_size, root_of)
+    }
+  }
+
+  roots
+}
+
+fn ask<E>(edit roots: Roots, size: u64, root_of: readonly fn(u64) -> Hash? fails E) fails E {
+  if not roots.has(size) { roots[size] = root_of(size) }
+}
+
+pub fn check(proofs: [Proof], consistency_proofs: [ConsistencyProof], roots: Roots) -> AuditReport {
+  var nodes = Nodes.new()
+  verdicts = proofs.map(proof => check_inclusion(proof, roots, edit nodes))
+  consistency = consistency_proofs.map(proof => check_consistency(proof, roots, edit nodes))
+  AuditReport { inclusion: verdicts.map(verdict => AuditOutcome { verdict }), consistency }
+}
+
+fn check_inclusion(proof: Proof, roots: Roots, edit nodes: Nodes) -> Verdict {
+  if shape_fault(proof) is some(fault) { return fault }
+  root = roots[proof.tree_size] else return :missing_root
+  ancestors = nodes.ancestors(proof)
+  compare_roots(ancestors[ancestors.size - 1], root)
+}
+
+fn check_consistency(
+  proof: ConsistencyProof,
+  roots: Roots,
+  edit nodes: Nodes,
+) -> ConsistencyVerdict {
+  if proof.shape_fault() is some(fault) { return fault }
+  proof.check(roots[proof.old_size], roots[proof.new_size], edit nodes)
+}

@@ -1,0 +1,70 @@
+import ./inclusion { audit, verify, verify_consistency }
+import ./model
+
+port Heads {
+  root(tree_size: u64) readonly -> Hash?
+}
+
+type StoredHeads { roots: Map<u64, Hash> }
+
+StoredHeads is Heads {
+  fn root(self, tree_size: u64) -> Hash? { @roots.get(tree_size) }
+}
+
+fn honest(index: Int, tree_size: Size) -> Proof {
+  model.honest_proof(index, model.leaves(tree_size))
+}
+
+fn link(old_size: Int, new_size: Size) -> ConsistencyProof {
+  model.honest_consistency(old_size, model.leaves(new_size))
+}
+
+fn honest_root(size: u64) -> Hash? { model.root(model.leaves(Int(size))) }
+
+test "an empty audit has no verdicts" {
+  expect audit([], [], honest_root) == AuditReport { inclusion: [], consistency: [] }
+}
+
+test "each proof gets the RFC's verdict, which is the one that it gets alone" (seed: u64) {
+  model.Audit { proofs, consistency_proofs, heads, .. } = model.any_audit(seed, 12)
+  report = audit(proofs, consistency_proofs, size => heads.get(size))
+
+  verdicts = report.inclusion.map(outcome => outcome.verdict)
+  expect verdicts == proofs.map(proof => model.verdict(proof, heads.get(proof.tree_size)))
+  expect verdicts == proofs.map(proof => verify(proof, size => heads.get(size)))
+  expect report.consistency
+    == consistency_proofs.map(proof => model.consistency_verdict(proof, size => heads.get(size)))
+  expect report.consistency
+    == consistency_proofs.map(proof => verify_consistency(proof, size => heads.get(size)))
+}
+
+test "each size is looked up once across both kinds, and never for a malformed proof" (seed: u64) {
+  model.Audit { proofs, consistency_proofs, heads, .. } = model.any_audit(seed, 4)
+  var needed = Set<u64>()
+  for proof in proofs {
+    if model.verdict(proof, none) == :missing_root { needed.add(proof.tree_size) }
+  }
+
+  for proof in consistency_proofs {
+    if model.consistency_verdict(proof, _ => none) is :missing_root(_) {
+      needed.extend([proof.old_size, proof.new_size])
+    }
+  }
+
+  with Heads = StoredHeads { roots: heads } {
+    expect audit(proofs, consistency_proofs, Heads.root)
+      == audit(proofs, consistency_proofs, size => heads.get(size))
+    expect Heads.root.calls.map(call => call.args.tree_size).sorted() == needed.keys().sorted()
+  }
+}
+
+data StoreIsDown {}
+
+test "a lookup's failure reaches the caller, whichever proof it was for" {
+  broken = each(u64(5), 6, 13)
+  expect audit([honest(0, 5)], [link(6, 13)], size => if size == broken {
+    fail StoreIsDown {}
+  } else {
+    honest_root(size)
+  }) fails StoreIsDown {}
+}
