@@ -7,13 +7,17 @@ import ./consistency { ConsistencyProof, ConsistencyVerdict }
 import ./hashing { Hash }
 import ./nodes { Nodes }
 import ./paths { Proof }
+import ./sharing { Entry, Link, largest_sizes }
 import ./verdicts { Verdict, compare_roots, is_verdict_of, shape_fault }
 
 // What an audit shows about each proof of either kind, in the order that they were given.
 pub data AuditReport { inclusion: List<AuditOutcome>, consistency: List<ConsistencyVerdict> }
 
 // What an audit shows about an inclusion proof. The verdict is the one that the proof gets alone.
-pub data AuditOutcome { verdict: Verdict }
+pub data AuditOutcome {
+  verdict: Verdict,
+  largest_size: u64?,  // If it's included, the largest size whose tree shares its entry.
+}
 
 // What the lookup said about each size that it was asked for.
 pub type Roots = Map<u64, Hash?>
@@ -48,7 +52,29 @@ pub fn check(proofs: [Proof], consistency_proofs: [ConsistencyProof], roots: Roo
   var nodes = Nodes.new()
   verdicts = proofs.map(proof => check_inclusion(proof, roots, edit nodes))
   consistency = consistency_proofs.map(proof => check_consistency(proof, roots, edit nodes))
-  AuditReport { inclusion: verdicts.map(verdict => AuditOutcome { verdict }), consistency }
+  links = links_of(consistency_proofs, consistency)
+  largest = largest_sizes(links, proofs.map(proof => Entry {
+    tree_size: proof.tree_size,
+    index: proof.index,
+  }))
+
+  inclusion = List.filled_by(proofs.size, at => AuditOutcome {
+    verdict: verdicts[at],
+    largest_size: if verdicts[at] is :included { largest[at] } else { none },
+  })
+
+  AuditReport { inclusion, consistency }
+}
+
+fn links_of(proofs: [ConsistencyProof], verdicts: [ConsistencyVerdict]) -> List<Link> {
+  var links = List<Link>()
+  for at, proof in proofs {
+    if verdicts[at] is :consistent {
+      links.push(Link { old_size: proof.old_size, new_size: proof.new_size })
+    }
+  }
+
+  links
 }
 
 fn check_inclusion(proof: Proof, roots: Roots, edit nodes: Nodes) -> Verdict {

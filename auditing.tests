@@ -68,3 +68,22 @@ test "a lookup's failure reaches the caller, whichever proof it was for" {
     honest_root(size)
   }) fails StoreIsDown {}
 }
+
+test "just the accepted proofs report a size, and it's the largest that a search finds" (
+  seed: u64,
+) {
+  model.Audit { proofs, consistency_proofs, heads, .. } = model.any_audit(seed, 12)
+  links = model.links(consistency_proofs, size => heads.get(size))
+  for at, outcome in audit(proofs, consistency_proofs, size => heads.get(size)).inclusion {
+    sharers = model.sharers(links, proofs[at].tree_size, proofs[at].index)
+    expect outcome.largest_size == if outcome.verdict == :included { sharers.max() } else { none }
+  }
+}
+
+test "an entry is never said to reach a head that doesn't have it" (seed: u64) {
+  model.Audit { proofs, consistency_proofs, heads, logs } = model.any_audit(seed, 12)
+  for at, outcome in audit(proofs, consistency_proofs, size => heads.get(size)).inclusion {
+    size = outcome.largest_size else continue
+    expect logs[size][Int(proofs[at].index)] == proofs[at].leaf_hash
+  }
+}

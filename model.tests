@@ -217,6 +217,27 @@ fn wrong_sibling(proofs: [Proof], suspect: Int, witness: Int) -> WrongSibling? {
   none
 }
 
+// The sizes whose trees share an entry with one tree, given the sizes of the consistent proofs.
+pub fn sharers(links: [(u64, u64)], tree_size: u64, index: u64) -> List<u64> {
+  var found: List<u64> = [tree_size]
+  for _ in links {
+    for (a, b) in links {
+      if a > index and b > index and (found.has(a) or found.has(b)) {
+        found.push_unique(a)
+        found.push_unique(b)
+      }
+    }
+  }
+
+  found
+}
+
+// The sizes of the proofs that are consistent.
+pub fn links(proofs: [ConsistencyProof], root_of: fn(u64) -> Hash?) -> List<(u64, u64)> {
+  consistent = proofs.filter(proof => consistency_verdict(proof, root_of) == :consistent)
+  consistent.map(proof => (proof.old_size, proof.new_size))
+}
+
 // Generated batches draw on only a few trees and forgeries, so that their proofs overlap.
 pub table Tree | size: Size {
   single       | 1
