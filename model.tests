@@ -238,6 +238,69 @@ pub fn links(proofs: [ConsistencyProof], root_of: fn(u64) -> Hash?) -> List<(u64
   consistent.map(proof => (proof.old_size, proof.new_size))
 }
 
+// The entries under each sibling of a leaf, from the lowest up.
+pub fn sibling_entries(index: u64, tree_size: u64) -> List<Entries> {
+  var found = List<Entries>(), start = u64(0), end = tree_size
+  while end - start > 1 {
+    middle = start + split(end - start)
+    found.insert(
+      0,
+      if index < middle { Entries { start: middle, end } } else { Entries { start, end: middle } },
+    )
+    if index < middle { end = middle } else { start = middle }
+  }
+
+  found
+}
+
+// Every node that a well-formed proof has a hash for: its leaf, its siblings and all that it climbs
+// through.
+pub fn nodes(proof: Proof) -> Map<Entries, Hash> {
+  var own = Entries { start: proof.index, end: proof.index + 1 }
+  var found = Map.of_pairs([(own, proof.leaf_hash)])
+  for position, sibling in sibling_entries(proof.index, proof.tree_size) {
+    found[sibling] = proof.path[position]
+    (left, right) = if sibling.start < own.start { (sibling, own) } else { (own, sibling) }
+    own = Entries { start: left.start, end: right.end }
+    hash = parent(found[left], found[right])
+    found[own] = hash
+  }
+
+  found
+}
+
+// Every way in which an audit's accepted proofs contradict one of its proofs, the lowest first.
+pub fn contradictions(
+  suspect: Proof,
+  proofs: [Proof],
+  consistent: [(u64, u64)],
+  root_of: fn(u64) -> Hash?,
+) -> List<WrongSibling> {
+  if verdict(suspect, root_of(suspect.tree_size)) is not :root_mismatch(_) { return [] }
+  known = proofs.map(proof => if verdict(proof, root_of(proof.tree_size)) == :included {
+    nodes(proof)
+  } else {
+    Map()
+  })
+
+  var found = List<WrongSibling>()
+  suspect_forks = forks(suspect)
+  for position, sibling in sibling_entries(suspect.index, suspect.tree_size) {
+    level = (suspect_forks[position].middle - suspect_forks[position].start).trailing_zeros()
+
+    // Trees that share an entry share all of those before it, by the same chain.
+    trees = sharers(consistent, suspect.tree_size, sibling.end - 1)
+    for confirmed_by, witness in proofs {
+      expected = known[confirmed_by].get(sibling) else continue
+      if trees.has(witness.tree_size) and expected != suspect.path[position] {
+        found.push(WrongSibling { position, level, expected, confirmed_by })
+      }
+    }
+  }
+
+  found
+}
+
 // Generated batches draw on only a few trees and forgeries, so that their proofs overlap.
 pub table Tree | size: Size {
   single       | 1
@@ -301,6 +364,12 @@ fn repeated_path(index: u64, size: u64) -> List<Hash> {
   } else {
     repeated_path(index - left, size - left) + [repeated_root(left)]
   }
+}
+
+// The consistency proof between any two valid sizes of that log.
+pub fn repeated_consistency(old_size: u64, new_size: u64) -> ConsistencyProof {
+  path = consistency_nodes(old_size, new_size).map(node => repeated_root(node.end - node.start))
+  ConsistencyProof { old_size, new_size, path }
 }
 
 pub data Batch { proofs: List<Proof>, heads: Map<u64, Hash> }

@@ -1,0 +1,136 @@
+import ./inclusion { AuditOutcome, ConsistencyProof, audit, verify_batch }
+import ./model
+
+fn honest(index: Int, tree_size: Size) -> Proof {
+  model.honest_proof(index, model.leaves(tree_size))
+}
+
+fn forge(take proof: Proof, position: Int) -> Proof {
+  proof.path[position] = model.leaf(-1)
+  proof
+}
+
+fn link(old_size: Int, new_size: Size) -> ConsistencyProof {
+  model.honest_consistency(old_size, model.leaves(new_size))
+}
+
+fn outcomes(proofs: [Proof], links: [ConsistencyProof]) -> List<AuditOutcome> {
+  audit(proofs, links, size => model.root(model.leaves(Int(size)))).inclusion
+}
+
+test "a proof confirms a node for a tree that a consistent proof joins it to" {
+  found = outcomes([honest(5, 8), forge(honest(4, 13), 0)], [link(8, 13)])
+  expect found[0] == AuditOutcome { verdict: :included, wrong_sibling: none, largest_size: 13 }
+  expect found[1] is AuditOutcome { verdict: :root_mismatch(_), largest_size: none, .. }
+  expect found[1].wrong_sibling
+    == WrongSibling { position: 0, level: 0, expected: model.leaf(5), confirmed_by: 0 }
+  expect found.map(outcome => "{outcome}") == [
+    "included, as far as tree size 13",
+    "sibling 0 disagrees with a node that proof 0 confirmed",
+  ]
+}
+
+test "without that proof, or with a forged one, the verdicts stay and nothing is blamed" {
+  proofs = [honest(5, 8), forge(honest(4, 13), 0)]
+  forged = ConsistencyProof { ..link(8, 13), path: [model.leaf(-1)] }
+  expect outcomes(proofs, if each(false, true) { [forged] } else { [] }) == [
+    AuditOutcome { verdict: :included, wrong_sibling: none, largest_size: 8 },
+    AuditOutcome { ..outcomes(proofs, [link(8, 13)])[1], wrong_sibling: none },
+  ]
+}
+
+test "trees that have forked confirm only the nodes from before the fork" {
+  (first, second) = (model.leaves(8), model.forked_leaves(13, 6))
+  heads = Map.of([first[..5], first[..], second[..]], tree => (u64(tree.size), model.root(tree)))
+  report = audit(
+    [honest(4, 8), honest(6, 8), forge(model.honest_proof(7, second), 2)],
+    [link(5, 8), model.honest_consistency(5, second)],
+    size => heads.get(size),
+  )
+
+  expect report.consistency == [:consistent, :consistent]
+  expect report.inclusion.map(outcome => outcome.largest_size) == [13, 8, none]
+  expect report.inclusion[2].wrong_sibling is some(wrong)
+    and wrong.position == 2
+    and wrong.expected == model.root(first[..4])
+}
+
+test "a node is known by its entries, and is blamed at its level in the failed proof's tree" {
+  found = outcomes([honest(9, 16), forge(honest(0, 12), 3)], [link(12, 20), link(16, 20)])
+  expected = model.root(model.leaves(12)[8..])
+  expect found[0].largest_size == 20
+  expect found[1].wrong_sibling == WrongSibling { position: 3, level: 3, expected, confirmed_by: 0 }
+}
+
+test "a node over other entries confirms nothing, even in the same place" {
+  found = outcomes([honest(9, 16), forge(honest(0, 11), 3)], [link(11, 20), link(16, 20)])
+  expect found[1] is AuditOutcome { verdict: :root_mismatch(_), wrong_sibling: none, .. }
+}
+
+test "a smaller tree's root can confirm a sibling" {
+  size = each(1, 8)
+  found = outcomes([honest(0, size), forge(honest(size, size + 1), 0)], [link(size, size + 1)])
+  expect found[1].wrong_sibling?.expected == model.root(model.leaves(size))
+}
+
+test "a consistency proof confirms no node itself" {
+  expect outcomes([forge(honest(0, 13), 3)], [link(8, 13)])[0].wrong_sibling is none
+}
+
+test "another tree's proof can show a lower sibling than any of the same tree" {
+  suspect = forge(forge(honest(4, 13), 0), 2)
+  expect outcomes([honest(0, 13), suspect, honest(5, 8)], [link(8, 13)])[1].wrong_sibling
+    == WrongSibling { position: 0, level: 0, expected: model.leaf(5), confirmed_by: 2 }
+}
+
+// Compares every failed proof with every accepted one.
+fn check_against_model(proofs: [Proof], links: [ConsistencyProof], heads: Map<u64, Hash>) {
+  consistent = model.links(links, size => heads.get(size))
+  for at, outcome in audit(proofs, links, size => heads.get(size)).inclusion {
+    all = model.contradictions(proofs[at], proofs, consistent, size => heads.get(size))
+    expect outcome.verdict == model.verdict(proofs[at], heads.get(proofs[at].tree_size))
+    expect outcome.wrong_sibling?.position == all.first()?.position
+    if outcome.wrong_sibling is some(wrong) { expect all.has(wrong) }
+  }
+}
+
+test "the lowest sibling that any accepted proof contradicts is blamed" (seed: u64, count: u8) {
+  model.Audit { proofs, consistency_proofs, heads, .. } = model.any_audit(seed, count % 24)
+  check_against_model(proofs, consistency_proofs, heads)
+}
+
+test "that holds in trees of any size" (seed: u64, count: u8, skipped: u8) {
+  model.Batch { proofs, heads } = model.any_batch(seed, count % 16)
+  sizes = heads.keys().sorted()
+  var links = List<ConsistencyProof>()
+  for at in 1..sizes.size {
+    if at != skipped % 8 {
+      links.push(model.repeated_consistency(sizes[at - 1], sizes[at]))
+    }
+  }
+
+  check_against_model(proofs, links, heads)
+}
+
+test "a sibling that's right for its own tree is never blamed, however the log forked" (seed: u64) {
+  model.Audit { proofs: drawn, consistency_proofs, heads, logs } = model.any_audit(seed, 12)
+
+  // These fail, although all of their siblings are right.
+  suspects = logs.values().map(tree => Proof {
+    ..model.honest_proof(Int(seed % u64(tree.size)), tree),
+    leaf_hash: model.leaf(-1),
+  })
+
+  found = audit(suspects + drawn, consistency_proofs, size => heads.get(size)).inclusion
+  expect found[..suspects.size].all(outcome => outcome.wrong_sibling is none)
+}
+
+test "with no consistency proofs, an audit blames the siblings that a batch does" (seed: u64) {
+  model.Batch { proofs, heads } = model.any_batch(seed, 16)
+  batch = verify_batch(proofs, size => heads.get(size))
+  for at, outcome in audit(proofs, [], size => heads.get(size)).inclusion {
+    expect outcome.verdict == batch[at].verdict
+    expect outcome.wrong_sibling.map(wrong => WrongSibling { ..wrong, confirmed_by: 0 })
+      == batch[at].wrong_sibling.map(wrong => WrongSibling { ..wrong, confirmed_by: 0 })
+  }
+}
