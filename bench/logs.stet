@@ -1,6 +1,6 @@
 // A log that hands out roots and proofs, for the programs that check and time large batches.
 
-import inclusion { Hash, Proof, hash_children, hash_leaf }
+import inclusion { ConsistencyProof, Hash, Proof, hash_children, hash_leaf }
 
 // The roots of a log's complete subtrees, by level.
 pub type Tree { levels: List<List<Hash>> }
@@ -39,6 +39,18 @@ pub fn Tree.proof(self, index: Int, tree_size: Int) -> Proof {
     leaf_hash: @levels[0][index],
     path: path.reversed(),
   }
+}
+
+pub fn Tree.consistency(self, old_size: Int, new_size: Int) -> ConsistencyProof {
+  var path = List<Hash>(), start = 0, end = new_size
+  while end > old_size {
+    middle = middle_of(start, end)
+    path.push(if old_size <= middle { @root(middle, end) } else { @root(start, middle) })
+    if old_size <= middle { end = middle } else { start = middle }
+  }
+
+  if start > 0 { path.push(@root(start, end)) }
+  ConsistencyProof { old_size: u64(old_size), new_size: u64(new_size), path: path.reversed() }
 }
 
 pub fn forge(take proof: Proof, position: Int, salt: Int) -> Proof {

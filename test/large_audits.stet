@@ -1,0 +1,131 @@
+// Checks and times audits of 20,000 proofs of each kind, friendly and hostile.
+
+import inclusion { ConsistencyProof, Proof, audit, hash_leaf, verify, verify_consistency }
+import random
+import ../bench/audits { batch_size }
+import ../bench/logs { Tree, forge }
+
+const log_size = 1_000_000
+const oldest = log_size - batch_size + 1
+
+// The totals that an audit should report.
+data Totals { consistent: Int, reached_newest: Int, blamed: Int }
+
+data Wrong { audit: Text, found: Totals }
+data Slow { audit: Text }
+
+fn check(name: Str, tree: Tree, proofs: [Proof], links: [ConsistencyProof], expected: Totals) {
+  sizes =
+    proofs.map(proof => proof.tree_size) + links.flat_map(link => [link.old_size, link.new_size])
+  heads = Map.of(sizes, size => (size, tree.root(0, Int(size))))
+
+  start = Clock.monotonic()
+  report = audit(proofs, links, size => heads.get(size))
+  audit_done = Clock.monotonic()
+  verdicts = proofs.map(proof => verify(proof, size => heads.get(size)))
+  link_verdicts = links.map(link => verify_consistency(link, size => heads.get(size)))
+  (together, alone) = (audit_done - start, Clock.monotonic() - audit_done)
+  Console.print("{name}: {together} as an audit, {alone} one by one")
+
+  // A limit of a second would depend on the machine and its load. This catches a quadratic step.
+  if together > alone * 20 { fail Slow { audit: name } }
+
+  found = Totals {
+    consistent: report.consistency.count(verdict => verdict == :consistent),
+    reached_newest: report.inclusion.count(outcome => outcome.largest_size == log_size),
+    blamed: report.inclusion.count(outcome => outcome.wrong_sibling is not none),
+  }
+
+  if found != expected
+      or report.consistency != link_verdicts
+      or report.inclusion.map(outcome => outcome.verdict) != verdicts {
+    fail Wrong { audit: name, found }
+  }
+
+  for at, proof in proofs {
+    wrong = report.inclusion[at].wrong_sibling else continue
+    honest = tree.proof(Int(proof.index), Int(proof.tree_size))
+    if wrong.expected != honest.path[wrong.position]
+        or wrong.expected == proof.path[wrong.position] {
+      fail Wrong { audit: name, found }
+    }
+  }
+}
+
+// The last entry of each of the newest trees. One in fifty has a forged sibling.
+fn last_entries_of(tree: Tree) -> List<Proof> {
+  List.filled_by(batch_size, at => {
+    size = oldest + at
+    proof = tree.proof(size - 1, size)
+    if size % 50 == 0 { forge(proof, 0, at) } else { proof }
+  })
+}
+
+// The proof from each of those sizes to the next.
+fn shuffled_steps(tree: Tree) -> List<ConsistencyProof> {
+  var rng = random.new(2)
+  var steps = List.filled_by(batch_size - 1, at => tree.consistency(oldest + at, oldest + at + 1))
+  rng.shuffle(edit steps)
+  steps
+}
+
+fn main() {
+  tree = Tree.new(log_size)
+  var rng = random.new(1)
+
+  (last_entries, steps) = (last_entries_of(tree), shuffled_steps(tree))
+  all_joined = Totals { consistent: batch_size - 1, reached_newest: 19_600, blamed: 400 }
+  check("each size to the next", tree, last_entries, steps, all_joined)
+
+  to_newest = List.filled_by(batch_size - 1, at => tree.consistency(oldest + at, log_size))
+  check("each size to the newest", tree, last_entries, to_newest, all_joined)
+
+  // Each pair has one entry forged and its neighbor honest, in trees of different sizes. A sibling
+  // above the lowest 14 may end at its own tree's last entry, and then no other tree has it.
+  pairs = List.filled_by(batch_size, at => {
+    proof = tree.proof(at / 2 * 96 + at % 2, oldest + at)
+    if at % 2 == 0 { proof } else { forge(proof, rng.below(14), at) }
+  })
+
+  half = Totals {
+    consistent: batch_size - 1,
+    reached_newest: batch_size / 2,
+    blamed: batch_size / 2,
+  }
+
+  check("every other proof forged", tree, pairs, steps, half)
+
+  // Each link gives the group a new largest size, which makes the longest way to it.
+  fan = List.filled_by(batch_size - 1, at => tree.consistency(oldest, log_size - at))
+  check("the oldest size to each", tree, pairs, fan, half)
+  check("the same, the other way round", tree, pairs, fan.reversed(), half)
+
+  // These sizes are all over the log, so their proofs have few nodes in common.
+  var sizes = List.filled_by(batch_size, at => log_size - 49 * at)
+  rng.shuffle(edit sizes)
+  zigzag = List.filled_by(
+    batch_size - 1,
+    at => tree.consistency(min(sizes[at], sizes[at + 1]), max(sizes[at], sizes[at + 1])),
+  )
+
+  early = List.filled_by(batch_size, at => {
+    proof = tree.proof(at, sizes[at])
+    if at % 2 == 0 { proof } else { forge(proof, 0, at) }
+  })
+
+  check("scattered sizes, chained at random", tree, early, zigzag, half)
+
+  // This shares nothing, and has the most nodes to remember.
+  flood = List.filled_by(batch_size - 1, at => forge(pairs[0], 0, at)) + [pairs[0]]
+  forged_links = List.filled_by(batch_size, at => {
+    var link = tree.consistency((1 << 19) - 1, log_size)
+    link.path[0] = hash_leaf("forgery {at}")
+    link
+  })
+
+  check("both kinds forged in every way", tree, flood, forged_links, Totals {
+    consistent: 0,
+    reached_newest: 0,
+    blamed: batch_size - 1,
+  })
+}

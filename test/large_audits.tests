@@ -1,0 +1,30 @@
+import inclusion { Hash }
+
+port Heads {
+  root(tree_size: u64) readonly -> Hash?
+}
+
+type Stored { roots: Map<u64, Hash> }
+
+Stored is Heads {
+  fn root(self, tree_size: u64) -> Hash? { @roots.get(tree_size) }
+}
+
+test "with a head for each of 20,000 proofs, every forged sibling is blamed" {
+  set_time_limit(120s)
+  tree = Tree.new(log_size)
+  proofs = last_entries_of(tree)
+  roots = Map.of(proofs, proof => (proof.tree_size, tree.root(0, Int(proof.tree_size))))
+  with Heads = Stored { roots } {
+    report = audit(proofs, shuffled_steps(tree), Heads.root)
+    expect Heads.root.calls.size == 20_000
+    expect report.consistency.count(verdict => verdict == :consistent) == 19_999
+    for at, outcome in report.inclusion {
+      if proofs[at].tree_size % 50 == 0 {
+        expect outcome.wrong_sibling?.position == 0 and outcome.largest_size is none
+      } else {
+        expect outcome.verdict == :included and outcome.largest_size == 1_000_000
+      }
+    }
+  }
+}
