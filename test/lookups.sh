@@ -49,7 +49,8 @@ refuses() {
   fi
 }
 
-for call in 'verify(proof' 'verify_batch([proof]'; do
+for call in 'verify(proof' 'verify_batch([proof]' 'audit([proof], []' \
+  'verify_consistency(inclusion.ConsistencyProof { old_size: 1, new_size: 1, path: [] }'; do
   accepts "$call" \
     'if io.read("heads/{size}").is_empty() { heads.get(size) } else { Heads.root(size) }'
   refuses "$call" 'heads.swap_remove(size)' capture-edited
