@@ -33,6 +33,22 @@ AuditOutcome is Shown {
 // What the lookup said about each size that it was asked for.
 pub type Roots = Map<u64, Hash?>
 
+// Whether each size that a well-formed proof has was asked for.
+pub spec fn are_enough(
+  roots: Roots,
+  proofs: [Proof],
+  consistency_proofs: [ConsistencyProof],
+) -> Bool {
+  (every proof in proofs {
+    if proof.is_well_formed() { roots.has(proof.tree_size) }
+  })
+    and every proof in consistency_proofs {
+      if proof.is_well_formed() { roots.has(proof.old_size) and roots.has(proof.new_size) }
+    }
+}
+
+pub spec fn root_in(roots: Roots, size: u64) -> Hash? { try roots.get(size) }
+
 // Asks once for each size, so that all of a tree's proofs are held to one root. A malformed proof
 // needs none.
 pub fn look_up<E>(
@@ -40,12 +56,23 @@ pub fn look_up<E>(
   consistency_proofs: [ConsistencyProof],
   root_of: readonly fn(u64) -> Hash? fails E,
 ) -> Roots fails E {
+  claim if succeeds { are_enough(result, proofs, consistency_proofs) }
+  claim if succeeds {
+    every size, root in result { root_of(size) returns known and known == root }
+  }
+
   var roots = Roots()
-  for proof in proofs {
+  for at, proof in proofs {
+    invariant are_enough(roots, proofs[..at], [])
+    invariant every size, root in roots { root_of(size) returns known and known == root }
+
     if shape_fault(proof) is none { ask(edit roots, proof.tree_size, root_of) }
   }
 
-  for proof in consistency_proofs {
+  for at, proof in consistency_proofs {
+    invariant are_enough(roots, proofs, consistency_proofs[..at])
+    invariant every size, root in roots { root_of(size) returns known and known == root }
+
     if proof.shape_fault() is none {
       ask(edit roots, proof.old_size, root_of)
       ask(edit roots, proof.new_size, root_of)
@@ -60,11 +87,18 @@ fn ask<E>(edit roots: Roots, size: u64, root_of: readonly fn(u64) -> Hash? fails
 }
 
 pub fn check(proofs: [Proof], consistency_proofs: [ConsistencyProof], roots: Roots) -> AuditReport {
+  proved require are_enough(roots, proofs, consistency_proofs)
+  claim result.inclusion.size == proofs.size and every at, proof in proofs {
+    is_verdict_of(result.inclusion[at].verdict, proof, root_in(roots, proof.tree_size))
+  }
+
+  claim are_verdicts_of(result.consistency, consistency_proofs, roots)
+
   consistency = consistency_verdicts(consistency_proofs, roots)
   links = links_of(consistency_proofs, consistency)
 
   var nodes = Nodes.new()
-  verdicts = proofs.map(proof => check_inclusion(proof, roots, edit nodes))
+  verdicts = inclusion_verdicts(proofs, roots, edit nodes)
   largest = largest_sizes(links, proofs.map(proof => Entry {
     tree_size: proof.tree_size,
     index: proof.index,
@@ -80,13 +114,45 @@ pub fn check(proofs: [Proof], consistency_proofs: [ConsistencyProof], roots: Roo
   AuditReport { inclusion, consistency }
 }
 
+fn inclusion_verdicts(proofs: [Proof], roots: Roots, edit nodes: Nodes) -> List<Verdict> {
+  proved require are_enough(roots, proofs, [])
+  claim result.size == proofs.size and every at, proof in proofs {
+    is_verdict_of(result[at], proof, root_in(roots, proof.tree_size))
+  }
+
+  proofs.map(proof => {
+    if shape_fault(proof) is some(fault) { return fault }
+    root = roots[proof.tree_size] else return :missing_root
+    ancestors = nodes.ancestors(proof)
+    compare_roots(ancestors[ancestors.size - 1], root)
+  })
+}
+
+pub spec fn are_verdicts_of(
+  verdicts: [ConsistencyVerdict],
+  proofs: [ConsistencyProof],
+  roots: Roots,
+) -> Bool {
+  verdicts.size == proofs.size and every at, proof in proofs {
+    proof.has_verdict(verdicts[at], root_in(roots, proof.old_size), root_in(roots, proof.new_size))
+  }
+}
+
 // These have their own Nodes, so that the two kinds' are never in memory at once.
 fn consistency_verdicts(proofs: [ConsistencyProof], roots: Roots) -> List<ConsistencyVerdict> {
+  proved require are_enough(roots, [], proofs)
+  claim are_verdicts_of(result, proofs, roots)
+
   var nodes = Nodes.new()
-  proofs.map(proof => check_consistency(proof, roots, edit nodes))
+  proofs.map(proof => {
+    if proof.shape_fault() is some(fault) { return fault }
+    proof.check(roots[proof.old_size], roots[proof.new_size], edit nodes)
+  })
 }
 
 fn links_of(proofs: [ConsistencyProof], verdicts: [ConsistencyVerdict]) -> List<Link> {
+  require verdicts.size == proofs.size
+
   var links = List<Link>()
   for at, proof in proofs {
     if verdicts[at] is :consistent {
@@ -95,20 +161,4 @@ fn links_of(proofs: [ConsistencyProof], verdicts: [ConsistencyVerdict]) -> List<
   }
 
   links
-}
-
-fn check_inclusion(proof: Proof, roots: Roots, edit nodes: Nodes) -> Verdict {
-  if shape_fault(proof) is some(fault) { return fault }
-  root = roots[proof.tree_size] else return :missing_root
-  ancestors = nodes.ancestors(proof)
-  compare_roots(ancestors[ancestors.size - 1], root)
-}
-
-fn check_consistency(
-  proof: ConsistencyProof,
-  roots: Roots,
-  edit nodes: Nodes,
-) -> ConsistencyVerdict {
-  if proof.shape_fault() is some(fault) { return fault }
-  proof.check(roots[proof.old_size], roots[proof.new_size], edit nodes)
 }

@@ -25,6 +25,8 @@ pub fn wrong_siblings(
   links: [Link],
   edit nodes: Nodes,
 ) -> List<WrongSibling?> {
+  claim result.size == proofs.size
+
   var blamed = List<WrongSibling?>.filled(proofs.size, none)
   suspects = failed_siblings(proofs, verdicts)
   if suspects.is_empty() { return blamed }

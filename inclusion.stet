@@ -114,6 +114,32 @@ pub fn audit<E>(
   consistency_proofs: [ConsistencyProof],
   root_of: readonly fn(u64) -> Hash? fails E,
 ) -> AuditReport fails E {
+  claim if succeeds {
+    result.inclusion.size == proofs.size and every at, proof in proofs {
+      if proof.is_well_formed() {
+        root_of(proof.tree_size) returns root
+          and is_verdict_of(result.inclusion[at].verdict, proof, root)
+      } else {
+        is_verdict_of(result.inclusion[at].verdict, proof, none)
+      }
+    }
+  }
+
+  claim if succeeds {
+    result.consistency.size == consistency_proofs.size and every at, proof in consistency_proofs {
+      if proof.is_well_formed() {
+        root_of(proof.old_size) returns old_root
+          and root_of(proof.new_size) returns new_root
+          and proof.has_verdict(result.consistency[at], old_root, new_root)
+      } else {
+        proof.has_verdict(result.consistency[at], none, none)
+      }
+    }
+  }
+
+  // All of the hashing goes through a table of the nodes that have been hashed.
+  claim never uses hashing.hash_children except [Nodes.parent]
+
   auditing.check(proofs, consistency_proofs, auditing.look_up(proofs, consistency_proofs, root_of))
 }
 

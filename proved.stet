@@ -1,10 +1,13 @@
-// Laws that relate a batch to single proofs, and to the log itself. This file is only here for its
-// proofs.
+// Laws that relate a batch or an audit to single proofs, and to the log itself. This file is only
+// here for its proofs.
 
 import ./collisions { collide }
+import ./growth { extends, logs_collide, path_collides }
 import ./hashing { std_follows_fips }
-import ./inclusion { Hash, Outcome, Proof, verify, verify_batch }
-import ./rfc9162 { audit_path_length, implied_root, is_audit_path, split, tree_hash }
+import ./inclusion {
+  ConsistencyProof, Hash, Outcome, Proof, audit, verify, verify_batch, verify_consistency,
+}
+import ./rfc9162 { audit_path_length, implied_root, is_audit_path, is_subproof, split, tree_hash }
 
 // In these laws, the history can be any table of roots, and the other proofs anything at all.
 pub type Heads = Map<u64, Hash>
@@ -68,6 +71,74 @@ pub proof fn forgery_in_a_batch_needs_a_collision(
   }
 
   other_leaf_collides(proofs[at].index, leaves, proofs[at].leaf_hash, proofs[at].path)
+}
+
+pub proof fn audit_equals_alone(proofs: [Proof], links: [ConsistencyProof], heads: Heads) {
+  claim every at, proof in proofs {
+    audit(proofs, links, size => heads.get(size)).inclusion[at].verdict
+      == verify(proof, size => heads.get(size))
+  }
+
+  claim every at, link in links {
+    audit(proofs, links, size => heads.get(size)).consistency[at]
+      == verify_consistency(link, size => heads.get(size))
+  }
+}
+
+pub proof fn honest_growth_is_consistent(
+  proof: ConsistencyProof,
+  heads: Heads,
+  older: [Hash],
+  newer: [Hash],
+) {
+  require are_about(proof, older, newer, heads) and extends(newer, older)
+  require is_subproof(proof.path, proof.old_size, newer, true)
+  claim verify_consistency(proof, size => heads.get(size)) is :consistent
+
+  growth.subproof_leads_to_roots(proof.old_size, newer, tree_hash(older), proof.path, true)
+}
+
+// Whatever the path is, a log can only hide a change to its entries by breaking SHA-256.
+pub proof fn hidden_fork_needs_a_collision(
+  proof: ConsistencyProof,
+  heads: Heads,
+  older: [Hash],
+  newer: [Hash],
+) {
+  require are_about(proof, older, newer, heads) and not extends(newer, older)
+  claim if verify_consistency(proof, size => heads.get(size)) is :consistent {
+    path_collides(proof.old_size, newer, tree_hash(older), proof.path)
+      or logs_collide(older, newer[..older.size])
+  }
+
+  growth.old_root_is_true(proof.old_size, newer, tree_hash(older), proof.path, true)
+  growth.one_root_one_log(older, newer[..older.size])
+}
+
+// Nor can anyone who sends a path make an honest log look forked.
+pub proof fn false_fork_needs_a_collision(
+  proof: ConsistencyProof,
+  heads: Heads,
+  older: [Hash],
+  newer: [Hash],
+) {
+  require are_about(proof, older, newer, heads) and extends(newer, older)
+  claim if verify_consistency(proof, size => heads.get(size)) is :fork(_) {
+    path_collides(proof.old_size, newer, tree_hash(older), proof.path)
+  }
+
+  growth.old_root_is_true(proof.old_size, newer, tree_hash(older), proof.path, true)
+}
+
+// Whether the proof is between the sizes of these two logs, and the history has their true roots.
+pub spec fn are_about(proof: ConsistencyProof, older: [Hash], newer: [Hash], heads: Heads) -> Bool {
+  0 < proof.old_size <= proof.new_size
+    and proof.old_size == older.size
+    and proof.new_size == newer.size
+    and heads.get(proof.old_size) is some(old_root)
+    and old_root == tree_hash(older)
+    and heads.get(proof.new_size) is some(new_root)
+    and new_root == tree_hash(newer)
 }
 
 // Whether the proof is for an index in this log, and the history has the log's true root.

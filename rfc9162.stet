@@ -115,3 +115,29 @@ pub spec fn implied_old_root(old_size: u64, size: u64, old_root: [u8], path: [Ha
     node_hash(last, implied_old_root(old_size - left, size - left, old_root, below))
   }
 }
+
+// Whether `path` is SUBPROOF(old_size, D[n], is_old_root), which is what an honest log sends.
+pub spec fn is_subproof(path: [Hash], old_size: u64, leaves: [Hash], is_old_root: Bool) -> Bool {
+  require 0 < old_size <= leaves.size <= u64.max_value()
+  decreases leaves.size
+
+  if old_size == leaves.size {
+    return if is_old_root {
+      path.size == 0
+    } else {
+      path.size == 1 and path[0] == tree_hash(leaves)
+    }
+  }
+
+  if path.size == 0 { return false }
+  left = split(u64(leaves.size))
+  sibling = path[path.size - 1]
+  below = path[..path.size - 1]
+  if old_size <= left {
+    sibling == tree_hash(leaves[left..])
+      and is_subproof(below, old_size, leaves[..left], is_old_root)
+  } else {
+    sibling == tree_hash(leaves[..left])
+      and is_subproof(below, old_size - left, leaves[left..], false)
+  }
+}

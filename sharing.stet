@@ -15,6 +15,8 @@ pub data Entry { tree_size: u64, index: u64 }
 // Returns the largest size whose tree shares each entry. Two trees share an entry just when they
 // have the same answer for its index.
 pub fn largest_sizes(links: [Link], entries: [Entry]) -> List<u64> {
+  claim result.size == entries.size
+
   link_order = places_in_order(links.map(link => (link.old_size, u64(0))))
   entry_order = places_in_order(entries.map(entry => (entry.index, u64(0))))
   var groups = Groups { larger: Map() }, waiting = links.size
