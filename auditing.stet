@@ -5,11 +5,12 @@
 
 import ./batch { Outcome }
 import ./blaming
+import ./chains { Link }
 import ./consistency { ConsistencyProof, ConsistencyVerdict }
 import ./hashing { Hash }
 import ./nodes { Nodes }
 import ./paths { Proof }
-import ./sharing { Entry, Link, largest_sizes }
+import ./sharing { Entry, largest_sizes }
 import ./siblings { WrongSibling }
 import ./verdicts { Verdict, compare_roots, is_verdict_of, shape_fault }
 

@@ -1,11 +1,12 @@
 // Pins an audit's failed proofs to siblings that its accepted proofs contradict, in any tree that
 // shares every entry under the sibling.
 
+import ./chains { Link }
 import ./hashing { Hash }
 import ./levels { Level, has_sibling, height }
 import ./nodes { Nodes }
 import ./paths { Proof }
-import ./sharing { Entry, Link, largest_sizes }
+import ./sharing { Entry, largest_sizes }
 import ./siblings { WrongSibling }
 import ./spans { Span, ancestor_span, sibling_span }
 import ./verdicts { Verdict }
