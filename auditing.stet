@@ -5,7 +5,7 @@
 
 import ./batch { Outcome }
 import ./blaming
-import ./chains { Link }
+import ./chains { Link, is_largest }
 import ./consistency { ConsistencyProof, ConsistencyVerdict }
 import ./hashing { Hash }
 import ./nodes { Nodes }
@@ -28,6 +28,47 @@ AuditOutcome is Shown {
   fn text(self) -> Text {
     outcome = Outcome { verdict: @verdict, wrong_sibling: @wrong_sibling }
     if @largest_size is some(size) { "{outcome}, as far as tree size {size}" } else { "{outcome}" }
+  }
+}
+
+// The sizes of the proofs that are consistent.
+pub spec fn consistent_links(proofs: [ConsistencyProof], verdicts: [ConsistencyVerdict]) -> [Link] {
+  claim every link in result {
+    any at in 0..min(proofs.size, verdicts.size) {
+      verdicts[at] is :consistent
+        and proofs[at].old_size == link.old_size
+        and proofs[at].new_size == link.new_size
+    }
+  }
+
+  decreases proofs.size
+
+  at = proofs.size - 1
+  if at < 0 or at >= verdicts.size { return [] }
+  earlier = consistent_links(proofs[..at], verdicts)
+  ConsistencyProof { old_size, new_size, .. } = proofs[at]
+  if verdicts[at] is :consistent and old_size <= new_size {
+    earlier + [Link { old_size, new_size }]
+  } else {
+    earlier
+  }
+}
+
+// Whether each outcome has the right largest size and the right blame, given the verdicts.
+pub spec fn AuditReport.explains(
+  self,
+  proofs: [Proof],
+  consistency_proofs: [ConsistencyProof],
+) -> Bool {
+  links = consistent_links(consistency_proofs, @consistency)
+  verdicts = @inclusion.map(outcome => outcome.verdict)
+  @inclusion.size == proofs.size and every at, outcome in @inclusion {
+    (outcome.largest_size is not none) == (outcome.verdict is :included)
+      and (if outcome.largest_size is some(size) {
+        is_largest(size, links, proofs[at].tree_size, proofs[at].index)
+      })
+      and blaming.is_fair(outcome.wrong_sibling, at, proofs, verdicts, links)
+      and blaming.is_lowest(outcome.wrong_sibling, at, proofs, verdicts, links)
   }
 }
 
@@ -94,6 +135,7 @@ pub fn check(proofs: [Proof], consistency_proofs: [ConsistencyProof], roots: Roo
   }
 
   claim are_verdicts_of(result.consistency, consistency_proofs, roots)
+  claim result.explains(proofs, consistency_proofs)
 
   consistency = consistency_verdicts(consistency_proofs, roots)
   links = links_of(consistency_proofs, consistency)
@@ -112,6 +154,7 @@ pub fn check(proofs: [Proof], consistency_proofs: [ConsistencyProof], roots: Roo
     largest_size: if verdicts[at] is :included { largest[at] } else { none },
   })
 
+  prove inclusion.map(outcome => outcome.verdict) == verdicts
   AuditReport { inclusion, consistency }
 }
 
@@ -152,10 +195,16 @@ fn consistency_verdicts(proofs: [ConsistencyProof], roots: Roots) -> List<Consis
 }
 
 fn links_of(proofs: [ConsistencyProof], verdicts: [ConsistencyVerdict]) -> List<Link> {
-  require verdicts.size == proofs.size
+  proved require verdicts.size == proofs.size and every at, proof in proofs {
+    if verdicts[at] is :consistent { proof.old_size <= proof.new_size }
+  }
+
+  claim result == consistent_links(proofs, verdicts)
 
   var links = List<Link>()
   for at, proof in proofs {
+    invariant links == consistent_links(proofs[..at], verdicts)
+
     if verdicts[at] is :consistent {
       links.push(Link { old_size: proof.old_size, new_size: proof.new_size })
     }

@@ -1,21 +1,106 @@
 // Pins an audit's failed proofs to siblings that its accepted proofs contradict, in any tree that
 // shares every entry under the sibling.
 
-import ./chains { Link }
+part proofs/blaming
+
+import ./chains { Link, is_largest, share }
 import ./hashing { Hash }
 import ./levels { Level, has_sibling, height }
 import ./nodes { Nodes }
 import ./paths { Proof }
 import ./sharing { Entry, largest_sizes }
 import ./siblings { WrongSibling }
-import ./spans { Span, ancestor_span, sibling_span }
+import ./spans { Span, ancestor_span, has_node, is_ancestor, is_sibling, sibling_span }
 import ./verdicts { Verdict }
+
+// Whether the witness has this hash for the suspect's sibling at a level, in a tree that shares the
+// last entry under it, and so all of them.
+pub spec fn confirms(
+  witness: Proof,
+  suspect: Proof,
+  level: Level,
+  hash: Hash,
+  links: [Link],
+) -> Bool {
+  opaque
+  if not (suspect.is_well_formed() and has_sibling(suspect.index, suspect.tree_size, level)) {
+    return false
+  }
+
+  span = sibling_span(suspect.index, suspect.tree_size, level)
+  has_node(witness, span, hash) and share(links, suspect.tree_size, witness.tree_size, span.last)
+}
+
+// Whether the sibling that's blamed is in a failed proof, and is contradicted by an accepted one.
+pub spec fn is_fair(
+  blamed: WrongSibling?,
+  at: Size,
+  proofs: [Proof],
+  verdicts: [Verdict],
+  links: [Link],
+) -> Bool {
+  opaque
+  wrong = blamed else return true
+  at < proofs.size == verdicts.size
+    and verdicts[at] is :root_mismatch(_)
+    and wrong.confirmed_by < proofs.size
+    and verdicts[wrong.confirmed_by] is :included
+    and confirms(proofs[wrong.confirmed_by], proofs[at], wrong.level, wrong.expected, links)
+    and proofs[at].is_well_formed()
+    and wrong.position == proofs[at].siblings_below(wrong.level)
+    and proofs[at].path.get(wrong.position) is some(given)
+    and given != wrong.expected
+}
+
+// Whether each sibling of a failed proof that an accepted proof has any hash for is blamed, or a
+// lower one is, unless an accepted proof confirms the very hash that it was given.
+pub spec fn is_lowest(
+  blamed: WrongSibling?,
+  at: Size,
+  proofs: [Proof],
+  verdicts: [Verdict],
+  links: [Link],
+) -> Bool {
+  opaque
+  at < proofs.size == verdicts.size and every level in 0..64 {
+    every hash: Hash {
+      if verdicts[at] is :root_mismatch(_)
+          and is_confirmed(proofs[at], level, hash, proofs, verdicts, links) {
+        (blamed is some(wrong) and wrong.level <= level)
+          or (proofs[at].is_well_formed()
+            and proofs[at].path.get(proofs[at].siblings_below(level)) is some(given)
+            and is_confirmed(proofs[at], level, given, proofs, verdicts, links))
+      }
+    }
+  }
+}
+
+pub spec fn is_confirmed(
+  suspect: Proof,
+  level: Level,
+  hash: Hash,
+  proofs: [Proof],
+  verdicts: [Verdict],
+  links: [Link],
+) -> Bool {
+  opaque
+  proofs.size == verdicts.size and any at in 0..proofs.size {
+    verdicts[at] is :included and confirms(proofs[at], suspect, level, hash, links)
+  }
+}
+
+// Whether each proof that was hashed is well formed.
+pub spec fn can_examine(proofs: [Proof], verdicts: [Verdict]) -> Bool {
+  proofs.size == verdicts.size and every at, proof in proofs {
+    if verdicts[at] is :included | :root_mismatch(_) { proof.is_well_formed() }
+  }
+}
 
 // The hash that the proof `at` has for a node.
 data Sighting { at: Size, level: Level, span: Span, hash: Hash }
 
-// A node's span, and the largest tree that shares its last entry, and so all of them. One sighting
-// can confirm another just when they have the same place.
+// A node's span, and the largest tree that shares its last entry. One sighting can confirm another
+// just when they have the same place.
 data Place { span: Span, largest_size: u64 }
 
 // Returns the lowest contradicted sibling of each root mismatch. `nodes` is what the verdicts were
@@ -26,37 +111,59 @@ pub fn wrong_siblings(
   links: [Link],
   edit nodes: Nodes,
 ) -> List<WrongSibling?> {
+  proved require can_examine(proofs, verdicts)
   claim result.size == proofs.size
+  claim every at, blamed in result { is_fair(blamed, at, proofs, verdicts, links) }
+  claim every at, blamed in result { is_lowest(blamed, at, proofs, verdicts, links) }
+
+  suspects = failed_siblings(proofs, verdicts)
+  wanted = Set.of(suspects.map(suspect => suspect.span))
+  witnesses = if wanted.is_empty() {
+    []
+  } else {
+    accepted_nodes(proofs, verdicts, wanted, edit nodes)
+  }
+
+  prove are_witnesses(witnesses, proofs, verdicts, wanted)
+  prove every suspect in suspects { wanted.has(suspect.span) }
+  matches = match_up(suspects, witnesses, proofs, links)
 
   var blamed = List<WrongSibling?>.filled(proofs.size, none)
-  suspects = failed_siblings(proofs, verdicts)
-  if suspects.is_empty() { return blamed }
+  for number, suspect in suspects {
+    invariant blamed.size == proofs.size
+    invariant every at, wrong in blamed { is_fair(wrong, at, proofs, verdicts, links) }
+    invariant every k in 0..number { suspects[k].is_settled(matches[k], witnesses, blamed) }
 
-  witnesses = accepted_nodes(proofs, verdicts, Set.of(suspects.map(each => each.span)), edit nodes)
-  var confirmed = Map<Place, Size>()
-  for number, place in places_of(witnesses, proofs, links) { confirmed[place] = number }
-
-  for number, place in places_of(suspects, proofs, links) {
-    witness = witnesses[confirmed.get(place) else continue]
-    Sighting { at, level, hash, .. } = suspects[number]
-    if hash != witness.hash and blamed[at] is none {
+    witness = witnesses[matches[number] else continue]
+    Sighting { at, level, hash, .. } = suspect
+    if hash != witness.hash and level < (blamed[at]?.level else 64) {
       Proof { index, tree_size, path, .. } = proofs[at]
+      proof levels.siblings_add_up(index, tree_size, level)
       position = path.size - levels.siblings_from(index, tree_size, level)
-      blamed[at] = WrongSibling {
-        position,
-        level,
-        expected: witness.hash,
-        confirmed_by: witness.at,
-      }
+      wrong = WrongSibling { position, level, expected: witness.hash, confirmed_by: witness.at }
+      proof blame_is_fair(wrong, suspect, witness, proofs, verdicts, links)
+      blamed[at] = wrong
     }
+  }
+
+  prove every at, wrong in blamed { is_lowest(wrong, at, proofs, verdicts, links) } by {
+    blame_is_lowest(at, blamed, suspects, witnesses, matches, wanted, proofs, verdicts, links)
   }
 
   blamed
 }
 
 fn failed_siblings(proofs: [Proof], verdicts: [Verdict]) -> List<Sighting> {
+  proved require can_examine(proofs, verdicts)
+  claim are_suspects(result, proofs, verdicts)
+
   var found = List<Sighting>()
   for at, proof in proofs {
+    invariant every each in found { each.is_suspect(proofs, verdicts) }
+    invariant every each: Sighting {
+      if each.at < at and each.is_suspect(proofs, verdicts) { found.has(each) }
+    }
+
     if verdicts[at] is :root_mismatch(_) { found.append(siblings_of(proof, at)) }
   }
 
@@ -69,8 +176,18 @@ fn accepted_nodes(
   wanted: Set<Span>,
   edit nodes: Nodes,
 ) -> List<Sighting> {
+  proved require can_examine(proofs, verdicts)
+  claim are_witnesses(result, proofs, verdicts, wanted)
+
   var found = List<Sighting>()
   for at, proof in proofs {
+    invariant every each in found { each.is_witness(proofs, verdicts) }
+    invariant every each: Sighting {
+      if each.at < at and each.is_witness(proofs, verdicts) and wanted.has(each.span) {
+        found.has(each)
+      }
+    }
+
     if verdicts[at] is :included {
       all = siblings_of(proof, at) + ancestors_of(proof, at, edit nodes)
       found.append(all.filter(each => wanted.has(each.span)))
@@ -80,14 +197,32 @@ fn accepted_nodes(
   found
 }
 
-// These are in the path's order, from the lowest up.
 fn siblings_of(proof: Proof, at: Size) -> List<Sighting> {
+  proved require proof.is_well_formed()
+  claim every each in result { each.at == at and each.is_sibling_in(proof) }
+  claim every each: Sighting {
+    if each.at == at and each.is_sibling_in(proof) { result.has(each) }
+  }
+
   var found = List<Sighting>()
   for level in 0..height(proof.tree_size) {
+    invariant found.size == proof.siblings_below(level)
+    invariant every each in found { each.at == at and each.is_sibling_in(proof) }
+    invariant every each: Sighting {
+      if each.at == at and each.level < level and each.is_sibling_in(proof) { found.has(each) }
+    }
+
+    proof proof.climbing_step(level)
     if has_sibling(proof.index, proof.tree_size, level) {
       span = sibling_span(proof.index, proof.tree_size, level)
       found.push(Sighting { at, level, span, hash: proof.path[found.size] })
     }
+  }
+
+  prove every level in height(proof.tree_size)..64 {
+    not has_sibling(proof.index, proof.tree_size, level)
+  } by {
+    levels.no_sibling_above_root(proof.index, proof.tree_size, level)
   }
 
   found
@@ -95,16 +230,66 @@ fn siblings_of(proof: Proof, at: Size) -> List<Sighting> {
 
 // A root at level 64 is left out, since no tree is large enough to have it as a sibling.
 fn ancestors_of(proof: Proof, at: Size, edit nodes: Nodes) -> List<Sighting> {
+  proved require proof.is_well_formed()
+  claim every each in result { each.at == at and each.is_ancestor_in(proof) }
+  claim every each: Sighting {
+    if each.at == at and each.is_ancestor_in(proof) { result.has(each) }
+  }
+
   hashes = nodes.ancestors(proof)
-  List.filled_by(min(hashes.size, 64), level => Sighting {
+  found = List.filled_by(min(hashes.size, 64), level => Sighting {
     at,
     level,
     span: ancestor_span(proof.index, proof.tree_size, level),
     hash: hashes[level],
   })
+
+  prove every each: Sighting {
+    if each.at == at and each.is_ancestor_in(proof) {
+      each.level < found.size and found[each.level] == each
+    }
+  }
+
+  found
+}
+
+// Returns the number of a witness that can confirm each suspect, where there is one.
+fn match_up(
+  suspects: [Sighting],
+  witnesses: [Sighting],
+  proofs: [Proof],
+  links: [Link],
+) -> List<Size?> {
+  proved require every suspect in suspects { suspect.is_within(proofs) }
+  proved require every witness in witnesses { witness.is_within(proofs) }
+  claim are_matches(result, suspects, witnesses, proofs, links)
+
+  known = places_of(witnesses, proofs, links)
+  var numbers = Map<Place, Size>()
+  for number, place in known {
+    invariant every key, value in numbers { value < number and known[value] == key }
+    invariant every k in 0..number { numbers.has(known[k]) }
+
+    numbers[place] = number
+  }
+
+  asked = places_of(suspects, proofs, links)
+  prove every k in 0..asked.size {
+    every n in 0..known.size {
+      (asked[k] == known[n]) == witnesses[n].can_confirm(suspects[k], proofs, links)
+    }
+  } by {
+    same_place(suspects[k], asked[k], witnesses[n], known[n], proofs, links)
+  }
+
+  asked.map(place => numbers.get(place))
 }
 
 fn places_of(sightings: [Sighting], proofs: [Proof], links: [Link]) -> List<Place> {
+  proved require every each in sightings { each.is_within(proofs) }
+  claim result.size == sightings.size
+  claim every k, each in sightings { each.has_place(result[k], proofs, links) }
+
   entries =
     sightings.map(each => Entry { tree_size: proofs[each.at].tree_size, index: each.span.last })
   largest = largest_sizes(links, entries)

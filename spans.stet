@@ -1,13 +1,16 @@
 // Names a node by the entries that it covers. That's the same in every tree that has the node,
 // while its level may not be.
 
-import ./levels { Level, has_sibling }
+import ./hashing { Hash }
+import ./levels { Level, has_sibling, height }
+import ./paths { Proof }
 
 pub data Span { first: u64, last: u64 }
 
 // The span of a leaf's ancestor at a level.
 pub fn ancestor_span(index: u64, tree_size: u64, level: Level) -> Span {
   require tree_size > 0
+  claim result.last < tree_size
 
   low_bits = (u64(1) << level) - 1
   Span { first: index & ~low_bits, last: min(index | low_bits, tree_size - 1) }
@@ -16,6 +19,28 @@ pub fn ancestor_span(index: u64, tree_size: u64, level: Level) -> Span {
 // The span of that ancestor's sibling, if it has one.
 pub fn sibling_span(index: u64, tree_size: u64, level: Level) -> Span {
   require tree_size > 0
+  claim result.last < tree_size
 
   ancestor_span(index ^ (u64(1) << level), tree_size, level)
+}
+
+// Whether the proof has this hash for the node over a span, as a sibling or by climbing through it.
+pub spec fn has_node(proof: Proof, span: Span, hash: Hash) -> Bool {
+  any level in 0..64 {
+    is_sibling(proof, level, span, hash) or is_ancestor(proof, level, span, hash)
+  }
+}
+
+pub spec fn is_sibling(proof: Proof, level: Level, span: Span, hash: Hash) -> Bool {
+  proof.is_well_formed()
+    and has_sibling(proof.index, proof.tree_size, level)
+    and span == sibling_span(proof.index, proof.tree_size, level)
+    and proof.path.get(proof.siblings_below(level)) == hash
+}
+
+pub spec fn is_ancestor(proof: Proof, level: Level, span: Span, hash: Hash) -> Bool {
+  proof.is_well_formed()
+    and level <= height(proof.tree_size)
+    and span == ancestor_span(proof.index, proof.tree_size, level)
+    and hash == proof.ancestor(level)
 }

@@ -14,7 +14,7 @@ cat > caller/main.stet <<END
 must not panic
 must terminate
 
-import inclusion { Hash, Proof, verify, verify_batch }
+import inclusion { ConsistencyProof, Hash, Proof, audit, verify, verify_batch, verify_consistency }
 
 port Heads {
   root(tree_size: u64) readonly -> Hash?
@@ -35,6 +35,12 @@ fn main() -> u8 {
   _ = verify_batch(proofs, size => heads.get(size))
   _ = with Heads = Stored { roots: heads } { verify_batch(proofs, Heads.root) }
   _ = verify_batch(proofs, size => if size == 1 { fail Down {} } else { none }) catch _ { return 1 }
+
+  links = [ConsistencyProof { old_size: 1, new_size: 1, path: [] }]
+  _ = verify_consistency(links[0], size => heads.get(size))
+  _ = audit(proofs, links, size => heads.get(size))
+  _ = with Heads = Stored { roots: heads } { audit(proofs, links, Heads.root) }
+  _ = audit(proofs, links, size => if size == 1 { fail Down {} } else { none }) catch _ { return 1 }
   0
 }
 END
