@@ -1,13 +1,22 @@
 // Laws that relate a batch or an audit to single proofs, and to the log itself. This file is only
 // here for its proofs.
 
+part proofs/proved
+
+import ./auditing { consistent_links }
+import ./blaming { confirms }
+import ./chains { Chain, Link, are_linked, is_largest, share }
 import ./collisions { collide }
 import ./growth { extends, logs_collide, path_collides }
 import ./hashing { std_follows_fips }
 import ./inclusion {
-  ConsistencyProof, Hash, Outcome, Proof, audit, verify, verify_batch, verify_consistency,
+  AuditReport, ConsistencyProof, ConsistencyVerdict, Hash, Outcome, Proof, audit, verify,
+  verify_batch, verify_consistency,
 }
+import ./levels { Level, has_sibling, index_within, is_right_child, size_within }
 import ./rfc9162 { audit_path_length, implied_root, is_audit_path, is_subproof, split, tree_hash }
+import ./spans { Span, ancestor_span, has_node, is_ancestor, is_sibling, sibling_span }
+import ./verdicts { is_verdict_of }
 
 // In these laws, the history can be any table of roots, and the other proofs anything at all.
 pub type Heads = Map<u64, Hash>
@@ -130,6 +139,114 @@ pub proof fn false_fork_needs_a_collision(
   growth.old_root_is_true(proof.old_size, newer, tree_hash(older), proof.path, true)
 }
 
+// The leaves behind each stored root. They needn't have anything in common, so the log may have
+// forked in any way.
+pub type Logs = Map<u64, List<Hash>>
+
+// A sibling that's blamed is wrong for its own tree, and the hash that's expected is the right one.
+pub proof fn right_sibling_is_never_blamed(
+  proofs: [Proof],
+  links: [ConsistencyProof],
+  at: Size,
+  right_path: List<Hash>,
+  heads: Heads,
+  logs: Logs,
+) {
+  require are_roots_of(heads, logs) and not audit_collides(proofs, links, logs)
+  require at < proofs.size and is_right_path(right_path, proofs[at], logs)
+  claim if audit(proofs, links, size => heads.get(size)).inclusion[at].wrong_sibling
+      is some(wrong) {
+    right_path.get(wrong.position) == wrong.expected
+      and proofs[at].path.get(wrong.position) != wrong.expected
+  }
+
+  report = audit(proofs, links, size => heads.get(size))
+  if report.inclusion[at].wrong_sibling is some(wrong) {
+    joined = consistent_links(links, report.consistency)
+    unfold blaming.is_fair(
+      wrong,
+      at,
+      proofs,
+      report.inclusion.map(outcome => outcome.verdict),
+      joined,
+    )
+    witness = proofs[wrong.confirmed_by]
+    consistent_logs_only_grew(proofs, links, report.consistency, heads, logs)
+    accepted_proof_is_honest(witness, heads, logs)
+    confirmed_hash_is_right(
+      witness,
+      proofs[at],
+      right_path,
+      wrong.level,
+      wrong.expected,
+      joined,
+      logs,
+    )
+  }
+}
+
+// An entry is only said to have reached a head whose log has it, at the same index.
+pub proof fn largest_tree_has_the_entry(
+  proofs: [Proof],
+  links: [ConsistencyProof],
+  at: Size,
+  heads: Heads,
+  logs: Logs,
+) {
+  require are_roots_of(heads, logs) and not audit_collides(proofs, links, logs)
+  require at < proofs.size
+  claim if audit(proofs, links, size => heads.get(size)).inclusion[at].largest_size is some(size) {
+    logs.get(size) is some(leaves)
+      and proofs[at].index < leaves.size
+      and leaves[proofs[at].index] == proofs[at].leaf_hash
+  }
+
+  report = audit(proofs, links, size => heads.get(size))
+  if report.inclusion[at].largest_size is some(size) {
+    joined = consistent_links(links, report.consistency)
+    unfold is_largest(size, joined, proofs[at].tree_size, proofs[at].index)
+    consistent_logs_only_grew(proofs, links, report.consistency, heads, logs)
+    accepted_proof_is_honest(proofs[at], heads, logs)
+    sharers_agree(logs, joined, proofs[at].tree_size, size, proofs[at].index)
+  }
+}
+
+pub spec fn are_roots_of(heads: Heads, logs: Logs) -> Bool {
+  every size, root in heads {
+    size == 0
+      or (logs.get(size) is some(leaves) and leaves.size == size and root == tree_hash(leaves))
+  }
+}
+
+// Whether this is the path that the log of the proof's own size would send for its index.
+pub spec fn is_right_path(path: [Hash], proof: Proof, logs: Logs) -> Bool {
+  logs.get(proof.tree_size) is some(leaves)
+    and proof.index < proof.tree_size == leaves.size
+    and is_audit_path(path, proof.index, leaves)
+}
+
+// Whether one of an audit's proofs shows a collision with the logs that it's about.
+pub spec fn audit_collides(proofs: [Proof], links: [ConsistencyProof], logs: Logs) -> Bool {
+  (any proof in proofs { proof_collides(proof, logs) })
+    or any link in links { link_collides(link, logs) }
+}
+
+spec fn proof_collides(proof: Proof, logs: Logs) -> Bool {
+  logs.get(proof.tree_size) is some(leaves)
+    and proof.index < proof.tree_size == leaves.size
+    and has_collision(proof.index, leaves, proof.leaf_hash, proof.path)
+}
+
+spec fn link_collides(link: ConsistencyProof, logs: Logs) -> Bool {
+  0 < link.old_size <= link.new_size
+    and logs.get(link.old_size) is some(older)
+    and logs.get(link.new_size) is some(newer)
+    and older.size == link.old_size
+    and newer.size == link.new_size
+    and (path_collides(link.old_size, newer, tree_hash(older), link.path)
+      or logs_collide(older, newer[..older.size]))
+}
+
 // Whether the proof is between the sizes of these two logs, and the history has their true roots.
 pub spec fn are_about(proof: ConsistencyProof, older: [Hash], newer: [Hash], heads: Heads) -> Bool {
   0 < proof.old_size <= proof.new_size
@@ -186,11 +303,13 @@ proof fn audit_path_leads_to_root(index: u64, leaves: [Hash], path: [Hash]) {
   }
 }
 
+// Only the log's own leaf and path lead to its root without a collision.
 proof fn other_leaf_collides(index: u64, leaves: [Hash], leaf: Hash, path: [Hash]) {
-  require index < leaves.size <= u64.max_value() and leaf != leaves[index]
+  require index < leaves.size <= u64.max_value()
   claim if path.size == audit_path_length(index, u64(leaves.size))
       and implied_root(index, u64(leaves.size), leaf, path) == tree_hash(leaves) {
-    has_collision(index, leaves, leaf, path)
+    (leaf == leaves[index] and is_audit_path(path, index, leaves))
+      or has_collision(index, leaves, leaf, path)
   }
 
   decreases leaves.size

@@ -2,7 +2,7 @@
 // while its level may not be.
 
 import ./hashing { Hash }
-import ./levels { Level, has_sibling, height }
+import ./levels { Level, has_sibling, height, index_within, is_right_child, size_within }
 import ./paths { Proof }
 
 pub data Span { first: u64, last: u64 }
@@ -43,4 +43,34 @@ pub spec fn is_ancestor(proof: Proof, level: Level, span: Span, hash: Hash) -> B
     and level <= height(proof.tree_size)
     and span == ancestor_span(proof.index, proof.tree_size, level)
     and hash == proof.ancestor(level)
+}
+
+pub proof fn is_within(index: u64, tree_size: u64, level: Int) {
+  require index < tree_size, 0 <= level <= 64
+  claim index_within(index, level) <= index
+  claim index_within(index, level) < size_within(index, tree_size, level)
+  claim index - index_within(index, level) + size_within(index, tree_size, level) <= tree_size
+}
+
+pub proof fn ancestor_is_the_subtree(index: u64, tree_size: u64, level: Level) {
+  require index < tree_size
+
+  spec span = ancestor_span(index, tree_size, level)
+  claim span.first == index - index_within(index, level) by bits
+  claim span.last + 1 == span.first + size_within(index, tree_size, level) by bits
+}
+
+// A sibling covers what's left of the parent.
+pub proof fn sibling_is_the_rest(index: u64, tree_size: u64, level: Level) {
+  require index < tree_size and has_sibling(index, tree_size, level)
+
+  spec span = sibling_span(index, tree_size, level)
+  spec start = index - index_within(index, level)
+  spec parent_start = index - index_within(index, level + 1)
+  claim if is_right_child(index, level) {
+    span.first == parent_start and span.last + 1 == start
+  } else {
+    span.first == start + size_within(index, tree_size, level)
+      and span.last + 1 == parent_start + size_within(index, tree_size, level + 1)
+  } by bits
 }
