@@ -154,7 +154,6 @@ pub fn check(proofs: [Proof], consistency_proofs: [ConsistencyProof], roots: Roo
     largest_size: if verdicts[at] is :included { largest[at] } else { none },
   })
 
-  prove inclusion.map(outcome => outcome.verdict) == verdicts
   AuditReport { inclusion, consistency }
 }
 
@@ -203,8 +202,6 @@ fn links_of(proofs: [ConsistencyProof], verdicts: [ConsistencyVerdict]) -> List<
 
   var links = List<Link>()
   for at, proof in proofs {
-    invariant links == consistent_links(proofs[..at], verdicts)
-
     if verdicts[at] is :consistent {
       links.push(Link { old_size: proof.old_size, new_size: proof.new_size })
     }

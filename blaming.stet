@@ -159,7 +159,6 @@ fn failed_siblings(proofs: [Proof], verdicts: [Verdict]) -> List<Sighting> {
 
   var found = List<Sighting>()
   for at, proof in proofs {
-    invariant every each in found { each.is_suspect(proofs, verdicts) }
     invariant every each: Sighting {
       if each.at < at and each.is_suspect(proofs, verdicts) { found.has(each) }
     }
@@ -207,7 +206,6 @@ fn siblings_of(proof: Proof, at: Size) -> List<Sighting> {
   var found = List<Sighting>()
   for level in 0..height(proof.tree_size) {
     invariant found.size == proof.siblings_below(level)
-    invariant every each in found { each.at == at and each.is_sibling_in(proof) }
     invariant every each: Sighting {
       if each.at == at and each.level < level and each.is_sibling_in(proof) { found.has(each) }
     }
@@ -243,12 +241,6 @@ fn ancestors_of(proof: Proof, at: Size, edit nodes: Nodes) -> List<Sighting> {
     span: ancestor_span(proof.index, proof.tree_size, level),
     hash: hashes[level],
   })
-
-  prove every each: Sighting {
-    if each.at == at and each.is_ancestor_in(proof) {
-      each.level < found.size and found[each.level] == each
-    }
-  }
 
   found
 }

@@ -97,11 +97,13 @@ pub proof fn same_largest_when_shared(
   require is_largest(a_largest, links, a, index) and is_largest(b_largest, links, b, index)
   claim (a_largest == b_largest) == share(links, a, b, index)
 
+  // The two trees are joined through their one largest size.
   if a_largest == b_largest {
     shares_back(links, b, b_largest, index)
     shares_on(links, a, a_largest, b, index)
   }
 
+  // Each reaches the other's largest size, so neither of those is larger.
   if share(links, a, b, index) {
     shares_back(links, a, b, index)
     shares_on(links, a, b, b_largest, index)

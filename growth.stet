@@ -79,8 +79,8 @@ pub proof fn old_root_is_true(
     left = split(size)
     if old_size <= left {
       old_root_is_true(old_size, leaves[..left], old_root, path[..path.size - 1], is_old_root)
-      prove leaves[..left][..old_size] == leaves[..old_size]
     } else {
+      // The sibling is the old tree's left subtree too.
       old_tree_splits_alike(old_size, leaves)
       old_root_is_true(old_size - left, leaves[left..], old_root, path[..path.size - 1], false)
     }
@@ -117,6 +117,7 @@ pub proof fn subproof_leads_to_roots(
         is_old_root,
       )
     } else {
+      // The sibling is the old tree's left subtree too.
       old_tree_splits_alike(old_size, leaves)
       subproof_leads_to_roots(
         old_size - left,

@@ -163,13 +163,6 @@ pub proof fn right_sibling_is_never_blamed(
   report = audit(proofs, links, size => heads.get(size))
   if report.inclusion[at].wrong_sibling is some(wrong) {
     joined = consistent_links(links, report.consistency)
-    unfold blaming.is_fair(
-      wrong,
-      at,
-      proofs,
-      report.inclusion.map(outcome => outcome.verdict),
-      joined,
-    )
     witness = proofs[wrong.confirmed_by]
     consistent_logs_only_grew(proofs, links, report.consistency, heads, logs)
     accepted_proof_is_honest(witness, heads, logs)
@@ -204,7 +197,6 @@ pub proof fn largest_tree_has_the_entry(
   report = audit(proofs, links, size => heads.get(size))
   if report.inclusion[at].largest_size is some(size) {
     joined = consistent_links(links, report.consistency)
-    unfold is_largest(size, joined, proofs[at].tree_size, proofs[at].index)
     consistent_logs_only_grew(proofs, links, report.consistency, heads, logs)
     accepted_proof_is_honest(proofs[at], heads, logs)
     sharers_agree(logs, joined, proofs[at].tree_size, size, proofs[at].index)

@@ -115,8 +115,6 @@ proof fn witness_confirms(
   require witness.can_confirm(suspect, proofs, links)
   claim confirms(proofs[witness.at], proofs[suspect.at], suspect.level, witness.hash, links)
   claim is_confirmed(proofs[suspect.at], suspect.level, witness.hash, proofs, verdicts, links)
-
-  prove has_node(proofs[witness.at], witness.span, witness.hash)
 }
 
 proof fn blame_is_fair(
@@ -134,8 +132,6 @@ proof fn blame_is_fair(
     and wrong.confirmed_by == witness.at
   require wrong.position == proofs[suspect.at].siblings_below(suspect.level)
   claim is_fair(wrong, suspect.at, proofs, verdicts, links)
-
-  witness_confirms(suspect, witness, proofs, verdicts, links)
 }
 
 proof fn blame_is_lowest(
@@ -172,7 +168,6 @@ proof fn blame_is_lowest(
     }
   } by {
     suspect = confirmed_sibling(at, level, hash, proofs, verdicts, links)
-    prove suspects.has(suspect) and wanted.has(suspect.span)
     prove any witness in witnesses { witness.can_confirm(suspect, proofs, links) }
     if suspects.find(suspect) is some(k) and matches[k] is some(number) {
       witness_confirms(suspect, witnesses[number], proofs, verdicts, links)

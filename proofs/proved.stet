@@ -34,7 +34,6 @@ proof fn consistent_logs_only_grew(
         and extends(newer, older)
     }
   } by {
-    prove not link_collides(link, logs)
     consistent_log_grew(link, heads, logs)
   }
 }
@@ -46,8 +45,6 @@ proof fn consistent_log_grew(link: ConsistencyProof, heads: Heads, logs: Logs) {
     and logs.get(link.new_size) is some(newer)
     and older.size == link.old_size
     and extends(newer, older)
-
-  prove heads.has(link.old_size) and heads.has(link.new_size)
 
   (older, newer) = (logs[link.old_size], logs[link.new_size])
   growth.old_root_is_true(link.old_size, newer, tree_hash(older), link.path, true)
@@ -81,15 +78,7 @@ proof fn chain_agrees(logs: Logs, links: [Link], chain: Chain, a: u64, b: u64, i
   claim agree(logs, a, chain.sizes[k], index)
   decreases k
 
-  if k > 0 {
-    chain_agrees(logs, links, chain, a, b, index, k - 1)
-    linked_logs_agree(logs, links, chain.sizes[k - 1], chain.sizes[k], index)
-  }
-}
-
-proof fn linked_logs_agree(logs: Logs, links: [Link], a: u64, b: u64, index: u64) {
-  require only_grew(logs, links) and are_linked(links, a, b) and index < a and index < b
-  claim agree(logs, a, b, index)
+  if k > 0 { chain_agrees(logs, links, chain, a, b, index, k - 1) }
 }
 
 // Whether this is the very proof that the log would send.
@@ -104,8 +93,6 @@ proof fn accepted_proof_is_honest(proof: Proof, heads: Heads, logs: Logs) {
   require are_roots_of(heads, logs) and not proof_collides(proof, logs)
   require is_verdict_of(:included, proof, heads.get(proof.tree_size))
   claim logs.get(proof.tree_size) is some(leaves) and is_honest(proof, leaves)
-
-  prove heads.has(proof.tree_size)
 
   other_leaf_collides(proof.index, logs[proof.tree_size], proof.leaf_hash, proof.path)
 }
@@ -137,9 +124,6 @@ proof fn is_honest_below(proof: Proof, leaves: [Hash], level: Int) {
   if level < 64 {
     is_honest_below(proof, leaves, level + 1)
     one_level_down(proof, leaves, level)
-  } else {
-    prove leaves_under(leaves, proof.index, level) == leaves
-    prove proof.path[..proof.siblings_below(level)] == proof.path
   }
 }
 
@@ -197,8 +181,6 @@ proof fn children_of(leaves: [Hash], index: u64, level: Level) {
   }
 
   levels.one_level_up(index, size, level)
-  spans.is_within(index, size, level)
-  spans.is_within(index, size, level + 1)
   if has_sibling(index, size, level) { spans.sibling_is_the_rest(index, size, level) }
 }
 
@@ -259,7 +241,6 @@ proof fn confirmed_hash_is_right(
   span = sibling_span(suspect.index, suspect.tree_size, level)
   honest_node_is_true(witness, other, span, hash)
   sharers_agree(logs, links, suspect.tree_size, witness.tree_size, span.last)
-  prove own[span.first..span.last + 1] == other[span.first..span.last + 1]
 
   audit_path_leads_to_root(suspect.index, own, right_path)
   honest = Proof { ..suspect, leaf_hash: own[suspect.index], path: right_path }

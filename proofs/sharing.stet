@@ -95,7 +95,6 @@ proof fn Groups.one_more_link(self, before: Groups, links: [Link], sorted: [Link
   claim @are_joined_by(links, sorted, waiting)
 
   link = sorted[waiting]
-  unfold before.are_joined_by(links, sorted, waiting + 1)
   prove every size: u64 {
     every index: u64 {
       if index < size and index < link.old_size { share(links, size, top(@larger, size), index) }
@@ -104,7 +103,6 @@ proof fn Groups.one_more_link(self, before: Groups, links: [Link], sorted: [Link
     a = top(before.larger, link.old_size)
     b = top(before.larger, link.new_size)
     tops_share(links, link, a, b, index)
-    prove share(links, size, top(before.larger, size), index)
     if top(before.larger, size) == min(a, b) {
       chains.shares_on(links, size, min(a, b), max(a, b), index)
     }
@@ -119,8 +117,6 @@ proof fn tops_share(links: [Link], link: Link, a: u64, b: u64, index: u64) {
   chains.link_shares(links, link, index)
   chains.shares_on(links, link.old_size, link.new_size, b, index)
   chains.shares_back(links, link.old_size, a, index)
-  chains.shares_on(links, a, link.old_size, b, index)
-  chains.shares_back(links, a, b, index)
 }
 
 // Once just the links above an entry's index have been joined, no chain leaves its tree's group.
@@ -133,10 +129,6 @@ proof fn Groups.top_is_largest(self, entry: Entry, links: [Link], sorted: [Link]
   claim entry.has_largest(top(@larger, entry.tree_size), links)
 
   Entry { tree_size, index } = entry
-  unfold @are_joined_by(links, sorted, waiting)
-  prove every link in links {
-    link.old_size <= index or top(@larger, link.old_size) == top(@larger, link.new_size)
-  }
 
   prove every other: u64 {
     every chain: Chain {
@@ -144,10 +136,6 @@ proof fn Groups.top_is_largest(self, entry: Entry, links: [Link], sorted: [Link]
     }
   } by {
     chain_stays_in_group(@larger, chain, links, tree_size, other, index, chain.sizes.size - 1)
-  }
-
-  prove every other: u64 {
-    if share(links, tree_size, other, index) { other <= top(@larger, tree_size) }
   }
 }
 
@@ -170,6 +158,5 @@ proof fn chain_stays_in_group(
 
   if k > 0 {
     chain_stays_in_group(larger, chain, links, a, b, index, k - 1)
-    unfold are_linked(links, chain.sizes[k - 1], chain.sizes[k])
   }
 }
