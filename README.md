@@ -2,7 +2,11 @@
 
 Verifies thousands of Merkle inclusion proofs at once, for auditors of append-only logs. Each proof
 gets its own verdict, and an interior node that several proofs share is hashed once. The tree is the
-SHA-256 one of RFC 6962 and RFC 9162, as in Certificate Transparency.
+SHA-256 one of RFC 6962 and RFC 9162, as in Certificate Transparency. An audit takes consistency
+proofs too, and checks that the tree heads belong to one log.
+
+**Warning:** this hashes with the standard library's SHA-256, which `stet doc sha256` marks
+"Experimental, not for production: no cryptographer has read this."
 
 Add it to a program with `stet add DIR audit/inclusion`, where DIR is this folder.
 
@@ -35,6 +39,7 @@ more ways to fail, and `stet build demo/main.stet -o tmp/demo && tmp/demo` build
 |-|-|
 | `verify_batch(proofs, root_of)` | An `Outcome` for each proof, in order. It has a `verdict`, and may have a `wrong_sibling`. |
 | `verify(proof, root_of)` | The `Verdict` on one proof. |
+| `audit(proofs, consistency_proofs, root_of)` | An `AuditReport`, with an `AuditOutcome` for each proof in `inclusion`, and a verdict for each in `consistency`, in order. |
 | `verify_consistency(proof, root_of)` | The `ConsistencyVerdict` on one consistency proof. |
 | `path_length(index, tree_size)` | How many siblings that proof must have, or none if the tree has no such leaf. |
 | `consistency_path_length(old_size, new_size)` | How many hashes that consistency proof must have, or none if the sizes are invalid. |
@@ -42,10 +47,10 @@ more ways to fail, and `stet build demo/main.stet -o tmp/demo && tmp/demo` build
 
 Indexes count from 0, and a path runs from the leaf upward.
 
-`root_of` returns the root that you trust for a tree size, or none. A batch asks once for each size.
-It may read files or a port's `readonly` operations, but the compiler refuses a lookup that changes
-them or edits a variable. If it fails, the call fails with the same error, so return none for a size
-that you've never seen.
+`root_of` returns the root that you trust for a tree size, or none. A batch or an audit asks once for
+each size. It may read files or a port's `readonly` operations, but the compiler refuses a lookup
+that changes them or edits a variable. If it fails, the call fails with the same error, so return
+none for a size that you've never seen.
 
 | Verdict, in the order they're tried | Meaning |
 |-|-|
@@ -76,10 +81,56 @@ A `ConsistencyProof` has an `old_size`, a `new_size` and a `path`, as in RFC 916
 **When the old size is a power of two,** the path starts from your old root, so a fork shows only as
 a root mismatch.
 
+An audit checks both kinds of proof together:
+
+```stet
+import audit/inclusion { ConsistencyProof, Hash, Proof, audit, hash_children, hash_leaf }
+
+fn main() {
+  a = hash_leaf("a.example")
+  b = hash_leaf("b.example")
+  c = hash_leaf("c.example")
+
+  var heads = Map<u64, Hash>()
+  heads[2] = hash_children(a, b)
+  heads[3] = hash_children(hash_children(a, b), c)
+
+  proofs = [
+    Proof { index: 0, tree_size: 2, leaf_hash: a, path: [b] },
+    Proof { index: 1, tree_size: 3, leaf_hash: b, path: [hash_leaf("forged"), c] },
+  ]
+
+  growth = [ConsistencyProof { old_size: 2, new_size: 3, path: [c] }]
+  report = audit(proofs, growth, tree_size => heads.get(tree_size))
+  for at, verdict in report.consistency { Console.print("consistency proof {at}: {verdict}") }
+  for at, outcome in report.inclusion { Console.print("proof {at}: {outcome}") }
+}
+```
+
+That prints:
+
+```text
+consistency proof 0: consistent
+proof 0: included, as far as tree size 3
+proof 1: sibling 0 disagrees with a node that proof 0 confirmed
+```
+
+Two trees *share* an entry when their sizes are equal or are joined by a chain of the audit's
+consistent proofs, each followed in either direction, and every size on the chain is above the
+entry's index. An `AuditOutcome` has a `verdict`, and may have:
+
+- A `largest_size`, if it's `:included`. That's the largest size whose tree shares its entry, so
+  compare it with your newest head's.
+- A `wrong_sibling`, as in a batch. But here an accepted proof also confirms a node for another
+  tree, if the two trees share every entry under it. Nodes are the same when they cover the same
+  entries, and the `position` and `level` are those in the failed proof's own tree.
+
+Consistency proofs confirm no nodes themselves, and have no siblings blamed.
+
 ## What's proved
-These hold for every batch, and every index and tree size that fits in 64 bits. They're stated
-against the RFC's recursive definitions (rfc9162.stet), and the standard library's SHA-256. The
-claims are in inclusion.stet and proved.stet.
+These hold for every batch and audit, and every index and tree size that fits in 64 bits. They're
+stated against the RFC's recursive definitions (rfc9162.stet), and the standard library's SHA-256.
+The claims are in inclusion.stet and proved.stet.
 
 - The expected path length is exactly the RFC's. A proof of any other length, or with its index out
   of range, gets that verdict, alone or in a batch, and its path is never hashed.
@@ -89,11 +140,26 @@ claims are in inclusion.stet and proved.stet.
   if the path holds a SHA-256 collision.
 - `hash_leaf` and `hash_children` are the RFC's two hashes, so no byte of an entry is left out.
 - The batch's own vector hash (lanes.stet) is SHA-256, as fips180.stet writes it out.
+- A consistency path's expected length is exactly the RFC's, and `verify_consistency` gives the
+  verdict in its table. It accepts an honest proof, if you have the log's true roots.
+- Without a SHA-256 collision, no path makes two logs' roots consistent when the newer log doesn't
+  extend the older, or calls them a fork when it does.
+- An audit gives each proof of either kind the verdict that it gets alone.
+- In an audit, just the accepted proofs have a largest size, and it's the largest that shares the
+  entry.
+- An audit blames a sibling only in a root mismatch, and only if it differs from the `expected`
+  hash, which the accepted proof that's named has for that node, in a tree that shares its entries.
+  If any such proof contradicts a sibling, then that one or a lower one is blamed, unless another
+  such proof agrees with the sibling.
+- Suppose that each stored root is of some log, however those have forked, and that the audit's
+  proofs show no collision with those logs. Then a blamed sibling is wrong for its own tree,
+  `expected` is the right one, and the log of a proof's largest size has its entry at that index.
 - Every call ends without a panic, if your lookup does and memory doesn't run out. A batch recurses
-  at most 65 calls deep, and needs the stack for that.
+  at most 65 calls deep, and a consistency proof 66, and they need the stack for that.
 
-**The rest assume one thing, which is only tested:** that the standard library's SHA-256 of a node
-is the same function as the one in fips180.stet. The claims call that `std_follows_fips`.
+**The rest, which are about `verify_batch`, assume one thing that's only tested:** that the standard
+library's SHA-256 of a node is the same function as the one in fips180.stet. The claims call that
+`std_follows_fips`.
 
 - `verify_batch` gives each proof the verdict in the table above, which is the one that `verify`
   gives it. So no other proof's sibling can fail it.
@@ -109,10 +175,10 @@ Where the proofs stop:
   search of a Map. One that reads files or a port runs the same code, which those proofs don't
   cover. Outcomes through a port are only tested.
 - They rely on the standard library's claims for its SHA-256, its sorts and its parallel loops.
-- A program that says `must not panic` can call `verify` or `verify_batch` only if the package's
-  files are part of its own project. If it got them by `stet add`, it passes `stet check`, but
-  `stet prove` won't take the package's word for the guards that need claims. Such a program can say
-  `must only panic explicitly` and `must terminate`.
+- A program that says `must not panic` can call `verify`, `verify_batch` or `audit` only if the
+  package's files are part of its own project. If it got them by `stet add`, it passes `stet check`,
+  but `stet prove` won't take the package's word for the guards that need claims. Such a program can
+  say `must only panic explicitly` and `must terminate`.
 
 ## What's only tested
 - The assumption above. lanes.tests compares the vector hash with the standard library's. The steps
@@ -120,14 +186,15 @@ Where the proofs stop:
   them.
 - That each shared node is hashed only once, even across tree sizes. climbing.tests reads the
   climb's own count on generated batches, and test/hash_counts.sh counts the hashes that really
-  happen in one large batch.
-- That a batch looks up each tree size only once, and never for a malformed proof.
+  happen in one large batch and one audit. That audit also has malformed and rootless proofs of both
+  kinds, which mustn't be hashed.
+- That a call looks up each tree size only once, and never for a malformed proof.
 - That a lookup's failure reaches the caller.
 - The words that a verdict or an outcome prints as.
 - That the compiler refuses a lookup that changes a variable, a file or a port (test/lookups.sh).
 - That the definitions are the RFC's. The tests compare whole outcomes with a plain version in
-  model.tests, which has the RFC's iterative verifier, and with Certificate Transparency's test
-  data.
+  model.tests, which has the RFC's iterative verifiers, and an inclusion proof with Certificate
+  Transparency's test data.
 
 ## Speed
 A batch hashes sixteen nodes at a time, and one of more than 512 proofs is shared among the cores.
@@ -147,3 +214,9 @@ test/large_batches.stet checks other batches of that size, and times one run of 
 | A different tree size for each proof | 19 ms | 36 ms | 61 ms |
 | Every other proof forged | 50 ms | 72 ms | 61 ms |
 | One entry forged in 20,000 ways, so that nothing is shared | 69 ms | 93 ms | 59 ms |
+
+An audit runs on one core, and keeps every node that it hashes, since another tree's proof may need
+it. So use `verify_batch` if you have no consistency proofs. test/large_audits.stet times 20,000
+proofs of each kind, from a log of a million entries. They take 0.2 to 0.35 s in each of its
+chains of sizes, and up to 0.5 s if they're all forged so that nothing is shared. That's up to three
+times as long as checking them one by one. The script peaks at 210 MB, with its log and its proofs.

@@ -99,6 +99,7 @@ pub fn verify_consistency<E>(
   }
 
   claim if not proof.is_well_formed() { succeeds and proof.has_verdict(result, none, none) }
+  claim if not proof.is_well_formed() { hashing.hash_children never called }
 
   if proof.shape_fault() is some(fault) { return fault }
   old_root = root_of(proof.old_size)

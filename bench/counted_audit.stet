@@ -41,8 +41,8 @@ fn main() {
   proofs += [forged, forged]
   distinct += height - 3
 
-  // Each odd old size adds a node to the old tree for each of its bits but one. All together, they
-  // climb through every node of the new tree.
+  // Each odd old size has nodes of its own, one for each sibling on the left of its last leaf.
+  // Between them, these proofs also climb through every node of the new tree.
   var links: List<ConsistencyProof> = [
     ConsistencyProof { old_size: u64(half), new_size: tree_size, path: [levels[height - 1][1]] },
   ]
