@@ -47,10 +47,10 @@ more ways to fail, and `stet build demo/main.stet -o tmp/demo && tmp/demo` build
 
 Indexes count from 0, and a path runs from the leaf upward.
 
-`root_of` returns the root that you trust for a tree size, or none. A batch or an audit asks once for
-each size. It may read files or a port's `readonly` operations, but the compiler refuses a lookup
-that changes them or edits a variable. If it fails, the call fails with the same error, so return
-none for a size that you've never seen.
+`root_of` returns the root that you trust for a tree size, or none. A batch or an audit asks once
+for each size. It may read files or a port's `readonly` operations, but the compiler refuses a
+lookup that changes them or edits a variable. If it fails, the call fails with the same error, so
+return none for a size that you've never seen.
 
 | Verdict, in the order they're tried | Meaning |
 |-|-|

@@ -26,5 +26,5 @@ for program in counted counted_audit; do
   stet build "count/$program.stet" --dev -o counter > report 2>&1 || { cat report; exit 1; }
   distinct=$(STET_CORES=1 ./counter 2> traces)
   hashed=$(grep -o 'nodes [0-9][0-9]*' traces | awk '{ sum += $2 } END { print sum }')
-  [ "$hashed" = "$distinct" ] || { echo "$program hashed $hashed nodes, and has $distinct"; exit 1; }
+  [ "$hashed" = "$distinct" ] || { echo "$program hashed $hashed nodes of $distinct"; exit 1; }
 done
