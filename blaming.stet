@@ -5,12 +5,13 @@ part proofs/blaming
 
 import ./chains { Link, is_largest, share }
 import ./hashing { Hash }
-import ./levels { Level, has_sibling, height }
+import ./levels { Level, has_sibling }
 import ./nodes { Nodes }
 import ./paths { Proof }
 import ./sharing { Entry, largest_sizes }
 import ./siblings { WrongSibling }
-import ./spans { Span, ancestor_span, has_node, is_ancestor, is_sibling, sibling_span }
+import ./sightings { Sighting, nodes_of, siblings_of }
+import ./spans { Span, has_node, is_ancestor, is_sibling, sibling_span }
 import ./verdicts { Verdict }
 
 // Whether the witness has this hash for the suspect's sibling at a level, in a tree that shares the
@@ -96,9 +97,6 @@ pub spec fn can_examine(proofs: [Proof], verdicts: [Verdict]) -> Bool {
   }
 }
 
-// The hash that the proof `at` has for a node.
-data Sighting { at: Size, level: Level, span: Span, hash: Hash }
-
 // A node's span, and the largest tree that shares its last entry. One sighting can confirm another
 // just when they have the same place.
 data Place { span: Span, largest_size: u64 }
@@ -132,7 +130,7 @@ pub fn wrong_siblings(
   for number, suspect in suspects {
     invariant blamed.size == proofs.size
     invariant every at, wrong in blamed { is_fair(wrong, at, proofs, verdicts, links) }
-    invariant every k in 0..number { suspects[k].is_settled(matches[k], witnesses, blamed) }
+    invariant every k in 0..number { is_settled(suspects[k], matches[k], witnesses, blamed) }
 
     witness = witnesses[matches[number] else continue]
     Sighting { at, level, hash, .. } = suspect
@@ -160,7 +158,7 @@ fn failed_siblings(proofs: [Proof], verdicts: [Verdict]) -> List<Sighting> {
   var found = List<Sighting>()
   for at, proof in proofs {
     invariant every each: Sighting {
-      if each.at < at and each.is_suspect(proofs, verdicts) { found.has(each) }
+      if each.at < at and is_suspect(each, proofs, verdicts) { found.has(each) }
     }
 
     if verdicts[at] is :root_mismatch(_) { found.append(siblings_of(proof, at)) }
@@ -188,59 +186,9 @@ fn accepted_nodes(
     }
 
     if verdicts[at] is :included {
-      all = siblings_of(proof, at) + ancestors_of(proof, at, edit nodes)
-      found.append(all.filter(each => wanted.has(each.span)))
+      found.append(nodes_of(proof, at, edit nodes).filter(each => wanted.has(each.span)))
     }
   }
-
-  found
-}
-
-fn siblings_of(proof: Proof, at: Size) -> List<Sighting> {
-  proved require proof.is_well_formed()
-  claim every each in result { each.at == at and each.is_sibling_in(proof) }
-  claim every each: Sighting {
-    if each.at == at and each.is_sibling_in(proof) { result.has(each) }
-  }
-
-  var found = List<Sighting>()
-  for level in 0..height(proof.tree_size) {
-    invariant found.size == proof.siblings_below(level)
-    invariant every each: Sighting {
-      if each.at == at and each.level < level and each.is_sibling_in(proof) { found.has(each) }
-    }
-
-    proof proof.climbing_step(level)
-    if has_sibling(proof.index, proof.tree_size, level) {
-      span = sibling_span(proof.index, proof.tree_size, level)
-      found.push(Sighting { at, level, span, hash: proof.path[found.size] })
-    }
-  }
-
-  prove every level in height(proof.tree_size)..64 {
-    not has_sibling(proof.index, proof.tree_size, level)
-  } by {
-    levels.no_sibling_above_root(proof.index, proof.tree_size, level)
-  }
-
-  found
-}
-
-// A root at level 64 is left out, since no tree is large enough to have it as a sibling.
-fn ancestors_of(proof: Proof, at: Size, edit nodes: Nodes) -> List<Sighting> {
-  proved require proof.is_well_formed()
-  claim every each in result { each.at == at and each.is_ancestor_in(proof) }
-  claim every each: Sighting {
-    if each.at == at and each.is_ancestor_in(proof) { result.has(each) }
-  }
-
-  hashes = nodes.ancestors(proof)
-  found = List.filled_by(min(hashes.size, 64), level => Sighting {
-    at,
-    level,
-    span: ancestor_span(proof.index, proof.tree_size, level),
-    hash: hashes[level],
-  })
 
   found
 }
@@ -252,8 +200,8 @@ fn match_up(
   proofs: [Proof],
   links: [Link],
 ) -> List<Size?> {
-  proved require every suspect in suspects { suspect.is_within(proofs) }
-  proved require every witness in witnesses { witness.is_within(proofs) }
+  proved require every suspect in suspects { is_within(suspect, proofs) }
+  proved require every witness in witnesses { is_within(witness, proofs) }
   claim are_matches(result, suspects, witnesses, proofs, links)
 
   known = places_of(witnesses, proofs, links)
@@ -268,7 +216,7 @@ fn match_up(
   asked = places_of(suspects, proofs, links)
   prove every k in 0..asked.size {
     every n in 0..known.size {
-      (asked[k] == known[n]) == witnesses[n].can_confirm(suspects[k], proofs, links)
+      (asked[k] == known[n]) == can_confirm(witnesses[n], suspects[k], proofs, links)
     }
   } by {
     same_place(suspects[k], asked[k], witnesses[n], known[n], proofs, links)
@@ -278,9 +226,9 @@ fn match_up(
 }
 
 fn places_of(sightings: [Sighting], proofs: [Proof], links: [Link]) -> List<Place> {
-  proved require every each in sightings { each.is_within(proofs) }
+  proved require every each in sightings { is_within(each, proofs) }
   claim result.size == sightings.size
-  claim every k, each in sightings { each.has_place(result[k], proofs, links) }
+  claim every k, each in sightings { has_place(each, result[k], proofs, links) }
 
   entries =
     sightings.map(each => Entry { tree_size: proofs[each.at].tree_size, index: each.span.last })

@@ -1,33 +1,19 @@
 part of blaming
 
-spec fn Sighting.is_sibling_in(self, proof: Proof) -> Bool {
-  is_sibling(proof, @level, @span, @hash)
+spec fn is_within(each: Sighting, proofs: [Proof]) -> Bool {
+  each.at < proofs.size and each.span.last < proofs[each.at].tree_size
 }
 
-spec fn Sighting.is_ancestor_in(self, proof: Proof) -> Bool {
-  is_ancestor(proof, @level, @span, @hash)
-}
-
-spec fn Sighting.is_within(self, proofs: [Proof]) -> Bool {
-  @at < proofs.size and @span.last < proofs[@at].tree_size
-}
-
-spec fn Sighting.is_suspect(self, proofs: [Proof], verdicts: [Verdict]) -> Bool {
-  @at < proofs.size == verdicts.size
-    and verdicts[@at] is :root_mismatch(_)
-    and @is_sibling_in(proofs[@at])
-}
-
-spec fn Sighting.is_witness(self, proofs: [Proof], verdicts: [Verdict]) -> Bool {
-  @at < proofs.size == verdicts.size
-    and verdicts[@at] is :included
-    and (@is_sibling_in(proofs[@at]) or @is_ancestor_in(proofs[@at]))
+spec fn is_suspect(each: Sighting, proofs: [Proof], verdicts: [Verdict]) -> Bool {
+  each.at < proofs.size == verdicts.size
+    and verdicts[each.at] is :root_mismatch(_)
+    and each.is_sibling_in(proofs[each.at])
 }
 
 // Whether these are just the siblings of the failed proofs.
 spec fn are_suspects(found: [Sighting], proofs: [Proof], verdicts: [Verdict]) -> Bool {
-  (every each in found { each.is_suspect(proofs, verdicts) }) and every each: Sighting {
-    if each.is_suspect(proofs, verdicts) { found.has(each) }
+  (every each in found { is_suspect(each, proofs, verdicts) }) and every each: Sighting {
+    if is_suspect(each, proofs, verdicts) { found.has(each) }
   }
 }
 
@@ -43,17 +29,17 @@ spec fn are_witnesses(
   }
 }
 
-spec fn Sighting.has_place(self, place: Place, proofs: [Proof], links: [Link]) -> Bool {
-  @at < proofs.size
-    and place.span == @span
-    and is_largest(place.largest_size, links, proofs[@at].tree_size, @span.last)
+spec fn has_place(each: Sighting, place: Place, proofs: [Proof], links: [Link]) -> Bool {
+  each.at < proofs.size
+    and place.span == each.span
+    and is_largest(place.largest_size, links, proofs[each.at].tree_size, each.span.last)
 }
 
-spec fn Sighting.can_confirm(self, suspect: Sighting, proofs: [Proof], links: [Link]) -> Bool {
-  @at < proofs.size
+spec fn can_confirm(witness: Sighting, suspect: Sighting, proofs: [Proof], links: [Link]) -> Bool {
+  witness.at < proofs.size
     and suspect.at < proofs.size
-    and @span == suspect.span
-    and share(links, proofs[suspect.at].tree_size, proofs[@at].tree_size, @span.last)
+    and witness.span == suspect.span
+    and share(links, proofs[suspect.at].tree_size, proofs[witness.at].tree_size, witness.span.last)
 }
 
 proof fn same_place(
@@ -64,8 +50,8 @@ proof fn same_place(
   proofs: [Proof],
   links: [Link],
 ) {
-  require suspect.has_place(asked, proofs, links) and witness.has_place(known, proofs, links)
-  claim (asked == known) == witness.can_confirm(suspect, proofs, links)
+  require has_place(suspect, asked, proofs, links) and has_place(witness, known, proofs, links)
+  claim (asked == known) == can_confirm(witness, suspect, proofs, links)
 
   if suspect.span == witness.span {
     (a, b) = (proofs[suspect.at].tree_size, proofs[witness.at].tree_size)
@@ -84,24 +70,25 @@ spec fn are_matches(
 ) -> Bool {
   matches.size == suspects.size and every k, suspect in suspects {
     if matches[k] is some(number) {
-      number < witnesses.size and witnesses[number].can_confirm(suspect, proofs, links)
+      number < witnesses.size and can_confirm(witnesses[number], suspect, proofs, links)
     } else {
-      every witness in witnesses { not witness.can_confirm(suspect, proofs, links) }
+      every witness in witnesses { not can_confirm(witness, suspect, proofs, links) }
     }
   }
 }
 
 // Whether this sibling or a lower one is blamed, if the witness that it was matched with differs.
-spec fn Sighting.is_settled(
-  self,
+spec fn is_settled(
+  suspect: Sighting,
   matched: Size?,
   witnesses: [Sighting],
   blamed: [WrongSibling?],
 ) -> Bool {
   number = matched else return true
   number < witnesses.size
-    and @at < blamed.size
-    and (witnesses[number].hash == @hash or (blamed[@at] is some(wrong) and wrong.level <= @level))
+    and suspect.at < blamed.size
+    and (witnesses[number].hash == suspect.hash
+      or (blamed[suspect.at] is some(wrong) and wrong.level <= suspect.level))
 }
 
 proof fn witness_confirms(
@@ -111,8 +98,8 @@ proof fn witness_confirms(
   verdicts: [Verdict],
   links: [Link],
 ) {
-  require suspect.is_suspect(proofs, verdicts) and witness.is_witness(proofs, verdicts)
-  require witness.can_confirm(suspect, proofs, links)
+  require is_suspect(suspect, proofs, verdicts) and witness.is_witness(proofs, verdicts)
+  require can_confirm(witness, suspect, proofs, links)
   claim confirms(proofs[witness.at], proofs[suspect.at], suspect.level, witness.hash, links)
   claim is_confirmed(proofs[suspect.at], suspect.level, witness.hash, proofs, verdicts, links)
 }
@@ -125,8 +112,8 @@ proof fn blame_is_fair(
   verdicts: [Verdict],
   links: [Link],
 ) {
-  require suspect.is_suspect(proofs, verdicts) and witness.is_witness(proofs, verdicts)
-  require witness.can_confirm(suspect, proofs, links) and witness.hash != suspect.hash
+  require is_suspect(suspect, proofs, verdicts) and witness.is_witness(proofs, verdicts)
+  require can_confirm(witness, suspect, proofs, links) and witness.hash != suspect.hash
   require wrong.level == suspect.level
     and wrong.expected == witness.hash
     and wrong.confirmed_by == witness.at
@@ -152,7 +139,7 @@ proof fn blame_is_lowest(
     and are_witnesses(witnesses, proofs, verdicts, wanted)
   require every suspect in suspects { wanted.has(suspect.span) }
   require are_matches(matches, suspects, witnesses, proofs, links)
-  require every k, suspect in suspects { suspect.is_settled(matches[k], witnesses, blamed) }
+  require every k, suspect in suspects { is_settled(suspect, matches[k], witnesses, blamed) }
   claim is_lowest(blamed[at], at, proofs, verdicts, links)
 
   failed = proofs[at]
@@ -168,7 +155,7 @@ proof fn blame_is_lowest(
     }
   } by {
     suspect = confirmed_sibling(at, level, hash, proofs, verdicts, links)
-    prove any witness in witnesses { witness.can_confirm(suspect, proofs, links) }
+    prove any witness in witnesses { can_confirm(witness, suspect, proofs, links) }
     if suspects.find(suspect) is some(k) and matches[k] is some(number) {
       witness_confirms(suspect, witnesses[number], proofs, verdicts, links)
     }
@@ -188,9 +175,9 @@ spec fn confirmed_sibling(
     and verdicts.size == proofs.size
     and verdicts[at] is :root_mismatch(_)
   require is_confirmed(proofs[at], level, hash, proofs, verdicts, links)
-  claim result.at == at and result.level == level and result.is_suspect(proofs, verdicts)
+  claim result.at == at and result.level == level and is_suspect(result, proofs, verdicts)
   claim any witness: Sighting {
-    witness.is_witness(proofs, verdicts) and witness.can_confirm(result, proofs, links)
+    witness.is_witness(proofs, verdicts) and can_confirm(witness, result, proofs, links)
   }
 
   failed = proofs[at]
@@ -205,13 +192,13 @@ spec fn confirmed_sibling(
           and (is_sibling(proofs[other], seen, span, hash)
             or is_ancestor(proofs[other], seen, span, hash)) {
         any witness: Sighting {
-          witness.is_witness(proofs, verdicts) and witness.can_confirm(suspect, proofs, links)
+          witness.is_witness(proofs, verdicts) and can_confirm(witness, suspect, proofs, links)
         }
       }
     }
   } by {
     witness = Sighting { at: other, level: seen, span, hash }
-    prove witness.is_witness(proofs, verdicts) and witness.can_confirm(suspect, proofs, links)
+    prove witness.is_witness(proofs, verdicts) and can_confirm(witness, suspect, proofs, links)
   }
 
   suspect

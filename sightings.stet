@@ -1,0 +1,81 @@
+// Lists the nodes that a proof has a hash for, each named by the entries that it covers.
+
+import ./hashing { Hash }
+import ./levels { Level, has_sibling, height }
+import ./nodes { Nodes }
+import ./paths { Proof }
+import ./spans { Span, ancestor_span, is_ancestor, is_sibling, sibling_span }
+import ./verdicts { Verdict }
+
+// The hash that the proof `at` has for a node.
+pub data Sighting { at: Size, level: Level, span: Span, hash: Hash }
+
+pub spec fn Sighting.is_sibling_in(self, proof: Proof) -> Bool {
+  is_sibling(proof, @level, @span, @hash)
+}
+
+pub spec fn Sighting.is_ancestor_in(self, proof: Proof) -> Bool {
+  is_ancestor(proof, @level, @span, @hash)
+}
+
+pub spec fn Sighting.is_witness(self, proofs: [Proof], verdicts: [Verdict]) -> Bool {
+  @at < proofs.size == verdicts.size
+    and verdicts[@at] is :included
+    and (@is_sibling_in(proofs[@at]) or @is_ancestor_in(proofs[@at]))
+}
+
+// Returns a proof's siblings, its leaf and every node that it climbs through.
+pub fn nodes_of(proof: Proof, at: Size, edit nodes: Nodes) -> List<Sighting> {
+  proved require proof.is_well_formed()
+
+  siblings_of(proof, at) + ancestors_of(proof, at, edit nodes)
+}
+
+pub fn siblings_of(proof: Proof, at: Size) -> List<Sighting> {
+  proved require proof.is_well_formed()
+  claim every each in result { each.at == at and each.is_sibling_in(proof) }
+  claim every each: Sighting {
+    if each.at == at and each.is_sibling_in(proof) { result.has(each) }
+  }
+
+  var found = List<Sighting>()
+  for level in 0..height(proof.tree_size) {
+    invariant found.size == proof.siblings_below(level)
+    invariant every each: Sighting {
+      if each.at == at and each.level < level and each.is_sibling_in(proof) { found.has(each) }
+    }
+
+    proof proof.climbing_step(level)
+    if has_sibling(proof.index, proof.tree_size, level) {
+      span = sibling_span(proof.index, proof.tree_size, level)
+      found.push(Sighting { at, level, span, hash: proof.path[found.size] })
+    }
+  }
+
+  prove every level in height(proof.tree_size)..64 {
+    not has_sibling(proof.index, proof.tree_size, level)
+  } by {
+    levels.no_sibling_above_root(proof.index, proof.tree_size, level)
+  }
+
+  found
+}
+
+// A root at level 64 is left out, since no tree is large enough to have it as a sibling.
+fn ancestors_of(proof: Proof, at: Size, edit nodes: Nodes) -> List<Sighting> {
+  proved require proof.is_well_formed()
+  claim every each in result { each.at == at and each.is_ancestor_in(proof) }
+  claim every each: Sighting {
+    if each.at == at and each.is_ancestor_in(proof) { result.has(each) }
+  }
+
+  hashes = nodes.ancestors(proof)
+  found = List.filled_by(min(hashes.size, 64), level => Sighting {
+    at,
+    level,
+    span: ancestor_span(proof.index, proof.tree_size, level),
+    hash: hashes[level],
+  })
+
+  found
+}
