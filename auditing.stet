@@ -7,6 +7,7 @@ import ./batch { Outcome }
 import ./blaming
 import ./chains { Link, is_largest }
 import ./consistency { ConsistencyProof, ConsistencyVerdict }
+import ./forks { Fork }
 import ./hashing { Hash }
 import ./nodes { Nodes }
 import ./paths { Proof }
@@ -15,7 +16,11 @@ import ./siblings { WrongSibling }
 import ./verdicts { Verdict, compare_roots, is_verdict_of, shape_fault }
 
 // What an audit shows about each proof of either kind, in the order that they were given.
-pub data AuditReport { inclusion: List<AuditOutcome>, consistency: List<ConsistencyVerdict> }
+pub data AuditReport {
+  inclusion: List<AuditOutcome>,
+  consistency: List<ConsistencyVerdict>,
+  fork: Fork? = none,  // The earliest that the accepted inclusion proofs show.
+}
 
 // What an audit shows about an inclusion proof. The verdict is the one that the proof gets alone.
 pub data AuditOutcome {
@@ -154,7 +159,7 @@ pub fn check(proofs: [Proof], consistency_proofs: [ConsistencyProof], roots: Roo
     largest_size: if verdicts[at] is :included { largest[at] } else { none },
   })
 
-  AuditReport { inclusion, consistency }
+  AuditReport { inclusion, consistency, fork: forks.earliest(proofs, verdicts, edit nodes) }
 }
 
 fn inclusion_verdicts(proofs: [Proof], roots: Roots, edit nodes: Nodes) -> List<Verdict> {

@@ -10,7 +10,7 @@ import ./nodes { Nodes }
 import ./paths { Proof }
 import ./sharing { Entry, largest_sizes }
 import ./siblings { WrongSibling }
-import ./sightings { Sighting, nodes_of, siblings_of }
+import ./sightings { Sighting, can_examine, nodes_of, siblings_of }
 import ./spans { Span, has_node, is_ancestor, is_sibling, sibling_span }
 import ./verdicts { Verdict }
 
@@ -87,13 +87,6 @@ pub spec fn is_confirmed(
   opaque
   proofs.size == verdicts.size and any at in 0..proofs.size {
     verdicts[at] is :included and confirms(proofs[at], suspect, level, hash, links)
-  }
-}
-
-// Whether each proof that was hashed is well formed.
-pub spec fn can_examine(proofs: [Proof], verdicts: [Verdict]) -> Bool {
-  proofs.size == verdicts.size and every at, proof in proofs {
-    if verdicts[at] is :included | :root_mismatch(_) { proof.is_well_formed() }
   }
 }
 

@@ -12,6 +12,7 @@ import ./auditing
 import ./batch
 import ./climbing
 import ./consistency
+import ./forks
 import ./hashing { node_hash, std_follows_fips }
 import ./intake { Intake }
 import ./joining
@@ -34,6 +35,8 @@ pub type ConsistencyProof = consistency.ConsistencyProof
 pub type ConsistencyVerdict = consistency.ConsistencyVerdict
 pub type AuditReport = auditing.AuditReport
 pub type AuditOutcome = auditing.AuditOutcome
+pub type Fork = forks.Fork
+pub type ForkSide = forks.ForkSide
 
 // Checks one proof. `root_of` gives the trusted root for a tree size, or none if there isn't one.
 // If it fails, so does this call.
@@ -108,8 +111,8 @@ pub fn verify_consistency<E>(
   proof.check(old_root, new_root, edit nodes)
 }
 
-// Checks proofs of both kinds. `root_of` is as for `verify`, and is asked once for each size that a
-// well-formed proof has.
+// Checks proofs of both kinds, and looks for a fork among the accepted inclusion proofs. `root_of`
+// is as for `verify`, and is asked once for each size that a well-formed proof has.
 pub fn audit<E>(
   proofs: [Proof],
   consistency_proofs: [ConsistencyProof],

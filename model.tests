@@ -301,6 +301,21 @@ pub fn contradictions(
   found
 }
 
+// The nodes that two accepted proofs have different hashes for, the one to report first.
+pub fn disputed_nodes(proofs: [Proof], root_of: fn(u64) -> Hash?) -> List<Entries> {
+  known = proofs.filter(proof => verdict(proof, root_of(proof.tree_size)) == :included).map(nodes)
+  var found = List<Entries>()
+  for one in known {
+    for other in known {
+      for node, hash in one {
+        if other.get(node) is some(theirs) and theirs != hash { found.push_unique(node) }
+      }
+    }
+  }
+
+  found.sorted_by(node => (node.end, node.end - node.start))
+}
+
 // Generated batches draw on only a few trees and forgeries, so that their proofs overlap.
 pub table Tree | size: Size {
   single       | 1

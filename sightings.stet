@@ -24,6 +24,13 @@ pub spec fn Sighting.is_witness(self, proofs: [Proof], verdicts: [Verdict]) -> B
     and (@is_sibling_in(proofs[@at]) or @is_ancestor_in(proofs[@at]))
 }
 
+// Whether each proof that was hashed is well formed.
+pub spec fn can_examine(proofs: [Proof], verdicts: [Verdict]) -> Bool {
+  proofs.size == verdicts.size and every at, proof in proofs {
+    if verdicts[at] is :included | :root_mismatch(_) { proof.is_well_formed() }
+  }
+}
+
 // Returns a proof's siblings, its leaf and every node that it climbs through.
 pub fn nodes_of(proof: Proof, at: Size, edit nodes: Nodes) -> List<Sighting> {
   proved require proof.is_well_formed()
@@ -61,7 +68,7 @@ pub fn siblings_of(proof: Proof, at: Size) -> List<Sighting> {
   found
 }
 
-// A root at level 64 is left out, since no tree is large enough to have it as a sibling.
+// A root at level 64 is left out, since no tree of another size has that node.
 fn ancestors_of(proof: Proof, at: Size, edit nodes: Nodes) -> List<Sighting> {
   proved require proof.is_well_formed()
   claim every each in result { each.at == at and each.is_ancestor_in(proof) }

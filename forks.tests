@@ -1,0 +1,154 @@
+import random
+import ./inclusion { AuditReport, ConsistencyProof, audit }
+import ./model { Entries, forked_leaves, honest_consistency, honest_proof, leaf, leaves }
+
+// Audits the proofs against the roots of these trees.
+fn report_on(trees: [List<Hash>], proofs: [Proof], links: [ConsistencyProof]) -> AuditReport {
+  heads = Map.of(trees, tree => (u64(tree.size), model.root(tree)))
+  audit(proofs, links, size => heads.get(size))
+}
+
+// The first and last entry of the fork that one entry's proofs in two trees show.
+fn forked_entries(index: Int, older: List<Hash>, newer: List<Hash>) -> (u64, u64)? {
+  report = report_on([older, newer], [honest_proof(index, older), honest_proof(index, newer)], [])
+  expect report.inclusion.all(outcome => outcome.verdict == :included)
+  report.fork.map(fork => (fork.first_entry, fork.last_entry))
+}
+
+test "a log that only grew has no fork, and nor has an empty audit" {
+  trees = [5, 8, 11, 13].map(size => leaves(size))
+  proofs = trees.flat_map(tree => List.filled_by(tree.size, index => honest_proof(index, tree)))
+  report = report_on(trees, proofs, [])
+  expect report.inclusion.all(outcome => outcome.verdict == :included)
+  expect report.fork is none
+  expect report_on(trees, [], []).fork is none
+}
+
+test "a fork names the smaller tree's proof first, and prints in plain words" {
+  (older, newer) = (leaves(8), forked_leaves(13, 2))
+  report = report_on([older, newer], [honest_proof(2, newer), honest_proof(3, older)], [])
+  expect report.fork == Fork {
+    first_entry: 2,
+    last_entry: 2,
+    smaller: ForkSide { at: 1, tree_size: 8, hash: older[2] },
+    larger: ForkSide { at: 0, tree_size: 13, hash: newer[2] },
+  }
+
+  expect report.fork.map(fork => "{fork}")
+    == "the log forked over entries 2 to 2: proof 1, in the tree of size 8, "
+      + "disagrees with proof 0, in the tree of size 13"
+}
+
+test "a root can show a fork, where the consistency proof is only a root mismatch" {
+  (older, newer) = (leaves(8), forked_leaves(13, 2))
+  proofs = [honest_proof(5, older), honest_proof(12, newer)]
+  report = report_on([older, newer], proofs, [honest_consistency(8, newer)])
+  expect report.consistency is [:root_mismatch(_)]
+  expect report.fork == Fork {
+    first_entry: 0,
+    last_entry: 7,
+    smaller: ForkSide { at: 0, tree_size: 8, hash: model.root(older) },
+    larger: ForkSide { at: 1, tree_size: 13, hash: model.root(newer[..8]) },
+  }
+}
+
+test "the node whose last entry is earliest is taken, and then the one over the fewest" {
+  var twice = forked_leaves(13, 1)
+  twice[6] = leaf(-1)
+  expect forked_entries(7, leaves(8), twice) == (0, 3)
+  expect forked_entries(7, leaves(8), forked_leaves(13, 7)) == (7, 7)
+}
+
+test "a fork is reported between trees that both extend an older one" {
+  (older, newer) = (leaves(8), forked_leaves(13, 6))
+  report = report_on(
+    [leaves(5), older, newer],
+    [honest_proof(4, older), honest_proof(4, newer)],
+    [honest_consistency(5, older), honest_consistency(5, newer)],
+  )
+
+  expect report.consistency == [:consistent, :consistent]
+  expect report.inclusion.map(outcome => outcome.largest_size) == [13, 13]
+  expect report.fork is some(Fork { first_entry: 6, last_entry: 7, .. })
+}
+
+test "nodes over different entries show no fork, even in the same place" {
+  expect forked_entries(0, leaves(11), forked_leaves(13, 9)) is none
+  expect forked_entries(10, leaves(11), forked_leaves(13, 9)) == (8, 9)
+}
+
+test "a node is known by its entries, whatever its level in each tree" {
+  (older, newer) = (leaves(12), forked_leaves(16, 9))
+  report = report_on([older, newer], [honest_proof(0, older), honest_proof(15, newer)], [])
+  expect report.fork is some(Fork { first_entry: 8, last_entry: 11, .. })
+}
+
+test "a tree of one entry can show a fork" {
+  expect forked_entries(0, leaves(1), forked_leaves(2, 0)) == (0, 0)
+}
+
+test "a proof that isn't accepted can't fake a fork, or hide or move one" {
+  (older, newer) = (leaves(8), forked_leaves(13, 6))
+  rejected = each(
+    honest_proof(0, forked_leaves(8, 1)),
+    honest_proof(0, forked_leaves(9, 1)),
+    Proof { ..honest_proof(6, newer), leaf_hash: older[6] },
+    Proof { ..honest_proof(0, older), leaf_hash: leaf(-1), path: [] },
+    Proof { ..honest_proof(0, older), index: 8 },
+  )
+
+  proofs = [rejected, honest_proof(0, older), honest_proof(6, older), honest_proof(6, newer)]
+  expect report_on([older, newer], proofs[..3], []).fork is none
+  expect report_on([older, newer], proofs, []).fork
+    is some(Fork { first_entry: 6, last_entry: 6, .. })
+}
+
+fn node_of(fork: Fork) -> Entries {
+  Entries { start: fork.first_entry, end: fork.last_entry + 1 }
+}
+
+// Compares every accepted proof with every other.
+fn check_against_model(proofs: [Proof], links: [ConsistencyProof], heads: Map<u64, Hash>) {
+  found = audit(proofs, links, size => heads.get(size)).fork
+  expect found.map(node_of) == model.disputed_nodes(proofs, size => heads.get(size)).first()
+
+  fork = found else return
+  expect fork.smaller.tree_size < fork.larger.tree_size and fork.smaller.hash != fork.larger.hash
+  for side in [fork.smaller, fork.larger] {
+    expect proofs[side.at].tree_size == side.tree_size
+    expect model.verdict(proofs[side.at], heads.get(side.tree_size)) == :included
+    expect model.nodes(proofs[side.at]).get(node_of(fork)) == side.hash
+  }
+}
+
+test "the earliest node that any two accepted proofs dispute is reported, in any order" (
+  seed: u64,
+  count: u8,
+) {
+  drawn = model.any_audit(seed, count % 24)
+  var proofs = copy drawn.proofs, rng = random.new(seed)
+  for _ in 0..3 {
+    check_against_model(proofs, drawn.consistency_proofs, drawn.heads)
+    rng.shuffle(edit proofs)
+  }
+}
+
+test "that holds in trees of any size" (seed: u64, count: u8) {
+  model.Batch { proofs, heads } = model.any_batch(seed, count % 16)
+  check_against_model(proofs, [], heads)
+
+  // These heads are of whatever log each size's last well-formed proof is from, damaged or not.
+  var forked = Map<u64, Hash>()
+  for proof in proofs {
+    if model.verdict(proof, leaf(-1)) is :root_mismatch(root) { forked[proof.tree_size] = root }
+  }
+
+  check_against_model(proofs, [], forked)
+}
+
+test "a fork is only reported over entries that the two logs don't agree on" (seed: u64) {
+  model.Audit { proofs, consistency_proofs, heads, logs } = model.any_audit(seed, 12)
+  fork = audit(proofs, consistency_proofs, size => heads.get(size)).fork else return
+  (start, end) = (Int(fork.first_entry), Int(fork.last_entry) + 1)
+  expect logs[fork.smaller.tree_size][start..end] != logs[fork.larger.tree_size][start..end]
+}
