@@ -15,6 +15,17 @@ pub fn Tree.new(size: Size) -> Tree {
   Tree { levels }
 }
 
+// Makes this another log, which differs only in one entry.
+pub fn Tree.change_entry(edit self, index: Int) {
+  @levels[0][index] = hash_leaf("changed entry {index}")
+  for level in 1..@levels.size {
+    at = index >> level
+    if at < @levels[level].size {
+      @levels[level][at] = hash_children(@levels[level - 1][2 * at], @levels[level - 1][2 * at + 1])
+    }
+  }
+}
+
 fn middle_of(start: Int, end: Int) -> Int { start + (1 << ((end - start - 1).bit_width() - 1)) }
 
 // allow(may-not-terminate): each call splits its range in two, so it's as deep as the tree is.

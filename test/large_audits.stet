@@ -1,6 +1,8 @@
 // Checks and times audits of 20,000 proofs of each kind, friendly and hostile.
 
-import inclusion { ConsistencyProof, Proof, audit, hash_leaf, verify, verify_consistency }
+import inclusion {
+  AuditReport, ConsistencyProof, Fork, Hash, Proof, audit, hash_leaf, verify, verify_consistency,
+}
 import random
 import ../bench/audits { batch_size }
 import ../bench/logs { Tree, forge }
@@ -12,13 +14,17 @@ const oldest = log_size - batch_size + 1
 data Totals { consistent: Int, reached_newest: Int, blamed: Int }
 
 data Wrong { audit: Text, found: Totals }
+data WrongVerdicts { audit: Text }
+data WrongFork { audit: Text, found: Fork? }
 data Slow { audit: Text }
 
-fn check(name: Str, tree: Tree, proofs: [Proof], links: [ConsistencyProof], expected: Totals) {
-  sizes =
-    proofs.map(proof => proof.tree_size) + links.flat_map(link => [link.old_size, link.new_size])
-  heads = Map.of(sizes, size => (size, tree.root(0, Int(size))))
-
+// Runs an audit, and compares its verdicts and its time with checking the proofs one by one.
+fn timed(
+  name: Str,
+  proofs: [Proof],
+  links: [ConsistencyProof],
+  heads: Map<u64, Hash>,
+) -> AuditReport {
   start = Clock.monotonic()
   report = audit(proofs, links, size => heads.get(size))
   audit_done = Clock.monotonic()
@@ -30,17 +36,26 @@ fn check(name: Str, tree: Tree, proofs: [Proof], links: [ConsistencyProof], expe
   // A limit of a second would depend on the machine and its load. This catches a quadratic step.
   if together > alone * 20 { fail Slow { audit: name } }
 
+  if report.consistency != link_verdicts
+      or report.inclusion.map(outcome => outcome.verdict) != verdicts {
+    fail WrongVerdicts { audit: name }
+  }
+
+  report
+}
+
+fn check(name: Str, tree: Tree, proofs: [Proof], links: [ConsistencyProof], expected: Totals) {
+  sizes =
+    proofs.map(proof => proof.tree_size) + links.flat_map(link => [link.old_size, link.new_size])
+  report = timed(name, proofs, links, Map.of(sizes, size => (size, tree.root(0, Int(size)))))
   found = Totals {
     consistent: report.consistency.count(verdict => verdict == :consistent),
     reached_newest: report.inclusion.count(outcome => outcome.largest_size == log_size),
     blamed: report.inclusion.count(outcome => outcome.wrong_sibling is not none),
   }
 
-  if found != expected
-      or report.consistency != link_verdicts
-      or report.inclusion.map(outcome => outcome.verdict) != verdicts {
-    fail Wrong { audit: name, found }
-  }
+  if found != expected { fail Wrong { audit: name, found } }
+  if report.fork is not none { fail WrongFork { audit: name, found: report.fork } }
 
   for at, proof in proofs {
     wrong = report.inclusion[at].wrong_sibling else continue
@@ -69,8 +84,34 @@ fn shuffled_steps(tree: Tree) -> List<ConsistencyProof> {
   steps
 }
 
+// Each size's head is the root that its first proof leads to, whatever log that's from.
+fn heads_of(proofs: [Proof]) -> Map<u64, Hash> {
+  var heads = Map<u64, Hash>()
+  for proof in reverse proofs {
+    if verify(proof, _ => [0; 32]) is :root_mismatch(root) { heads[proof.tree_size] = root }
+  }
+
+  heads
+}
+
+fn check_fork(name: Str, proofs: [Proof], links: [ConsistencyProof], first: u64, last: u64) {
+  found = timed(name, proofs, links, heads_of(proofs)).fork
+  if found?.first_entry != first or found?.last_entry != last {
+    fail WrongFork { audit: name, found }
+  }
+}
+
+// The last entry of each of the newest trees. The log changes one old entry halfway through them.
+fn forked_last_entries(edit tree: Tree) -> List<Proof> {
+  List.filled_by(batch_size, at => {
+    size = oldest + at
+    if size == 990_001 { tree.change_entry(123_456) }
+    tree.proof(size - 1, size)
+  })
+}
+
 fn main() {
-  tree = Tree.new(log_size)
+  var tree = Tree.new(log_size)
   var rng = random.new(1)
 
   (last_entries, steps) = (last_entries_of(tree), shuffled_steps(tree))
@@ -128,4 +169,14 @@ fn main() {
     reached_newest: 0,
     blamed: batch_size - 1,
   })
+
+  // Each head is of a log of its own, so the accepted proofs have no hash in common above their
+  // leaves. One proof fails, so there's blame to look for too, and the links have their roots.
+  var own_logs = List.filled_by(batch_size, at => forge(tree.proof(at * 48, oldest + at), 0, at))
+  own_logs[1] = forge(own_logs[0], 0, -1)
+  own_logs[2] = tree.proof(96, (1 << 19) - 1)
+
+  // Proof 0 climbs through entries 0 to 63, which proof 2 has as a sibling.
+  check_fork("a log for each head, and every link forged", own_logs, forged_links, 0, 63)
+  check_fork("one entry changed, halfway", forked_last_entries(edit tree), steps, 0, 524_287)
 }

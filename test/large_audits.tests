@@ -28,3 +28,18 @@ test "with a head for each of 20,000 proofs, every forged sibling is blamed" {
     }
   }
 }
+
+test "with a head for each of 20,000 proofs, a change to one old entry is reported" {
+  set_time_limit(120s)
+  var tree = Tree.new(log_size)
+  proofs = forked_last_entries(edit tree)
+  with Heads = Stored { roots: heads_of(proofs) } {
+    report = audit(proofs, [], Heads.root)
+    expect Heads.root.calls.size == 20_000
+    expect report.inclusion.all(outcome => outcome.verdict == :included)
+    expect report.fork is some(fork)
+      and (fork.first_entry, fork.last_entry) == (0, 524_287)
+      and fork.smaller.tree_size <= 990_000 < fork.larger.tree_size
+      and fork.larger.hash == tree.root(0, 524_288)
+  }
+}
