@@ -13,6 +13,7 @@ import ./nodes { Nodes }
 import ./paths { Proof }
 import ./sharing { Entry, largest_sizes }
 import ./siblings { WrongSibling }
+import ./sightings { Trail, are_trails }
 import ./verdicts { Verdict, compare_roots, is_verdict_of, shape_fault }
 
 // What an audit shows about each proof of either kind, in the order that they were given.
@@ -145,35 +146,50 @@ pub fn check(proofs: [Proof], consistency_proofs: [ConsistencyProof], roots: Roo
   consistency = consistency_verdicts(consistency_proofs, roots)
   links = links_of(consistency_proofs, consistency)
 
-  var nodes = Nodes.new()
-  verdicts = inclusion_verdicts(proofs, roots, edit nodes)
+  (verdicts, trails) = inclusion_verdicts(proofs, roots)
   largest = largest_sizes(links, proofs.map(proof => Entry {
     tree_size: proof.tree_size,
     index: proof.index,
   }))
 
-  blamed = blaming.wrong_siblings(proofs, verdicts, links, edit nodes)
+  blamed = blaming.wrong_siblings(proofs, verdicts, links, trails)
   inclusion = List.filled_by(proofs.size, at => AuditOutcome {
     verdict: verdicts[at],
     wrong_sibling: blamed[at],
     largest_size: if verdicts[at] is :included { largest[at] } else { none },
   })
 
-  AuditReport { inclusion, consistency, fork: forks.earliest(proofs, verdicts, edit nodes) }
+  AuditReport { inclusion, consistency, fork: forks.earliest(proofs, verdicts, trails) }
 }
 
-fn inclusion_verdicts(proofs: [Proof], roots: Roots, edit nodes: Nodes) -> List<Verdict> {
+// This keeps the accepted proofs' trails, which are slow to look up in Nodes a second time.
+fn inclusion_verdicts(proofs: [Proof], roots: Roots) -> (List<Verdict>, List<Trail>) {
   proved require are_enough(roots, proofs, [])
-  claim result.size == proofs.size and every at, proof in proofs {
-    is_verdict_of(result[at], proof, root_in(roots, proof.tree_size))
+  claim result.0.size == proofs.size and every at, proof in proofs {
+    is_verdict_of(result.0[at], proof, root_in(roots, proof.tree_size))
   }
 
-  proofs.map(proof => {
-    if shape_fault(proof) is some(fault) { return fault }
-    root = roots[proof.tree_size] else return :missing_root
-    ancestors = nodes.ancestors(proof)
-    compare_roots(ancestors[ancestors.size - 1], root)
-  })
+  claim are_trails(result.1, proofs, result.0)
+
+  var nodes = Nodes.new(), verdicts = List<Verdict>(), trails = List<Trail>()
+  for proof in proofs {
+    (verdict, trail) = follow(proof, roots, edit nodes)
+    verdicts.push(verdict)
+    trails.push(trail)
+  }
+
+  (verdicts, trails)
+}
+
+// Returns a proof's verdict, and its trail if it's accepted.
+fn follow(proof: Proof, roots: Roots, edit nodes: Nodes) -> (Verdict, Trail) {
+  proved require if proof.is_well_formed() { roots.has(proof.tree_size) }
+
+  if shape_fault(proof) is some(fault) { return (fault, []) }
+  root = roots[proof.tree_size] else return (:missing_root, [])
+  trail = nodes.ancestors(proof)
+  verdict = compare_roots(trail[trail.size - 1], root)
+  if verdict is :included { (verdict, trail) } else { (verdict, []) }
 }
 
 pub spec fn are_verdicts_of(

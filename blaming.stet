@@ -6,11 +6,10 @@ part proofs/blaming
 import ./chains { Link, is_largest, share }
 import ./hashing { Hash }
 import ./levels { Level, has_sibling }
-import ./nodes { Nodes }
 import ./paths { Proof }
 import ./sharing { Entry, largest_sizes }
 import ./siblings { WrongSibling }
-import ./sightings { Sighting, can_examine, nodes_of, siblings_of }
+import ./sightings { Sighting, Trail, are_trails, can_examine, nodes_of, siblings_of }
 import ./spans { Span, has_node, is_ancestor, is_sibling, sibling_span }
 import ./verdicts { Verdict }
 
@@ -94,26 +93,21 @@ pub spec fn is_confirmed(
 // just when they have the same place.
 data Place { span: Span, largest_size: u64 }
 
-// Returns the lowest contradicted sibling of each root mismatch. `nodes` is what the verdicts were
-// found with, so nothing more is hashed.
+// Returns the lowest contradicted sibling of each root mismatch.
 pub fn wrong_siblings(
   proofs: [Proof],
   verdicts: [Verdict],
   links: [Link],
-  edit nodes: Nodes,
+  trails: [Trail],
 ) -> List<WrongSibling?> {
-  proved require can_examine(proofs, verdicts)
+  proved require can_examine(proofs, verdicts) and are_trails(trails, proofs, verdicts)
   claim result.size == proofs.size
   claim every at, blamed in result { is_fair(blamed, at, proofs, verdicts, links) }
   claim every at, blamed in result { is_lowest(blamed, at, proofs, verdicts, links) }
 
   suspects = failed_siblings(proofs, verdicts)
   wanted = Set.of(suspects.map(suspect => suspect.span))
-  witnesses = if wanted.is_empty() {
-    []
-  } else {
-    accepted_nodes(proofs, verdicts, wanted, edit nodes)
-  }
+  witnesses = if wanted.is_empty() { [] } else { accepted_nodes(proofs, verdicts, wanted, trails) }
 
   prove are_witnesses(witnesses, proofs, verdicts, wanted)
   prove every suspect in suspects { wanted.has(suspect.span) }
@@ -164,9 +158,9 @@ fn accepted_nodes(
   proofs: [Proof],
   verdicts: [Verdict],
   wanted: Set<Span>,
-  edit nodes: Nodes,
+  trails: [Trail],
 ) -> List<Sighting> {
-  proved require can_examine(proofs, verdicts)
+  proved require are_trails(trails, proofs, verdicts)
   claim are_witnesses(result, proofs, verdicts, wanted)
 
   var found = List<Sighting>()
@@ -179,7 +173,7 @@ fn accepted_nodes(
     }
 
     if verdicts[at] is :included {
-      found.append(nodes_of(proof, at, edit nodes).filter(each => wanted.has(each.span)))
+      found.append(nodes_of(proof, at, trails[at]).filter(each => wanted.has(each.span)))
     }
   }
 

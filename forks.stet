@@ -3,9 +3,8 @@
 // Anyone can send a proof that fails, so those show nothing about the log.
 
 import ./hashing { Hash, same_hash }
-import ./nodes { Nodes }
 import ./paths { Proof }
-import ./sightings { can_examine, nodes_of }
+import ./sightings { Trail, are_trails, nodes_of }
 import ./spans { Span }
 import ./verdicts { Verdict }
 
@@ -28,15 +27,14 @@ Fork is Shown {
 }
 
 // Returns the fork whose last entry is earliest, and of those the one over the fewest entries.
-// `nodes` is what the verdicts were found with, so nothing more is hashed.
-pub fn earliest(proofs: [Proof], verdicts: [Verdict], edit nodes: Nodes) -> Fork? {
-  proved require can_examine(proofs, verdicts)
+pub fn earliest(proofs: [Proof], verdicts: [Verdict], trails: [Trail]) -> Fork? {
+  proved require are_trails(trails, proofs, verdicts)
 
   // If any two proofs disagree about a node, one of them disagrees with the first that had it.
   var firsts = Map<Span, ForkSide>(), found: Fork? = none
   for at, proof in proofs {
     if verdicts[at] is not :included { continue }
-    for each in nodes_of(proof, at, edit nodes) {
+    for each in nodes_of(proof, at, trails[at]) {
       side = ForkSide { at, tree_size: proof.tree_size, hash: each.hash }
       first = firsts.get_or_insert(each.span, side)
       if not same_hash(first.hash, side.hash) and is_earlier(each.span, found) {

@@ -2,7 +2,6 @@
 
 import ./hashing { Hash }
 import ./levels { Level, has_sibling, height }
-import ./nodes { Nodes }
 import ./paths { Proof }
 import ./spans { Span, ancestor_span, is_ancestor, is_sibling, sibling_span }
 import ./verdicts { Verdict }
@@ -31,11 +30,27 @@ pub spec fn can_examine(proofs: [Proof], verdicts: [Verdict]) -> Bool {
   }
 }
 
-// Returns a proof's siblings, its leaf and every node that it climbs through.
-pub fn nodes_of(proof: Proof, at: Size, edit nodes: Nodes) -> List<Sighting> {
-  proved require proof.is_well_formed()
+// The hashes that a proof climbs through, by level, from its leaf up to its root.
+pub type Trail = List<Hash>
 
-  siblings_of(proof, at) + ancestors_of(proof, at, edit nodes)
+pub spec fn is_trail_of(trail: [Hash], proof: Proof) -> Bool {
+  proof.is_well_formed()
+    and trail.size == height(proof.tree_size) + 1
+    and every level, node in trail { node == proof.ancestor(level) }
+}
+
+// Whether each accepted proof has its trail.
+pub spec fn are_trails(trails: [Trail], proofs: [Proof], verdicts: [Verdict]) -> Bool {
+  trails.size == proofs.size == verdicts.size and every at, proof in proofs {
+    if verdicts[at] is :included { is_trail_of(trails[at], proof) }
+  }
+}
+
+// Returns a proof's siblings, its leaf and every node that it climbs through.
+pub fn nodes_of(proof: Proof, at: Size, trail: [Hash]) -> List<Sighting> {
+  proved require is_trail_of(trail, proof)
+
+  siblings_of(proof, at) + ancestors_of(proof, at, trail)
 }
 
 pub fn siblings_of(proof: Proof, at: Size) -> List<Sighting> {
@@ -69,19 +84,18 @@ pub fn siblings_of(proof: Proof, at: Size) -> List<Sighting> {
 }
 
 // A root at level 64 is left out, since no tree of another size has that node.
-fn ancestors_of(proof: Proof, at: Size, edit nodes: Nodes) -> List<Sighting> {
-  proved require proof.is_well_formed()
+fn ancestors_of(proof: Proof, at: Size, trail: [Hash]) -> List<Sighting> {
+  proved require is_trail_of(trail, proof)
   claim every each in result { each.at == at and each.is_ancestor_in(proof) }
   claim every each: Sighting {
     if each.at == at and each.is_ancestor_in(proof) { result.has(each) }
   }
 
-  hashes = nodes.ancestors(proof)
-  found = List.filled_by(min(hashes.size, 64), level => Sighting {
+  found = List.filled_by(min(trail.size, 64), level => Sighting {
     at,
     level,
     span: ancestor_span(proof.index, proof.tree_size, level),
-    hash: hashes[level],
+    hash: trail[level],
   })
 
   found
