@@ -78,6 +78,13 @@ pub spec fn AuditReport.explains(
   }
 }
 
+// Whether the fork is one that the accepted proofs show, and they show no earlier one.
+pub spec fn AuditReport.has_right_fork(self, proofs: [Proof]) -> Bool {
+  verdicts = @inclusion.map(outcome => outcome.verdict)
+  (if @fork is some(fork) { fork.is_shown(proofs, verdicts) })
+    and forks.misses_none(@fork, proofs, verdicts)
+}
+
 // What the lookup said about each size that it was asked for.
 pub type Roots = Map<u64, Hash?>
 
@@ -142,6 +149,7 @@ pub fn check(proofs: [Proof], consistency_proofs: [ConsistencyProof], roots: Roo
 
   claim are_verdicts_of(result.consistency, consistency_proofs, roots)
   claim result.explains(proofs, consistency_proofs)
+  claim result.has_right_fork(proofs)
 
   consistency = consistency_verdicts(consistency_proofs, roots)
   links = links_of(consistency_proofs, consistency)

@@ -142,6 +142,7 @@ pub fn audit<E>(
   }
 
   claim if succeeds { result.explains(proofs, consistency_proofs) }
+  claim if succeeds { result.has_right_fork(proofs) }
 
   // All of the hashing goes through a table of the nodes that have been hashed.
   claim never uses hashing.hash_children except [Nodes.parent]
