@@ -7,6 +7,7 @@ import ./auditing { consistent_links }
 import ./blaming { confirms }
 import ./chains { Chain, Link, are_linked, is_largest, share }
 import ./collisions { collide }
+import ./forks { Fork, ForkSide, is_at_or_before, misses_none }
 import ./growth { extends, logs_collide, path_collides }
 import ./hashing { std_follows_fips }
 import ./inclusion {
@@ -16,7 +17,7 @@ import ./inclusion {
 import ./levels { Level, has_sibling, index_within, is_right_child, size_within }
 import ./rfc9162 { audit_path_length, implied_root, is_audit_path, is_subproof, split, tree_hash }
 import ./spans { Span, ancestor_span, has_node, is_ancestor, is_sibling, sibling_span }
-import ./verdicts { is_verdict_of }
+import ./verdicts { Verdict, is_verdict_of }
 
 // In these laws, the history can be any table of roots, and the other proofs anything at all.
 pub type Heads = Map<u64, Hash>
@@ -139,6 +140,47 @@ pub proof fn false_fork_needs_a_collision(
   growth.old_root_is_true(proof.old_size, newer, tree_hash(older), proof.path, true)
 }
 
+// It takes only two proofs that are accepted alone, whatever else is in the audit.
+pub proof fn shown_fork_is_reported(
+  proofs: [Proof],
+  links: [ConsistencyProof],
+  heads: Heads,
+  span: Span,
+  a: Size,
+  a_hash: Hash,
+  b: Size,
+  b_hash: Hash,
+) {
+  require a < proofs.size and has_node_or_root(proofs[a], span, a_hash)
+  require b < proofs.size and has_node_or_root(proofs[b], span, b_hash) and a_hash != b_hash
+  claim if verify(proofs[a], size => heads.get(size)) is :included
+      and verify(proofs[b], size => heads.get(size)) is :included {
+    is_at_or_before(audit(proofs, links, size => heads.get(size)).fork, span)
+  }
+
+  report = audit(proofs, links, size => heads.get(size))
+  report_heeds(report, proofs, heads, span, a, a_hash, b, b_hash)
+}
+
+// Neither the order of the proofs, nor repeating some, nor the consistency proofs can move a fork.
+pub proof fn fork_is_the_same_in_any_order(
+  proofs: [Proof],
+  links: [ConsistencyProof],
+  shuffled: [Proof],
+  other_links: [ConsistencyProof],
+  heads: Heads,
+) {
+  require every proof in proofs { shuffled.has(proof) }
+  require every proof in shuffled { proofs.has(proof) }
+  claim audit(proofs, links, size => heads.get(size)).fork.map(fork => fork.span())
+    == audit(shuffled, other_links, size => heads.get(size)).fork.map(fork => fork.span())
+
+  one = audit(proofs, links, size => heads.get(size))
+  other = audit(shuffled, other_links, size => heads.get(size))
+  more_proofs_keep_a_fork(one, proofs, other, shuffled, heads)
+  more_proofs_keep_a_fork(other, shuffled, one, proofs, heads)
+}
+
 // The leaves behind each stored root. They needn't have anything in common, so the log may have
 // forked in any way.
 pub type Logs = Map<u64, List<Hash>>
@@ -201,6 +243,46 @@ pub proof fn largest_tree_has_the_entry(
     accepted_proof_is_honest(proofs[at], heads, logs)
     sharers_agree(logs, joined, proofs[at].tree_size, size, proofs[at].index)
   }
+}
+
+// Nobody who sends proofs can make a log that only grew look forked. The two logs that are named
+// really have different entries under the node, and each hash is its own log's.
+pub proof fn reported_fork_is_real(
+  proofs: [Proof],
+  links: [ConsistencyProof],
+  heads: Heads,
+  logs: Logs,
+) {
+  require are_roots_of(heads, logs) and not audit_collides(proofs, [], logs)
+  claim if audit(proofs, links, size => heads.get(size)).fork is some(fork) { is_real(fork, logs) }
+
+  report = audit(proofs, links, size => heads.get(size))
+  if report.fork is some(fork) {
+    verdicts = report.inclusion.map(outcome => outcome.verdict)
+    side_is_true(fork.smaller, fork.span(), proofs, verdicts, heads, logs)
+    side_is_true(fork.larger, fork.span(), proofs, verdicts, heads, logs)
+  }
+}
+
+pub spec fn is_real(fork: Fork, logs: Logs) -> Bool {
+  Fork { first_entry, last_entry, smaller, larger } = fork
+  first_entry <= last_entry < smaller.tree_size < larger.tree_size
+    and logs.get(smaller.tree_size) is some(older)
+    and logs.get(larger.tree_size) is some(newer)
+    and older.size == smaller.tree_size
+    and newer.size == larger.tree_size
+    and older[first_entry..last_entry + 1] != newer[first_entry..last_entry + 1]
+    and smaller.hash == tree_hash(older[first_entry..last_entry + 1])
+    and larger.hash == tree_hash(newer[first_entry..last_entry + 1])
+}
+
+// `has_node` stops below level 64, where the root of a tree of more than 2^63 entries is.
+pub spec fn has_node_or_root(proof: Proof, span: Span, hash: Hash) -> Bool {
+  has_node(proof, span, hash)
+    or (proof.is_well_formed()
+      and span.first == 0
+      and span.last + 1 == proof.tree_size
+      and hash == proof.root())
 }
 
 pub spec fn are_roots_of(heads: Heads, logs: Logs) -> Bool {
