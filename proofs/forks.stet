@@ -48,7 +48,6 @@ proof fn side_is_compared(
   claim firsts.get(span) is some(first)
     and (first.hash == side.hash or is_at_or_before(found, span))
 
-  unfold side.is_of(span, proofs, verdicts)
   prove any level in 0..64 {
     Sighting { at: side.at, level, span, hash: side.hash }.is_witness(proofs, verdicts)
   }

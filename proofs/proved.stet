@@ -257,6 +257,7 @@ proof fn root_is_a_node(proof: Proof, span: Span, hash: Hash) {
       span.last - span.first < 1 << 63
     }
   } by {
+    // Both kinds of node are some leaf's ancestor.
     span_is_at_most_half(proof.index, proof.tree_size, level)
     span_is_at_most_half(proof.index ^ (u64(1) << level), proof.tree_size, level)
   }
@@ -291,7 +292,6 @@ proof fn dispute_is_heeded(
   require b < proofs.size and verdicts[b] is :included and has_node(proofs[b], span, b_hash)
   claim a_hash == b_hash or is_at_or_before(found, span)
 
-  unfold misses_none(found, proofs, verdicts)
   prove ForkSide { at: a, tree_size: proofs[a].tree_size, hash: a_hash }.is_of(
     span, proofs, verdicts,
   )
@@ -328,10 +328,9 @@ proof fn report_heeds(
 
   verdicts = report.inclusion.map(outcome => outcome.verdict)
   if verdicts[a] is :included and verdicts[b] is :included {
+    // If either isn't a node, both are roots of one size, and so they're the same stored hash.
     root_is_a_node(proofs[a], span, a_hash)
     root_is_a_node(proofs[b], span, b_hash)
-
-    // Otherwise both hashes would be the one stored root of the same size.
     prove has_node(proofs[a], span, a_hash)
     dispute_is_heeded(report.fork, span, a, a_hash, b, b_hash, proofs, verdicts)
   }
@@ -349,9 +348,6 @@ proof fn more_proofs_keep_a_fork(
   claim if report.fork is some(fork) { is_at_or_before(other.fork, fork.span()) }
 
   if report.fork is some(fork) {
-    verdicts = report.inclusion.map(outcome => outcome.verdict)
-    unfold fork.smaller.is_of(fork.span(), proofs, verdicts)
-    unfold fork.larger.is_of(fork.span(), proofs, verdicts)
     if more.find(proofs[fork.smaller.at]) is some(a)
         and more.find(proofs[fork.larger.at]) is some(b) {
       others = other.inclusion.map(outcome => outcome.verdict)
@@ -387,7 +383,6 @@ proof fn side_is_true(
     and leaves.size == side.tree_size
     and is_true(span, side.hash, leaves)
 
-  unfold side.is_of(span, proofs, verdicts)
   accepted_proof_is_honest(proofs[side.at], heads, logs)
   honest_node_is_true(proofs[side.at], logs[side.tree_size], span, side.hash)
 }
