@@ -3,7 +3,8 @@
 Verifies thousands of Merkle inclusion proofs at once, for auditors of append-only logs. Each proof
 gets its own verdict, and an interior node that several proofs share is hashed once. The tree is the
 SHA-256 one of RFC 6962 and RFC 9162, as in Certificate Transparency. An audit takes consistency
-proofs too, and checks that the tree heads belong to one log.
+proofs too, checks that the tree heads belong to one log, and reports a fork that the inclusion
+proofs show.
 
 **Warning:** this hashes with the standard library's SHA-256, which `stet doc sha256` marks
 "Experimental, not for production: no cryptographer has read this."
@@ -39,7 +40,7 @@ more ways to fail, and `stet build demo/main.stet -o tmp/demo && tmp/demo` build
 |-|-|
 | `verify_batch(proofs, root_of)` | An `Outcome` for each proof, in order. It has a `verdict`, and may have a `wrong_sibling`. |
 | `verify(proof, root_of)` | The `Verdict` on one proof. |
-| `audit(proofs, consistency_proofs, root_of)` | An `AuditReport`, with an `AuditOutcome` for each proof in `inclusion`, and a verdict for each in `consistency`, in order. |
+| `audit(proofs, consistency_proofs, root_of)` | An `AuditReport`, with an `AuditOutcome` for each proof in `inclusion`, and a verdict for each in `consistency`, in order. It may have a `fork`. |
 | `verify_consistency(proof, root_of)` | The `ConsistencyVerdict` on one consistency proof. |
 | `path_length(index, tree_size)` | How many siblings that proof must have, or none if the tree has no such leaf. |
 | `consistency_path_length(old_size, new_size)` | How many hashes that consistency proof must have, or none if the sizes are invalid. |
@@ -127,6 +128,55 @@ entry's index. An `AuditOutcome` has a `verdict`, and may have:
 
 Consistency proofs confirm no nodes themselves, and have no siblings blamed.
 
+## Finding a fork
+A log that has forked won't send the consistency proof that gives it away, but its inclusion proofs
+may. An audit reports a `fork` if two accepted proofs have different hashes for the node over the
+same entries, whether or not a consistency proof joins their sizes. A proof has its leaf, its
+siblings and every node that it climbs through, root included. One that isn't accepted shows
+nothing, since anyone could have made it up.
+
+```stet
+import audit/inclusion { Hash, Proof, audit, hash_children, hash_leaf }
+
+fn main() {
+  a = hash_leaf("a.example")
+  b = hash_leaf("b.example")
+  c = hash_leaf("c.example")
+  evil = hash_leaf("evil.example")
+
+  // The log changed entry 1 before it signed its second head.
+  var heads = Map<u64, Hash>()
+  heads[2] = hash_children(a, b)
+  heads[3] = hash_children(hash_children(a, evil), c)
+
+  proofs = [
+    Proof { index: 2, tree_size: 3, leaf_hash: c, path: [hash_children(a, evil)] },
+    Proof { index: 0, tree_size: 2, leaf_hash: a, path: [b] },
+  ]
+
+  report = audit(proofs, [], tree_size => heads.get(tree_size))
+  if report.fork is some(fork) { Console.print("{fork}") }
+}
+```
+
+That prints:
+
+```text
+the log forked over entries 0 to 1: proof 1, in the tree of size 2, disagrees with proof 0, in the tree of size 3
+```
+
+| A `Fork`'s field | Meaning |
+|-|-|
+| `first_entry`, `last_entry` | The entries under the node, both included. The two logs differ in at least one of them. If several nodes differ, it's the one whose last entry is earliest, and of those the one over the fewest entries. |
+| `smaller`, `larger` | A `ForkSide` for each of two proofs that disagree, by the size of its tree. That has the place that the proof is `at` in the audit, its `tree_size`, and its `hash` for the node. If several pairs would do, any may be named. |
+
+To pass the evidence on, send `proofs[fork.smaller.at]` and `proofs[fork.larger.at]`, with the
+signed heads of their two sizes. The verdicts don't change, so both proofs are still `:included`.
+
+**Finding no fork doesn't show that there's none.** The proofs may just have no node in common over
+the entries that differ. Only consistent proofs show that the log grew from one head to another. And
+`fork` is only about the inclusion proofs, so read the consistency verdicts too.
+
 ## What's proved
 These hold for every batch and audit, and every index and tree size that fits in 64 bits. They're
 stated against the RFC's recursive definitions (rfc9162.stet), and the standard library's SHA-256.
@@ -154,6 +204,13 @@ The claims are in inclusion.stet and proved.stet.
 - Suppose that each stored root is of some log, however those have forked, and that the audit's
   proofs show no collision with those logs. Then a blamed sibling is wrong for its own tree,
   `expected` is the right one, and the log of a proof's largest size has its entry at that index.
+- If two accepted proofs have different hashes for a node, an audit reports a fork, at that node or
+  at one that comes before it by the rule above. The two proofs that it names are accepted, have the
+  sizes and hashes that it gives, and disagree. The node is the same in whatever order the proofs
+  come, and whatever the consistency proofs are.
+- Where each stored root is of some log, and the proofs show no collision with those logs, a fork is
+  real. The first tree named is the smaller, each hash is its own log's, and the two logs differ in
+  an entry under the node. So no proof can make a log that only grew look forked.
 - Every call ends without a panic, if your lookup does and memory doesn't run out. A batch recurses
   at most 65 calls deep, and a consistency proof 66, and they need the stack for that.
 
@@ -190,7 +247,7 @@ Where the proofs stop:
   kinds, which mustn't be hashed.
 - That a call looks up each tree size only once, and never for a malformed proof.
 - That a lookup's failure reaches the caller.
-- The words that a verdict or an outcome prints as.
+- The words that a verdict, an outcome or a fork prints as.
 - That the compiler refuses a lookup that changes a variable, a file or a port (test/lookups.sh).
 - That the definitions are the RFC's. The tests compare whole outcomes with a plain version in
   model.tests, which has the RFC's iterative verifiers, and an inclusion proof with Certificate
@@ -216,7 +273,9 @@ test/large_batches.stet checks other batches of that size, and times one run of 
 | One entry forged in 20,000 ways, so that nothing is shared | 69 ms | 93 ms | 59 ms |
 
 An audit runs on one core, and keeps every node that it hashes, since another tree's proof may need
-it. So use `verify_batch` if you have no consistency proofs. test/large_audits.stet times 20,000
-proofs of each kind, from a log of a million entries. They take 0.2 to 0.35 s in each of its
-chains of sizes, and up to 0.5 s if they're all forged so that nothing is shared. That's up to three
-times as long as checking them one by one. The script peaks at 210 MB, with its log and its proofs.
+it. So use `verify_batch` if you have no consistency proofs and aren't looking for a fork.
+test/large_audits.stet times 20,000 proofs of each kind, from a log of a million entries. While that
+Xeon is busy, they take 0.4 to 0.6 s in each of its chains of sizes, forked or not. They take 0.8 to
+0.95 s if nothing is shared, because they're all forged or each head is of a different log. That's
+up to about three times as long as checking them one by one. The script peaks at 215 MB, with its
+log and its proofs.
