@@ -174,8 +174,8 @@ To pass the evidence on, send `proofs[fork.smaller.at]` and `proofs[fork.larger.
 signed heads of their two sizes. The verdicts don't change, so both proofs are still `:included`.
 
 **Finding no fork doesn't show that there's none.** The proofs may just have no node in common over
-the entries that differ. Only consistent proofs show that the log grew from one head to another. And
-`fork` is only about the inclusion proofs, so read the consistency verdicts too.
+the entries that differ. To know that one head extends another, ask for their consistency proof, and
+read its verdict: `fork` is only about the inclusion proofs.
 
 ## What's proved
 These hold for every batch and audit, and every index and tree size that fits in 64 bits. They're
