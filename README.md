@@ -178,53 +178,57 @@ the entries that differ. To know that one head extends another, ask for their co
 read its verdict: `fork` is only about the inclusion proofs.
 
 ## What's proved
-These hold for every batch and audit, and every index and tree size that fits in 64 bits. They're
+These hold for any number of proofs, and every index and tree size that fits in 64 bits. They're
 stated against the RFC's recursive definitions (rfc9162.stet), and the standard library's SHA-256.
 The claims are in inclusion.stet and proved.stet.
 
-- The expected path length is exactly the RFC's. A proof of any other length, or with its index out
-  of range, gets that verdict, alone or in a batch, and its path is never hashed.
-- A well-formed proof gets `:missing_root` if the lookup has none, and a batch doesn't hash it.
-- `verify` gives the verdict in the table above. It accepts an honest proof, if you have the log's
-  true root. Against that root, it accepts a leaf hash that the log doesn't have at that index only
-  if the path holds a SHA-256 collision.
+- The expected length of either kind of path is exactly the RFC's. A proof of any other length is
+  never accepted, alone or with others.
+- `verify` and `verify_consistency` give the verdicts in their tables, and an audit gives each proof
+  the verdict that it gets alone.
+- `verify`, `verify_consistency` and `verify_batch` never hash a malformed proof, and a batch
+  doesn't hash one whose root is missing. For an audit, both of those are only tested.
 - `hash_leaf` and `hash_children` are the RFC's two hashes, so no byte of an entry is left out.
 - The batch's own vector hash (lanes.stet) is SHA-256, as fips180.stet writes it out.
-- A consistency path's expected length is exactly the RFC's, and `verify_consistency` gives the
-  verdict in its table. It accepts an honest proof, if you have the log's true roots.
-- Without a SHA-256 collision, no path makes two logs' roots consistent when the newer log doesn't
-  extend the older, or calls them a fork when it does.
-- An audit gives each proof of either kind the verdict that it gets alone.
-- In an audit, just the accepted proofs have a largest size, and it's the largest that shares the
-  entry.
-- An audit blames a sibling only in a root mismatch, and only if it differs from the `expected`
-  hash, which the accepted proof that's named has for that node, in a tree that shares its entries.
-  If any such proof contradicts a sibling, then that one or a lower one is blamed, unless another
-  such proof agrees with the sibling.
-- Suppose that each stored root is of some log, however those have forked, and that the audit's
-  proofs show no collision with those logs. Then a blamed sibling is wrong for its own tree,
-  `expected` is the right one, and the log of a proof's largest size has its entry at that index.
-- If two accepted proofs have different hashes for a node, an audit reports a fork, at that node or
-  at one that comes before it by the rule above. The two proofs that it names are accepted, have the
-  sizes and hashes that it gives, and disagree. The node is the same in whatever order the proofs
-  come, and whatever the consistency proofs are.
-- Where each stored root is of some log, and the proofs show no collision with those logs, a fork is
-  real. The first tree named is the smaller, each hash is its own log's, and the two logs differ in
-  an entry under the node. So no proof can make a log that only grew look forked.
+- In an audit, each accepted proof gets the largest size that shares its entry. No other gets one.
+- An audit blames a sibling only in a root mismatch. The proof that it names is accepted, is of a
+  tree that shares the entries under the sibling, and has another hash for it, which is `expected`.
+- An audit blames the lowest sibling that such proofs contradict. It may pass over one that they
+  disagree about among themselves.
+- If two accepted proofs have different hashes for a node, an audit reports a fork, at the earliest
+  such node. The two proofs that it names are accepted, and have the sizes and the different hashes
+  that it gives. Neither the order of the proofs nor the consistency proofs can change the node.
 - Every call ends without a panic, if your lookup does and memory doesn't run out. A batch recurses
   at most 65 calls deep, and a consistency proof 66, and they need the stack for that.
+
+The next ones say what `verify`, `verify_consistency` and `audit` show about the log. They assume
+that each root that you stored is the root of a real list of that many entries, and that nobody has
+found a SHA-256 collision. The lists needn't agree, so the log may have forked in any way. A tree
+means the list behind *your* root for its size, even if the proof came from another log.
+
+- An honest inclusion proof is accepted. So is an honest consistency proof, if the newer tree
+  extends the older.
+- If an inclusion proof is accepted, its tree has that leaf hash at that index, and so does the tree
+  of its largest size.
+- No path makes two roots consistent when the newer tree doesn't extend the older, or calls them a
+  fork when it does.
+- A sibling that an audit blames is wrong for its own tree, and `expected` is the right one.
+- A fork that an audit reports is real. The first tree named is the smaller, each hash is its own
+  tree's, and the two trees differ in an entry under the node. So no proof can make a log that only
+  grew look forked.
 
 **The rest, which are about `verify_batch`, assume one thing that's only tested:** that the standard
 library's SHA-256 of a node is the same function as the one in fips180.stet. The claims call that
 `std_follows_fips`.
 
-- `verify_batch` gives each proof the verdict in the table above, which is the one that `verify`
-  gives it. So no other proof's sibling can fail it.
-- In any batch, an honest proof is accepted and isn't blamed, and a forgery needs a collision.
-- A sibling is blamed only in a failed proof, and only if the accepted proof that's named has the
-  `expected` hash for that node, and the failed one has another.
-- If an accepted proof of the same tree size contradicts a sibling of a root mismatch, then that
-  sibling or a lower one is blamed, unless two of the accepted proofs hold a SHA-256 collision.
+- `verify_batch` gives each proof the verdict that `verify` gives it. So no other proof's sibling
+  can fail it.
+- If you have the log's true root, an honest proof is accepted and isn't blamed in any batch, and a
+  forgery needs a collision.
+- A sibling is blamed only in a root mismatch. The proof that's named is accepted, and has another
+  hash for it, which is `expected`.
+- The lowest sibling that an accepted proof of the same tree size contradicts is blamed, unless two
+  of the accepted proofs hold a SHA-256 collision.
 
 Where the proofs stop:
 
@@ -235,7 +239,9 @@ Where the proofs stop:
 - A program that says `must not panic` can call `verify`, `verify_batch` or `audit` only if the
   package's files are part of its own project. If it got them by `stet add`, it passes `stet check`,
   but `stet prove` won't take the package's word for the guards that need claims. Such a program can
-  say `must only panic explicitly` and `must terminate`.
+  say `must only panic explicitly` and `must terminate`. That isn't tested, and has a known bug:
+  with `must terminate`, one that calls both `audit` and `verify_batch` can't be released
+  (REVIEWS.md).
 
 ## What's only tested
 - The assumption above. lanes.tests compares the vector hash with the standard library's. The steps
@@ -243,8 +249,8 @@ Where the proofs stop:
   them.
 - That each shared node is hashed only once, even across tree sizes. climbing.tests reads the
   climb's own count on generated batches, and test/hash_counts.sh counts the hashes that really
-  happen in one large batch and one audit. That audit also has malformed and rootless proofs of both
-  kinds, which mustn't be hashed.
+  happen in one large batch and one audit.
+- That an audit hashes no malformed or rootless proof, of either kind (test/hash_counts.sh).
 - That a call looks up each tree size only once, and never for a malformed proof.
 - That a lookup's failure reaches the caller.
 - The words that a verdict, an outcome or a fork prints as.
