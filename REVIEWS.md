@@ -65,3 +65,54 @@ All of it was through a separate program that got the package by `stet add`, but
 - `hash_leaf` at SHA-256's block edges, and README.md's three programs. All gave the right output.
 - A `must not panic` importer of each call. `verify`, `verify_batch` and `audit` are refused, as
   README.md says and the owner has accepted. The other calls pass.
+
+## 2027-01-07, second review, at 7cf77ec
+I found no new bug. The `must terminate` bug above is still there.
+
+### For the owner to decide
+None of these breaks a rule in README.md or NOTES.md, but each could hurt a user.
+
+1. **Should two consistent proofs that contradict each other be a fork?** Log B differs from log A
+   only in entry 6. Store A's roots for 5 and 8, and B's for 13. Audit A's entry 4 in the tree of 8,
+   A's proof from 5 to 8, and B's from 5 to 13. Both are consistent, the entry is "included, as far
+   as tree size 13", and there's no `fork`. Yet each path leads to a stored root, and they have
+   different hashes over entries 6 to 7. So a report can be clean while its proofs prove a fork.
+2. **How much stack may a batch ask for?** README.md gives a depth but no size, and whoever picks
+   the indexes picks the depth. I wrapped the package in a Python library, and called it on threads
+   with small stacks. In a tree of a million, 20,000 scattered proofs pass on 128 KiB. But 513 copies
+   of entry 0's proof, with those of entries 1, 2, 4, … 2^19, stop the whole call with `TooDeepStop`,
+   though all are honest. They pass on 160 KiB. The same shape in a tree of 2^64 − 1 stops on
+   256 KiB, and passes on 512 KiB. A Stet program and a server, with their default stacks, pass both.
+3. **Should a caller be able to save a report as JSON?** Its own `json.Json` record can hold a
+   `Proof`. It's refused if it holds a `Fork`, a `Verdict` or an `AuditReport`, and the compiler's
+   advice is to add a line to the package's type. So to pass on a fork with its hashes, a caller has
+   to copy it into types of its own.
+4. **Should README.md say more about `must only panic explicitly`?** A program that says it, and got
+   the package by `stet add`, isn't released if it writes README.md's `proofs[fork.smaller.at]`, or
+   `outcomes[at]` in a loop over its proofs. With `get(…) else panic(…)`, it's released.
+5. **Is "under a second" only for native builds?** On the audits of a million entries below, the
+   slowest took 0.40 s natively, 1.04 s as Wasm, and 27 s as JavaScript (`stet build --js`).
+
+### What I tried
+All of the calls were from separate projects that got the package by `stet add`. I compared answers,
+and the words that they print as, with a new version in Python.
+
+- Every pair of tree sizes up to 13, with every pair of entries, and each single entry changed or
+  none: 52,234 cases, through all four checking calls. All agreed.
+- 1,516 generated cases, with a root used as a leaf, one root stored for two sizes, logs shifted by
+  an entry, a leaf swapped with its sibling, sizes around 2^32, 2^53 and 2^63, and batches on either
+  side of 512 and 4,096 proofs. All agreed.
+- Both sets on other builds: `--dev`, `--min`, `--no-avx512`, `STET_CORES=64`, JavaScript, Wasm, and
+  Python with six threads at once, and the generated set on a release. The output was identical.
+  Builds for ARM Linux, macOS and Windows need runtimes that this kit lacks, so they're untried.
+- Nine requests at once to a server, one kind with the deepest split that a batch can have. Seven got
+  the right answer, and the server stopped two of the large ones at its own CPU limit of 250 ms.
+- Timing 20,000 proofs aimed at the hash tables: forged siblings with one slot key, hashes of equal
+  or zero words, sizes that share a cache slot or are multiples of 2^48, and one proof repeated.
+  The slowest native batch took 47 ms. A path of a million hashes was refused at once.
+- Lookups that change the history by a shared port, a cleanup, an `atomic` block, a task, a helper,
+  a rename, or a `readonly` operation whose provider writes. All were refused. A lookup that itself
+  calls `verify_batch` works.
+- Releases of the package, of wrappers for C, Python and Wasm, and of callers that say `must be
+  proved` or `must wipe memory`, and `stet prove deps`. All pass. So does `must terminate` with both
+  single calls and either `audit` or `verify_batch`.
