@@ -1,0 +1,44 @@
+#!/bin/sh
+# Checks that a program which got the package by `stet add` can be released under `must terminate`.
+set -eu
+
+package=$(pwd)
+folder=$(mktemp -d)
+trap 'rm -r "$folder"' EXIT
+cd "$folder"
+
+complain() {
+  echo "$1"
+  cat report
+  exit 1
+}
+
+stet new . tool empty > report 2>&1 || complain "couldn't start a project"
+stet add "$package" audit/inclusion > report 2>&1 || complain "couldn't add the package"
+
+# Releases a program that has the `must` lines $1, and prints each of the other arguments.
+releases() {
+  musts=$1
+  shift
+  cat > src/main.stet <<END
+$musts
+
+import audit/inclusion { Hash, Proof }
+
+fn main() {
+  proofs = [Proof { index: 0, tree_size: 1, leaf_hash: [0; 32], path: [] }]
+  heads = Map<u64, Hash>()
+$(printf '  Console.print("{%s}")\n' "$@")
+}
+END
+  stet release > report 2>&1 || complain "this wasn't released: $(cat src/main.stet)"
+}
+
+audit='inclusion.audit(proofs, [], size => heads.get(size)).inclusion'
+batch='inclusion.verify_batch(proofs, size => heads.get(size))'
+both_musts='must only panic explicitly
+must terminate'
+
+releases "$both_musts" "$audit" "$batch"
+releases "$both_musts" "$batch" "$audit"
+releases 'must terminate' "$audit" "$batch"
