@@ -16,6 +16,10 @@ complain() {
 stet new . tool empty > report 2>&1 || complain "couldn't start a project"
 stet add "$package" audit/inclusion > report 2>&1 || complain "couldn't add the package"
 
+# Whether a user's release can show from the claims that a loop or a recursion ends depends on what
+# else the program calls. So each has to end plainly enough that `stet add` has no doubt of it.
+if grep -q 'terminate' report; then complain "some of the package isn't known to end"; fi
+
 # Releases a program that has the `must` lines $1, and prints each of the other arguments.
 releases() {
   musts=$1
