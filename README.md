@@ -239,9 +239,7 @@ Where the proofs stop:
 - A program that says `must not panic` can call `verify`, `verify_batch` or `audit` only if the
   package's files are part of its own project. If it got them by `stet add`, it passes `stet check`,
   but `stet prove` won't take the package's word for the guards that need claims. Such a program can
-  say `must only panic explicitly` and `must terminate`. That isn't tested, and has a known bug:
-  with `must terminate`, one that calls both `audit` and `verify_batch` can't be released
-  (REVIEWS.md).
+  say `must only panic explicitly` and `must terminate`, and test/releases.sh releases one.
 
 ## What's only tested
 - The assumption above. lanes.tests compares the vector hash with the standard library's. The steps

@@ -101,6 +101,10 @@ fn Groups.find_largest(edit self, start: u64) -> u64 {
     decreases u64.max_value() - size
 
     beyond = @larger.get(next) else return next
+
+    // The type's claim proves this, but a program that adds the package needs a test to see that
+    // the loop ends.
+    if beyond <= size { never }
     spec before = @larger
     @larger[size] = beyond
     prove every other: u64 { top(@larger, other) == top(before, other) } by {
