@@ -1,0 +1,76 @@
+// Checks the batches that are split most deeply, on a thread with a small stack. Every leaf of the
+// log is the same, so that its trees can be of any size.
+
+#include "logs.h"
+#include <pthread.h>
+#include <stdio.h>
+#include <stdlib.h>
+
+enum { stack_size = 128 * 1024, most_proofs = 600 };
+
+static logs_U8Array32 complete_roots[64], paths[most_proofs][64];
+static logs_Proof proofs[most_proofs];
+
+static uint64_t left_size(uint64_t size) { return 1ull << (63 - __builtin_clzll(size - 1)); }
+
+static logs_U8Array32 root(uint64_t size) {
+  if ((size & (size - 1)) == 0) return complete_roots[__builtin_ctzll(size)];
+  logs_U8Array32 left = root(left_size(size)), right = root(size - left_size(size));
+  return logs_parent(&left, &right);
+}
+
+// Writes a leaf's path, and returns its length.
+static size_t write_path(logs_U8Array32 *path, uint64_t index, uint64_t size) {
+  if (size == 1) return 0;
+  uint64_t left = left_size(size);
+  size_t below =
+      index < left ? write_path(path, index, left) : write_path(path, index - left, size - left);
+  path[below] = root(index < left ? size - left : left);
+  return below + 1;
+}
+
+static void set_proof(size_t at, uint64_t index, uint64_t size) {
+  proofs[at] = (logs_Proof){
+      .index = index,
+      .tree_size = size,
+      .leaf_hash = complete_roots[0],
+      .path = {.data = paths[at], .size = write_path(paths[at], index, size)},
+  };
+}
+
+// Checks a batch that has copies of entry 0's proof, and those of entries 1, 2, 4 and so on.
+static void check_batch(uint64_t size, size_t copies, int64_t expected) {
+  size_t count = 0;
+  while (count < copies) set_proof(count++, 0, size);
+  for (uint64_t index = 1; index != 0 && index < size; index *= 2) set_proof(count++, index, size);
+
+  logs_U8Array32 head = root(size);
+  logs_ProofSlice batch = {proofs, count};
+  int64_t included = 0;
+  if (logs_TRY(NULL, included = logs_count_included(batch, &head)) != logs_RETURNED) {
+    printf("a batch of %zu stopped: %s\n", count, logs_stopped());
+    exit(1);
+  }
+
+  if (included != expected) {
+    printf("a batch of %zu had %lld included\n", count, (long long)included);
+    exit(1);
+  }
+}
+
+static void *check_batches(void *unused) {
+  check_batch(1000000, 513, 533);
+  check_batch(UINT64_MAX, 513, 577);
+  return unused;
+}
+
+int main(void) {
+  for (int level = 1; level < 64; level++) {
+    complete_roots[level] = logs_parent(&complete_roots[level - 1], &complete_roots[level - 1]);
+  }
+
+  pthread_attr_t settings;
+  pthread_t thread;
+  return pthread_attr_init(&settings) || pthread_attr_setstacksize(&settings, stack_size) ||
+         pthread_create(&thread, &settings, check_batches, NULL) || pthread_join(thread, NULL);
+}
