@@ -10,15 +10,33 @@ cd "$folder"
 mkdir hosts
 
 cat > hosts/logs.stet <<END
-import inclusion { Hash, Proof, hash_children, verify_batch }
+must not panic
+
+import inclusion { ConsistencyProof, Hash, Proof, hash_children }
 
 export fn parent(left: Hash, right: Hash) -> Hash { hash_children(left, right) }
 
 export fn count_included(proofs: [Proof], root: Hash) -> Int {
-  verify_batch(proofs, _ => root).count(outcome => outcome.verdict == :included)
+  inclusion.verify_batch(proofs, _ => root).count(outcome => outcome.verdict == :included)
+}
+
+export fn is_included(proof: Proof, root: Hash) -> Bool {
+  inclusion.verify(proof, _ => root) == :included
+}
+
+export fn is_consistent(proof: ConsistencyProof, roots: Map<u64, Hash>) -> Bool {
+  inclusion.verify_consistency(proof, size => roots.get(size)) == :consistent
+}
+
+export fn shows_fork(proofs: [Proof], links: [ConsistencyProof], roots: Map<u64, Hash>) -> Bool {
+  inclusion.audit(proofs, links, size => roots.get(size)).fork is not none
 }
 END
 
-stet build hosts/logs.stet --lib c -o out > report 2>&1 || { cat report; exit 1; }
+# Under `must not panic`, a release works out the most stack that any input can need.
+stet release hosts/logs.stet --lib c -o out > report 2>&1 || { cat report; exit 1; }
+most=$(awk '/^#define logs_stet_(deepest_)?stack / { print $3 }' out/logs.h | sort -n | tail -n 1)
+[ "$most" -le $((128 * 1024)) ] || { echo "a call may need $most bytes of stack"; exit 1; }
+
 cc -O2 -iquote out host.c out/logs_rt.c out/liblogs.a -pthread -o host
 for cores in 1 4; do STET_CORES=$cores ./host; done
