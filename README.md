@@ -198,8 +198,8 @@ The claims are in inclusion.stet and proved.stet.
 - If two accepted proofs have different hashes for a node, an audit reports a fork, at the earliest
   such node. The two proofs that it names are accepted, and have the sizes and the different hashes
   that it gives. Neither the order of the proofs nor the consistency proofs can change the node.
-- Every call ends without a panic, if your lookup does and memory doesn't run out. A batch recurses
-  at most 65 calls deep, and a consistency proof 66, and they need the stack for that.
+- Every call ends without a panic, if your lookup does, memory doesn't run out and it has the stack
+  that's given below.
 
 The next ones say what `verify`, `verify_consistency` and `audit` show about the log. They assume
 that each root that you stored is the root of a real list of that many entries, and that nobody has
@@ -256,6 +256,15 @@ Where the proofs stop:
 - That the definitions are the RFC's. The tests compare whole outcomes with a plain version in
   model.tests, which has the RFC's iterative verifiers, and an inclusion proof with Certificate
   Transparency's test data.
+
+## Stack
+**A thread with a 128 KiB stack is enough** for any call in a native build, whatever its indexes,
+its tree sizes and its number of proofs, if your lookup and your own frames are small. A batch
+doesn't recurse, and its frames take about 21 KiB. A consistency proof recurses at most 66 calls
+deep. Stet's own bound for the four checking calls, with its margins, is 116 KiB of free stack.
+
+test/small_stack.sh releases them as a C library, and checks that bound. It also runs the most
+deeply split batches on such a thread, on one core and on four.
 
 ## Speed
 A batch hashes sixteen nodes at a time, and one of more than 512 proofs is shared among the cores.

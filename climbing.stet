@@ -21,11 +21,34 @@ pub const default_group_size = 512
 // core to climb once the parts are merged.
 const most_bits = 3
 
-// Some leaves, and the lowest level at which they're all under one node. The prover won't carry a
-// `proved require` into a parallel loop for every caller, so what a part needs is in its type.
-type Subtree { proofs: [Proof], leaves: [Leaf], height: Int where 0 <= it <= 64 }
-  claim are_leaves(@proofs, @leaves) and are_in_batch_order(@leaves)
-  claim are_under_one_node(@leaves, @height)
+// How some leaves get to level `top`.
+type Cut {
+  height: Int where 0 <= it <= 64,       // The lowest level at which they're all under one node.
+  bits: Int where 0 <= it <= most_bits,  // How many bits they're split by, or 0 if they stay whole.
+  top: Int where 0 <= it <= 64,
+} where bits <= height <= top
+
+// One part of a split. The prover won't carry a `proved require` into a parallel loop for every
+// caller, so what a job needs is in its type, here and in Ascent.
+type Subtree { leaves: List<Leaf>, cut: Cut }
+  claim @cut.suits(@leaves)
+
+// Some leaves that are ready to climb, with the climbs of their parts if they're split.
+type Ascent { proofs: [Proof], leaves: [Leaf], cut: Cut, below: List<Climb> }
+  claim are_leaves(@proofs, @leaves) and @cut.suits(@leaves)
+  claim @cut.has_pile(@below, @proofs, @leaves)
+
+// Some subtrees, then their parts, then the parts of those, and so on. Whoever picks the indexes
+// picks how many such tiers there are, and a host's stack may be small, so they're listed here
+// instead of being reached by recursion.
+type Plan {
+  proofs: [Proof],
+  subtrees: List<Subtree>,
+  part_bounds: List<Size>,  // Where each subtree's parts start in that list, and then its size.
+  tier_bounds: List<Size>,  // Where each tier starts, and then the same.
+}
+  claim have_parts(@subtrees, @part_bounds, @proofs) and @part_bounds.size == @subtrees.size + 1
+  claim are_tiers(@tier_bounds, @part_bounds)
 
 // Takes each of these proofs to the root that its path leads to.
 pub fn climb(proofs: [Proof], leaves: [Leaf], group_size: GroupSize) -> Climb {
@@ -33,61 +56,172 @@ pub fn climb(proofs: [Proof], leaves: [Leaf], group_size: GroupSize) -> Climb {
   claim result.is_at(proofs, leaves, 64)
 
   prove are_under_one_node(leaves, 64)
-  climb_subtree(
-    Subtree { proofs, leaves, height: common_height(leaves, proof_only(64)) },
-    64,
-    group_size,
-  )
+  cut = Cut.new(leaves, 64, group_size)
+  parts = cut.parts(leaves, group_size)
+  proof cut.parts_are_leaves(parts, proofs, leaves)
+  spec first_tier = parts
+  below = Plan.new(proofs, parts, group_size).climb()
+  proof cut.parts_pile_up(first_tier, below, proofs, leaves)
+  Ascent { proofs, leaves, cut, below }.climb()
 }
 
-// Climbs to level `top`.
-fn climb_subtree(subtree: Subtree, top: Int, group_size: GroupSize) -> Climb {
-  require subtree.height <= top <= 64
-  claim result.is_at(subtree.proofs, subtree.leaves, top)
-  decreases top
+fn Cut.new(leaves: [Leaf], top: Int, group_size: GroupSize) -> Cut {
+  require 0 <= top <= 64
+  proved require are_in_batch_order(leaves) and are_under_one_node(leaves, top)
+  claim result.suits(leaves) and result.top == top
 
-  Subtree { proofs, leaves, height } = subtree
-  if leaves.size <= group_size or height == 0 {
+  height = common_height(leaves, proof_only(top))
+  if leaves.size <= group_size { return Cut { height, bits: 0, top } }
+  bits = min(((leaves.size - 1) / group_size).bit_width(), min(most_bits, height))
+  Cut { height, bits, top }
+}
+
+fn Cut.parts(self, leaves: [Leaf], group_size: GroupSize) -> List<Subtree> {
+  proved require @suits(leaves)
+  claim @has_parts(result, leaves)
+
+  if @bits == 0 { return [] }
+  level = @height - @bits
+  parts = largest_first(split(leaves, level, @bits), proof_only(leaves), level)
+  proof parts_can_climb(leaves, parts, level)
+  spec all = parts
+  var subtrees = List<Subtree>()
+  for at, part in take parts {
+    invariant subtrees.size == at and every k, subtree in subtrees {
+      identical(subtree.leaves, all[k]) and subtree.cut.top == level
+    }
+
+    cut = Cut.new(part, level, group_size)
+    subtrees.push(Subtree { leaves: part, cut })
+  }
+
+  prove subtrees.map(subtree => subtree.leaves) == all
+  subtrees
+}
+
+fn Subtree.parts(self, group_size: GroupSize) -> List<Subtree> {
+  claim @cut.has_parts(result, @leaves)
+
+  @cut.parts(@leaves, group_size)
+}
+
+fn Plan.new(proofs: [Proof], take subtrees: List<Subtree>, group_size: GroupSize) -> Plan {
+  proved require every subtree in subtrees { are_leaves(proofs, subtree.leaves) }
+  claim identical(result.proofs, proofs) and result.part_bounds[0] == (old subtrees).size
+  claim (old subtrees).is_prefix_of(result.subtrees)
+
+  var part_bounds: List<Size> = [subtrees.size], tier_bounds: List<Size> = [0]
+
+  // Each split goes down at least one level, so there can't be more tiers than this.
+  for tier in 0..65 {
+    invariant have_parts(subtrees, part_bounds, proofs) and are_tiers(tier_bounds, part_bounds)
+    invariant (old subtrees).is_prefix_of(subtrees) and part_bounds[0] == (old subtrees).size
+    invariant are_below(subtrees, part_bounds.size - 1, 65 - tier)
+
+    first = part_bounds.size - 1
+    if first == subtrees.size { break }
+    tier_bounds.push(subtrees.size)
+    found = parallel.map(subtrees[first..], subtree => subtree.parts(group_size))
+    spec (earlier, earlier_bounds, all) = (subtrees, part_bounds, found)
+    for at, parts in take found {
+      invariant have_parts(subtrees, part_bounds, proofs) and part_bounds.size == first + at + 1
+      invariant earlier.is_prefix_of(subtrees) and earlier_bounds.is_prefix_of(part_bounds)
+      invariant are_below(subtrees, earlier.size, 64 - tier)
+
+      proof one_more_has_parts(subtrees, part_bounds, parts, proofs)
+      subtrees.append(parts)
+      part_bounds.push(subtrees.size)
+    }
+  }
+
+  Plan { proofs, subtrees, part_bounds, tier_bounds }
+}
+
+// Returns the climbs of the first tier.
+fn Plan.climb(self) -> List<Climb> {
+  claim result.size == @part_bounds[0] and @are_done_from(0, result)
+
+  var climbs = @climb_whole_subtrees()
+  for tier in reverse 0..@tier_bounds.size - 1 {
+    invariant climbs.size == @part_bounds[@tier_bounds[tier]]
+    invariant @are_done_from(@tier_bounds[tier], climbs)
+
+    @climb_split_subtrees(@tier_bounds[tier], @tier_bounds[tier + 1], edit climbs)
+  }
+
+  climbs
+}
+
+// Climbs the subtrees that aren't split, from all tiers at once, since one tier may have too few to
+// keep the cores busy. The others get an empty climb for now.
+fn Plan.climb_whole_subtrees(self) -> List<Climb> {
+  claim result.size == @subtrees.size and @are_done_from(@subtrees.size, result)
+
+  var ascents = List<Ascent?>.filled(@subtrees.size, none)
+  for at, Subtree { leaves, cut } in @subtrees {
+    invariant ascents.size == @subtrees.size and every k in 0..at {
+      if @subtrees[k].cut.bits == 0 { @is_ascent_of(ascents[k], k) }
+    }
+
+    if cut.bits == 0 {
+      ascents[at] = Ascent { proofs: @proofs, leaves, cut, below: [] }
+    }
+  }
+
+  var climbs = List.filled(@subtrees.size, Climb { climbers: [] })
+  climb_each(ascents, edit climbs)
+  climbs
+}
+
+// Climbs the rest of one tier. That uses up the next tier's climbs, which are the last in the list.
+fn Plan.climb_split_subtrees(self, first: Size, end: Size, edit climbs: List<Climb>) {
+  proved require first <= end <= @subtrees.size and @part_bounds[first] == end
+  proved require climbs.size == @part_bounds[end] and @are_done_from(end, climbs)
+  claim climbs.size == end and @are_done_from(first, climbs)
+
+  var ascents = List<Ascent?>.filled(end - first, none)
+  for at in reverse first..end {
+    invariant climbs.size == @part_bounds[at] and @are_done_from(end, climbs)
+    invariant ascents.size == end - first and every k in first..end {
+      if k >= at and @subtrees[k].cut.bits > 0 {
+        @is_ascent_of(ascents[k - first], k)
+      } else {
+        ascents[k - first] is none
+      }
+    }
+
+    Subtree { leaves, cut } = @subtrees[at]
+    proof @parts_are_done(first, at, climbs)
+    below = climbs.split_off(@part_bounds[at])
+    if cut.bits > 0 {
+      ascents[at - first] = Ascent { proofs: @proofs, leaves, cut, below }
+    }
+  }
+
+  climb_each(ascents, edit climbs[first..])
+}
+
+// Puts each ascent's climb in the place that has its number.
+fn climb_each(take ascents: List<Ascent?>, edit climbs: [Climb]) {
+  require climbs.size == ascents.size
+  claim every at, climb in climbs { is_left_by((old ascents)[at], (old climbs)[at], climb) }
+
+  parallel.each_index(ascents.size, at => {
+    if ascents[at].take() is some(ascent) { climbs[at] = ascent.climb() }
+  })
+}
+
+fn Ascent.climb(take self) -> Climb {
+  claim result.is_at(old @proofs, old @leaves, old @cut.top)
+
+  Ascent { proofs, leaves, cut: Cut { height, bits, top }, below } = take self
+  if bits == 0 {
     return climb_levels(proofs, proof_only(leaves), start(proofs, leaves, height), 0, top)
   }
 
-  bits = min(((leaves.size - 1) / group_size).bit_width(), min(most_bits, height))
   level = height - bits
-
-  parts = largest_first(split(leaves, level, bits), proof_only(leaves), level)
-  proof parts_can_climb(proofs, leaves, parts, level)
-  subtrees = as_subtrees(proofs, parts, proof_only(level))
-
-  // This is proved, but the parallel call's guard can only rely on what has been tested.
-  if not subtrees.all(part => part.height <= level) { never }
-  below = parallel.filled_by(subtrees.size, k => climb_subtree(subtrees[k], level, group_size))
-  prove below.size == parts.size
-  prove every k in 0..parts.size { below[k].is_at(proofs, parts[k], level) } by {
-    prove below[k].is_at(subtrees[k].proofs, subtrees[k].leaves, level)
-    prove identical(subtrees[k].proofs, proofs) and identical(subtrees[k].leaves, parts[k])
-  }
-
-  proof parts_make_a_pile(proofs, leaves, parts, below, level)
   merged = merge(proofs, proof_only(leaves), below, level, bits)
   climb_levels(proofs, proof_only(leaves), merged, level, top)
-}
-
-fn as_subtrees(proofs: [Proof], parts: [List<Leaf>], level: ProofOnly<Int>) -> List<Subtree> {
-  proved require 0 <= level <= 64 and every part in parts {
-    are_leaves(proofs, part) and are_in_batch_order(part) and are_under_one_node(part, level)
-  }
-
-  claim result.size == parts.size and every k, subtree in result {
-    identical(subtree.proofs, proofs)
-      and identical(subtree.leaves, parts[k])
-      and subtree.height <= level
-  }
-
-  List.filled_by(parts.size, k => Subtree {
-    proofs,
-    leaves: parts[k],
-    height: common_height(parts[k], level),
-  })
 }
 
 // Returns the lowest level at which the leaves are all under one node.
@@ -135,10 +269,9 @@ fn split(leaves: [Leaf], level: Level, bits: Int) -> List<List<Leaf>> {
     and are_in_batch_order(leaves)
   claim are_parts(result, leaves, level) and result.size <= 1 << most_bits
 
-  var counts = List.filled(1 << bits, 0), parts = List.filled(1 << bits, List<Leaf>())
-  for leaf in leaves { counts[Int(digit(leaf.index, level, bits))] += 1 }
-
-  for at, edit part in parts { part.reserve_exact(counts[at]) }
+  // Room for twice an even share is quicker than counting each part's leaves first.
+  var parts = List.filled(1 << bits, List<Leaf>())
+  for edit part in parts { part.reserve_exact(leaves.size >> max(bits - 1, 0)) }
   for at, leaf in leaves {
     invariant every number in 0..parts.size {
       parts[number] == with_digit(leaves[..at], number, level, bits)

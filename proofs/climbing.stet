@@ -135,11 +135,9 @@ proof fn digits_make_parts(parts: [List<Leaf>], leaves: [Leaf], level: Level, bi
   prove every leaf in leaves { parts[digit_of(leaf.index, level, bits)].has(leaf) }
 }
 
-proof fn parts_can_climb(proofs: [Proof], leaves: [Leaf], parts: [List<Leaf>], level: Level) {
-  require are_leaves(proofs, leaves) and are_parts(parts, leaves, level)
-  claim every part in parts {
-    are_leaves(proofs, part) and are_in_batch_order(part) and are_under_one_node(part, level)
-  }
+proof fn parts_can_climb(leaves: [Leaf], parts: [List<Leaf>], level: Level) {
+  require are_parts(parts, leaves, level)
+  claim every part in parts { are_in_batch_order(part) and are_under_one_node(part, level) }
 }
 
 proof fn leaves_in_order(leaves: [Leaf], keys: [(u64, u64)], a: Int, b: Int, height: Int) {
@@ -397,4 +395,146 @@ proof fn sorts_the_pile(
   } by {
     if all.find_where(climber => climber.covers(leaf)) is some(place) { prove order.has(place) }
   }
+}
+
+spec fn Cut.suits(self, leaves: [Leaf]) -> Bool {
+  are_in_batch_order(leaves) and are_under_one_node(leaves, @height)
+}
+
+spec fn Cut.has_pile(self, below: [Climb], proofs: [Proof], leaves: [Leaf]) -> Bool {
+  @bits == 0 or (below.size <= 1 << most_bits and is_pile(below, proofs, leaves, @height - @bits))
+}
+
+spec fn Cut.has_parts(self, parts: [Subtree], leaves: [Leaf]) -> Bool {
+  opaque
+  if @bits == 0 { return parts.size == 0 }
+  parts.size <= 1 << most_bits
+    and are_parts(parts.map(part => part.leaves), leaves, @height - @bits)
+    and every part in parts { part.cut.top == @height - @bits }
+}
+
+proof fn Cut.parts_are_leaves(self, parts: [Subtree], proofs: [Proof], leaves: [Leaf]) {
+  require are_leaves(proofs, leaves) and @has_parts(parts, leaves)
+  claim every part in parts { are_leaves(proofs, part.leaves) and part.cut.top < @top }
+
+  if @bits > 0 {
+    lists = parts.map(part => part.leaves)
+    prove every k in 0..parts.size { is_part(lists[k], leaves, @height - @bits) }
+  }
+}
+
+spec fn Subtree.has_climbed(self, climb: Climb, proofs: [Proof]) -> Bool {
+  climb.is_at(proofs, @leaves, @cut.top)
+}
+
+proof fn Cut.parts_pile_up(
+  self,
+  parts: [Subtree],
+  below: [Climb],
+  proofs: [Proof],
+  leaves: [Leaf],
+) {
+  require @has_parts(parts, leaves) and below.size == parts.size
+  require every k, part in parts { part.has_climbed(below[k], proofs) }
+  claim @has_pile(below, proofs, leaves)
+
+  if @bits > 0 {
+    parts_make_a_pile(proofs, leaves, parts.map(part => part.leaves), below, @height - @bits)
+  }
+}
+
+// Whether each subtree that the bounds cover has its parts there, and the list ends with the
+// last's.
+spec fn have_parts(subtrees: [Subtree], bounds: [Size], proofs: [Proof]) -> Bool {
+  0 < bounds.size <= subtrees.size + 1
+    and bounds[bounds.size - 1] == subtrees.size
+    and (every subtree in subtrees { are_leaves(proofs, subtree.leaves) })
+    and (every j in 0..bounds.size {
+      every i in 0..=j { bounds[i] <= bounds[j] <= subtrees.size }
+    })
+    and every at in 0..bounds.size - 1 { has_parts_at(subtrees, at, bounds[at], bounds[at + 1]) }
+}
+
+spec fn has_parts_at(subtrees: [Subtree], at: Int, first: Int, end: Int) -> Bool {
+  opaque
+  0 <= at < subtrees.size
+    and 0 <= first <= end <= subtrees.size
+    and subtrees[at].cut.has_parts(subtrees[first..end], subtrees[at].leaves)
+}
+
+proof fn one_more_has_parts(
+  subtrees: [Subtree],
+  bounds: [Size],
+  parts: [Subtree],
+  proofs: [Proof],
+) {
+  require have_parts(subtrees, bounds, proofs) and bounds.size <= subtrees.size
+
+  spec next = subtrees[bounds.size - 1]
+
+  require next.cut.has_parts(parts, next.leaves)
+
+  claim every part in parts {
+    are_leaves(proofs, part.leaves) and part.cut.top < next.cut.top
+  }
+
+  claim has_parts_at(subtrees + parts, bounds.size - 1, subtrees.size, subtrees.size + parts.size)
+  claim every at in 0..bounds.size - 1 {
+    has_parts_at(subtrees + parts, at, bounds[at], bounds[at + 1])
+  } by {
+    prove has_parts_at(subtrees, at, bounds[at], bounds[at + 1])
+    prove identical(
+      (subtrees + parts)[bounds[at]..bounds[at + 1]],
+      subtrees[bounds[at]..bounds[at + 1]],
+    )
+  }
+
+  next.cut.parts_are_leaves(parts, proofs, next.leaves)
+  prove identical((subtrees + parts)[subtrees.size..subtrees.size + parts.size], parts)
+}
+
+// Whether the tiers cover the subtrees that have part bounds, and each ends where its parts start.
+spec fn are_tiers(tier_bounds: [Size], part_bounds: [Size]) -> Bool {
+  tier_bounds.size > 0
+    and tier_bounds[0] == 0
+    and tier_bounds[tier_bounds.size - 1] == part_bounds.size - 1
+    and every tier in 0..tier_bounds.size - 1 {
+      tier_bounds[tier] <= tier_bounds[tier + 1] < part_bounds.size
+        and part_bounds[tier_bounds[tier]] == tier_bounds[tier + 1]
+    }
+}
+
+spec fn are_below(subtrees: [Subtree], first: Int, level: Int) -> Bool {
+  every at, subtree in subtrees { at < first or subtree.cut.top < level }
+}
+
+// Whether each climb is its subtree's, apart from those of the split ones before `first`.
+spec fn Plan.are_done_from(self, first: Int, climbs: [Climb]) -> Bool {
+  climbs.size <= @subtrees.size and every at, climb in climbs {
+    if at >= first or @subtrees[at].cut.bits == 0 { @subtrees[at].has_climbed(climb, @proofs) }
+  }
+}
+
+spec fn Plan.is_ascent_of(self, found: Ascent?, at: Int) -> Bool {
+  found is some(ascent)
+    and 0 <= at < @subtrees.size
+    and identical(ascent.proofs, @proofs)
+    and identical(ascent.leaves, @subtrees[at].leaves)
+    and ascent.cut == @subtrees[at].cut
+}
+
+spec fn is_left_by(found: Ascent?, before: Climb, after: Climb) -> Bool {
+  ascent = found else return identical(after, before)
+  after.is_at(ascent.proofs, ascent.leaves, ascent.cut.top)
+}
+
+proof fn Plan.parts_are_done(self, first: Size, at: Size, climbs: [Climb]) {
+  require first <= at < @subtrees.size
+  require climbs.size == @part_bounds[at + 1] and @are_done_from(@part_bounds[first], climbs)
+  claim @subtrees[at].cut.has_pile(climbs[@part_bounds[at]..], @proofs, @subtrees[at].leaves)
+
+  (start, end) = (@part_bounds[at], @part_bounds[at + 1])
+  prove has_parts_at(@subtrees, at, start, end)
+  Subtree { leaves, cut } = @subtrees[at]
+  cut.parts_pile_up(@subtrees[start..end], climbs[start..], @proofs, leaves)
 }
