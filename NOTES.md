@@ -25,12 +25,13 @@ Those about what a hash shows hold short of a SHA-256 collision.
 10. Two trees share an entry only when their sizes are equal or are joined by a chain of the audit's
     consistent proofs, each followed in either direction, and every size on the chain is above the
     entry's index. An accepted inclusion proof reports the largest size that shares its entry.
-11. If two accepted inclusion proofs have different hashes for the node over the same entries, the
-    audit reports a fork, whether or not a consistency proof joins their sizes. It's at the node
-    whose last entry is earliest, and of those the one over the fewest entries, in whatever order
-    the proofs come.
-12. A fork names two accepted proofs that disagree about its node, the smaller tree's first. So
-    nobody who sends a proof can make a log that only grew look forked.
+11. Three things show a node: an accepted inclusion proof, a consistent proof for its new tree, and
+    a stored root that the audit asks about anyway. If any two have different hashes for the node
+    over the same entries, the audit reports a fork, whether or not a consistency proof joins their
+    sizes. It's at the node whose last entry is earliest, and of those the one over the fewest
+    entries, in whatever order the proofs come.
+12. A fork names two of those that disagree about its node, the smaller tree's first. So nobody who
+    sends a proof can make a log that only grew look forked.
 13. A batch finishes on a thread with a 128 KiB stack, whatever its indexes and sizes.
 
 ## Other rules
@@ -42,8 +43,9 @@ Those about what a hash shows hold short of a SHA-256 collision.
   it, `confirmed_by` may name any of them.
 - An accepted proof confirms its leaf, its siblings and every node that it climbs through. That
   includes its root, which may be a sibling in a larger tree.
-- A proof that isn't accepted shows no fork, even if all that it lacks is a stored root. Nor does a
-  consistency proof, or a stored root that no accepted proof leads to. If several pairs of proofs
-  show the fork, any may be named.
-- An audit of 20,000 proofs of each kind, from a log of a million entries, takes under a second,
-  however the sizes are chained, and whether or not the log has forked.
+- A proof of either kind that fails shows no fork, even if all that it lacks is a stored root. The
+  stored roots that were looked up for it still count.
+- If two inclusion proofs show the fork's node, it names two of them. Otherwise any pair may be
+  named.
+- In a native build, an audit of 20,000 proofs of each kind, from a log of a million entries, takes
+  under a second, however the sizes are chained, and whether or not the log has forked.
