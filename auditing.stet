@@ -8,7 +8,7 @@ import ./blaming
 import ./chains { Link, is_largest }
 import ./consistency { ConsistencyProof, ConsistencyVerdict }
 import ./forks { Fork }
-import ./hashing { Hash }
+import ./lookups { Roots, are_enough, root_in }
 import ./nodes { Nodes }
 import ./paths { Proof }
 import ./sharing { Entry, largest_sizes }
@@ -83,62 +83,6 @@ pub spec fn AuditReport.has_right_fork(self, proofs: [Proof]) -> Bool {
   verdicts = @inclusion.map(outcome => outcome.verdict)
   (if @fork is some(fork) { fork.is_shown(proofs, verdicts) })
     and forks.misses_none(@fork, proofs, verdicts)
-}
-
-// What the lookup said about each size that it was asked for.
-pub type Roots = Map<u64, Hash?>
-
-// Whether each size that a well-formed proof has was asked for.
-pub spec fn are_enough(
-  roots: Roots,
-  proofs: [Proof],
-  consistency_proofs: [ConsistencyProof],
-) -> Bool {
-  (every proof in proofs {
-    if proof.is_well_formed() { roots.has(proof.tree_size) }
-  })
-    and every proof in consistency_proofs {
-      if proof.is_well_formed() { roots.has(proof.old_size) and roots.has(proof.new_size) }
-    }
-}
-
-pub spec fn root_in(roots: Roots, size: u64) -> Hash? { try roots.get(size) }
-
-// Asks once for each size, so that all of a tree's proofs are held to one root. A malformed proof
-// needs none.
-pub fn look_up<E>(
-  proofs: [Proof],
-  consistency_proofs: [ConsistencyProof],
-  root_of: readonly fn(u64) -> Hash? fails E,
-) -> Roots fails E {
-  claim if succeeds { are_enough(result, proofs, consistency_proofs) }
-  claim if succeeds {
-    every size, root in result { root_of(size) returns known and known == root }
-  }
-
-  var roots = Roots()
-  for at, proof in proofs {
-    invariant are_enough(roots, proofs[..at], [])
-    invariant every size, root in roots { root_of(size) returns known and known == root }
-
-    if shape_fault(proof) is none { ask(edit roots, proof.tree_size, root_of) }
-  }
-
-  for at, proof in consistency_proofs {
-    invariant are_enough(roots, proofs, consistency_proofs[..at])
-    invariant every size, root in roots { root_of(size) returns known and known == root }
-
-    if proof.shape_fault() is none {
-      ask(edit roots, proof.old_size, root_of)
-      ask(edit roots, proof.new_size, root_of)
-    }
-  }
-
-  roots
-}
-
-fn ask<E>(edit roots: Roots, size: u64, root_of: readonly fn(u64) -> Hash? fails E) fails E {
-  if not roots.has(size) { roots[size] = root_of(size) }
 }
 
 pub fn check(proofs: [Proof], consistency_proofs: [ConsistencyProof], roots: Roots) -> AuditReport {

@@ -1,4 +1,4 @@
-import ./inclusion { audit, verify, verify_consistency }
+import ./inclusion { Hash, audit, verify, verify_consistency }
 import ./model
 
 port Heads {

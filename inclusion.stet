@@ -18,6 +18,7 @@ import ./intake { Intake }
 import ./joining
 import ./lanes
 import ./levels
+import ./lookups { look_up }
 import ./nodes { Nodes }
 import ./parents
 import ./paths
@@ -147,7 +148,7 @@ pub fn audit<E>(
   // All of the hashing goes through a table of the nodes that have been hashed.
   claim never uses hashing.hash_children except [Nodes.parent]
 
-  auditing.check(proofs, consistency_proofs, auditing.look_up(proofs, consistency_proofs, root_of))
+  auditing.check(proofs, consistency_proofs, look_up(proofs, consistency_proofs, root_of))
 }
 
 // Returns the hash of the leaf that holds a log's entry.
