@@ -162,7 +162,7 @@ fn consistency_verdicts(proofs: [ConsistencyProof], roots: Roots) -> List<Consis
   var nodes = Nodes.new()
   proofs.map(proof => {
     if proof.shape_fault() is some(fault) { return fault }
-    proof.check(roots[proof.old_size], roots[proof.new_size], edit nodes)
+    proof.check(roots[proof.old_size], roots[proof.new_size], edit nodes).0
   })
 }
 

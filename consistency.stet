@@ -4,6 +4,7 @@ import ./hashing { Hash }
 import ./levels
 import ./nodes { Nodes }
 import ./rfc9162 { consistency_proof_length, implied_new_root, implied_old_root, split }
+import ./spans { KnownNode, span_from }
 
 // Says that the tree of `new_size` leaves starts with the tree of `old_size`. The path lists its
 // nodes from the lowest up.
@@ -56,6 +57,50 @@ pub spec fn ConsistencyProof.has_verdict(
   verdict is :consistent
 }
 
+// Whether the proof is consistent with these roots, and has this node in its new tree.
+internal spec fn ConsistencyProof.shows(
+  self,
+  node: KnownNode,
+  old_root: Hash?,
+  new_root: Hash?,
+) -> Bool {
+  @is_well_formed()
+    and @has_verdict(:consistent, old_root, new_root)
+    and old_root is some(older)
+    and is_on_path(node, 0, @old_size, @new_size, older, @path)
+}
+
+// Whether a path starts from this node, has it as a sibling or climbs through it, in the subtree of
+// `size` entries from `first` on.
+pub spec fn is_on_path(
+  node: KnownNode,
+  first: u64,
+  old_size: u64,
+  size: u64,
+  old_root: [u8],
+  path: [Hash],
+) -> Bool {
+  require 0 < old_size <= size <= u64.max_value() - first
+  decreases size
+
+  if node.span == span_from(first, size)
+      and node.hash == implied_new_root(old_size, size, old_root, path) {
+    return true
+  }
+
+  if old_size == size or path.size == 0 { return false }
+  left = split(size)
+  is_sibling = node.hash == path[path.size - 1]
+  below = path[..path.size - 1]
+  if old_size <= left {
+    (is_sibling and node.span == span_from(first + left, size - left))
+      or is_on_path(node, first, old_size, left, old_root, below)
+  } else {
+    (is_sibling and node.span == span_from(first, left))
+      or is_on_path(node, first + left, old_size - left, size - left, old_root, below)
+  }
+}
+
 // Returns the verdict on a proof that's wrong whatever its hashes and the roots are.
 internal fn ConsistencyProof.shape_fault(self) -> ConsistencyVerdict? {
   claim (result is none) == @is_well_formed()
@@ -65,52 +110,75 @@ internal fn ConsistencyProof.shape_fault(self) -> ConsistencyVerdict? {
   if @path.size == length { none } else { :wrong_path_length(length) }
 }
 
-// Returns the verdict, given what the lookup has for the proof's two sizes.
+// Returns the verdict, given what the lookup has for the proof's two sizes. If it's consistent,
+// that comes with the nodes that the proof has in its new tree.
 internal fn ConsistencyProof.check(
   self,
   old_root: Hash?,
   new_root: Hash?,
   edit nodes: Nodes,
-) -> ConsistencyVerdict {
-  claim @has_verdict(result, old_root, new_root)
+) -> (ConsistencyVerdict, List<KnownNode>) {
+  claim @has_verdict(result.0, old_root, new_root)
+  claim every node: KnownNode { result.1.has(node) == @shows(node, old_root, new_root) }
   claim if not @is_well_formed() or old_root is none or new_root is none {
     hashing.hash_children never called
   }
 
-  if @shape_fault() is some(fault) { return fault }
-  older = old_root else return :missing_root(@old_size)
-  newer = new_root else return :missing_root(@new_size)
-  (given, reached) = climb(@old_size, @new_size, older, @path, edit nodes)
-  if reached != newer { return :root_mismatch(reached) }
-  if given != older { :fork(given) } else { :consistent }
+  if @shape_fault() is some(fault) { return (fault, []) }
+  older = old_root else return (:missing_root(@old_size), [])
+  newer = new_root else return (:missing_root(@new_size), [])
+  var known = List<KnownNode>()
+  known.reserve_exact(2 * @path.size + 1)
+  (given, reached) = climb(0, @old_size, @new_size, older, @path, edit nodes, edit known)
+  if reached != newer { return (:root_mismatch(reached), []) }
+  if given != older { (:fork(given), []) } else { (:consistent, known) }
 }
 
-// Returns the roots that a path gives a subtree, as it was in the old tree and as it is in the new.
+// Returns the roots that a path gives the subtree from entry `first`, as it was in the old tree and
+// as it is in the new. It adds the new one's nodes to `known`.
 fn climb(
+  first: u64,
   old_size: u64,
   size: u64,
   old_root: Hash,
   path: [Hash],
   edit nodes: Nodes,
+  edit known: List<KnownNode>,
 ) -> (Hash, Hash) {
-  require 0 < old_size <= size, path.size <= 65
+  require 0 < old_size <= size <= u64.max_value() - first, path.size <= 65
   claim result.0 == implied_old_root(old_size, size, old_root, path)
   claim result.1 == implied_new_root(old_size, size, old_root, path)
+  claim every node: KnownNode {
+    known.has(node)
+      == ((old known).has(node) or is_on_path(node, first, old_size, size, old_root, path))
+  }
+
   decreases path.size
 
-  // The path leaves out the node that it starts from if that's the whole old tree.
-  sibling = path.last() else return (old_root, old_root)
-  if old_size == size { return (sibling, sibling) }
+  span = span_from(first, size)
+  if old_size == size or path.is_empty() {
+    // The path leaves out the node that it starts from if that's the whole old tree.
+    start = path.last() else old_root
+    known.push(KnownNode { span, hash: start })
+    return (start, start)
+  }
 
   left = left_size(size)
+  sibling = path[path.size - 1]
   below = path[..path.size - 1]
-  if old_size <= left {
-    (older, newer) = climb(old_size, left, old_root, below, edit nodes)
+  (old_hash, hash) = if old_size <= left {
+    known.push(KnownNode { span: span_from(first + left, size - left), hash: sibling })
+    (older, newer) = climb(first, old_size, left, old_root, below, edit nodes, edit known)
     (older, nodes.parent(newer, sibling))
   } else {
-    (older, newer) = climb(old_size - left, size - left, old_root, below, edit nodes)
+    known.push(KnownNode { span: span_from(first, left), hash: sibling })
+    (older, newer) =
+      climb(first + left, old_size - left, size - left, old_root, below, edit nodes, edit known)
     (nodes.parent(sibling, older), nodes.parent(sibling, newer))
   }
+
+  known.push(KnownNode { span, hash })
+  (old_hash, hash)
 }
 
 // Returns the number of hashes in the proof between two sizes, or none if there can't be one.

@@ -180,3 +180,38 @@ test "each verdict says what was decided" {
     "the log has forked: the path leads to the known new root, but not to the old one",
   ]
 }
+
+// The nodes that checking a proof gives.
+fn known_nodes(proof: ConsistencyProof, heads: Map<u64, Hash>) -> Map<model.Entries, Hash> {
+  var nodes = Nodes.new()
+  (_, known) = proof.check(heads.get(proof.old_size), heads.get(proof.new_size), edit nodes)
+  Map.of(
+    known,
+    node => (model.Entries { start: node.span.first, end: node.span.last + 1 }, node.hash),
+  )
+}
+
+test "a consistent proof has its path and what it climbs through, but not its old root" {
+  tree = model.leaves(13)
+  heads = Map.of([u64(6), 13], size => (size, model.root(tree[..Int(size)])))
+  ranges = [(4, 6), (6, 8), (4, 8), (0, 4), (0, 8), (8, 13), (0, 13)]
+  expect known_nodes(honest(6, 13), heads) == Map.of(
+    ranges,
+    ((start, end)) => (
+      model.Entries { start: u64(start), end: u64(end) },
+      model.root(tree[start..end]),
+    ),
+  )
+}
+
+test "a proof gives the plain version's nodes if it's consistent, and otherwise none" (seed: u64) {
+  model.Audit { consistency_proofs, heads, .. } = model.any_audit(seed, 0)
+  for proof in consistency_proofs {
+    expect known_nodes(proof, heads)
+      == if model.consistency_verdict(proof, size => heads.get(size)) == :consistent {
+        model.new_tree_nodes(proof, heads[proof.old_size])
+      } else {
+        Map()
+      }
+  }
+}

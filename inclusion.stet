@@ -109,7 +109,7 @@ pub fn verify_consistency<E>(
   old_root = root_of(proof.old_size)
   new_root = if proof.new_size == proof.old_size { old_root } else { root_of(proof.new_size) }
   var nodes = Nodes.new()
-  proof.check(old_root, new_root, edit nodes)
+  proof.check(old_root, new_root, edit nodes).0
 }
 
 // Checks proofs of both kinds, and looks for a fork among the accepted inclusion proofs. `root_of`

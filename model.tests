@@ -269,6 +269,28 @@ pub fn nodes(proof: Proof) -> Map<Entries, Hash> {
   found
 }
 
+// Every node that a well-formed consistency proof has a hash for in its new tree: those in its
+// path, the old root if it starts from that, and all that it climbs through.
+pub fn new_tree_nodes(proof: ConsistencyProof, old_root: Hash) -> Map<Entries, Hash> {
+  var listed = consistency_nodes(proof.old_size, proof.new_size), hashes = copy proof.path
+  if proof.old_size.is_power_of_two() or proof.old_size == proof.new_size {
+    listed.insert(0, Entries { start: 0, end: proof.old_size })
+    hashes.insert(0, old_root)
+  }
+
+  var own = listed[0], found = Map.of_pairs([(listed[0], hashes[0])])
+  for position in 1..listed.size {
+    sibling = listed[position]
+    found[sibling] = hashes[position]
+    (left, right) = if sibling.start < own.start { (sibling, own) } else { (own, sibling) }
+    own = Entries { start: left.start, end: right.end }
+    hash = parent(found[left], found[right])
+    found[own] = hash
+  }
+
+  found
+}
+
 // Every way in which an audit's accepted proofs contradict one of its proofs, the lowest first.
 pub fn contradictions(
   suspect: Proof,

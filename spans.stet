@@ -7,6 +7,16 @@ import ./paths { Proof }
 
 pub data Span { first: u64, last: u64 }
 
+// The hash that something has for the node over a span.
+pub data KnownNode { span: Span, hash: Hash }
+
+// The span of this many entries, from `first` on.
+pub fn span_from(first: u64, size: u64) -> Span {
+  require 0 < size <= u64.max_value() - first
+
+  Span { first, last: first + size - 1 }
+}
+
 // The span of a leaf's ancestor at a level.
 pub fn ancestor_span(index: u64, tree_size: u64, level: Level) -> Span {
   require tree_size > 0
