@@ -103,6 +103,21 @@ test "a proof that isn't accepted can't fake a fork, or hide or move one" {
     is some(Fork { first_entry: 6, last_entry: 6, .. })
 }
 
+test "two consistent proofs from one older tree can show a fork" {
+  (older, newer) = (leaves(8), forked_leaves(13, 6))
+  links = [honest_consistency(5, older), honest_consistency(5, newer)]
+  report = report_on([leaves(5), older, newer], [], links)
+  expect report.consistency == [:consistent, :consistent]
+  expect report.fork is some(Fork { first_entry: 6, last_entry: 7, .. })
+}
+
+test "a stored root can show a fork, if the audit asks about it anyway" {
+  (older, newer) = (leaves(8), forked_leaves(13, 2))
+  report = report_on([older, newer], [honest_proof(12, newer)], [honest_consistency(8, newer)])
+  expect report.inclusion[0].verdict == :included and report.consistency is [:root_mismatch(_)]
+  expect report.fork is some(Fork { first_entry: 0, last_entry: 7, .. })
+}
+
 fn node_of(fork: Fork) -> Entries {
   Entries { start: fork.first_entry, end: fork.last_entry + 1 }
 }
