@@ -40,17 +40,7 @@ test "each proof gets the RFC's verdict, which is the one that it gets alone" (s
 
 test "each size is looked up once across both kinds, and never for a malformed proof" (seed: u64) {
   model.Audit { proofs, consistency_proofs, heads, .. } = model.any_audit(seed, 4)
-  var needed = Set<u64>()
-  for proof in proofs {
-    if model.verdict(proof, none) == :missing_root { needed.add(proof.tree_size) }
-  }
-
-  for proof in consistency_proofs {
-    if model.consistency_verdict(proof, _ => none) is :missing_root(_) {
-      needed.extend([proof.old_size, proof.new_size])
-    }
-  }
-
+  needed = model.asked_sizes(proofs, consistency_proofs)
   with Heads = StoredHeads { roots: heads } {
     expect audit(proofs, consistency_proofs, Heads.root)
       == audit(proofs, consistency_proofs, size => heads.get(size))

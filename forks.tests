@@ -122,10 +122,11 @@ fn node_of(fork: Fork) -> Entries {
   Entries { start: fork.first_entry, end: fork.last_entry + 1 }
 }
 
-// Compares every accepted proof with every other.
+// Compares every proof and root that shows anything with every other.
 fn check_against_model(proofs: [Proof], links: [ConsistencyProof], heads: Map<u64, Hash>) {
   found = audit(proofs, links, size => heads.get(size)).fork
-  expect found.map(node_of) == model.disputed_nodes(proofs, size => heads.get(size)).first()
+  shown = model.shown_nodes(proofs, links, size => heads.get(size))
+  expect found.map(node_of) == model.disputed_nodes(shown).first()
 
   fork = found else return
   expect fork.smaller.tree_size < fork.larger.tree_size and fork.smaller.hash != fork.larger.hash
@@ -136,16 +137,23 @@ fn check_against_model(proofs: [Proof], links: [ConsistencyProof], heads: Map<u6
   }
 }
 
-test "the earliest node that any two accepted proofs dispute is reported, in any order" (
+test "the earliest node that any two proofs or roots dispute is reported, in any order" (
   seed: u64,
   count: u8,
 ) {
   drawn = model.any_audit(seed, count % 24)
-  var proofs = copy drawn.proofs, rng = random.new(seed)
+  var proofs = copy drawn.proofs, links = copy drawn.consistency_proofs, rng = random.new(seed)
   for _ in 0..3 {
-    check_against_model(proofs, drawn.consistency_proofs, drawn.heads)
+    check_against_model(proofs, links, drawn.heads)
     rng.shuffle(edit proofs)
+    rng.shuffle(edit links)
   }
+}
+
+// With many inclusion proofs, two of those show most forks.
+test "that holds with few inclusion proofs, or none" (seed: u64) {
+  drawn = model.any_audit(seed, each(0..3))
+  check_against_model(drawn.proofs, drawn.consistency_proofs, drawn.heads)
 }
 
 test "that holds in trees of any size" (seed: u64, count: u8) {
@@ -162,7 +170,7 @@ test "that holds in trees of any size" (seed: u64, count: u8) {
 }
 
 test "a fork is only reported over entries that the two logs don't agree on" (seed: u64) {
-  model.Audit { proofs, consistency_proofs, heads, logs } = model.any_audit(seed, 12)
+  model.Audit { proofs, consistency_proofs, heads, logs } = model.any_audit(seed, each(0, 2, 12))
   fork = audit(proofs, consistency_proofs, size => heads.get(size)).fork else return
   (start, end) = (Int(fork.first_entry), Int(fork.last_entry) + 1)
   expect logs[fork.smaller.tree_size][start..end] != logs[fork.larger.tree_size][start..end]

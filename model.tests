@@ -323,9 +323,48 @@ pub fn contradictions(
   found
 }
 
-// The nodes that two accepted proofs have different hashes for, the one to report first.
-pub fn disputed_nodes(proofs: [Proof], root_of: fn(u64) -> Hash?) -> List<Entries> {
-  known = proofs.filter(proof => verdict(proof, root_of(proof.tree_size)) == :included).map(nodes)
+// The sizes that an audit asks about, which are those of its well-formed proofs.
+pub fn asked_sizes(proofs: [Proof], consistency_proofs: [ConsistencyProof]) -> Set<u64> {
+  var found = Set<u64>()
+  for proof in proofs {
+    if verdict(proof, none) == :missing_root { found.add(proof.tree_size) }
+  }
+
+  for proof in consistency_proofs {
+    if consistency_verdict(proof, _ => none) is :missing_root(_) {
+      found.extend([proof.old_size, proof.new_size])
+    }
+  }
+
+  found
+}
+
+// The nodes of each accepted proof, each consistent proof and each root that's asked about.
+pub fn shown_nodes(
+  proofs: [Proof],
+  consistency_proofs: [ConsistencyProof],
+  root_of: fn(u64) -> Hash?,
+) -> List<Map<Entries, Hash>> {
+  var found =
+    proofs.filter(proof => verdict(proof, root_of(proof.tree_size)) == :included).map(nodes)
+  for proof in consistency_proofs {
+    if consistency_verdict(proof, root_of) == :consistent
+        and root_of(proof.old_size) is some(hash) {
+      found.push(new_tree_nodes(proof, hash))
+    }
+  }
+
+  for size in asked_sizes(proofs, consistency_proofs) {
+    if root_of(size) is some(hash) {
+      found.push(Map.of_pairs([(Entries { start: 0, end: size }, hash)]))
+    }
+  }
+
+  found
+}
+
+// The nodes that two of these have different hashes for, the one to report first.
+pub fn disputed_nodes(known: [Map<Entries, Hash>]) -> List<Entries> {
   var found = List<Entries>()
   for one in known {
     for other in known {
