@@ -7,20 +7,21 @@ import ./batch { Outcome }
 import ./blaming
 import ./chains { Link, is_largest }
 import ./consistency { ConsistencyProof, ConsistencyVerdict }
-import ./forks { Fork }
+import ./forks { Evidence, Fork, are_known_nodes }
 import ./lookups { Roots, are_enough, root_in }
 import ./nodes { Nodes }
 import ./paths { Proof }
 import ./sharing { Entry, largest_sizes }
 import ./siblings { WrongSibling }
 import ./sightings { Trail, are_trails }
+import ./spans { KnownNode }
 import ./verdicts { Verdict, compare_roots, is_verdict_of, shape_fault }
 
 // What an audit shows about each proof of either kind, in the order that they were given.
 pub data AuditReport {
   inclusion: List<AuditOutcome>,
   consistency: List<ConsistencyVerdict>,
-  fork: Fork? = none,  // The earliest that the accepted inclusion proofs show.
+  fork: Fork? = none,  // The earliest that the proofs and the stored roots show.
 }
 
 // What an audit shows about an inclusion proof. The verdict is the one that the proof gets alone.
@@ -78,11 +79,15 @@ pub spec fn AuditReport.explains(
   }
 }
 
-// Whether the fork is one that the accepted proofs show, and they show no earlier one.
-pub spec fn AuditReport.has_right_fork(self, proofs: [Proof]) -> Bool {
-  verdicts = @inclusion.map(outcome => outcome.verdict)
-  (if @fork is some(fork) { fork.is_shown(proofs, verdicts) })
-    and forks.misses_none(@fork, proofs, verdicts)
+// Whether the fork is one that the proofs and the roots show, and they show no earlier one.
+pub spec fn AuditReport.has_right_fork(
+  self,
+  proofs: [Proof],
+  consistency_proofs: [ConsistencyProof],
+  roots: Roots,
+) -> Bool {
+  evidence = Evidence { proofs, consistency_proofs, roots }
+  (if @fork is some(fork) { evidence.shows_fork(fork) }) and evidence.has_nothing_better(@fork)
 }
 
 pub fn check(proofs: [Proof], consistency_proofs: [ConsistencyProof], roots: Roots) -> AuditReport {
@@ -93,9 +98,9 @@ pub fn check(proofs: [Proof], consistency_proofs: [ConsistencyProof], roots: Roo
 
   claim are_verdicts_of(result.consistency, consistency_proofs, roots)
   claim result.explains(proofs, consistency_proofs)
-  claim result.has_right_fork(proofs)
+  claim result.has_right_fork(proofs, consistency_proofs, roots)
 
-  consistency = consistency_verdicts(consistency_proofs, roots)
+  (consistency, known) = consistency_verdicts(consistency_proofs, roots)
   links = links_of(consistency_proofs, consistency)
 
   (verdicts, trails) = inclusion_verdicts(proofs, roots)
@@ -111,7 +116,8 @@ pub fn check(proofs: [Proof], consistency_proofs: [ConsistencyProof], roots: Roo
     largest_size: if verdicts[at] is :included { largest[at] } else { none },
   })
 
-  AuditReport { inclusion, consistency, fork: forks.earliest(proofs, verdicts, trails) }
+  fork = forks.earliest(Evidence { proofs, consistency_proofs, roots }, verdicts, trails, known)
+  AuditReport { inclusion, consistency, fork }
 }
 
 // This keeps the accepted proofs' trails, which are slow to look up in Nodes a second time.
@@ -154,16 +160,24 @@ pub spec fn are_verdicts_of(
   }
 }
 
-// These have their own Nodes, so that the two kinds' are never in memory at once.
-fn consistency_verdicts(proofs: [ConsistencyProof], roots: Roots) -> List<ConsistencyVerdict> {
+// These have their own Nodes, so that the two kinds' are never in memory at once. This keeps the
+// nodes that the consistent proofs show.
+fn consistency_verdicts(
+  proofs: [ConsistencyProof],
+  roots: Roots,
+) -> (List<ConsistencyVerdict>, List<List<KnownNode>>) {
   proved require are_enough(roots, [], proofs)
-  claim are_verdicts_of(result, proofs, roots)
+  claim are_verdicts_of(result.0, proofs, roots) and are_known_nodes(result.1, proofs, roots)
 
-  var nodes = Nodes.new()
-  proofs.map(proof => {
-    if proof.shape_fault() is some(fault) { return fault }
-    proof.check(roots[proof.old_size], roots[proof.new_size], edit nodes).0
-  })
+  var nodes = Nodes.new(), verdicts = List<ConsistencyVerdict>(), known = List<List<KnownNode>>()
+  for proof in proofs {
+    (old_root, new_root) = (root_in(roots, proof.old_size), root_in(roots, proof.new_size))
+    (verdict, shown) = proof.check(old_root, new_root, edit nodes)
+    verdicts.push(verdict)
+    known.push(shown)
+  }
+
+  (verdicts, known)
 }
 
 fn links_of(proofs: [ConsistencyProof], verdicts: [ConsistencyVerdict]) -> List<Link> {

@@ -30,8 +30,8 @@ test "a fork names the smaller tree's proof first, and prints in plain words" {
   expect report.fork == Fork {
     first_entry: 2,
     last_entry: 2,
-    smaller: ForkSide { at: 1, tree_size: 8, hash: older[2] },
-    larger: ForkSide { at: 0, tree_size: 13, hash: newer[2] },
+    smaller: ForkSide { source: :inclusion_proof(1), tree_size: 8, hash: older[2] },
+    larger: ForkSide { source: :inclusion_proof(0), tree_size: 13, hash: newer[2] },
   }
 
   expect report.fork.map(fork => "{fork}")
@@ -47,8 +47,8 @@ test "a root can show a fork, where the consistency proof is only a root mismatc
   expect report.fork == Fork {
     first_entry: 0,
     last_entry: 7,
-    smaller: ForkSide { at: 0, tree_size: 8, hash: model.root(older) },
-    larger: ForkSide { at: 1, tree_size: 13, hash: model.root(newer[..8]) },
+    smaller: ForkSide { source: :inclusion_proof(0), tree_size: 8, hash: model.root(older) },
+    larger: ForkSide { source: :inclusion_proof(1), tree_size: 13, hash: model.root(newer[..8]) },
   }
 }
 
@@ -108,18 +108,69 @@ test "two consistent proofs from one older tree can show a fork" {
   links = [honest_consistency(5, older), honest_consistency(5, newer)]
   report = report_on([leaves(5), older, newer], [], links)
   expect report.consistency == [:consistent, :consistent]
-  expect report.fork is some(Fork { first_entry: 6, last_entry: 7, .. })
+  expect report.fork == Fork {
+    first_entry: 6,
+    last_entry: 7,
+    smaller: ForkSide {
+      source: :consistency_proof(0),
+      tree_size: 8,
+      hash: model.root(older[6..8]),
+    },
+    larger: ForkSide {
+      source: :consistency_proof(1),
+      tree_size: 13,
+      hash: model.root(newer[6..8]),
+    },
+  }
+
+  expect report.fork.map(fork => "{fork}")
+    == "the log forked over entries 6 to 7: consistency proof 0, in the tree of size 8, "
+      + "disagrees with consistency proof 1, in the tree of size 13"
 }
 
 test "a stored root can show a fork, if the audit asks about it anyway" {
   (older, newer) = (leaves(8), forked_leaves(13, 2))
   report = report_on([older, newer], [honest_proof(12, newer)], [honest_consistency(8, newer)])
   expect report.inclusion[0].verdict == :included and report.consistency is [:root_mismatch(_)]
-  expect report.fork is some(Fork { first_entry: 0, last_entry: 7, .. })
+  expect report.fork == Fork {
+    first_entry: 0,
+    last_entry: 7,
+    smaller: ForkSide { source: :stored_root, tree_size: 8, hash: model.root(older) },
+    larger: ForkSide { source: :inclusion_proof(0), tree_size: 13, hash: model.root(newer[..8]) },
+  }
+
+  expect report.fork.map(fork => "{fork}")
+    == "the log forked over entries 0 to 7: the stored root, in the tree of size 8, "
+      + "disagrees with inclusion proof 0, in the tree of size 13"
 }
 
 fn node_of(fork: Fork) -> Entries {
   Entries { start: fork.first_entry, end: fork.last_entry + 1 }
+}
+
+// Checks that a side is what it says it is, and returns the nodes that it has.
+fn nodes_of_side(
+  side: ForkSide,
+  proofs: [Proof],
+  links: [ConsistencyProof],
+  heads: Map<u64, Hash>,
+) -> Map<Entries, Hash> {
+  match side.source {
+    :inclusion_proof(at) => {
+      expect proofs[at].tree_size == side.tree_size
+      expect model.verdict(proofs[at], heads.get(side.tree_size)) == :included
+      model.nodes(proofs[at])
+    }
+    :consistency_proof(at) => {
+      expect links[at].new_size == side.tree_size
+      expect model.consistency_verdict(links[at], size => heads.get(size)) == :consistent
+      model.new_tree_nodes(links[at], heads[links[at].old_size])
+    }
+    :stored_root => {
+      expect model.asked_sizes(proofs, links).has(side.tree_size)
+      Map.of_pairs([(Entries { start: 0, end: side.tree_size }, heads[side.tree_size])])
+    }
+  }
 }
 
 // Compares every proof and root that shows anything with every other.
@@ -131,9 +182,12 @@ fn check_against_model(proofs: [Proof], links: [ConsistencyProof], heads: Map<u6
   fork = found else return
   expect fork.smaller.tree_size < fork.larger.tree_size and fork.smaller.hash != fork.larger.hash
   for side in [fork.smaller, fork.larger] {
-    expect proofs[side.at].tree_size == side.tree_size
-    expect model.verdict(proofs[side.at], heads.get(side.tree_size)) == :included
-    expect model.nodes(proofs[side.at]).get(node_of(fork)) == side.hash
+    expect nodes_of_side(side, proofs, links, heads).get(node_of(fork)) == side.hash
+  }
+
+  accepted = proofs.filter(proof => model.verdict(proof, heads.get(proof.tree_size)) == :included)
+  if model.disputed_nodes(accepted.map(model.nodes)).has(node_of(fork)) {
+    expect (fork.smaller.source, fork.larger.source) is (:inclusion_proof(_), :inclusion_proof(_))
   }
 }
 

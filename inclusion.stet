@@ -38,6 +38,7 @@ pub type AuditReport = auditing.AuditReport
 pub type AuditOutcome = auditing.AuditOutcome
 pub type Fork = forks.Fork
 pub type ForkSide = forks.ForkSide
+pub type ForkSource = forks.ForkSource
 
 // Checks one proof. `root_of` gives the trusted root for a tree size, or none if there isn't one.
 // If it fails, so does this call.
@@ -112,8 +113,8 @@ pub fn verify_consistency<E>(
   proof.check(old_root, new_root, edit nodes).0
 }
 
-// Checks proofs of both kinds, and looks for a fork among the accepted inclusion proofs. `root_of`
-// is as for `verify`, and is asked once for each size that a well-formed proof has.
+// Checks proofs of both kinds, and looks for a fork among those that pass and the stored roots.
+// `root_of` is as for `verify`, and is asked once for each size that a well-formed proof has.
 pub fn audit<E>(
   proofs: [Proof],
   consistency_proofs: [ConsistencyProof],
@@ -143,7 +144,10 @@ pub fn audit<E>(
   }
 
   claim if succeeds { result.explains(proofs, consistency_proofs) }
-  claim if succeeds { result.has_right_fork(proofs) }
+  claim if succeeds {
+    look_up(proofs, consistency_proofs, root_of) returns roots
+      and result.has_right_fork(proofs, consistency_proofs, roots)
+  }
 
   // All of the hashing goes through a table of the nodes that have been hashed.
   claim never uses hashing.hash_children except [Nodes.parent]

@@ -22,7 +22,15 @@ pub spec fn are_enough(
     }
 }
 
-pub spec fn root_in(roots: Roots, size: u64) -> Hash? { try roots.get(size) }
+// Whether a well-formed proof has this size.
+pub spec fn is_needed(size: u64, proofs: [Proof], consistency_proofs: [ConsistencyProof]) -> Bool {
+  (any proof in proofs { proof.is_well_formed() and proof.tree_size == size })
+    or any proof in consistency_proofs {
+      proof.is_well_formed() and (proof.old_size == size or proof.new_size == size)
+    }
+}
+
+pub fn root_in(roots: Roots, size: u64) -> Hash? { try roots.get(size) }
 
 // Asks once for each size, so that all of a tree's proofs are held to one root. A malformed proof
 // needs none.
@@ -33,12 +41,17 @@ pub fn look_up<E>(
 ) -> Roots fails E {
   claim if succeeds { are_enough(result, proofs, consistency_proofs) }
   claim if succeeds {
+    every size, _ in result { is_needed(size, proofs, consistency_proofs) }
+  }
+
+  claim if succeeds {
     every size, root in result { root_of(size) returns known and known == root }
   }
 
   var roots = Roots()
   for at, proof in proofs {
     invariant are_enough(roots, proofs[..at], [])
+    invariant every size, _ in roots { is_needed(size, proofs, consistency_proofs) }
     invariant every size, root in roots { root_of(size) returns known and known == root }
 
     if shape_fault(proof) is none { ask(edit roots, proof.tree_size, root_of) }
@@ -46,6 +59,7 @@ pub fn look_up<E>(
 
   for at, proof in consistency_proofs {
     invariant are_enough(roots, proofs, consistency_proofs[..at])
+    invariant every size, _ in roots { is_needed(size, proofs, consistency_proofs) }
     invariant every size, root in roots { root_of(size) returns known and known == root }
 
     if proof.shape_fault() is none {

@@ -7,7 +7,7 @@ import ./auditing { consistent_links }
 import ./blaming { confirms }
 import ./chains { Chain, Link, are_linked, is_largest, share }
 import ./collisions { collide }
-import ./forks { Fork, ForkSide, is_at_or_before, misses_none }
+import ./forks { Fork, ForkSide, is_at_or_before }
 import ./growth { extends, logs_collide, path_collides }
 import ./hashing { std_follows_fips }
 import ./inclusion {
@@ -15,8 +15,9 @@ import ./inclusion {
   verify_batch, verify_consistency,
 }
 import ./levels { Level, has_sibling, index_within, is_right_child, size_within }
+import ./lookups { is_needed }
 import ./rfc9162 { audit_path_length, implied_root, is_audit_path, is_subproof, split, tree_hash }
-import ./spans { Span, ancestor_span, has_node, is_ancestor, is_sibling, sibling_span }
+import ./spans { KnownNode, Span, ancestor_span, has_node, is_ancestor, is_sibling, sibling_span }
 import ./verdicts { Verdict, is_verdict_of }
 
 // In these laws, the history can be any table of roots, and the other proofs anything at all.
@@ -140,45 +141,32 @@ pub proof fn false_fork_needs_a_collision(
   growth.old_root_is_true(proof.old_size, newer, tree_hash(older), proof.path, true)
 }
 
-// It takes only two proofs that are accepted alone, whatever else is in the audit.
+// It takes only two sides that hold up alone, whatever else is in the audit.
 pub proof fn shown_fork_is_reported(
   proofs: [Proof],
   links: [ConsistencyProof],
   heads: Heads,
   span: Span,
-  a: Size,
-  a_hash: Hash,
-  b: Size,
-  b_hash: Hash,
+  a: ForkSide,
+  b: ForkSide,
 ) {
-  require a < proofs.size and has_node_or_root(proofs[a], span, a_hash)
-  require b < proofs.size and has_node_or_root(proofs[b], span, b_hash) and a_hash != b_hash
-  claim if verify(proofs[a], size => heads.get(size)) is :included
-      and verify(proofs[b], size => heads.get(size)) is :included {
-    is_at_or_before(audit(proofs, links, size => heads.get(size)).fork, span)
-  }
-
-  report = audit(proofs, links, size => heads.get(size))
-  report_heeds(report, proofs, heads, span, a, a_hash, b, b_hash)
+  require holds_up(a, span, proofs, links, heads) and holds_up(b, span, proofs, links, heads)
+  require a.hash != b.hash
+  claim is_at_or_before(audit(proofs, links, size => heads.get(size)).fork, span)
 }
 
-// Neither the order of the proofs, nor repeating some, nor the consistency proofs can move a fork.
+// Neither the order of the proofs nor repeating some can move a fork.
 pub proof fn fork_is_the_same_in_any_order(
   proofs: [Proof],
   links: [ConsistencyProof],
   shuffled: [Proof],
-  other_links: [ConsistencyProof],
+  shuffled_links: [ConsistencyProof],
   heads: Heads,
 ) {
-  require every proof in proofs { shuffled.has(proof) }
-  require every proof in shuffled { proofs.has(proof) }
+  require has_all(shuffled, shuffled_links, proofs, links)
+  require has_all(proofs, links, shuffled, shuffled_links)
   claim audit(proofs, links, size => heads.get(size)).fork.map(fork => fork.span())
-    == audit(shuffled, other_links, size => heads.get(size)).fork.map(fork => fork.span())
-
-  one = audit(proofs, links, size => heads.get(size))
-  other = audit(shuffled, other_links, size => heads.get(size))
-  more_proofs_keep_a_fork(one, proofs, other, shuffled, heads)
-  more_proofs_keep_a_fork(other, shuffled, one, proofs, heads)
+    == audit(shuffled, shuffled_links, size => heads.get(size)).fork.map(fork => fork.span())
 }
 
 // The leaves behind each stored root. They needn't have anything in common, so the log may have
@@ -253,15 +241,8 @@ pub proof fn reported_fork_is_real(
   heads: Heads,
   logs: Logs,
 ) {
-  require are_roots_of(heads, logs) and not audit_collides(proofs, [], logs)
+  require are_roots_of(heads, logs) and not audit_collides(proofs, links, logs)
   claim if audit(proofs, links, size => heads.get(size)).fork is some(fork) { is_real(fork, logs) }
-
-  report = audit(proofs, links, size => heads.get(size))
-  if report.fork is some(fork) {
-    verdicts = report.inclusion.map(outcome => outcome.verdict)
-    side_is_true(fork.smaller, fork.span(), proofs, verdicts, heads, logs)
-    side_is_true(fork.larger, fork.span(), proofs, verdicts, heads, logs)
-  }
 }
 
 pub spec fn is_real(fork: Fork, logs: Logs) -> Bool {
@@ -274,6 +255,41 @@ pub spec fn is_real(fork: Fork, logs: Logs) -> Bool {
     and older[first_entry..last_entry + 1] != newer[first_entry..last_entry + 1]
     and smaller.hash == tree_hash(older[first_entry..last_entry + 1])
     and larger.hash == tree_hash(newer[first_entry..last_entry + 1])
+}
+
+// Whether this is a proof that's accepted or consistent alone, or a stored root whose size a
+// well-formed proof has, with its own size and its own hash for the node over a span.
+pub spec fn holds_up(
+  side: ForkSide,
+  span: Span,
+  proofs: [Proof],
+  links: [ConsistencyProof],
+  heads: Heads,
+) -> Bool {
+  ForkSide { source, tree_size, hash } = side
+  match source {
+    :inclusion_proof(at) => proofs.get(at) is some(proof)
+      and proof.tree_size == tree_size
+      and is_verdict_of(:included, proof, heads.get(tree_size))
+      and has_node_or_root(proof, span, hash)
+    :consistency_proof(at) => links.get(at) is some(link)
+      and link.new_size == tree_size
+      and link.shows(KnownNode { span, hash }, heads.get(link.old_size), heads.get(tree_size))
+    :stored_root => is_needed(tree_size, proofs, links)
+      and heads.get(tree_size) == hash
+      and span.first == 0
+      and span.last + 1 == tree_size
+  }
+}
+
+pub spec fn has_all(
+  proofs: [Proof],
+  links: [ConsistencyProof],
+  other_proofs: [Proof],
+  other_links: [ConsistencyProof],
+) -> Bool {
+  (every proof in other_proofs { proofs.has(proof) })
+    and every link in other_links { links.has(link) }
 }
 
 // `has_node` stops below level 64, where the root of a tree of more than 2^63 entries is.

@@ -1,75 +1,79 @@
 part of forks
 
-spec fn are_shown(
-  firsts: Map<Span, ForkSide>,
-  found: Fork?,
-  proofs: [Proof],
-  verdicts: [Verdict],
-) -> Bool {
-  (every span, side in firsts { side.is_of(span, proofs, verdicts) })
-    and if found is some(fork) { fork.is_shown(proofs, verdicts) }
+spec fn Evidence.has_verdicts(self, verdicts: [Verdict]) -> Bool {
+  verdicts.size == @proofs.size and every at, proof in @proofs {
+    is_verdict_of(verdicts[at], proof, root_in(@roots, proof.tree_size))
+  }
 }
 
-// Whether it agrees with the first proof that had its node, unless the fork is no later.
-spec fn is_compared(each: Sighting, firsts: Map<Span, ForkSide>, found: Fork?) -> Bool {
-  firsts.get(each.span) is some(first)
-    and (first.hash == each.hash or is_at_or_before(found, each.span))
+spec fn Search.is_shown_by(self, evidence: Evidence) -> Bool {
+  (every span, side in @firsts { evidence.shows(side, span) })
+    and if @found is some(fork) { evidence.shows_fork(fork) }
 }
 
-spec fn are_compared_below(
-  at: Int,
-  firsts: Map<Span, ForkSide>,
-  found: Fork?,
-  proofs: [Proof],
-  verdicts: [Verdict],
-) -> Bool {
+spec fn Search.has_only_inclusion_proofs(self) -> Bool {
+  (every _, side in @firsts { side.source is :inclusion_proof(_) })
+    and if @found is some(fork) { are_inclusion_proofs(fork.smaller, fork.larger) }
+}
+
+// Whether this hash agrees with the first side that had its node, unless the fork is no later.
+spec fn Search.covers(self, span: Span, hash: Hash) -> Bool {
+  is_at_or_before(@found, span) or (@firsts.get(span) is some(first) and first.hash == hash)
+}
+
+spec fn Search.covers_root(self, size: u64, root: Hash?) -> Bool {
+  if size > 0 and root is some(hash) { @covers(span_from(0, size), hash) }
+}
+
+// Whether it has kept each node's first side, and has only changed its fork for an earlier one.
+spec fn Search.goes_on_from(self, earlier: Search) -> Bool {
+  (every span, side in earlier.firsts { @firsts.get(span) == side })
+    and (@found == earlier.found
+      or (@found is some(fork) and not is_at_or_before(earlier.found, fork.span())))
+}
+
+spec fn Search.covers_witnesses(self, count: Int, proofs: [Proof], verdicts: [Verdict]) -> Bool {
   every each: Sighting {
-    if each.at < at and each.is_witness(proofs, verdicts) { is_compared(each, firsts, found) }
+    if each.at < count and each.is_witness(proofs, verdicts) { @covers(each.span, each.hash) }
   }
 }
 
-proof fn witness_is_a_side(each: Sighting, proofs: [Proof], verdicts: [Verdict]) {
-  require each.is_witness(proofs, verdicts)
-
-  spec side = ForkSide { at: each.at, tree_size: proofs[each.at].tree_size, hash: each.hash }
-  claim side.is_of(each.span, proofs, verdicts)
-}
-
-proof fn side_is_compared(
-  side: ForkSide,
-  span: Span,
-  firsts: Map<Span, ForkSide>,
-  found: Fork?,
-  proofs: [Proof],
-  verdicts: [Verdict],
-) {
-  require are_compared_below(proofs.size, firsts, found, proofs, verdicts)
-  require side.is_of(span, proofs, verdicts)
-  claim firsts.get(span) is some(first)
-    and (first.hash == side.hash or is_at_or_before(found, span))
-
-  prove any level in 0..64 {
-    Sighting { at: side.at, level, span, hash: side.hash }.is_witness(proofs, verdicts)
+spec fn Search.covers_inclusion_proofs(self, evidence: Evidence) -> Bool {
+  every span: Span {
+    every side: ForkSide {
+      if evidence.shows(side, span) and side.source is :inclusion_proof(_) {
+        @covers(span, side.hash)
+      }
+    }
   }
 }
 
-proof fn comparing_all_misses_none(
-  firsts: Map<Span, ForkSide>,
-  found: Fork?,
-  proofs: [Proof],
-  verdicts: [Verdict],
-) {
-  require are_compared_below(proofs.size, firsts, found, proofs, verdicts)
-  claim misses_none(found, proofs, verdicts)
+proof fn witness_is_a_side(each: Sighting, evidence: Evidence, verdicts: [Verdict]) {
+  require evidence.has_verdicts(verdicts) and each.is_witness(evidence.proofs, verdicts)
+
+  spec tree_size = evidence.proofs[each.at].tree_size
+  claim evidence.shows(
+    ForkSide { source: :inclusion_proof(each.at), tree_size, hash: each.hash },
+    each.span,
+  )
+}
+
+proof fn Search.witnesses_are_all(self, evidence: Evidence, verdicts: [Verdict]) {
+  require evidence.has_verdicts(verdicts)
+  require @covers_witnesses(evidence.proofs.size, evidence.proofs, verdicts)
+  claim @covers_inclusion_proofs(evidence)
 
   prove every span: Span {
     every side: ForkSide {
-      if side.is_of(span, proofs, verdicts) {
-        firsts.get(span) is some(first)
-          and (first.hash == side.hash or is_at_or_before(found, span))
+      if evidence.shows(side, span) and side.source is :inclusion_proof(_) {
+        @covers(span, side.hash)
       }
     }
   } by {
-    side_is_compared(side, span, firsts, found, proofs, verdicts)
+    if evidence.shows(side, span) and side.source is :inclusion_proof(at) {
+      prove any level in 0..64 {
+        Sighting { at, level, span, hash: side.hash }.is_witness(evidence.proofs, verdicts)
+      }
+    }
   }
 }

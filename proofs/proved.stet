@@ -246,143 +246,3 @@ proof fn confirmed_hash_is_right(
   honest = Proof { ..suspect, leaf_hash: own[suspect.index], path: right_path }
   honest_level_is_true(honest, own, level)
 }
-
-// A root is left out just when it's over more entries than any other node can be.
-proof fn root_is_a_node(proof: Proof, span: Span, hash: Hash) {
-  require has_node_or_root(proof, span, hash)
-  claim has_node(proof, span, hash) == (span.last - span.first < 1 << 63)
-
-  prove every level in 0..64 {
-    if is_sibling(proof, level, span, hash) or is_ancestor(proof, level, span, hash) {
-      span.last - span.first < 1 << 63
-    }
-  } by {
-    // Both kinds of node are some leaf's ancestor.
-    span_is_at_most_half(proof.index, proof.tree_size, level)
-    span_is_at_most_half(proof.index ^ (u64(1) << level), proof.tree_size, level)
-  }
-
-  if not has_node(proof, span, hash) and proof.tree_size <= 1 << 63 {
-    top = levels.height(proof.tree_size)
-    levels.top_is_whole_tree(proof.index, proof.tree_size)
-    spans.ancestor_is_the_subtree(proof.index, proof.tree_size, top)
-    prove is_ancestor(proof, top, span, hash)
-  }
-}
-
-proof fn span_is_at_most_half(index: u64, tree_size: u64, level: Level) {
-  require tree_size > 0
-
-  spec span = ancestor_span(index, tree_size, level)
-  claim span.last - span.first < 1 << 63 by bits
-}
-
-proof fn dispute_is_heeded(
-  found: Fork?,
-  span: Span,
-  a: Size,
-  a_hash: Hash,
-  b: Size,
-  b_hash: Hash,
-  proofs: [Proof],
-  verdicts: [Verdict],
-) {
-  require misses_none(found, proofs, verdicts) and proofs.size == verdicts.size
-  require a < proofs.size and verdicts[a] is :included and has_node(proofs[a], span, a_hash)
-  require b < proofs.size and verdicts[b] is :included and has_node(proofs[b], span, b_hash)
-  claim a_hash == b_hash or is_at_or_before(found, span)
-
-  prove ForkSide { at: a, tree_size: proofs[a].tree_size, hash: a_hash }.is_of(
-    span, proofs, verdicts,
-  )
-  prove ForkSide { at: b, tree_size: proofs[b].tree_size, hash: b_hash }.is_of(
-    span, proofs, verdicts,
-  )
-}
-
-spec fn is_report_of(report: AuditReport, proofs: [Proof], heads: Heads) -> Bool {
-  report.inclusion.size == proofs.size <= 1 << 56
-    and report.has_right_fork(proofs)
-    and every at, proof in proofs {
-      (report.inclusion[at].verdict is :included)
-        == is_verdict_of(:included, proof, heads.get(proof.tree_size))
-    }
-}
-
-proof fn report_heeds(
-  report: AuditReport,
-  proofs: [Proof],
-  heads: Heads,
-  span: Span,
-  a: Size,
-  a_hash: Hash,
-  b: Size,
-  b_hash: Hash,
-) {
-  require is_report_of(report, proofs, heads)
-  require a < proofs.size and has_node_or_root(proofs[a], span, a_hash)
-  require b < proofs.size and has_node_or_root(proofs[b], span, b_hash) and a_hash != b_hash
-  claim if report.inclusion[a].verdict is :included and report.inclusion[b].verdict is :included {
-    is_at_or_before(report.fork, span)
-  }
-
-  verdicts = report.inclusion.map(outcome => outcome.verdict)
-  if verdicts[a] is :included and verdicts[b] is :included {
-    // If either isn't a node, both are roots of one size, and so they're the same stored hash.
-    root_is_a_node(proofs[a], span, a_hash)
-    root_is_a_node(proofs[b], span, b_hash)
-    prove has_node(proofs[a], span, a_hash)
-    dispute_is_heeded(report.fork, span, a, a_hash, b, b_hash, proofs, verdicts)
-  }
-}
-
-proof fn more_proofs_keep_a_fork(
-  report: AuditReport,
-  proofs: [Proof],
-  other: AuditReport,
-  more: [Proof],
-  heads: Heads,
-) {
-  require is_report_of(report, proofs, heads) and is_report_of(other, more, heads)
-  require every proof in proofs { more.has(proof) }
-  claim if report.fork is some(fork) { is_at_or_before(other.fork, fork.span()) }
-
-  if report.fork is some(fork) {
-    if more.find(proofs[fork.smaller.at]) is some(a)
-        and more.find(proofs[fork.larger.at]) is some(b) {
-      others = other.inclusion.map(outcome => outcome.verdict)
-      dispute_is_heeded(
-        other.fork,
-        fork.span(),
-        a,
-        fork.smaller.hash,
-        b,
-        fork.larger.hash,
-        more,
-        others,
-      )
-    }
-  }
-}
-
-proof fn side_is_true(
-  side: ForkSide,
-  span: Span,
-  proofs: [Proof],
-  verdicts: [Verdict],
-  heads: Heads,
-  logs: Logs,
-) {
-  require are_roots_of(heads, logs) and not audit_collides(proofs, [], logs)
-  require side.is_of(span, proofs, verdicts)
-  require verdicts.size == proofs.size and every at, proof in proofs {
-    if verdicts[at] is :included { is_verdict_of(:included, proof, heads.get(proof.tree_size)) }
-  }
-
-  claim logs.get(side.tree_size) is some(leaves)
-    and leaves.size == side.tree_size
-    and is_true(span, side.hash, leaves)
-
-  accepted_proof_is_honest(proofs[side.at], heads, logs)
-  honest_node_is_true(proofs[side.at], logs[side.tree_size], span, side.hash)
-}
