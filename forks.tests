@@ -128,6 +128,45 @@ test "two consistent proofs from one older tree can show a fork" {
       + "disagrees with consistency proof 1, in the tree of size 13"
 }
 
+test "the node stays the same when an inclusion proof has it too" {
+  (older, newer) = (leaves(8), forked_leaves(13, 6))
+  links = [honest_consistency(5, older), honest_consistency(5, newer)]
+  report = report_on([leaves(5), older, newer], [honest_proof(4, older)], links)
+  expect report.inclusion.map(outcome => "{outcome}") == ["included, as far as tree size 13"]
+  expect report.fork is some(Fork { first_entry: 6, last_entry: 7, smaller, larger })
+    and smaller.source is :inclusion_proof(0) | :consistency_proof(0)
+    and (smaller.tree_size, larger.tree_size) == (8, 13)
+    and larger.source == :consistency_proof(1)
+}
+
+test "a consistency proof that fails shows nothing, even if it only lacks a root" {
+  (older, newer) = (leaves(8), forked_leaves(13, 6))
+  proofs = [honest_proof(4, older)]
+  var links = [honest_consistency(5, older), honest_consistency(5, newer)]
+  rootless = report_on([leaves(5), older], proofs, links)
+  expect rootless.consistency == [:consistent, :missing_root(13)] and rootless.fork is none
+
+  other_old_root = report_on([forked_leaves(5, 0), older, newer], proofs, links)
+  expect other_old_root.consistency is [:fork(_), :fork(_)] and other_old_root.fork is none
+
+  links[1].path[links[1].path.size - 1] = leaf(-1)
+  forged = report_on([leaves(5), older, newer], proofs, links)
+  expect forged.consistency is [:consistent, :root_mismatch(_)] and forged.fork is none
+}
+
+test "two inclusion proofs are named if they would do, unless the others show an earlier node" {
+  (older, newer) = (leaves(8), forked_leaves(13, 6))
+  (trees, proofs) = ([leaves(5), older, newer], [honest_proof(0, older), honest_proof(12, newer)])
+  expect report_on(trees, proofs, []).fork.map(fork => "{fork}")
+    == "the log forked over entries 0 to 7: proof 0, in the tree of size 8, "
+      + "disagrees with proof 1, in the tree of size 13"
+
+  links = [honest_consistency(5, older), honest_consistency(5, newer)]
+  expect report_on(trees, proofs, links).fork is some(fork)
+    and (fork.first_entry, fork.last_entry) == (6, 7)
+    and (fork.smaller.source, fork.larger.source) == (:consistency_proof(0), :consistency_proof(1))
+}
+
 test "a stored root can show a fork, if the audit asks about it anyway" {
   (older, newer) = (leaves(8), forked_leaves(13, 2))
   report = report_on([older, newer], [honest_proof(12, newer)], [honest_consistency(8, newer)])
@@ -142,6 +181,63 @@ test "a stored root can show a fork, if the audit asks about it anyway" {
   expect report.fork.map(fork => "{fork}")
     == "the log forked over entries 0 to 7: the stored root, in the tree of size 8, "
       + "disagrees with inclusion proof 0, in the tree of size 13"
+}
+
+port Heads {
+  root(tree_size: u64) readonly -> Hash?
+}
+
+type StoredHeads { trees: List<List<Hash>> }
+
+StoredHeads is Heads {
+  fn root(self, tree_size: u64) -> Hash? {
+    model.root(try @trees.first_where(tree => tree.size == tree_size))
+  }
+}
+
+test "a root isn't looked up just to find a fork" {
+  newer = forked_leaves(13, 2)
+  with Heads = StoredHeads { trees: [leaves(8), newer] } {
+    expect audit([honest_proof(12, newer)], [], Heads.root).fork is none
+    expect Heads.root.calls.map(call => call.args.tree_size) == [13]
+  }
+}
+
+test "all of a small log's proofs of both kinds show no fork" {
+  trees = List.filled_by(13, at => leaves(at + 1))
+  proofs = trees.flat_map(tree => List.filled_by(tree.size, index => honest_proof(index, tree)))
+  links = trees.flat_map(tree => List.filled_by(tree.size, at => honest_consistency(at + 1, tree)))
+  with Heads = StoredHeads { trees } {
+    report = audit(proofs, links, Heads.root)
+    expect report.inclusion.all(outcome => outcome.verdict == :included)
+    expect report.consistency.all(verdict => verdict == :consistent)
+    expect report.fork is none and Heads.root.calls.size == 13
+  }
+}
+
+test "a second log's proofs for the size of a stored root have siblings blamed, and show no fork" {
+  (stored, other) = (leaves(8), forked_leaves(8, 2))
+  proofs = [honest_proof(3, stored), honest_proof(3, other), honest_proof(5, other)]
+  report = report_on([stored], proofs, [])
+  expect report.inclusion.map(outcome => outcome.wrong_sibling?.position) == [none, 0, 2]
+  expect report.fork is none
+}
+
+test "the largest trees' consistency proofs can show a fork" {
+  // The second log differs in entry 3, and the roots are whatever each path leads to.
+  var links =
+    [u64.max_value() - 1, u64.max_value()].map(size => model.repeated_consistency(3, size))
+  links[1].path[1] = leaf(-1)
+  var heads = Map.of_pairs([(u64(3), model.root([leaf(0); 3]))])
+  for link in links {
+    if model.consistency_verdict(link, _ => leaf(-2)) is :root_mismatch(root) {
+      heads[link.new_size] = root
+    }
+  }
+
+  check_against_model([], links, heads)
+  expect audit([], links, size => heads.get(size)).fork
+    is some(Fork { first_entry: 3, last_entry: 3, .. })
 }
 
 fn node_of(fork: Fork) -> Entries {
