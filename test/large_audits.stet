@@ -94,8 +94,29 @@ fn heads_of(proofs: [Proof]) -> Map<u64, Hash> {
   heads
 }
 
-fn check_fork(name: Str, proofs: [Proof], links: [ConsistencyProof], first: u64, last: u64) {
-  found = timed(name, proofs, links, heads_of(proofs)).fork
+// Adds a head for each size that has none, which is the root that its first link leads to.
+fn add_heads(edit heads: Map<u64, Hash>, links: [ConsistencyProof]) {
+  for link in links {
+    if verify_consistency(link, _ => [0; 32]) is :root_mismatch(root) {
+      _ = heads.get_or_insert(link.new_size, root)
+    }
+
+    new_root = heads[link.new_size]
+    if verify_consistency(link, _ => new_root) is :fork(root) {
+      _ = heads.get_or_insert(link.old_size, root)
+    }
+  }
+}
+
+fn check_fork(
+  name: Str,
+  proofs: [Proof],
+  links: [ConsistencyProof],
+  heads: Map<u64, Hash>,
+  first: u64,
+  last: u64,
+) {
+  found = timed(name, proofs, links, heads).fork
   if found?.first_entry != first or found?.last_entry != last {
     fail WrongFork { audit: name, found }
   }
@@ -107,6 +128,15 @@ fn forked_last_entries(edit tree: Tree) -> List<Proof> {
     size = oldest + at
     if size == 990_001 { tree.change_entry(123_456) }
     tree.proof(size - 1, size)
+  })
+}
+
+// The proof from one old size to each of the newest. The log changes a later entry halfway.
+fn forked_growth(edit tree: Tree) -> List<ConsistencyProof> {
+  List.filled_by(batch_size, at => {
+    size = oldest + at
+    if size == 990_001 { tree.change_entry(123_456) }
+    tree.consistency(100_000, size)
   })
 }
 
@@ -156,6 +186,16 @@ fn main() {
 
   check("scattered sizes, chained at random", tree, early, zigzag, half)
 
+  // These have the most nodes to compare, since their entries and their sizes are all different.
+  apart = List.filled_by(batch_size, at => tree.proof(at * 48, log_size - at))
+  far_links =
+    List.filled_by(batch_size, at => tree.consistency(at * 48 + 25, log_size - batch_size - at))
+  check("scattered entries and old sizes", tree, apart, far_links, Totals {
+    consistent: batch_size,
+    reached_newest: 1,
+    blamed: 0,
+  })
+
   // This shares nothing, and has the most nodes to remember.
   flood = List.filled_by(batch_size - 1, at => forge(pairs[0], 0, at)) + [pairs[0]]
   forged_links = List.filled_by(batch_size, at => {
@@ -177,6 +217,33 @@ fn main() {
   own_logs[2] = tree.proof(96, (1 << 19) - 1)
 
   // Proof 0 climbs through entries 0 to 63, which proof 2 has as a sibling.
-  check_fork("a log for each head, and every link forged", own_logs, forged_links, 0, 63)
-  check_fork("one entry changed, halfway", forked_last_entries(edit tree), steps, 0, 524_287)
+  check_fork(
+    "a log for each head, and every link forged",
+    own_logs,
+    forged_links,
+    heads_of(own_logs),
+    0,
+    63,
+  )
+
+  // Now each link is consistent, and is of a log of its own too. The first has entries 0 to 15 as a
+  // sibling, and proof 0 climbs through those.
+  own_links = List.filled_by(batch_size, at => {
+    var link = far_links[at]
+    link.path[0] = hash_leaf("forgery {at}")
+    link
+  })
+
+  var own_heads = heads_of(own_logs)
+  add_heads(edit own_heads, own_links)
+  check_fork("a log for each proof of either kind", own_logs, own_links, own_heads, 0, 15)
+
+  var other = copy tree
+  growth = forked_growth(edit other)
+  var heads = Map<u64, Hash>()
+  add_heads(edit heads, growth)
+  check_fork("consistency proofs alone, forked halfway", [], growth, heads, 114_688, 131_071)
+
+  forked = forked_last_entries(edit tree)
+  check_fork("one entry changed, halfway", forked, steps, heads_of(forked), 0, 524_287)
 }

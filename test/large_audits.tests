@@ -43,3 +43,20 @@ test "with a head for each of 20,000 proofs, a change to one old entry is report
       and fork.larger.hash == tree.root(0, 524_288)
   }
 }
+
+test "20,000 consistency proofs from one old size show a change to a later entry" {
+  set_time_limit(120s)
+  var tree = Tree.new(log_size)
+  links = forked_growth(edit tree)
+  var roots = Map<u64, Hash>()
+  add_heads(edit roots, links)
+  with Heads = Stored { roots } {
+    report = audit([], links, Heads.root)
+    expect Heads.root.calls.size == 20_001
+    expect report.consistency.all(verdict => verdict == :consistent)
+    expect report.fork is some(fork)
+      and (fork.first_entry, fork.last_entry) == (114_688, 131_071)
+      and fork.smaller.tree_size <= 990_000 < fork.larger.tree_size
+      and fork.larger.hash == tree.root(114_688, 131_072)
+  }
+}
