@@ -136,8 +136,10 @@ pub fn earliest(
 
   // The inclusion proofs go first, so that two of them are named wherever they would do.
   var search = Search.of_inclusion_proofs(evidence, verdicts, trails)
+  spec first = search
   search.add_consistency_proofs(evidence, known)
   search.add_roots(evidence)
+  proof search.finds_the_best(first, evidence, known)
   search.found
 }
 

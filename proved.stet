@@ -7,7 +7,8 @@ import ./auditing { consistent_links }
 import ./blaming { confirms }
 import ./chains { Chain, Link, are_linked, is_largest, share }
 import ./collisions { collide }
-import ./forks { Fork, ForkSide, is_at_or_before }
+import ./consistency { is_on_path }
+import ./forks { Evidence, Fork, ForkSide, ForkSource, is_at_or_before }
 import ./growth { extends, logs_collide, path_collides }
 import ./hashing { std_follows_fips }
 import ./inclusion {
@@ -15,8 +16,10 @@ import ./inclusion {
   verify_batch, verify_consistency,
 }
 import ./levels { Level, has_sibling, index_within, is_right_child, size_within }
-import ./lookups { is_needed }
-import ./rfc9162 { audit_path_length, implied_root, is_audit_path, is_subproof, split, tree_hash }
+import ./lookups { are_enough, is_needed, look_up }
+import ./rfc9162 {
+  audit_path_length, implied_new_root, implied_root, is_audit_path, is_subproof, split, tree_hash,
+}
 import ./spans { KnownNode, Span, ancestor_span, has_node, is_ancestor, is_sibling, sibling_span }
 import ./verdicts { Verdict, is_verdict_of }
 
@@ -153,6 +156,10 @@ pub proof fn shown_fork_is_reported(
   require holds_up(a, span, proofs, links, heads) and holds_up(b, span, proofs, links, heads)
   require a.hash != b.hash
   claim is_at_or_before(audit(proofs, links, size => heads.get(size)).fork, span)
+
+  report = audit(proofs, links, size => heads.get(size))
+  roots = look_up(proofs, links, size => heads.get(size))
+  report_heeds(report, Evidence { proofs, consistency_proofs: links, roots }, heads, span, a, b)
 }
 
 // Neither the order of the proofs nor repeating some can move a fork.
@@ -167,6 +174,15 @@ pub proof fn fork_is_the_same_in_any_order(
   require has_all(proofs, links, shuffled, shuffled_links)
   claim audit(proofs, links, size => heads.get(size)).fork.map(fork => fork.span())
     == audit(shuffled, shuffled_links, size => heads.get(size)).fork.map(fork => fork.span())
+
+  report = audit(proofs, links, size => heads.get(size))
+  roots = look_up(proofs, links, size => heads.get(size))
+  other_report = audit(shuffled, shuffled_links, size => heads.get(size))
+  other_roots = look_up(shuffled, shuffled_links, size => heads.get(size))
+  one = Evidence { proofs, consistency_proofs: links, roots }
+  other = Evidence { proofs: shuffled, consistency_proofs: shuffled_links, roots: other_roots }
+  more_proofs_keep_a_fork(report, one, other_report, other, heads)
+  more_proofs_keep_a_fork(other_report, other, report, one, heads)
 }
 
 // The leaves behind each stored root. They needn't have anything in common, so the log may have
@@ -243,6 +259,14 @@ pub proof fn reported_fork_is_real(
 ) {
   require are_roots_of(heads, logs) and not audit_collides(proofs, links, logs)
   claim if audit(proofs, links, size => heads.get(size)).fork is some(fork) { is_real(fork, logs) }
+
+  report = audit(proofs, links, size => heads.get(size))
+  roots = look_up(proofs, links, size => heads.get(size))
+  evidence = Evidence { proofs, consistency_proofs: links, roots }
+  if report.fork is some(fork) {
+    side_is_true(fork.smaller, fork.span(), evidence, heads, logs)
+    side_is_true(fork.larger, fork.span(), evidence, heads, logs)
+  }
 }
 
 pub spec fn is_real(fork: Fork, logs: Logs) -> Bool {

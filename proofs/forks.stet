@@ -77,3 +77,30 @@ proof fn Search.witnesses_are_all(self, evidence: Evidence, verdicts: [Verdict])
     }
   }
 }
+
+proof fn Search.finds_the_best(self, first: Search, evidence: Evidence, known: [List<KnownNode>]) {
+  require first.has_only_inclusion_proofs() and first.covers_inclusion_proofs(evidence)
+  require @goes_on_from(first)
+  require are_known_nodes(known, evidence.consistency_proofs, evidence.roots)
+  require every nodes in known {
+    every node in nodes { @covers(node.span, node.hash) }
+  }
+
+  require every size, root in evidence.roots { @covers_root(size, root) }
+  claim evidence.has_nothing_better(@found)
+
+  prove every span: Span {
+    every side: ForkSide {
+      if evidence.shows(side, span) { @covers(span, side.hash) }
+    }
+  } by {
+    if evidence.shows(side, span) {
+      unfold evidence.shows(side, span)
+      match side.source {
+        :inclusion_proof(_) => { prove first.covers(span, side.hash) }
+        :consistency_proof(at) => { prove known[at].has(KnownNode { span, hash: side.hash }) }
+        :stored_root => { prove @covers_root(side.tree_size, side.hash) }
+      }
+    }
+  }
+}

@@ -246,3 +246,191 @@ proof fn confirmed_hash_is_right(
   honest = Proof { ..suspect, leaf_hash: own[suspect.index], path: right_path }
   honest_level_is_true(honest, own, level)
 }
+
+// Whether the audit asked about just the sizes that it needs, and got the history's answers.
+spec fn has_roots_from(evidence: Evidence, heads: Heads) -> Bool {
+  Evidence { proofs, consistency_proofs, roots } = evidence
+  are_enough(roots, proofs, consistency_proofs) and every size, root in roots {
+    is_needed(size, proofs, consistency_proofs) and root == heads.get(size)
+  }
+}
+
+spec fn is_report_of(report: AuditReport, evidence: Evidence, heads: Heads) -> Bool {
+  has_roots_from(evidence, heads)
+    and report.has_right_fork(evidence.proofs, evidence.consistency_proofs, evidence.roots)
+}
+
+proof fn shown_side_holds_up(side: ForkSide, span: Span, evidence: Evidence, heads: Heads) {
+  require has_roots_from(evidence, heads) and evidence.shows(side, span)
+  claim holds_up(side, span, evidence.proofs, evidence.consistency_proofs, heads)
+
+  unfold evidence.shows(side, span)
+}
+
+// An accepted proof's root is also the stored one, so it doesn't matter if `has_node` leaves it
+// out.
+proof fn side_is_shown(side: ForkSide, span: Span, evidence: Evidence, heads: Heads) {
+  require has_roots_from(evidence, heads)
+  require holds_up(side, span, evidence.proofs, evidence.consistency_proofs, heads)
+  claim evidence.shows(side, span)
+    or evidence.shows(ForkSide { ..side, source: :stored_root }, span)
+
+  unfold evidence.shows(side, span)
+  unfold evidence.shows(ForkSide { ..side, source: :stored_root }, span)
+}
+
+proof fn report_heeds(
+  report: AuditReport,
+  evidence: Evidence,
+  heads: Heads,
+  span: Span,
+  a: ForkSide,
+  b: ForkSide,
+) {
+  require is_report_of(report, evidence, heads) and a.hash != b.hash
+  require holds_up(a, span, evidence.proofs, evidence.consistency_proofs, heads)
+  require holds_up(b, span, evidence.proofs, evidence.consistency_proofs, heads)
+  claim is_at_or_before(report.fork, span)
+
+  side_is_shown(a, span, evidence, heads)
+  side_is_shown(b, span, evidence, heads)
+  unfold evidence.has_nothing_better(report.fork)
+}
+
+// The same source, with the place that its proof has in another audit.
+spec fn moved(source: ForkSource, from: Evidence, to: Evidence) -> ForkSource {
+  if source is :inclusion_proof(at)
+      and from.proofs.get(at) is some(proof)
+      and to.proofs.find(proof) is some(place) {
+    return :inclusion_proof(place)
+  }
+
+  if source is :consistency_proof(at)
+      and from.consistency_proofs.get(at) is some(link)
+      and to.consistency_proofs.find(link) is some(place) {
+    return :consistency_proof(place)
+  }
+
+  source
+}
+
+proof fn moved_side_holds_up(
+  side: ForkSide,
+  span: Span,
+  from: Evidence,
+  to: Evidence,
+  heads: Heads,
+) {
+  require has_roots_from(from, heads) and from.shows(side, span)
+  require has_all(to.proofs, to.consistency_proofs, from.proofs, from.consistency_proofs)
+
+  spec same = ForkSide { ..side, source: moved(side.source, from, to) }
+  claim holds_up(same, span, to.proofs, to.consistency_proofs, heads)
+
+  shown_side_holds_up(side, span, from, heads)
+}
+
+proof fn more_proofs_keep_a_fork(
+  report: AuditReport,
+  evidence: Evidence,
+  other: AuditReport,
+  more: Evidence,
+  heads: Heads,
+) {
+  require is_report_of(report, evidence, heads) and is_report_of(other, more, heads)
+  require has_all(
+    more.proofs, more.consistency_proofs, evidence.proofs, evidence.consistency_proofs,
+  )
+  claim if report.fork is some(fork) { is_at_or_before(other.fork, fork.span()) }
+
+  if report.fork is some(fork) {
+    moved_side_holds_up(fork.smaller, fork.span(), evidence, more, heads)
+    moved_side_holds_up(fork.larger, fork.span(), evidence, more, heads)
+    a = ForkSide { ..fork.smaller, source: moved(fork.smaller.source, evidence, more) }
+    b = ForkSide { ..fork.larger, source: moved(fork.larger.source, evidence, more) }
+    report_heeds(other, more, heads, fork.span(), a, b)
+  }
+}
+
+// A path that leads to the root of a subtree of the log has only the log's own nodes.
+proof fn node_on_path_is_true(
+  node: KnownNode,
+  leaves: [Hash],
+  first: u64,
+  old_size: u64,
+  size: u64,
+  old_root: [u8],
+  path: [Hash],
+) {
+  require 0 < old_size <= size and first + size <= leaves.size <= u64.max_value()
+
+  spec subtree = leaves[first..first + size]
+  claim if is_on_path(node, first, old_size, size, old_root, path)
+      and implied_new_root(old_size, size, old_root, path) == tree_hash(subtree) {
+    is_true(node.span, node.hash, leaves) or path_collides(old_size, subtree, old_root, path)
+  }
+
+  decreases size
+
+  if old_size < size and path.size > 0 {
+    left = split(size)
+    below = path[..path.size - 1]
+    prove subtree[..left] == leaves[first..first + left]
+    prove subtree[left..] == leaves[first + left..first + size]
+    if old_size <= left {
+      node_on_path_is_true(node, leaves, first, old_size, left, old_root, below)
+    } else {
+      node_on_path_is_true(
+        node,
+        leaves,
+        first + left,
+        old_size - left,
+        size - left,
+        old_root,
+        below,
+      )
+    }
+  }
+}
+
+proof fn consistent_node_is_true(
+  link: ConsistencyProof,
+  node: KnownNode,
+  heads: Heads,
+  logs: Logs,
+) {
+  require are_roots_of(heads, logs) and not link_collides(link, logs)
+  require link.shows(node, heads.get(link.old_size), heads.get(link.new_size))
+  claim logs.get(link.new_size) is some(leaves)
+    and leaves.size == link.new_size
+    and is_true(node.span, node.hash, leaves)
+
+  (older, newer) = (logs[link.old_size], logs[link.new_size])
+  prove newer[0..link.new_size] == newer
+  node_on_path_is_true(node, newer, 0, link.old_size, link.new_size, tree_hash(older), link.path)
+}
+
+proof fn side_is_true(side: ForkSide, span: Span, evidence: Evidence, heads: Heads, logs: Logs) {
+  require are_roots_of(heads, logs) and has_roots_from(evidence, heads)
+  require not audit_collides(evidence.proofs, evidence.consistency_proofs, logs)
+  require evidence.shows(side, span)
+  claim logs.get(side.tree_size) is some(leaves)
+    and leaves.size == side.tree_size
+    and is_true(span, side.hash, leaves)
+
+  unfold evidence.shows(side, span)
+  shown_side_holds_up(side, span, evidence, heads)
+  match side.source {
+    :inclusion_proof(at) => {
+      accepted_proof_is_honest(evidence.proofs[at], heads, logs)
+      honest_node_is_true(evidence.proofs[at], logs[side.tree_size], span, side.hash)
+    }
+    :consistency_proof(at) => {
+      node = KnownNode { span, hash: side.hash }
+      consistent_node_is_true(evidence.consistency_proofs[at], node, heads, logs)
+    }
+    :stored_root => {
+      prove logs[side.tree_size][0..side.tree_size] == logs[side.tree_size]
+    }
+  }
+}
