@@ -55,7 +55,6 @@ pub fn climb(proofs: [Proof], leaves: [Leaf], group_size: GroupSize) -> Climb {
   proved require are_leaves(proofs, leaves) and are_in_batch_order(leaves)
   claim result.is_at(proofs, leaves, 64)
 
-  prove are_under_one_node(leaves, 64)
   cut = Cut.new(leaves, 64, group_size)
   parts = cut.parts(leaves, group_size)
   proof cut.parts_are_leaves(parts, proofs, leaves)
@@ -95,7 +94,6 @@ fn Cut.parts(self, leaves: [Leaf], group_size: GroupSize) -> List<Subtree> {
     subtrees.push(Subtree { leaves: part, cut })
   }
 
-  prove subtrees.map(subtree => subtree.leaves) == all
   subtrees
 }
 
@@ -115,18 +113,16 @@ fn Plan.new(proofs: [Proof], take subtrees: List<Subtree>, group_size: GroupSize
   // Each split goes down at least one level, so there can't be more tiers than this.
   for tier in 0..65 {
     invariant have_parts(subtrees, part_bounds, proofs) and are_tiers(tier_bounds, part_bounds)
-    invariant (old subtrees).is_prefix_of(subtrees) and part_bounds[0] == (old subtrees).size
     invariant are_below(subtrees, part_bounds.size - 1, 65 - tier)
 
     first = part_bounds.size - 1
     if first == subtrees.size { break }
     tier_bounds.push(subtrees.size)
     found = parallel.map(subtrees[first..], subtree => subtree.parts(group_size))
-    spec (earlier, earlier_bounds, all) = (subtrees, part_bounds, found)
+    spec next_tier = subtrees.size
     for at, parts in take found {
       invariant have_parts(subtrees, part_bounds, proofs) and part_bounds.size == first + at + 1
-      invariant earlier.is_prefix_of(subtrees) and earlier_bounds.is_prefix_of(part_bounds)
-      invariant are_below(subtrees, earlier.size, 64 - tier)
+      invariant are_below(subtrees, next_tier, 64 - tier)
 
       proof one_more_has_parts(subtrees, part_bounds, parts, proofs)
       subtrees.append(parts)
@@ -143,6 +139,7 @@ fn Plan.climb(self) -> List<Climb> {
 
   var climbs = @climb_whole_subtrees()
   for tier in reverse 0..@tier_bounds.size - 1 {
+    // The latest tier is done, and its climbs are the last in the list.
     invariant climbs.size == @part_bounds[@tier_bounds[tier]]
     invariant @are_done_from(@tier_bounds[tier], climbs)
 
@@ -159,10 +156,6 @@ fn Plan.climb_whole_subtrees(self) -> List<Climb> {
 
   var ascents = List<Ascent?>.filled(@subtrees.size, none)
   for at, Subtree { leaves, cut } in @subtrees {
-    invariant ascents.size == @subtrees.size and every k in 0..at {
-      if @subtrees[k].cut.bits == 0 { @is_ascent_of(ascents[k], k) }
-    }
-
     if cut.bits == 0 {
       ascents[at] = Ascent { proofs: @proofs, leaves, cut, below: [] }
     }

@@ -481,16 +481,7 @@ proof fn one_more_has_parts(
   claim has_parts_at(subtrees + parts, bounds.size - 1, subtrees.size, subtrees.size + parts.size)
   claim every at in 0..bounds.size - 1 {
     has_parts_at(subtrees + parts, at, bounds[at], bounds[at + 1])
-  } by {
-    prove has_parts_at(subtrees, at, bounds[at], bounds[at + 1])
-    prove identical(
-      (subtrees + parts)[bounds[at]..bounds[at + 1]],
-      subtrees[bounds[at]..bounds[at + 1]],
-    )
   }
-
-  next.cut.parts_are_leaves(parts, proofs, next.leaves)
-  prove identical((subtrees + parts)[subtrees.size..subtrees.size + parts.size], parts)
 }
 
 // Whether the tiers cover the subtrees that have part bounds, and each ends where its parts start.
@@ -534,7 +525,6 @@ proof fn Plan.parts_are_done(self, first: Size, at: Size, climbs: [Climb]) {
   claim @subtrees[at].cut.has_pile(climbs[@part_bounds[at]..], @proofs, @subtrees[at].leaves)
 
   (start, end) = (@part_bounds[at], @part_bounds[at + 1])
-  prove has_parts_at(@subtrees, at, start, end)
   Subtree { leaves, cut } = @subtrees[at]
   cut.parts_pile_up(@subtrees[start..end], climbs[start..], @proofs, leaves)
 }

@@ -94,13 +94,8 @@ proof fn Search.finds_the_best(self, first: Search, evidence: Evidence, known: [
       if evidence.shows(side, span) { @covers(span, side.hash) }
     }
   } by {
-    if evidence.shows(side, span) {
-      unfold evidence.shows(side, span)
-      match side.source {
-        :inclusion_proof(_) => { prove first.covers(span, side.hash) }
-        :consistency_proof(at) => { prove known[at].has(KnownNode { span, hash: side.hash }) }
-        :stored_root => { prove @covers_root(side.tree_size, side.hash) }
-      }
+    if evidence.shows(side, span) and side.source is :consistency_proof(at) {
+      prove known[at].has(KnownNode { span, hash: side.hash })
     }
   }
 }

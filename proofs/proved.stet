@@ -260,23 +260,12 @@ spec fn is_report_of(report: AuditReport, evidence: Evidence, heads: Heads) -> B
     and report.has_right_fork(evidence.proofs, evidence.consistency_proofs, evidence.roots)
 }
 
-proof fn shown_side_holds_up(side: ForkSide, span: Span, evidence: Evidence, heads: Heads) {
-  require has_roots_from(evidence, heads) and evidence.shows(side, span)
-  claim holds_up(side, span, evidence.proofs, evidence.consistency_proofs, heads)
-
-  unfold evidence.shows(side, span)
-}
-
-// An accepted proof's root is also the stored one, so it doesn't matter if `has_node` leaves it
-// out.
+// Where `has_node` leaves out an accepted proof's root, the stored root stands in for it.
 proof fn side_is_shown(side: ForkSide, span: Span, evidence: Evidence, heads: Heads) {
   require has_roots_from(evidence, heads)
   require holds_up(side, span, evidence.proofs, evidence.consistency_proofs, heads)
   claim evidence.shows(side, span)
     or evidence.shows(ForkSide { ..side, source: :stored_root }, span)
-
-  unfold evidence.shows(side, span)
-  unfold evidence.shows(ForkSide { ..side, source: :stored_root }, span)
 }
 
 proof fn report_heeds(
@@ -326,8 +315,6 @@ proof fn moved_side_holds_up(
 
   spec same = ForkSide { ..side, source: moved(side.source, from, to) }
   claim holds_up(same, span, to.proofs, to.consistency_proofs, heads)
-
-  shown_side_holds_up(side, span, from, heads)
 }
 
 proof fn more_proofs_keep_a_fork(
@@ -344,6 +331,7 @@ proof fn more_proofs_keep_a_fork(
   claim if report.fork is some(fork) { is_at_or_before(other.fork, fork.span()) }
 
   if report.fork is some(fork) {
+    // The other audit has both sides too, though perhaps in other places.
     moved_side_holds_up(fork.smaller, fork.span(), evidence, more, heads)
     moved_side_holds_up(fork.larger, fork.span(), evidence, more, heads)
     a = ForkSide { ..fork.smaller, source: moved(fork.smaller.source, evidence, more) }
@@ -375,8 +363,6 @@ proof fn node_on_path_is_true(
   if old_size < size and path.size > 0 {
     left = split(size)
     below = path[..path.size - 1]
-    prove subtree[..left] == leaves[first..first + left]
-    prove subtree[left..] == leaves[first + left..first + size]
     if old_size <= left {
       node_on_path_is_true(node, leaves, first, old_size, left, old_root, below)
     } else {
@@ -406,7 +392,6 @@ proof fn consistent_node_is_true(
     and is_true(node.span, node.hash, leaves)
 
   (older, newer) = (logs[link.old_size], logs[link.new_size])
-  prove newer[0..link.new_size] == newer
   node_on_path_is_true(node, newer, 0, link.old_size, link.new_size, tree_hash(older), link.path)
 }
 
@@ -418,8 +403,6 @@ proof fn side_is_true(side: ForkSide, span: Span, evidence: Evidence, heads: Hea
     and leaves.size == side.tree_size
     and is_true(span, side.hash, leaves)
 
-  unfold evidence.shows(side, span)
-  shown_side_holds_up(side, span, evidence, heads)
   match side.source {
     :inclusion_proof(at) => {
       accepted_proof_is_honest(evidence.proofs[at], heads, logs)
@@ -429,8 +412,6 @@ proof fn side_is_true(side: ForkSide, span: Span, evidence: Evidence, heads: Hea
       node = KnownNode { span, hash: side.hash }
       consistent_node_is_true(evidence.consistency_proofs[at], node, heads, logs)
     }
-    :stored_root => {
-      prove logs[side.tree_size][0..side.tree_size] == logs[side.tree_size]
-    }
+    :stored_root => {}
   }
 }
