@@ -29,9 +29,14 @@ type Cut {
 } where bits <= height <= top
 
 // One part of a split. The prover won't carry a `proved require` into a parallel loop for every
-// caller, so what a job needs is in its type, here and in Ascent.
+// caller, so what a job needs is in its type, here and below.
 type Subtree { leaves: List<Leaf>, cut: Cut }
   claim @cut.suits(@leaves)
+
+// One part of a batch's first split. Each has a plan of its own, so that its paths are still in the
+// cache when its parts are merged, and a core that waits for one tier can work on another branch.
+type Branch { proofs: [Proof], leaves: [Leaf], cut: Cut }
+  claim are_leaves(@proofs, @leaves) and @cut.suits(@leaves)
 
 // Some leaves that are ready to climb, with the climbs of their parts if they're split.
 type Ascent { proofs: [Proof], leaves: [Leaf], cut: Cut, below: List<Climb> }
@@ -56,6 +61,23 @@ pub fn climb(proofs: [Proof], leaves: [Leaf], group_size: GroupSize) -> Climb {
   claim result.is_at(proofs, leaves, 64)
 
   cut = Cut.new(leaves, 64, group_size)
+  parts = cut.parts(leaves, group_size)
+  proof cut.parts_are_leaves(parts, proofs, leaves)
+  branches = List.filled_by(parts.size, at => Branch {
+    proofs,
+    leaves: parts[at].leaves,
+    cut: parts[at].cut,
+  })
+
+  below = parallel.map(branches, branch => branch.climb(group_size))
+  proof cut.parts_pile_up(parts, below, proofs, leaves)
+  Ascent { proofs, leaves, cut, below }.climb()
+}
+
+fn Branch.climb(self, group_size: GroupSize) -> Climb {
+  claim result.is_at(@proofs, @leaves, @cut.top)
+
+  Branch { proofs, leaves, cut } = self
   parts = cut.parts(leaves, group_size)
   proof cut.parts_are_leaves(parts, proofs, leaves)
   spec first_tier = parts
@@ -262,9 +284,10 @@ fn split(leaves: [Leaf], level: Level, bits: Int) -> List<List<Leaf>> {
     and are_in_batch_order(leaves)
   claim are_parts(result, leaves, level) and result.size <= 1 << most_bits
 
-  // Room for twice an even share is quicker than counting each part's leaves first.
-  var parts = List.filled(1 << bits, List<Leaf>())
-  for edit part in parts { part.reserve_exact(leaves.size >> max(bits - 1, 0)) }
+  var counts = List.filled(1 << bits, 0), parts = List.filled(1 << bits, List<Leaf>())
+  for leaf in leaves { counts[Int(digit(leaf.index, level, bits))] += 1 }
+
+  for at, edit part in parts { part.reserve_exact(counts[at]) }
   for at, leaf in leaves {
     invariant every number in 0..parts.size {
       parts[number] == with_digit(leaves[..at], number, level, bits)
