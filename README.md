@@ -3,8 +3,8 @@
 Verifies thousands of Merkle inclusion proofs at once, for auditors of append-only logs. Each proof
 gets its own verdict, and an interior node that several proofs share is hashed once. The tree is the
 SHA-256 one of RFC 6962 and RFC 9162, as in Certificate Transparency. An audit takes consistency
-proofs too, checks that the tree heads belong to one log, and reports a fork that the inclusion
-proofs show.
+proofs too, checks that the tree heads belong to one log, and reports a fork that the proofs and
+your stored roots show.
 
 **Warning:** this hashes with the standard library's SHA-256, which `stet doc sha256` marks
 "Experimental, not for production: no cryptographer has read this."
@@ -126,14 +126,20 @@ entry's index. An `AuditOutcome` has a `verdict`, and may have:
   tree, if the two trees share every entry under it. Nodes are the same when they cover the same
   entries, and the `position` and `level` are those in the failed proof's own tree.
 
-Consistency proofs confirm no nodes themselves, and have no siblings blamed.
+Consistency proofs confirm no nodes for blame, and have no siblings blamed.
 
 ## Finding a fork
-A log that has forked won't send the consistency proof that gives it away, but its inclusion proofs
-may. An audit reports a `fork` if two accepted proofs have different hashes for the node over the
-same entries, whether or not a consistency proof joins their sizes. A proof has its leaf, its
-siblings and every node that it climbs through, root included. One that isn't accepted shows
-nothing, since anyone could have made it up.
+A log that has forked won't send the consistency proof that gives it away, but its other proofs may.
+An audit reports a `fork` if any two of these have different hashes for the node over the same
+entries, whether or not a consistency proof joins their sizes:
+
+| A side's `source` | The nodes that it has |
+|-|-|
+| `:inclusion_proof(at)` | The accepted proof `proofs[at]` has its leaf, its siblings and every node that it climbs through, root included. |
+| `:consistency_proof(at)` | The consistent proof `consistency_proofs[at]` has nodes of its new tree: those in its path, the old root if it starts from that, and every node that it climbs through, root included. |
+| `:stored_root` | Your root for a size that some well-formed proof has is the node over all of its tree's entries. No other root is looked up. |
+
+A proof with any other verdict shows nothing, since anyone could have made it up.
 
 ```stet
 import audit/inclusion { Hash, Proof, audit, hash_children, hash_leaf }
@@ -165,17 +171,27 @@ That prints:
 the log forked over entries 0 to 1: proof 1, in the tree of size 2, disagrees with proof 0, in the tree of size 3
 ```
 
+Unless both sides are inclusion proofs, each is printed as `inclusion proof 0`,
+`consistency proof 0` or `the stored root`.
+
 | A `Fork`'s field | Meaning |
 |-|-|
 | `first_entry`, `last_entry` | The entries under the node, both included. The two logs differ in at least one of them. If several nodes differ, it's the one whose last entry is earliest, and of those the one over the fewest entries. |
-| `smaller`, `larger` | A `ForkSide` for each of two proofs that disagree, by the size of its tree. That has the place that the proof is `at` in the audit, its `tree_size`, and its `hash` for the node. If several pairs would do, any may be named. |
+| `smaller`, `larger` | A `ForkSide` for each of two that disagree, by the size of its tree. That has its `source`, its `tree_size`, and its `hash` for the node. A consistency proof's size is its new one. If two inclusion proofs would do, two are named. Otherwise any pair may be. |
 
-To pass the evidence on, send `proofs[fork.smaller.at]` and `proofs[fork.larger.at]`, with the
-signed heads of their two sizes. The verdicts don't change, so both proofs are still `:included`.
+To pass the evidence on, send the signed heads of the two sizes, and the proof that each `source`
+names, if any. Send a consistency proof's old head too, since its path may start from that. The
+verdicts don't change, so those proofs are still `:included` or `:consistent`.
 
 **Finding no fork doesn't show that there's none.** The proofs may just have no node in common over
 the entries that differ. To know that one head extends another, ask for their consistency proof, and
-read its verdict: `fork` is only about the inclusion proofs.
+read its verdict. A verdict of `:fork` doesn't set the report's `fork`, so look at both.
+
+**A fork at a single size isn't reported.** You store one root for each size, and one root can't
+tell a second log's proofs for that size from forgeries. They're root mismatches, and may have
+siblings blamed. Two signed heads of one size with different roots are themselves the evidence of a
+fork, so compare each new head with any that you've stored for its size, and keep both if they
+differ.
 
 ## What's proved
 These hold for any number of proofs, and every index and tree size that fits in 64 bits. They're
@@ -195,9 +211,10 @@ The claims are in inclusion.stet and proved.stet.
   tree that shares the entries under the sibling, and has another hash for it, which is `expected`.
 - An audit blames the lowest sibling that such proofs contradict. It may pass over one that they
   disagree about among themselves.
-- If two accepted proofs have different hashes for a node, an audit reports a fork, at the earliest
-  such node. The two proofs that it names are accepted, and have the sizes and the different hashes
-  that it gives. Neither the order of the proofs nor the consistency proofs can change the node.
+- If any two accepted proofs, consistent proofs or stored roots that it asks about have different
+  hashes for a node, an audit reports a fork, at the earliest such node. The two sides that it names
+  are what it says they are, and have the sizes and the different hashes that it gives. They're
+  inclusion proofs if two of those would do. The order of the proofs can't change the node.
 - Every call ends without a panic, if your lookup does, memory doesn't run out and it has the stack
   that's given below.
 
@@ -239,7 +256,7 @@ Where the proofs stop:
 - A program that says `must not panic` can call `verify`, `verify_batch` or `audit` only if the
   package's files are part of its own project. If it got them by `stet add`, it passes `stet check`,
   but `stet prove` won't take the package's word for the guards that need claims. Such a program can
-  say `must only panic explicitly` and `must terminate`, and test/releases.sh releases one.
+  say `must only panic explicitly` and `must terminate`.
 
 ## What's only tested
 - The assumption above. lanes.tests compares the vector hash with the standard library's. The steps
@@ -249,6 +266,7 @@ Where the proofs stop:
   climb's own count on generated batches, and test/hash_counts.sh counts the hashes that really
   happen in one large batch and one audit.
 - That an audit hashes no malformed or rootless proof, of either kind (test/hash_counts.sh).
+- That a program which gets the package by `stet add` can be released (test/releases.sh).
 - That a call looks up each tree size only once, and never for a malformed proof.
 - That a lookup's failure reaches the caller.
 - The words that a verdict, an outcome or a fork prints as.
