@@ -24,7 +24,8 @@ export fn is_included(proof: Proof, root: Hash) -> Bool {
   inclusion.verify(proof, _ => root) == :included
 }
 
-export fn is_consistent(proof: ConsistencyProof, roots: Map<u64, Hash>) -> Bool {
+export fn is_consistent(proof: ConsistencyProof, old_root: Hash, new_root: Hash) -> Bool {
+  roots = Map.of_pairs([(proof.old_size, old_root), (proof.new_size, new_root)])
   inclusion.verify_consistency(proof, size => roots.get(size)) == :consistent
 }
 
@@ -36,7 +37,9 @@ END
 # Under `must not panic`, a release works out the most stack that any input can need.
 stet release hosts/logs.stet --lib c -o out > report 2>&1 || { cat report; exit 1; }
 most=$(awk '/^#define logs_stet_(deepest_)?stack / { print $3 }' out/logs.h | sort -n | tail -n 1)
-[ "$most" -le $((128 * 1024)) ] || { echo "a call may need $most bytes of stack"; exit 1; }
+
+# The rest of the 128 KiB is for the host's own frames.
+[ "$most" -le $((100 * 1024)) ] || { echo "a call may need $most bytes of stack"; exit 1; }
 
 cc -O2 -iquote out host.c out/logs_rt.c out/liblogs.a -pthread -o host
 for cores in 1 4; do STET_CORES=$cores ./host; done

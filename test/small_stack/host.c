@@ -1,12 +1,12 @@
-// Checks the batches that are split most deeply, on a thread with a small stack. Every leaf of the
-// log is the same, so that its trees can be of any size.
+// Checks the batches that are split most deeply, and the longest consistency proof, on a thread with
+// a small stack. Every leaf of the log is the same, so that its trees can be of any size.
 
 #include "logs.h"
 #include <pthread.h>
 #include <stdio.h>
 #include <stdlib.h>
 
-enum { stack_size = 128 * 1024, most_proofs = 600 };
+enum { stack_size = 128 * 1024, own_frames = 24 * 1024, most_proofs = 600 };
 
 static logs_U8Array32 complete_roots[64], paths[most_proofs][64];
 static logs_Proof proofs[most_proofs];
@@ -58,10 +58,37 @@ static void check_batch(uint64_t size, size_t copies, int64_t expected) {
   }
 }
 
-static void *check_batches(void *unused) {
+// The proof from size 3 is entry 2's leaf, and then its path.
+static void check_consistency(uint64_t size) {
+  static logs_U8Array32 path[65];
+  path[0] = complete_roots[0];
+  logs_ConsistencyProof proof = {
+      .old_size = 3,
+      .new_size = size,
+      .path = {.data = path, .size = 1 + write_path(path + 1, 2, size)},
+  };
+
+  logs_U8Array32 older = root(3), newer = root(size);
+  bool is_consistent = false;
+  if (logs_TRY(NULL, is_consistent = logs_is_consistent(&proof, &older, &newer)) != logs_RETURNED) {
+    printf("a consistency proof stopped: %s\n", logs_stopped());
+    exit(1);
+  }
+
+  if (!is_consistent) {
+    puts("a consistency proof was refused");
+    exit(1);
+  }
+}
+
+static void *check_all(void *unused) {
+  // A real host has used some of the stack already.
+  volatile char used[own_frames];
+  used[0] = 0;
   check_batch(1000000, 513, 533);
   check_batch(UINT64_MAX, 513, 577);
-  return unused;
+  check_consistency(UINT64_MAX);
+  return used[0] == 0 ? unused : NULL;
 }
 
 int main(void) {
@@ -72,5 +99,5 @@ int main(void) {
   pthread_attr_t settings;
   pthread_t thread;
   return pthread_attr_init(&settings) || pthread_attr_setstacksize(&settings, stack_size) ||
-         pthread_create(&thread, &settings, check_batches, NULL) || pthread_join(thread, NULL);
+         pthread_create(&thread, &settings, check_all, NULL) || pthread_join(thread, NULL);
 }
