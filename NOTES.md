@@ -32,7 +32,7 @@ Those about what a hash shows hold short of a SHA-256 collision.
     entries, in whatever order the proofs come.
 12. A fork names two of those that disagree about its node, the smaller tree's first. So nobody who
     sends a proof can make a log that only grew look forked.
-13. A batch finishes on a thread with a 128 KiB stack, whatever its indexes and sizes.
+13. Every call finishes on a thread with a 128 KiB stack, whatever its indexes and sizes.
 
 ## Other rules
 - The lookup isn't asked about a tree size that only malformed proofs have, and a proof with a root

@@ -277,12 +277,13 @@ Where the proofs stop:
 
 ## Stack
 **A thread with a 128 KiB stack is enough** for any call in a native build, whatever its indexes,
-its tree sizes and its number of proofs, if your lookup and your own frames are small. A batch
-doesn't recurse, and its frames take about 21 KiB. A consistency proof recurses at most 66 calls
-deep. Stet's own bound for the four checking calls, with its margins, is 116 KiB of free stack.
+its tree sizes and its number of proofs. Nothing recurses, and the package's frames take about
+22 KiB at most. With Stet's margin, a call should have 92 KiB free, which leaves the rest for your
+own frames and your lookup's.
 
-test/small_stack.sh releases them as a C library, and checks that bound. It also runs the most
-deeply split batches on such a thread, on one core and on four.
+test/small_stack.sh releases the four checking calls as a C library, and checks the bound that Stet
+works out. It also runs the most deeply split batches and the longest consistency proof on such a
+thread, on one core and on four.
 
 ## Speed
 A batch hashes sixteen nodes at a time, and one of more than 512 proofs is shared among the cores.

@@ -127,58 +127,123 @@ internal fn ConsistencyProof.check(
   if @shape_fault() is some(fault) { return (fault, []) }
   older = old_root else return (:missing_root(@old_size), [])
   newer = new_root else return (:missing_root(@new_size), [])
-  var known = List<KnownNode>()
-  known.reserve_exact(2 * @path.size + 1)
-  (given, reached) = climb(0, @old_size, @new_size, older, @path, edit nodes, edit known)
+  whole = Subtree { first: 0, old_size: @old_size, size: @new_size }
+  (given, reached, known) = climb(whole, older, @path, edit nodes)
   if reached != newer { return (:root_mismatch(reached), []) }
   if given != older { (:fork(given), []) } else { (:consistent, known) }
 }
 
-// Returns the roots that a path gives the subtree from entry `first`, as it was in the old tree and
-// as it is in the new. It adds the new one's nodes to `known`.
+// The new tree's `size` entries from `first` on, of which the old tree has `old_size`.
+data Subtree { first: u64, old_size: u64, size: u64 }
+  where 0 < old_size <= size <= u64.max_value() - first
+
+// The child that has the old tree's last entry.
+fn Subtree.child(self) -> Subtree {
+  require @old_size < @size
+
+  left = left_size(@size)
+  if @old_size <= left { return Subtree { ..self, size: left } }
+  Subtree { first: @first + left, old_size: @old_size - left, size: @size - left }
+}
+
+// Whether these are the roots that a path gives the subtree, as it was in the old tree and as it is
+// in the new, and the nodes that it has in the new one.
+spec fn Subtree.has_climb(
+  self,
+  older: Hash,
+  newer: Hash,
+  known: [KnownNode],
+  old_root: Hash,
+  path: [Hash],
+) -> Bool {
+  opaque
+  older == implied_old_root(@old_size, @size, old_root, path)
+    and newer == implied_new_root(@old_size, @size, old_root, path)
+    and every node: KnownNode {
+      known.has(node) == is_on_path(node, @first, @old_size, @size, old_root, path)
+    }
+}
+
+// Returns the old and the new root that a path gives, and its nodes in the new tree. The sender
+// picks how far down it starts, and a host's stack may be small, so this mustn't recurse.
 fn climb(
-  first: u64,
-  old_size: u64,
-  size: u64,
+  whole: Subtree,
   old_root: Hash,
   path: [Hash],
   edit nodes: Nodes,
+) -> (Hash, Hash, List<KnownNode>) {
+  claim whole.has_climb(result.0, result.1, result.2, old_root, path)
+
+  way = way_down(whole, path.size)
+  steps = way.size - 1
+
+  // The path leaves out the node that it starts from if that's the whole old tree.
+  start = path[..path.size - steps].last() else old_root
+  var older = start, newer = start, known = List<KnownNode>()
+  known.reserve_exact(2 * steps + 1)
+  known.push(KnownNode { span: span_from(way[steps].first, way[steps].size), hash: start })
+  for depth in reverse 0..steps {
+    invariant way[depth].has_climb(older, newer, known, old_root, path[..path.size - depth])
+
+    prove path[..path.size - depth][..path.size - depth - 1] == path[..path.size - depth - 1]
+    (older, newer) = way[depth].climb_from_child(
+      older,
+      newer,
+      path[..path.size - depth],
+      proof_only(old_root),
+      edit nodes,
+      edit known,
+    )
+  }
+
+  (older, newer, known)
+}
+
+// Takes the child's two roots up to this subtree's, by the last hash of the path.
+inline fn Subtree.climb_from_child(
+  self,
+  older: Hash,
+  newer: Hash,
+  path: [Hash],
+  old_root: ProofOnly<Hash>,
+  edit nodes: Nodes,
   edit known: List<KnownNode>,
 ) -> (Hash, Hash) {
-  require 0 < old_size <= size <= u64.max_value() - first, path.size <= 65
-  claim result.0 == implied_old_root(old_size, size, old_root, path)
-  claim result.1 == implied_new_root(old_size, size, old_root, path)
-  claim every node: KnownNode {
-    known.has(node)
-      == ((old known).has(node) or is_on_path(node, first, old_size, size, old_root, path))
-  }
+  proved require @old_size < @size and path.size > 0
+  proved require @child().has_climb(older, newer, known, old_root, path[..path.size - 1])
+  claim @has_climb(result.0, result.1, known, old_root, path)
 
-  decreases path.size
-
-  span = span_from(first, size)
-  if old_size == size or path.is_empty() {
-    // The path leaves out the node that it starts from if that's the whole old tree.
-    start = path.last() else old_root
-    known.push(KnownNode { span, hash: start })
-    return (start, start)
-  }
-
-  left = left_size(size)
+  left = left_size(@size)
   sibling = path[path.size - 1]
-  below = path[..path.size - 1]
-  (old_hash, hash) = if old_size <= left {
-    known.push(KnownNode { span: span_from(first + left, size - left), hash: sibling })
-    (older, newer) = climb(first, old_size, left, old_root, below, edit nodes, edit known)
+  roots = if @old_size <= left {
+    known.push(KnownNode { span: span_from(@first + left, @size - left), hash: sibling })
     (older, nodes.parent(newer, sibling))
   } else {
-    known.push(KnownNode { span: span_from(first, left), hash: sibling })
-    (older, newer) =
-      climb(first + left, old_size - left, size - left, old_root, below, edit nodes, edit known)
+    known.push(KnownNode { span: span_from(@first, left), hash: sibling })
     (nodes.parent(sibling, older), nodes.parent(sibling, newer))
   }
 
-  known.push(KnownNode { span, hash })
-  (old_hash, hash)
+  known.push(KnownNode { span: span_from(@first, @size), hash: roots.1 })
+  roots
+}
+
+// Lists the subtrees from the root down to the one that ends the old tree, in at most this many
+// steps.
+fn way_down(whole: Subtree, most_steps: Size) -> List<Subtree> {
+  claim 0 < result.size <= most_steps + 1 and result[0] == whole
+  claim result.size == most_steps + 1
+    or result[result.size - 1].old_size == result[result.size - 1].size
+  claim every at in 1..result.size {
+    result[at - 1].old_size < result[at - 1].size and result[at] == result[at - 1].child()
+  }
+
+  var way: List<Subtree> = [whole]
+  for depth in 0..most_steps {
+    if way[depth].old_size == way[depth].size { break }
+    way.push(way[depth].child())
+  }
+
+  way
 }
 
 // Returns the number of hashes in the proof between two sizes, or none if there can't be one.

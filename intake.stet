@@ -1,5 +1,6 @@
 // Reads through a batch once, to look up its roots and set aside the proofs that need no hashing.
 
+import hint
 import ./hashing { Hash }
 import ./paths { Proof }
 import ./stages { Stage }
@@ -117,6 +118,8 @@ pub fn Intake.new<E>(proofs: [Proof], root_of: readonly fn(u64) -> Hash? fails E
     }
   }
 
+  // Inlined, this would keep `recent` on the stack for the whole climb.
+  hint.no_inline()
   var roots = List<Hash>(), leaves = List<Leaf>(), refusals = List<Refusal>()
   var trees = Map<u64, Size?>(), recent = [Tree {}; 1 << recent_bits]
   leaves.reserve_exact(proofs.size)
