@@ -306,8 +306,8 @@ test/large_batches.stet checks other batches of that size, and times one run of 
 
 An audit runs on one core, and keeps every node that it hashes, since another tree's proof may need
 it. So use `verify_batch` if you have no consistency proofs and aren't looking for a fork.
-test/large_audits.stet times 20,000 proofs of each kind, from a log of a million entries. While that
-Xeon is busy, they take 0.4 to 0.6 s in each of its chains of sizes, forked or not. They take 0.8 to
-0.95 s if nothing is shared, because they're all forged or each head is of a different log. That's
-up to about three times as long as checking them one by one. The script peaks at 215 MB, with its
-log and its proofs.
+test/large_audits.stet times 20,000 proofs of each kind, from a log of a million entries. On that
+Xeon they take 0.25 to 0.5 s in each of its chains of sizes, forked or not, and 0.4 to 0.65 s if
+nothing is shared, because they're all forged or each head is of a different log. The slowest run
+while it was busy took 0.92 s. That's three or four times as long as checking them one by one. The
+script peaks at 270 MB, with its logs and its proofs.
