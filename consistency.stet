@@ -185,7 +185,6 @@ fn climb(
   for depth in reverse 0..steps {
     invariant way[depth].has_climb(older, newer, known, old_root, path[..path.size - depth])
 
-    prove path[..path.size - depth][..path.size - depth - 1] == path[..path.size - depth - 1]
     (older, newer) = way[depth].climb_from_child(
       older,
       newer,
