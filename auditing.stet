@@ -171,8 +171,12 @@ fn consistency_verdicts(
 
   var nodes = Nodes.new(), verdicts = List<ConsistencyVerdict>(), known = List<List<KnownNode>>()
   for proof in proofs {
-    (old_root, new_root) = (root_in(roots, proof.old_size), root_in(roots, proof.new_size))
-    (verdict, shown) = proof.check(old_root, new_root, edit nodes)
+    (verdict, shown) = if proof.shape_fault() is some(fault) {
+      (fault, List<KnownNode>())
+    } else {
+      proof.check(roots[proof.old_size], roots[proof.new_size], edit nodes)
+    }
+
     verdicts.push(verdict)
     known.push(shown)
   }

@@ -30,7 +30,7 @@ pub spec fn is_needed(size: u64, proofs: [Proof], consistency_proofs: [Consisten
     }
 }
 
-pub fn root_in(roots: Roots, size: u64) -> Hash? { try roots.get(size) }
+pub spec fn root_in(roots: Roots, size: u64) -> Hash? { try roots.get(size) }
 
 // Asks once for each size, so that all of a tree's proofs are held to one root. A malformed proof
 // needs none.
