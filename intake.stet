@@ -1,6 +1,5 @@
 // Reads through a batch once, to look up its roots and set aside the proofs that need no hashing.
 
-import hint
 import ./hashing { Hash }
 import ./paths { Proof }
 import ./stages { Stage }
@@ -118,10 +117,10 @@ pub fn Intake.new<E>(proofs: [Proof], root_of: readonly fn(u64) -> Hash? fails E
     }
   }
 
-  // Inlined, this would keep `recent` on the stack for the whole climb.
-  hint.no_inline()
   var roots = List<Hash>(), leaves = List<Leaf>(), refusals = List<Refusal>()
-  var trees = Map<u64, Size?>(), recent = [Tree {}; 1 << recent_bits]
+
+  // As an array, `recent` would take up the stack for the whole climb, once this was inlined.
+  var trees = Map<u64, Size?>(), recent = List.filled(1 << recent_bits, Tree {})
   leaves.reserve_exact(proofs.size)
   for at, proof in proofs {
     invariant are_numbered(trees, roots.size)
