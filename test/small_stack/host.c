@@ -1,5 +1,5 @@
-// Checks the batches that are split most deeply, and the longest consistency proof, on a thread with
-// a small stack. Every leaf of the log is the same, so that its trees can be of any size.
+// Checks the batches that are split most deeply, and the longest consistency proof, on a thread
+// with a small stack. Every leaf of the log is the same, so that its trees can be of any size.
 
 #include "logs.h"
 #include <pthread.h>
