@@ -266,7 +266,9 @@ Where the proofs stop:
   climb's own count on generated batches, and test/hash_counts.sh counts the hashes that really
   happen in one large batch and one audit.
 - That an audit hashes no malformed or rootless proof, of either kind (test/hash_counts.sh).
-- That a program which gets the package by `stet add` can be released (test/releases.sh).
+- That a program which gets the package by `stet add` can be released. That check takes over
+  a minute, so `stet test` doesn't run it. Run slow/releases.sh from this folder after you change a
+  loop.
 - That a call looks up each tree size only once, and never for a malformed proof.
 - That a lookup's failure reaches the caller.
 - The words that a verdict, an outcome or a fork prints as.

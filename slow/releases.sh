@@ -1,5 +1,6 @@
 #!/bin/sh
 # Checks that a program which got the package by `stet add` can be released under `must terminate`.
+# Run it from the package's folder. It takes over a minute, since `stet add` proves the package.
 set -eu
 
 package=$(pwd)
