@@ -1,3 +1,4 @@
+import ./generators { Audit, any_audit }
 import ./inclusion { Hash, audit, verify, verify_consistency }
 import ./model
 
@@ -26,7 +27,7 @@ test "an empty audit has no verdicts" {
 }
 
 test "each proof gets the RFC's verdict, which is the one that it gets alone" (seed: u64) {
-  model.Audit { proofs, consistency_proofs, heads, .. } = model.any_audit(seed, 12)
+  Audit { proofs, consistency_proofs, heads, .. } = any_audit(seed, 12)
   report = audit(proofs, consistency_proofs, size => heads.get(size))
 
   verdicts = report.inclusion.map(outcome => outcome.verdict)
@@ -39,7 +40,7 @@ test "each proof gets the RFC's verdict, which is the one that it gets alone" (s
 }
 
 test "each size is looked up once across both kinds, and never for a malformed proof" (seed: u64) {
-  model.Audit { proofs, consistency_proofs, heads, .. } = model.any_audit(seed, 4)
+  Audit { proofs, consistency_proofs, heads, .. } = any_audit(seed, 4)
   needed = model.asked_sizes(proofs, consistency_proofs)
   with Heads = StoredHeads { roots: heads } {
     expect audit(proofs, consistency_proofs, Heads.root)
@@ -62,7 +63,7 @@ test "a lookup's failure reaches the caller, whichever proof it was for" {
 test "just the accepted proofs report a size, and it's the largest that a search finds" (
   seed: u64,
 ) {
-  model.Audit { proofs, consistency_proofs, heads, .. } = model.any_audit(seed, 12)
+  Audit { proofs, consistency_proofs, heads, .. } = any_audit(seed, 12)
   links = model.links(consistency_proofs, size => heads.get(size))
   for at, outcome in audit(proofs, consistency_proofs, size => heads.get(size)).inclusion {
     sharers = model.sharers(links, proofs[at].tree_size, proofs[at].index)
@@ -71,7 +72,7 @@ test "just the accepted proofs report a size, and it's the largest that a search
 }
 
 test "an entry is never said to reach a head that doesn't have it" (seed: u64) {
-  model.Audit { proofs, consistency_proofs, heads, logs } = model.any_audit(seed, 12)
+  Audit { proofs, consistency_proofs, heads, logs } = any_audit(seed, 12)
   for at, outcome in audit(proofs, consistency_proofs, size => heads.get(size)).inclusion {
     size = outcome.largest_size else continue
     expect logs[size][Int(proofs[at].index)] == proofs[at].leaf_hash

@@ -1,3 +1,4 @@
+import ./generators { Batch, Recipe, any_batch, cook, stored_root }
 import ./inclusion { Hash, verify, verify_batch }
 import ./model
 
@@ -53,7 +54,7 @@ test "any batch asks a port just what it needs to, and has the plain version's o
   count: u8,
   stray_size: u64,
 ) {
-  model.Batch { proofs: drawn, heads } = model.any_batch(seed, count % 32)
+  Batch { proofs: drawn, heads } = any_batch(seed, count % 32)
   out_of_range = Proof { ..honest(0, 1), index: stray_size, tree_size: stray_size }
   proofs = drawn + [out_of_range]
   well_formed = proofs.filter(proof => model.verdict(proof, none) == :missing_root)
@@ -74,36 +75,34 @@ test "a lookup's failure reaches the caller" {
   expect verify_batch([honest(0, 2)], broken_lookup) fails StoreIsDown {}
 }
 
-test "a batch agrees with the RFC's verifier, and with each proof alone" (
-  recipes: List<model.Recipe>,
-) {
-  proofs = recipes.map(model.cook)
-  found = verify_batch(proofs, model.stored_root).map(outcome => outcome.verdict)
-  expect found == proofs.map(proof => model.verdict(proof, model.stored_root(proof.tree_size)))
-  expect found == proofs.map(proof => verify(proof, model.stored_root))
+test "a batch agrees with the RFC's verifier, and with each proof alone" (recipes: List<Recipe>) {
+  proofs = recipes.map(cook)
+  found = verify_batch(proofs, stored_root).map(outcome => outcome.verdict)
+  expect found == proofs.map(proof => model.verdict(proof, stored_root(proof.tree_size)))
+  expect found == proofs.map(proof => verify(proof, stored_root))
 }
 
-test "every outcome is the plain version's" (recipes: List<model.Recipe>) {
-  proofs = recipes.map(model.cook)
-  expect verify_batch(proofs, model.stored_root) == model.outcomes(proofs, model.stored_root)
+test "every outcome is the plain version's" (recipes: List<Recipe>) {
+  proofs = recipes.map(cook)
+  expect verify_batch(proofs, stored_root) == model.outcomes(proofs, stored_root)
 }
 
 test "that holds in trees of any size" (seed: u64, count: u8) {
-  model.Batch { proofs, heads } = model.any_batch(seed, count % 32)
+  Batch { proofs, heads } = any_batch(seed, count % 32)
   expect verify_batch(proofs, size => heads.get(size))
     == model.outcomes(proofs, size => heads.get(size))
 }
 
 // Puts one proof among the others, and returns its outcome.
-fn outcome_among(recipes: [model.Recipe], place: u8, proof: Proof) -> Outcome {
-  var proofs = recipes.map(model.cook)
+fn outcome_among(recipes: [Recipe], place: u8, proof: Proof) -> Outcome {
+  var proofs = recipes.map(cook)
   at = Int(place) % (proofs.size + 1)
   proofs.insert(at, proof)
-  verify_batch(proofs, model.stored_root)[at]
+  verify_batch(proofs, stored_root)[at]
 }
 
 test "nothing else in a batch can fail an honest proof, or have one of its siblings blamed" (
-  recipes: List<model.Recipe>,
+  recipes: List<Recipe>,
   place: u8,
   index: u8,
 ) {
@@ -112,7 +111,7 @@ test "nothing else in a batch can fail an honest proof, or have one of its sibli
 }
 
 test "nothing else in a batch can get an entry accepted that the log doesn't have" (
-  recipes: List<model.Recipe>,
+  recipes: List<Recipe>,
   place: u8,
   index: u8,
 ) {
@@ -127,7 +126,7 @@ test "one wrong byte anywhere in a path is caught, even beside an honest neighbo
     for byte in 0..32 {
       var forged = copy original
       forged.path[position][byte] ^= 1
-      found = verify_batch([neighbor, forged], model.stored_root)
+      found = verify_batch([neighbor, forged], stored_root)
       expect found[0].verdict == :included
       expect found[1].wrong_sibling?.position == position
     }

@@ -1,3 +1,4 @@
+import ./generators { Audit, Batch, any_audit, any_batch, repeated_consistency }
 import ./inclusion { AuditOutcome, ConsistencyProof, audit, verify_batch }
 import ./model
 
@@ -95,25 +96,23 @@ fn check_against_model(proofs: [Proof], links: [ConsistencyProof], heads: Map<u6
 }
 
 test "the lowest sibling that any accepted proof contradicts is blamed" (seed: u64, count: u8) {
-  model.Audit { proofs, consistency_proofs, heads, .. } = model.any_audit(seed, count % 24)
+  Audit { proofs, consistency_proofs, heads, .. } = any_audit(seed, count % 24)
   check_against_model(proofs, consistency_proofs, heads)
 }
 
 test "that holds in trees of any size" (seed: u64, count: u8, skipped: u8) {
-  model.Batch { proofs, heads } = model.any_batch(seed, count % 16)
+  Batch { proofs, heads } = any_batch(seed, count % 16)
   sizes = heads.keys().sorted()
   var links = List<ConsistencyProof>()
   for at in 1..sizes.size {
-    if at != skipped % 8 {
-      links.push(model.repeated_consistency(sizes[at - 1], sizes[at]))
-    }
+    if at != skipped % 8 { links.push(repeated_consistency(sizes[at - 1], sizes[at])) }
   }
 
   check_against_model(proofs, links, heads)
 }
 
 test "a sibling that's right for its own tree is never blamed, however the log forked" (seed: u64) {
-  model.Audit { proofs: drawn, consistency_proofs, heads, logs } = model.any_audit(seed, 12)
+  Audit { proofs: drawn, consistency_proofs, heads, logs } = any_audit(seed, 12)
 
   // These fail, although all of their siblings are right.
   suspects = logs.values().map(tree => Proof {
@@ -126,7 +125,7 @@ test "a sibling that's right for its own tree is never blamed, however the log f
 }
 
 test "with no consistency proofs, an audit blames the siblings that a batch does" (seed: u64) {
-  model.Batch { proofs, heads } = model.any_batch(seed, 16)
+  Batch { proofs, heads } = any_batch(seed, 16)
   batch = verify_batch(proofs, size => heads.get(size))
   for at, outcome in audit(proofs, [], size => heads.get(size)).inclusion {
     expect outcome.verdict == batch[at].verdict

@@ -1,9 +1,10 @@
 import ./batch
+import ./generators { Batch, Recipe, Tree, any_batch, cook, stored_root }
 import ./intake { Intake }
 import ./model
 
 fn hashes_for(proofs: [Proof]) -> Int {
-  leaves = Intake.new(proofs, model.stored_root).leaves
+  leaves = Intake.new(proofs, stored_root).leaves
   climb(proofs, leaves, each(1, 4, default_group_size)).hashed
 }
 
@@ -26,21 +27,20 @@ test "nothing is hashed for a proof that's malformed or has no root" {
   honest = model.honest_proof(2, model.leaves(8))
   short = Proof { ..honest, path: honest.path[1..] }
   long = Proof { ..honest, path: honest.path + honest.path }
-  rootless = model.honest_proof(2, model.leaves(model.Tree.unknown.size))
+  rootless = model.honest_proof(2, model.leaves(Tree.unknown.size))
   expect hashes_for([short, long, Proof { ..honest, index: 8 }, rootless]) == 0
 }
 
-test "any batch hashes each distinct node exactly once" (recipes: List<model.Recipe>) {
-  proofs = recipes.map(model.cook)
+test "any batch hashes each distinct node exactly once" (recipes: List<Recipe>) {
+  proofs = recipes.map(cook)
   climbed = proofs.filter(
-    proof => model.verdict(proof, model.stored_root(proof.tree_size)) is :included
-      | :root_mismatch(_)
+    proof => model.verdict(proof, stored_root(proof.tree_size)) is :included | :root_mismatch(_)
   )
   expect hashes_for(proofs) == Set.of(climbed.flat_map(model.forks)).size
 }
 
 test "that holds across trees of any size" (seed: u64, count: u8, group_size: u8) {
-  model.Batch { proofs, heads } = model.any_batch(seed, count % 32)
+  Batch { proofs, heads } = any_batch(seed, count % 32)
   climbed = proofs.filter(
     proof => model.verdict(proof, heads.get(proof.tree_size)) is :included | :root_mismatch(_)
   )
@@ -54,13 +54,13 @@ test "a batch has the plain version's outcomes, however it's split into subtrees
   count: u8,
   group_size: u8,
 ) {
-  model.Batch { proofs, heads } = model.any_batch(seed, count % 32)
+  Batch { proofs, heads } = any_batch(seed, count % 32)
   expect batch.check(Intake.new(proofs, size => heads.get(size)), 1 + group_size % 8)
     == model.outcomes(proofs, size => heads.get(size))
 }
 
 test "so does a batch that's large enough to be split as it is in use" {
-  model.Batch { proofs, heads } = model.any_batch(each(u64(1), 2, 3), 4 * default_group_size)
+  Batch { proofs, heads } = any_batch(each(u64(1), 2, 3), 4 * default_group_size)
   intake = Intake.new(proofs, size => heads.get(size))
   expect intake.leaves.size > default_group_size
   expect batch.check(intake, default_group_size) == model.outcomes(proofs, size => heads.get(size))
@@ -70,7 +70,7 @@ test "honest neighbors join up, and a forged proof only parts the two beside it"
   tree = model.leaves(13)
   var proofs = List.filled_by(13, index => model.honest_proof(index, tree))
   proofs[6].path[2] = model.leaf(-1)
-  leaves = Intake.new(proofs, model.stored_root).leaves
+  leaves = Intake.new(proofs, stored_root).leaves
   climbers = climb(proofs, leaves, each(1, default_group_size)).climbers
   expect climbers.map(climber => (climber.first.at, climber.last.at)) == [(0, 5), (6, 6), (7, 12)]
 }

@@ -1,3 +1,4 @@
+import ./generators { Audit, any_audit }
 import ./inclusion { consistency_path_length, verify_consistency }
 import ./model
 
@@ -205,7 +206,7 @@ test "a consistent proof has its path and what it climbs through, but not its ol
 }
 
 test "a proof gives the plain version's nodes if it's consistent, and otherwise none" (seed: u64) {
-  model.Audit { consistency_proofs, heads, .. } = model.any_audit(seed, 0)
+  Audit { consistency_proofs, heads, .. } = any_audit(seed, 0)
   for proof in consistency_proofs {
     expect known_nodes(proof, heads)
       == if model.consistency_verdict(proof, size => heads.get(size)) == :consistent {

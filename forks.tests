@@ -1,4 +1,5 @@
 import random
+import ./generators { Audit, Batch, any_audit, any_batch, repeated_consistency }
 import ./inclusion { AuditReport, ConsistencyProof, audit }
 import ./model { Entries, forked_leaves, honest_consistency, honest_proof, leaf, leaves }
 
@@ -225,8 +226,7 @@ test "a second log's proofs for the size of a stored root have siblings blamed, 
 
 test "the largest trees' consistency proofs can show a fork" {
   // The second log differs in entry 3, and the roots are whatever each path leads to.
-  var links =
-    [u64.max_value() - 1, u64.max_value()].map(size => model.repeated_consistency(3, size))
+  var links = [u64.max_value() - 1, u64.max_value()].map(size => repeated_consistency(3, size))
   links[1].path[1] = leaf(-1)
   var heads = Map.of_pairs([(u64(3), model.root([leaf(0); 3]))])
   for link in links {
@@ -291,7 +291,7 @@ test "the earliest node that any two proofs or roots dispute is reported, in any
   seed: u64,
   count: u8,
 ) {
-  drawn = model.any_audit(seed, count % 24)
+  drawn = any_audit(seed, count % 24)
   var proofs = copy drawn.proofs, links = copy drawn.consistency_proofs, rng = random.new(seed)
   for _ in 0..3 {
     check_against_model(proofs, links, drawn.heads)
@@ -302,12 +302,12 @@ test "the earliest node that any two proofs or roots dispute is reported, in any
 
 // With many inclusion proofs, two of those show most forks.
 test "that holds with few inclusion proofs, or none" (seed: u64) {
-  drawn = model.any_audit(seed, each(0..3))
+  drawn = any_audit(seed, each(0..3))
   check_against_model(drawn.proofs, drawn.consistency_proofs, drawn.heads)
 }
 
 test "that holds in trees of any size" (seed: u64, count: u8) {
-  model.Batch { proofs, heads } = model.any_batch(seed, count % 16)
+  Batch { proofs, heads } = any_batch(seed, count % 16)
   check_against_model(proofs, [], heads)
 
   // These heads are of whatever log each size's last well-formed proof is from, damaged or not.
@@ -320,7 +320,7 @@ test "that holds in trees of any size" (seed: u64, count: u8) {
 }
 
 test "a fork is only reported over entries that the two logs don't agree on" (seed: u64) {
-  model.Audit { proofs, consistency_proofs, heads, logs } = model.any_audit(seed, each(0, 2, 12))
+  Audit { proofs, consistency_proofs, heads, logs } = any_audit(seed, each(0, 2, 12))
   fork = audit(proofs, consistency_proofs, size => heads.get(size)).fork else return
   (start, end) = (Int(fork.first_entry), Int(fork.last_entry) + 1)
   expect logs[fork.smaller.tree_size][start..end] != logs[fork.larger.tree_size][start..end]

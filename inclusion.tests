@@ -1,4 +1,5 @@
 import codec
+import ./generators { stored_root }
 import ./model
 
 // These are from the test data of Certificate Transparency.
@@ -105,7 +106,7 @@ test "a batch has an outcome for each proof, in order" {
   tree = model.leaves(2)
   honest = model.honest_proof(0, tree)
   forged = Proof { ..model.honest_proof(1, tree), path: [model.leaf(-1)] }
-  expect verify_batch([forged, Proof { ..honest, index: 2 }, honest], model.stored_root) == [
+  expect verify_batch([forged, Proof { ..honest, index: 2 }, honest], stored_root) == [
     Outcome {
       verdict: :root_mismatch(hash_children(model.leaf(-1), tree[1])),
       wrong_sibling: WrongSibling { position: 0, level: 0, expected: tree[0], confirmed_by: 2 },

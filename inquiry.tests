@@ -1,3 +1,4 @@
+import ./generators { Recipe, Tree, cook, stored_root }
 import ./inclusion { Outcome, verify_batch }
 import ./model
 
@@ -11,7 +12,7 @@ fn forged(index: Int, positions: [Int]) -> Proof {
   proof
 }
 
-fn outcomes(proofs: [Proof]) -> List<Outcome> { verify_batch(proofs, model.stored_root) }
+fn outcomes(proofs: [Proof]) -> List<Outcome> { verify_batch(proofs, stored_root) }
 
 test "a forged sibling is pinned on its own proof, whichever comes first" {
   expect outcomes([forged(4, [1]), honest(6)]).map(outcome => "{outcome}")
@@ -49,7 +50,7 @@ test "no sibling is blamed without an accepted proof of the same tree that shows
 }
 
 test "if the stored root is another log's, every proof shows the root that it leads to" {
-  size = model.Tree.forked.size
+  size = Tree.forked.size
   expected = Outcome {
     verdict: :root_mismatch(model.root(model.leaves(size))),
     wrong_sibling: none,
@@ -60,7 +61,7 @@ test "if the stored root is another log's, every proof shows the root that it le
 
 // Compares every failed proof with every accepted one.
 fn check_against_model(proofs: [Proof]) {
-  expected = proofs.map(proof => model.verdict(proof, model.stored_root(proof.tree_size)))
+  expected = proofs.map(proof => model.verdict(proof, stored_root(proof.tree_size)))
   accepted = List.filled_by(proofs.size, at => at).filter(at => expected[at] == :included)
   for at, outcome in outcomes(proofs) {
     suspect = proofs[at]
@@ -84,10 +85,8 @@ fn check_against_model(proofs: [Proof]) {
   }
 }
 
-test "the lowest sibling that any accepted proof contradicts is blamed" (
-  recipes: List<model.Recipe>,
-) {
-  check_against_model(recipes.map(model.cook))
+test "the lowest sibling that any accepted proof contradicts is blamed" (recipes: List<Recipe>) {
+  check_against_model(recipes.map(cook))
 }
 
 test "that holds wherever two witnesses are, around a proof whose siblings are all forged" {
