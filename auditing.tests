@@ -1,26 +1,9 @@
+import ./fixtures {
+  Heads, StoreIsDown, StoredHeads, honest, honest_growth, honest_root, root_unless_broken,
+}
 import ./generators { Audit, any_audit }
 import ./inclusion { Hash, audit, verify, verify_consistency }
 import ./model
-
-port Heads {
-  root(tree_size: u64) readonly -> Hash?
-}
-
-type StoredHeads { roots: Map<u64, Hash> }
-
-StoredHeads is Heads {
-  fn root(self, tree_size: u64) -> Hash? { @roots.get(tree_size) }
-}
-
-fn honest(index: Int, tree_size: Size) -> Proof {
-  model.honest_proof(index, model.leaves(tree_size))
-}
-
-fn link(old_size: Int, new_size: Size) -> ConsistencyProof {
-  model.honest_consistency(old_size, model.leaves(new_size))
-}
-
-fn honest_root(size: u64) -> Hash? { model.root(model.leaves(Int(size))) }
 
 test "an empty audit has no verdicts" {
   expect audit([], [], honest_root) == AuditReport { inclusion: [], consistency: [] }
@@ -49,15 +32,13 @@ test "each size is looked up once across both kinds, and never for a malformed p
   }
 }
 
-data StoreIsDown {}
-
 test "a lookup's failure reaches the caller, whichever proof it was for" {
   broken = each(u64(5), 6, 13)
-  expect audit([honest(0, 5)], [link(6, 13)], size => if size == broken {
-    fail StoreIsDown {}
-  } else {
-    honest_root(size)
-  }) fails StoreIsDown {}
+  expect audit(
+    [honest(0, 5)],
+    [honest_growth(6, 13)],
+    size => root_unless_broken(size, broken),
+  ) fails StoreIsDown {}
 }
 
 test "just the accepted proofs report a size, and it's the largest that a search finds" (

@@ -1,32 +1,10 @@
+import ./fixtures { Heads, StoreIsDown, StoredHeads, honest, honest_heads, root_unless_broken }
 import ./generators { Batch, Recipe, any_batch, cook, stored_root }
 import ./inclusion { Hash, verify, verify_batch }
 import ./model
 
-// The caller's stored tree heads.
-port Heads {
-  root(tree_size: u64) readonly -> Hash?
-}
-
-type SmallTrees { largest: u64 }
-
-SmallTrees is Heads {
-  fn root(self, tree_size: u64) -> Hash? {
-    if tree_size <= @largest { model.root(model.leaves(Int(tree_size))) } else { none }
-  }
-}
-
-type StoredHeads { roots: Map<u64, Hash> }
-
-StoredHeads is Heads {
-  fn root(self, tree_size: u64) -> Hash? { @roots.get(tree_size) }
-}
-
-fn honest(index: Int, tree_size: Size) -> Proof {
-  model.honest_proof(index, model.leaves(tree_size))
-}
-
 test "each tree size is looked up once, and never for a malformed proof"
-    with Heads = SmallTrees { largest: 7 } {
+    with Heads = honest_heads([3, 5, 7]) {
   short = Proof { ..honest(0, 3), path: [] }
   proofs = [honest(0, 5), honest(1, 9), short, honest(6, 7), honest(4, 5), honest(2, 9)]
   expect verify_batch(proofs, Heads.root).map(outcome => outcome.verdict)
@@ -35,7 +13,7 @@ test "each tree size is looked up once, and never for a malformed proof"
 }
 
 test "that holds when more tree sizes come round again than are kept at hand"
-    with Heads = SmallTrees { largest: 0 } {
+    with Heads = honest_heads([]) {
   sizes = List.filled_by(600, at => u64(at + 1))
   proofs = (sizes + sizes).map(tree_size => Proof {
     index: tree_size - 1,
@@ -67,12 +45,8 @@ test "any batch asks a port just what it needs to, and has the plain version's o
 
 test "an empty batch has no verdicts" { expect verify_batch([], _ => none).is_empty() }
 
-data StoreIsDown {}
-
-fn broken_lookup(_tree_size: u64) -> Hash? { fail StoreIsDown {} }
-
 test "a lookup's failure reaches the caller" {
-  expect verify_batch([honest(0, 2)], broken_lookup) fails StoreIsDown {}
+  expect verify_batch([honest(0, 2)], size => root_unless_broken(size, 2)) fails StoreIsDown {}
 }
 
 test "a batch agrees with the RFC's verifier, and with each proof alone" (recipes: List<Recipe>) {

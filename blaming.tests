@@ -1,26 +1,14 @@
+import ./fixtures { forge, heads_of, honest, honest_growth, honest_root }
 import ./generators { Audit, Batch, any_audit, any_batch, repeated_consistency }
 import ./inclusion { AuditOutcome, ConsistencyProof, audit, verify_batch }
 import ./model
 
-fn honest(index: Int, tree_size: Size) -> Proof {
-  model.honest_proof(index, model.leaves(tree_size))
-}
-
-fn forge(take proof: Proof, position: Int) -> Proof {
-  proof.path[position] = model.leaf(-1)
-  proof
-}
-
-fn link(old_size: Int, new_size: Size) -> ConsistencyProof {
-  model.honest_consistency(old_size, model.leaves(new_size))
-}
-
 fn outcomes(proofs: [Proof], links: [ConsistencyProof]) -> List<AuditOutcome> {
-  audit(proofs, links, size => model.root(model.leaves(Int(size)))).inclusion
+  audit(proofs, links, honest_root).inclusion
 }
 
 test "a proof confirms a node for a tree that a consistent proof joins it to" {
-  found = outcomes([honest(5, 8), forge(honest(4, 13), 0)], [link(8, 13)])
+  found = outcomes([honest(5, 8), forge(4, 13, [0])], [honest_growth(8, 13)])
   expect found[0] == AuditOutcome { verdict: :included, wrong_sibling: none, largest_size: 13 }
   expect found[1] is AuditOutcome { verdict: :root_mismatch(_), largest_size: none, .. }
   expect found[1].wrong_sibling
@@ -32,20 +20,22 @@ test "a proof confirms a node for a tree that a consistent proof joins it to" {
 }
 
 test "without that proof, or with a forged one, the verdicts stay and nothing is blamed" {
-  proofs = [honest(5, 8), forge(honest(4, 13), 0)]
-  forged = ConsistencyProof { ..link(8, 13), path: [model.leaf(-1)] }
+  proofs = [honest(5, 8), forge(4, 13, [0])]
+  forged = ConsistencyProof { ..honest_growth(8, 13), path: [model.leaf(-1)] }
   expect outcomes(proofs, if each(false, true) { [forged] } else { [] }) == [
     AuditOutcome { verdict: :included, wrong_sibling: none, largest_size: 8 },
-    AuditOutcome { ..outcomes(proofs, [link(8, 13)])[1], wrong_sibling: none },
+    AuditOutcome { ..outcomes(proofs, [honest_growth(8, 13)])[1], wrong_sibling: none },
   ]
 }
 
 test "trees that have forked confirm only the nodes from before the fork" {
   (first, second) = (model.leaves(8), model.forked_leaves(13, 6))
-  heads = Map.of([first[..5], first[..], second[..]], tree => (u64(tree.size), model.root(tree)))
+  heads = heads_of([model.leaves(5), first, second])
+  var suspect = model.honest_proof(7, second)
+  suspect.path[2] = model.leaf(-1)
   report = audit(
-    [honest(4, 8), honest(6, 8), forge(model.honest_proof(7, second), 2)],
-    [link(5, 8), model.honest_consistency(5, second)],
+    [honest(4, 8), honest(6, 8), suspect],
+    [honest_growth(5, 8), model.honest_consistency(5, second)],
     size => heads.get(size),
   )
 
@@ -57,30 +47,32 @@ test "trees that have forked confirm only the nodes from before the fork" {
 }
 
 test "a node is known by its entries, and is blamed at its level in the failed proof's tree" {
-  found = outcomes([honest(9, 16), forge(honest(0, 12), 3)], [link(12, 20), link(16, 20)])
+  found =
+    outcomes([honest(9, 16), forge(0, 12, [3])], [honest_growth(12, 20), honest_growth(16, 20)])
   expected = model.root(model.leaves(12)[8..])
   expect found[0].largest_size == 20
   expect found[1].wrong_sibling == WrongSibling { position: 3, level: 3, expected, confirmed_by: 0 }
 }
 
 test "a node over other entries confirms nothing, even in the same place" {
-  found = outcomes([honest(9, 16), forge(honest(0, 11), 3)], [link(11, 20), link(16, 20)])
+  found =
+    outcomes([honest(9, 16), forge(0, 11, [3])], [honest_growth(11, 20), honest_growth(16, 20)])
   expect found[1] is AuditOutcome { verdict: :root_mismatch(_), wrong_sibling: none, .. }
 }
 
 test "a smaller tree's root can confirm a sibling" {
   size = each(1, 8)
-  found = outcomes([honest(0, size), forge(honest(size, size + 1), 0)], [link(size, size + 1)])
+  found = outcomes([honest(0, size), forge(size, size + 1, [0])], [honest_growth(size, size + 1)])
   expect found[1].wrong_sibling?.expected == model.root(model.leaves(size))
 }
 
 test "a consistency proof confirms no node itself" {
-  expect outcomes([forge(honest(0, 13), 3)], [link(8, 13)])[0].wrong_sibling is none
+  expect outcomes([forge(0, 13, [3])], [honest_growth(8, 13)])[0].wrong_sibling is none
 }
 
 test "another tree's proof can show a lower sibling than any of the same tree" {
-  suspect = forge(forge(honest(4, 13), 0), 2)
-  expect outcomes([honest(0, 13), suspect, honest(5, 8)], [link(8, 13)])[1].wrong_sibling
+  suspect = forge(4, 13, [0, 2])
+  expect outcomes([honest(0, 13), suspect, honest(5, 8)], [honest_growth(8, 13)])[1].wrong_sibling
     == WrongSibling { position: 0, level: 0, expected: model.leaf(5), confirmed_by: 2 }
 }
 

@@ -1,3 +1,6 @@
+import ./fixtures {
+  Heads, StoreIsDown, honest_growth, honest_heads, honest_root, root_unless_broken,
+}
 import ./generators { Audit, any_audit }
 import ./inclusion { consistency_path_length, verify_consistency }
 import ./model
@@ -24,35 +27,19 @@ test "a path's length is the RFC's, between any two sizes" (old_size: u64, new_s
     }
 }
 
-fn honest(old_size: Int, new_size: Size) -> ConsistencyProof {
-  model.honest_consistency(old_size, model.leaves(new_size))
-}
-
-fn honest_root(size: u64) -> Hash? { model.root(model.leaves(Int(size))) }
-
 test "an honest path is consistent, and forging any of it is a root mismatch" {
   tree = model.leaves(13)
   path = [tree[4..6], tree[6..8], tree[..4], tree[8..]].map(model.root)
   var proof = ConsistencyProof { old_size: 6, new_size: 13, path }
-  expect proof == honest(6, 13)
+  expect proof == honest_growth(6, 13)
   expect verify_consistency(proof, honest_root) == :consistent
 
   proof.path[each(0..4)] = model.leaf(-1)
   expect verify_consistency(proof, honest_root) is :root_mismatch(_)
 }
 
-port Heads {
-  root(tree_size: u64) readonly -> Hash?
-}
-
-type HonestHeads {}
-
-HonestHeads is Heads {
-  fn root(self, tree_size: u64) -> Hash? { honest_root(tree_size) }
-}
-
-test "a malformed proof is refused without a lookup" with Heads = HonestHeads {} {
-  proof = honest(6, 13)
+test "a malformed proof is refused without a lookup" with Heads = honest_heads([6, 13]) {
+  proof = honest_growth(6, 13)
   malformed = [
     ConsistencyProof { ..proof, path: proof.path[..3] },
     ConsistencyProof { ..proof, path: proof.path + [model.leaf(-1)] },
@@ -72,18 +59,18 @@ test "a malformed proof is refused without a lookup" with Heads = HonestHeads {}
   expect Heads.root never called
 }
 
-test "each size is looked up once" with Heads = HonestHeads {} {
-  expect verify_consistency(honest(6, 13), Heads.root) == :consistent
-  expect verify_consistency(honest(7, 7), Heads.root) == :consistent
+test "each size is looked up once" with Heads = honest_heads([6, 7, 13]) {
+  expect verify_consistency(honest_growth(6, 13), Heads.root) == :consistent
+  expect verify_consistency(honest_growth(7, 7), Heads.root) == :consistent
   expect Heads.root.calls.map(call => call.args.tree_size) == [6, 13, 7]
 }
 
 test "a missing root is named by its size, which is the old one if both are missing" {
-  expect verify_consistency(honest(6, 13), _ => none) == :missing_root(6)
-  expect verify_consistency(honest(13, 13), _ => none) == :missing_root(13)
+  expect verify_consistency(honest_growth(6, 13), _ => none) == :missing_root(6)
+  expect verify_consistency(honest_growth(13, 13), _ => none) == :missing_root(13)
 
   missing = each(u64(6), 13)
-  expect verify_consistency(honest(6, 13), size => if size == missing {
+  expect verify_consistency(honest_growth(6, 13), size => if size == missing {
     none
   } else {
     honest_root(size)
@@ -147,19 +134,16 @@ test "a stored root that's wrong in only one byte isn't consistent" {
   wrong = each(u64(6), 13)
   right = heads[wrong]
   heads[wrong][each(0..32)] ^= 1
-  expect verify_consistency(honest(6, 13), size => heads.get(size))
+  expect verify_consistency(honest_growth(6, 13), size => heads.get(size))
     == if wrong == 6 { :fork(right) } else { :root_mismatch(right) }
 }
 
-data StoreIsDown {}
-
 test "a lookup that fails isn't taken for a missing root" {
   broken = each(u64(6), 13)
-  expect verify_consistency(honest(6, 13), size => if size == broken {
-    fail StoreIsDown {}
-  } else {
-    honest_root(size)
-  }) fails StoreIsDown {}
+  expect verify_consistency(
+    honest_growth(6, 13),
+    size => root_unless_broken(size, broken),
+  ) fails StoreIsDown {}
 }
 
 test "each verdict says what was decided" {
@@ -196,7 +180,7 @@ test "a consistent proof has its path and what it climbs through, but not its ol
   tree = model.leaves(13)
   heads = Map.of([u64(6), 13], size => (size, model.root(tree[..Int(size)])))
   ranges = [(4, 6), (6, 8), (4, 8), (0, 4), (0, 8), (8, 13), (0, 13)]
-  expect known_nodes(honest(6, 13), heads) == Map.of(
+  expect known_nodes(honest_growth(6, 13), heads) == Map.of(
     ranges,
     ((start, end)) => (
       model.Entries { start: u64(start), end: u64(end) },

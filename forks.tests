@@ -1,11 +1,12 @@
 import random
+import ./fixtures { Heads, StoredHeads, heads_of }
 import ./generators { Audit, Batch, any_audit, any_batch, repeated_consistency }
 import ./inclusion { AuditReport, ConsistencyProof, audit }
 import ./model { Entries, forked_leaves, honest_consistency, honest_proof, leaf, leaves }
 
 // Audits the proofs against the roots of these trees.
 fn report_on(trees: [List<Hash>], proofs: [Proof], links: [ConsistencyProof]) -> AuditReport {
-  heads = Map.of(trees, tree => (u64(tree.size), model.root(tree)))
+  heads = heads_of(trees)
   audit(proofs, links, size => heads.get(size))
 }
 
@@ -184,21 +185,9 @@ test "a stored root can show a fork, if the audit asks about it anyway" {
       + "disagrees with inclusion proof 0, in the tree of size 13"
 }
 
-port Heads {
-  root(tree_size: u64) readonly -> Hash?
-}
-
-type StoredHeads { trees: List<List<Hash>> }
-
-StoredHeads is Heads {
-  fn root(self, tree_size: u64) -> Hash? {
-    model.root(try @trees.first_where(tree => tree.size == tree_size))
-  }
-}
-
 test "a root isn't looked up just to find a fork" {
   newer = forked_leaves(13, 2)
-  with Heads = StoredHeads { trees: [leaves(8), newer] } {
+  with Heads = StoredHeads { roots: heads_of([leaves(8), newer]) } {
     expect audit([honest_proof(12, newer)], [], Heads.root).fork is none
     expect Heads.root.calls.map(call => call.args.tree_size) == [13]
   }
@@ -208,7 +197,7 @@ test "all of a small log's proofs of both kinds show no fork" {
   trees = List.filled_by(13, at => leaves(at + 1))
   proofs = trees.flat_map(tree => List.filled_by(tree.size, index => honest_proof(index, tree)))
   links = trees.flat_map(tree => List.filled_by(tree.size, at => honest_consistency(at + 1, tree)))
-  with Heads = StoredHeads { trees } {
+  with Heads = StoredHeads { roots: heads_of(trees) } {
     report = audit(proofs, links, Heads.root)
     expect report.inclusion.all(outcome => outcome.verdict == :included)
     expect report.consistency.all(verdict => verdict == :consistent)

@@ -1,4 +1,5 @@
 import codec
+import ./fixtures { StoreIsDown, root_unless_broken }
 import ./generators { stored_root }
 import ./model
 
@@ -116,15 +117,12 @@ test "a batch has an outcome for each proof, in order" {
   ]
 }
 
-data StoreIsDown {}
-
-fn broken_lookup(_tree_size: u64) -> Hash? { fail StoreIsDown {} }
-
 test "a lookup that fails isn't taken for a missing root" {
   proof = model.honest_proof(0, model.leaves(2))
-  expect verify(proof, broken_lookup) fails StoreIsDown {}
-  expect verify(Proof { ..proof, path: [] }, broken_lookup) == :wrong_path_length(1)
-  expect verify_batch([proof], broken_lookup) fails StoreIsDown {}
-  expect verify_batch([Proof { ..proof, path: [] }], broken_lookup)[0].verdict
+  expect verify(proof, size => root_unless_broken(size, 2)) fails StoreIsDown {}
+  expect verify(Proof { ..proof, path: [] }, size => root_unless_broken(size, 2))
+    == :wrong_path_length(1)
+  expect verify_batch([proof], size => root_unless_broken(size, 2)) fails StoreIsDown {}
+  expect verify_batch([Proof { ..proof, path: [] }], size => root_unless_broken(size, 2))[0].verdict
     == :wrong_path_length(1)
 }

@@ -1,49 +1,42 @@
+import ./fixtures { forge, honest }
 import ./generators { Recipe, Tree, cook, stored_root }
 import ./inclusion { Outcome, verify_batch }
 import ./model
 
-fn honest(index: Int, tree_size: Size = 13) -> Proof {
-  model.honest_proof(index, model.leaves(tree_size))
-}
-
-fn forged(index: Int, positions: [Int]) -> Proof {
-  var proof = honest(index)
-  for position in positions { proof.path[position] = model.leaf(-1) }
-  proof
-}
-
 fn outcomes(proofs: [Proof]) -> List<Outcome> { verify_batch(proofs, stored_root) }
 
 test "a forged sibling is pinned on its own proof, whichever comes first" {
-  expect outcomes([forged(4, [1]), honest(6)]).map(outcome => "{outcome}")
+  expect outcomes([forge(4, 13, [1]), honest(6, 13)]).map(outcome => "{outcome}")
     == ["sibling 1 disagrees with a node that proof 1 confirmed", "included"]
-  expect outcomes([honest(4), forged(6, [1])]).map(outcome => "{outcome}")
+  expect outcomes([honest(4, 13), forge(6, 13, [1])]).map(outcome => "{outcome}")
     == ["included", "sibling 1 disagrees with a node that proof 0 confirmed"]
 }
 
 test "a hundred proofs that agree on a forgery don't outvote one honest proof" {
-  found = outcomes(List.filled(100, forged(4, [2])) + [honest(5)])
+  found = outcomes(List.filled(100, forge(4, 13, [2])) + [honest(5, 13)])
   expect found[100] == Outcome { verdict: :included, wrong_sibling: none }
   expect found[..100].all(outcome => outcome.wrong_sibling?.confirmed_by == 100)
 }
 
 test "the nearer neighbor shows the lower sibling, on either side" {
-  expect outcomes([honest(0), forged(4, [0, 2]), honest(5)])[1].wrong_sibling?.position == 0
-  expect outcomes([honest(4), forged(5, [0, 3]), honest(12)])[1].wrong_sibling?.position == 0
+  expect outcomes([honest(0, 13), forge(4, 13, [0, 2]), honest(5, 13)])[1].wrong_sibling?.position
+    == 0
+  expect outcomes([honest(4, 13), forge(5, 13, [0, 3]), honest(12, 13)])[1].wrong_sibling?.position
+    == 0
 }
 
 test "a sibling's position and level differ where the path skips a level" {
   expected = model.root(model.leaves(13)[8..12])
-  expect outcomes([forged(12, [0]), honest(9)])[0].wrong_sibling
+  expect outcomes([forge(12, 13, [0]), honest(9, 13)])[0].wrong_sibling
     == WrongSibling { position: 0, level: 2, expected, confirmed_by: 1 }
 }
 
 test "no sibling is blamed without an accepted proof of the same tree that shows it's wrong" {
   proofs = each(
-    [forged(4, [0]), forged(5, [1])],
-    [forged(4, [0]), honest(0)],
-    [forged(4, [0]), honest(5, 8)],
-    [Proof { ..honest(4), leaf_hash: model.leaf(-1) }, honest(5)],
+    [forge(4, 13, [0]), forge(5, 13, [1])],
+    [forge(4, 13, [0]), honest(0, 13)],
+    [forge(4, 13, [0]), honest(5, 8)],
+    [Proof { ..honest(4, 13), leaf_hash: model.leaf(-1) }, honest(5, 13)],
   )
 
   expect outcomes(proofs)[0] is Outcome { verdict: :root_mismatch(_), wrong_sibling: none }

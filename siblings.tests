@@ -1,11 +1,10 @@
+import ./fixtures { forge, honest }
 import ./model
 
 // Forges these siblings of leaf 4 in a tree of 13, and compares that proof with an honest one.
 fn compare(forged: [Int], witness_index: Int) -> WrongSibling? {
   tree = model.leaves(13)
-  var suspect = model.honest_proof(4, tree)
-  for position in forged { suspect.path[position] = model.leaf(-1) }
-  witness = model.honest_proof(witness_index, tree)
+  (suspect, witness) = (forge(4, 13, forged), honest(witness_index, 13))
   level = levels.fork(4, u64(witness_index)) else 0
   start = witness_index.round_down(1 << level)
   first_wrong_sibling(suspect, witness, model.root(tree[start..min(start + (1 << level), 13)]), 7)

@@ -1,21 +1,11 @@
-import inclusion { Hash }
-
-port Heads {
-  root(tree_size: u64) readonly -> Hash?
-}
-
-type Stored { roots: Map<u64, Hash> }
-
-Stored is Heads {
-  fn root(self, tree_size: u64) -> Hash? { @roots.get(tree_size) }
-}
+import ../fixtures { Heads, StoredHeads }
 
 test "with a head for each of 20,000 proofs, every forged sibling is blamed" {
   set_time_limit(120s)
   tree = Tree.new(log_size)
   proofs = last_entries_of(tree)
   roots = Map.of(proofs, proof => (proof.tree_size, tree.root(0, Int(proof.tree_size))))
-  with Heads = Stored { roots } {
+  with Heads = StoredHeads { roots } {
     report = audit(proofs, shuffled_steps(tree), Heads.root)
     expect Heads.root.calls.size == 20_000
     expect report.consistency.count(verdict => verdict == :consistent) == 19_999
@@ -33,7 +23,7 @@ test "with a head for each of 20,000 proofs, a change to one old entry is report
   set_time_limit(120s)
   var tree = Tree.new(log_size)
   proofs = forked_last_entries(edit tree)
-  with Heads = Stored { roots: heads_of(proofs) } {
+  with Heads = StoredHeads { roots: heads_of(proofs) } {
     report = audit(proofs, [], Heads.root)
     expect Heads.root.calls.size == 20_000
     expect report.inclusion.all(outcome => outcome.verdict == :included)
@@ -50,7 +40,7 @@ test "20,000 consistency proofs from one old size show a change to a later entry
   links = forked_growth(edit tree)
   var roots = Map<u64, Hash>()
   add_heads(edit roots, links)
-  with Heads = Stored { roots } {
+  with Heads = StoredHeads { roots } {
     report = audit([], links, Heads.root)
     expect Heads.root.calls.size == 20_001
     expect report.consistency.all(verdict => verdict == :consistent)
