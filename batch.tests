@@ -12,7 +12,7 @@ test "each tree size is looked up once, and never for a malformed proof"
   expect Heads.root.calls.map(call => call.args.tree_size) == [5, 9, 7]
 }
 
-test "that holds when more tree sizes come round again than are kept at hand"
+test "a tree size is looked up once, even if more come round again than are kept at hand"
     with Heads = honest_heads([]) {
   sizes = List.filled_by(600, at => u64(at + 1))
   proofs = (sizes + sizes).map(tree_size => Proof {
@@ -61,7 +61,7 @@ test "every outcome is the plain version's" (recipes: List<Recipe>) {
   expect verify_batch(proofs, stored_root) == model.outcomes(proofs, stored_root)
 }
 
-test "that holds in trees of any size" (seed: u64, count: u8) {
+test "a batch's outcomes are the plain version's, in trees of any size" (seed: u64, count: u8) {
   Batch { proofs, heads } = any_batch(seed, count % 32)
   expect verify_batch(proofs, size => heads.get(size))
     == model.outcomes(proofs, size => heads.get(size))

@@ -87,12 +87,19 @@ fn check_against_model(proofs: [Proof], links: [ConsistencyProof], heads: Map<u6
   }
 }
 
-test "the lowest sibling that any accepted proof contradicts is blamed" (seed: u64, count: u8) {
+test "an audit blames the lowest sibling that any accepted proof contradicts" (
+  seed: u64,
+  count: u8,
+) {
   Audit { proofs, consistency_proofs, heads, .. } = any_audit(seed, count % 24)
   check_against_model(proofs, consistency_proofs, heads)
 }
 
-test "that holds in trees of any size" (seed: u64, count: u8, skipped: u8) {
+test "an audit blames the lowest contradicted sibling, in trees of any size" (
+  seed: u64,
+  count: u8,
+  skipped: u8,
+) {
   Batch { proofs, heads } = any_batch(seed, count % 16)
   sizes = heads.keys().sorted()
   var links = List<ConsistencyProof>()

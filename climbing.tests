@@ -39,7 +39,11 @@ test "any batch hashes each distinct node exactly once" (recipes: List<Recipe>) 
   expect hashes_for(proofs) == Set.of(climbed.flat_map(model.forks)).size
 }
 
-test "that holds across trees of any size" (seed: u64, count: u8, group_size: u8) {
+test "each distinct node is hashed exactly once, across trees of any size" (
+  seed: u64,
+  count: u8,
+  group_size: u8,
+) {
   Batch { proofs, heads } = any_batch(seed, count % 32)
   climbed = proofs.filter(
     proof => model.verdict(proof, heads.get(proof.tree_size)) is :included | :root_mismatch(_)
@@ -59,7 +63,7 @@ test "a batch has the plain version's outcomes, however it's split into subtrees
     == model.outcomes(proofs, size => heads.get(size))
 }
 
-test "so does a batch that's large enough to be split as it is in use" {
+test "a batch that's large enough to be split as it is in use has the plain version's outcomes" {
   Batch { proofs, heads } = any_batch(each(u64(1), 2, 3), 4 * default_group_size)
   intake = Intake.new(proofs, size => heads.get(size))
   expect intake.leaves.size > default_group_size

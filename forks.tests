@@ -290,12 +290,12 @@ test "the earliest node that any two proofs or roots dispute is reported, in any
 }
 
 // With many inclusion proofs, two of those show most forks.
-test "that holds with few inclusion proofs, or none" (seed: u64) {
+test "the earliest disputed node is reported, with few inclusion proofs or none" (seed: u64) {
   drawn = any_audit(seed, each(0..3))
   check_against_model(drawn.proofs, drawn.consistency_proofs, drawn.heads)
 }
 
-test "that holds in trees of any size" (seed: u64, count: u8) {
+test "the earliest disputed node is reported, in trees of any size" (seed: u64, count: u8) {
   Batch { proofs, heads } = any_batch(seed, count % 16)
   check_against_model(proofs, [], heads)
 

@@ -78,11 +78,13 @@ fn check_against_model(proofs: [Proof]) {
   }
 }
 
-test "the lowest sibling that any accepted proof contradicts is blamed" (recipes: List<Recipe>) {
+test "a batch blames the lowest sibling that any accepted proof contradicts" (
+  recipes: List<Recipe>,
+) {
   check_against_model(recipes.map(cook))
 }
 
-test "that holds wherever two witnesses are, around a proof whose siblings are all forged" {
+test "a wholly forged path has its lowest contradicted sibling blamed, wherever two witnesses are" {
   witnesses = List.filled_by(7, index => honest(index, 7))
   for proof in witnesses {
     suspect = Proof { ..proof, path: proof.path.map(_ => model.leaf(-1)) }

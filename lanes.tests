@@ -21,8 +21,10 @@ test "any number of nodes get the standard library's hashes" {
   for count in 0..=3 * lane_count { check(List.filled_by(count, _ => any_pair(edit rng))) }
 }
 
-test "so does every value of the byte that falls in the second block" {
+test "each value of the byte that falls in the second block gets the standard library's hash" {
   check(List.filled_by(256, byte => [u8(byte); 64]))
 }
 
-test "so do generated nodes" (pairs: [Pair; lane_count]) { check(pairs) }
+test "generated nodes get the standard library's hashes" (pairs: [Pair; lane_count]) {
+  check(pairs)
+}

@@ -7,7 +7,7 @@ test "keys are in the order of a stable sort, whether or not they fit in one num
   expect places_in_order(keys) == keys.sorted_indexes((a, b) => a < b)
 }
 
-test "that holds on both sides of the widest keys that fit" {
+test "keys are in order on both sides of the widest that fit in one number" {
   large = (u64(1) << each(27..34)) - 1
   keys: List<(u64, u64)> = [(large, large), (large, 0), (0, large), (large, large), (0, 0)]
   expect places_in_order(keys) == [4, 2, 1, 0, 3]
