@@ -65,6 +65,12 @@ test "each size is looked up once" with Heads = honest_heads([6, 7, 13]) {
   expect Heads.root.calls.map(call => call.args.tree_size) == [6, 13, 7]
 }
 
+test "the new size is looked up even if the old one has no root" with Heads = honest_heads([13]) {
+  verdict = verify_consistency(honest_growth(6, 13), Heads.root)
+  expect "{verdict}" == "no root is known for tree size 6"
+  expect Heads.root.calls.map(call => call.args.tree_size) == [6, 13]
+}
+
 test "a missing root is named by its size, which is the old one if both are missing" {
   expect verify_consistency(honest_growth(6, 13), _ => none) == :missing_root(6)
   expect verify_consistency(honest_growth(13, 13), _ => none) == :missing_root(13)

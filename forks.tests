@@ -185,6 +185,48 @@ test "a stored root can show a fork, if the audit asks about it anyway" {
       + "disagrees with inclusion proof 0, in the tree of size 13"
 }
 
+test "a stored root can disagree with a consistent proof" {
+  (older, middle, newer) = (leaves(4), forked_leaves(6, 2), forked_leaves(13, 2))
+  growth = [honest_consistency(4, middle), honest_consistency(6, newer)]
+  report = report_on([older, middle, newer], [], growth)
+  expect report.consistency is [:root_mismatch(_), :consistent]
+  expect report.fork.map(fork => "{fork}")
+    == "the log forked over entries 0 to 3: the stored root, in the tree of size 4, "
+      + "disagrees with consistency proof 1, in the tree of size 13"
+}
+
+test "a consistent proof can disagree with an inclusion proof" {
+  (older, newer) = (leaves(8), forked_leaves(13, 6))
+  growth = [honest_consistency(5, older)]
+  report = report_on([leaves(5), older, newer], [honest_proof(7, newer)], growth)
+  expect report.inclusion[0].verdict == :included and report.consistency == [:consistent]
+  expect report.fork.map(fork => "{fork}")
+    == "the log forked over entries 6 to 7: consistency proof 0, in the tree of size 8, "
+      + "disagrees with inclusion proof 0, in the tree of size 13"
+}
+
+test "the root that was looked up for a forged proof counts, but a malformed proof has none" {
+  (older, newer) = (leaves(8), forked_leaves(13, 2))
+  var proofs = [honest_proof(12, newer), Proof { ..honest_proof(0, older), leaf_hash: leaf(-1) }]
+  report = report_on([older, newer], proofs, [])
+  expect report.inclusion[1].verdict is :root_mismatch(_)
+  expect report.inclusion[1].wrong_sibling is none
+  expect report.fork == Fork {
+    first_entry: 0,
+    last_entry: 7,
+    smaller: ForkSide { source: :stored_root, tree_size: 8, hash: model.root(older) },
+    larger: ForkSide { source: :inclusion_proof(0), tree_size: 13, hash: model.root(newer[..8]) },
+  }
+
+  _ = proofs[1].path.pop()
+  with Heads = StoredHeads { roots: heads_of([older, newer]) } {
+    malformed = audit(proofs, [], Heads.root)
+    expect "{malformed.inclusion[1]}" == "the path should have 3 siblings"
+    expect malformed.fork is none
+    expect Heads.root.calls.map(call => call.args.tree_size) == [13]
+  }
+}
+
 test "a root isn't looked up just to find a fork" {
   newer = forked_leaves(13, 2)
   with Heads = StoredHeads { roots: heads_of([leaves(8), newer]) } {

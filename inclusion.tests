@@ -1,5 +1,5 @@
 import codec
-import ./fixtures { StoreIsDown, root_unless_broken }
+import ./fixtures { Heads, StoreIsDown, StoredHeads, root_unless_broken }
 import ./generators { stored_root }
 import ./model
 
@@ -125,4 +125,15 @@ test "a lookup that fails isn't taken for a missing root" {
   expect verify_batch([proof], size => root_unless_broken(size, 2)) fails StoreIsDown {}
   expect verify_batch([Proof { ..proof, path: [] }], size => root_unless_broken(size, 2))[0].verdict
     == :wrong_path_length(1)
+}
+
+test "a tree of size 0 has no entry, even if a root is stored for it" {
+  root = model.leaf(0)
+  proof = Proof { index: 0, tree_size: 0, leaf_hash: root, path: [] }
+  with Heads = StoredHeads { roots: Map.of_pairs([(u64(0), root)]) } {
+    expect verify(proof, Heads.root) == :index_out_of_range
+    expect verify_batch([proof], Heads.root)[0].verdict == :index_out_of_range
+    expect audit([proof], [], Heads.root).inclusion[0].verdict == :index_out_of_range
+    expect Heads.root never called
+  }
 }

@@ -29,8 +29,17 @@ export fn is_consistent(proof: ConsistencyProof, old_root: Hash, new_root: Hash)
   inclusion.verify_consistency(proof, size => roots.get(size)) == :consistent
 }
 
-export fn shows_fork(proofs: [Proof], links: [ConsistencyProof], roots: Map<u64, Hash>) -> Bool {
-  inclusion.audit(proofs, links, size => roots.get(size)).fork is not none
+// Counts the entries that reach the new tree, or returns -1 if the log may not have only grown.
+export fn count_reached(
+  proofs: [Proof],
+  growth: ConsistencyProof,
+  old_root: Hash,
+  new_root: Hash,
+) -> Int {
+  roots = Map.of_pairs([(growth.old_size, old_root), (growth.new_size, new_root)])
+  report = inclusion.audit(proofs, [growth], size => roots.get(size))
+  if report.consistency != [:consistent] or report.fork is not none { return -1 }
+  report.inclusion.count(outcome => outcome.largest_size == growth.new_size)
 }
 END
 

@@ -1,5 +1,5 @@
-// Checks the batches that are split most deeply, and the longest consistency proof, on a thread
-// with a small stack. Every leaf of the log is the same, so that its trees can be of any size.
+// Checks the most deeply split batches, the longest consistency proof and an audit of both,
+// on a thread with a small stack. Every leaf is the same, so that the log's trees can be any size.
 
 #include "logs.h"
 #include <pthread.h>
@@ -38,56 +38,53 @@ static void set_proof(size_t at, uint64_t index, uint64_t size) {
   };
 }
 
-// Checks a batch that has copies of entry 0's proof, and those of entries 1, 2, 4 and so on.
-static void check_batch(uint64_t size, size_t copies, int64_t expected) {
+// Returns 513 copies of entry 0's proof, and those of entries 1, 2, 4 and so on.
+static logs_ProofSlice deep_batch(uint64_t size) {
   size_t count = 0;
-  while (count < copies) set_proof(count++, 0, size);
+  while (count < 513) set_proof(count++, 0, size);
   for (uint64_t index = 1; index != 0 && index < size; index *= 2) set_proof(count++, index, size);
-
-  logs_U8Array32 head = root(size);
-  logs_ProofSlice batch = {proofs, count};
-  int64_t included = 0;
-  if (logs_TRY(NULL, included = logs_count_included(batch, &head)) != logs_RETURNED) {
-    printf("a batch of %zu stopped: %s\n", count, logs_stopped());
-    exit(1);
-  }
-
-  if (included != expected) {
-    printf("a batch of %zu had %lld included\n", count, (long long)included);
-    exit(1);
-  }
+  return (logs_ProofSlice){proofs, count};
 }
 
 // The proof from size 3 is entry 2's leaf, and then its path.
-static void check_consistency(uint64_t size) {
+static logs_ConsistencyProof growth_from_three(uint64_t size) {
   static logs_U8Array32 path[65];
   path[0] = complete_roots[0];
-  logs_ConsistencyProof proof = {
+  return (logs_ConsistencyProof){
       .old_size = 3,
       .new_size = size,
       .path = {.data = path, .size = 1 + write_path(path + 1, 2, size)},
   };
+}
 
+#define EXPECT(call, expected)                                 \
+  do {                                                         \
+    int64_t found = 0;                                         \
+    if (logs_TRY(NULL, found = call) != logs_RETURNED) {       \
+      printf("%s stopped: %s\n", #call, logs_stopped());       \
+      exit(1);                                                 \
+    }                                                          \
+    if (found != expected) {                                   \
+      printf("%s returned %lld\n", #call, (long long)found);   \
+      exit(1);                                                 \
+    }                                                          \
+  } while (0)
+
+static void check_tree(uint64_t size, int64_t proof_count) {
+  logs_ProofSlice batch = deep_batch(size);
+  logs_ConsistencyProof growth = growth_from_three(size);
   logs_U8Array32 older = root(3), newer = root(size);
-  bool is_consistent = false;
-  if (logs_TRY(NULL, is_consistent = logs_is_consistent(&proof, &older, &newer)) != logs_RETURNED) {
-    printf("a consistency proof stopped: %s\n", logs_stopped());
-    exit(1);
-  }
-
-  if (!is_consistent) {
-    puts("a consistency proof was refused");
-    exit(1);
-  }
+  EXPECT(logs_count_included(batch, &newer), proof_count);
+  EXPECT(logs_is_consistent(&growth, &older, &newer), true);
+  EXPECT(logs_count_reached(batch, &growth, &older, &newer), proof_count);
 }
 
 static void *check_all(void *unused) {
   // A real host has used some of the stack already.
   volatile char used[own_frames];
   used[0] = 0;
-  check_batch(1000000, 513, 533);
-  check_batch(UINT64_MAX, 513, 577);
-  check_consistency(UINT64_MAX);
+  check_tree(1000000, 533);
+  check_tree(UINT64_MAX, 577);
   return used[0] == 0 ? unused : NULL;
 }
 
