@@ -9,7 +9,7 @@ trap 'rm -r "$folder"' EXIT
 mkdir "$folder/proofs" "$folder/count"
 cp ./*.stet "$folder"
 cp proofs/*.stet "$folder/proofs"
-cp bench/counted.stet bench/counted_audit.stet "$folder/count"
+cp test/hash_counts/*.stet "$folder/count"
 
 # In the file $1, traces $3 as a count, just above the one line that has $2.
 count_at() {
@@ -22,9 +22,9 @@ count_at hashing.stet 'sha256.sha256(input)' 'Int(1)'
 count_at lanes.stet 'simd512.enable()' 'Set.of(places).size'
 
 cd "$folder"
-for program in counted counted_audit; do
+for program in batch audit; do
   stet build "count/$program.stet" --dev -o counter > report 2>&1 || { cat report; exit 1; }
   distinct=$(STET_CORES=1 ./counter 2> traces)
   hashed=$(grep -o 'nodes [0-9][0-9]*' traces | awk '{ sum += $2 } END { print sum }')
-  [ "$hashed" = "$distinct" ] || { echo "$program hashed $hashed nodes of $distinct"; exit 1; }
+  [ "$hashed" = "$distinct" ] || { echo "the $program hashed $hashed nodes of $distinct"; exit 1; }
 done
