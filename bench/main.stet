@@ -3,15 +3,15 @@
 
 import codec
 import inclusion { Outcome, verify_batch }
-import ./audits { Audit, log_size }
+import ./batches { Batch, log_size }
 import ./logs { Tree }
 
 // Verifies the batch's first `size` proofs again and again, and prints the last round's failures.
-fn time(audit: Audit, size: Size, rounds: Int) {
+fn time(batch: Batch, size: Size, rounds: Int) {
   var outcomes = List<Outcome>()
   times = List.filled_by(rounds, _ => {
     start = Clock.monotonic()
-    outcomes = verify_batch(audit.proofs[..size], tree_size => audit.heads.get(tree_size))
+    outcomes = verify_batch(batch.proofs[..size], tree_size => batch.heads.get(tree_size))
     Clock.monotonic() - start
   })
 
@@ -28,7 +28,7 @@ fn evidence(outcome: Outcome) -> Text {
 }
 
 fn main() {
-  audit = Audit.new(Tree.new(log_size))
-  time(audit, audit.proofs.size, rounds: 100)
-  for size in [1, 10, 100, 1000] { time(audit, size, rounds: 10_000 / size) }
+  batch = Batch.new(Tree.new(log_size))
+  time(batch, batch.proofs.size, rounds: 100)
+  for size in [1, 10, 100, 1000] { time(batch, size, rounds: 10_000 / size) }
 }

@@ -4,7 +4,7 @@ import inclusion {
   AuditReport, ConsistencyProof, Fork, Hash, Proof, audit, hash_leaf, verify, verify_consistency,
 }
 import random
-import ../bench/audits { batch_size }
+import ../bench/batches { batch_size }
 import ../bench/logs { Tree, forge }
 
 const log_size = 1_000_000

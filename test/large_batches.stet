@@ -3,17 +3,17 @@
 
 import inclusion { Hash, Proof, verify, verify_batch }
 import random
-import ../bench/audits { Audit, batch_size, log_size }
+import ../bench/batches { Batch, batch_size, log_size }
 import ../bench/logs { Tree, forge }
 
 data Wrong { batch: Text }
 
-fn audit(name: Str, tree: Tree, proofs: [Proof], included: Int, pinned: Int) {
+fn check(name: Str, tree: Tree, proofs: [Proof], included: Int, pinned: Int) {
   heads = Map.of(proofs, proof => (proof.tree_size, tree.root(0, Int(proof.tree_size))))
-  audit_against(name, tree, proofs, heads, included, pinned)
+  check_against(name, tree, proofs, heads, included, pinned)
 }
 
-fn audit_against(
+fn check_against(
   name: Str,
   tree: Tree,
   proofs: [Proof],
@@ -49,18 +49,18 @@ fn main() {
   tree = Tree.new(log_size)
   var rng = random.new(1)
 
-  Audit { proofs, heads } = Audit.new(tree)
-  audit_against("an auditor's mix", tree, proofs, heads, included: 19_800, pinned: 26)
+  Batch { proofs, heads } = Batch.new(tree)
+  check_against("an auditor's mix", tree, proofs, heads, included: 19_800, pinned: 26)
 
   var neighbors = List.filled_by(batch_size, at => tree.proof(500_000 + at, log_size))
   rng.shuffle(edit neighbors)
-  audit("neighboring entries", tree, neighbors, included: batch_size, pinned: 0)
+  check("neighboring entries", tree, neighbors, included: batch_size, pinned: 0)
 
   scattered = List.filled_by(batch_size, _ => tree.proof(rng.below(log_size), log_size))
-  audit("scattered entries", tree, scattered, included: batch_size, pinned: 0)
+  check("scattered entries", tree, scattered, included: batch_size, pinned: 0)
 
   forked = Map.of_pairs([(u64(log_size), tree.root(0, log_size - 1))])
-  audit_against(
+  check_against(
     "a root that none of them leads to",
     tree,
     scattered,
@@ -70,14 +70,14 @@ fn main() {
   )
 
   growing = List.filled_by(batch_size, at => tree.proof(rng.below(500_000), log_size - at))
-  audit("a tree size for each proof", tree, growing, included: batch_size, pinned: 0)
+  check("a tree size for each proof", tree, growing, included: batch_size, pinned: 0)
 
   half_forged = List.filled_by(batch_size, at => {
     proof = tree.proof(at, log_size)
     if at % 2 == 0 { proof } else { forge(proof, rng.below(proof.path.size), at) }
   })
 
-  audit(
+  check(
     "every other proof forged",
     tree,
     half_forged,
@@ -88,5 +88,5 @@ fn main() {
   // This shares nothing, and has many versions of the same nodes.
   honest = tree.proof(0, log_size)
   flood = List.filled_by(batch_size - 1, at => forge(honest, 0, at)) + [honest]
-  audit("one entry forged in every way", tree, flood, included: 1, pinned: batch_size - 1)
+  check("one entry forged in every way", tree, flood, included: 1, pinned: batch_size - 1)
 }

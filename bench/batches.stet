@@ -14,11 +14,11 @@ const run_length = 50
 // The runs of neighbors are among this many of the log's last entries.
 const recent_entries = 50_000
 
-pub data Audit { proofs: List<Proof>, heads: Map<u64, Hash> }
+pub data Batch { proofs: List<Proof>, heads: Map<u64, Hash> }
 
 // Half of the proofs are for runs of recent entries, and half are scattered. Nine in ten have a
 // recent tree size, each of the rest has its own, and one in a hundred has a fault.
-pub fn Audit.new(tree: Tree) -> Audit {
+pub fn Batch.new(tree: Tree) -> Batch {
   var rng = random.new(1), heads = Map<u64, Hash>()
   recent = List.filled_by(recent_heads, age => log_size - age * 97)
   for size in recent { heads[u64(size)] = tree.root(0, size) }
@@ -50,7 +50,7 @@ pub fn Audit.new(tree: Tree) -> Audit {
     }
   }
 
-  Audit { proofs, heads }
+  Batch { proofs, heads }
 }
 
 // Stores the root of a new tree that has the leaf at `index`, and returns its size.
