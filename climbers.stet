@@ -2,7 +2,7 @@
 
 import ./hashing { Hash }
 import ./intake { Leaf, are_leaves, compare_ranks }
-import ./levels { Level, fork_level }
+import ./levels { Level, parting_level }
 import ./paths { Proof }
 import ./stages { stage }
 
@@ -86,8 +86,8 @@ pub spec fn Climber.has_branches(
 }
 
 pub spec fn has_branch(ancestors: [List<Ancestor>], end: Leaf, other: Leaf, level: Int) -> Bool {
-  fork = fork_level(end.index, other.index)
-  fork >= level or is_kept(ancestors, end.at, fork)
+  parting = parting_level(end.index, other.index)
+  parting >= level or is_kept(ancestors, end.at, parting)
 }
 
 pub spec fn is_kept(ancestors: [List<Ancestor>], at: Size, level: Int) -> Bool {

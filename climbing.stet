@@ -7,7 +7,7 @@ import parallel
 import ./climbers { Ancestor, Climb, Climber, are_in_order, are_true, cover, keeps_all }
 import ./intake { Leaf, are_in_batch_order, are_leaves, compare_ranks }
 import ./joining { climb_levels }
-import ./levels { Level, fork_level, position }
+import ./levels { Level, parting_level, position }
 import ./ordering { goes_first, places_in_order }
 import ./paths { Proof }
 import ./stages
@@ -247,12 +247,12 @@ fn common_height(leaves: [Leaf], top: ProofOnly<Int>) -> Int {
   var differences = u64(0)
   for at, leaf in leaves {
     invariant every k in 0..at {
-      fork_level(leaves[k].index, leaves[0].index) < differences.bit_width()
+      parting_level(leaves[k].index, leaves[0].index) < differences.bit_width()
     }
 
     proof {
       widest_difference(differences, leaf.index, leaves[0].index)
-      levels.meet_above_fork(leaf.index, leaves[0].index, top)
+      levels.meet_above_parting(leaf.index, leaves[0].index, top)
     }
 
     differences |= leaf.index ^ leaves[0].index
@@ -262,7 +262,7 @@ fn common_height(leaves: [Leaf], top: ProofOnly<Int>) -> Int {
     position(leaf.index, differences.bit_width())
       == position(leaves[0].index, differences.bit_width())
   } by {
-    levels.meet_above_fork(leaf.index, leaves[0].index, differences.bit_width())
+    levels.meet_above_parting(leaf.index, leaves[0].index, differences.bit_width())
   }
 
   differences.bit_width()

@@ -36,7 +36,7 @@ test "any batch hashes each distinct node exactly once" (recipes: List<Recipe>) 
   climbed = proofs.filter(
     proof => model.verdict(proof, stored_root(proof.tree_size)) is :included | :root_mismatch(_)
   )
-  expect hashes_for(proofs) == Set.of(climbed.flat_map(model.forks)).size
+  expect hashes_for(proofs) == Set.of(climbed.flat_map(model.interior_nodes)).size
 }
 
 test "each distinct node is hashed exactly once, across trees of any size" (
@@ -50,7 +50,7 @@ test "each distinct node is hashed exactly once, across trees of any size" (
   )
   leaves = Intake.new(proofs, size => heads.get(size)).leaves
   expect climb(proofs, leaves, 1 + group_size % 32).hashed
-    == Set.of(climbed.flat_map(model.forks)).size
+    == Set.of(climbed.flat_map(model.interior_nodes)).size
 }
 
 test "a batch has the plain version's outcomes, however it's split into subtrees" (

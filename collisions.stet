@@ -2,7 +2,7 @@
 // None of this is compiled.
 
 import ./hashing { node_hash }
-import ./levels { Level, fork_level, has_sibling }
+import ./levels { Level, parting_level, has_sibling }
 import ./paths { Proof }
 
 // Whether these are different children with the same hash.
@@ -32,7 +32,7 @@ pub spec fn share_parent(a: Proof, b: Proof, level: Level) -> Bool {
   a.is_well_formed()
     and b.is_well_formed()
     and a.tree_size == b.tree_size
-    and fork_level(a.index, b.index) <= level
+    and parting_level(a.index, b.index) <= level
     and has_sibling(a.index, a.tree_size, level)
 }
 
@@ -52,7 +52,7 @@ pub proof fn disagreeing_needs_a_collision(a: Proof, b: Proof, level: Level, is_
 
 proof fn ancestors_collide(a: Proof, b: Proof, level: Int) {
   require a.is_well_formed() and b.is_well_formed() and a.tree_size == b.tree_size
-  require 0 <= level <= 64 and fork_level(a.index, b.index) < level
+  require 0 <= level <= 64 and parting_level(a.index, b.index) < level
   require a.root() == b.root() and a.ancestor(level) != b.ancestor(level)
   claim paths_collide(a, b)
   decreases 64 - level

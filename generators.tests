@@ -143,10 +143,10 @@ pub data Audit {
 pub fn any_audit(seed: u64, count: Size) -> Audit {
   var rng = random.new(seed), logs = Map<u64, List<Hash>>(), heads = Map<u64, Hash>()
   largest = 2 + rng.below(22)
-  forks = [-1, -1, rng.below(largest), rng.below(largest)]
+  changed_entries = [-1, -1, rng.below(largest), rng.below(largest)]
   for _ in 0..2 + rng.below(6) {
     size = 1 + rng.below(largest)
-    logs[u64(size)] = forked_leaves(size, forks[rng.below(forks.size)])
+    logs[u64(size)] = forked_leaves(size, changed_entries[rng.below(changed_entries.size)])
   }
 
   for size, tree in logs {

@@ -11,7 +11,7 @@ import ./climbers { Ancestor, Climb, Climber, are_in_order, are_true, is_in, is_
 import ./collisions { paths_collide }
 import ./hashing { Hash, same_hash, std_follows_fips }
 import ./intake { Intake, Leaf, are_leaves, compare_ranks, two_leaves }
-import ./levels { Level, fork_level }
+import ./levels { Level, parting_level }
 import ./paths { Proof }
 import ./siblings { WrongSibling, contradicts, disputes, first_wrong_sibling }
 import ./stages { stage }
@@ -111,15 +111,15 @@ spec fn Inquiry.can_examine(
 ) -> Bool {
   opaque
   leaf = witness else return true
-  fork = fork_level(suspect.index, leaf.index)
+  parting = parting_level(suspect.index, leaf.index)
   suspect.is_of(proofs)
     and leaf.is_of(proofs)
     and intake.leaves.has(leaf)
     and proofs[leaf.at].tree_size == proofs[suspect.at].tree_size
     and (not std_follows_fips() or leads_to_root(leaf, proofs, intake))
-    and (fork < 0
-      or (@ancestors.get((leaf.at, fork)) is some(hash)
-        and stage(proofs[leaf.at], fork).is_at(hash)))
+    and (parting < 0
+      or (@ancestors.get((leaf.at, parting)) is some(hash)
+        and stage(proofs[leaf.at], parting).is_at(hash)))
 }
 
 // Whether a proof that leads to its root contradicts the sibling that's blamed, if there is one.
@@ -189,7 +189,7 @@ inline fn want_branches(edit highest: Map<Size, Int>, witness: Leaf?, farthest: 
   claim every at, level in old highest { highest.get(at) is some(needed) and level <= needed }
 
   Leaf { at, index, .. } = witness else return
-  level = levels.fork(index, farthest.index) else return
+  level = levels.find_parting(index, farthest.index) else return
   highest[at] = max(level, highest.get(at) else 0)
 }
 
@@ -312,12 +312,12 @@ fn Inquiry.examine(
 
   proof unfold @can_examine(suspect, witness, proofs, intake)
   Leaf { at, index, .. } = try witness
-  branch = if levels.fork(suspect.index, index) is some(level) {
+  branch = if levels.find_parting(suspect.index, index) is some(level) {
     @ancestors[(at, level)]
   } else {
     proofs[at].leaf_hash
   }
 
-  proof branch_is_at_fork(branch, proofs[at], proofs[suspect.at])
+  proof branch_is_at_parting(branch, proofs[at], proofs[suspect.at])
   first_wrong_sibling(proofs[suspect.at], proofs[at], branch, at)
 }

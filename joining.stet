@@ -7,7 +7,7 @@ import ./climbers { Ancestor, Climb, Climber, are_true, is_in, is_kept, keeps_al
 import ./hashing { Hash }
 import ./lanes
 import ./intake { Leaf, are_leaves, compare_ranks, two_leaves }
-import ./levels { Level, fork_level, has_sibling, is_right_child }
+import ./levels { Level, parting_level, has_sibling, is_right_child }
 import ./parents { Parents, Route, is_rising }
 import ./paths { Proof }
 import ./stages { half }
@@ -169,7 +169,7 @@ inline fn Seam.new(proofs: [Proof], before: Leaf, after: Leaf) -> Seam {
   claim result.is_between(proofs, before, after)
 
   if before.tree != after.tree { return Seam {} }
-  level = levels.fork(before.index, after.index) else 0
+  level = levels.find_parting(before.index, after.index) else 0
   above = levels.siblings_from(after.index, proofs[after.at].tree_size, level + 1)
   proof routes_meet(proofs[before.at], proofs[after.at], level + 1)
   can_join =

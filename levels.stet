@@ -22,10 +22,11 @@ pub fn has_sibling(index: u64, tree_size: u64, level: Level) -> Bool {
   is_right_child(index, level) or index >> level < (tree_size - 1) >> level
 }
 
-// The highest level at which two leaves are under different nodes, which are then siblings.
-pub fn fork(index: u64, other_index: u64) -> Level? {
+// Where two leaves' paths part. That's the highest level at which they're under different nodes,
+// which are then siblings.
+pub fn find_parting(index: u64, other_index: u64) -> Level? {
   claim (result is none) == (index == other_index)
-  claim (result else -1) == fork_level(index, other_index)
+  claim (result else -1) == parting_level(index, other_index)
 
   Level.of((index ^ other_index).bit_width() - 1)
 }
@@ -194,8 +195,8 @@ pub proof fn stay_under_one_node(a: u64, b: u64, level: Int, top: Int) {
   }
 }
 
-// The level that `fork` finds, or -1 for one leaf.
-pub spec fn fork_level(a: u64, b: u64) -> Int {
+// The level that `find_parting` finds, or -1 for one leaf.
+pub spec fn parting_level(a: u64, b: u64) -> Int {
   opaque
 
   claim -1 <= result < 64 and (result == -1) == (a == b)
@@ -203,10 +204,10 @@ pub spec fn fork_level(a: u64, b: u64) -> Int {
   (a ^ b).bit_width() - 1
 }
 
-pub proof fn meet_above_fork(a: u64, b: u64, level: Int) {
+pub proof fn meet_above_parting(a: u64, b: u64, level: Int) {
   require 0 <= level <= 64
-  claim (position(a, level) == position(b, level)) == (fork_level(a, b) < level)
-  claim fork_level(a, b) == fork_level(b, a)
+  claim (position(a, level) == position(b, level)) == (parting_level(a, b) < level)
+  claim parting_level(a, b) == parting_level(b, a)
 
   if level < 64 {
     prove (a >> level == b >> level) == ((a ^ b).bit_width() <= level) by bits
@@ -219,43 +220,44 @@ pub proof fn positions_keep_order(a: u64, b: u64, level: Int) {
 }
 
 // A leaf that's between two others parts from each no higher than they part from one another.
-pub proof fn fork_is_nearer(a: u64, between: u64, b: u64) {
+pub proof fn parting_is_nearer(a: u64, between: u64, b: u64) {
   require a <= between <= b
-  claim fork_level(a, between) <= fork_level(a, b) and fork_level(between, b) <= fork_level(a, b)
-  claim fork_level(b, between) <= fork_level(a, b)
+  claim parting_level(a, between) <= parting_level(a, b)
+    and parting_level(between, b) <= parting_level(a, b)
+  claim parting_level(b, between) <= parting_level(a, b)
 
-  level = fork_level(a, b) + 1
-  meet_above_fork(a, b, level)
-  meet_above_fork(a, between, level)
-  meet_above_fork(between, b, level)
+  level = parting_level(a, b) + 1
+  meet_above_parting(a, b, level)
+  meet_above_parting(a, between, level)
+  meet_above_parting(between, b, level)
 }
 
 // Where two leaves part, the earlier one is under a left child, and the later one under its
 // sibling.
-pub proof fn sides_of_fork(a: u64, b: u64, tree_size: u64) {
+pub proof fn sides_of_parting(a: u64, b: u64, tree_size: u64) {
   require a < b < tree_size
 
-  spec level = fork_level(a, b)
-  claim 0 <= level and fork_level(b, a) == level
+  spec level = parting_level(a, b)
+  claim 0 <= level and parting_level(b, a) == level
   claim not is_right_child(a, level)
     and is_right_child(b, level)
     and has_sibling(a, tree_size, level)
 
-  meet_above_fork(a, b, level)
-  meet_above_fork(a, b, level + 1)
+  meet_above_parting(a, b, level)
+  meet_above_parting(a, b, level + 1)
   parent_position(a, level)
   parent_position(b, level)
 }
 
-pub proof fn siblings_are_at_fork(a: u64, b: u64, level: Level) {
-  claim (b >> level == (a >> level) ^ 1) == (fork_level(a, b) == level)
+pub proof fn siblings_are_at_parting(a: u64, b: u64, level: Level) {
+  claim (b >> level == (a >> level) ^ 1) == (parting_level(a, b) == level)
 
   prove (b >> level == (a >> level) ^ 1) == ((a ^ b).bit_width() == level + 1) by bits
 }
 
-pub proof fn fork_is_below_root(a: u64, b: u64, tree_size: u64) {
+pub proof fn parting_is_below_root(a: u64, b: u64, tree_size: u64) {
   require a < tree_size and b < tree_size
-  claim fork_level(a, b) < height(tree_size)
+  claim parting_level(a, b) < height(tree_size)
 
   prove (a ^ b).bit_width() <= (tree_size - 1).bit_width() by bits
 }
@@ -267,12 +269,12 @@ pub proof fn parent_position(index: u64, level: Level) {
 
 // Two leaves under one parent agree on whether it has two children.
 pub proof fn same_parent(a: u64, b: u64, tree_size: u64, level: Level) {
-  require a < tree_size and b < tree_size and fork_level(a, b) <= level
+  require a < tree_size and b < tree_size and parting_level(a, b) <= level
   claim has_sibling(a, tree_size, level) == has_sibling(b, tree_size, level)
-  claim (is_right_child(a, level) == is_right_child(b, level)) == (fork_level(a, b) < level)
+  claim (is_right_child(a, level) == is_right_child(b, level)) == (parting_level(a, b) < level)
 
-  meet_above_fork(a, b, level)
-  meet_above_fork(a, b, level + 1)
+  meet_above_parting(a, b, level)
+  meet_above_parting(a, b, level + 1)
   parent_position(a, level)
   parent_position(b, level)
 }

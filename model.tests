@@ -147,10 +147,10 @@ pub fn consistency_verdict(
 
 // An interior node as one proof sees it. It covers the leaves from `start`, and its right child
 // those from `middle`.
-pub data Fork { start: u64, middle: u64, left: Hash, right: Hash }
+pub data InteriorNode { start: u64, middle: u64, left: Hash, right: Hash }
 
 // Lists the interior nodes above a well-formed proof's leaf, one for each sibling in its path.
-pub fn forks(proof: Proof) -> List<Fork> {
+pub fn interior_nodes(proof: Proof) -> List<InteriorNode> {
   var spans = List<(u64, u64)>(), start = u64(0), end = proof.tree_size
   while end - start > 1 {
     middle = start + split(end - start)
@@ -158,7 +158,7 @@ pub fn forks(proof: Proof) -> List<Fork> {
     if proof.index < middle { end = middle } else { start = middle }
   }
 
-  var found = List<Fork>(), node = proof.leaf_hash
+  var found = List<InteriorNode>(), node = proof.leaf_hash
   for at, (first, middle) in spans {
     (left, right) = if proof.index < middle {
       (node, proof.path[at])
@@ -166,7 +166,7 @@ pub fn forks(proof: Proof) -> List<Fork> {
       (proof.path[at], node)
     }
 
-    found.push(Fork { start: first, middle, left, right })
+    found.push(InteriorNode { start: first, middle, left, right })
     node = parent(left, right)
   }
 
@@ -176,9 +176,9 @@ pub fn forks(proof: Proof) -> List<Fork> {
 // The hash that `witness` has for the sibling at a position in the suspect's path, if it has one.
 pub fn confirmed(witness: Proof, suspect: Proof, position: Int) -> Hash? {
   if witness.tree_size != suspect.tree_size { return none }
-  wanted = forks(suspect)[position]
-  fork = try forks(witness).first_where(each => each.middle == wanted.middle)
-  if suspect.index < fork.middle { fork.right } else { fork.left }
+  wanted = interior_nodes(suspect)[position]
+  node = try interior_nodes(witness).first_where(each => each.middle == wanted.middle)
+  if suspect.index < node.middle { node.right } else { node.left }
 }
 
 // What a whole batch shows. A failed proof is compared with the accepted proof of its tree that's
@@ -205,10 +205,10 @@ pub fn outcomes(proofs: [Proof], root_of: fn(u64) -> Hash?) -> List<Outcome> {
 }
 
 fn wrong_sibling(proofs: [Proof], suspect: Int, witness: Int) -> WrongSibling? {
-  for position, fork in forks(proofs[suspect]) {
+  for position, node in interior_nodes(proofs[suspect]) {
     expected = confirmed(proofs[witness], proofs[suspect], position) else continue
     if expected != proofs[suspect].path[position] {
-      level = (fork.middle - fork.start).trailing_zeros()
+      level = (node.middle - node.start).trailing_zeros()
       return WrongSibling { position, level, expected, confirmed_by: witness }
     }
   }
@@ -305,9 +305,9 @@ pub fn contradictions(
   })
 
   var found = List<WrongSibling>()
-  suspect_forks = forks(suspect)
+  above = interior_nodes(suspect)
   for position, sibling in sibling_entries(suspect.index, suspect.tree_size) {
-    level = (suspect_forks[position].middle - suspect_forks[position].start).trailing_zeros()
+    level = (above[position].middle - above[position].start).trailing_zeros()
 
     // Trees that share an entry share all of those before it, by the same chain.
     trees = sharers(consistent, suspect.tree_size, sibling.end - 1)

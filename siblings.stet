@@ -2,7 +2,7 @@
 
 import ./collisions { share_parent }
 import ./hashing { Hash, same_hash }
-import ./levels { Level, fork_level, has_sibling, height, is_right_child }
+import ./levels { Level, parting_level, has_sibling, height, is_right_child }
 import ./paths { Proof }
 import ./verdicts { shape_fault }
 
@@ -62,8 +62,8 @@ proof fn disputed_when(witness: Proof, suspect: Proof, level: Level) {
           and witness.ancestor(level) != hash
       })
 
-  levels.siblings_are_at_fork(suspect.index, witness.index, level)
-  levels.meet_above_fork(suspect.index, witness.index, level)
+  levels.siblings_are_at_parting(suspect.index, witness.index, level)
+  levels.meet_above_parting(suspect.index, witness.index, level)
   levels.parent_position(suspect.index, level)
   levels.parent_position(witness.index, level)
   unfold disputes(witness, suspect, level)

@@ -5,7 +5,7 @@ import ./model
 fn compare(forged: [Int], witness_index: Int) -> WrongSibling? {
   tree = model.leaves(13)
   (suspect, witness) = (forge(4, 13, forged), honest(witness_index, 13))
-  level = levels.fork(4, u64(witness_index)) else 0
+  level = levels.find_parting(4, u64(witness_index)) else 0
   start = witness_index.round_down(1 << level)
   first_wrong_sibling(suspect, witness, model.root(tree[start..min(start + (1 << level), 13)]), 7)
 }

@@ -9,7 +9,7 @@ spec fn are_under_one_node(leaves: [Leaf], level: Int) -> Bool {
 }
 
 proof fn widest_difference(bits: u64, a: u64, b: u64) {
-  claim (bits | (a ^ b)).bit_width() == max(bits.bit_width(), fork_level(a, b) + 1)
+  claim (bits | (a ^ b)).bit_width() == max(bits.bit_width(), parting_level(a, b) + 1)
 
   prove (bits | (a ^ b)).bit_width() == max(bits.bit_width(), (a ^ b).bit_width()) by bits
 }
@@ -234,11 +234,11 @@ proof fn part_of_the_whole(
   prove climber.stands_for(proofs, leaves, level)
   prove every leaf in leaves {
     part.has(leaf)
-      or (fork_level(climber.first.index, leaf.index) >= level
-        and fork_level(climber.last.index, leaf.index) >= level)
+      or (parting_level(climber.first.index, leaf.index) >= level
+        and parting_level(climber.last.index, leaf.index) >= level)
   } by {
-    levels.meet_above_fork(climber.first.index, leaf.index, level)
-    levels.meet_above_fork(climber.last.index, leaf.index, level)
+    levels.meet_above_parting(climber.first.index, leaf.index, level)
+    levels.meet_above_parting(climber.last.index, leaf.index, level)
   }
 }
 

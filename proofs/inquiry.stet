@@ -88,7 +88,8 @@ spec fn are_mismatches(mismatches: [Mismatch], row: [Climber], roots: [Hash]) ->
 spec fn wants_branches(highest: Map<Size, Int>, witness: Leaf?, farthest: Leaf) -> Bool {
   leaf = witness else return true
   leaf.index == farthest.index
-    or (highest.get(leaf.at) is some(needed) and fork_level(leaf.index, farthest.index) <= needed)
+    or (highest.get(leaf.at) is some(needed)
+      and parting_level(leaf.index, farthest.index) <= needed)
 }
 
 spec fn are_wanted(mismatch: Mismatch, highest: Map<Size, Int>) -> Bool {
@@ -198,16 +199,16 @@ proof fn Inquiry.has_witness_before(
     two_leaves(proofs, intake.leaves, witness, suspect)
     climbers.one_precedes(row, number, at)
     compare_ranks(witness, suspect)
-    levels.meet_above_fork(witness.index, suspect.index, 0)
+    levels.meet_above_parting(witness.index, suspect.index, 0)
     if witness.index < suspect.index {
-      levels.fork_is_nearer(witness.index, suspect.index, row[at].last.index)
+      levels.parting_is_nearer(witness.index, suspect.index, row[at].last.index)
       has_one_wanted(
         @ancestors,
         climb.ancestors,
         highest,
         proofs,
         witness.at,
-        fork_level(witness.index, suspect.index),
+        parting_level(witness.index, suspect.index),
       )
     }
   }
@@ -240,16 +241,16 @@ proof fn Inquiry.has_witness_after(
     two_leaves(proofs, intake.leaves, witness, suspect)
     climbers.one_precedes(row, at, number)
     compare_ranks(witness, suspect)
-    levels.meet_above_fork(witness.index, suspect.index, 0)
+    levels.meet_above_parting(witness.index, suspect.index, 0)
     if suspect.index < witness.index {
-      levels.fork_is_nearer(row[at].first.index, suspect.index, witness.index)
+      levels.parting_is_nearer(row[at].first.index, suspect.index, witness.index)
       has_one_wanted(
         @ancestors,
         climb.ancestors,
         highest,
         proofs,
         witness.at,
-        fork_level(witness.index, suspect.index),
+        parting_level(witness.index, suspect.index),
       )
     }
   }
@@ -388,17 +389,17 @@ proof fn Inquiry.is_ready(
   }
 }
 
-proof fn branch_is_at_fork(branch: Hash, witness: Proof, suspect: Proof) {
-  spec fork = fork_level(suspect.index, witness.index)
+proof fn branch_is_at_parting(branch: Hash, witness: Proof, suspect: Proof) {
+  spec parting = parting_level(suspect.index, witness.index)
 
-  require witness.is_well_formed() and (fork < 0 or stage(witness, fork).is_at(branch))
+  require witness.is_well_formed() and (parting < 0 or stage(witness, parting).is_at(branch))
 
   claim if std_follows_fips() { siblings.is_branch(branch, witness, suspect) }
 
   prove every level in 0..64 {
-    if witness.index >> level == (suspect.index >> level) ^ 1 { level == fork }
+    if witness.index >> level == (suspect.index >> level) ^ 1 { level == parting }
   } by {
-    levels.siblings_are_at_fork(suspect.index, witness.index, level)
+    levels.siblings_are_at_parting(suspect.index, witness.index, level)
   }
 }
 
@@ -412,7 +413,7 @@ proof fn nearer_witness_agrees(far: Proof, near: Proof, suspect: Proof, level: L
   claim disputes(near, suspect, level) or paths_collide(far, near)
 
   unfold disputes(far, suspect, level)
-  levels.fork_is_nearer(min(far.index, suspect.index), near.index, max(far.index, suspect.index))
+  levels.parting_is_nearer(min(far.index, suspect.index), near.index, max(far.index, suspect.index))
   levels.same_parent(suspect.index, far.index, far.tree_size, level)
   collisions.disagreeing_needs_a_collision(
     far,

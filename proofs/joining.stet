@@ -32,7 +32,7 @@ spec fn Seam.is_between(self, proofs: [Proof], before: Leaf, after: Leaf) -> Boo
     and if before.tree != after.tree {
       @level == never_meets
     } else {
-      @level == max(fork_level(before.index, after.index), 0)
+      @level == max(parting_level(before.index, after.index), 0)
         and if @can_join {
           stages.share_route(proofs[before.at], proofs[after.at], @level + 1)
         }
@@ -122,7 +122,7 @@ spec fn Start.meets(self, number: Int, level: Int) -> Bool {
   0 < number < @row.size
     and 0 <= level < 64
     and @row[number - 1].last.tree == @row[number].first.tree
-    and fork_level(@row[number - 1].last.index, @row[number].first.index) <= level
+    and parting_level(@row[number - 1].last.index, @row[number].first.index) <= level
     and @has_sibling(number, level)
 }
 
@@ -201,10 +201,10 @@ proof fn Start.has_neighbors(self, number: Int) {
   @has_climber(@row[number])
 }
 
-// Above their fork, two proofs of one tree have as many siblings left, and may have the same ones.
+// Once they meet, two proofs of one tree have as many siblings left, and may have the same ones.
 proof fn routes_meet(a: Proof, b: Proof, level: Int) {
   require a.is_well_formed() and b.is_well_formed() and a.tree_size == b.tree_size
-  require 0 <= level <= 64 and fork_level(a.index, b.index) < level
+  require 0 <= level <= 64 and parting_level(a.index, b.index) < level
 
   spec count = levels.siblings_from(b.index, b.tree_size, level)
   claim count <= a.path.size and count <= b.path.size
@@ -212,7 +212,7 @@ proof fn routes_meet(a: Proof, b: Proof, level: Int) {
     stages.share_route(a, b, level)
   }
 
-  levels.meet_above_fork(a.index, b.index, level)
+  levels.meet_above_parting(a.index, b.index, level)
 
   prove levels.siblings_from(a.index, a.tree_size, level) == count
   stages.rest_is_last_items(a, level)
@@ -567,18 +567,18 @@ proof fn Start.has_branch_before(
   claim climbers.has_branch(ancestors, @row[number].first, leaf, level)
 
   first = @row[number].first
-  fork = fork_level(first.index, leaf.index)
-  if fork < @level {
-    climbers.is_still_kept(ancestors, @ancestors, first.at, fork)
+  parting = parting_level(first.index, leaf.index)
+  if parting < @level {
+    climbers.is_still_kept(ancestors, @ancestors, first.at, parting)
   } else {
     other = climbers.number_of(@row, @leaves, leaf)
     @is_in_span(number, number + 1, other, leaf)
     @is_in_span(0, number, other, leaf)
     @has_neighbors(number)
     last = @row[number - 1].last
-    levels.fork_is_nearer(leaf.index, last.index, first.index)
-    levels.sides_of_fork(leaf.index, first.index, @proofs[first.at].tree_size)
-    prove @meets(number, fork)
+    levels.parting_is_nearer(leaf.index, last.index, first.index)
+    levels.sides_of_parting(leaf.index, first.index, @proofs[first.at].tree_size)
+    prove @meets(number, parting)
   }
 }
 
@@ -599,11 +599,11 @@ proof fn Start.has_branch_after(
   claim climbers.has_branch(ancestors, @row[end - 1].last, leaf, level)
 
   last = @row[end - 1].last
-  fork = fork_level(last.index, leaf.index)
+  parting = parting_level(last.index, leaf.index)
   @has_climber(@row[end - 1])
-  if fork < @level {
+  if parting < @level {
     unfold @row[end - 1].has_branches(@leaves, @ancestors, @level)
-    climbers.is_still_kept(ancestors, @ancestors, last.at, fork)
+    climbers.is_still_kept(ancestors, @ancestors, last.at, parting)
   } else {
     other = climbers.number_of(@row, @leaves, leaf)
     @is_in_span(0, end, other, leaf)
@@ -611,10 +611,10 @@ proof fn Start.has_branch_after(
     @has_neighbors(end)
     first = @row[end].first
     two_leaves(@proofs, @leaves, last, leaf)
-    levels.fork_is_nearer(last.index, first.index, leaf.index)
-    levels.sides_of_fork(last.index, leaf.index, @proofs[last.at].tree_size)
-    levels.same_parent(last.index, first.index, @proofs[last.at].tree_size, fork)
-    prove @meets(end, fork)
+    levels.parting_is_nearer(last.index, first.index, leaf.index)
+    levels.sides_of_parting(last.index, leaf.index, @proofs[last.at].tree_size)
+    levels.same_parent(last.index, first.index, @proofs[last.at].tree_size, parting)
+    prove @meets(end, parting)
   }
 }
 
@@ -671,12 +671,12 @@ proof fn stays_at_root(
 
   prove every leaf in leaves {
     if leaf.tree == climber.first.tree {
-      fork_level(climber.first.index, leaf.index) < level
-        and fork_level(climber.last.index, leaf.index) < level
+      parting_level(climber.first.index, leaf.index) < level
+        and parting_level(climber.last.index, leaf.index) < level
     }
   } by {
     two_leaves(proofs, leaves, climber.first, leaf)
-    levels.fork_is_below_root(climber.first.index, leaf.index, proofs[leaf.at].tree_size)
-    levels.fork_is_below_root(climber.last.index, leaf.index, proofs[leaf.at].tree_size)
+    levels.parting_is_below_root(climber.first.index, leaf.index, proofs[leaf.at].tree_size)
+    levels.parting_is_below_root(climber.last.index, leaf.index, proofs[leaf.at].tree_size)
   }
 }
