@@ -4,7 +4,7 @@
 // tree needs. Another tree's proof may need any of them, and none may be hashed a second time.
 
 import ./batch { Outcome }
-import ./blaming
+import ./audit_blame
 import ./chains { Link, is_largest }
 import ./consistency { ConsistencyProof, ConsistencyVerdict }
 import ./forks { Evidence, Fork, are_known_nodes }
@@ -74,8 +74,8 @@ pub spec fn AuditReport.explains(
       and (if outcome.largest_size is some(size) {
         is_largest(size, links, proofs[at].tree_size, proofs[at].index)
       })
-      and blaming.is_fair(outcome.wrong_sibling, at, proofs, verdicts, links)
-      and blaming.is_lowest(outcome.wrong_sibling, at, proofs, verdicts, links)
+      and audit_blame.is_fair(outcome.wrong_sibling, at, proofs, verdicts, links)
+      and audit_blame.is_lowest(outcome.wrong_sibling, at, proofs, verdicts, links)
   }
 }
 
@@ -109,7 +109,7 @@ pub fn check(proofs: [Proof], consistency_proofs: [ConsistencyProof], roots: Roo
     index: proof.index,
   }))
 
-  blamed = blaming.wrong_siblings(proofs, verdicts, links, trails)
+  blamed = audit_blame.wrong_siblings(proofs, verdicts, links, trails)
   inclusion = List.filled_by(proofs.size, at => AuditOutcome {
     verdict: verdicts[at],
     wrong_sibling: blamed[at],

@@ -6,7 +6,7 @@ import parallel
 import ./climbing
 import ./collisions { paths_collide }
 import ./hashing { std_follows_fips }
-import ./inquiry { Inquiry, Mismatch, heeds, is_fair, is_lowest, leads_to_root }
+import ./batch_blame { Inquiry, Mismatch, heeds, is_fair, is_lowest, leads_to_root }
 import ./intake { Intake, Leaf, are_leaves, compare_ranks }
 import ./paths { Proof }
 import ./siblings { WrongSibling, contradicts }

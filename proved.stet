@@ -4,7 +4,7 @@
 part proofs/proved
 
 import ./auditing { consistent_links }
-import ./blaming { confirms }
+import ./audit_blame { confirms }
 import ./chains { Chain, Link, are_linked, is_largest, share }
 import ./collisions { collide }
 import ./consistency { is_on_path }

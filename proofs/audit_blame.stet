@@ -1,4 +1,4 @@
-part of blaming
+part of audit_blame
 
 spec fn is_within(each: Sighting, proofs: [Proof]) -> Bool {
   each.at < proofs.size and each.span.last < proofs[each.at].tree_size

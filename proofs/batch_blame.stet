@@ -1,6 +1,6 @@
 // Why the mismatches are the right ones, and why a witness's branch has always been kept.
 
-part of inquiry
+part of batch_blame
 
 spec fn have_trees(row: [Climber], roots: [Hash]) -> Bool {
   every climber in row { climber.first.tree < roots.size }

@@ -1,7 +1,7 @@
 // Pins an audit's failed proofs to siblings that its accepted proofs contradict, in any tree that
 // shares every entry under the sibling.
 
-part proofs/blaming
+part proofs/audit_blame
 
 import ./chains { Link, is_largest, share }
 import ./hashing { Hash }

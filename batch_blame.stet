@@ -1,11 +1,11 @@
-// Finds the proofs that led to the wrong root, and pins each to a sibling, where an accepted
-// proof contradicts one.
+// Finds a batch's proofs that led to the wrong root, and pins each to a sibling, where an accepted
+// proof of the same tree contradicts one.
 //
 // The closer two leaves are, the lower their paths meet. So the accepted proofs just before and
 // just after a suspect, in order of index, confirm every sibling of it that any accepted proof
 // does. It's compared with only those two.
 
-part proofs/inquiry
+part proofs/batch_blame
 
 import ./climbers { Ancestor, Climb, Climber, are_in_order, are_true, is_in, is_kept }
 import ./collisions { paths_collide }
