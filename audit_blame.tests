@@ -3,8 +3,8 @@ import ./generators { Audit, Batch, any_audit, any_batch, repeated_consistency }
 import ./inclusion { AuditOutcome, ConsistencyProof, audit, verify_batch }
 import ./model
 
-fn outcomes(proofs: [Proof], links: [ConsistencyProof]) -> List<AuditOutcome> {
-  audit(proofs, links, honest_root).inclusion
+fn outcomes(proofs: [Proof], growth: [ConsistencyProof]) -> List<AuditOutcome> {
+  audit(proofs, growth, honest_root).inclusion
 }
 
 test "a proof confirms a node for a tree that a consistent proof joins it to" {
@@ -77,9 +77,9 @@ test "another tree's proof can show a lower sibling than any of the same tree" {
 }
 
 // Compares every failed proof with every accepted one.
-fn check_against_model(proofs: [Proof], links: [ConsistencyProof], heads: Map<u64, Hash>) {
-  consistent = model.links(links, size => heads.get(size))
-  for at, outcome in audit(proofs, links, size => heads.get(size)).inclusion {
+fn check_against_model(proofs: [Proof], growth: [ConsistencyProof], heads: Map<u64, Hash>) {
+  consistent = model.links(growth, size => heads.get(size))
+  for at, outcome in audit(proofs, growth, size => heads.get(size)).inclusion {
     all = model.contradictions(proofs[at], proofs, consistent, size => heads.get(size))
     expect outcome.verdict == model.verdict(proofs[at], heads.get(proofs[at].tree_size))
     expect outcome.wrong_sibling?.position == all.first()?.position
@@ -102,12 +102,12 @@ test "an audit blames the lowest contradicted sibling, in trees of any size" (
 ) {
   Batch { proofs, heads } = any_batch(seed, count % 16)
   sizes = heads.keys().sorted()
-  var links = List<ConsistencyProof>()
+  var growth = List<ConsistencyProof>()
   for at in 1..sizes.size {
-    if at != skipped % 8 { links.push(repeated_consistency(sizes[at - 1], sizes[at])) }
+    if at != skipped % 8 { growth.push(repeated_consistency(sizes[at - 1], sizes[at])) }
   }
 
-  check_against_model(proofs, links, heads)
+  check_against_model(proofs, growth, heads)
 }
 
 test "a sibling that's right for its own tree is never blamed, however the log forked" (seed: u64) {

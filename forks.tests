@@ -5,9 +5,9 @@ import ./inclusion { AuditReport, ConsistencyProof, audit }
 import ./model { Entries, forked_leaves, honest_consistency, honest_proof, leaf, leaves }
 
 // Audits the proofs against the roots of these trees.
-fn report_on(trees: [List<Hash>], proofs: [Proof], links: [ConsistencyProof]) -> AuditReport {
+fn report_on(trees: [List<Hash>], proofs: [Proof], growth: [ConsistencyProof]) -> AuditReport {
   heads = heads_of(trees)
-  audit(proofs, links, size => heads.get(size))
+  audit(proofs, growth, size => heads.get(size))
 }
 
 // The first and last entry of the fork that one entry's proofs in two trees show.
@@ -107,8 +107,8 @@ test "a proof that isn't accepted can't fake a fork, or hide or move one" {
 
 test "two consistent proofs from one older tree can show a fork" {
   (older, newer) = (leaves(8), forked_leaves(13, 6))
-  links = [honest_consistency(5, older), honest_consistency(5, newer)]
-  report = report_on([leaves(5), older, newer], [], links)
+  growth = [honest_consistency(5, older), honest_consistency(5, newer)]
+  report = report_on([leaves(5), older, newer], [], growth)
   expect report.consistency == [:consistent, :consistent]
   expect report.fork == Fork {
     first_entry: 6,
@@ -132,8 +132,8 @@ test "two consistent proofs from one older tree can show a fork" {
 
 test "the node stays the same when an inclusion proof has it too" {
   (older, newer) = (leaves(8), forked_leaves(13, 6))
-  links = [honest_consistency(5, older), honest_consistency(5, newer)]
-  report = report_on([leaves(5), older, newer], [honest_proof(4, older)], links)
+  growth = [honest_consistency(5, older), honest_consistency(5, newer)]
+  report = report_on([leaves(5), older, newer], [honest_proof(4, older)], growth)
   expect report.inclusion.map(outcome => "{outcome}") == ["included, as far as tree size 13"]
   expect report.fork is some(Fork { first_entry: 6, last_entry: 7, smaller, larger })
     and smaller.source is :inclusion_proof(0) | :consistency_proof(0)
@@ -144,15 +144,15 @@ test "the node stays the same when an inclusion proof has it too" {
 test "a consistency proof that fails shows nothing, even if it only lacks a root" {
   (older, newer) = (leaves(8), forked_leaves(13, 6))
   proofs = [honest_proof(4, older)]
-  var links = [honest_consistency(5, older), honest_consistency(5, newer)]
-  rootless = report_on([leaves(5), older], proofs, links)
+  var growth = [honest_consistency(5, older), honest_consistency(5, newer)]
+  rootless = report_on([leaves(5), older], proofs, growth)
   expect rootless.consistency == [:consistent, :missing_root(13)] and rootless.fork is none
 
-  other_old_root = report_on([forked_leaves(5, 0), older, newer], proofs, links)
+  other_old_root = report_on([forked_leaves(5, 0), older, newer], proofs, growth)
   expect other_old_root.consistency is [:fork(_), :fork(_)] and other_old_root.fork is none
 
-  links[1].path[links[1].path.size - 1] = leaf(-1)
-  forged = report_on([leaves(5), older, newer], proofs, links)
+  growth[1].path[growth[1].path.size - 1] = leaf(-1)
+  forged = report_on([leaves(5), older, newer], proofs, growth)
   expect forged.consistency is [:consistent, :root_mismatch(_)] and forged.fork is none
 }
 
@@ -163,8 +163,8 @@ test "two inclusion proofs are named if they would do, unless the others show an
     == "the log forked over entries 0 to 7: proof 0, in the tree of size 8, "
       + "disagrees with proof 1, in the tree of size 13"
 
-  links = [honest_consistency(5, older), honest_consistency(5, newer)]
-  expect report_on(trees, proofs, links).fork is some(fork)
+  growth = [honest_consistency(5, older), honest_consistency(5, newer)]
+  expect report_on(trees, proofs, growth).fork is some(fork)
     and (fork.first_entry, fork.last_entry) == (6, 7)
     and (fork.smaller.source, fork.larger.source) == (:consistency_proof(0), :consistency_proof(1))
 }
@@ -238,9 +238,9 @@ test "a root isn't looked up just to find a fork" {
 test "all of a small log's proofs of both kinds show no fork" {
   trees = List.filled_by(13, at => leaves(at + 1))
   proofs = trees.flat_map(tree => List.filled_by(tree.size, index => honest_proof(index, tree)))
-  links = trees.flat_map(tree => List.filled_by(tree.size, at => honest_consistency(at + 1, tree)))
+  growth = trees.flat_map(tree => List.filled_by(tree.size, at => honest_consistency(at + 1, tree)))
   with Heads = StoredHeads { roots: heads_of(trees) } {
-    report = audit(proofs, links, Heads.root)
+    report = audit(proofs, growth, Heads.root)
     expect report.inclusion.all(outcome => outcome.verdict == :included)
     expect report.consistency.all(verdict => verdict == :consistent)
     expect report.fork is none and Heads.root.calls.size == 13
@@ -257,17 +257,17 @@ test "a second log's proofs for the size of a stored root have siblings blamed, 
 
 test "the largest trees' consistency proofs can show a fork" {
   // The second log differs in entry 3, and the roots are whatever each path leads to.
-  var links = [u64.max_value() - 1, u64.max_value()].map(size => repeated_consistency(3, size))
-  links[1].path[1] = leaf(-1)
+  var growth = [u64.max_value() - 1, u64.max_value()].map(size => repeated_consistency(3, size))
+  growth[1].path[1] = leaf(-1)
   var heads = Map.of_pairs([(u64(3), model.root([leaf(0); 3]))])
-  for link in links {
-    if model.consistency_verdict(link, _ => leaf(-2)) is :root_mismatch(root) {
-      heads[link.new_size] = root
+  for proof in growth {
+    if model.consistency_verdict(proof, _ => leaf(-2)) is :root_mismatch(root) {
+      heads[proof.new_size] = root
     }
   }
 
-  check_against_model([], links, heads)
-  expect audit([], links, size => heads.get(size)).fork
+  check_against_model([], growth, heads)
+  expect audit([], growth, size => heads.get(size)).fork
     is some(Fork { first_entry: 3, last_entry: 3, .. })
 }
 
@@ -279,7 +279,7 @@ fn node_of(fork: Fork) -> Entries {
 fn nodes_of_side(
   side: ForkSide,
   proofs: [Proof],
-  links: [ConsistencyProof],
+  growth: [ConsistencyProof],
   heads: Map<u64, Hash>,
 ) -> Map<Entries, Hash> {
   match side.source {
@@ -289,27 +289,27 @@ fn nodes_of_side(
       model.nodes(proofs[at])
     }
     :consistency_proof(at) => {
-      expect links[at].new_size == side.tree_size
-      expect model.consistency_verdict(links[at], size => heads.get(size)) == :consistent
-      model.new_tree_nodes(links[at], heads[links[at].old_size])
+      expect growth[at].new_size == side.tree_size
+      expect model.consistency_verdict(growth[at], size => heads.get(size)) == :consistent
+      model.new_tree_nodes(growth[at], heads[growth[at].old_size])
     }
     :stored_root => {
-      expect model.asked_sizes(proofs, links).has(side.tree_size)
+      expect model.asked_sizes(proofs, growth).has(side.tree_size)
       Map.of_pairs([(Entries { start: 0, end: side.tree_size }, heads[side.tree_size])])
     }
   }
 }
 
 // Compares every proof and root that shows anything with every other.
-fn check_against_model(proofs: [Proof], links: [ConsistencyProof], heads: Map<u64, Hash>) {
-  found = audit(proofs, links, size => heads.get(size)).fork
-  shown = model.shown_nodes(proofs, links, size => heads.get(size))
+fn check_against_model(proofs: [Proof], growth: [ConsistencyProof], heads: Map<u64, Hash>) {
+  found = audit(proofs, growth, size => heads.get(size)).fork
+  shown = model.shown_nodes(proofs, growth, size => heads.get(size))
   expect found.map(node_of) == model.disputed_nodes(shown).first()
 
   fork = found else return
   expect fork.smaller.tree_size < fork.larger.tree_size and fork.smaller.hash != fork.larger.hash
   for side in [fork.smaller, fork.larger] {
-    expect nodes_of_side(side, proofs, links, heads).get(node_of(fork)) == side.hash
+    expect nodes_of_side(side, proofs, growth, heads).get(node_of(fork)) == side.hash
   }
 
   accepted = proofs.filter(proof => model.verdict(proof, heads.get(proof.tree_size)) == :included)
@@ -323,11 +323,11 @@ test "the earliest node that any two proofs or roots dispute is reported, in any
   count: u8,
 ) {
   drawn = any_audit(seed, count % 24)
-  var proofs = copy drawn.proofs, links = copy drawn.consistency_proofs, rng = random.new(seed)
+  var proofs = copy drawn.proofs, growth = copy drawn.consistency_proofs, rng = random.new(seed)
   for _ in 0..3 {
-    check_against_model(proofs, links, drawn.heads)
+    check_against_model(proofs, growth, drawn.heads)
     rng.shuffle(edit proofs)
-    rng.shuffle(edit links)
+    rng.shuffle(edit growth)
   }
 }
 

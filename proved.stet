@@ -87,15 +87,19 @@ pub proof fn forgery_in_a_batch_needs_a_collision(
   other_leaf_collides(proofs[at].index, leaves, proofs[at].leaf_hash, proofs[at].path)
 }
 
-pub proof fn audit_equals_alone(proofs: [Proof], links: [ConsistencyProof], heads: Heads) {
+pub proof fn audit_equals_alone(
+  proofs: [Proof],
+  consistency_proofs: [ConsistencyProof],
+  heads: Heads,
+) {
   claim every at, proof in proofs {
-    audit(proofs, links, size => heads.get(size)).inclusion[at].verdict
+    audit(proofs, consistency_proofs, size => heads.get(size)).inclusion[at].verdict
       == verify(proof, size => heads.get(size))
   }
 
-  claim every at, link in links {
-    audit(proofs, links, size => heads.get(size)).consistency[at]
-      == verify_consistency(link, size => heads.get(size))
+  claim every at, proof in consistency_proofs {
+    audit(proofs, consistency_proofs, size => heads.get(size)).consistency[at]
+      == verify_consistency(proof, size => heads.get(size))
   }
 }
 
@@ -147,40 +151,46 @@ pub proof fn false_fork_needs_a_collision(
 // It takes only two sides that hold up alone, whatever else is in the audit.
 pub proof fn shown_fork_is_reported(
   proofs: [Proof],
-  links: [ConsistencyProof],
+  consistency_proofs: [ConsistencyProof],
   heads: Heads,
   span: Span,
   a: ForkSide,
   b: ForkSide,
 ) {
-  require holds_up(a, span, proofs, links, heads) and holds_up(b, span, proofs, links, heads)
+  require holds_up(a, span, proofs, consistency_proofs, heads)
+    and holds_up(b, span, proofs, consistency_proofs, heads)
   require a.hash != b.hash
-  claim is_at_or_before(audit(proofs, links, size => heads.get(size)).fork, span)
+  claim is_at_or_before(audit(proofs, consistency_proofs, size => heads.get(size)).fork, span)
 
-  report = audit(proofs, links, size => heads.get(size))
-  roots = look_up(proofs, links, size => heads.get(size))
-  report_heeds(report, Evidence { proofs, consistency_proofs: links, roots }, heads, span, a, b)
+  report = audit(proofs, consistency_proofs, size => heads.get(size))
+  roots = look_up(proofs, consistency_proofs, size => heads.get(size))
+  report_heeds(report, Evidence { proofs, consistency_proofs, roots }, heads, span, a, b)
 }
 
 // Neither the order of the proofs nor repeating some can move a fork.
 pub proof fn fork_is_the_same_in_any_order(
   proofs: [Proof],
-  links: [ConsistencyProof],
+  consistency_proofs: [ConsistencyProof],
   shuffled: [Proof],
-  shuffled_links: [ConsistencyProof],
+  shuffled_consistency: [ConsistencyProof],
   heads: Heads,
 ) {
-  require has_all(shuffled, shuffled_links, proofs, links)
-  require has_all(proofs, links, shuffled, shuffled_links)
-  claim audit(proofs, links, size => heads.get(size)).fork.map(fork => fork.span())
-    == audit(shuffled, shuffled_links, size => heads.get(size)).fork.map(fork => fork.span())
+  require has_all(shuffled, shuffled_consistency, proofs, consistency_proofs)
+  require has_all(proofs, consistency_proofs, shuffled, shuffled_consistency)
+  claim audit(proofs, consistency_proofs, size => heads.get(size)).fork.map(fork => fork.span())
+    == audit(shuffled, shuffled_consistency, size => heads.get(size)).fork.map(fork => fork.span())
 
-  report = audit(proofs, links, size => heads.get(size))
-  roots = look_up(proofs, links, size => heads.get(size))
-  other_report = audit(shuffled, shuffled_links, size => heads.get(size))
-  other_roots = look_up(shuffled, shuffled_links, size => heads.get(size))
-  one = Evidence { proofs, consistency_proofs: links, roots }
-  other = Evidence { proofs: shuffled, consistency_proofs: shuffled_links, roots: other_roots }
+  report = audit(proofs, consistency_proofs, size => heads.get(size))
+  roots = look_up(proofs, consistency_proofs, size => heads.get(size))
+  other_report = audit(shuffled, shuffled_consistency, size => heads.get(size))
+  other_roots = look_up(shuffled, shuffled_consistency, size => heads.get(size))
+  one = Evidence { proofs, consistency_proofs, roots }
+  other = Evidence {
+    proofs: shuffled,
+    consistency_proofs: shuffled_consistency,
+    roots: other_roots,
+  }
+
   more_proofs_keep_a_fork(report, one, other_report, other, heads)
   more_proofs_keep_a_fork(other_report, other, report, one, heads)
 }
@@ -192,25 +202,25 @@ pub type Logs = Map<u64, List<Hash>>
 // A sibling that's blamed is wrong for its own tree, and the hash that's expected is the right one.
 pub proof fn right_sibling_is_never_blamed(
   proofs: [Proof],
-  links: [ConsistencyProof],
+  consistency_proofs: [ConsistencyProof],
   at: Size,
   right_path: List<Hash>,
   heads: Heads,
   logs: Logs,
 ) {
-  require are_roots_of(heads, logs) and not audit_collides(proofs, links, logs)
+  require are_roots_of(heads, logs) and not audit_collides(proofs, consistency_proofs, logs)
   require at < proofs.size and is_right_path(right_path, proofs[at], logs)
-  claim if audit(proofs, links, size => heads.get(size)).inclusion[at].wrong_sibling
+  claim if audit(proofs, consistency_proofs, size => heads.get(size)).inclusion[at].wrong_sibling
       is some(wrong) {
     right_path.get(wrong.position) == wrong.expected
       and proofs[at].path.get(wrong.position) != wrong.expected
   }
 
-  report = audit(proofs, links, size => heads.get(size))
+  report = audit(proofs, consistency_proofs, size => heads.get(size))
   if report.inclusion[at].wrong_sibling is some(wrong) {
-    joined = consistent_links(links, report.consistency)
+    links = consistent_links(consistency_proofs, report.consistency)
     witness = proofs[wrong.confirmed_by]
-    consistent_logs_only_grew(proofs, links, report.consistency, heads, logs)
+    consistent_logs_only_grew(proofs, consistency_proofs, report.consistency, heads, logs)
     accepted_proof_is_honest(witness, heads, logs)
     confirmed_hash_is_right(
       witness,
@@ -218,7 +228,7 @@ pub proof fn right_sibling_is_never_blamed(
       right_path,
       wrong.level,
       wrong.expected,
-      joined,
+      links,
       logs,
     )
   }
@@ -227,25 +237,26 @@ pub proof fn right_sibling_is_never_blamed(
 // An entry is only said to have reached a head whose log has it, at the same index.
 pub proof fn largest_tree_has_the_entry(
   proofs: [Proof],
-  links: [ConsistencyProof],
+  consistency_proofs: [ConsistencyProof],
   at: Size,
   heads: Heads,
   logs: Logs,
 ) {
-  require are_roots_of(heads, logs) and not audit_collides(proofs, links, logs)
+  require are_roots_of(heads, logs) and not audit_collides(proofs, consistency_proofs, logs)
   require at < proofs.size
-  claim if audit(proofs, links, size => heads.get(size)).inclusion[at].largest_size is some(size) {
+  claim if audit(proofs, consistency_proofs, size => heads.get(size)).inclusion[at].largest_size
+      is some(size) {
     logs.get(size) is some(leaves)
       and proofs[at].index < leaves.size
       and leaves[proofs[at].index] == proofs[at].leaf_hash
   }
 
-  report = audit(proofs, links, size => heads.get(size))
+  report = audit(proofs, consistency_proofs, size => heads.get(size))
   if report.inclusion[at].largest_size is some(size) {
-    joined = consistent_links(links, report.consistency)
-    consistent_logs_only_grew(proofs, links, report.consistency, heads, logs)
+    links = consistent_links(consistency_proofs, report.consistency)
+    consistent_logs_only_grew(proofs, consistency_proofs, report.consistency, heads, logs)
     accepted_proof_is_honest(proofs[at], heads, logs)
-    sharers_agree(logs, joined, proofs[at].tree_size, size, proofs[at].index)
+    sharers_agree(logs, links, proofs[at].tree_size, size, proofs[at].index)
   }
 }
 
@@ -253,16 +264,18 @@ pub proof fn largest_tree_has_the_entry(
 // really have different entries under the node, and each hash is its own log's.
 pub proof fn reported_fork_is_real(
   proofs: [Proof],
-  links: [ConsistencyProof],
+  consistency_proofs: [ConsistencyProof],
   heads: Heads,
   logs: Logs,
 ) {
-  require are_roots_of(heads, logs) and not audit_collides(proofs, links, logs)
-  claim if audit(proofs, links, size => heads.get(size)).fork is some(fork) { is_real(fork, logs) }
+  require are_roots_of(heads, logs) and not audit_collides(proofs, consistency_proofs, logs)
+  claim if audit(proofs, consistency_proofs, size => heads.get(size)).fork is some(fork) {
+    is_real(fork, logs)
+  }
 
-  report = audit(proofs, links, size => heads.get(size))
-  roots = look_up(proofs, links, size => heads.get(size))
-  evidence = Evidence { proofs, consistency_proofs: links, roots }
+  report = audit(proofs, consistency_proofs, size => heads.get(size))
+  roots = look_up(proofs, consistency_proofs, size => heads.get(size))
+  evidence = Evidence { proofs, consistency_proofs, roots }
   if report.fork is some(fork) {
     side_is_true(fork.smaller, fork.span(), evidence, heads, logs)
     side_is_true(fork.larger, fork.span(), evidence, heads, logs)
@@ -287,7 +300,7 @@ pub spec fn holds_up(
   side: ForkSide,
   span: Span,
   proofs: [Proof],
-  links: [ConsistencyProof],
+  consistency_proofs: [ConsistencyProof],
   heads: Heads,
 ) -> Bool {
   ForkSide { source, tree_size, hash } = side
@@ -296,10 +309,10 @@ pub spec fn holds_up(
       and proof.tree_size == tree_size
       and is_verdict_of(:included, proof, heads.get(tree_size))
       and has_node_or_root(proof, span, hash)
-    :consistency_proof(at) => links.get(at) is some(link)
-      and link.new_size == tree_size
-      and link.shows(KnownNode { span, hash }, heads.get(link.old_size), heads.get(tree_size))
-    :stored_root => is_needed(tree_size, proofs, links)
+    :consistency_proof(at) => consistency_proofs.get(at) is some(proof)
+      and proof.new_size == tree_size
+      and proof.shows(KnownNode { span, hash }, heads.get(proof.old_size), heads.get(tree_size))
+    :stored_root => is_needed(tree_size, proofs, consistency_proofs)
       and heads.get(tree_size) == hash
       and span.first == 0
       and span.last + 1 == tree_size
@@ -308,12 +321,12 @@ pub spec fn holds_up(
 
 pub spec fn has_all(
   proofs: [Proof],
-  links: [ConsistencyProof],
+  consistency_proofs: [ConsistencyProof],
   other_proofs: [Proof],
-  other_links: [ConsistencyProof],
+  other_consistency: [ConsistencyProof],
 ) -> Bool {
   (every proof in other_proofs { proofs.has(proof) })
-    and every link in other_links { links.has(link) }
+    and every proof in other_consistency { consistency_proofs.has(proof) }
 }
 
 // `has_node` stops below level 64, where the root of a tree of more than 2^63 entries is.
@@ -340,24 +353,28 @@ pub spec fn is_right_path(path: [Hash], proof: Proof, logs: Logs) -> Bool {
 }
 
 // Whether one of an audit's proofs shows a collision with the logs that it's about.
-pub spec fn audit_collides(proofs: [Proof], links: [ConsistencyProof], logs: Logs) -> Bool {
-  (any proof in proofs { proof_collides(proof, logs) })
-    or any link in links { link_collides(link, logs) }
+pub spec fn audit_collides(
+  proofs: [Proof],
+  consistency_proofs: [ConsistencyProof],
+  logs: Logs,
+) -> Bool {
+  (any proof in proofs { inclusion_collides(proof, logs) })
+    or any proof in consistency_proofs { consistency_collides(proof, logs) }
 }
 
-spec fn proof_collides(proof: Proof, logs: Logs) -> Bool {
+spec fn inclusion_collides(proof: Proof, logs: Logs) -> Bool {
   logs.get(proof.tree_size) is some(leaves)
     and proof.index < proof.tree_size == leaves.size
     and has_collision(proof.index, leaves, proof.leaf_hash, proof.path)
 }
 
-spec fn link_collides(link: ConsistencyProof, logs: Logs) -> Bool {
-  0 < link.old_size <= link.new_size
-    and logs.get(link.old_size) is some(older)
-    and logs.get(link.new_size) is some(newer)
-    and older.size == link.old_size
-    and newer.size == link.new_size
-    and (path_collides(link.old_size, newer, tree_hash(older), link.path)
+spec fn consistency_collides(proof: ConsistencyProof, logs: Logs) -> Bool {
+  0 < proof.old_size <= proof.new_size
+    and logs.get(proof.old_size) is some(older)
+    and logs.get(proof.new_size) is some(newer)
+    and older.size == proof.old_size
+    and newer.size == proof.new_size
+    and (path_collides(proof.old_size, newer, tree_hash(older), proof.path)
       or logs_collide(older, newer[..older.size]))
 }
 

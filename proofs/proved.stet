@@ -12,42 +12,42 @@ spec fn only_grew(logs: Logs, links: [Link]) -> Bool {
 
 proof fn consistent_logs_only_grew(
   proofs: [Proof],
-  links: [ConsistencyProof],
+  consistency_proofs: [ConsistencyProof],
   verdicts: [ConsistencyVerdict],
   heads: Heads,
   logs: Logs,
 ) {
-  require are_roots_of(heads, logs) and not audit_collides(proofs, links, logs)
-  require verdicts.size == links.size and every at, link in links {
+  require are_roots_of(heads, logs) and not audit_collides(proofs, consistency_proofs, logs)
+  require verdicts.size == consistency_proofs.size and every at, proof in consistency_proofs {
     if verdicts[at] is :consistent {
-      link.has_verdict(:consistent, heads.get(link.old_size), heads.get(link.new_size))
+      proof.has_verdict(:consistent, heads.get(proof.old_size), heads.get(proof.new_size))
     }
   }
 
-  claim only_grew(logs, consistent_links(links, verdicts))
+  claim only_grew(logs, consistent_links(consistency_proofs, verdicts))
 
-  prove every at, link in links {
+  prove every at, proof in consistency_proofs {
     if verdicts[at] is :consistent {
-      logs.get(link.old_size) is some(older)
-        and logs.get(link.new_size) is some(newer)
-        and older.size == link.old_size
+      logs.get(proof.old_size) is some(older)
+        and logs.get(proof.new_size) is some(newer)
+        and older.size == proof.old_size
         and extends(newer, older)
     }
   } by {
-    consistent_log_grew(link, heads, logs)
+    consistent_log_grew(proof, heads, logs)
   }
 }
 
-proof fn consistent_log_grew(link: ConsistencyProof, heads: Heads, logs: Logs) {
-  require are_roots_of(heads, logs) and not link_collides(link, logs)
-  require link.has_verdict(:consistent, heads.get(link.old_size), heads.get(link.new_size))
-  claim logs.get(link.old_size) is some(older)
-    and logs.get(link.new_size) is some(newer)
-    and older.size == link.old_size
+proof fn consistent_log_grew(proof: ConsistencyProof, heads: Heads, logs: Logs) {
+  require are_roots_of(heads, logs) and not consistency_collides(proof, logs)
+  require proof.has_verdict(:consistent, heads.get(proof.old_size), heads.get(proof.new_size))
+  claim logs.get(proof.old_size) is some(older)
+    and logs.get(proof.new_size) is some(newer)
+    and older.size == proof.old_size
     and extends(newer, older)
 
-  (older, newer) = (logs[link.old_size], logs[link.new_size])
-  growth.old_root_is_true(link.old_size, newer, tree_hash(older), link.path, true)
+  (older, newer) = (logs[proof.old_size], logs[proof.new_size])
+  growth.old_root_is_true(proof.old_size, newer, tree_hash(older), proof.path, true)
   growth.one_root_one_log(older, newer[..older.size])
 }
 
@@ -90,7 +90,7 @@ spec fn is_honest(proof: Proof, leaves: [Hash]) -> Bool {
 }
 
 proof fn accepted_proof_is_honest(proof: Proof, heads: Heads, logs: Logs) {
-  require are_roots_of(heads, logs) and not proof_collides(proof, logs)
+  require are_roots_of(heads, logs) and not inclusion_collides(proof, logs)
   require is_verdict_of(:included, proof, heads.get(proof.tree_size))
   claim logs.get(proof.tree_size) is some(leaves) and is_honest(proof, leaves)
 
@@ -295,8 +295,8 @@ spec fn moved(source: ForkSource, from: Evidence, to: Evidence) -> ForkSource {
   }
 
   if source is :consistency_proof(at)
-      and from.consistency_proofs.get(at) is some(link)
-      and to.consistency_proofs.find(link) is some(place) {
+      and from.consistency_proofs.get(at) is some(proof)
+      and to.consistency_proofs.find(proof) is some(place) {
     return :consistency_proof(place)
   }
 
@@ -380,19 +380,19 @@ proof fn node_on_path_is_true(
 }
 
 proof fn consistent_node_is_true(
-  link: ConsistencyProof,
+  proof: ConsistencyProof,
   node: KnownNode,
   heads: Heads,
   logs: Logs,
 ) {
-  require are_roots_of(heads, logs) and not link_collides(link, logs)
-  require link.shows(node, heads.get(link.old_size), heads.get(link.new_size))
-  claim logs.get(link.new_size) is some(leaves)
-    and leaves.size == link.new_size
+  require are_roots_of(heads, logs) and not consistency_collides(proof, logs)
+  require proof.shows(node, heads.get(proof.old_size), heads.get(proof.new_size))
+  claim logs.get(proof.new_size) is some(leaves)
+    and leaves.size == proof.new_size
     and is_true(node.span, node.hash, leaves)
 
-  (older, newer) = (logs[link.old_size], logs[link.new_size])
-  node_on_path_is_true(node, newer, 0, link.old_size, link.new_size, tree_hash(older), link.path)
+  (older, newer) = (logs[proof.old_size], logs[proof.new_size])
+  node_on_path_is_true(node, newer, 0, proof.old_size, proof.new_size, tree_hash(older), proof.path)
 }
 
 proof fn side_is_true(side: ForkSide, span: Span, evidence: Evidence, heads: Heads, logs: Logs) {

@@ -22,21 +22,21 @@ data Slow { audit: Text }
 fn timed(
   name: Str,
   proofs: [Proof],
-  links: [ConsistencyProof],
+  growth: [ConsistencyProof],
   heads: Map<u64, Hash>,
 ) -> AuditReport {
   start = Clock.monotonic()
-  report = audit(proofs, links, size => heads.get(size))
+  report = audit(proofs, growth, size => heads.get(size))
   audit_done = Clock.monotonic()
   verdicts = proofs.map(proof => verify(proof, size => heads.get(size)))
-  link_verdicts = links.map(link => verify_consistency(link, size => heads.get(size)))
+  growth_verdicts = growth.map(proof => verify_consistency(proof, size => heads.get(size)))
   (together, alone) = (audit_done - start, Clock.monotonic() - audit_done)
   Console.print("{name}: {together} as an audit, {alone} one by one")
 
   // A limit of a second would depend on the machine and its load. This catches a quadratic step.
   if together > alone * 20 { fail Slow { audit: name } }
 
-  if report.consistency != link_verdicts
+  if report.consistency != growth_verdicts
       or report.inclusion.map(outcome => outcome.verdict) != verdicts {
     fail WrongVerdicts { audit: name }
   }
@@ -44,10 +44,10 @@ fn timed(
   report
 }
 
-fn check(name: Str, tree: Tree, proofs: [Proof], links: [ConsistencyProof], expected: Totals) {
-  sizes =
-    proofs.map(proof => proof.tree_size) + links.flat_map(link => [link.old_size, link.new_size])
-  report = timed(name, proofs, links, Map.of(sizes, size => (size, tree.root(0, Int(size)))))
+fn check(name: Str, tree: Tree, proofs: [Proof], growth: [ConsistencyProof], expected: Totals) {
+  sizes = proofs.map(proof => proof.tree_size)
+    + growth.flat_map(proof => [proof.old_size, proof.new_size])
+  report = timed(name, proofs, growth, Map.of(sizes, size => (size, tree.root(0, Int(size)))))
   found = Totals {
     consistent: report.consistency.count(verdict => verdict == :consistent),
     reached_newest: report.inclusion.count(outcome => outcome.largest_size == log_size),
@@ -94,16 +94,16 @@ fn heads_of(proofs: [Proof]) -> Map<u64, Hash> {
   heads
 }
 
-// Adds a head for each size that has none, which is the root that its first link leads to.
-fn add_heads(edit heads: Map<u64, Hash>, links: [ConsistencyProof]) {
-  for link in links {
-    if verify_consistency(link, _ => [0; 32]) is :root_mismatch(root) {
-      _ = heads.get_or_insert(link.new_size, root)
+// Adds a head for each size that has none, which is the root that its first proof leads to.
+fn add_heads(edit heads: Map<u64, Hash>, growth: [ConsistencyProof]) {
+  for proof in growth {
+    if verify_consistency(proof, _ => [0; 32]) is :root_mismatch(root) {
+      _ = heads.get_or_insert(proof.new_size, root)
     }
 
-    new_root = heads[link.new_size]
-    if verify_consistency(link, _ => new_root) is :fork(root) {
-      _ = heads.get_or_insert(link.old_size, root)
+    new_root = heads[proof.new_size]
+    if verify_consistency(proof, _ => new_root) is :fork(root) {
+      _ = heads.get_or_insert(proof.old_size, root)
     }
   }
 }
@@ -111,12 +111,12 @@ fn add_heads(edit heads: Map<u64, Hash>, links: [ConsistencyProof]) {
 fn check_fork(
   name: Str,
   proofs: [Proof],
-  links: [ConsistencyProof],
+  growth: [ConsistencyProof],
   heads: Map<u64, Hash>,
   first: u64,
   last: u64,
 ) {
-  found = timed(name, proofs, links, heads).fork
+  found = timed(name, proofs, growth, heads).fork
   if found?.first_entry != first or found?.last_entry != last {
     fail WrongFork { audit: name, found }
   }
@@ -166,7 +166,7 @@ fn main() {
 
   check("every other proof forged", tree, pairs, steps, half)
 
-  // Each link gives the group a new largest size, which makes the longest way to it.
+  // Each proof gives the group a new largest size, which makes the longest way to it.
   fan = List.filled_by(batch_size - 1, at => tree.consistency(oldest, log_size - at))
   check("the oldest size to each", tree, pairs, fan, half)
   check("the same, the other way round", tree, pairs, fan.reversed(), half)
@@ -188,9 +188,9 @@ fn main() {
 
   // These have the most nodes to compare, since their entries and their sizes are all different.
   apart = List.filled_by(batch_size, at => tree.proof(at * 48, log_size - at))
-  far_links =
+  far_growth =
     List.filled_by(batch_size, at => tree.consistency(at * 48 + 25, log_size - batch_size - at))
-  check("scattered entries and old sizes", tree, apart, far_links, Totals {
+  check("scattered entries and old sizes", tree, apart, far_growth, Totals {
     consistent: batch_size,
     reached_newest: 1,
     blamed: 0,
@@ -198,45 +198,45 @@ fn main() {
 
   // This shares nothing, and has the most nodes to remember.
   flood = List.filled_by(batch_size - 1, at => forge(pairs[0], 0, at)) + [pairs[0]]
-  forged_links = List.filled_by(batch_size, at => {
-    var link = tree.consistency((1 << 19) - 1, log_size)
-    link.path[0] = hash_leaf("forgery {at}")
-    link
+  forged_growth = List.filled_by(batch_size, at => {
+    var proof = tree.consistency((1 << 19) - 1, log_size)
+    proof.path[0] = hash_leaf("forgery {at}")
+    proof
   })
 
-  check("both kinds forged in every way", tree, flood, forged_links, Totals {
+  check("both kinds forged in every way", tree, flood, forged_growth, Totals {
     consistent: 0,
     reached_newest: 0,
     blamed: batch_size - 1,
   })
 
   // Each head is of a log of its own, so the accepted proofs have no hash in common above their
-  // leaves. One proof fails, so there's blame to look for too, and the links have their roots.
+  // leaves. One proof fails, so there's blame to look for too, and the growth has its roots.
   var own_logs = List.filled_by(batch_size, at => forge(tree.proof(at * 48, oldest + at), 0, at))
   own_logs[1] = forge(own_logs[0], 0, -1)
   own_logs[2] = tree.proof(96, (1 << 19) - 1)
 
   // Proof 0 climbs through entries 0 to 63, which proof 2 has as a sibling.
   check_fork(
-    "a log for each head, and every link forged",
+    "a log for each head, and all growth forged",
     own_logs,
-    forged_links,
+    forged_growth,
     heads_of(own_logs),
     0,
     63,
   )
 
-  // Now each link is consistent, and is of a log of its own too. The first has entries 0 to 15 as a
-  // sibling, and proof 0 climbs through those.
-  own_links = List.filled_by(batch_size, at => {
-    var link = far_links[at]
-    link.path[0] = hash_leaf("forgery {at}")
-    link
+  // Now each consistency proof passes, and is of a log of its own too. The first has entries 0 to
+  // 15 as a sibling, and proof 0 climbs through those.
+  own_growth = List.filled_by(batch_size, at => {
+    var proof = far_growth[at]
+    proof.path[0] = hash_leaf("forgery {at}")
+    proof
   })
 
   var own_heads = heads_of(own_logs)
-  add_heads(edit own_heads, own_links)
-  check_fork("a log for each proof of either kind", own_logs, own_links, own_heads, 0, 15)
+  add_heads(edit own_heads, own_growth)
+  check_fork("a log for each proof of either kind", own_logs, own_growth, own_heads, 0, 15)
 
   var other = copy tree
   growth = forked_growth(edit other)

@@ -37,11 +37,11 @@ test "with a head for each of 20,000 proofs, a change to one old entry is report
 test "20,000 consistency proofs from one old size show a change to a later entry" {
   set_time_limit(120s)
   var tree = Tree.new(log_size)
-  links = forked_growth(edit tree)
+  growth = forked_growth(edit tree)
   var roots = Map<u64, Hash>()
-  add_heads(edit roots, links)
+  add_heads(edit roots, growth)
   with Heads = StoredHeads { roots } {
-    report = audit([], links, Heads.root)
+    report = audit([], growth, Heads.root)
     expect Heads.root.calls.size == 20_001
     expect report.consistency.all(verdict => verdict == :consistent)
     expect report.fork is some(fork)

@@ -36,11 +36,14 @@ fn main() -> u8 {
   _ = with Heads = Stored { roots: heads } { verify_batch(proofs, Heads.root) }
   _ = verify_batch(proofs, size => if size == 1 { fail Down {} } else { none }) catch _ { return 1 }
 
-  links = [ConsistencyProof { old_size: 1, new_size: 1, path: [] }]
-  _ = verify_consistency(links[0], size => heads.get(size))
-  _ = audit(proofs, links, size => heads.get(size))
-  _ = with Heads = Stored { roots: heads } { audit(proofs, links, Heads.root) }
-  _ = audit(proofs, links, size => if size == 1 { fail Down {} } else { none }) catch _ { return 1 }
+  growth = [ConsistencyProof { old_size: 1, new_size: 1, path: [] }]
+  _ = verify_consistency(growth[0], size => heads.get(size))
+  _ = audit(proofs, growth, size => heads.get(size))
+  _ = with Heads = Stored { roots: heads } { audit(proofs, growth, Heads.root) }
+  _ = audit(proofs, growth, size => if size == 1 { fail Down {} } else { none }) catch _ {
+    return 1
+  }
+
   0
 }
 END

@@ -43,7 +43,7 @@ fn main() {
 
   // Each odd old size has nodes of its own, one for each sibling on the left of its last leaf.
   // Between them, these proofs also climb through every node of the new tree.
-  var links: List<ConsistencyProof> = [
+  var growth: List<ConsistencyProof> = [
     ConsistencyProof { old_size: u64(half), new_size: tree_size, path: [levels[height - 1][1]] },
   ]
 
@@ -56,13 +56,13 @@ fn main() {
 
     heads[u64(index + 1)] = old_root
     start = levels[0][index..index + Int(index > 0)]
-    link = ConsistencyProof {
+    proof = ConsistencyProof {
       old_size: u64(index + 1),
       new_size: tree_size,
       path: start + siblings,
     }
 
-    links += [link, link]
+    growth += [proof, proof]
     distinct += index.count_ones()
   }
 
@@ -87,8 +87,8 @@ fn main() {
     Proof { index: 0, tree_size, leaf_hash: entry(-9), path: stray.path },
   ]
 
-  report = audit(proofs, links + refused, size => heads.get(size))
-  if report.consistency.count(verdict => verdict == :consistent) != links.size
+  report = audit(proofs, growth + refused, size => heads.get(size))
+  if report.consistency.count(verdict => verdict == :consistent) != growth.size
       or report.inclusion.count(outcome => outcome.largest_size == tree_size) != 2 * half
       or report.inclusion.count(outcome => outcome.wrong_sibling?.position == 3) != 2 {
     panic("refused")
