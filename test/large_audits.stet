@@ -108,16 +108,18 @@ fn add_heads(edit heads: Map<u64, Hash>, growth: [ConsistencyProof]) {
   }
 }
 
+// The first and the last entry of the fork that an audit should report.
+data Entries { first: u64, last: u64 }
+
 fn check_fork(
   name: Str,
   proofs: [Proof],
   growth: [ConsistencyProof],
   heads: Map<u64, Hash>,
-  first: u64,
-  last: u64,
+  expected: Entries,
 ) {
   found = timed(name, proofs, growth, heads).fork
-  if found?.first_entry != first or found?.last_entry != last {
+  if found?.first_entry != expected.first or found?.last_entry != expected.last {
     fail WrongFork { audit: name, found }
   }
 }
@@ -140,110 +142,138 @@ fn forked_growth(edit tree: Tree) -> List<ConsistencyProof> {
   })
 }
 
-fn main() {
-  var tree = Tree.new(log_size)
+const most_accepted = Totals { consistent: batch_size - 1, reached_newest: 19_600, blamed: 400 }
+const half_accepted = Totals { consistent: batch_size - 1, reached_newest: 10_000, blamed: 10_000 }
+
+fn each_size_to_the_next(tree: Tree) {
+  check("each size to the next", tree, last_entries_of(tree), shuffled_steps(tree), most_accepted)
+}
+
+fn each_size_to_the_newest(tree: Tree) {
+  growth = List.filled_by(batch_size - 1, at => tree.consistency(oldest + at, log_size))
+  check("each size to the newest", tree, last_entries_of(tree), growth, most_accepted)
+}
+
+// Each pair has one entry forged and its neighbor honest, in trees of different sizes. A sibling
+// above the lowest 14 may end at its own tree's last entry, and then no other tree has it.
+fn forged_pairs(tree: Tree) -> List<Proof> {
   var rng = random.new(1)
-
-  (last_entries, steps) = (last_entries_of(tree), shuffled_steps(tree))
-  all_joined = Totals { consistent: batch_size - 1, reached_newest: 19_600, blamed: 400 }
-  check("each size to the next", tree, last_entries, steps, all_joined)
-
-  to_newest = List.filled_by(batch_size - 1, at => tree.consistency(oldest + at, log_size))
-  check("each size to the newest", tree, last_entries, to_newest, all_joined)
-
-  // Each pair has one entry forged and its neighbor honest, in trees of different sizes. A sibling
-  // above the lowest 14 may end at its own tree's last entry, and then no other tree has it.
-  pairs = List.filled_by(batch_size, at => {
+  List.filled_by(batch_size, at => {
     proof = tree.proof(at / 2 * 96 + at % 2, oldest + at)
     if at % 2 == 0 { proof } else { forge(proof, rng.below(14), at) }
   })
+}
 
-  half = Totals {
-    consistent: batch_size - 1,
-    reached_newest: batch_size / 2,
-    blamed: batch_size / 2,
-  }
+fn every_other_proof_forged(tree: Tree) {
+  check("every other proof forged", tree, forged_pairs(tree), shuffled_steps(tree), half_accepted)
+}
 
-  check("every other proof forged", tree, pairs, steps, half)
+// Each consistency proof gives the group a new largest size, which makes the longest way to it.
+fn oldest_size_to_each(tree: Tree) {
+  proofs = forged_pairs(tree)
+  growth = List.filled_by(batch_size - 1, at => tree.consistency(oldest, log_size - at))
+  check("the oldest size to each", tree, proofs, growth, half_accepted)
+  check("the same, the other way round", tree, proofs, growth.reversed(), half_accepted)
+}
 
-  // Each proof gives the group a new largest size, which makes the longest way to it.
-  fan = List.filled_by(batch_size - 1, at => tree.consistency(oldest, log_size - at))
-  check("the oldest size to each", tree, pairs, fan, half)
-  check("the same, the other way round", tree, pairs, fan.reversed(), half)
-
-  // These sizes are all over the log, so their proofs have few nodes in common.
-  var sizes = List.filled_by(batch_size, at => log_size - 49 * at)
+// These sizes are all over the log, so their proofs have few nodes in common.
+fn scattered_sizes(tree: Tree) {
+  var sizes = List.filled_by(batch_size, at => log_size - 49 * at), rng = random.new(1)
   rng.shuffle(edit sizes)
-  zigzag = List.filled_by(
+  growth = List.filled_by(
     batch_size - 1,
     at => tree.consistency(min(sizes[at], sizes[at + 1]), max(sizes[at], sizes[at + 1])),
   )
 
-  early = List.filled_by(batch_size, at => {
+  proofs = List.filled_by(batch_size, at => {
     proof = tree.proof(at, sizes[at])
     if at % 2 == 0 { proof } else { forge(proof, 0, at) }
   })
 
-  check("scattered sizes, chained at random", tree, early, zigzag, half)
+  check("scattered sizes, chained at random", tree, proofs, growth, half_accepted)
+}
 
-  // These have the most nodes to compare, since their entries and their sizes are all different.
-  apart = List.filled_by(batch_size, at => tree.proof(at * 48, log_size - at))
-  far_growth =
-    List.filled_by(batch_size, at => tree.consistency(at * 48 + 25, log_size - batch_size - at))
-  check("scattered entries and old sizes", tree, apart, far_growth, Totals {
-    consistent: batch_size,
-    reached_newest: 1,
-    blamed: 0,
-  })
+fn scattered_growth(tree: Tree) -> List<ConsistencyProof> {
+  List.filled_by(batch_size, at => tree.consistency(at * 48 + 25, log_size - batch_size - at))
+}
 
-  // This shares nothing, and has the most nodes to remember.
-  flood = List.filled_by(batch_size - 1, at => forge(pairs[0], 0, at)) + [pairs[0]]
-  forged_growth = List.filled_by(batch_size, at => {
-    var proof = tree.consistency((1 << 19) - 1, log_size)
-    proof.path[0] = hash_leaf("forgery {at}")
-    proof
-  })
+// These have the most nodes to compare, since their entries and their sizes are all different.
+fn scattered_entries(tree: Tree) {
+  proofs = List.filled_by(batch_size, at => tree.proof(at * 48, log_size - at))
+  totals = Totals { consistent: batch_size, reached_newest: 1, blamed: 0 }
+  check("scattered entries and old sizes", tree, proofs, scattered_growth(tree), totals)
+}
 
-  check("both kinds forged in every way", tree, flood, forged_growth, Totals {
-    consistent: 0,
-    reached_newest: 0,
-    blamed: batch_size - 1,
-  })
+// Gives each proof a first hash that no other has.
+fn forge_each(take growth: List<ConsistencyProof>) -> List<ConsistencyProof> {
+  for at, edit proof in growth { proof.path[0] = hash_leaf("forgery {at}") }
+  growth
+}
 
-  // Each head is of a log of its own, so the accepted proofs have no hash in common above their
-  // leaves. One proof fails, so there's blame to look for too, and the growth has its roots.
-  var own_logs = List.filled_by(batch_size, at => forge(tree.proof(at * 48, oldest + at), 0, at))
-  own_logs[1] = forge(own_logs[0], 0, -1)
-  own_logs[2] = tree.proof(96, (1 << 19) - 1)
+fn flood_of_growth(tree: Tree) -> List<ConsistencyProof> {
+  forge_each(List.filled(batch_size, tree.consistency((1 << 19) - 1, log_size)))
+}
 
-  // Proof 0 climbs through entries 0 to 63, which proof 2 has as a sibling.
-  check_fork(
-    "a log for each head, and all growth forged",
-    own_logs,
-    forged_growth,
-    heads_of(own_logs),
-    0,
-    63,
-  )
+// This shares nothing, and has the most nodes to remember.
+fn both_kinds_forged(tree: Tree) {
+  honest = tree.proof(0, oldest)
+  proofs = List.filled_by(batch_size - 1, at => forge(honest, 0, at)) + [honest]
+  totals = Totals { consistent: 0, reached_newest: 0, blamed: batch_size - 1 }
+  check("both kinds forged in every way", tree, proofs, flood_of_growth(tree), totals)
+}
 
-  // Now each consistency proof passes, and is of a log of its own too. The first has entries 0 to
-  // 15 as a sibling, and proof 0 climbs through those.
-  own_growth = List.filled_by(batch_size, at => {
-    var proof = far_growth[at]
-    proof.path[0] = hash_leaf("forgery {at}")
-    proof
-  })
+// Each head is of a log of its own, so the accepted proofs have no hash in common above their
+// leaves. Proof 1 fails, so there's blame to look for too. Proof 2 gives the flood its old root.
+fn proofs_of_own_logs(tree: Tree) -> List<Proof> {
+  var proofs = List.filled_by(batch_size, at => forge(tree.proof(at * 48, oldest + at), 0, at))
+  proofs[1] = forge(proofs[0], 0, -1)
+  proofs[2] = tree.proof(96, (1 << 19) - 1)
+  proofs
+}
 
-  var own_heads = heads_of(own_logs)
-  add_heads(edit own_heads, own_growth)
-  check_fork("a log for each proof of either kind", own_logs, own_growth, own_heads, 0, 15)
+// Proof 0 climbs through entries 0 to 63, which proof 2 has as a sibling.
+fn a_log_for_each_head(tree: Tree) {
+  (proofs, growth) = (proofs_of_own_logs(tree), flood_of_growth(tree))
+  fork = Entries { first: 0, last: 63 }
+  check_fork("a log for each head, and all growth forged", proofs, growth, heads_of(proofs), fork)
+}
 
-  var other = copy tree
-  growth = forked_growth(edit other)
+// Each consistency proof passes, and is of a log of its own too. The first has entries 0 to 15 as a
+// sibling, and inclusion proof 0 climbs through those.
+fn a_log_for_each_proof(tree: Tree) {
+  (proofs, growth) = (proofs_of_own_logs(tree), forge_each(scattered_growth(tree)))
+  var heads = heads_of(proofs)
+  add_heads(edit heads, growth)
+  fork = Entries { first: 0, last: 15 }
+  check_fork("a log for each proof of either kind", proofs, growth, heads, fork)
+}
+
+fn consistency_proofs_alone(take tree: Tree) {
+  growth = forked_growth(edit tree)
   var heads = Map<u64, Hash>()
   add_heads(edit heads, growth)
-  check_fork("consistency proofs alone, forked halfway", [], growth, heads, 114_688, 131_071)
+  fork = Entries { first: 114_688, last: 131_071 }
+  check_fork("consistency proofs alone, forked halfway", [], growth, heads, fork)
+}
 
-  forked = forked_last_entries(edit tree)
-  check_fork("one entry changed, halfway", forked, steps, heads_of(forked), 0, 524_287)
+fn one_entry_changed(take tree: Tree) {
+  growth = shuffled_steps(tree)
+  proofs = forked_last_entries(edit tree)
+  fork = Entries { first: 0, last: 524_287 }
+  check_fork("one entry changed, halfway", proofs, growth, heads_of(proofs), fork)
+}
+
+fn main() {
+  tree = Tree.new(log_size)
+  each_size_to_the_next(tree)
+  each_size_to_the_newest(tree)
+  every_other_proof_forged(tree)
+  oldest_size_to_each(tree)
+  scattered_sizes(tree)
+  scattered_entries(tree)
+  both_kinds_forged(tree)
+  a_log_for_each_head(tree)
+  a_log_for_each_proof(tree)
+  consistency_proofs_alone(tree)
+  one_entry_changed(tree)
 }
