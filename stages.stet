@@ -34,27 +34,9 @@ pub spec fn half(pair: Pair, is_right: Bool) -> [u8] {
   if is_right { pair[32..] } else { pair[..32] }
 }
 
-pub proof fn stage_is(proof: Proof, level: Int) {
-  require proof.is_well_formed(), 0 <= level <= 64
-  claim stage(proof, level).tree_size == proof.tree_size
-  claim stage(proof, level).position == position(proof.index, level)
-  claim stage(proof, level).rest == proof.path[proof.siblings_below(level)..]
-  claim stage(proof, level).node == if std_follows_fips() { proof.ancestor(level) } else { [] }
-}
-
-pub proof fn starts_at_leaf(proof: Proof) {
-  require proof.is_well_formed()
-  claim stage(proof, 0).is_at(proof.leaf_hash)
-}
-
 pub proof fn ends_at_root(proof: Proof, node: Hash) {
   require proof.is_well_formed() and stage(proof, 64).is_at(node)
   claim if std_follows_fips() { node == proof.root() }
-}
-
-pub proof fn is_at_ancestor(proof: Proof, level: Level, node: Hash) {
-  require proof.is_well_formed() and stage(proof, level).is_at(node)
-  claim if std_follows_fips() { node == proof.ancestor(level) }
 }
 
 pub proof fn rest_is_last_items(proof: Proof, level: Int) {
@@ -172,13 +154,4 @@ pub proof fn same_place(a: Proof, b: Proof, level: Int) {
     is_right_child(a.index, level) == is_right_child(b.index, level)
       and has_sibling(a.index, a.tree_size, level) == has_sibling(b.index, b.tree_size, level)
   }
-}
-
-pub proof fn same_node_joins(a: Proof, b: Proof, level: Int, node: Hash) {
-  require a.is_well_formed()
-    and b.is_well_formed()
-    and 0 <= level <= 64
-    and share_route(a, b, level)
-  require stage(a, level).is_at(node) and stage(b, level).is_at(node)
-  claim stage(a, level) == stage(b, level)
 }
