@@ -6,6 +6,10 @@ import ./fips180
 
 pub type Hash = [u8; 32]
 
+// A batch's tables multiply a key by this, and pick its slot by the high bits. It's 2^64 over the
+// golden ratio, which spreads nearby keys far apart. It's odd, so different keys stay different.
+pub const mixer: u64 = 0x9e37_79b9_7f4a_7c15
+
 pub fn hash_leaf(entry: [u8]) -> Hash {
   claim result == sha256.sha256_of([u8(0)] + entry)
 

@@ -1,6 +1,6 @@
 // Reads through a batch once, to look up its roots and set aside the proofs that need no hashing.
 
-import ./hashing { Hash }
+import ./hashing { Hash, mixer }
 import ./paths { Proof }
 import ./stages { Stage }
 import ./verdicts { Verdict, is_verdict_of, shape_fault }
@@ -165,7 +165,7 @@ pub fn Intake.new<E>(proofs: [Proof], root_of: readonly fn(u64) -> Hash? fails E
     }
 
     size = proof.tree_size
-    edit latest = recent[Int((size *% 0x9e37_79b9_7f4a_7c15) >> (64 - recent_bits))]
+    edit latest = recent[Int((size *% mixer) >> (64 - recent_bits))]
     if latest.size != size {
       number = trees.get_or_insert_by(size, () => {
         roots.push(try root_of(size))

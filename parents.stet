@@ -6,7 +6,7 @@
 // Whether a parent is shared can't be predicted, so these loops count and select instead of
 // branching.
 
-import ./hashing { Hash }
+import ./hashing { Hash, mixer }
 import ./lanes { Pair, is_parent }
 import ./levels { Level }
 import ./paths { Proof }
@@ -83,7 +83,6 @@ type Counts { waiting: Size, distinct: Size = 0 }
 
 const slots_per_climber = 4
 const most_rounds = 4
-const mixer: u64 = 0x9e37_79b9_7f4a_7c15
 
 // Starts each climber at its node.
 pub fn Parents.new(take nodes: List<Hash>) -> Parents {
