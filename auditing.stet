@@ -7,14 +7,16 @@ import ./batch { Outcome }
 import ./audit_blame
 import ./chains { Link, is_largest }
 import ./consistency { ConsistencyProof, ConsistencyVerdict }
+import ./descents { Hashes }
 import ./forks { Evidence, Fork, are_known_nodes }
+import ./hashing
 import ./lookups { Roots, are_enough, root_in }
 import ./nodes { Nodes }
 import ./paths { Proof }
 import ./sharing { Entry, largest_sizes }
 import ./siblings { WrongSibling }
 import ./sightings { Trail, are_trails }
-import ./spans { KnownNode }
+import ./spans { KnownNode, shows_node }
 import ./verdicts { Verdict, compare_roots, is_verdict_of, shape_fault }
 
 // What an audit shows about each proof of either kind, in the order that they were given.
@@ -171,17 +173,47 @@ fn consistency_verdicts(
 
   var nodes = Nodes.new(), verdicts = List<ConsistencyVerdict>(), known = List<List<KnownNode>>()
   for proof in proofs {
-    (verdict, shown) = if proof.shape_fault() is some(fault) {
-      (fault, List<KnownNode>())
-    } else {
-      proof.check(roots[proof.old_size], roots[proof.new_size], edit nodes)
-    }
-
-    verdicts.push(verdict)
-    known.push(shown)
+    checked = check_consistency(proof, roots, edit nodes)
+    verdicts.push(checked.verdict)
+    known.push(checked.nodes)
   }
 
   (verdicts, known)
+}
+
+// A proof's verdict, and the nodes that it shows, which are none unless it passes.
+data Checked<V> { verdict: V, nodes: List<KnownNode> = [] }
+
+fn check_consistency(
+  proof: ConsistencyProof,
+  roots: Roots,
+  edit nodes: Nodes,
+) -> Checked<ConsistencyVerdict> {
+  proved require if proof.is_well_formed() {
+    roots.has(proof.old_size) and roots.has(proof.new_size)
+  }
+
+  spec old_root = root_in(roots, proof.old_size)
+  spec new_root = root_in(roots, proof.new_size)
+  claim proof.has_verdict(result.verdict, old_root, new_root)
+  claim every node: KnownNode {
+    result.nodes.has(node) == shows_node(proof, node, old_root, new_root)
+  }
+
+  claim if not proof.is_well_formed() or old_root is none or new_root is none {
+    hashing.hash_children never called
+  }
+
+  if proof.shape_fault() is some(verdict) { return Checked { verdict } }
+  older = roots[proof.old_size] else return Checked { verdict: :missing_root(proof.old_size) }
+  newer = roots[proof.new_size] else return Checked { verdict: :missing_root(proof.new_size) }
+  growth = nodes.climb_consistency(proof, older)
+  verdict = consistency.compare_roots(growth.reached, Hashes { older, newer })
+  if verdict is :consistent {
+    Checked { verdict, nodes: growth.nodes }
+  } else {
+    Checked { verdict }
+  }
 }
 
 fn links_of(proofs: [ConsistencyProof], verdicts: [ConsistencyVerdict]) -> List<Link> {

@@ -1,7 +1,6 @@
 import ./fixtures {
   Heads, StoreIsDown, honest_growth, honest_heads, honest_root, root_unless_broken,
 }
-import ./generators { Audit, any_audit }
 import ./inclusion { consistency_path_length, verify_consistency }
 import ./model
 
@@ -170,39 +169,4 @@ test "each verdict says what was decided" {
     "the path doesn't lead to the known new root",
     "the log has forked: the path leads to the known new root, but not to the old one",
   ]
-}
-
-// The nodes that checking a proof gives.
-fn known_nodes(proof: ConsistencyProof, heads: Map<u64, Hash>) -> Map<model.Entries, Hash> {
-  var nodes = Nodes.new()
-  (_, known) = proof.check(heads.get(proof.old_size), heads.get(proof.new_size), edit nodes)
-  Map.of(
-    known,
-    node => (model.Entries { start: node.span.first, end: node.span.last + 1 }, node.hash),
-  )
-}
-
-test "a consistent proof has its path and what it climbs through, but not its old root" {
-  tree = model.leaves(13)
-  heads = Map.of([u64(6), 13], size => (size, model.root(tree[..Int(size)])))
-  ranges = [(4, 6), (6, 8), (4, 8), (0, 4), (0, 8), (8, 13), (0, 13)]
-  expect known_nodes(honest_growth(6, 13), heads) == Map.of(
-    ranges,
-    ((start, end)) => (
-      model.Entries { start: u64(start), end: u64(end) },
-      model.root(tree[start..end]),
-    ),
-  )
-}
-
-test "a proof gives the plain version's nodes if it's consistent, and otherwise none" (seed: u64) {
-  Audit { consistency_proofs, heads, .. } = any_audit(seed, 0)
-  for proof in consistency_proofs {
-    expect known_nodes(proof, heads)
-      == if model.consistency_verdict(proof, size => heads.get(size)) == :consistent {
-        model.new_tree_nodes(proof, heads[proof.old_size])
-      } else {
-        Map()
-      }
-  }
 }

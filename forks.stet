@@ -10,7 +10,7 @@ import ./hashing { Hash, same_hash }
 import ./lookups { Roots, root_in }
 import ./paths { Proof }
 import ./sightings { Sighting, Trail, are_trails, nodes_of }
-import ./spans { KnownNode, Span, has_node, span_from }
+import ./spans { KnownNode, Span, has_node, shows_node, span_from }
 import ./verdicts { Verdict, is_verdict_of }
 
 // A node that two trees have different hashes for, and something from each that shows it.
@@ -66,7 +66,7 @@ pub spec fn Evidence.shows(self, side: ForkSide, span: Span) -> Bool {
       and has_node(proof, span, hash)
     :consistency_proof(at) => @consistency_proofs.get(at) is some(proof)
       and proof.new_size == tree_size
-      and proof.shows(KnownNode { span, hash }, root_in(@roots, proof.old_size), root)
+      and shows_node(proof, KnownNode { span, hash }, root_in(@roots, proof.old_size), root)
     :stored_root => tree_size > 0 and span == span_from(0, tree_size) and root == hash
   }
 }
@@ -117,7 +117,7 @@ pub spec fn are_known_nodes(
   known.size == proofs.size and every at, proof in proofs {
     every node: KnownNode {
       known[at].has(node)
-        == proof.shows(node, root_in(roots, proof.old_size), root_in(roots, proof.new_size))
+        == shows_node(proof, node, root_in(roots, proof.old_size), root_in(roots, proof.new_size))
     }
   }
 }

@@ -12,6 +12,7 @@ import ./auditing
 import ./batch
 import ./climbing
 import ./consistency
+import ./descents { Hashes }
 import ./forks
 import ./hashing { node_hash, std_follows_fips }
 import ./intake { Intake }
@@ -105,12 +106,14 @@ pub fn verify_consistency<E>(
 
   claim if not proof.is_well_formed() { succeeds and proof.has_verdict(result, none, none) }
   claim if not proof.is_well_formed() { hashing.hash_children never called }
+  claim if succeeds and result is :missing_root(_) { hashing.hash_children never called }
 
   if proof.shape_fault() is some(fault) { return fault }
   old_root = root_of(proof.old_size)
   new_root = if proof.new_size == proof.old_size { old_root } else { root_of(proof.new_size) }
-  var nodes = Nodes.new()
-  proof.check(old_root, new_root, edit nodes).0
+  older = old_root else return :missing_root(proof.old_size)
+  newer = new_root else return :missing_root(proof.new_size)
+  consistency.compare_roots(proof.climb(older), Hashes { older, newer })
 }
 
 // Checks proofs of both kinds, and looks for a fork among those that pass and the stored roots.
@@ -187,5 +190,5 @@ pub fn consistency_path_length(old_size: u64, new_size: u64) -> Size? {
   claim (result is none) == (old_size == 0 or old_size > new_size)
   claim if result is some(length) { length == consistency_proof_length(old_size, new_size, true) }
 
-  consistency.path_length(old_size, new_size)
+  descents.path_length(old_size, new_size)
 }

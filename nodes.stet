@@ -3,9 +3,12 @@
 // A node is found by the hashes of both its children, and never by its place. So remembering one
 // only ever gives what hashing would, and a forged sibling can't leak into another proof.
 
+import ./consistency { ConsistencyProof }
+import ./descents { Descent, Hashes, Overlap }
 import ./hashing { Hash, hash_children, node_hash }
 import ./levels { has_sibling, height, is_right_child }
 import ./paths { Proof }
+import ./spans { KnownNode, is_on_path }
 
 pub type Nodes { parents: Map<(Hash, Hash), Hash> }
   claim every children, parent in @parents { parent == node_hash(children.0, children.1) }
@@ -46,4 +49,32 @@ pub fn Nodes.ancestors(edit self, proof: Proof) -> List<Hash> {
 
   proof levels.top_is_whole_tree(proof.index, proof.tree_size)
   ancestors
+}
+
+// The two roots that a consistency path leads to, and the nodes that it has in the new tree.
+pub data Growth { reached: Hashes, nodes: List<KnownNode> }
+
+pub fn Nodes.climb_consistency(edit self, proof: ConsistencyProof, old_root: Hash) -> Growth {
+  proved require proof.is_well_formed()
+  claim result.is_of(proof.top(), old_root, proof.path)
+
+  descent = Descent.new(proof.top(), old_root, proof.path)
+  var growth = Growth { reached: descent.start(), nodes: [] }
+  growth.nodes.reserve_exact(2 * descent.steps.size + 1)
+  growth.nodes.push(KnownNode { span: descent.bottom.span(), hash: descent.bottom_hash })
+  for depth, step in reverse descent.steps {
+    invariant growth.is_of(descent.node(depth), old_root, proof.path[..proof.path.size - depth])
+
+    growth.reached = step.climb(growth.reached, (left, right) => @parent(left, right))
+    growth.nodes.push(KnownNode { span: step.turn.sibling, hash: step.sibling })
+    growth.nodes.push(KnownNode { span: step.parent.span(), hash: growth.reached.newer })
+  }
+
+  growth
+}
+
+pub spec fn Growth.is_of(self, top: Overlap, old_root: Hash, path: [Hash]) -> Bool {
+  top.has_hashes(@reached, old_root, path) and every node: KnownNode {
+    @nodes.has(node) == is_on_path(node, top.first, top.old_size, top.size, old_root, path)
+  }
 }

@@ -7,7 +7,6 @@ import ./auditing { consistent_links }
 import ./audit_blame { confirms }
 import ./chains { Chain, Link, are_linked, is_largest, share }
 import ./collisions { collide }
-import ./consistency { is_on_path }
 import ./forks { Evidence, Fork, ForkSide, ForkSource, is_at_or_before }
 import ./growth { extends, logs_collide, path_collides }
 import ./hashing { std_follows_fips }
@@ -20,7 +19,10 @@ import ./lookups { are_enough, is_needed, look_up }
 import ./rfc9162 {
   audit_path_length, implied_new_root, implied_root, is_audit_path, is_subproof, split, tree_hash,
 }
-import ./spans { KnownNode, Span, ancestor_span, has_node, is_ancestor, is_sibling, sibling_span }
+import ./spans {
+  KnownNode, Span, ancestor_span, has_node, is_ancestor, is_on_path, is_sibling, shows_node,
+  sibling_span,
+}
 import ./verdicts { Verdict, is_verdict_of }
 
 // In these laws, the history can be any table of roots, and the other proofs anything at all.
@@ -311,7 +313,12 @@ pub spec fn holds_up(
       and has_node_or_root(proof, span, hash)
     :consistency_proof(at) => consistency_proofs.get(at) is some(proof)
       and proof.new_size == tree_size
-      and proof.shows(KnownNode { span, hash }, heads.get(proof.old_size), heads.get(tree_size))
+      and shows_node(
+        proof,
+        KnownNode { span, hash },
+        heads.get(proof.old_size),
+        heads.get(tree_size),
+      )
     :stored_root => is_needed(tree_size, proofs, consistency_proofs)
       and heads.get(tree_size) == hash
       and span.first == 0

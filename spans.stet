@@ -1,9 +1,11 @@
 // Names a node by the entries that it covers. That's the same in every tree that has the node,
 // while its level may not be.
 
+import ./consistency { ConsistencyProof }
 import ./hashing { Hash }
 import ./levels { Level, has_sibling, height, index_within, is_right_child, size_within }
 import ./paths { Proof }
+import ./rfc9162 { implied_new_root, split }
 
 pub data Span { first: u64, last: u64 }
 
@@ -53,6 +55,50 @@ pub spec fn is_ancestor(proof: Proof, level: Level, span: Span, hash: Hash) -> B
     and level <= height(proof.tree_size)
     and span == ancestor_span(proof.index, proof.tree_size, level)
     and hash == proof.ancestor(level)
+}
+
+// Whether the proof is consistent with these roots, and has this node in its new tree.
+pub spec fn shows_node(
+  proof: ConsistencyProof,
+  node: KnownNode,
+  old_root: Hash?,
+  new_root: Hash?,
+) -> Bool {
+  proof.is_well_formed()
+    and proof.has_verdict(:consistent, old_root, new_root)
+    and old_root is some(older)
+    and is_on_path(node, 0, proof.old_size, proof.new_size, older, proof.path)
+}
+
+// Whether a path starts from this node, has it as a sibling or climbs through it, in the subtree of
+// `size` entries from `first` on.
+pub spec fn is_on_path(
+  node: KnownNode,
+  first: u64,
+  old_size: u64,
+  size: u64,
+  old_root: [u8],
+  path: [Hash],
+) -> Bool {
+  require 0 < old_size <= size <= u64.max_value() - first
+  decreases size
+
+  if node.span == span_from(first, size)
+      and node.hash == implied_new_root(old_size, size, old_root, path) {
+    return true
+  }
+
+  if old_size == size or path.size == 0 { return false }
+  left = split(size)
+  is_sibling = node.hash == path[path.size - 1]
+  below = path[..path.size - 1]
+  if old_size <= left {
+    (is_sibling and node.span == span_from(first + left, size - left))
+      or is_on_path(node, first, old_size, left, old_root, below)
+  } else {
+    (is_sibling and node.span == span_from(first, left))
+      or is_on_path(node, first + left, old_size - left, size - left, old_root, below)
+  }
 }
 
 pub proof fn is_within(index: u64, tree_size: u64, level: Int) {

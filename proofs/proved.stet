@@ -386,7 +386,7 @@ proof fn consistent_node_is_true(
   logs: Logs,
 ) {
   require are_roots_of(heads, logs) and not consistency_collides(proof, logs)
-  require proof.shows(node, heads.get(proof.old_size), heads.get(proof.new_size))
+  require shows_node(proof, node, heads.get(proof.old_size), heads.get(proof.new_size))
   claim logs.get(proof.new_size) is some(leaves)
     and leaves.size == proof.new_size
     and is_true(node.span, node.hash, leaves)

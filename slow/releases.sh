@@ -1,5 +1,5 @@
 #!/bin/sh
-# Checks that a program which got the package by `stet add` can be released under `must terminate`.
+# Checks that a program which got the package by `stet add` can be released with its `must` lines.
 # Run it from the package's folder. It takes over a minute, since `stet add` proves the package.
 set -eu
 
@@ -28,10 +28,9 @@ releases() {
   cat > src/main.stet <<END
 $musts
 
-import audit/inclusion { Hash, Proof }
+import audit/inclusion { Hash }
 
 fn main() {
-  proofs = [Proof { index: 0, tree_size: 1, leaf_hash: [0; 32], path: [] }]
   heads = Map<u64, Hash>()
 $(printf '  Console.print("{%s}")\n' "$@")
 }
@@ -39,11 +38,14 @@ END
   stet release > report 2>&1 || complain "this wasn't released: $(cat src/main.stet)"
 }
 
-audit='inclusion.audit(proofs, [], size => heads.get(size)).inclusion'
-batch='inclusion.verify_batch(proofs, size => heads.get(size))'
+proofs='[inclusion.Proof { index: 0, tree_size: 1, leaf_hash: [0; 32], path: [] }]'
+growth='inclusion.ConsistencyProof { old_size: 1, new_size: 1, path: [] }'
+audit="inclusion.audit($proofs, [], size => heads.get(size)).inclusion"
+batch="inclusion.verify_batch($proofs, size => heads.get(size))"
 both_musts='must only panic explicitly
 must terminate'
 
 releases "$both_musts" "$audit" "$batch"
 releases "$both_musts" "$batch" "$audit"
 releases 'must terminate' "$audit" "$batch"
+releases 'must not panic' "inclusion.verify_consistency($growth, size => heads.get(size))"
