@@ -7,6 +7,9 @@ import ./rfc9162 { audit_path_length, split }
 // The levels that can be below a root.
 pub type Level = Int where 0 <= it < 64
 
+// The same, and the one that only the root of more than 2^63 leaves is at.
+pub type NodeLevel = Int where 0 <= it <= 64
+
 // The root's level.
 pub fn height(tree_size: u64) -> Int {
   require tree_size > 0

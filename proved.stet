@@ -14,7 +14,7 @@ import ./inclusion {
   AuditReport, ConsistencyProof, ConsistencyVerdict, Hash, Outcome, Proof, audit, verify,
   verify_batch, verify_consistency,
 }
-import ./levels { Level, has_sibling, index_within, is_right_child, size_within }
+import ./levels { Level, NodeLevel, has_sibling, index_within, is_right_child, size_within }
 import ./lookups { are_enough, is_needed, look_up }
 import ./rfc9162 {
   audit_path_length, implied_new_root, implied_root, is_audit_path, is_subproof, split, tree_hash,
@@ -169,6 +169,17 @@ pub proof fn shown_fork_is_reported(
   report_heeds(report, Evidence { proofs, consistency_proofs, roots }, heads, span, a, b)
 }
 
+// An accepted proof's root can always be one of those sides, however tall its tree is.
+pub proof fn root_is_a_node(proof: Proof, root: Hash) {
+  require proof.is_well_formed() and root == proof.root()
+  claim has_node(proof, Span { first: 0, last: proof.tree_size - 1 }, root)
+
+  top = levels.height(proof.tree_size)
+  levels.top_is_whole_tree(proof.index, proof.tree_size)
+  spans.ancestor_is_the_subtree(proof.index, proof.tree_size, top)
+  prove is_ancestor(proof, top, Span { first: 0, last: proof.tree_size - 1 }, root)
+}
+
 // Neither the order of the proofs nor repeating some can move a fork.
 pub proof fn fork_is_the_same_in_any_order(
   proofs: [Proof],
@@ -310,7 +321,7 @@ pub spec fn holds_up(
     :inclusion_proof(at) => proofs.get(at) is some(proof)
       and proof.tree_size == tree_size
       and is_verdict_of(:included, proof, heads.get(tree_size))
-      and has_node_or_root(proof, span, hash)
+      and has_node(proof, span, hash)
     :consistency_proof(at) => consistency_proofs.get(at) is some(proof)
       and proof.new_size == tree_size
       and shows_node(
@@ -334,15 +345,6 @@ pub spec fn has_all(
 ) -> Bool {
   (every proof in other_proofs { proofs.has(proof) })
     and every proof in other_consistency { consistency_proofs.has(proof) }
-}
-
-// `has_node` stops below level 64, where the root of a tree of more than 2^63 entries is.
-pub spec fn has_node_or_root(proof: Proof, span: Span, hash: Hash) -> Bool {
-  has_node(proof, span, hash)
-    or (proof.is_well_formed()
-      and span.first == 0
-      and span.last + 1 == proof.tree_size
-      and hash == proof.root())
 }
 
 pub spec fn are_roots_of(heads: Heads, logs: Logs) -> Bool {

@@ -1,16 +1,16 @@
 // Lists the nodes that a proof has a hash for, each named by the entries that it covers.
 
 import ./hashing { Hash }
-import ./levels { Level, has_sibling, height }
+import ./levels { NodeLevel, has_sibling, height }
 import ./paths { Proof }
 import ./spans { Span, ancestor_span, is_ancestor, is_sibling, sibling_span }
 import ./verdicts { Verdict }
 
 // The hash that the proof `at` has for a node.
-pub data Sighting { at: Size, level: Level, span: Span, hash: Hash }
+pub data Sighting { at: Size, level: NodeLevel, span: Span, hash: Hash }
 
 pub spec fn Sighting.is_sibling_in(self, proof: Proof) -> Bool {
-  is_sibling(proof, @level, @span, @hash)
+  @level < 64 and is_sibling(proof, @level, @span, @hash)
 }
 
 pub spec fn Sighting.is_ancestor_in(self, proof: Proof) -> Bool {
@@ -83,7 +83,6 @@ pub fn siblings_of(proof: Proof, at: Size) -> List<Sighting> {
   found
 }
 
-// A root at level 64 is left out, since no tree of another size has that node.
 fn ancestors_of(proof: Proof, at: Size, trail: [Hash]) -> List<Sighting> {
   proved require is_trail_of(trail, proof)
   claim every each in result { each.at == at and each.is_ancestor_in(proof) }
@@ -91,7 +90,7 @@ fn ancestors_of(proof: Proof, at: Size, trail: [Hash]) -> List<Sighting> {
     if each.at == at and each.is_ancestor_in(proof) { result.has(each) }
   }
 
-  found = List.filled_by(min(trail.size, 64), level => Sighting {
+  found = List.filled_by(trail.size, level => Sighting {
     at,
     level,
     span: ancestor_span(proof.index, proof.tree_size, level),

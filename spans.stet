@@ -3,7 +3,7 @@
 
 import ./consistency { ConsistencyProof }
 import ./hashing { Hash }
-import ./levels { Level, has_sibling, height, index_within, is_right_child, size_within }
+import ./levels { Level, NodeLevel, has_sibling, height, index_within, is_right_child, size_within }
 import ./paths { Proof }
 import ./rfc9162 { implied_new_root, split }
 
@@ -20,11 +20,11 @@ pub fn span_from(first: u64, size: u64) -> Span {
 }
 
 // The span of a leaf's ancestor at a level.
-pub fn ancestor_span(index: u64, tree_size: u64, level: Level) -> Span {
+pub fn ancestor_span(index: u64, tree_size: u64, level: NodeLevel) -> Span {
   require tree_size > 0
   claim result.last < tree_size
 
-  low_bits = (u64(1) << level) - 1
+  low_bits = u64((i128(1) << level) - 1)
   Span { first: index & ~low_bits, last: min(index | low_bits, tree_size - 1) }
 }
 
@@ -38,9 +38,8 @@ pub fn sibling_span(index: u64, tree_size: u64, level: Level) -> Span {
 
 // Whether the proof has this hash for the node over a span, as a sibling or by climbing through it.
 pub spec fn has_node(proof: Proof, span: Span, hash: Hash) -> Bool {
-  any level in 0..64 {
-    is_sibling(proof, level, span, hash) or is_ancestor(proof, level, span, hash)
-  }
+  (any level in 0..64 { is_sibling(proof, level, span, hash) })
+    or any level in 0..=64 { is_ancestor(proof, level, span, hash) }
 }
 
 pub spec fn is_sibling(proof: Proof, level: Level, span: Span, hash: Hash) -> Bool {
@@ -50,7 +49,7 @@ pub spec fn is_sibling(proof: Proof, level: Level, span: Span, hash: Hash) -> Bo
     and proof.path.get(proof.siblings_below(level)) == hash
 }
 
-pub spec fn is_ancestor(proof: Proof, level: Level, span: Span, hash: Hash) -> Bool {
+pub spec fn is_ancestor(proof: Proof, level: NodeLevel, span: Span, hash: Hash) -> Bool {
   proof.is_well_formed()
     and level <= height(proof.tree_size)
     and span == ancestor_span(proof.index, proof.tree_size, level)
@@ -108,7 +107,7 @@ pub proof fn is_within(index: u64, tree_size: u64, level: Int) {
   claim index - index_within(index, level) + size_within(index, tree_size, level) <= tree_size
 }
 
-pub proof fn ancestor_is_the_subtree(index: u64, tree_size: u64, level: Level) {
+pub proof fn ancestor_is_the_subtree(index: u64, tree_size: u64, level: NodeLevel) {
   require index < tree_size
 
   spec span = ancestor_span(index, tree_size, level)

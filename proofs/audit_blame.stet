@@ -186,10 +186,10 @@ spec fn confirmed_sibling(
   span = sibling_span(failed.index, failed.tree_size, level)
   suspect = Sighting { at, level, span, hash: failed.path[failed.siblings_below(level)] }
   prove every other in 0..proofs.size {
-    every seen in 0..64 {
+    every seen in 0..=64 {
       if verdicts[other] is :included
           and share(links, failed.tree_size, proofs[other].tree_size, span.last)
-          and (is_sibling(proofs[other], seen, span, hash)
+          and ((seen < 64 and is_sibling(proofs[other], seen, span, hash))
             or is_ancestor(proofs[other], seen, span, hash)) {
         any witness: Sighting {
           witness.is_witness(proofs, verdicts) and can_confirm(witness, suspect, proofs, links)

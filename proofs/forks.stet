@@ -71,7 +71,7 @@ proof fn Search.witnesses_are_all(self, evidence: Evidence, verdicts: [Verdict])
     }
   } by {
     if evidence.shows(side, span) and side.source is :inclusion_proof(at) {
-      prove any level in 0..64 {
+      prove any level in 0..=64 {
         Sighting { at, level, span, hash: side.hash }.is_witness(evidence.proofs, verdicts)
       }
     }

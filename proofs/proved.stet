@@ -195,17 +195,20 @@ proof fn honest_node_is_true(proof: Proof, leaves: [Hash], span: Span, hash: Has
   claim is_true(span, hash, leaves)
 
   prove every level in 0..64 {
-    if is_sibling(proof, level, span, hash) or is_ancestor(proof, level, span, hash) {
-      is_true(span, hash, leaves)
-    }
+    if is_sibling(proof, level, span, hash) { is_true(span, hash, leaves) }
   } by {
-    honest_level_is_true(proof, leaves, level)
+    honest_sibling_is_true(proof, leaves, level)
+  }
+
+  prove every level in 0..=64 {
+    if is_ancestor(proof, level, span, hash) { is_true(span, hash, leaves) }
+  } by {
+    honest_ancestor_is_true(proof, leaves, level)
   }
 }
 
-proof fn honest_level_is_true(proof: Proof, leaves: [Hash], level: Level) {
+proof fn honest_sibling_is_true(proof: Proof, leaves: [Hash], level: Level) {
   require is_honest(proof, leaves)
-  claim is_true(ancestor_span(proof.index, proof.tree_size, level), proof.ancestor(level), leaves)
   claim if has_sibling(proof.index, proof.tree_size, level) {
     proof.path.get(proof.siblings_below(level)) is some(hash)
       and is_true(sibling_span(proof.index, proof.tree_size, level), hash, leaves)
@@ -213,6 +216,13 @@ proof fn honest_level_is_true(proof: Proof, leaves: [Hash], level: Level) {
 
   is_honest_below(proof, leaves, level + 1)
   one_level_down(proof, leaves, level)
+}
+
+proof fn honest_ancestor_is_true(proof: Proof, leaves: [Hash], level: NodeLevel) {
+  require is_honest(proof, leaves)
+  claim is_true(ancestor_span(proof.index, proof.tree_size, level), proof.ancestor(level), leaves)
+
+  is_honest_below(proof, leaves, level)
   spans.ancestor_is_the_subtree(proof.index, proof.tree_size, level)
   audit_path_leads_to_root(
     index_within(proof.index, level),
@@ -244,7 +254,7 @@ proof fn confirmed_hash_is_right(
 
   audit_path_leads_to_root(suspect.index, own, right_path)
   honest = Proof { ..suspect, leaf_hash: own[suspect.index], path: right_path }
-  honest_level_is_true(honest, own, level)
+  honest_sibling_is_true(honest, own, level)
 }
 
 // Whether the audit asked about just the sizes that it needs, and got the history's answers.
@@ -260,12 +270,10 @@ spec fn is_report_of(report: AuditReport, evidence: Evidence, heads: Heads) -> B
     and report.has_right_fork(evidence.proofs, evidence.consistency_proofs, evidence.roots)
 }
 
-// Where `has_node` leaves out an accepted proof's root, the stored root stands in for it.
 proof fn side_is_shown(side: ForkSide, span: Span, evidence: Evidence, heads: Heads) {
   require has_roots_from(evidence, heads)
   require holds_up(side, span, evidence.proofs, evidence.consistency_proofs, heads)
   claim evidence.shows(side, span)
-    or evidence.shows(ForkSide { ..side, source: :stored_root }, span)
 }
 
 proof fn report_heeds(
