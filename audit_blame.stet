@@ -5,13 +5,13 @@ part proofs/audit_blame
 
 import ./chains { Link, is_largest, share }
 import ./hashing { Hash }
-import ./levels { Level, has_sibling }
+import ./levels { Level, has_sibling, height, parting_level }
 import ./paths { Proof }
 import ./sharing { Entry, largest_sizes }
 import ./siblings { WrongSibling }
-import ./sightings { Sighting, Trail, are_trails, can_examine, nodes_of, siblings_of }
-import ./spans { Span, has_node, is_ancestor, is_sibling, sibling_span }
+import ./spans { KnownNode, Span, has_node, is_sibling, sibling_span }
 import ./verdicts { Verdict }
+import ./witnesses { Witness, are_accepted }
 
 // Whether the witness has this hash for the suspect's sibling at a level, in a tree that shares the
 // last entry under it, and so all of them.
@@ -89,6 +89,16 @@ pub spec fn is_confirmed(
   }
 }
 
+// Whether each proof that was hashed is well formed.
+pub spec fn can_examine(proofs: [Proof], verdicts: [Verdict]) -> Bool {
+  proofs.size == verdicts.size and every at, proof in proofs {
+    if verdicts[at] is :included | :root_mismatch(_) { proof.is_well_formed() }
+  }
+}
+
+// A node, and the place of the inclusion proof that has it.
+data Sighting { at: Size, node: KnownNode }
+
 // A node's span, and the largest tree that shares its last entry. One sighting can confirm another
 // just when they have the same place.
 data Place { span: Span, largest_size: u64 }
@@ -98,34 +108,44 @@ pub fn wrong_siblings(
   proofs: [Proof],
   verdicts: [Verdict],
   links: [Link],
-  trails: [Trail],
+  accepted: [Witness],
 ) -> List<WrongSibling?> {
-  proved require can_examine(proofs, verdicts) and are_trails(trails, proofs, verdicts)
+  proved require can_examine(proofs, verdicts) and are_accepted(accepted, proofs, verdicts)
   claim result.size == proofs.size
   claim every at, blamed in result { is_fair(blamed, at, proofs, verdicts, links) }
   claim every at, blamed in result { is_lowest(blamed, at, proofs, verdicts, links) }
 
   suspects = failed_siblings(proofs, verdicts)
-  wanted = Set.of(suspects.map(suspect => suspect.span))
-  witnesses = if wanted.is_empty() { [] } else { accepted_nodes(proofs, verdicts, wanted, trails) }
+  wanted = Set.of(suspects.map(suspect => suspect.node.span))
+  witnesses = if wanted.is_empty() { [] } else { accepted_nodes(accepted, wanted) }
 
-  prove are_witnesses(witnesses, proofs, verdicts, wanted)
-  prove every suspect in suspects { wanted.has(suspect.span) }
+  proof wanted_nodes_are_witnesses(witnesses, accepted, proofs, verdicts, wanted)
+  prove every suspect in suspects { wanted.has(suspect.node.span) }
   matches = match_up(suspects, witnesses, proofs, links)
 
   var blamed = List<WrongSibling?>.filled(proofs.size, none)
   for number, suspect in suspects {
     invariant blamed.size == proofs.size
     invariant every at, wrong in blamed { is_fair(wrong, at, proofs, verdicts, links) }
-    invariant every k in 0..number { is_settled(suspects[k], matches[k], witnesses, blamed) }
+    invariant every k in 0..number {
+      is_settled(suspects[k], matches[k], witnesses, blamed, proofs)
+    }
 
     witness = witnesses[matches[number] else continue]
-    Sighting { at, level, hash, .. } = suspect
-    if hash != witness.hash and level < (blamed[at]?.level else 64) {
-      Proof { index, tree_size, path, .. } = proofs[at]
+    if suspect.node.hash == witness.node.hash { continue }
+    at = suspect.at
+    Proof { index, tree_size, path, .. } = proofs[at]
+    level = levels.find_parting(index, suspect.node.span.first) else never
+    if level < (blamed[at]?.level else 64) {
       proof levels.siblings_add_up(index, tree_size, level)
       position = path.size - levels.siblings_from(index, tree_size, level)
-      wrong = WrongSibling { position, level, expected: witness.hash, confirmed_by: witness.at }
+      wrong = WrongSibling {
+        position,
+        level,
+        expected: witness.node.hash,
+        confirmed_by: witness.at,
+      }
+
       proof blame_is_fair(wrong, suspect, witness, proofs, verdicts, links)
       blamed[at] = wrong
     }
@@ -154,26 +174,49 @@ fn failed_siblings(proofs: [Proof], verdicts: [Verdict]) -> List<Sighting> {
   found
 }
 
-fn accepted_nodes(
-  proofs: [Proof],
-  verdicts: [Verdict],
-  wanted: Set<Span>,
-  trails: [Trail],
-) -> List<Sighting> {
-  proved require are_trails(trails, proofs, verdicts)
-  claim are_witnesses(result, proofs, verdicts, wanted)
+fn siblings_of(proof: Proof, at: Size) -> List<Sighting> {
+  proved require proof.is_well_formed()
+  claim every each in result { each.at == at and each.is_sibling_in(proof) }
+  claim every each: Sighting {
+    if each.at == at and each.is_sibling_in(proof) { result.has(each) }
+  }
 
   var found = List<Sighting>()
-  for at, proof in proofs {
-    invariant every each in found { each.is_witness(proofs, verdicts) }
+  for level in 0..height(proof.tree_size) {
+    invariant found.size == proof.siblings_below(level)
     invariant every each: Sighting {
-      if each.at < at and each.is_witness(proofs, verdicts) and wanted.has(each.span) {
+      if each.at == at and each.level_in(proof) < level and each.is_sibling_in(proof) {
         found.has(each)
       }
     }
 
-    if verdicts[at] is :included {
-      found.append(nodes_of(proof, at, trails[at]).filter(each => wanted.has(each.span)))
+    proof proof.climbing_step(level)
+    proof spans.sibling_is_at_parting(proof.index, proof.tree_size, level)
+    if has_sibling(proof.index, proof.tree_size, level) {
+      span = sibling_span(proof.index, proof.tree_size, level)
+      found.push(Sighting { at, node: KnownNode { span, hash: proof.path[found.size] } })
+    }
+  }
+
+  prove every level in height(proof.tree_size)..64 {
+    not has_sibling(proof.index, proof.tree_size, level)
+  } by {
+    levels.no_sibling_above_root(proof.index, proof.tree_size, level)
+  }
+
+  found
+}
+
+fn accepted_nodes(accepted: [Witness], wanted: Set<Span>) -> List<Sighting> {
+  claim are_wanted_nodes(result, accepted, wanted)
+
+  var found = List<Sighting>()
+  for done, witness in accepted {
+    invariant are_wanted_nodes(found, accepted[..done], wanted)
+
+    :inclusion_proof(at) = witness.source else continue
+    for node in witness.nodes {
+      if wanted.has(node.span) { found.push(Sighting { at, node }) }
     }
   }
 
@@ -217,8 +260,14 @@ fn places_of(sightings: [Sighting], proofs: [Proof], links: [Link]) -> List<Plac
   claim result.size == sightings.size
   claim every k, each in sightings { has_place(each, result[k], proofs, links) }
 
-  entries =
-    sightings.map(each => Entry { tree_size: proofs[each.at].tree_size, index: each.span.last })
+  entries = sightings.map(each => Entry {
+    tree_size: proofs[each.at].tree_size,
+    index: each.node.span.last,
+  })
+
   largest = largest_sizes(links, entries)
-  List.filled_by(sightings.size, k => Place { span: sightings[k].span, largest_size: largest[k] })
+  List.filled_by(sightings.size, k => Place {
+    span: sightings[k].node.span,
+    largest_size: largest[k],
+  })
 }

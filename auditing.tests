@@ -3,7 +3,6 @@ import ./fixtures {
 }
 import ./generators { Audit, any_audit }
 import ./inclusion { Hash, audit, verify, verify_consistency }
-import ./lookups { look_up }
 import ./model
 
 test "an empty audit has no verdicts" {
@@ -58,40 +57,5 @@ test "an entry is never said to reach a head that doesn't have it" (seed: u64) {
   for at, outcome in audit(proofs, consistency_proofs, size => heads.get(size)).inclusion {
     size = outcome.largest_size else continue
     expect logs[size][Int(proofs[at].index)] == proofs[at].leaf_hash
-  }
-}
-
-// The nodes that checking a proof gives.
-fn known_nodes(proof: ConsistencyProof, heads: Map<u64, Hash>) -> Map<model.Entries, Hash> {
-  var nodes = Nodes.new()
-  known = check_consistency(proof, look_up([], [proof], size => heads.get(size)), edit nodes).nodes
-  Map.of(
-    known,
-    node => (model.Entries { start: node.span.first, end: node.span.last + 1 }, node.hash),
-  )
-}
-
-test "a consistent proof has its path and what it climbs through, but not its old root" {
-  tree = model.leaves(13)
-  heads = Map.of([u64(6), 13], size => (size, model.root(tree[..Int(size)])))
-  ranges = [(4, 6), (6, 8), (4, 8), (0, 4), (0, 8), (8, 13), (0, 13)]
-  expect known_nodes(honest_growth(6, 13), heads) == Map.of(
-    ranges,
-    ((start, end)) => (
-      model.Entries { start: u64(start), end: u64(end) },
-      model.root(tree[start..end]),
-    ),
-  )
-}
-
-test "a proof gives the plain version's nodes if it's consistent, and otherwise none" (seed: u64) {
-  Audit { consistency_proofs, heads, .. } = any_audit(seed, 0)
-  for proof in consistency_proofs {
-    expect known_nodes(proof, heads)
-      == if model.consistency_verdict(proof, size => heads.get(size)) == :consistent {
-        model.new_tree_nodes(proof, heads[proof.old_size])
-      } else {
-        Map()
-      }
   }
 }

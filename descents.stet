@@ -71,12 +71,12 @@ pub fn path_length(old_size: u64, new_size: u64) -> Size? {
 // The hashes that a path gives a node, as it was in the old tree and as it is in the new.
 pub data Hashes { older: Hash, newer: Hash }
 
-// One turn on the way down, and the path's hash for the sibling that it passes.
-pub data Step { parent: Overlap, turn: Turn, sibling: Hash }
+// A node on the way down, and the path's hash for the sibling that its turn passes.
+pub data Step { parent: Overlap, sibling: Hash } where not parent.is_all_old()
 
 // Takes the child's hashes up to the parent's.
 pub inline fn Step.climb(self, child: Hashes, hash_pair: fn(Hash, Hash) -> Hash) -> Hashes {
-  if not @turn.is_right {
+  if not @parent.turn().is_right {
     return Hashes { ..child, newer: hash_pair(child.newer, @sibling) }
   }
 
@@ -96,9 +96,8 @@ pub fn Descent.new(top: Overlap, old_root: Hash, path: [Hash]) -> Descent {
     invariant Descent { steps, bottom: node, bottom_hash: old_root }.has_steps(top, path)
     decreases rest.size
 
-    turn = node.turn()
-    steps.push(Step { parent: node, turn, sibling })
-    (node, rest) = (turn.child, rest[..rest.size - 1])
+    steps.push(Step { parent: node, sibling })
+    (node, rest) = (node.turn().child, rest[..rest.size - 1])
   }
 
   Descent { steps, bottom: node, bottom_hash: rest.last() else old_root }
@@ -111,10 +110,7 @@ pub spec fn Descent.node(self, depth: Int) -> Overlap { @steps.get(depth)?.paren
 // Whether each step takes the right turn, with the next hash from the end of the path.
 pub spec fn Descent.has_steps(self, top: Overlap, path: [Hash]) -> Bool {
   @node(0) == top and @steps.size <= path.size and every depth, step in @steps {
-    not step.parent.is_all_old()
-      and step.turn == step.parent.turn()
-      and @node(depth + 1) == step.turn.child
-      and step.sibling == path[path.size - 1 - depth]
+    @node(depth + 1) == step.parent.turn().child and step.sibling == path[path.size - 1 - depth]
   }
 }
 

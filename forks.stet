@@ -1,7 +1,4 @@
-// Finds a node that two of an audit's accepted proofs, consistent proofs and stored roots have
-// different hashes for.
-//
-// Anyone can send a proof that fails, so those show nothing about the log.
+// Finds a node that two of an audit's witnesses have different hashes for.
 
 part proofs/forks
 
@@ -9,9 +6,11 @@ import ./consistency { ConsistencyProof }
 import ./hashing { Hash, same_hash }
 import ./lookups { Roots, root_in }
 import ./paths { Proof }
-import ./sightings { Sighting, Trail, are_trails, nodes_of }
 import ./spans { KnownNode, Span, has_node, shows_node, span_from }
 import ./verdicts { Verdict, is_verdict_of }
+import ./witnesses {
+  ForkSource, Witness, are_accepted, are_consistent, are_stored_roots, stored_roots,
+}
 
 // A node that two trees have different hashes for, and something from each that shows it.
 pub data Fork { first_entry: u64, last_entry: u64, smaller: ForkSide, larger: ForkSide }
@@ -20,19 +19,6 @@ pub data ForkSide {
   source: ForkSource,
   tree_size: u64,  // For a consistency proof, this is its new size.
   hash: Hash,      // What it has for the node.
-}
-
-// A proof's case holds its place in the audit's list of that kind.
-pub type ForkSource = inclusion_proof(Size) | consistency_proof(Size) | stored_root
-
-ForkSource is Shown {
-  fn text(self) -> Text {
-    match self {
-      :inclusion_proof(at) => "inclusion proof {at}"
-      :consistency_proof(at) => "consistency proof {at}"
-      :stored_root => "the stored root"
-    }
-  }
 }
 
 Fork is Shown {
@@ -108,109 +94,49 @@ pub spec fn Evidence.has_nothing_better(self, found: Fork?) -> Bool {
   }
 }
 
-// Whether these are the nodes that each consistency proof shows.
-pub spec fn are_known_nodes(
-  known: [List<KnownNode>],
-  proofs: [ConsistencyProof],
-  roots: Roots,
-) -> Bool {
-  known.size == proofs.size and every at, proof in proofs {
-    every node: KnownNode {
-      known[at].has(node)
-        == shows_node(proof, node, root_in(roots, proof.old_size), root_in(roots, proof.new_size))
-    }
-  }
-}
-
 // Returns the fork whose last entry is earliest, and of those the one over the fewest entries.
-pub fn earliest(
-  evidence: Evidence,
-  verdicts: [Verdict],
-  trails: [Trail],
-  known: [List<KnownNode>],
-) -> Fork? {
-  proved require evidence.has_verdicts(verdicts) and are_trails(trails, evidence.proofs, verdicts)
-  proved require are_known_nodes(known, evidence.consistency_proofs, evidence.roots)
+pub fn earliest(evidence: Evidence, accepted: [Witness], consistent: [Witness]) -> Fork? {
+  proved require evidence.has_all_of(:inclusion_proof, accepted)
+  proved require are_consistent(consistent, evidence.consistency_proofs, evidence.roots)
   claim if result is some(fork) { evidence.shows_fork(fork) }
   claim evidence.has_nothing_better(result)
 
+  stored = stored_roots(evidence.roots)
+  proof evidence.has_consistent(consistent)
+  proof evidence.has_stored(stored)
+
   // The inclusion proofs go first, so that two of them are named wherever they would do.
-  var search = Search.of_inclusion_proofs(evidence, verdicts, trails)
+  var search = Search {}
+  search.add(accepted, proof_only(evidence))
   spec first = search
-  search.add_consistency_proofs(evidence, known)
-  search.add_roots(evidence)
-  proof search.finds_the_best(first, evidence, known)
+  search.add(consistent, proof_only(evidence))
+  spec second = search
+  search.add(stored, proof_only(evidence))
+  proof search.finds_the_best(first, second, evidence, accepted, consistent, stored)
   search.found
 }
 
 // If any two sides disagree about a node, one of them disagrees with the first that had it.
 type Search { firsts: Map<Span, ForkSide> = Map(), found: Fork? = none }
 
-fn Search.of_inclusion_proofs(evidence: Evidence, verdicts: [Verdict], trails: [Trail]) -> Search {
-  proved require evidence.has_verdicts(verdicts) and are_trails(trails, evidence.proofs, verdicts)
-  claim result.is_shown_by(evidence) and result.has_only_inclusion_proofs()
-  claim result.covers_inclusion_proofs(evidence)
+fn Search.add(edit self, witnesses: [Witness], evidence: ProofOnly<Evidence>) {
+  proved require @is_shown_by(evidence) and evidence.bears_out(witnesses)
 
-  var search = Search {}
-  for at, proof in evidence.proofs {
-    invariant search.is_shown_by(evidence) and search.has_only_inclusion_proofs()
-    invariant search.covers_witnesses(at, evidence.proofs, verdicts)
+  spec is_inclusion_only = (old self).has_only_inclusion_proofs()
+    and every witness in witnesses { witness.source is :inclusion_proof(_) }
+  claim @is_shown_by(evidence) and @goes_on_from(old self) and @covers_all(witnesses)
+  claim if is_inclusion_only { @has_only_inclusion_proofs() }
 
-    if verdicts[at] is not :included { continue }
-    seen = nodes_of(proof, at, trails[at])
-    for number, each in seen {
-      invariant search.is_shown_by(evidence) and search.has_only_inclusion_proofs()
-      invariant search.covers_witnesses(at, evidence.proofs, verdicts)
-      invariant every k in 0..number { search.covers(seen[k].span, seen[k].hash) }
+  for at, Witness { source, tree_size, nodes } in witnesses {
+    invariant @is_shown_by(evidence) and @goes_on_from(old self) and @covers_all(witnesses[..at])
+    invariant if is_inclusion_only { @has_only_inclusion_proofs() }
 
-      proof witness_is_a_side(each, evidence, verdicts)
-      side = ForkSide { source: :inclusion_proof(at), tree_size: proof.tree_size, hash: each.hash }
-      search.compare(each.span, side)
-    }
-  }
+    for number, KnownNode { span, hash } in nodes {
+      invariant @is_shown_by(evidence) and @goes_on_from(old self) and @covers_all(witnesses[..at])
+      invariant if is_inclusion_only { @has_only_inclusion_proofs() }
+      invariant every node in nodes[..number] { @covers(node.span, node.hash) }
 
-  proof search.witnesses_are_all(evidence, verdicts)
-  search
-}
-
-fn Search.add_consistency_proofs(edit self, evidence: Evidence, known: [List<KnownNode>]) {
-  proved require are_known_nodes(known, evidence.consistency_proofs, evidence.roots)
-  proved require @is_shown_by(evidence)
-  claim @is_shown_by(evidence) and @goes_on_from(old self)
-  claim every nodes in known {
-    every node in nodes { @covers(node.span, node.hash) }
-  }
-
-  for at, proof in evidence.consistency_proofs {
-    invariant @is_shown_by(evidence) and @goes_on_from(old self)
-    invariant every nodes in known[..at] {
-      every node in nodes { @covers(node.span, node.hash) }
-    }
-
-    for number, KnownNode { span, hash } in known[at] {
-      invariant @is_shown_by(evidence) and @goes_on_from(old self)
-      invariant every nodes in known[..at] {
-        every node in nodes { @covers(node.span, node.hash) }
-      }
-
-      invariant every node in known[at][..number] { @covers(node.span, node.hash) }
-
-      @compare(span, ForkSide { source: :consistency_proof(at), tree_size: proof.new_size, hash })
-    }
-  }
-}
-
-fn Search.add_roots(edit self, evidence: Evidence) {
-  proved require @is_shown_by(evidence)
-  claim @is_shown_by(evidence) and @goes_on_from(old self)
-  claim every size, root in evidence.roots { @covers_root(size, root) }
-
-  for tree_size, root in evidence.roots {
-    invariant @is_shown_by(evidence) and @goes_on_from(old self)
-    invariant every size, other in evidence.roots { _rest.has(size) or @covers_root(size, other) }
-
-    if tree_size > 0 and root is some(hash) {
-      @compare(span_from(0, tree_size), ForkSide { source: :stored_root, tree_size, hash })
+      @compare(span, ForkSide { source, tree_size, hash })
     }
   }
 }

@@ -26,6 +26,7 @@ import ./paths
 import ./rfc9162 { audit_path_length, consistency_proof_length }
 import ./siblings
 import ./verdicts { is_verdict_of }
+import ./witnesses
 
 pub type Hash = hashing.Hash
 pub type Proof = paths.Proof
@@ -39,7 +40,7 @@ pub type AuditReport = auditing.AuditReport
 pub type AuditOutcome = auditing.AuditOutcome
 pub type Fork = forks.Fork
 pub type ForkSide = forks.ForkSide
-pub type ForkSource = forks.ForkSource
+pub type ForkSource = witnesses.ForkSource
 
 // Checks one proof. `root_of` gives the trusted root for a tree size, or none if there isn't one.
 // If it fails, so does this call.

@@ -7,7 +7,7 @@ import ./auditing { consistent_links }
 import ./audit_blame { confirms }
 import ./chains { Chain, Link, are_linked, is_largest, share }
 import ./collisions { collide }
-import ./forks { Evidence, Fork, ForkSide, ForkSource, is_at_or_before }
+import ./forks { Evidence, Fork, ForkSide, is_at_or_before }
 import ./growth { extends, logs_collide, path_collides }
 import ./hashing { std_follows_fips }
 import ./inclusion {
@@ -24,6 +24,7 @@ import ./spans {
   sibling_span,
 }
 import ./verdicts { Verdict, is_verdict_of }
+import ./witnesses { ForkSource }
 
 // In these laws, the history can be any table of roots, and the other proofs anything at all.
 pub type Heads = Map<u64, Hash>

@@ -42,6 +42,11 @@ pub spec fn has_node(proof: Proof, span: Span, hash: Hash) -> Bool {
     or any level in 0..=64 { is_ancestor(proof, level, span, hash) }
 }
 
+pub spec fn are_nodes_of(nodes: [KnownNode], proof: Proof) -> Bool {
+  opaque
+  every node: KnownNode { nodes.has(node) == has_node(proof, node.span, node.hash) }
+}
+
 pub spec fn is_sibling(proof: Proof, level: Level, span: Span, hash: Hash) -> Bool {
   proof.is_well_formed()
     and has_sibling(proof.index, proof.tree_size, level)
@@ -113,6 +118,21 @@ pub proof fn ancestor_is_the_subtree(index: u64, tree_size: u64, level: NodeLeve
   spec span = ancestor_span(index, tree_size, level)
   claim span.first == index - index_within(index, level) by bits
   claim span.last + 1 == span.first + size_within(index, tree_size, level) by bits
+}
+
+// A node that has no sibling is carried up, and covers the same entries there.
+pub proof fn only_child_is_the_parent(index: u64, tree_size: u64, level: Level) {
+  require index < tree_size and not has_sibling(index, tree_size, level)
+  claim ancestor_span(index, tree_size, level + 1) == ancestor_span(index, tree_size, level) by bits
+}
+
+pub proof fn sibling_is_at_parting(index: u64, tree_size: u64, level: Level) {
+  require tree_size > 0
+  claim levels.parting_level(index, sibling_span(index, tree_size, level).first) == level
+
+  first = sibling_span(index, tree_size, level).first
+  prove first >> level == (index >> level) ^ 1 by bits
+  levels.siblings_are_at_parting(index, first, level)
 }
 
 // A sibling covers what's left of the parent.

@@ -1,7 +1,50 @@
+// Why matching siblings with accepted nodes by their places blames the lowest wrong one.
+
 part of audit_blame
 
+// The level that the node is at, if it's one of the proof's siblings.
+spec fn Sighting.level_in(self, proof: Proof) -> Int {
+  parting_level(proof.index, @node.span.first)
+}
+
+spec fn Sighting.is_sibling_in(self, proof: Proof) -> Bool {
+  @level_in(proof) >= 0 and is_sibling(proof, @level_in(proof), @node.span, @node.hash)
+}
+
+spec fn Sighting.is_witness(self, proofs: [Proof], verdicts: [Verdict]) -> Bool {
+  @at < proofs.size == verdicts.size
+    and verdicts[@at] is :included
+    and has_node(proofs[@at], @node.span, @node.hash)
+}
+
+spec fn are_wanted_nodes(found: [Sighting], accepted: [Witness], wanted: Set<Span>) -> Bool {
+  (every each in found {
+    any witness in accepted {
+      witness.source == :inclusion_proof(each.at) and witness.nodes.has(each.node)
+    }
+  })
+    and every witness in accepted {
+      every node in witness.nodes {
+        if witness.source is :inclusion_proof(at) and wanted.has(node.span) {
+          found.has(Sighting { at, node })
+        }
+      }
+    }
+}
+
+proof fn wanted_nodes_are_witnesses(
+  found: [Sighting],
+  accepted: [Witness],
+  proofs: [Proof],
+  verdicts: [Verdict],
+  wanted: Set<Span>,
+) {
+  require are_accepted(accepted, proofs, verdicts) and are_wanted_nodes(found, accepted, wanted)
+  claim are_witnesses(found, proofs, verdicts, wanted)
+}
+
 spec fn is_within(each: Sighting, proofs: [Proof]) -> Bool {
-  each.at < proofs.size and each.span.last < proofs[each.at].tree_size
+  each.at < proofs.size and each.node.span.last < proofs[each.at].tree_size
 }
 
 spec fn is_suspect(each: Sighting, proofs: [Proof], verdicts: [Verdict]) -> Bool {
@@ -25,21 +68,26 @@ spec fn are_witnesses(
   wanted: Set<Span>,
 ) -> Bool {
   (every each in found { each.is_witness(proofs, verdicts) }) and every each: Sighting {
-    if each.is_witness(proofs, verdicts) and wanted.has(each.span) { found.has(each) }
+    if each.is_witness(proofs, verdicts) and wanted.has(each.node.span) { found.has(each) }
   }
 }
 
 spec fn has_place(each: Sighting, place: Place, proofs: [Proof], links: [Link]) -> Bool {
   each.at < proofs.size
-    and place.span == each.span
-    and is_largest(place.largest_size, links, proofs[each.at].tree_size, each.span.last)
+    and place.span == each.node.span
+    and is_largest(place.largest_size, links, proofs[each.at].tree_size, each.node.span.last)
 }
 
 spec fn can_confirm(witness: Sighting, suspect: Sighting, proofs: [Proof], links: [Link]) -> Bool {
   witness.at < proofs.size
     and suspect.at < proofs.size
-    and witness.span == suspect.span
-    and share(links, proofs[suspect.at].tree_size, proofs[witness.at].tree_size, witness.span.last)
+    and witness.node.span == suspect.node.span
+    and share(
+      links,
+      proofs[suspect.at].tree_size,
+      proofs[witness.at].tree_size,
+      witness.node.span.last,
+    )
 }
 
 proof fn same_place(
@@ -53,7 +101,7 @@ proof fn same_place(
   require has_place(suspect, asked, proofs, links) and has_place(witness, known, proofs, links)
   claim (asked == known) == can_confirm(witness, suspect, proofs, links)
 
-  if suspect.span == witness.span {
+  if suspect.node.span == witness.node.span {
     (a, b) = (proofs[suspect.at].tree_size, proofs[witness.at].tree_size)
     chains.same_largest_when_shared(
       links, a, asked.largest_size, b, known.largest_size, asked.span.last,
@@ -83,12 +131,14 @@ spec fn is_settled(
   matched: Size?,
   witnesses: [Sighting],
   blamed: [WrongSibling?],
+  proofs: [Proof],
 ) -> Bool {
   number = matched else return true
   number < witnesses.size
-    and suspect.at < blamed.size
-    and (witnesses[number].hash == suspect.hash
-      or (blamed[suspect.at] is some(wrong) and wrong.level <= suspect.level))
+    and suspect.at < blamed.size == proofs.size
+    and (witnesses[number].node.hash == suspect.node.hash
+      or (blamed[suspect.at] is some(wrong)
+        and wrong.level <= suspect.level_in(proofs[suspect.at])))
 }
 
 proof fn witness_confirms(
@@ -100,8 +150,21 @@ proof fn witness_confirms(
 ) {
   require is_suspect(suspect, proofs, verdicts) and witness.is_witness(proofs, verdicts)
   require can_confirm(witness, suspect, proofs, links)
-  claim confirms(proofs[witness.at], proofs[suspect.at], suspect.level, witness.hash, links)
-  claim is_confirmed(proofs[suspect.at], suspect.level, witness.hash, proofs, verdicts, links)
+  claim confirms(
+    proofs[witness.at],
+    proofs[suspect.at],
+    suspect.level_in(proofs[suspect.at]),
+    witness.node.hash,
+    links,
+  )
+  claim is_confirmed(
+    proofs[suspect.at],
+    suspect.level_in(proofs[suspect.at]),
+    witness.node.hash,
+    proofs,
+    verdicts,
+    links,
+  )
 }
 
 proof fn blame_is_fair(
@@ -113,11 +176,11 @@ proof fn blame_is_fair(
   links: [Link],
 ) {
   require is_suspect(suspect, proofs, verdicts) and witness.is_witness(proofs, verdicts)
-  require can_confirm(witness, suspect, proofs, links) and witness.hash != suspect.hash
-  require wrong.level == suspect.level
-    and wrong.expected == witness.hash
+  require can_confirm(witness, suspect, proofs, links) and witness.node.hash != suspect.node.hash
+  require wrong.level == suspect.level_in(proofs[suspect.at])
+    and wrong.expected == witness.node.hash
     and wrong.confirmed_by == witness.at
-  require wrong.position == proofs[suspect.at].siblings_below(suspect.level)
+  require wrong.position == proofs[suspect.at].siblings_below(suspect.level_in(proofs[suspect.at]))
   claim is_fair(wrong, suspect.at, proofs, verdicts, links)
 }
 
@@ -137,9 +200,12 @@ proof fn blame_is_lowest(
     and blamed.size == proofs.size
   require are_suspects(suspects, proofs, verdicts)
     and are_witnesses(witnesses, proofs, verdicts, wanted)
-  require every suspect in suspects { wanted.has(suspect.span) }
+  require every suspect in suspects { wanted.has(suspect.node.span) }
   require are_matches(matches, suspects, witnesses, proofs, links)
-  require every k, suspect in suspects { is_settled(suspect, matches[k], witnesses, blamed) }
+  require every k, suspect in suspects {
+    is_settled(suspect, matches[k], witnesses, blamed, proofs)
+  }
+
   claim is_lowest(blamed[at], at, proofs, verdicts, links)
 
   failed = proofs[at]
@@ -175,7 +241,9 @@ spec fn confirmed_sibling(
     and verdicts.size == proofs.size
     and verdicts[at] is :root_mismatch(_)
   require is_confirmed(proofs[at], level, hash, proofs, verdicts, links)
-  claim result.at == at and result.level == level and is_suspect(result, proofs, verdicts)
+  claim result.at == at
+    and result.level_in(proofs[at]) == level
+    and is_suspect(result, proofs, verdicts)
   claim any witness: Sighting {
     witness.is_witness(proofs, verdicts) and can_confirm(witness, result, proofs, links)
   }
@@ -184,20 +252,17 @@ spec fn confirmed_sibling(
   prove failed.is_well_formed() and has_sibling(failed.index, failed.tree_size, level)
   proof failed.has_sibling_in_path(level)
   span = sibling_span(failed.index, failed.tree_size, level)
-  suspect = Sighting { at, level, span, hash: failed.path[failed.siblings_below(level)] }
+  proof spans.sibling_is_at_parting(failed.index, failed.tree_size, level)
+  given = failed.path[failed.siblings_below(level)]
+  suspect = Sighting { at, node: KnownNode { span, hash: given } }
   prove every other in 0..proofs.size {
-    every seen in 0..=64 {
-      if verdicts[other] is :included
-          and share(links, failed.tree_size, proofs[other].tree_size, span.last)
-          and ((seen < 64 and is_sibling(proofs[other], seen, span, hash))
-            or is_ancestor(proofs[other], seen, span, hash)) {
-        any witness: Sighting {
-          witness.is_witness(proofs, verdicts) and can_confirm(witness, suspect, proofs, links)
-        }
+    if verdicts[other] is :included and confirms(proofs[other], failed, level, hash, links) {
+      any witness: Sighting {
+        witness.is_witness(proofs, verdicts) and can_confirm(witness, suspect, proofs, links)
       }
     }
   } by {
-    witness = Sighting { at: other, level: seen, span, hash }
+    witness = Sighting { at: other, node: KnownNode { span, hash } }
     prove witness.is_witness(proofs, verdicts) and can_confirm(witness, suspect, proofs, links)
   }
 

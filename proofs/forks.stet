@@ -1,10 +1,6 @@
-part of forks
+// Why comparing each witness with the first that had its node finds the earliest fork.
 
-spec fn Evidence.has_verdicts(self, verdicts: [Verdict]) -> Bool {
-  verdicts.size == @proofs.size and every at, proof in @proofs {
-    is_verdict_of(verdicts[at], proof, root_in(@roots, proof.tree_size))
-  }
-}
+part of forks
 
 spec fn Search.is_shown_by(self, evidence: Evidence) -> Bool {
   (every span, side in @firsts { evidence.shows(side, span) })
@@ -21,10 +17,6 @@ spec fn Search.covers(self, span: Span, hash: Hash) -> Bool {
   is_at_or_before(@found, span) or (@firsts.get(span) is some(first) and first.hash == hash)
 }
 
-spec fn Search.covers_root(self, size: u64, root: Hash?) -> Bool {
-  if size > 0 and root is some(hash) { @covers(span_from(0, size), hash) }
-}
-
 // Whether it has kept each node's first side, and has only changed its fork for an earlier one.
 spec fn Search.goes_on_from(self, earlier: Search) -> Bool {
   (every span, side in earlier.firsts { @firsts.get(span) == side })
@@ -32,70 +24,90 @@ spec fn Search.goes_on_from(self, earlier: Search) -> Bool {
       or (@found is some(fork) and not is_at_or_before(earlier.found, fork.span())))
 }
 
-spec fn Search.covers_witnesses(self, count: Int, proofs: [Proof], verdicts: [Verdict]) -> Bool {
-  every each: Sighting {
-    if each.at < count and each.is_witness(proofs, verdicts) { @covers(each.span, each.hash) }
+spec fn Search.covers_all(self, witnesses: [Witness]) -> Bool {
+  every witness in witnesses {
+    every node in witness.nodes { @covers(node.span, node.hash) }
   }
 }
 
-spec fn Search.covers_inclusion_proofs(self, evidence: Evidence) -> Bool {
-  every span: Span {
-    every side: ForkSide {
-      if evidence.shows(side, span) and side.source is :inclusion_proof(_) {
-        @covers(span, side.hash)
-      }
+spec type Kind = inclusion_proof | consistency_proof | stored_root
+
+spec fn kind_of(source: ForkSource) -> Kind {
+  match source {
+    :inclusion_proof(_) => :inclusion_proof
+    :consistency_proof(_) => :consistency_proof
+    :stored_root => :stored_root
+  }
+}
+
+// Whether the evidence shows each node of these witnesses.
+spec fn Evidence.bears_out(self, witnesses: [Witness]) -> Bool {
+  every witness in witnesses {
+    every node in witness.nodes {
+      @shows(
+        ForkSide { source: witness.source, tree_size: witness.tree_size, hash: node.hash },
+        node.span,
+      )
     }
   }
 }
 
-proof fn witness_is_a_side(each: Sighting, evidence: Evidence, verdicts: [Verdict]) {
-  require evidence.has_verdicts(verdicts) and each.is_witness(evidence.proofs, verdicts)
-
-  spec tree_size = evidence.proofs[each.at].tree_size
-  claim evidence.shows(
-    ForkSide { source: :inclusion_proof(each.at), tree_size, hash: each.hash },
-    each.span,
-  )
+spec fn have_node(witnesses: [Witness], node: KnownNode) -> Bool {
+  any witness in witnesses { witness.nodes.has(node) }
 }
 
-proof fn Search.witnesses_are_all(self, evidence: Evidence, verdicts: [Verdict]) {
-  require evidence.has_verdicts(verdicts)
-  require @covers_witnesses(evidence.proofs.size, evidence.proofs, verdicts)
-  claim @covers_inclusion_proofs(evidence)
-
-  prove every span: Span {
-    every side: ForkSide {
-      if evidence.shows(side, span) and side.source is :inclusion_proof(_) {
-        @covers(span, side.hash)
+// Whether the witnesses have just the nodes that one kind of evidence shows.
+spec fn Evidence.has_all_of(self, kind: Kind, witnesses: [Witness]) -> Bool {
+  @bears_out(witnesses)
+    and (every witness in witnesses { kind_of(witness.source) == kind })
+    and every span: Span {
+      every side: ForkSide {
+        if @shows(side, span) and kind_of(side.source) == kind {
+          have_node(witnesses, KnownNode { span, hash: side.hash })
+        }
       }
     }
-  } by {
-    if evidence.shows(side, span) and side.source is :inclusion_proof(at) {
-      prove any level in 0..=64 {
-        Sighting { at, level, span, hash: side.hash }.is_witness(evidence.proofs, verdicts)
-      }
-    }
-  }
 }
 
-proof fn Search.finds_the_best(self, first: Search, evidence: Evidence, known: [List<KnownNode>]) {
-  require first.has_only_inclusion_proofs() and first.covers_inclusion_proofs(evidence)
-  require @goes_on_from(first)
-  require are_known_nodes(known, evidence.consistency_proofs, evidence.roots)
-  require every nodes in known {
-    every node in nodes { @covers(node.span, node.hash) }
+pub proof fn Evidence.has_accepted(self, accepted: [Witness], verdicts: [Verdict]) {
+  require are_accepted(accepted, @proofs, verdicts) and every at, proof in @proofs {
+    is_verdict_of(verdicts[at], proof, root_in(@roots, proof.tree_size))
   }
 
-  require every size, root in evidence.roots { @covers_root(size, root) }
+  claim @has_all_of(:inclusion_proof, accepted)
+}
+
+proof fn Evidence.has_consistent(self, consistent: [Witness]) {
+  require are_consistent(consistent, @consistency_proofs, @roots)
+  claim @has_all_of(:consistency_proof, consistent)
+}
+
+proof fn Evidence.has_stored(self, stored: [Witness]) {
+  require are_stored_roots(stored, @roots)
+  claim @has_all_of(:stored_root, stored)
+}
+
+proof fn Search.finds_the_best(
+  self,
+  first: Search,
+  second: Search,
+  evidence: Evidence,
+  accepted: [Witness],
+  consistent: [Witness],
+  stored: [Witness],
+) {
+  require evidence.has_all_of(:inclusion_proof, accepted) and first.covers_all(accepted)
+  require evidence.has_all_of(:consistency_proof, consistent) and second.covers_all(consistent)
+  require evidence.has_all_of(:stored_root, stored) and @covers_all(stored)
+  require first.has_only_inclusion_proofs() and second.goes_on_from(first) and @goes_on_from(second)
   claim evidence.has_nothing_better(@found)
 
   prove every span: Span {
     every side: ForkSide {
-      if evidence.shows(side, span) { @covers(span, side.hash) }
-    }
-  } by {
-    if evidence.shows(side, span) and side.source is :consistency_proof(at) {
-      prove known[at].has(KnownNode { span, hash: side.hash })
+      if evidence.shows(side, span) {
+        @covers(span, side.hash)
+          and if side.source is :inclusion_proof(_) { first.covers(span, side.hash) }
+      }
     }
   }
 }
