@@ -10,6 +10,7 @@ import ./batch_blame { Inquiry, Mismatch, heeds, is_fair, is_lowest, leads_to_ro
 import ./intake { Intake, Leaf, are_leaves, compare_ranks }
 import ./paths { Proof }
 import ./siblings { WrongSibling, contradicts }
+import ./splitting { GroupSize }
 import ./verdicts { Verdict, is_verdict_of }
 
 // What a batch shows about one of its proofs. The verdict is the one that the proof gets alone. A
@@ -72,7 +73,7 @@ spec fn is_outcome_of(outcome: Outcome, leaf: Leaf, proofs: [Proof], intake: Int
 const accepted = Outcome { verdict: :included, wrong_sibling: none }
 
 // Returns every proof's outcome. `group_size` is how many may climb together from their leaves.
-pub fn check(intake: Intake, group_size: climbing.GroupSize) -> List<Outcome> {
+pub fn check(intake: Intake, group_size: GroupSize) -> List<Outcome> {
   spec proofs = intake.proofs
   claim result.size == proofs.size
   claim every refusal in intake.refusals {
@@ -103,7 +104,7 @@ pub fn check(intake: Intake, group_size: climbing.GroupSize) -> List<Outcome> {
 }
 
 // Returns the outcomes of the proofs that have to climb, and leaves the others as accepted.
-fn climb_all(intake: Intake, group_size: climbing.GroupSize) -> List<Outcome> {
+fn climb_all(intake: Intake, group_size: GroupSize) -> List<Outcome> {
   spec proofs = intake.proofs
   claim result.size == proofs.size
   claim every leaf in intake.leaves {
@@ -121,7 +122,7 @@ fn climb_all(intake: Intake, group_size: climbing.GroupSize) -> List<Outcome> {
 }
 
 // This runs in parallel, so it can't have a `proved require`. The Intake's own claim does instead.
-fn inquire(intake: Intake, group_size: climbing.GroupSize) -> Inquiry {
+fn inquire(intake: Intake, group_size: GroupSize) -> Inquiry {
   claim result.is_about(intake.proofs, intake)
 
   Inquiry.new(intake.proofs, intake, climbing.climb(intake.proofs, intake.leaves, group_size))

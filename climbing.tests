@@ -2,6 +2,7 @@ import ./batch
 import ./generators { Batch, Recipe, Tree, any_batch, cook, stored_root }
 import ./intake { Intake }
 import ./model
+import ./splitting { default_group_size }
 
 fn hashes_for(proofs: [Proof]) -> Int {
   leaves = Intake.new(proofs, stored_root).leaves

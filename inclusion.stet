@@ -10,7 +10,6 @@ must terminate
 import sha256
 import ./auditing
 import ./batch
-import ./climbing
 import ./consistency
 import ./descents { Hashes }
 import ./forks
@@ -25,6 +24,7 @@ import ./parents
 import ./paths
 import ./rfc9162 { audit_path_length, consistency_proof_length }
 import ./siblings
+import ./splitting
 import ./verdicts { is_verdict_of }
 import ./witnesses
 
@@ -92,7 +92,7 @@ pub fn verify_batch<E>(proofs: [Proof], root_of: readonly fn(u64) -> Hash? fails
     }
   }
 
-  batch.check(Intake.new(proofs, root_of), climbing.default_group_size)
+  batch.check(Intake.new(proofs, root_of), splitting.default_group_size)
 }
 
 // Checks that one tree starts with another. `root_of` is as for `verify`, and is asked once for

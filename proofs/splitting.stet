@@ -1,0 +1,163 @@
+// Why the parts of a split have each leaf once, and are each under a node of their own.
+
+part of splitting
+
+pub spec fn are_under_one_node(leaves: [Leaf], level: Int) -> Bool {
+  every leaf in leaves {
+    position(leaf.index, level) == position(leaves[0].index, level)
+  }
+}
+
+proof fn widest_difference(bits: u64, a: u64, b: u64) {
+  claim (bits | (a ^ b)).bit_width() == max(bits.bit_width(), parting_level(a, b) + 1)
+
+  prove (bits | (a ^ b)).bit_width() == max(bits.bit_width(), (a ^ b).bit_width()) by bits
+}
+
+pub spec fn digit_of(index: u64, level: Level, bits: Int) -> u64 {
+  opaque
+  if 0 < bits <= 64 { (index >> level) & (u64.max_value() >> (64 - bits)) } else { 0 }
+}
+
+// Under one node, digits are in the same order as positions.
+pub proof fn compare_digits(a: u64, b: u64, level: Level, bits: Int) {
+  require 0 <= bits
+    and level + bits <= 64
+    and position(a, level + bits) == position(b, level + bits)
+  claim (digit_of(a, level, bits) < digit_of(b, level, bits))
+    == (position(a, level) < position(b, level))
+  claim (digit_of(a, level, bits) == digit_of(b, level, bits))
+    == (position(a, level) == position(b, level))
+
+  if bits > 0 {
+    shift_twice(a, level, bits)
+    compare_low_bits(a >> level, b >> level, bits)
+  }
+}
+
+proof fn shift_twice(index: u64, level: Level, bits: Int) {
+  require 0 < bits and level + bits <= 64
+  claim position(index >> level, bits) == position(index, level + bits)
+}
+
+proof fn compare_low_bits(a: u64, b: u64, bits: Int) {
+  require 0 < bits <= 64 and position(a, bits) == position(b, bits)
+
+  spec mask = u64.max_value() >> (64 - bits)
+  claim ((a & mask) < (b & mask)) == (a < b) and ((a & mask) == (b & mask)) == (a == b)
+
+  if bits < 64 { prove a >> bits == b >> bits }
+}
+
+spec fn with_digit(leaves: [Leaf], number: Int, level: Level, bits: Int) -> [Leaf] {
+  leaves.filter(leaf => digit_of(leaf.index, level, bits) == number)
+}
+
+// The position of the node that a part is under.
+pub spec fn node_over(part: [Leaf], level: Level) -> Int {
+  if part.size == 0 { -1 } else { position(part[0].index, level) }
+}
+
+// Whether the part has just the leaves that are under one node of this level.
+pub spec fn is_part(part: [Leaf], leaves: [Leaf], level: Level) -> Bool {
+  opaque
+  part.size > 0
+    and are_in_batch_order(part)
+    and (every leaf in part {
+      leaves.has(leaf) and position(leaf.index, level) == node_over(part, level)
+    })
+    and every leaf in leaves {
+      if position(leaf.index, level) == node_over(part, level) { part.has(leaf) }
+    }
+}
+
+pub spec fn are_parts(parts: [List<Leaf>], leaves: [Leaf], level: Level) -> Bool {
+  opaque
+  (every part in parts { is_part(part, leaves, level) })
+    and parts.all_distinct(part => node_over(part, level))
+    and every leaf in leaves {
+      any part in parts { part.has(leaf) }
+    }
+}
+
+proof fn digit_makes_part(leaves: [Leaf], number: Int, level: Level, bits: Int) {
+  require 0 <= bits
+    and level + bits <= 64
+    and are_under_one_node(leaves, level + bits)
+    and are_in_batch_order(leaves)
+
+  spec part = with_digit(leaves, number, level, bits)
+  claim if part.size > 0 {
+    is_part(part, leaves, level)
+      and leaves.has(part[0])
+      and digit_of(part[0].index, level, bits) == number
+  }
+
+  if part.size > 0 {
+    prove are_in_batch_order(part)
+
+    prove every leaf in leaves {
+      (position(leaf.index, level) == node_over(part, level))
+        == (digit_of(leaf.index, level, bits) == number)
+    } by {
+      compare_digits(leaf.index, part[0].index, level, bits)
+    }
+  }
+}
+
+proof fn digits_make_parts(parts: [List<Leaf>], leaves: [Leaf], level: Level, bits: Int) {
+  require 0 <= bits
+    and level + bits <= 64
+    and are_under_one_node(leaves, level + bits)
+    and are_in_batch_order(leaves)
+  require every leaf in leaves { digit_of(leaf.index, level, bits) < parts.size }
+  require every number in 0..parts.size { parts[number] == with_digit(leaves, number, level, bits) }
+  claim are_parts(parts.filter(part => part.size > 0), leaves, level)
+
+  prove every number in 0..parts.size {
+    if parts[number].size > 0 {
+      is_part(parts[number], leaves, level)
+        and leaves.has(parts[number][0])
+        and digit_of(parts[number][0].index, level, bits) == number
+    }
+  } by {
+    digit_makes_part(leaves, number, level, bits)
+  }
+
+  prove every j in 0..parts.size {
+    every i in 0..j {
+      if parts[i].size > 0 and parts[j].size > 0 {
+        node_over(parts[i], level) != node_over(parts[j], level)
+      }
+    }
+  }
+
+  prove every leaf in leaves { parts[digit_of(leaf.index, level, bits)].has(leaf) }
+}
+
+proof fn parts_can_climb(leaves: [Leaf], parts: [List<Leaf>], level: Level) {
+  require are_parts(parts, leaves, level)
+  claim every part in parts { are_in_batch_order(part) and are_under_one_node(part, level) }
+}
+
+pub spec fn Cut.suits(self, leaves: [Leaf]) -> Bool {
+  are_in_batch_order(leaves) and are_under_one_node(leaves, @height)
+}
+
+pub spec fn Cut.has_parts(self, parts: [Subtree], leaves: [Leaf]) -> Bool {
+  opaque
+  if @bits == 0 { return parts.size == 0 }
+  parts.size <= 1 << most_bits
+    and are_parts(parts.map(part => part.leaves), leaves, @height - @bits)
+    and every part in parts { part.cut.top == @height - @bits }
+}
+
+pub proof fn Cut.parts_are_leaves(self, parts: [Subtree], proofs: [Proof], leaves: [Leaf]) {
+  require are_leaves(proofs, leaves) and @has_parts(parts, leaves)
+  claim every part in parts { are_leaves(proofs, part.leaves) and part.cut.top < @top }
+
+  if @bits > 0 {
+    lists = parts.map(part => part.leaves)
+    prove every k in 0..parts.size { is_part(lists[k], leaves, @height - @bits) }
+  }
+}
