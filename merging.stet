@@ -10,38 +10,36 @@ import ./levels { Level, parting_level, position }
 import ./ordering { goes_first, places_in_order }
 import ./paths { Proof }
 import ./splitting {
-  Cut, Subtree, are_parts, are_under_one_node, compare_digits, digit, digit_of, is_part, most_bits,
+  Cut, are_parts, are_under_one_node, compare_digits, digit, digit_of, is_part, most_bits,
   node_over,
 }
 
-// Some leaves that are ready to climb, with the climbs of their parts if they're split.
-pub type Ascent {
-  pub readonly proofs: [Proof],
-  pub readonly leaves: [Leaf],
-  pub readonly cut: Cut,
-  below: List<Climb>,
-}
-  claim are_leaves(@proofs, @leaves) and @cut.suits(@leaves)
-  claim has_pile(@cut, @below, @proofs, @leaves)
+pub fn climb_whole(proofs: [Proof], leaves: [Leaf], cut: Cut) -> Climb {
+  proved require are_leaves(proofs, leaves) and leaves == cut.leaves
+  claim result.is_at(proofs, leaves, cut.top)
 
-pub fn Ascent.climb(take self) -> Climb {
-  claim result.is_at(old @proofs, old @leaves, old @cut.top)
-
-  Ascent { proofs, leaves, cut: Cut { height, bits, top }, below } = take self
-  if bits == 0 {
-    return climb_levels(proofs, proof_only(leaves), start(proofs, leaves, height), 0, top)
-  }
-
-  level = height - bits
-  merged = merge(proofs, proof_only(leaves), below, level, bits)
-  climb_levels(proofs, proof_only(leaves), merged, level, top)
+  climb_levels(proofs, cut.leaves, start(proofs, leaves, cut.height), 0, cut.top)
 }
 
-pub fn Ascent.new(proofs: [Proof], leaves: [Leaf], cut: Cut, take below: List<Climb>) -> Ascent {
-  proved require are_leaves(proofs, leaves) and cut.suits(leaves)
-  proved require has_pile(cut, below, proofs, leaves)
+// The climbs of all of a split subtree's parts, in any order.
+pub type Pile { pub readonly proofs: [Proof], pub readonly cut: Cut, climbs: List<Climb> }
+  where not cut.is_whole()
+  claim are_leaves(@proofs, @cut.leaves) and has_pile(@cut, @climbs, @proofs)
 
-  Ascent { proofs, leaves, cut, below }
+pub fn Pile.new(proofs: [Proof], cut: Cut, take climbs: List<Climb>) -> Pile {
+  require not cut.is_whole()
+  proved require are_leaves(proofs, cut.leaves) and has_pile(cut, climbs, proofs)
+
+  Pile { proofs, cut, climbs }
+}
+
+// This leaves the pile empty. It can't take it, since a parallel loop only lends out its items.
+pub fn Pile.climb_on(edit self) -> Climb {
+  claim result.is_at(old @proofs, old @cut.leaves, old @cut.top)
+
+  cut = replace(edit @cut, @cut.without_leaves())
+  merged = merge(@proofs, cut.leaves, @climbs.take(), cut.level(), cut.bits)
+  climb_levels(@proofs, cut.leaves, merged, cut.level(), cut.top)
 }
 
 // Makes a climber of each leaf. The leaves' indexes differ only below `height`.

@@ -4,7 +4,7 @@
 part proofs/splitting
 
 import ./intake { Leaf, are_in_batch_order, are_leaves }
-import ./levels { Level, parting_level, position }
+import ./levels { Level, NodeLevel, parting_level, position }
 import ./paths { Proof }
 
 pub type GroupSize = Size where it > 0
@@ -16,37 +16,47 @@ pub const default_group_size = 512
 // core to climb once the parts are merged.
 pub const most_bits = 3
 
+pub type Bits = Int where 0 <= it <= most_bits
+
 // How some leaves get to level `top`.
 pub type Cut {
-  // The lowest level at which they're all under one node.
-  pub readonly height: Int where 0 <= it <= 64,
-  // How many bits they're split by, or 0 if they stay whole.
-  pub readonly bits: Int where 0 <= it <= most_bits,
-  pub readonly top: Int where 0 <= it <= 64,
+  pub readonly leaves: ProofOnly<List<Leaf>>,
+  pub readonly height: NodeLevel,  // The lowest level at which they're all under one node.
+  pub readonly bits: Bits,         // How many bits they're split by, or 0 if they stay whole.
+  pub readonly top: NodeLevel,
 } where bits <= height <= top
+  claim are_in_batch_order(@leaves) and are_under_one_node(@leaves, @height)
 
-// One part of a split. The prover won't carry a `proved require` into a parallel loop for every
-// caller, so what a job needs is in its type, here and below.
+// One part of a split.
 pub type Subtree { pub readonly leaves: List<Leaf>, pub readonly cut: Cut }
-  claim @cut.suits(@leaves)
+  claim identical(@leaves, @cut.leaves)
 
-pub fn Cut.new(leaves: [Leaf], top: Int, group_size: GroupSize) -> Cut {
-  require 0 <= top <= 64
+pub fn Cut.new(leaves: [Leaf], top: NodeLevel, group_size: GroupSize) -> Cut {
   proved require are_in_batch_order(leaves) and are_under_one_node(leaves, top)
-  claim result.suits(leaves) and result.top == top
+  claim result.leaves == leaves and result.top == top
 
   height = common_height(leaves, proof_only(top))
-  if leaves.size <= group_size { return Cut { height, bits: 0, top } }
-  bits = min(((leaves.size - 1) / group_size).bit_width(), min(most_bits, height))
-  Cut { height, bits, top }
+  wanted = if leaves.size <= group_size { 0 } else { ((leaves.size - 1) / group_size).bit_width() }
+  Cut { leaves: proof_only(leaves), height, bits: min(wanted, min(most_bits, height)), top }
 }
 
-pub fn Cut.parts(self, leaves: [Leaf], group_size: GroupSize) -> List<Subtree> {
-  proved require @suits(leaves)
-  claim @has_parts(result, leaves)
+pub fn Cut.is_whole(self) -> Bool { @bits == 0 }
 
-  if @bits == 0 { return [] }
-  level = @height - @bits
+// The level that a split's parts are merged at.
+pub fn Cut.level(self) -> Level {
+  require not @is_whole()
+
+  @height - @bits
+}
+
+pub fn Cut.without_leaves(self) -> Cut { Cut { ..self, leaves: proof_only([]) } }
+
+pub fn Cut.parts(self, leaves: [Leaf], group_size: GroupSize) -> List<Subtree> {
+  require not @is_whole()
+  proved require leaves == @leaves
+  claim @has_parts(cuts_of(result))
+
+  level = @level()
   parts = largest_first(split(leaves, level, @bits), proof_only(leaves), level)
   proof parts_can_climb(leaves, parts, level)
   spec all = parts
@@ -63,10 +73,24 @@ pub fn Cut.parts(self, leaves: [Leaf], group_size: GroupSize) -> List<Subtree> {
   subtrees
 }
 
-pub fn Subtree.parts(self, group_size: GroupSize) -> List<Subtree> {
-  claim @cut.has_parts(result, @leaves)
+// A subtree's parts, by whether they stay whole or are split in turn.
+pub data Parts { wholes: List<Subtree> = [], splits: List<Subtree> = [] }
 
-  @cut.parts(@leaves, group_size)
+pub fn Subtree.split_up(self, group_size: GroupSize) -> Parts {
+  claim @cut.is_whole() or result.are_of(@cut)
+
+  if @cut.is_whole() { return Parts {} }
+  found = @cut.parts(@leaves, group_size)
+  spec all = found
+  var parts = Parts {}
+  for at, part in take found {
+    invariant parts.are_sorted_from(all[..at])
+
+    if part.cut.is_whole() { parts.wholes.push(part) } else { parts.splits.push(part) }
+  }
+
+  proof parts.are_still_parts(all, @cut)
+  parts
 }
 
 // Returns the lowest level at which the leaves are all under one node.

@@ -2,88 +2,157 @@
 
 part of climbing
 
-// Whether each subtree that the bounds cover has its parts there, and the list ends with the
-// last's.
-spec fn have_parts(subtrees: [Subtree], bounds: [Size], proofs: [Proof]) -> Bool {
-  0 < bounds.size <= subtrees.size + 1
-    and bounds[bounds.size - 1] == subtrees.size
-    and (every subtree in subtrees { are_leaves(proofs, subtree.leaves) })
-    and (every j in 0..bounds.size {
-      every i in 0..=j { bounds[i] <= bounds[j] <= subtrees.size }
-    })
-    and every at in 0..bounds.size - 1 { has_parts_at(subtrees, at, bounds[at], bounds[at + 1]) }
+// The parts that have yet to be merged: whole ones from any tier, and one tier's split ones.
+spec data Cuts { wholes: List<Cut>, splits: List<Cut> }
+
+spec fn Cuts.has_enough_for(self, split: Split) -> Bool {
+  split.whole_parts <= @wholes.size and split.split_parts <= @splits.size
 }
 
-spec fn has_parts_at(subtrees: [Subtree], at: Int, first: Int, end: Int) -> Bool {
-  opaque
-  0 <= at < subtrees.size
-    and 0 <= first <= end <= subtrees.size
-    and subtrees[at].cut.has_parts(subtrees[first..end], subtrees[at].leaves)
+spec fn Cuts.parts_of(self, split: Split) -> [Cut] {
+  require @has_enough_for(split)
+
+  @wholes[@wholes.size - split.whole_parts..] + @splits[@splits.size - split.split_parts..]
 }
 
-proof fn one_more_has_parts(
-  subtrees: [Subtree],
-  bounds: [Size],
-  parts: [Subtree],
-  proofs: [Proof],
-) {
-  require have_parts(subtrees, bounds, proofs) and bounds.size <= subtrees.size
-
-  spec next = subtrees[bounds.size - 1]
-
-  require next.cut.has_parts(parts, next.leaves)
-
-  claim every part in parts {
-    are_leaves(proofs, part.leaves) and part.cut.top < next.cut.top
-  }
-
-  claim has_parts_at(subtrees + parts, bounds.size - 1, subtrees.size, subtrees.size + parts.size)
-  claim every at in 0..bounds.size - 1 {
-    has_parts_at(subtrees + parts, at, bounds[at], bounds[at + 1])
+spec fn Cuts.without(self, split: Split) -> Cuts {
+  if not @has_enough_for(split) { return self }
+  Cuts {
+    wholes: @wholes[..@wholes.size - split.whole_parts],
+    splits: @splits[..@splits.size - split.split_parts],
   }
 }
 
-// Whether the tiers cover the subtrees that have part bounds, and each ends where its parts start.
-spec fn are_tiers(tier_bounds: [Size], part_bounds: [Size]) -> Bool {
-  tier_bounds.size > 0
-    and tier_bounds[0] == 0
-    and tier_bounds[tier_bounds.size - 1] == part_bounds.size - 1
-    and every tier in 0..tier_bounds.size - 1 {
-      tier_bounds[tier] <= tier_bounds[tier + 1] < part_bounds.size
-        and part_bounds[tier_bounds[tier]] == tier_bounds[tier + 1]
+spec fn Cuts.end_with_parts_of(self, tier: [Split]) -> Bool {
+  decreases tier.size
+
+  split = tier.last() else return @splits.size == 0
+  @has_enough_for(split)
+    and split.cut.has_parts(@parts_of(split))
+    and @without(split).end_with_parts_of(tier[..tier.size - 1])
+}
+
+// The whole parts that are left once a tier has taken its own.
+spec fn Cuts.wholes_before(self, tier: [Split]) -> [Cut] {
+  decreases tier.size
+
+  split = tier.last() else return @wholes
+  @without(split).wholes_before(tier[..tier.size - 1])
+}
+
+// What has yet to be merged once this tier has climbed.
+spec fn Cuts.above(self, tier: [Split]) -> Cuts {
+  Cuts { wholes: @wholes_before(tier), splits: tier.map(split => split.cut) }
+}
+
+// Whether merging these by each tier in turn, from the last, leaves the subtrees of the `first`.
+spec fn Cuts.complete(self, tiers: [List<Split>], first: [Cut]) -> Bool {
+  decreases tiers.size
+
+  tier = tiers.last() else return identical(@splits[..], first)
+  @end_with_parts_of(tier) and @above(tier).complete(tiers[..tiers.size - 1], first)
+}
+
+spec fn Done.is_of(self, cuts: Cuts, proofs: [Proof]) -> Bool {
+  are_climbs_of(@wholes, cuts.wholes, proofs) and are_climbs_of(@splits, cuts.splits, proofs)
+}
+
+// Whether these all have to be split, and none goes above this level.
+spec fn can_split(subtrees: [Subtree], level: Int, proofs: [Proof]) -> Bool {
+  every subtree in subtrees {
+    not subtree.cut.is_whole() and subtree.cut.top <= level and are_leaves(proofs, subtree.leaves)
+  }
+}
+
+// Whether the plan only lacks the splits of these subtrees.
+spec fn Plan.is_waiting_for(self, waiting: [Subtree], first: [Cut], proofs: [Proof]) -> Bool {
+  Cuts { wholes: cuts_of(@wholes), splits: cuts_of(waiting) }.complete(@tiers, first)
+    and (every subtree in @wholes { are_leaves(proofs, subtree.leaves) })
+    and every tier in @tiers {
+      every split in tier { are_leaves(proofs, split.cut.leaves) }
     }
 }
 
-spec fn are_below(subtrees: [Subtree], first: Int, level: Int) -> Bool {
-  every at, subtree in subtrees { at < first or subtree.cut.top < level }
+spec fn is_under_any(part: Subtree, subtrees: [Subtree]) -> Bool {
+  opaque
+  any subtree in subtrees { part.cut.is_under(subtree.cut) }
 }
 
-// Whether each climb is its subtree's, apart from those of the split ones before `first`.
-spec fn Plan.are_done_from(self, first: Int, climbs: [Climb]) -> Bool {
-  climbs.size <= @subtrees.size and every at, climb in climbs {
-    if at >= first or @subtrees[at].cut.bits == 0 { has_climbed(@subtrees[at], climb, @proofs) }
+// Whether the tier splits these subtrees into `waiting`, and the `wholes` after the `earlier` ones.
+spec fn is_tier_of(
+  tier: [Split],
+  subtrees: [Subtree],
+  earlier: [Subtree],
+  wholes: [Subtree],
+  waiting: [Subtree],
+) -> Bool {
+  opaque
+  cuts = Cuts { wholes: cuts_of(wholes), splits: cuts_of(waiting) }
+  cuts.end_with_parts_of(tier)
+    and identical(cuts.above(tier), Cuts { wholes: cuts_of(earlier), splits: cuts_of(subtrees) })
+    and earlier.size <= wholes.size
+    and (every k, part in wholes {
+      if k < earlier.size { identical(part, earlier[k]) } else { is_under_any(part, subtrees) }
+    })
+    and every part in waiting { not part.cut.is_whole() and is_under_any(part, subtrees) }
+}
+
+proof fn one_more_split(
+  tier: [Split],
+  subtrees: [Subtree],
+  earlier: [Subtree],
+  wholes: [Subtree],
+  waiting: [Subtree],
+  split: Split,
+  parts: Parts,
+) {
+  require subtrees.size > 0
+    and is_tier_of(tier, subtrees[..subtrees.size - 1], earlier, wholes, waiting)
+  require identical(split.cut, subtrees[subtrees.size - 1].cut) and parts.are_of(split.cut)
+  require split.whole_parts == parts.wholes.size and split.split_parts == parts.splits.size
+  claim is_tier_of(tier + [split], subtrees, earlier, wholes + parts.wholes, waiting + parts.splits)
+
+  before = Cuts { wholes: cuts_of(wholes), splits: cuts_of(waiting) }
+  after = Cuts { wholes: cuts_of(wholes + parts.wholes), splits: cuts_of(waiting + parts.splits) }
+  prove identical(after.without(split), before)
+  prove identical(after.parts_of(split), cuts_of(parts.wholes) + cuts_of(parts.splits))
+  prove identical((tier + [split])[..tier.size], tier)
+  split.cut.parts_are_under(after.parts_of(split))
+  prove every k, part in parts.wholes {
+    identical(after.parts_of(split)[k], part.cut) and is_under_any(part, subtrees)
+  }
+
+  prove every k, part in parts.splits {
+    identical(after.parts_of(split)[parts.wholes.size + k], part.cut)
+      and is_under_any(part, subtrees)
   }
 }
 
-spec fn Plan.is_ascent_of(self, found: Ascent?, at: Int) -> Bool {
-  found is some(ascent)
-    and 0 <= at < @subtrees.size
-    and identical(ascent.proofs, @proofs)
-    and identical(ascent.leaves, @subtrees[at].leaves)
-    and ascent.cut == @subtrees[at].cut
+spec fn Plan.has_added(self, before: Plan, subtrees: [Subtree], waiting: [Subtree]) -> Bool {
+  @tiers.last() is some(tier)
+    and identical(@tiers[..@tiers.size - 1], before.tiers[..])
+    and is_tier_of(tier, subtrees, before.wholes, @wholes, waiting)
 }
 
-spec fn is_left_by(found: Ascent?, before: Climb, after: Climb) -> Bool {
-  ascent = found else return identical(after, before)
-  after.is_at(ascent.proofs, ascent.leaves, ascent.cut.top)
-}
+proof fn one_more_tier(
+  before: Plan,
+  subtrees: [Subtree],
+  plan: Plan,
+  waiting: [Subtree],
+  first: [Cut],
+  level: Int,
+  proofs: [Proof],
+) {
+  require before.is_waiting_for(subtrees, first, proofs) and can_split(subtrees, level, proofs)
+  require plan.has_added(before, subtrees, waiting)
+  claim plan.is_waiting_for(waiting, first, proofs) and can_split(waiting, level - 1, proofs)
 
-proof fn Plan.parts_are_done(self, first: Size, at: Size, climbs: [Climb]) {
-  require first <= at < @subtrees.size
-  require climbs.size == @part_bounds[at + 1] and @are_done_from(@part_bounds[first], climbs)
-  claim has_pile(@subtrees[at].cut, climbs[@part_bounds[at]..], @proofs, @subtrees[at].leaves)
+  tier = plan.tiers[plan.tiers.size - 1]
+  unfold is_tier_of(tier, subtrees, before.wholes, plan.wholes, waiting)
+  prove every part: Subtree {
+    if is_under_any(part, subtrees) { are_leaves(proofs, part.cut.leaves) and part.cut.top < level }
+  }
 
-  (start, end) = (@part_bounds[at], @part_bounds[at + 1])
-  Subtree { leaves, cut } = @subtrees[at]
-  parts_pile_up(cut, @subtrees[start..end], climbs[start..], @proofs, leaves)
+  prove tier.size == subtrees.size
+    and every k, split in tier { identical(split.cut, cuts_of(subtrees)[k]) }
 }

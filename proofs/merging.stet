@@ -259,27 +259,19 @@ proof fn sorts_the_pile(
   }
 }
 
-pub spec fn has_pile(cut: Cut, below: [Climb], proofs: [Proof], leaves: [Leaf]) -> Bool {
-  cut.bits == 0
-    or (below.size <= 1 << most_bits and is_pile(below, proofs, leaves, cut.height - cut.bits))
+pub spec fn has_pile(cut: Cut, below: [Climb], proofs: [Proof]) -> Bool {
+  not cut.is_whole()
+    and below.size <= 1 << most_bits
+    and is_pile(below, proofs, cut.leaves, cut.level())
 }
 
-pub spec fn has_climbed(subtree: Subtree, climb: Climb, proofs: [Proof]) -> Bool {
-  climb.is_at(proofs, subtree.leaves, subtree.cut.top)
+pub spec fn are_climbs_of(climbs: [Climb], cuts: [Cut], proofs: [Proof]) -> Bool {
+  climbs.size == cuts.size and every k, cut in cuts { climbs[k].is_at(proofs, cut.leaves, cut.top) }
 }
 
-pub proof fn parts_pile_up(
-  cut: Cut,
-  parts: [Subtree],
-  below: [Climb],
-  proofs: [Proof],
-  leaves: [Leaf],
-) {
-  require cut.has_parts(parts, leaves) and below.size == parts.size
-  require every k, part in parts { has_climbed(part, below[k], proofs) }
-  claim has_pile(cut, below, proofs, leaves)
+pub proof fn parts_pile_up(cut: Cut, parts: [Cut], below: [Climb], proofs: [Proof]) {
+  require cut.has_parts(parts) and are_climbs_of(below, parts, proofs)
+  claim has_pile(cut, below, proofs)
 
-  if cut.bits > 0 {
-    parts_make_a_pile(proofs, leaves, parts.map(part => part.leaves), below, cut.height - cut.bits)
-  }
+  parts_make_a_pile(proofs, cut.leaves, parts.map(part => part.leaves), below, cut.level())
 }

@@ -140,24 +140,63 @@ proof fn parts_can_climb(leaves: [Leaf], parts: [List<Leaf>], level: Level) {
   claim every part in parts { are_in_batch_order(part) and are_under_one_node(part, level) }
 }
 
-pub spec fn Cut.suits(self, leaves: [Leaf]) -> Bool {
-  are_in_batch_order(leaves) and are_under_one_node(leaves, @height)
-}
+pub spec fn cuts_of(subtrees: [Subtree]) -> [Cut] { subtrees.map(subtree => subtree.cut) }
 
-pub spec fn Cut.has_parts(self, parts: [Subtree], leaves: [Leaf]) -> Bool {
+pub spec fn Cut.has_parts(self, parts: [Cut]) -> Bool {
   opaque
-  if @bits == 0 { return parts.size == 0 }
-  parts.size <= 1 << most_bits
-    and are_parts(parts.map(part => part.leaves), leaves, @height - @bits)
-    and every part in parts { part.cut.top == @height - @bits }
+  not @is_whole()
+    and parts.size <= 1 << most_bits
+    and are_parts(parts.map(part => part.leaves), @leaves, @level())
+    and every part in parts { part.top == @level() }
 }
 
-pub proof fn Cut.parts_are_leaves(self, parts: [Subtree], proofs: [Proof], leaves: [Leaf]) {
-  require are_leaves(proofs, leaves) and @has_parts(parts, leaves)
-  claim every part in parts { are_leaves(proofs, part.leaves) and part.cut.top < @top }
+pub spec fn Parts.are_of(self, cut: Cut) -> Bool {
+  cut.has_parts(cuts_of(@wholes) + cuts_of(@splits))
+    and every part in @splits { not part.cut.is_whole() }
+}
 
-  if @bits > 0 {
-    lists = parts.map(part => part.leaves)
-    prove every k in 0..parts.size { is_part(lists[k], leaves, @height - @bits) }
+pub spec fn Cut.is_under(self, parent: Cut) -> Bool {
+  @top < parent.top and every leaf in @leaves { parent.leaves.has(leaf) }
+}
+
+pub proof fn Cut.parts_are_under(self, parts: [Cut]) {
+  require @has_parts(parts)
+  claim every part in parts { part.is_under(self) }
+
+  lists = parts.map(part => part.leaves)
+  prove every k in 0..parts.size { is_part(lists[k], @leaves, @level()) }
+}
+
+spec fn Parts.are_sorted_from(self, all: [Subtree]) -> Bool {
+  identical(@wholes[..], all.filter(part => part.cut.is_whole())[..])
+    and identical(@splits[..], all.filter(part => not part.cut.is_whole())[..])
+    and @wholes.size + @splits.size == all.size
+}
+
+proof fn Parts.are_still_parts(self, all: [Subtree], cut: Cut) {
+  require cut.has_parts(cuts_of(all)) and @are_sorted_from(all)
+  claim @are_of(cut)
+
+  unfold cut.has_parts(cuts_of(all))
+  (level, sorted) = (cut.level(), @wholes + @splits)
+  before = cuts_of(all).map(part => part.leaves)
+  after = (cuts_of(@wholes) + cuts_of(@splits)).map(part => part.leaves)
+  prove every k, part in all { before[k] == part.leaves and part.cut.top == level }
+  prove every k, part in sorted { after[k] == part.leaves }
+  prove every part in all { is_part(part.leaves, cut.leaves, level) }
+  prove every part in sorted {
+    is_part(part.leaves, cut.leaves, level) and part.cut.top == level
   }
+
+  prove all.all_distinct(part => node_over(part.leaves, level))
+  prove sorted.all_distinct(part => node_over(part.leaves, level))
+  prove every leaf in cut.leaves {
+    any part in all { part.leaves.has(leaf) }
+  }
+
+  prove every leaf in cut.leaves {
+    any part in sorted { part.leaves.has(leaf) }
+  }
+
+  prove are_parts(after, cut.leaves, level)
 }
