@@ -7,6 +7,7 @@ import ./chains { Link, is_largest, share }
 import ./hashing { Hash }
 import ./levels { Level, has_sibling, height, parting_level }
 import ./paths { Proof }
+import ./proofs/limits
 import ./sharing { Entry, largest_sizes }
 import ./siblings { WrongSibling }
 import ./spans { KnownNode, Span, has_node, is_sibling, sibling_span }

@@ -10,6 +10,7 @@ import ./intake { Leaf, are_leaves, compare_ranks, two_leaves }
 import ./levels { Level, parting_level, has_sibling, is_right_child }
 import ./parents { Parents, Route, is_rising }
 import ./paths { Proof }
+import ./proofs/limits
 import ./stages { half }
 
 // How a climber's first proof compares with the proof before it.

@@ -9,6 +9,7 @@ import ./joining { climb_levels }
 import ./levels { Level, parting_level, position }
 import ./ordering { goes_first, places_in_order }
 import ./paths { Proof }
+import ./proofs/limits
 import ./splitting {
   Cut, are_parts, are_under_one_node, compare_digits, digit, digit_of, is_part, most_bits,
   node_over,

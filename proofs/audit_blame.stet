@@ -195,7 +195,7 @@ proof fn blame_is_lowest(
   verdicts: [Verdict],
   links: [Link],
 ) {
-  require at < proofs.size <= 1 << 56
+  require at < proofs.size <= limits.largest_place
     and verdicts.size == proofs.size
     and blamed.size == proofs.size
   require are_suspects(suspects, proofs, verdicts)
@@ -237,7 +237,7 @@ spec fn confirmed_sibling(
   verdicts: [Verdict],
   links: [Link],
 ) -> Sighting {
-  require at < proofs.size <= 1 << 56
+  require at < proofs.size <= limits.largest_place
     and verdicts.size == proofs.size
     and verdicts[at] is :root_mismatch(_)
   require is_confirmed(proofs[at], level, hash, proofs, verdicts, links)

@@ -62,7 +62,7 @@ spec fn Start.is_with(self, number: Int, other: Int, level: Int) -> Bool {
 spec fn Start.has_joined(self, leaders: [Size], level: Int) -> Bool {
   opaque
   @level <= level <= 64
-    and 0 < leaders.size <= @row.size <= 1 << 48
+    and 0 < leaders.size <= @row.size <= limits.longest_list
     and leaders[0] == 0
     and is_rising(leaders)
     and (every number in leaders { number < @row.size })
@@ -220,7 +220,7 @@ proof fn routes_meet(a: Proof, b: Proof, level: Int) {
 }
 
 proof fn Start.begins(self, leaders: [Size], routes: [Route], parents: Parents) {
-  require @is_valid() and 0 < @row.size <= 1 << 48
+  require @is_valid() and 0 < @row.size <= limits.longest_list
   require leaders.size == @row.size and routes.size == @row.size and parents.count() == @row.size
   require every number in 0..@row.size {
     leaders[number] == number

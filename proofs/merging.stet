@@ -219,7 +219,9 @@ proof fn sorts_the_pile(
   require 0 <= bits and level + bits <= 64 and are_under_one_node(leaves, level + bits)
   require is_pile(below, proofs, leaves, level)
     and has_piled(all, ancestors, below, below.size, proofs, leaves, level)
-  require keys.size == all.size and order.size == all.size and row.size == all.size <= 1 << 48
+  require keys.size == all.size
+    and order.size == all.size
+    and row.size == all.size <= limits.longest_list
   require every k in 0..all.size {
     keys[k].0 == all[k].first.tree
       and keys[k].1 == digit_of(all[k].first.index, level, bits)

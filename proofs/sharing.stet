@@ -71,7 +71,7 @@ spec fn Groups.are_joined_by(self, links: [Link], sorted: [Link], waiting: Size)
 }
 
 proof fn Groups.start_apart(self, links: [Link], sorted: [Link]) {
-  require @larger.is_empty() and sorted.size == links.size and links.size <= 1 << 56
+  require @larger.is_empty() and sorted.size == links.size and links.size <= limits.largest_place
   claim @are_joined_by(links, sorted, links.size)
 
   prove every size: u64 {
@@ -90,7 +90,7 @@ proof fn Groups.stay_joined(self, before: Groups, links: [Link], sorted: [Link],
 }
 
 proof fn Groups.one_more_link(self, before: Groups, links: [Link], sorted: [Link], waiting: Size) {
-  require waiting < sorted.size <= 1 << 56 and are_sorted(sorted, links)
+  require waiting < sorted.size <= limits.largest_place and are_sorted(sorted, links)
   require before.are_joined_by(links, sorted, waiting + 1) and @is_merged(before, sorted[waiting])
   claim @are_joined_by(links, sorted, waiting)
 
