@@ -165,10 +165,6 @@ fn failed_siblings(proofs: [Proof], verdicts: [Verdict]) -> List<Sighting> {
 
   var found = List<Sighting>()
   for at, proof in proofs {
-    invariant every each: Sighting {
-      if each.at < at and is_suspect(each, proofs, verdicts) { found.has(each) }
-    }
-
     if verdicts[at] is :root_mismatch(_) { found.append(siblings_of(proof, at)) }
   }
 
@@ -212,9 +208,7 @@ fn accepted_nodes(accepted: [Witness], wanted: Set<Span>) -> List<Sighting> {
   claim are_wanted_nodes(result, accepted, wanted)
 
   var found = List<Sighting>()
-  for done, witness in accepted {
-    invariant are_wanted_nodes(found, accepted[..done], wanted)
-
+  for witness in accepted {
     :inclusion_proof(at) = witness.source else continue
     for node in witness.nodes {
       if wanted.has(node.span) { found.push(Sighting { at, node }) }

@@ -90,7 +90,6 @@ pub fn check(intake: Intake, group_size: GroupSize) -> List<Outcome> {
     blames_fairly(result, proofs) and blames_lowest(result, proofs)
   }
 
-  proof has_places(intake.proofs, intake)
   var outcomes = if intake.leaves.is_empty() {
     List.filled(intake.proofs.size, accepted)
   } else {

@@ -109,6 +109,7 @@ fn Plan.add_tier(edit self, subtrees: [Subtree], group_size: GroupSize) -> List<
   var tier = List<Split>(), waiting = List<Subtree>()
   found = parallel.map(subtrees, subtree => subtree.split_up(group_size))
   for at, parts in take found {
+    // The parts so far end both lists, in the order that `pile_up` takes them back from.
     invariant is_tier_of(tier, subtrees[..at], old @wholes, @wholes, waiting)
 
     split = Split {

@@ -108,7 +108,6 @@ pub proof fn subproof_leads_to_roots(
   if old_size < size {
     left = split(size)
     if old_size <= left {
-      prove leaves[..left][..old_size] == leaves[..old_size]
       subproof_leads_to_roots(
         old_size,
         leaves[..left],
@@ -137,13 +136,4 @@ proof fn old_tree_splits_alike(old_size: u64, leaves: [Hash]) {
   spec left = split(u64(leaves.size))
   claim tree_hash(leaves[..old_size])
     == hashing.node_hash(tree_hash(leaves[..left]), tree_hash(leaves[left..][..old_size - left]))
-
-  same_split(old_size, u64(leaves.size))
-  prove leaves[..old_size][..left] == leaves[..left]
-  prove leaves[..old_size][left..] == leaves[left..][..old_size - left]
-}
-
-proof fn same_split(old_size: u64, size: u64) {
-  require size > 1 and split(size) < old_size <= size
-  claim split(old_size) == split(size) by bits
 }

@@ -112,17 +112,4 @@ proof fn packing_keeps_order(
   claim if pack(a, a_place, minor_bits, place_bits) < pack(b, b_place, minor_bits, place_bits) {
     a.0 < b.0 or (a.0 == b.0 and (a.1 < b.1 or (a.1 == b.1 and a_place < b_place)))
   }
-
-  compare_parts(
-    pack(a, a_place, minor_bits, place_bits),
-    pack(b, b_place, minor_bits, place_bits),
-    place_bits,
-  )
-}
-
-proof fn compare_parts(a: u64, b: u64, bits: Int) {
-  require 0 <= bits < 64
-  claim (a < b)
-    == (a >> bits < b >> bits
-      or (a >> bits == b >> bits and low_bits(a, bits) < low_bits(b, bits))) by bits
 }

@@ -213,7 +213,6 @@ fn Parents.pair(edit self, climbers: [Size], edit routes: [Route], level: Level)
   edit waiting = @waiting[..count]
   var paired: Size = 0
   for at, climber in climbers {
-    invariant paired <= at
     invariant every other in 0..count {
       if start.owners[other] == other { hashes[other] == start.hashes[other] }
     }
@@ -225,12 +224,6 @@ fn Parents.pair(edit self, climbers: [Size], edit routes: [Route], level: Level)
 
     invariant every k in 0..at {
       routes[climbers[k]].is_above((old routes)[climbers[k]], level)
-    }
-
-    invariant every k in 0..at {
-      if (old routes)[climbers[k]].has_sibling(level) {
-        (old routes)[climbers[k]].pairs_up(start.node(climbers[k]), level, pairs[climbers[k]])
-      }
     }
 
     edit route = routes[climber]
@@ -330,7 +323,6 @@ fn Parents.share_by_slots(
   pairs = @pairs[..count]
   edit waiting = @waiting[..counts.waiting]
   edit slots = @slots[..waiting.size * slots_per_climber]
-  prove every climber in waited { climber < count }
   for at, climber in waiting {
     invariant every k in 0..at {
       winner = slots[slot(keys[waited[k]], slots.size)]
@@ -378,7 +370,6 @@ fn Parents.share_by_slots(
 
     climber = waiting[at]
     winner = slots[slot(keys[climber], slots.size)]
-    prove winner == winners[climber]
     is_shared = (keys[winner] == keys[climber]) & same_pair(pairs[winner], pairs[climber])
     owners[climber] = winner
     distinct[distinct_count] = climber

@@ -83,9 +83,7 @@ pub fn Subtree.split_up(self, group_size: GroupSize) -> Parts {
   found = @cut.parts(@leaves, group_size)
   spec all = found
   var parts = Parts {}
-  for at, part in take found {
-    invariant parts.are_sorted_from(all[..at])
-
+  for part in take found {
     if part.cut.is_whole() { parts.wholes.push(part) } else { parts.splits.push(part) }
   }
 

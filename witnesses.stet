@@ -42,9 +42,6 @@ pub fn check_inclusion_proofs(proofs: [Proof], roots: Roots) -> Findings<Verdict
 
   var hashed = Nodes.new(), found = Findings<Verdict> {}
   for at, proof in proofs {
-    invariant found.verdicts.size == at
-      and are_accepted(found.witnesses, proofs[..at], found.verdicts)
-
     found.add(:inclusion_proof(at), proof.tree_size, check_inclusion(proof, roots, edit hashed))
   }
 
@@ -61,8 +58,6 @@ pub fn check_consistency_proofs(
 
   var hashed = Nodes.new(), found = Findings<ConsistencyVerdict> {}
   for at, proof in proofs {
-    invariant are_consistent(found.witnesses, proofs[..at], roots)
-
     found.add(:consistency_proof(at), proof.new_size, check_consistency(proof, roots, edit hashed))
   }
 

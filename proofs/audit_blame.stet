@@ -221,7 +221,6 @@ proof fn blame_is_lowest(
     }
   } by {
     suspect = confirmed_sibling(at, level, hash, proofs, verdicts, links)
-    prove any witness in witnesses { can_confirm(witness, suspect, proofs, links) }
     if suspects.find(suspect) is some(k) and matches[k] is some(number) {
       witness_confirms(suspect, witnesses[number], proofs, verdicts, links)
     }

@@ -10,11 +10,6 @@ spec fn have_places(proofs: [Proof], leaves: [Leaf]) -> Bool {
   }
 }
 
-proof fn has_places(proofs: [Proof], intake: Intake) {
-  require intake.accounts_for(proofs)
-  claim have_places(proofs, intake.leaves) and every leaf in intake.leaves { leaf.is_of(proofs) }
-}
-
 spec fn is_refusal(outcome: Outcome, proof: Proof) -> Bool {
   outcome.wrong_sibling is none and is_verdict_of(outcome.verdict, proof, none)
 }

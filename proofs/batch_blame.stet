@@ -168,7 +168,6 @@ proof fn has_root(climb: Climb, proofs: [Proof], intake: Intake, at: Int, leaf: 
   }
 
   climbers.is_between(climber.first, leaf, climber.last)
-  climbers.run_stays_together(climber, proofs, intake.leaves, leaf, 64, 64)
   stages.ends_at_root(proofs[leaf.at], climber.node)
 }
 
@@ -270,7 +269,6 @@ proof fn none_is_nearer(climb: Climb, proofs: [Proof], intake: Intake, at: Int, 
 
   if other != at {
     next = if other < at { at - 1 } else { at + 1 }
-    trees_are_in_order(climb, proofs, intake, min(at, other), next)
     none_is_nearer(climb, proofs, intake, next, other)
   }
 }
@@ -473,7 +471,7 @@ proof fn Inquiry.two_witnesses_are_enough(
       }
     }
   } by {
-    prove far.tree == suspect.tree
+    // One witness is between this proof and the suspect, and confirms all that it does.
     prove is_screened(far, suspect, mismatch)
 
     if mismatch.before is some(near) and far.index <= near.index <= suspect.index {

@@ -115,17 +115,7 @@ proof fn one_more_split(
   before = Cuts { wholes: cuts_of(wholes), splits: cuts_of(waiting) }
   after = Cuts { wholes: cuts_of(wholes + parts.wholes), splits: cuts_of(waiting + parts.splits) }
   prove identical(after.without(split), before)
-  prove identical(after.parts_of(split), cuts_of(parts.wholes) + cuts_of(parts.splits))
-  prove identical((tier + [split])[..tier.size], tier)
   split.cut.parts_are_under(after.parts_of(split))
-  prove every k, part in parts.wholes {
-    identical(after.parts_of(split)[k], part.cut) and is_under_any(part, subtrees)
-  }
-
-  prove every k, part in parts.splits {
-    identical(after.parts_of(split)[parts.wholes.size + k], part.cut)
-      and is_under_any(part, subtrees)
-  }
 }
 
 spec fn Plan.has_added(self, before: Plan, subtrees: [Subtree], waiting: [Subtree]) -> Bool {
@@ -146,13 +136,4 @@ proof fn one_more_tier(
   require before.is_waiting_for(subtrees, first, proofs) and can_split(subtrees, level, proofs)
   require plan.has_added(before, subtrees, waiting)
   claim plan.is_waiting_for(waiting, first, proofs) and can_split(waiting, level - 1, proofs)
-
-  tier = plan.tiers[plan.tiers.size - 1]
-  unfold is_tier_of(tier, subtrees, before.wholes, plan.wholes, waiting)
-  prove every part: Subtree {
-    if is_under_any(part, subtrees) { are_leaves(proofs, part.cut.leaves) and part.cut.top < level }
-  }
-
-  prove tier.size == subtrees.size
-    and every k, split in tier { identical(split.cut, cuts_of(subtrees)[k]) }
 }

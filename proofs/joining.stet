@@ -439,10 +439,6 @@ proof fn Start.ends(
     climber.stands_for(@proofs, @leaves, level) and climber.has_branches(@leaves, ancestors, level)
   }
 
-  prove every j in 0..joined.size {
-    every i in 0..j { joined[i].last.rank() < joined[j].first.rank() }
-  }
-
   prove every leaf in @leaves {
     any climber in joined { climber.covers(leaf) }
   } by {
@@ -479,8 +475,6 @@ proof fn Start.is_in_span(self, from: Int, end: Int, number: Int, leaf: Leaf) {
     and @row[number].covers(leaf)
   claim (@row[from].first.rank() <= leaf.rank()) == (from <= number)
   claim (leaf.rank() <= @row[end - 1].last.rank()) == (number < end)
-
-  climbers.one_precedes(@row, end - 1, number)
 }
 
 spec fn Start.is_span(self, climber: Climber, leaders: [Size], at: Int) -> Bool {
@@ -602,7 +596,6 @@ proof fn Start.has_branch_after(
   parting = parting_level(last.index, leaf.index)
   @has_climber(@row[end - 1])
   if parting < @level {
-    unfold @row[end - 1].has_branches(@leaves, @ancestors, @level)
     climbers.is_still_kept(ancestors, @ancestors, last.at, parting)
   } else {
     other = climbers.number_of(@row, @leaves, leaf)

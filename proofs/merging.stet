@@ -93,7 +93,6 @@ proof fn part_of_the_whole(
     climbers.is_between(climber.first, leaf, climber.last)
   }
 
-  prove climber.stands_for(proofs, leaves, level)
   prove every leaf in leaves {
     part.has(leaf)
       or (parting_level(climber.first.index, leaf.index) >= level
@@ -253,12 +252,6 @@ proof fn sorts_the_pile(
   }
 
   prove every leaf in leaves { has_leaf(all, leaf) }
-
-  prove every leaf in leaves {
-    any climber in row { climber.covers(leaf) }
-  } by {
-    if all.find_where(climber => climber.covers(leaf)) is some(place) { prove order.has(place) }
-  }
 }
 
 pub spec fn has_pile(cut: Cut, below: [Climb], proofs: [Proof]) -> Bool {

@@ -124,14 +124,6 @@ proof fn digits_make_parts(parts: [List<Leaf>], leaves: [Leaf], level: Level, bi
     digit_makes_part(leaves, number, level, bits)
   }
 
-  prove every j in 0..parts.size {
-    every i in 0..j {
-      if parts[i].size > 0 and parts[j].size > 0 {
-        node_over(parts[i], level) != node_over(parts[j], level)
-      }
-    }
-  }
-
   prove every leaf in leaves { parts[digit_of(leaf.index, level, bits)].has(leaf) }
 }
 
@@ -162,9 +154,6 @@ pub spec fn Cut.is_under(self, parent: Cut) -> Bool {
 pub proof fn Cut.parts_are_under(self, parts: [Cut]) {
   require @has_parts(parts)
   claim every part in parts { part.is_under(self) }
-
-  lists = parts.map(part => part.leaves)
-  prove every k in 0..parts.size { is_part(lists[k], @leaves, @level()) }
 }
 
 spec fn Parts.are_sorted_from(self, all: [Subtree]) -> Bool {
