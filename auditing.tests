@@ -2,7 +2,7 @@ import ./fixtures {
   Heads, StoreIsDown, StoredHeads, honest, honest_growth, honest_root, root_unless_broken,
 }
 import ./generators { Audit, any_audit }
-import ./inclusion { Hash, audit, verify, verify_consistency }
+import ./inclusion { audit, verify, verify_consistency }
 import ./model
 
 test "an empty audit has no verdicts" {

@@ -7,7 +7,7 @@ import ./climbing
 import ./collisions { paths_collide }
 import ./hashing { std_follows_fips }
 import ./batch_blame { Inquiry, Mismatch, heeds, is_fair, is_lowest, leads_to_root }
-import ./intake { Intake, Leaf, are_leaves, compare_ranks }
+import ./intake { Intake, Leaf, are_leaves }
 import ./paths { Proof }
 import ./siblings { WrongSibling, contradicts }
 import ./splitting { GroupSize }

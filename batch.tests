@@ -1,6 +1,6 @@
 import ./fixtures { Heads, StoreIsDown, StoredHeads, honest, honest_heads, root_unless_broken }
 import ./generators { Batch, Recipe, any_batch, cook, stored_root }
-import ./inclusion { Hash, verify, verify_batch }
+import ./inclusion { verify, verify_batch }
 import ./model
 
 test "each tree size is looked up once, and never for a malformed proof"

@@ -7,7 +7,7 @@
 
 part proofs/batch_blame
 
-import ./climbers { Ancestor, Climb, Climber, are_in_order, are_true, is_in, is_kept }
+import ./climbers { Ancestor, Climb, Climber, are_in_order, are_true, is_kept }
 import ./collisions { paths_collide }
 import ./hashing { Hash, same_hash, std_follows_fips }
 import ./intake { Intake, Leaf, are_leaves, compare_ranks, two_leaves }

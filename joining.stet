@@ -6,7 +6,7 @@ part proofs/joining
 import ./climbers { Ancestor, Climb, Climber, are_true, is_in, is_kept, keeps_all }
 import ./hashing { Hash }
 import ./lanes
-import ./intake { Leaf, are_leaves, compare_ranks, two_leaves }
+import ./intake { Leaf, are_leaves, two_leaves }
 import ./levels { Level, parting_level, has_sibling, is_right_child }
 import ./parents { Parents, Route, is_rising }
 import ./paths { Proof }

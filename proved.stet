@@ -5,7 +5,7 @@ part proofs/proved
 
 import ./auditing { consistent_links }
 import ./audit_blame { confirms }
-import ./chains { Chain, Link, are_linked, is_largest, share }
+import ./chains { Chain, Link, share }
 import ./collisions { collide }
 import ./forks { Evidence, Fork, ForkSide, is_at_or_before }
 import ./growth { extends, logs_collide, path_collides }
@@ -23,7 +23,7 @@ import ./spans {
   KnownNode, Span, ancestor_span, has_node, is_ancestor, is_on_path, is_sibling, shows_node,
   sibling_span,
 }
-import ./verdicts { Verdict, is_verdict_of }
+import ./verdicts { is_verdict_of }
 import ./witnesses { ForkSource }
 
 // In these laws, the history can be any table of roots, and the other proofs anything at all.

@@ -6,8 +6,8 @@
 
 part proofs/sharing
 
-import ./chains { Chain, Link, are_linked, is_largest, share }
-import ./ordering { goes_first, places_in_order }
+import ./chains { Chain, Link, is_largest, share }
+import ./ordering { places_in_order }
 import ./proofs/limits
 
 // The entry that one tree has at an index.

@@ -2,7 +2,7 @@
 
 import ./collisions { share_parent }
 import ./hashing { Hash, same_hash }
-import ./levels { Level, parting_level, has_sibling, height, is_right_child }
+import ./levels { Level, has_sibling, height, is_right_child }
 import ./paths { Proof }
 import ./verdicts { shape_fault }
 

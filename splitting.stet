@@ -3,9 +3,8 @@
 
 part proofs/splitting
 
-import ./intake { Leaf, are_in_batch_order, are_leaves }
+import ./intake { Leaf, are_in_batch_order }
 import ./levels { Level, NodeLevel, parting_level, position }
-import ./paths { Proof }
 
 pub type GroupSize = Size where it > 0
 
