@@ -97,7 +97,8 @@ pub spec fn can_examine(proofs: [Proof], verdicts: [Verdict]) -> Bool {
   }
 }
 
-// A node, and the place of the inclusion proof that has it.
+// A node of the inclusion proof `at`. It's a suspect if it's a sibling in a root mismatch, and a
+// confirmation if that proof was accepted.
 data Sighting { at: Size, node: KnownNode }
 
 // A node's span, and the largest tree that shares its last entry. One sighting can confirm another
@@ -118,22 +119,24 @@ pub fn wrong_siblings(
 
   suspects = failed_siblings(proofs, verdicts)
   wanted = Set.of(suspects.map(suspect => suspect.node.span))
-  witnesses = if wanted.is_empty() { [] } else { accepted_nodes(accepted, wanted) }
+  confirmations = if wanted.is_empty() { [] } else { accepted_nodes(accepted, wanted) }
 
-  proof wanted_nodes_are_witnesses(witnesses, accepted, proofs, verdicts, wanted)
+  proof wanted_nodes_are_confirmations(confirmations, accepted, proofs, verdicts, wanted)
   prove every suspect in suspects { wanted.has(suspect.node.span) }
-  matches = match_up(suspects, witnesses, proofs, links)
+  matches = match_up(suspects, confirmations, proofs, links)
 
   var blamed = List<WrongSibling?>.filled(proofs.size, none)
   for number, suspect in suspects {
     invariant blamed.size == proofs.size
     invariant every at, wrong in blamed { is_fair(wrong, at, proofs, verdicts, links) }
     invariant every k in 0..number {
-      is_settled(suspects[k], matches[k], witnesses, blamed, proofs)
+      is_settled(suspects[k], matches[k], confirmations, blamed, proofs)
     }
 
-    witness = witnesses[matches[number] else continue]
-    if suspect.node.hash == witness.node.hash { continue }
+    confirmation = confirmations[matches[number] else continue]
+    if suspect.node.hash == confirmation.node.hash { continue }
+
+    // A sibling's level is the one where its entries part from the proof's own.
     at = suspect.at
     Proof { index, tree_size, path, .. } = proofs[at]
     level = levels.find_parting(index, suspect.node.span.first) else never
@@ -143,17 +146,17 @@ pub fn wrong_siblings(
       wrong = WrongSibling {
         position,
         level,
-        expected: witness.node.hash,
-        confirmed_by: witness.at,
+        expected: confirmation.node.hash,
+        confirmed_by: confirmation.at,
       }
 
-      proof blame_is_fair(wrong, suspect, witness, proofs, verdicts, links)
+      proof blame_is_fair(wrong, suspect, confirmation, proofs, verdicts, links)
       blamed[at] = wrong
     }
   }
 
   prove every at, wrong in blamed { is_lowest(wrong, at, proofs, verdicts, links) } by {
-    blame_is_lowest(at, blamed, suspects, witnesses, matches, wanted, proofs, verdicts, links)
+    blame_is_lowest(at, blamed, suspects, confirmations, matches, wanted, proofs, verdicts, links)
   }
 
   blamed
@@ -218,18 +221,18 @@ fn accepted_nodes(accepted: [Witness], wanted: Set<Span>) -> List<Sighting> {
   found
 }
 
-// Returns the number of a witness that can confirm each suspect, where there is one.
+// Returns the number of a confirmation that has the place of each suspect, where there is one.
 fn match_up(
   suspects: [Sighting],
-  witnesses: [Sighting],
+  confirmations: [Sighting],
   proofs: [Proof],
   links: [Link],
 ) -> List<Size?> {
   proved require every suspect in suspects { is_within(suspect, proofs) }
-  proved require every witness in witnesses { is_within(witness, proofs) }
-  claim are_matches(result, suspects, witnesses, proofs, links)
+  proved require every confirmation in confirmations { is_within(confirmation, proofs) }
+  claim are_matches(result, suspects, confirmations, proofs, links)
 
-  known = places_of(witnesses, proofs, links)
+  known = places_of(confirmations, proofs, links)
   var numbers = Map<Place, Size>()
   for number, place in known {
     invariant every key, value in numbers { value < number and known[value] == key }
@@ -241,10 +244,10 @@ fn match_up(
   asked = places_of(suspects, proofs, links)
   prove every k in 0..asked.size {
     every n in 0..known.size {
-      (asked[k] == known[n]) == can_confirm(witnesses[n], suspects[k], proofs, links)
+      (asked[k] == known[n]) == can_confirm(confirmations[n], suspects[k], proofs, links)
     }
   } by {
-    same_place(suspects[k], asked[k], witnesses[n], known[n], proofs, links)
+    same_place(suspects[k], asked[k], confirmations[n], known[n], proofs, links)
   }
 
   asked.map(place => numbers.get(place))

@@ -42,6 +42,7 @@ data Plan { tiers: List<List<Split>> = [], wholes: List<Subtree> = [] }
 // both lists, they come just after those of the split before it.
 data Split { cut: Cut, whole_parts: Size, split_parts: Size }
 
+// Climbs one subtree: first all of its whole parts, and then each tier's splits from the lowest up.
 fn Forest.climb_in_tiers(self, at: Size, group_size: GroupSize) -> Climb {
   require at < @subtrees.size
 

@@ -17,7 +17,8 @@ pub const most_bits = 3
 
 pub type Bits = Int where 0 <= it <= most_bits
 
-// How some leaves get to level `top`.
+// How some leaves get to level `top`. It only names them for the claims, so that a batch can be cut
+// without copying its leaves.
 pub type Cut {
   pub readonly leaves: ProofOnly<List<Leaf>>,
   pub readonly height: NodeLevel,  // The lowest level at which they're all under one node.
@@ -75,6 +76,8 @@ pub fn Cut.parts(self, leaves: [Leaf], group_size: GroupSize) -> List<Subtree> {
 // A subtree's parts, by whether they stay whole or are split in turn.
 pub data Parts { wholes: List<Subtree> = [], splits: List<Subtree> = [] }
 
+// A whole subtree has no parts. That isn't ruled out by a `require`, since this runs in parallel,
+// and the laws about a batch would then have to assume that it returns.
 pub fn Subtree.split_up(self, group_size: GroupSize) -> Parts {
   claim @cut.is_whole() or result.are_of(@cut)
 

@@ -48,6 +48,7 @@ pub fn check_inclusion_proofs(proofs: [Proof], roots: Roots) -> Findings<Verdict
   found
 }
 
+// These have their own Nodes, so that the two kinds' are never in memory at once.
 pub fn check_consistency_proofs(
   proofs: [ConsistencyProof],
   roots: Roots,

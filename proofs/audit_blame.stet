@@ -11,7 +11,7 @@ spec fn Sighting.is_sibling_in(self, proof: Proof) -> Bool {
   @level_in(proof) >= 0 and is_sibling(proof, @level_in(proof), @node.span, @node.hash)
 }
 
-spec fn Sighting.is_witness(self, proofs: [Proof], verdicts: [Verdict]) -> Bool {
+spec fn Sighting.is_confirmation(self, proofs: [Proof], verdicts: [Verdict]) -> Bool {
   @at < proofs.size == verdicts.size
     and verdicts[@at] is :included
     and has_node(proofs[@at], @node.span, @node.hash)
@@ -32,7 +32,7 @@ spec fn are_wanted_nodes(found: [Sighting], accepted: [Witness], wanted: Set<Spa
     }
 }
 
-proof fn wanted_nodes_are_witnesses(
+proof fn wanted_nodes_are_confirmations(
   found: [Sighting],
   accepted: [Witness],
   proofs: [Proof],
@@ -40,7 +40,7 @@ proof fn wanted_nodes_are_witnesses(
   wanted: Set<Span>,
 ) {
   require are_accepted(accepted, proofs, verdicts) and are_wanted_nodes(found, accepted, wanted)
-  claim are_witnesses(found, proofs, verdicts, wanted)
+  claim are_confirmations(found, proofs, verdicts, wanted)
 }
 
 spec fn is_within(each: Sighting, proofs: [Proof]) -> Bool {
@@ -61,14 +61,14 @@ spec fn are_suspects(found: [Sighting], proofs: [Proof], verdicts: [Verdict]) ->
 }
 
 // Whether these are nodes of the accepted proofs, and include all that are wanted.
-spec fn are_witnesses(
+spec fn are_confirmations(
   found: [Sighting],
   proofs: [Proof],
   verdicts: [Verdict],
   wanted: Set<Span>,
 ) -> Bool {
-  (every each in found { each.is_witness(proofs, verdicts) }) and every each: Sighting {
-    if each.is_witness(proofs, verdicts) and wanted.has(each.node.span) { found.has(each) }
+  (every each in found { each.is_confirmation(proofs, verdicts) }) and every each: Sighting {
+    if each.is_confirmation(proofs, verdicts) and wanted.has(each.node.span) { found.has(each) }
   }
 }
 
@@ -78,31 +78,36 @@ spec fn has_place(each: Sighting, place: Place, proofs: [Proof], links: [Link]) 
     and is_largest(place.largest_size, links, proofs[each.at].tree_size, each.node.span.last)
 }
 
-spec fn can_confirm(witness: Sighting, suspect: Sighting, proofs: [Proof], links: [Link]) -> Bool {
-  witness.at < proofs.size
+spec fn can_confirm(
+  confirmation: Sighting,
+  suspect: Sighting,
+  proofs: [Proof],
+  links: [Link],
+) -> Bool {
+  confirmation.at < proofs.size
     and suspect.at < proofs.size
-    and witness.node.span == suspect.node.span
+    and confirmation.node.span == suspect.node.span
     and share(
       links,
       proofs[suspect.at].tree_size,
-      proofs[witness.at].tree_size,
-      witness.node.span.last,
+      proofs[confirmation.at].tree_size,
+      confirmation.node.span.last,
     )
 }
 
 proof fn same_place(
   suspect: Sighting,
   asked: Place,
-  witness: Sighting,
+  confirmation: Sighting,
   known: Place,
   proofs: [Proof],
   links: [Link],
 ) {
-  require has_place(suspect, asked, proofs, links) and has_place(witness, known, proofs, links)
-  claim (asked == known) == can_confirm(witness, suspect, proofs, links)
+  require has_place(suspect, asked, proofs, links) and has_place(confirmation, known, proofs, links)
+  claim (asked == known) == can_confirm(confirmation, suspect, proofs, links)
 
-  if suspect.node.span == witness.node.span {
-    (a, b) = (proofs[suspect.at].tree_size, proofs[witness.at].tree_size)
+  if suspect.node.span == confirmation.node.span {
+    (a, b) = (proofs[suspect.at].tree_size, proofs[confirmation.at].tree_size)
     chains.same_largest_when_shared(
       links, a, asked.largest_size, b, known.largest_size, asked.span.last,
     )
@@ -112,55 +117,56 @@ proof fn same_place(
 spec fn are_matches(
   matches: [Size?],
   suspects: [Sighting],
-  witnesses: [Sighting],
+  confirmations: [Sighting],
   proofs: [Proof],
   links: [Link],
 ) -> Bool {
   matches.size == suspects.size and every k, suspect in suspects {
     if matches[k] is some(number) {
-      number < witnesses.size and can_confirm(witnesses[number], suspect, proofs, links)
+      number < confirmations.size and can_confirm(confirmations[number], suspect, proofs, links)
     } else {
-      every witness in witnesses { not can_confirm(witness, suspect, proofs, links) }
+      every confirmation in confirmations { not can_confirm(confirmation, suspect, proofs, links) }
     }
   }
 }
 
-// Whether this sibling or a lower one is blamed, if the witness that it was matched with differs.
+// Whether this sibling or a lower one is blamed, if the confirmation that it was matched with
+// differs.
 spec fn is_settled(
   suspect: Sighting,
   matched: Size?,
-  witnesses: [Sighting],
+  confirmations: [Sighting],
   blamed: [WrongSibling?],
   proofs: [Proof],
 ) -> Bool {
   number = matched else return true
-  number < witnesses.size
+  number < confirmations.size
     and suspect.at < blamed.size == proofs.size
-    and (witnesses[number].node.hash == suspect.node.hash
+    and (confirmations[number].node.hash == suspect.node.hash
       or (blamed[suspect.at] is some(wrong)
         and wrong.level <= suspect.level_in(proofs[suspect.at])))
 }
 
-proof fn witness_confirms(
+proof fn match_confirms(
   suspect: Sighting,
-  witness: Sighting,
+  confirmation: Sighting,
   proofs: [Proof],
   verdicts: [Verdict],
   links: [Link],
 ) {
-  require is_suspect(suspect, proofs, verdicts) and witness.is_witness(proofs, verdicts)
-  require can_confirm(witness, suspect, proofs, links)
+  require is_suspect(suspect, proofs, verdicts) and confirmation.is_confirmation(proofs, verdicts)
+  require can_confirm(confirmation, suspect, proofs, links)
   claim confirms(
-    proofs[witness.at],
+    proofs[confirmation.at],
     proofs[suspect.at],
     suspect.level_in(proofs[suspect.at]),
-    witness.node.hash,
+    confirmation.node.hash,
     links,
   )
   claim is_confirmed(
     proofs[suspect.at],
     suspect.level_in(proofs[suspect.at]),
-    witness.node.hash,
+    confirmation.node.hash,
     proofs,
     verdicts,
     links,
@@ -170,16 +176,17 @@ proof fn witness_confirms(
 proof fn blame_is_fair(
   wrong: WrongSibling,
   suspect: Sighting,
-  witness: Sighting,
+  confirmation: Sighting,
   proofs: [Proof],
   verdicts: [Verdict],
   links: [Link],
 ) {
-  require is_suspect(suspect, proofs, verdicts) and witness.is_witness(proofs, verdicts)
-  require can_confirm(witness, suspect, proofs, links) and witness.node.hash != suspect.node.hash
+  require is_suspect(suspect, proofs, verdicts) and confirmation.is_confirmation(proofs, verdicts)
+  require can_confirm(confirmation, suspect, proofs, links)
+    and confirmation.node.hash != suspect.node.hash
   require wrong.level == suspect.level_in(proofs[suspect.at])
-    and wrong.expected == witness.node.hash
-    and wrong.confirmed_by == witness.at
+    and wrong.expected == confirmation.node.hash
+    and wrong.confirmed_by == confirmation.at
   require wrong.position == proofs[suspect.at].siblings_below(suspect.level_in(proofs[suspect.at]))
   claim is_fair(wrong, suspect.at, proofs, verdicts, links)
 }
@@ -188,7 +195,7 @@ proof fn blame_is_lowest(
   at: Size,
   blamed: [WrongSibling?],
   suspects: [Sighting],
-  witnesses: [Sighting],
+  confirmations: [Sighting],
   matches: [Size?],
   wanted: Set<Span>,
   proofs: [Proof],
@@ -199,11 +206,11 @@ proof fn blame_is_lowest(
     and verdicts.size == proofs.size
     and blamed.size == proofs.size
   require are_suspects(suspects, proofs, verdicts)
-    and are_witnesses(witnesses, proofs, verdicts, wanted)
+    and are_confirmations(confirmations, proofs, verdicts, wanted)
   require every suspect in suspects { wanted.has(suspect.node.span) }
-  require are_matches(matches, suspects, witnesses, proofs, links)
+  require are_matches(matches, suspects, confirmations, proofs, links)
   require every k, suspect in suspects {
-    is_settled(suspect, matches[k], witnesses, blamed, proofs)
+    is_settled(suspect, matches[k], confirmations, blamed, proofs)
   }
 
   claim is_lowest(blamed[at], at, proofs, verdicts, links)
@@ -222,12 +229,12 @@ proof fn blame_is_lowest(
   } by {
     suspect = confirmed_sibling(at, level, hash, proofs, verdicts, links)
     if suspects.find(suspect) is some(k) and matches[k] is some(number) {
-      witness_confirms(suspect, witnesses[number], proofs, verdicts, links)
+      match_confirms(suspect, confirmations[number], proofs, verdicts, links)
     }
   }
 }
 
-// Returns the sighting of a sibling that's confirmed, which some witness is then there for.
+// Returns the sighting of a sibling that's confirmed, which some confirmation is then there for.
 spec fn confirmed_sibling(
   at: Size,
   level: Level,
@@ -243,8 +250,9 @@ spec fn confirmed_sibling(
   claim result.at == at
     and result.level_in(proofs[at]) == level
     and is_suspect(result, proofs, verdicts)
-  claim any witness: Sighting {
-    witness.is_witness(proofs, verdicts) and can_confirm(witness, result, proofs, links)
+  claim any confirmation: Sighting {
+    confirmation.is_confirmation(proofs, verdicts)
+      and can_confirm(confirmation, result, proofs, links)
   }
 
   failed = proofs[at]
@@ -256,13 +264,15 @@ spec fn confirmed_sibling(
   suspect = Sighting { at, node: KnownNode { span, hash: given } }
   prove every other in 0..proofs.size {
     if verdicts[other] is :included and confirms(proofs[other], failed, level, hash, links) {
-      any witness: Sighting {
-        witness.is_witness(proofs, verdicts) and can_confirm(witness, suspect, proofs, links)
+      any confirmation: Sighting {
+        confirmation.is_confirmation(proofs, verdicts)
+          and can_confirm(confirmation, suspect, proofs, links)
       }
     }
   } by {
-    witness = Sighting { at: other, node: KnownNode { span, hash } }
-    prove witness.is_witness(proofs, verdicts) and can_confirm(witness, suspect, proofs, links)
+    confirmation = Sighting { at: other, node: KnownNode { span, hash } }
+    prove confirmation.is_confirmation(proofs, verdicts)
+      and can_confirm(confirmation, suspect, proofs, links)
   }
 
   suspect
