@@ -1,6 +1,6 @@
 #!/bin/sh
 # Checks that a program which got the package by `stet add` can be released with its `must` lines.
-# Run it from the package's folder. It takes over a minute, since `stet add` proves the package.
+# Run it from the package's folder. It takes over a minute, since a release proves the package.
 set -eu
 
 package=$(pwd)
@@ -49,3 +49,6 @@ releases "$both_musts" "$audit" "$batch"
 releases "$both_musts" "$batch" "$audit"
 releases 'must terminate' "$audit" "$batch"
 releases 'must not panic' "inclusion.verify_consistency($growth, size => heads.get(size))"
+releases 'must not panic' 'inclusion.path_length(0, u64(heads.size)) else -1' \
+  'inclusion.consistency_path_length(1, u64(heads.size)) else -1' \
+  'inclusion.hash_children(inclusion.hash_leaf([]), [0; 32])[0]'
