@@ -1,15 +1,31 @@
 # inclusion
 
-Verifies thousands of Merkle inclusion proofs at once, for auditors of append-only logs. Each proof
-gets its own verdict, and an interior node that several proofs share is hashed once. The tree is the
-SHA-256 one of RFC 6962 and RFC 9162, as in Certificate Transparency. An audit takes consistency
-proofs too, checks that the tree heads belong to one log, and reports a fork that the proofs and
-your stored roots show.
+This Stet package is for auditors of append-only logs, such as those of Certificate Transparency.
+Such a log keeps its entries in a Merkle tree, and from time to time it signs a *head*, which gives
+the tree's size and its root hash. An *inclusion proof* shows that an entry is in one of those
+trees, and a *consistency proof* shows that a newer tree starts with an older one.
+
+You give the package thousands of inclusion proofs and a way to look up the roots that you trust. It
+gives each proof its own verdict, names the wrong hash in a failed proof where the others show it,
+and hashes a node that several proofs share only once. An *audit* takes consistency proofs too. It
+checks that the heads belong to one log, and reports a *fork* if the proofs and your stored roots
+show that the log has two histories. The tree is the SHA-256 one of RFC 6962 and RFC 9162. Fetching
+the proofs and checking the heads' signatures are up to you.
 
 **Warning:** this hashes with the standard library's SHA-256, which `stet doc sha256` marks
 "Experimental, not for production: no cryptographer has read this."
 
-Add it to a program with `stet add DIR audit/inclusion`, where DIR is this folder.
+## Checking a batch
+Start a program and add the package to it, where DIR is this folder.
+
+```sh
+stet new auditor tool empty
+cd auditor
+stet add DIR audit/inclusion
+```
+
+Put this in src/main.stet, and run it with `stet run src/main.stet`. It checks two proofs from a log
+of two entries, and the second of them is forged.
 
 ```stet
 import audit/inclusion { Hash, Proof, hash_children, hash_leaf, verify_batch }
@@ -33,8 +49,13 @@ fn main() {
 }
 ```
 
-That prints `proof 1: sibling 0 disagrees with a node that proof 0 confirmed`. demo/main.stet shows
-more ways to fail, and `stet build demo/main.stet -o tmp/demo && tmp/demo` builds and runs it.
+That prints:
+
+```text
+proof 1: sibling 0 disagrees with a node that proof 0 confirmed
+```
+
+To see more ways that a proof can fail, run `stet run demo/main.stet` in this folder.
 
 | Call | What it returns |
 |-|-|
@@ -46,7 +67,8 @@ more ways to fail, and `stet build demo/main.stet -o tmp/demo && tmp/demo` build
 | `consistency_path_length(old_size, new_size)` | How many hashes that consistency proof must have, or none if the sizes are invalid. |
 | `hash_leaf(entry)`, `hash_children(left, right)` | The tree's two hashes. Make a proof's `leaf_hash` yourself, from the entry that you care about. |
 
-Indexes count from 0, and a path runs from the leaf upward.
+Indexes count from 0. A path lists the *siblings*, which are the hashes beside the way from the leaf
+up to the root, from the lowest up.
 
 `root_of` returns the root that you trust for a tree size, or none. A batch or an audit asks once
 for each size. It may read files or a port's `readonly` operations, but the compiler refuses a
@@ -193,7 +215,37 @@ siblings blamed. Two signed heads of one size with different roots are themselve
 fork, so compare each new head with any that you've stored for its size, and keep both if they
 differ.
 
+## Limits for a caller
+- **A verdict, an outcome, a fork or a report can't go straight into your own JSON record.** The
+  compiler refuses a `json.Json` record that holds one, so copy its fields into types of your own.
+- **`must not panic` rules out some calls if you got the package by `stet add`.** You can call
+  `verify_consistency`, the two path lengths and the two hashes. A call of `verify`, `verify_batch`
+  or `audit` passes `stet check`, but isn't released, since `stet prove` won't take the package's
+  word for the guards that need claims. To make those calls, put the package's files in your own
+  project, or say `must only panic explicitly` instead. You can say `must terminate` either way.
+- **Under `must only panic explicitly`, use `get` for a place that the package gave you,** if you
+  got it by `stet add`. Write `proofs.get(wrong.confirmed_by) else panic("no such proof")`, since
+  `proofs[wrong.confirmed_by]` isn't released. The same goes for a fork's sides, and for
+  `outcomes[at]` in a loop over your proofs.
+- **The timings below are for native builds, and JavaScript is far slower.** In one trial, an audit
+  that took 0.4 s natively took about 1 s as Wasm, and 27 s as JavaScript.
+
 ## What's proved
+In short, these are proved for every input, and not just for those that were tested:
+
+- A proof gets the verdict that the RFC's definitions give it, and no other proof can change that.
+- If your roots are the log's, an honest proof is accepted, and a forged one needs a SHA-256
+  collision.
+- A sibling is only blamed if an accepted proof contradicts it.
+- An audit reports a fork if its proofs and roots disagree about a node, and short of a collision,
+  any fork that it reports is real.
+
+For `verify_batch`, all of that rests on one thing that's only tested, which is that its fast
+SHA-256 matches the standard library's. It's also only tested that each shared node is hashed once,
+and that a lookup which uses a port gets the same answers. The sections below give each statement in
+full, with what it assumes.
+
+### For any proofs and any roots
 These hold for any number of proofs, and every index and tree size that fits in 64 bits. They're
 stated against the RFC's recursive definitions (rfc9162.stet), and the standard library's SHA-256.
 The claims are in inclusion.stet and proved.stet.
@@ -202,8 +254,8 @@ The claims are in inclusion.stet and proved.stet.
   never accepted, alone or with others.
 - `verify` and `verify_consistency` give the verdicts in their tables, and an audit gives each proof
   the verdict that it gets alone.
-- `verify`, `verify_consistency` and `verify_batch` never hash a malformed proof, and a batch
-  doesn't hash one whose root is missing. For an audit, both of those are only tested.
+- `verify`, `verify_consistency` and `verify_batch` never hash a malformed proof, and the last two
+  don't hash one whose root is missing. For an audit, both of those are only tested.
 - `hash_leaf` and `hash_children` are the RFC's two hashes, so no byte of an entry is left out.
 - The batch's own vector hash (lanes.stet) is SHA-256, as fips180.stet writes it out.
 - In an audit, each accepted proof gets the largest size that shares its entry. No other gets one.
@@ -218,10 +270,11 @@ The claims are in inclusion.stet and proved.stet.
 - Every call ends without a panic, if your lookup does, memory doesn't run out and it has the stack
   that's given below.
 
-The next ones say what `verify`, `verify_consistency` and `audit` show about the log. They assume
-that each root that you stored is the root of a real list of that many entries, and that nobody has
-found a SHA-256 collision. The lists needn't agree, so the log may have forked in any way. A tree
-means the list behind *your* root for its size, even if the proof came from another log.
+### If your roots are of real logs
+These say what `verify`, `verify_consistency` and `audit` show about the log. They assume that each
+root that you stored is the root of a real list of that many entries, and that nobody has found a
+SHA-256 collision. The lists needn't agree, so the log may have forked in any way. A tree means the
+list behind *your* root for its size, even if the proof came from another log.
 
 - An honest inclusion proof is accepted. So is an honest consistency proof, if the newer tree
   extends the older.
@@ -234,9 +287,9 @@ means the list behind *your* root for its size, even if the proof came from anot
   tree's, and the two trees differ in an entry under the node. So no proof can make a log that only
   grew look forked.
 
-**The rest, which are about `verify_batch`, assume one thing that's only tested:** that the standard
-library's SHA-256 of a node is the same function as the one in fips180.stet. The claims call that
-`std_follows_fips`.
+### For a batch, if the two SHA-256s match
+These assume one thing that's only tested, which is that the standard library's SHA-256 of a node is
+the same function as the one in fips180.stet. The claims call that `std_follows_fips`.
 
 - `verify_batch` gives each proof the verdict that `verify` gives it. So no other proof's sibling
   can fail it.
@@ -247,33 +300,27 @@ library's SHA-256 of a node is the same function as the one in fips180.stet. The
 - The lowest sibling that an accepted proof of the same tree size contradicts is blamed, unless two
   of the accepted proofs hold a SHA-256 collision.
 
-Where the proofs stop:
-
+### Where the proofs stop
 - What they say of a lookup's answers takes it to be a plain function of the tree size, such as a
   search of a Map. One that reads files or a port runs the same code, which those proofs don't
   cover. Outcomes through a port are only tested.
 - They rely on the standard library's claims for its SHA-256, its sorts and its parallel loops.
-- A program that says `must not panic` can call `verify`, `verify_batch` or `audit` only if the
-  package's files are part of its own project. If it got them by `stet add`, it passes `stet check`,
-  but `stet prove` won't take the package's word for the guards that need claims. Such a program can
-  say `must only panic explicitly` and `must terminate`.
 
 ## What's only tested
-- The assumption above. lanes.tests compares the vector hash with the standard library's. The steps
-  of the library's own definition are in std/sha, which this kit leaves out, so no proof can name
-  them.
-- That each shared node is hashed only once, even across tree sizes. climbing.tests reads the
-  climb's own count on generated batches, and test/hash_counts.sh counts the hashes that really
-  happen in one large batch and one audit.
-- That an audit hashes no malformed or rootless proof, of either kind (test/hash_counts.sh).
-- That a program which gets the package by `stet add` can be released. That check takes over
-  a minute, so `stet test` doesn't run it. Run slow/releases.sh from this folder after you change a
-  loop.
-- That a call looks up each tree size only once, and never for a malformed proof.
-- That a lookup's failure reaches the caller.
-- The words that a verdict, an outcome or a fork prints as.
-- That the compiler refuses a lookup that changes a variable, a file or a port (test/lookups.sh).
-- That the definitions are the RFC's. The tests compare whole outcomes with a plain version in
+- The standard library's SHA-256 of a node is the one in fips180.stet. lanes.tests compares the
+  vector hash with the library's. The steps of the library's own definition are in std/sha, which
+  this kit leaves out, so no proof can name them.
+- Each shared node is hashed only once, even across tree sizes. climbing.tests reads the climb's own
+  count on generated batches, and test/hash_counts.sh counts the hashes that really happen in one
+  large batch and one audit.
+- An audit hashes no malformed or rootless proof, of either kind (test/hash_counts.sh).
+- A program that gets the package by `stet add` can be released with the `must` lines above. That
+  check takes over a minute, so `stet test` doesn't run it. Run slow/releases.sh from this folder.
+- A call looks up each tree size only once, and never for a malformed proof.
+- A lookup's failure reaches the caller.
+- Verdicts, outcomes and forks print as the words shown here.
+- The compiler refuses a lookup that changes a variable, a file or a port (test/lookups.sh).
+- The definitions are the RFC's. The tests compare whole outcomes with a plain version in
   model.tests, which has the RFC's iterative verifiers, and an inclusion proof with Certificate
   Transparency's test data.
 
